@@ -1,0 +1,30 @@
+// The languages that ads can be ordered in.
+import calls
+import unicode
+import server/backend { Tx, User }
+import ./state { as_artist, as_viewer, State, Viewer }
+
+pub type Name = state.Name
+pub data Language { key id: Text, name: Name, is_retired: Bool }
+
+export query list(user: User, db: State) -> List<Language> {
+  db.all_languages(as_viewer(user)).map((id, saved) => {
+    Language { id, name: saved.name, is_retired: saved.is_retired }
+  })
+}
+
+export mutation add(user: User, edit db: State, edit tx: Tx, name: Name) -> Text {
+  id = tx.new_id()
+  check_name_is_free(db, as_artist(user), id, name)
+  db.put_language(id, state.Language { name })
+  id
+}
+
+// Two rows for one language would let the same ad be ordered, and made, under each.
+fn check_name_is_free(db: State, artist: Viewer, id: Str, name: Str) {
+  for other_id, other in db.all_languages(artist) {
+    if other_id != id and unicode.name_key(other.name) == unicode.name_key(name) {
+      fail calls.invalid("{other.name} is already on the list.", field: "name")
+    }
+  }
+}
