@@ -23,3 +23,13 @@
 .sign-in-again > .row { order: -1 }
 .sign-in-again::backdrop { background: var(--background) }
 fieldset[name=code] { display: contents }
+
+/* Each kind of piece has a color, wherever it's shown. */
+.kind-opening { --kind: light-dark(#be185d, #f9a8d4) }
+.kind-scene { --kind: light-dark(#1d4ed8, #93c5fd) }
+.kind-closing { --kind: light-dark(#0f766e, #5eead4) }
+.kind-icon { flex: none; color: var(--kind) }
+h2:has(> .kind-icon) { display: flex; align-items: center; gap: 0.5rem }
+
+.location { display: flex; align-items: center; gap: 0.25rem; width: fit-content; font-size: 0.8125rem; overflow-wrap: anywhere }
+.location svg { width: 0.9em; height: 0.9em }

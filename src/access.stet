@@ -33,3 +33,14 @@ pub fn State.all_languages(self, _viewer: Viewer) -> Map<Text, Language> {
 pub fn State.put_language(edit self, id: Str, take language: Language) {
   @languages.put(id, language)
 }
+
+// ## Pieces
+
+// By id, in the order that they were added.
+pub fn State.all_pieces(self, _viewer: Viewer) -> Map<Text, Piece> { @pieces.all().to_map() }
+
+pub fn State.piece(self, _viewer: Viewer, id: Str) -> Piece {
+  @pieces.get(id) else fail calls.not_found("That piece isn't on the list.")
+}
+
+pub fn State.put_piece(edit self, id: Str, take piece: Piece) { @pieces.put(id, piece) }

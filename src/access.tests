@@ -5,6 +5,7 @@ import ./account { joined, signed_in }
 import ./main { play }
 import ./people { invited }
 import ./languages
+import ./pieces
 
 // This finds each export by itself, and fails if a role can use one that isn't listed for it below.
 // Everyone in the studio works on the same rows, so all the routes are shared.
@@ -30,9 +31,9 @@ test "only an admin can tell what someone's email address is" with scenarios {
 
 // Each role is refused everything but these, so a route that's added later is refused too.
 const for_anyone = "/_calls/account/* /_calls/reset/* /_calls/session /_calls/sign_out"
-const for_viewers = "{for_anyone} /_calls/languages/list"
+const for_viewers = "{for_anyone} /_calls/languages/list /_calls/pieces/list"
 const for_marketers = for_viewers
-const for_artists = "{for_viewers} /_calls/languages/*"
+const for_artists = "{for_viewers} /_calls/languages/* /_calls/pieces/*"
 
 // This is called twice, on one server.
 fn set_up_users(name: Str) -> Customer {
@@ -43,6 +44,7 @@ fn set_up_users(name: Str) -> Customer {
   (leaver, leaver_id) = invited("left-{name}", :admin)
   admin.send(Server.people.set_disabled(leaver_id, true))
   _ = artist.send(Server.languages.add("Language {name}"))
+  _ = artist.send(Server.pieces.add(:opening, pieces.Details { name: "Opening {name}" }))
   Customer {
     people: [copy artist, copy marketer],
     staff: [admin],

@@ -1,7 +1,7 @@
 // The languages that ads can be ordered in.
-import calls
 import unicode
 import server/backend { Tx, User }
+import ./pieces { name_is_taken }
 import ./state { as_artist, as_viewer, State, Viewer }
 
 pub type Name = state.Name
@@ -24,7 +24,7 @@ export mutation add(user: User, edit db: State, edit tx: Tx, name: Name) -> Text
 fn check_name_is_free(db: State, artist: Viewer, id: Str, name: Str) {
   for other_id, other in db.all_languages(artist) {
     if other_id != id and unicode.name_key(other.name) == unicode.name_key(name) {
-      fail calls.invalid("{other.name} is already on the list.", field: "name")
+      fail name_is_taken(other.name, other.is_retired)
     }
   }
 }

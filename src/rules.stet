@@ -9,7 +9,7 @@ pub State is saved_state.Stored {
 
   fn rules(before: State, after: State, edit tx: saved_state.Tx) {
     // A new table won't compile until it's listed here.
-    State { names, languages } = after
+    State { names, languages, pieces } = after
     role = roles.with_rank(tx.role)
 
     only_own_name = names.all_changes(before.names, (member_id, _, _) => member_id == tx.user_id)
@@ -20,5 +20,16 @@ pub State is saved_state.Stored {
     })
 
     tx.guard_rule("only artists change a language, and none is deleted", artists_keep_languages)
+
+    artists_keep_pieces = pieces.all_changes(before.pieces, (_, old_piece, piece) => {
+      role.may(:make)
+        and piece is not none
+        and (old_piece is none or old_piece?.kind == piece?.kind)
+    })
+
+    tx.guard_rule(
+      "only artists change a piece, and none is deleted or changes its kind",
+      artists_keep_pieces,
+    )
   }
 }

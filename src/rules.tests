@@ -4,6 +4,7 @@
 fn sample_state() -> State {
   var sample = State {}
   sample.languages.insert("en", Language { name: "English" })
+  sample.pieces.insert("intro", Piece { kind: :opening, name: "Intro" })
   sample
 }
 
@@ -27,4 +28,12 @@ test "only artists change a language, and none is deleted" {
   expect is_allowed("ada", :artist, db => db.languages.put(id, dutch))
   expect not is_allowed("mia", :marketer, db => db.languages.put(id, dutch))
   expect not is_allowed("ada", :admin, db => db.languages.remove("en"))
+}
+
+test "only artists change a piece, and none is deleted or changes its kind" {
+  (id, hook) = (each("intro", "new"), Piece { kind: :opening, name: "Hook" })
+  expect is_allowed("ada", :artist, db => db.pieces.put(id, hook))
+  expect not is_allowed("mia", :marketer, db => db.pieces.put(id, hook))
+  expect not is_allowed("ada", :admin, db => db.pieces.remove("intro"))
+  expect not is_allowed("ada", :admin, db => db.pieces.put("intro", Piece { ..hook, kind: :scene }))
 }

@@ -9,6 +9,7 @@ import server/backend { User }
 import server/members
 import server/saved_state
 import server/store
+import ../share/kinds { Kind }
 import ./roles { Role }
 
 // A form shows the message that follows each `where`.
@@ -19,13 +20,27 @@ pub type Name = Text
   where not unicode.trim(it).is_empty() and it.char_count() <= 60,
     "Enter a name of up to 60 characters."
 
+pub type Note = Text where it.char_count() <= 500, "Keep the note to 500 characters."
+
+// Where videos are kept, such as a link or a folder on a shared drive.
+pub type Location = Text where it.char_count() <= 1_000, "Keep this to 1,000 characters."
+
 pub data Language { name: Name, is_retired: Bool = false }
+
+pub data Piece {
+  kind: Kind,
+  name: Name,
+  note: Note = "",
+  location: Location = "",
+  is_retired: Bool = false,
+}
 
 // The studio's tables are private to this module, so other code has to ask access.stet for a row.
 pub type State {
   // By user id. Show these to others, and not email addresses.
   pub names: store.Table<Text, UserName> = store.Table(),
   languages: store.Table<Text, Language> = store.Table(),  // by id
+  pieces: store.Table<Text, Piece> = store.Table(),        // by id
 }
 
 pub State is store.Tables

@@ -4,6 +4,7 @@ import ./account_screen
 import ./languages_screen
 import ./layout { Layout, Welcome }
 import ./people_screen
+import ./pieces_screen
 import ./reset_screens
 import ./sign_in { SignInForm }
 

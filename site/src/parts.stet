@@ -1,0 +1,27 @@
+// Small views that several screens use.
+import icons { Icon }
+import ../../share/kinds { Kind }
+
+pub view KindIcon(kind: Kind) {
+  live icon = match kind {
+    :opening => icons.zap
+    :scene => icons.gamepad_2
+    :closing => icons.flag
+  }
+
+  <Icon name={@icon} class="kind-icon kind-{kind.name}"/>
+}
+
+// A web address is a link, and anything else, such as a folder, is shown as it was typed.
+pub view VideoLocation(location: Str, label: Str) {
+  is_on_web = location.trim().starts_with("https://") or location.trim().starts_with("http://")
+
+  if is_on_web and safe_href(location) is some(href) {
+    <a class="location" href={href} target="_blank" rel="noreferrer">
+      {label}
+      <Icon name={icons.external_link}/>
+    </a>
+  } else if not location.is_blank() {
+    <code class="location">{location}</code>
+  }
+}
