@@ -2,7 +2,11 @@
 
 @palette { color: #6d3fe0 }
 
-:root { --radius: 0.6rem }
+:root {
+  --radius: 0.6rem;
+  --ready: light-dark(#146c3a, #7ee2a8);
+  --ready-wash: light-dark(#e3f6ea, #12301f);
+}
 
 /* The frame */
 .brand svg { color: var(--primary-text) }

@@ -30,6 +30,10 @@ pub fn State.all_languages(self, _viewer: Viewer) -> Map<Text, Language> {
   @languages.all().to_map()
 }
 
+pub fn State.language(self, _viewer: Viewer, id: Str) -> Language {
+  @languages.get(id) else fail calls.not_found("That language isn't on the list.")
+}
+
 pub fn State.put_language(edit self, id: Str, take language: Language) {
   @languages.put(id, language)
 }

@@ -1,40 +1,95 @@
 // The list of openings, gameplay scenes and closing cards, which artists keep.
 import calls { Edit }
 import unicode
-import server/backend { Tx, User }
+import server/backend { Now, Tx, User }
 import ../share/kinds { Kind }
+import ./account { name_of }
+import ./readiness { Stamp, Version, Video }
 import ./state { as_artist, as_viewer, Location, Name, Note, State, Viewer }
 
 // What an artist can edit.
-pub data Details { name: Name, note: Note = "", location: Location = "" }
-pub data Piece { key id: Text, kind: Kind, details: Details, is_retired: Bool }
+pub data Details { name: Name, note: Note = "", location: Location = "", is_wordless: Bool = false }
+
+pub data Tick { version: Version, artist: Text, at: Moment }
+pub data Piece { key id: Text, kind: Kind, details: Details, ticks: List<Tick>, is_retired: Bool }
 
 fn details_of(saved: state.Piece) -> Details {
-  Details { name: saved.name, note: saved.note, location: saved.location }
+  Details {
+    name: saved.name,
+    note: saved.note,
+    location: saved.location,
+    is_wordless: saved.progress.is_wordless,
+  }
 }
 
 export query list(user: User, db: State) -> List<Piece> {
-  db.all_pieces(as_viewer(user)).map((id, saved) => {
-    Piece { id, kind: saved.kind, details: details_of(saved), is_retired: saved.is_retired }
+  db.all_pieces(as_viewer(user)).map((id, saved) => Piece {
+    id,
+    kind: saved.kind,
+    details: details_of(saved),
+    ticks: saved.progress.made.map((version, stamp) => {
+      Tick { version, artist: name_of(db, stamp.user_id), at: stamp.at }
+    }),
+    is_retired: saved.is_retired,
   })
 }
 
-export mutation add(user: User, edit db: State, edit tx: Tx, kind: Kind, details: Details) -> Text {
+// `is_planned` says that a wordless piece's video isn't made yet.
+export mutation add(
+  user: User,
+  edit db: State,
+  edit tx: Tx,
+  kind: Kind,
+  details: Details,
+  is_planned: Bool = false,
+) -> Text {
   id = tx.new_id()
-  Details { name, note, location } = details
+  Details { name, note, location, is_wordless } = details
   check_name_is_free(db, as_artist(user), id, kind, name)
-  db.put_piece(id, state.Piece { kind, name, note, location })
+  var piece = state.Piece { kind, name, note, location }
+  piece.progress.set_wordless(is_wordless, is_planned, Stamp { user_id: user.id, at: tx.now })
+  db.put_piece(id, piece)
   id
 }
 
-export mutation update(user: User, edit db: State, id: Text, change: Edit<Details>) -> Details {
+export mutation update(
+  user: User,
+  now: Now,
+  edit db: State,
+  id: Text,
+  change: Edit<Details>,
+  is_planned: Bool = false,
+) -> Details {
   artist = as_artist(user)
   saved = db.piece(artist, id)
-  Details { name, note, location } = change.over(details_of(saved))
+  Details { name, note, location, is_wordless } = change.over(details_of(saved))
   check_name_is_free(db, artist, id, saved.kind, name)
-  edited = state.Piece { ..saved, name, note, location }
-  db.put_piece(id, edited)
-  details_of(edited)
+  var piece = state.Piece { ..saved, name, note, location }
+  piece.progress.set_wordless(is_wordless, is_planned, Stamp { user_id: user.id, at: now })
+  db.put_piece(id, piece)
+  details_of(piece)
+}
+
+// This takes the new value and isn't a toggle, so two artists who tick at once don't cancel out.
+export mutation set_made(user: User, now: Now, edit db: State, video: Video, is_made: Bool) {
+  var piece = piece_of(db, as_artist(user), video)
+  piece.progress.set_made(video.version, is_made, Stamp { user_id: user.id, at: now })
+  db.put_piece(video.piece_id, piece)
+}
+
+// Refuses a video that the piece doesn't need, as when a screen is out of date.
+fn piece_of(db: State, artist: Viewer, video: Video) -> state.Piece {
+  piece = db.piece(artist, video.piece_id)
+  match video.version {
+    :wordless if not piece.progress.is_wordless =>
+      fail calls.invalid("{piece.name} has words, so it's made one language at a time.")
+    :in_language(_) if piece.progress.is_wordless =>
+      fail calls.invalid("{piece.name} is wordless, so it's made once for all languages.")
+    :in_language(id) => _ = db.language(artist, id)
+    :wordless => {}
+  }
+
+  piece
 }
 
 // A retired piece can't go in new orders. The ads that already have it keep it.

@@ -1,7 +1,8 @@
-import test_tabs { BrowserTab, css }
+import test_tabs { BrowserTab, becomes_true, css, wait }
 import server/scenarios
 import ./main { play }
 import ./people { invited }
+import ./languages
 
 with scenarios
 
@@ -71,7 +72,69 @@ test "a marketer can read the list, and a script in a location is only text" wit
     dragon = Details { name: "Dragon", location: "javascript:alert(1)" }
     _ = invited("ada", :artist).0.send(Server.pieces.add(:opening, dragon))
     tab = invited("mia", :marketer).0.open_tab("/pieces")
-    expect tab.texts(css("li code")) == ["javascript:alert(1)"] and tab.count(css("li a")) == 0
+    expect tab.texts(css("li code")) == ["javascript:alert(1)"]
+      and tab.count(css("a.location")) == 0
     expect not tab.is_visible("Add opening") and not tab.is_visible("More for Dragon")
   })
+}
+
+// ## Ticks
+
+test "an artist ticks one language, and a marketer sees that but can't change it" with test_tabs {
+  play(() => {
+    ((ada, _), (mia, _)) = (invited("ada", :artist), invited("mia", :marketer))
+    for name in ["English", "German"] { _ = ada.send(Server.languages.add(name)) }
+    (tab, watcher) = (ada.open_tab("/pieces"), mia.open_tab("/pieces"))
+    add_by_form(tab, "opening", "Dragon")
+    tab.click("Dragon in German")
+    wait(15s)
+    expect watcher.is_checked("Dragon in German") and not watcher.is_checked("Dragon in English")
+    expect watcher.is_disabled("Dragon in German")
+
+    tab.click("Dragon in German")
+    expect becomes_true(15s, () => not watcher.is_checked("Dragon in German"))
+  })
+}
+
+test "a wordless piece has one tick, which is on unless it's only planned" with test_tabs {
+  play(() => {
+    (tab, is_planned) = (invited("ada", :artist).0.open_tab("/pieces"), each(false, true))
+    tab.click("Add gameplay scene")
+    tab.type("Name", "Boss fight")
+    tab.click("Wordless")
+    if is_planned { tab.click("Its video isn't made yet") }
+    tab.click("Add")
+    expect tab.is_checked("Boss fight in every language") != is_planned
+  })
+}
+
+test "a tick shows at once, and goes back if it can't be saved" with test_tabs {
+  play(() => {
+    (ada, _) = invited("ada", :artist)
+    _ = ada.send(Server.languages.add("German"))
+    tab = ada.open_tab("/pieces")
+    add_by_form(tab, "opening", "Dragon")
+    tab.set_network(:offline)
+    tab.click("Dragon in German")
+    expect tab.is_checked("Dragon in German")
+    wait(1m)
+    expect not tab.is_checked("Dragon in German")
+  })
+}
+
+test "a tick is refused if the piece doesn't need that version" {
+  play(() => {
+    (ada, _) = invited("ada", :artist)
+    german = ada.send(Server.languages.add("German"))
+    dragon = ada.send(Server.pieces.add(:opening, Details { name: "Dragon" }))
+    boss = ada.send(Server.pieces.add(:scene, Details { name: "Boss", is_wordless: true }))
+    expect ada.send(tick(dragon, :wordless)) fails e and e.message.starts_with("Dragon has words")
+    expect ada.send(tick(boss, :in_language(german))) fails e
+      and e.message.starts_with("Boss is wordless")
+    expect ada.send(tick(dragon, :in_language("klingon"))) fails e and e.kind is :not_found
+  })
+}
+
+fn tick(piece_id: Str, version: Version) -> calls.ExportCall<()> {
+  Server.pieces.set_made(Video { piece_id, version }, true)
 }

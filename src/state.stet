@@ -10,6 +10,7 @@ import server/members
 import server/saved_state
 import server/store
 import ../share/kinds { Kind }
+import ./readiness { Progress }
 import ./roles { Role }
 
 // A form shows the message that follows each `where`.
@@ -32,6 +33,7 @@ pub data Piece {
   name: Name,
   note: Note = "",
   location: Location = "",
+  progress: Progress = Progress {},
   is_retired: Bool = false,
 }
 

@@ -19,7 +19,7 @@ pub view NewPieceDialog(kind: Kind, on.close) {
       }
     >
       <h2>{@title}</h2>
-      <PieceFields details={edit @draft}/>
+      <PieceFields details={edit @draft} was_wordless={false}/>
       <footer>
         <button type="button" on.click={on.close()}>"Cancel"</button>
         <button class="primary">"Add"</button>
@@ -42,7 +42,7 @@ pub view EditPieceDialog(piece: Piece, on.close) {
       }
     >
       <h2>{@title}</h2>
-      <PieceFields details={edit @draft}/>
+      <PieceFields details={edit @draft} was_wordless={piece.details.is_wordless}/>
       <footer>
         <button type="button" on.click={on.close()}>"Cancel"</button>
         <button class="primary">"Save"</button>
@@ -51,7 +51,7 @@ pub view EditPieceDialog(piece: Piece, on.close) {
   </dialog.Dialog>
 }
 
-view PieceFields(edit details: Draft<Details>) {
+view PieceFields(edit details: Draft<Details>, was_wordless: Bool) {
   <Field label="Name" value={edit @details.name} required autofocus autocomplete="off"/>
   <label>"What happens in it" <textarea value={edit @details.note}></textarea></label>
   <Field
@@ -59,4 +59,12 @@ view PieceFields(edit details: Draft<Details>) {
     placeholder="A link or a folder"
     value={edit @details.location}
   />
+  <label>
+    <input type="checkbox" aria-label="Wordless" checked={edit @details.is_wordless}/>
+    "Wordless"
+    <small>"It has no speech or text, so it counts as ready in every language."</small>
+  </label>
+  if @details.is_wordless.value() == true and not was_wordless {
+    <label><input type="checkbox" name="is_planned"/> "Its video isn't made yet"</label>
+  }
 }

@@ -4,21 +4,28 @@ import text_search
 import widgets/menus
 import ../../share/kinds { Kind }
 import ../../src/account
+import ../../src/languages
 import ../../src/pieces { Piece }
 import ./layout { Shell }
 import ./parts { KindIcon, VideoLocation }
 import ./piece_forms { EditPieceDialog, NewPieceDialog }
+import ./tick_boxes { TickBoxes }
 
 view PiecesScreen(edit search: Text = "", edit retired: Bool = false) at "/pieces" in Shell {
   live me = await Server.account.me()
   live all = await Server.pieces.list()
+  live all_languages = await Server.languages.list()
+  live shown_languages = @all_languages.filter(language => @retired or not language.is_retired)
   live shown = @all.filter(piece => {
     (@retired or not piece.is_retired) and text_search.contains(piece.details.name, @search)
   })
 
   <title>"Pieces"</title>
   <header>
-    <hgroup><h1>"Pieces"</h1><p>"Every ad is cut from one piece of each kind."</p></hgroup>
+    <hgroup>
+      <h1>"Pieces"</h1>
+      <p>"Every ad is cut from one piece of each kind. A tick says that its video is made."</p>
+    </hgroup>
     <div class="row piece-filters">
       <label><input type="checkbox" role="switch" checked={edit @retired}/>"Show retired"</label>
       <input
@@ -35,11 +42,21 @@ view PiecesScreen(edit search: Text = "", edit retired: Bool = false) at "/piece
       listed={@shown.filter(piece => piece.kind == kind)}
       is_searching={not @search.is_blank()}
       may_make={@me.may_make}
-    />
+    >
+      view ticks(piece) {
+        <TickBoxes piece={piece} offered={@shown_languages} may_make={@me.may_make}/>
+      }
+    </KindSection>
   }
 }
 
-view KindSection(kind: Kind, listed: List<Piece>, is_searching: Bool, may_make: Bool) {
+view KindSection(
+  kind: Kind,
+  listed: List<Piece>,
+  is_searching: Bool,
+  may_make: Bool,
+  ticks: view(Piece),
+) {
   var is_adding = false
 
   <section class="pieces" aria-label={kind.plural}>
@@ -54,7 +71,9 @@ view KindSection(kind: Kind, listed: List<Piece>, is_searching: Bool, may_make: 
     </header>
     if not listed.is_empty() {
       <ul class="list">
-        for piece in listed { <PieceRow piece={piece} may_make={may_make}/> }
+        for piece in listed {
+          <PieceRow piece={piece} may_make={may_make}>ticks(piece)</PieceRow>
+        }
       </ul>
     } else if is_searching {
       <p class="muted">"None match."</p>
@@ -67,7 +86,7 @@ view KindSection(kind: Kind, listed: List<Piece>, is_searching: Bool, may_make: 
   </section>
 }
 
-view PieceRow(piece: Piece, may_make: Bool) {
+view PieceRow(piece: Piece, may_make: Bool, children: view()) {
   live details = piece.details
   var is_editing = false
 
@@ -78,6 +97,7 @@ view PieceRow(piece: Piece, may_make: Bool) {
       if not @details.note.is_blank() { <small>{@details.note}</small> }
       <VideoLocation location={@details.location} label="Videos"/>
     </div>
+    children()
     if may_make {
       <menus.Menu class="ghost icon" aria-label="More for {@details.name}">
         view label() { <Icon name={icons.ellipsis}/> }

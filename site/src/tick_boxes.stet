@@ -1,0 +1,50 @@
+// The boxes in which artists tick off a piece's videos.
+import locale
+import ../../src/languages { Language }
+import ../../src/pieces { Piece }
+import ../../src/readiness { Version, Video }
+
+pub view TickBoxes(piece: Piece, offered: List<Language>, may_make: Bool) {
+  <div class="ticks" role="group" aria-label="Videos of {piece.details.name}">
+    if piece.details.is_wordless {
+      <TickBox piece={piece} version={:wordless} may_make={may_make}/>
+    } else if offered.is_empty() {
+      <a href="/">"There are no languages to tick yet."</a>
+    } else {
+      for language in offered {
+        <TickBox
+          piece={piece}
+          version={:in_language(language.id)}
+          language={language.name}
+          may_make={may_make}
+        />
+      }
+    }
+  </div>
+}
+
+view TickBox(piece: Piece, version: Version, language: Str = "every language", may_make: Bool) {
+  live video = Video { piece_id: piece.id, version }
+  live tick = piece.ticks.first_where(it => it.version == version)
+
+  // The box shows the value that's being saved until the server replies.
+  live is_made = Server.pieces.set_made.pending_for(@video)?.is_made else (@tick is not none)
+
+  <label
+    class="tick"
+    class.wordless={version is :wordless}
+    class.made={@is_made}
+    data-tip={@tick.map(it => "Ticked by {it.artist}, {locale.moment_date(it.at)}")}
+  >
+    <input
+      type="checkbox"
+      aria-label="{piece.details.name} in {language}"
+      checked={@is_made}
+      disabled={not may_make}
+      on.change={Server.pieces.set_made(@video, checked)}
+    />
+    <span>
+      if version is :wordless { "Wordless: one video for every language" } else { {language} }
+    </span>
+  </label>
+}
