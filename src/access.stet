@@ -23,6 +23,12 @@ pub fn as_artist(user: User) -> Viewer {
   viewer
 }
 
+pub fn as_marketer(user: User) -> Viewer {
+  viewer = as_viewer(user)
+  if not viewer.role.may(:order) { fail calls.forbidden("Only marketers can order ads.") }
+  viewer
+}
+
 // ## Languages
 
 // By id, in the order that they were added.
@@ -48,3 +54,24 @@ pub fn State.piece(self, _viewer: Viewer, id: Str) -> Piece {
 }
 
 pub fn State.put_piece(edit self, id: Str, take piece: Piece) { @pieces.put(id, piece) }
+
+// ## Ads
+
+// Returns the ad's number.
+pub fn State.find_or_add_ad(edit self, recipe: Recipe) -> Int {
+  if @ads.find(it => it.recipe, recipe) is some((number, _)) { return number }
+  next = @ads.size() + 1
+  @ads.insert(next, Ad { recipe })
+  next
+}
+
+// ## Orders
+// These take the order's owner from the Viewer, so they can't reach anyone else's.
+
+pub fn State.own_order(self, viewer: Viewer, number: Int) -> Order? {
+  @orders.get((number, viewer.id))
+}
+
+pub fn State.put_order(edit self, viewer: Viewer, number: Int, take order: Order) {
+  @orders.put((number, viewer.id), order)
+}

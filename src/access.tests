@@ -1,11 +1,15 @@
 import server/access_test { Customer }
-import server/scenarios { anonymous }
+import server/scenarios { TestClient, anonymous }
 import server/two_worlds
 import ./account { joined, signed_in }
 import ./main { play }
 import ./people { invited }
+import ./readiness { Video }
+import ./recipe { Choice }
+import ./studio { open_studio }
 import ./languages
 import ./pieces
+import ./orders { due_on }
 
 // This finds each export by itself, and fails if a role can use one that isn't listed for it below.
 // Everyone in the studio works on the same rows, so all the routes are shared.
@@ -19,20 +23,23 @@ test "each route refuses the roles that may not use it" with scenarios {
 test "only an admin can tell what someone's email address is" with scenarios {
   set_time_limit(5m)
   two_worlds.run(play, worlds => {
-    (admin, (bo, _)) = (signed_in("admin"), invited("bo", :artist))
+    (admin, studio) = (signed_in("admin"), open_studio())
+    studio.order(studio.mia, "Dragon Boss Install English")
     _ = worlds.secretly_either(
       owner: admin,
-      outsiders: [bo, anonymous()],
+      outsiders: [copy studio.ada, copy studio.mia, anonymous()],
       () => admin.post_call(Server.people.invite("Ann", "ann@example.com", :marketer)),
       () => admin.post_call(Server.people.invite("Ann", "amy@example.com", :marketer)),
     )
+
+    studio.order(studio.mia, "Dragon Boss Install German")
   })
 }
 
 // Each role is refused everything but these, so a route that's added later is refused too.
 const for_anyone = "/_calls/account/* /_calls/reset/* /_calls/session /_calls/sign_out"
 const for_viewers = "{for_anyone} /_calls/languages/list /_calls/pieces/list"
-const for_marketers = for_viewers
+const for_marketers = "{for_viewers} /_calls/orders/*"
 const for_artists = "{for_viewers} /_calls/languages/* /_calls/pieces/*"
 
 // This is called twice, on one server.
@@ -43,8 +50,11 @@ fn set_up_users(name: Str) -> Customer {
   (marketer, _) = invited("marketer-{name}", :marketer)
   (leaver, leaver_id) = invited("left-{name}", :admin)
   admin.send(Server.people.set_disabled(leaver_id, true))
-  _ = artist.send(Server.languages.add("Language {name}"))
-  _ = artist.send(Server.pieces.add(:opening, pieces.Details { name: "Opening {name}" }))
+  choice = add_parts(artist, name)
+  _ = marketer.send(Server.orders.place(choice, due_on("2027-06-01")))
+  spoken = artist.send(Server.pieces.add(:opening, pieces.Details { name: "Spoken {name}" }))
+  video = Video { piece_id: spoken, version: :in_language(choice.languages[0]) }
+  artist.send(Server.pieces.set_made(video, true))
   Customer {
     people: [copy artist, copy marketer],
     staff: [admin],
@@ -56,5 +66,16 @@ fn set_up_users(name: Str) -> Customer {
       (marketer, "/_calls/* except {for_marketers}"),
       (artist, "/_calls/* except {for_artists}"),
     ],
+  }
+}
+
+// Adds a language and one wordless piece of each kind.
+fn add_parts(artist: TestClient, name: Str) -> Choice {
+  details = pieces.Details { name: "Piece {name}", is_wordless: true }
+  Choice {
+    openings: [artist.send(Server.pieces.add(:opening, details))],
+    scenes: [artist.send(Server.pieces.add(:scene, details))],
+    closings: [artist.send(Server.pieces.add(:closing, details))],
+    languages: [artist.send(Server.languages.add("Language {name}"))],
   }
 }

@@ -9,7 +9,7 @@ pub State is saved_state.Stored {
 
   fn rules(before: State, after: State, edit tx: saved_state.Tx) {
     // A new table won't compile until it's listed here.
-    State { names, languages, pieces } = after
+    State { names, languages, pieces, ads, orders } = after
     role = roles.with_rank(tx.role)
 
     only_own_name = names.all_changes(before.names, (member_id, _, _) => member_id == tx.user_id)
@@ -31,5 +31,37 @@ pub State is saved_state.Stored {
       "only artists change a piece, and none is deleted or changes its kind",
       artists_keep_pieces,
     )
+
+    ads_stay = ads.all_changes(before.ads, (_, old_ad, ad) => {
+      old_ad is none or old_ad?.recipe == ad?.recipe
+    })
+
+    tx.guard_rule("an ad is never removed, and what it's made of never changes", ads_stay)
+
+    only_own_orders = orders.all_changes(before.orders, (id, _, _) => id.1 == tx.user_id)
+    tx.guard_rule("nobody can place, change or cancel someone else's order", only_own_orders)
+
+    marketers_order = orders.all_changes(before.orders, (_, old_order, _) => {
+      old_order is not none or role.may(:order)
+    })
+
+    tx.guard_rule("only marketers place orders", marketers_order)
   }
+
+  // Nothing that these refer to is ever removed, so only the rows that refer need testing.
+  fn invariants(before: State, after: State, edit checks: saved_state.Checks) {
+    State { ads, orders, .. } = after
+    has_its_parts = ads.all_new_values(before.ads, ad => ad.recipe, it => after.has_parts_of(it))
+    checks.guard_rule("an ad has one piece of each kind, and a language", has_its_parts)
+
+    ad_exists = orders.all_changes(before.orders, (id, _, order) => order is none or ads.has(id.0))
+    checks.guard_rule("an order's ad exists", ad_exists)
+  }
+}
+
+fn State.has_parts_of(self, recipe: Recipe) -> Bool {
+  @pieces.get(recipe.opening)?.kind == :opening
+    and @pieces.get(recipe.scene)?.kind == :scene
+    and @pieces.get(recipe.closing)?.kind == :closing
+    and @languages.has(recipe.language)
 }

@@ -1,10 +1,20 @@
 // These tests break each rule on purpose. The mutations never do, so nothing else would notice if
 // one were weakened.
 
+const in_english = Recipe { opening: "intro", scene: "play", closing: "end", language: "en" }
+const in_german = Recipe { ..in_english, language: "de" }
+const an_order = Order { campaign: "", due: none, at: Moment.epoch() }
+
+// Mia has ordered ad 1, which is in English.
 fn sample_state() -> State {
   var sample = State {}
   sample.languages.insert("en", Language { name: "English" })
+  sample.languages.insert("de", Language { name: "German" })
   sample.pieces.insert("intro", Piece { kind: :opening, name: "Intro" })
+  sample.pieces.insert("play", Piece { kind: :scene, name: "Play" })
+  sample.pieces.insert("end", Piece { kind: :closing, name: "End" })
+  sample.ads.insert(1, Ad { recipe: in_english })
+  sample.orders.insert((1, "mia"), an_order)
   sample
 }
 
@@ -36,4 +46,37 @@ test "only artists change a piece, and none is deleted or changes its kind" {
   expect not is_allowed("mia", :marketer, db => db.pieces.put(id, hook))
   expect not is_allowed("ada", :admin, db => db.pieces.remove("intro"))
   expect not is_allowed("ada", :admin, db => db.pieces.put("intro", Piece { ..hook, kind: :scene }))
+}
+
+test "an ad is never removed, and what it's made of never changes" {
+  expect not is_allowed("mia", :admin, db => db.ads.remove(1))
+  expect not is_allowed("mia", :admin, db => db.ads.put(1, Ad { recipe: in_german }))
+}
+
+test "nobody can place, change or cancel someone else's order" {
+  expect is_allowed("mia", :marketer, db => db.orders.remove((1, "mia")))
+  role = each(Role.marketer, Role.admin)
+  expect not is_allowed("max", role, db => db.orders.remove((1, "mia")))
+  edited = Order { ..an_order, campaign: "Spring" }
+  expect not is_allowed("max", role, db => db.orders.put((1, each("mia", "meg")), edited))
+}
+
+test "only marketers place orders" {
+  expect is_allowed("max", :marketer, db => db.orders.put((1, "max"), an_order))
+  expect not is_allowed("ada", :artist, db => db.orders.put((1, "ada"), an_order))
+}
+
+test "an ad has one piece of each kind, and a language" {
+  expect is_allowed("mia", :marketer, db => db.ads.put(2, Ad { recipe: in_german }))
+  recipe = each(
+    Recipe { ..in_german, opening: "play" },
+    Recipe { ..in_german, scene: "end" },
+    Recipe { ..in_german, closing: "gone" },
+    Recipe { ..in_german, language: "xx" },
+  )
+  expect not is_allowed("mia", :marketer, db => db.ads.put(2, Ad { recipe }))
+}
+
+test "an order's ad exists" {
+  expect not is_allowed("mia", :marketer, db => db.orders.put((2, "mia"), an_order))
 }

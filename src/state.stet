@@ -4,6 +4,7 @@ part access
 part rules
 
 import calls
+import time
 import unicode
 import server/backend { User }
 import server/members
@@ -11,6 +12,7 @@ import server/saved_state
 import server/store
 import ../share/kinds { Kind }
 import ./readiness { Progress }
+import ./recipe { Recipe }
 import ./roles { Role }
 
 // A form shows the message that follows each `where`.
@@ -37,12 +39,28 @@ pub data Piece {
   is_retired: Bool = false,
 }
 
+// An ad is added when it's first ordered. It's never removed, so it keeps its number.
+pub data Ad { recipe: Recipe }
+
+pub data AdIndexes { recipe: store.Index<Recipe> }
+
+pub AdIndexes is store.Indexes<Int, Ad> {
+  // The store refuses a second ad with the same recipe.
+  fn add_keys(edit self, _number: Int, ad: Ad) { @recipe.add_unique(ad.recipe) }
+}
+
+pub type Campaign = Text where it.char_count() <= 60, "Keep this to 60 characters."
+
+pub data Order { campaign: Campaign, due: time.Date?, at: Moment }
+
 // The studio's tables are private to this module, so other code has to ask access.stet for a row.
 pub type State {
   // By user id. Show these to others, and not email addresses.
   pub names: store.Table<Text, UserName> = store.Table(),
   languages: store.Table<Text, Language> = store.Table(),  // by id
-  pieces: store.Table<Text, Piece> = store.Table(),        // by id
+  pieces: store.Table<Text, Piece> = store.Table(),  // by id
+  ads: store.Table<Int, Ad, store.InMemory, AdIndexes> = store.Table(),  // by number, from 1
+  orders: store.Table<(Int, Text), Order> = store.Table(),  // by the ad's number and the user's id
 }
 
 pub State is store.Tables

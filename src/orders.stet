@@ -1,0 +1,78 @@
+// Marketers' orders. Each is one person's request for one ad, which others may have ordered too.
+import calls
+import time
+import server/backend { Now, User }
+import ../share/kinds { Kind }
+import ./recipe { Choice, Recipe }
+import ./state { as_marketer, Campaign, Order, State, Viewer }
+
+// A few ticks too many on the form would otherwise bury the artists' ranking.
+const max_ads_at_once = 500
+
+pub data Terms { campaign: Campaign = "", due: time.Date? = none }
+
+// `repeated` counts the ads that this marketer had ordered already. Those orders are left alone.
+pub data Receipt { placed: Int = 0, repeated: Int = 0 }
+
+export mutation place(
+  user: User,
+  now: Now,
+  edit db: State,
+  choice: Choice,
+  terms: Terms,
+) -> Receipt {
+  marketer = as_marketer(user)
+  recipes = recipes_of(choice)
+  if recipes.is_empty() {
+    fail calls.invalid("Choose an opening, a gameplay scene, a closing card and a language.")
+  }
+
+  check_not_past(terms.due, now)
+  var receipt = Receipt {}
+  for recipe in recipes {
+    check_can_order(db, marketer, recipe)
+    number = db.find_or_add_ad(recipe)
+    if db.own_order(marketer, number) is none {
+      db.put_order(marketer, number, Order { campaign: terms.campaign, due: terms.due, at: now })
+      receipt.placed += 1
+    } else {
+      receipt.repeated += 1
+    }
+  }
+
+  receipt
+}
+
+fn recipes_of(choice: Choice) -> List<Recipe> {
+  choice.recipes(max_ads_at_once) else fail calls.invalid(
+    "That's more than {max_ads_at_once} ads. Order them in smaller batches."
+  )
+}
+
+fn check_can_order(db: State, marketer: Viewer, recipe: Recipe) {
+  check_piece(db, marketer, recipe.opening, :opening)
+  check_piece(db, marketer, recipe.scene, :scene)
+  check_piece(db, marketer, recipe.closing, :closing)
+  language = db.language(marketer, recipe.language)
+  if language.is_retired { fail has_been_retired(language.name) }
+}
+
+fn check_piece(db: State, marketer: Viewer, id: Str, kind: Kind) {
+  piece = db.piece(marketer, id)
+  if piece.kind != kind {
+    fail calls.invalid("{piece.name} isn't one of the {kind.plural.lower_ascii()}.")
+  }
+
+  if piece.is_retired { fail has_been_retired(piece.name) }
+}
+
+fn has_been_retired(name: Str) -> calls.CallError {
+  calls.invalid("{name} has been retired, so it can't be ordered.")
+}
+
+// The server doesn't know the marketer's time zone, so a day has passed once it has everywhere.
+fn check_not_past(due: time.Date?, now: Moment) {
+  if due is some(day) and day < time.date(now - 12h) {
+    fail calls.invalid("That day has already passed.", field: "due")
+  }
+}

@@ -1,0 +1,69 @@
+// A small studio for scenes to start from. Tests name its pieces and languages, and not their ids.
+import calls { ExportCall }
+import server/scenarios { TestClient }
+import ../share/kinds { Kind }
+import ./languages
+import ./orders { Receipt, Terms }
+import ./people { invited }
+import ./pieces { Details }
+import ./readiness { Video }
+import ./recipe { Choice }
+
+// Ada is an artist, and Mia and Max are marketers.
+pub data Studio { ada: TestClient, mia: TestClient, max: TestClient, ids: Map<Text, Text> = Map() }
+
+// The languages are English, German and Japanese.
+//
+//     Openings         Dragon (made in English), Rescue (not made)
+//     Gameplay scenes  Boss (wordless and made), Puzzle (wordless, but only planned)
+//     Closing cards    Install (made in English and German), Bonus (not made)
+pub fn open_studio() -> Studio {
+  var studio = Studio {
+    ada: invited("ada", :artist).0,
+    mia: invited("mia", :marketer).0,
+    max: invited("max", :marketer).0,
+  }
+
+  for name in ["English", "German", "Japanese"] { studio.add_language(name) }
+  for name in ["Dragon", "Rescue"] { studio.add_piece(:opening, Details { name }) }
+  studio.add_piece(:scene, Details { name: "Boss", is_wordless: true })
+  studio.add_piece(:scene, Details { name: "Puzzle", is_wordless: true }, is_planned: true)
+  for name in ["Install", "Bonus"] { studio.add_piece(:closing, Details { name }) }
+  for video in ["Dragon English", "Install English", "Install German"] { studio.tick(video) }
+  studio
+}
+
+pub fn Studio.add_language(edit self, name: Str) {
+  @ids[name] = @ada.send(Server.languages.add(name))
+}
+
+pub fn Studio.add_piece(edit self, kind: Kind, details: Details, is_planned: Bool = false) {
+  @ids[details.name] = @ada.send(Server.pieces.add(kind, details, is_planned))
+}
+
+pub fn Studio.id(self, name: Str) -> Text { @ids.get(name) else panic("there's no {name}") }
+
+// Reads "Dragon German", or just "Puzzle" for a wordless piece.
+pub fn Studio.video(self, names: Str) -> Video {
+  (piece, language) = names.cut(' ')
+  name = language else return Video { piece_id: @id(piece), version: :wordless }
+  Video { piece_id: @id(piece), version: :in_language(@id(name)) }
+}
+
+pub fn Studio.tick(self, video: Str, is_made: Bool = true) {
+  @ada.send(Server.pieces.set_made(@video(video), is_made))
+}
+
+// Reads "Dragon,Rescue Boss Install English,German", which is four ads.
+pub fn Studio.choice(self, names: Str) -> Choice {
+  lists = names.split(' ').list().map(list => list.split(',').list().map(name => @id(name)))
+  Choice { openings: lists[0], scenes: lists[1], closings: lists[2], languages: lists[3] }
+}
+
+pub fn Studio.ordering(self, names: Str, terms: Terms = Terms {}) -> ExportCall<Receipt> {
+  Server.orders.place(@choice(names), terms)
+}
+
+pub fn Studio.order(self, marketer: TestClient, names: Str, terms: Terms = Terms {}) {
+  _ = marketer.send(@ordering(names, terms))
+}
