@@ -6,6 +6,8 @@
   --radius: 0.6rem;
   --ready: light-dark(#146c3a, #7ee2a8);
   --ready-wash: light-dark(#e3f6ea, #12301f);
+  --missing: light-dark(#8a4b00, #fcc96b);
+  --missing-wash: light-dark(#fff4dc, #38290c);
 }
 
 /* The frame */
@@ -37,3 +39,18 @@ h2:has(> .kind-icon) { display: flex; align-items: center; gap: 0.5rem }
 
 .location { display: flex; align-items: center; gap: 0.25rem; width: fit-content; font-size: 0.8125rem; overflow-wrap: anywhere }
 .location svg { width: 0.9em; height: 0.9em }
+
+/* An ad's pieces */
+.part { display: inline-flex; align-items: center; gap: 0.4rem; padding: 0.15rem 0.5rem; margin-inline-start: -0.5rem; border: 1px dashed transparent; border-radius: 1rem }
+.part svg { flex: none; width: 0.95em; height: 0.95em }
+.part.missing { border-color: color-mix(in oklab, var(--missing) 55%, transparent); background: var(--missing-wash); color: var(--missing); font-weight: 550 }
+.two-lines { line-height: 1.3 }
+.two-lines small { display: block; color: var(--muted-foreground) }
+
+/* The tabs of the ads are tiles, each with its count. */
+[role=tablist] { display: grid; grid-auto-flow: column; grid-auto-columns: 1fr; gap: 0.75rem; width: auto; padding: 0; border: 0; background: none; box-shadow: none }
+[role=tab] { display: grid; justify-items: start; justify-content: start; align-content: start; gap: 0; height: auto; margin: 0; padding: 0.75rem 1rem; border: 1px solid var(--border); border-radius: var(--radius); background: var(--card); box-shadow: none; text-align: start; white-space: normal }
+[role=tab][aria-selected=true] { border-color: var(--primary); box-shadow: inset 0 0 0 1px var(--primary); background: color-mix(in oklab, var(--primary) 5%, var(--card)) }
+[role=tab] .count { font-size: 1.75rem; font-weight: 700; line-height: 1.2; color: var(--foreground) }
+[role=tab] .count.ready { color: var(--ready) }
+[role=tab] .count.waiting { color: var(--missing) }

@@ -57,6 +57,9 @@ pub fn State.put_piece(edit self, id: Str, take piece: Piece) { @pieces.put(id, 
 
 // ## Ads
 
+// By number.
+pub fn State.all_ads(self, _viewer: Viewer) -> Map<Int, Ad> { @ads.all().to_map() }
+
 // Returns the ad's number.
 pub fn State.find_or_add_ad(edit self, recipe: Recipe) -> Int {
   if @ads.find(it => it.recipe, recipe) is some((number, _)) { return number }
@@ -66,8 +69,15 @@ pub fn State.find_or_add_ad(edit self, recipe: Recipe) -> Int {
 }
 
 // ## Orders
-// These take the order's owner from the Viewer, so they can't reach anyone else's.
 
+// Everyone in the studio may see who has ordered an ad. The result is by user id.
+pub fn State.orders_for(self, _viewer: Viewer, number: Int) -> Map<Text, Order> {
+  var found = Map<Text, Order>()
+  for row in @orders.all().under(number) { found[row.key().1] = row.value() }
+  found
+}
+
+// The rest take the order's owner from the Viewer, so they can't reach anyone else's.
 pub fn State.own_order(self, viewer: Viewer, number: Int) -> Order? {
   @orders.get((number, viewer.id))
 }

@@ -38,7 +38,7 @@ test "only an admin can tell what someone's email address is" with scenarios {
 
 // Each role is refused everything but these, so a route that's added later is refused too.
 const for_anyone = "/_calls/account/* /_calls/reset/* /_calls/session /_calls/sign_out"
-const for_viewers = "{for_anyone} /_calls/languages/list /_calls/pieces/list"
+const for_viewers = "{for_anyone} /_calls/ads/* /_calls/languages/list /_calls/pieces/list"
 const for_marketers = "{for_viewers} /_calls/orders/*"
 const for_artists = "{for_viewers} /_calls/languages/* /_calls/pieces/*"
 
@@ -54,7 +54,7 @@ fn set_up_users(name: Str) -> Customer {
   _ = marketer.send(Server.orders.place(choice, due_on("2027-06-01")))
   spoken = artist.send(Server.pieces.add(:opening, pieces.Details { name: "Spoken {name}" }))
   video = Video { piece_id: spoken, version: :in_language(choice.languages[0]) }
-  artist.send(Server.pieces.set_made(video, true))
+  for is_made in [true, false, true] { artist.send(Server.pieces.set_made(video, is_made)) }
   Customer {
     people: [copy artist, copy marketer],
     staff: [admin],

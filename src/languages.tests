@@ -5,7 +5,7 @@ import ./people { invited }
 
 test "an artist adds languages, but not the same one twice" with scenarios, test_tabs {
   play(() => {
-    tab = invited("ada", :artist).0.open_tab("/")
+    tab = invited("ada", :artist).0.open_tab("/languages")
     expect tab.is_visible("There are no languages yet.")
     for name in ["English", "German", " english "] {
       tab.type("New language", name)
@@ -20,7 +20,7 @@ test "an artist adds languages, but not the same one twice" with scenarios, test
 test "a marketer isn't offered a way to add a language, and is refused" with scenarios, test_tabs {
   play(() => {
     (mia, _) = invited("mia", :marketer)
-    expect not mia.open_tab("/").is_visible("New language")
+    expect not mia.open_tab("/languages").is_visible("New language")
     expect mia.send(Server.languages.add("Dutch")) fails e
       and e.message == "Only artists can do that."
   })

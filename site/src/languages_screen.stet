@@ -3,7 +3,7 @@ import ../../src/account
 import ../../src/languages
 import ./layout { Shell }
 
-view LanguagesScreen() at "/" in Shell {
+view LanguagesScreen() at "/languages" in Shell {
   live me = await Server.account.me()
   live all = await Server.languages.list()
 

@@ -31,8 +31,11 @@ pub view Shell(children: view()) in Layout {
     <header>
       <a class="brand" href="/"><Icon name={icons.clapperboard}/>"Splice"</a>
       <nav>
+        <NavLink href="/" section=""><Icon name={icons.film}/>"Ads"</NavLink>
         <NavLink href="/pieces" section="pieces"><Icon name={icons.puzzle}/>"Pieces"</NavLink>
-        <NavLink href="/" section=""><Icon name={icons.languages}/>"Languages"</NavLink>
+        <NavLink href="/languages" section="languages">
+          <Icon name={icons.languages}/>"Languages"
+        </NavLink>
         if @me.role is :admin {
           <NavLink href="/people" section="people"><Icon name={icons.users}/>"People"</NavLink>
         }

@@ -1,6 +1,10 @@
 // Small views that several screens use.
 import icons { Icon }
+import locale
+import time
 import ../../share/kinds { Kind }
+import ../../src/ads { Part }
+import ../../src/standing { Stage }
 
 pub view KindIcon(kind: Kind) {
   live icon = match kind {
@@ -23,5 +27,47 @@ pub view VideoLocation(location: Str, label: Str) {
     </a>
   } else if not location.is_blank() {
     <code class="location">{location}</code>
+  }
+}
+
+// One of an ad's pieces, which stands out if it's missing.
+pub view PartChip(part: Part, kind: Kind) {
+  <span class="part" class.missing={part.is_missing}>
+    if part.is_missing {
+      <Icon name={icons.circle_dashed}/>
+      <span class="sr-only">"Missing: "</span>
+    } else {
+      <KindIcon kind={kind}/>
+    }
+    {part.name}
+  </span>
+}
+
+pub view StageBadge(stage: Stage, parts: List<Part>) {
+  match stage {
+    :ready => <span class="badge success">"Ready"</span>
+    :waiting => <span class="badge warning">"Lacks {parts.count(part => part.is_missing)}"</span>
+  }
+}
+
+pub view DueDate(due: time.Date?) {
+  var today = locale.local_date(Clock.now())
+
+  // A screen may be left open overnight.
+  task live {
+    loop {
+      await sleep(10m)
+      @today = locale.local_date(Clock.now())
+    }
+  }
+
+  day = due else return
+  is_this_year = @today?.year == day.year
+  text = locale.date(day, if is_this_year { :month_and_day } else { :medium })
+
+  if @today is some(today) and day < today {
+    <span class="danger">"{text}, late"</span>
+  } else {
+    <span>{text}</span>
   }
 }

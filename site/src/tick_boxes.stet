@@ -9,7 +9,7 @@ pub view TickBoxes(piece: Piece, offered: List<Language>, may_make: Bool) {
     if piece.details.is_wordless {
       <TickBox piece={piece} version={:wordless} may_make={may_make}/>
     } else if offered.is_empty() {
-      <a href="/">"There are no languages to tick yet."</a>
+      <a href="/languages">"There are no languages to tick yet."</a>
     } else {
       for language in offered {
         <TickBox

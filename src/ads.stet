@@ -1,0 +1,80 @@
+// The ads that have been ordered, and what each one lacks.
+import fields
+import time
+import server/backend { User }
+import ./account { name_of }
+import ./catalog { Catalog }
+import ./readiness { Video }
+import ./standing { all_standings, Stage, Standing }
+import ./state { as_viewer, State, Viewer }
+
+pub data Part { name: Text, is_missing: Bool }
+
+// The lists of names are joined, so that a table can search and sort them.
+pub data Ad {
+  key number: Int,
+  opening: Part,
+  scene: Part,
+  closing: Part,
+  language: Text,
+  stage: Stage,
+  marketers: Text,
+  campaigns: Text,
+  due: time.Date?,
+  is_mine: Bool,
+}
+
+pub Ad is fields.Fields
+
+// Which ads to list. The open ones are those that are ready or waiting.
+pub type Shelf = open | ready | waiting
+
+table Shelf.holds(self, stage: Stage) -> Bool {
+  :open    | :ready or :waiting => true
+  :ready   | :ready             => true
+  :waiting | :waiting           => true
+  _        | _                  => false
+}
+
+// `counts` has the number of ads on each shelf.
+pub data Board { ads: List<Ad>, counts: List<(Shelf, Int)> }
+
+export query board(user: User, db: State, shelf: Shelf, only_mine: Bool) -> Board {
+  viewer = as_viewer(user)
+  catalog = Catalog(db, viewer)
+  var standings = all_standings(db, viewer, catalog)
+  if only_mine { standings.retain(standing => standing.orders.has(viewer.id)) }
+
+  counts = Shelf.all.map(it => (it, standings.count(standing => it.holds(standing.stage()))))
+  standings.retain(standing => shelf.holds(standing.stage()))
+  Board { ads: standings.map(standing => describe(db, viewer, catalog, standing)), counts }
+}
+
+fn describe(db: State, viewer: Viewer, catalog: Catalog, standing: Standing) -> Ad {
+  recipe = standing.ad.recipe
+  var campaigns = List<Text>()
+  for _, order in standing.orders {
+    campaign: Text = order.campaign.trim()
+    if not campaign.is_empty() and not campaigns.has(campaign) { campaigns.push(campaign) }
+  }
+
+  Ad {
+    number: standing.number,
+    opening: part_of(catalog, standing.lacks, recipe.opening),
+    scene: part_of(catalog, standing.lacks, recipe.scene),
+    closing: part_of(catalog, standing.lacks, recipe.closing),
+    language: catalog.language_name(recipe.language),
+    stage: standing.stage(),
+    marketers: standing.orders.map((user_id, _) => name_of(db, user_id)).sorted().join(", "),
+    campaigns: campaigns.sorted().join(", "),
+    due: standing.due(),
+    is_mine: standing.orders.has(viewer.id),
+  }
+}
+
+pub fn part_of(catalog: Catalog, lacks: [Video], piece_id: Str) -> Part {
+  Part {
+    name: catalog.piece(piece_id).name,
+    is_missing: lacks.any(video => video.piece_id == piece_id),
+  }
+}

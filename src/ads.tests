@@ -1,0 +1,81 @@
+import test_tabs { BrowserTab, css, wait }
+import server/scenarios
+import ./main { play }
+import ./orders { due_on, Terms }
+import ./studio { open_studio }
+
+with scenarios
+
+// What each row of the table shows, with its cells joined.
+pub fn table_rows(tab: BrowserTab) -> List<Text> {
+  List.filled_by(tab.count(css("tbody tr")), i => {
+    tab.texts(css("tbody tr:nth-child({i + 1}) > *"))
+      .filter(cell => not cell.is_empty())
+      .join(" | ")
+  })
+}
+
+pub fn shelf_counts(tab: BrowserTab) -> List<Text> { tab.texts(css("[role=tab] .count")) }
+
+test "each ad is listed once with what it lacks, and ready ones come first" with test_tabs {
+  play(() => {
+    studio = open_studio()
+    tab = studio.ada.open_tab("/")
+    expect tab.is_visible("There are no open orders.")
+
+    studio.order(studio.mia, "Rescue Puzzle Bonus Japanese")
+    studio.order(studio.mia, "Dragon Boss Install German,English", due_on("2027-03-09"))
+    studio.order(studio.max, "Dragon Boss Install German", Terms {
+      ..due_on("2027-03-05"),
+      campaign: "Spring",
+    })
+
+    wait(15s)
+    expect shelf_counts(tab) == ["3", "1", "2"]
+    expect table_rows(tab) == [
+      "#3 | Ready | Dragon | Boss | Install | English | mia | Mar 9",
+      "#2 | Lacks 1 | Missing: Dragon | Boss | Install | German | max, mia Spring | Mar 5",
+      "#1 | Lacks 3 | Missing: Rescue | Missing: Puzzle | Missing: Bonus | Japanese | mia",
+    ]
+  })
+}
+
+test "a wordless piece is ready in a language that's added later, and no other is" with test_tabs {
+  play(() => {
+    var studio = open_studio()
+    studio.add_language("Korean")
+    studio.order(studio.mia, "Dragon Boss Install Korean")
+    tab = studio.mia.open_tab("/")
+    expect tab.texts(css(".missing")) == ["Missing: Dragon", "Missing: Install"]
+  })
+}
+
+test "an ad moves between the shelves as its piece is ticked and unticked" with test_tabs {
+  play(() => {
+    studio = open_studio()
+    studio.order(studio.mia, "Dragon Boss Install German")
+    tab = studio.mia.open_tab("/?shelf=ready")
+    expect tab.is_visible("No ad can be assembled right now.")
+    studio.tick("Dragon German")
+    wait(15s)
+    expect table_rows(tab) == ["#1 | Ready | Dragon | Boss | Install | German | mia"]
+    studio.tick("Boss", is_made: false)
+    wait(15s)
+    tab.click(css("[role=tab] .waiting"))
+    expect table_rows(tab) == ["#1 | Lacks 1 | Dragon | Missing: Boss | Install | German | mia"]
+  })
+}
+
+test "Only mine keeps the ads that are shared, and a day that passes is late" with test_tabs {
+  play(() => {
+    studio = open_studio()
+    studio.order(studio.mia, "Dragon Boss Install English,German")
+    studio.order(studio.max, "Dragon Boss Install English", due_on("2027-03-01"))
+    tab = studio.max.open_tab("/")
+    tab.click("Only mine")
+    expect shelf_counts(tab) == ["1", "1", "0"]
+    expect table_rows(tab) == ["#1 | Ready | Dragon | Boss | Install | English | max, mia | Mar 1"]
+    wait(24h)
+    expect tab.is_visible("Mar 1, late")
+  })
+}

@@ -1,0 +1,34 @@
+// The pieces and languages as they are now, and what an ad lacks of them.
+import ./readiness { Video }
+import ./recipe { Recipe }
+import ./state { Language, Piece, State, Viewer }
+
+// Both are by id.
+pub data Catalog { pieces: Map<Text, Piece>, languages: Map<Text, Language> }
+
+pub fn Catalog.new(db: State, viewer: Viewer) -> Catalog {
+  Catalog { pieces: db.all_pieces(viewer), languages: db.all_languages(viewer) }
+}
+
+pub fn Catalog.piece(self, id: Str) -> read Piece {
+  @pieces.get(id) else panic("an ad's pieces are never deleted")
+}
+
+pub fn Catalog.language_name(self, id: Str) -> Text {
+  @languages.get(id)?.name else panic("a language is never deleted")
+}
+
+// The videos that have to be made before this ad can be assembled, in the order that they play.
+pub fn Catalog.lacks(self, recipe: Recipe) -> List<Video> {
+  var lacking = List<Video>()
+  if @missing(recipe.opening, recipe.language) is some(video) { lacking.push(video) }
+  if @missing(recipe.scene, recipe.language) is some(video) { lacking.push(video) }
+  if @missing(recipe.closing, recipe.language) is some(video) { lacking.push(video) }
+  lacking
+}
+
+fn Catalog.missing(self, piece_id: Str, language_id: Str) -> Video? {
+  progress = @piece(piece_id).progress
+  if progress.is_ready_in(language_id) { return none }
+  Video { piece_id, version: progress.version_for(language_id) }
+}

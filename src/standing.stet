@@ -1,0 +1,26 @@
+// Where each ad stands. Nothing here is saved, so it can't fall behind the ticks and the orders.
+import time
+import ./catalog { Catalog }
+import ./readiness { Video }
+import ./state { Ad, Order, State, Viewer }
+
+pub type Stage = ready | waiting
+
+// `orders` is by user id.
+pub data Standing { number: Int, ad: Ad, orders: Map<Text, Order>, lacks: List<Video> }
+
+pub fn Standing.new(db: State, viewer: Viewer, catalog: Catalog, number: Int, ad: Ad) -> Standing {
+  Standing { number, ad, orders: db.orders_for(viewer, number), lacks: catalog.lacks(ad.recipe) }
+}
+
+// Every ad, oldest first.
+pub fn all_standings(db: State, viewer: Viewer, catalog: Catalog) -> List<Standing> {
+  db.all_ads(viewer).map((number, ad) => Standing(db, viewer, catalog, number, ad))
+}
+
+pub fn Standing.stage(self) -> Stage {
+  if @lacks.is_empty() { :ready } else { :waiting }
+}
+
+// The first day by which anyone needs it.
+pub fn Standing.due(self) -> time.Date? { @orders.values().filter_map(order => order.due).min() }
