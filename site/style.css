@@ -11,7 +11,6 @@
 }
 
 /* The frame */
-.brand svg { color: var(--primary-text) }
 .me { flex-wrap: nowrap }
 .me > a { display: flex; align-items: center; gap: 0.5rem; color: inherit; text-decoration: none; line-height: 1.15 }
 .me small { display: block; color: var(--muted-foreground); text-transform: capitalize }
@@ -19,6 +18,7 @@
 
 /* Signing in */
 .welcome { display: grid; gap: 2rem 5rem; align-content: center; align-items: center; justify-content: center; grid-template-columns: repeat(auto-fit, minmax(min(20rem, 100%), 24rem)); min-height: 100dvh; padding: 1.5rem; background: radial-gradient(70rem 40rem at 15% 0, color-mix(in oklab, var(--primary) 16%, transparent), transparent) }
+.pitch p { margin: 0 }
 .pitch { display: grid; gap: 1rem; font-size: 1.25rem; color: var(--muted-foreground) }
 .wordmark { display: flex; align-items: center; gap: 0.3em; font-size: 3rem; font-weight: 750; letter-spacing: -0.03em; color: var(--foreground) }
 .wordmark svg { width: 1em; height: 1em; color: var(--primary-text) }

@@ -60,6 +60,10 @@ pub fn State.put_piece(edit self, id: Str, take piece: Piece) { @pieces.put(id, 
 // By number.
 pub fn State.all_ads(self, _viewer: Viewer) -> Map<Int, Ad> { @ads.all().to_map() }
 
+pub fn State.find_ad(self, _viewer: Viewer, recipe: Recipe) -> (Int, Ad)? {
+  @ads.find(it => it.recipe, recipe)
+}
+
 // Returns the ad's number.
 pub fn State.find_or_add_ad(edit self, recipe: Recipe) -> Int {
   if @ads.find(it => it.recipe, recipe) is some((number, _)) { return number }

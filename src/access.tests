@@ -52,6 +52,7 @@ fn set_up_users(name: Str) -> Customer {
   admin.send(Server.people.set_disabled(leaver_id, true))
   choice = add_parts(artist, name)
   _ = marketer.send(Server.orders.place(choice, due_on("2027-06-01")))
+  _ = marketer.send(Server.orders.preview(choice))
   spoken = artist.send(Server.pieces.add(:opening, pieces.Details { name: "Spoken {name}" }))
   video = Video { piece_id: spoken, version: :in_language(choice.languages[0]) }
   for is_made in [true, false, true] { artist.send(Server.pieces.set_made(video, is_made)) }

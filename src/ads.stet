@@ -65,11 +65,15 @@ fn describe(db: State, viewer: Viewer, catalog: Catalog, standing: Standing) -> 
     closing: part_of(catalog, standing.lacks, recipe.closing),
     language: catalog.language_name(recipe.language),
     stage: standing.stage(),
-    marketers: standing.orders.map((user_id, _) => name_of(db, user_id)).sorted().join(", "),
+    marketers: marketers_of(db, standing),
     campaigns: campaigns.sorted().join(", "),
     due: standing.due(),
     is_mine: standing.orders.has(viewer.id),
   }
+}
+
+pub fn marketers_of(db: State, standing: Standing) -> Text {
+  standing.orders.map((user_id, _) => name_of(db, user_id)).sorted().join(", ")
 }
 
 pub fn part_of(catalog: Catalog, lacks: [Video], piece_id: Str) -> Part {

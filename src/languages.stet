@@ -7,8 +7,10 @@ import ./state { as_artist, as_viewer, State, Viewer }
 pub type Name = state.Name
 pub data Language { key id: Text, name: Name, is_retired: Bool }
 
-export query list(user: User, db: State) -> List<Language> {
-  db.all_languages(as_viewer(user)).map((id, saved) => {
+export query list(user: User, db: State) -> List<Language> { all_for(db, as_viewer(user)) }
+
+pub fn all_for(db: State, viewer: Viewer) -> List<Language> {
+  db.all_languages(viewer).map((id, saved) => {
     Language { id, name: saved.name, is_retired: saved.is_retired }
   })
 }

@@ -1,13 +1,64 @@
 // Marketers' orders. Each is one person's request for one ad, which others may have ordered too.
 import calls
+import fields
 import time
 import server/backend { Now, User }
 import ../share/kinds { Kind }
+import ../share/limits { max_ads_at_once }
+import ./ads { marketers_of, Part, part_of }
+import ./catalog { Catalog }
+import ./languages { Language }
+import ./pieces { Piece }
 import ./recipe { Choice, Recipe }
+import ./standing { Stage, Standing }
 import ./state { as_marketer, Campaign, Order, State, Viewer }
 
-// A few ticks too many on the form would otherwise bury the artists' ranking.
-const max_ads_at_once = 500
+// What can be ordered now.
+pub data Menu { pieces: List<Piece>, languages: List<Language> }
+
+export query menu(user: User, db: State) -> Menu {
+  marketer = as_marketer(user)
+  Menu {
+    pieces: pieces.all_for(db, marketer).filter(piece => not piece.is_retired),
+    languages: languages.all_for(db, marketer).filter(language => not language.is_retired),
+  }
+}
+
+// An ad that a marketer is about to order. `marketers` are those who have ordered it already.
+pub data Prospect {
+  position: Int,
+  opening: Part,
+  scene: Part,
+  closing: Part,
+  language: Text,
+  stage: Stage,
+  marketers: Text,
+}
+
+pub Prospect is fields.Fields
+
+export query preview(user: User, db: State, choice: Choice) -> List<Prospect> {
+  marketer = as_marketer(user)
+  catalog = Catalog(db, marketer)
+  var prospects = List<Prospect>()
+  for position, recipe in recipes_of(choice) {
+    check_can_order(db, marketer, recipe)
+    lacks = catalog.lacks(recipe)
+    existing = db.find_ad(marketer, recipe)
+      .map(((number, ad)) => Standing(db, marketer, catalog, number, ad))
+    prospects.push(Prospect {
+      position,
+      opening: part_of(catalog, lacks, recipe.opening),
+      scene: part_of(catalog, lacks, recipe.scene),
+      closing: part_of(catalog, lacks, recipe.closing),
+      language: catalog.language_name(recipe.language),
+      stage: if lacks.is_empty() { :ready } else { :waiting },
+      marketers: existing.map(it => marketers_of(db, it)) else "",
+    })
+  }
+
+  prospects
+}
 
 pub data Terms { campaign: Campaign = "", due: time.Date? = none }
 

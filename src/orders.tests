@@ -1,4 +1,6 @@
-import server/scenarios { wait }
+import test_tabs { BrowserTab, css }
+import server/scenarios { becomes_true, wait }
+import ./ads { shelf_counts, table_rows }
 import ./main { play }
 import ./studio { open_studio }
 import ./pieces
@@ -47,5 +49,95 @@ test "an ad can't be due on a day that has passed in every time zone" {
       studio.ordering("Dragon Boss Install German", due_on("2027-02-28"))
     ) fails e and e.message == "That day has already passed."
     studio.order(studio.mia, "Dragon Boss Install German", due_on("2027-03-01"))
+  })
+}
+
+// ## Through the page
+
+fn tick_all(tab: BrowserTab, names: Str) {
+  for name in names.split(' ') { tab.click(name) }
+}
+
+test "a marketer sees what each combination lacks and who has it, and orders them" with test_tabs {
+  play(() => {
+    studio = open_studio()
+    studio.order(studio.max, "Dragon Boss Install German")
+    studio.order(studio.mia, "Rescue Boss Install German")
+    tab = studio.mia.open_tab("/order")
+    expect tab.texts(css(".offer small"))[..6] == [
+      "Made in 1 language",
+      "Not made yet",
+      "Wordless, ready in every language",
+      "Wordless, not made yet",
+      "Made in 2 languages",
+      "Not made yet",
+    ]
+
+    tab.click("All of the openings")
+    tick_all(tab, "Boss Install")
+    expect tab.is_disabled("Place order")
+    tick_all(tab, "English German")
+    expect tab.is_visible("4 ads") and tab.is_visible("2 × 1 × 1 × 2")
+    expect table_rows(tab) == [
+      "Dragon | Boss | Install | English | Ready",
+      "Missing: Dragon | Boss | Install | German | Lacks 1 | max",
+      "Missing: Rescue | Boss | Install | English | Lacks 1",
+      "Missing: Rescue | Boss | Install | German | Lacks 1 | mia",
+    ]
+
+    tab.type("Campaign (optional)", "Spring")
+    tab.type("Due (optional)", "2027-02-01")
+    tab.click("Place order")
+    expect tab.is_visible("That day has already passed.")
+    tab.type("Due (optional)", "2027-04-01")
+    tab.click("Place order")
+    expect tab.is_visible("Ordered 3 ads. You had already ordered 1 more.")
+    expect shelf_counts(tab)[..3] == ["4", "1", "3"]
+    expect table_rows(tab)[0]
+      == "#3 | Ready | Dragon | Boss | Install | English | mia Spring | Apr 1"
+  })
+}
+
+test "an order is placed once, whatever the network does" with test_tabs {
+  play(() => {
+    tab = open_studio().mia.open_tab("/order")
+    tick_all(tab, "Dragon Boss Install English")
+    tab.set_network(each(:lost_request(1), :lost_reply(1)), only: "orders/place")
+    tab.click("Place order")
+    expect becomes_true(45s, () => tab.is_visible("Ordered 1 ad."))
+    expect table_rows(tab).size == 1
+  })
+}
+
+test "a piece that's retired leaves an order form that's open" with test_tabs {
+  play(() => {
+    studio = open_studio()
+    tab = studio.mia.open_tab("/order")
+    tick_all(tab, "Dragon Rescue Boss Install English")
+    studio.ada.send(Server.pieces.set_retired(studio.id("Rescue"), true))
+    expect becomes_true(15s, () => tab.is_visible("1 ad") and not tab.is_visible("Rescue"))
+    expect table_rows(tab) == ["Dragon | Boss | Install | English | Ready"]
+    expect studio.ada.open_tab("/order").is_visible("Only marketers can order ads.")
+  })
+}
+
+test "500 ads can be ordered at once, and no more" with test_tabs {
+  play(() => {
+    var studio = open_studio()
+    for n in 3..=5 { studio.add_piece(:opening, pieces.Details { name: "O{n}" }) }
+    for n in 3..=5 { studio.add_piece(:scene, pieces.Details { name: "S{n}" }) }
+    for n in 3..=5 { studio.add_piece(:closing, pieces.Details { name: "C{n}" }) }
+    for name in ["Korean", "Thai"] { studio.add_language(name) }
+    all = "Dragon,Rescue,O3,O4,O5 Boss,Puzzle,S3,S4,S5 Install,Bonus,C3,C4,C5 English,German,Japanese,Korean"
+    expect studio.mia.send(studio.ordering("{all},Thai")) fails e
+      and e.message.starts_with("That's more than 500 ads.")
+    expect studio.mia.send(studio.ordering(all)).placed == 500
+
+    tab = studio.mia.open_tab("/order")
+    for list in ["openings", "gameplay scenes", "closing cards", "languages"] {
+      tab.click("All of the {list}")
+    }
+
+    expect tab.is_visible("625 ads") and tab.is_disabled("Place order")
   })
 }

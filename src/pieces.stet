@@ -22,8 +22,10 @@ fn details_of(saved: state.Piece) -> Details {
   }
 }
 
-export query list(user: User, db: State) -> List<Piece> {
-  db.all_pieces(as_viewer(user)).map((id, saved) => Piece {
+export query list(user: User, db: State) -> List<Piece> { all_for(db, as_viewer(user)) }
+
+pub fn all_for(db: State, viewer: Viewer) -> List<Piece> {
+  db.all_pieces(viewer).map((id, saved) => Piece {
     id,
     kind: saved.kind,
     details: details_of(saved),

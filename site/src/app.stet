@@ -4,6 +4,7 @@ import ./account_screen
 import ./ads_screen
 import ./languages_screen
 import ./layout { Layout, Welcome }
+import ./order_screen
 import ./people_screen
 import ./pieces_screen
 import ./reset_screens

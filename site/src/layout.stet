@@ -32,6 +32,9 @@ pub view Shell(children: view()) in Layout {
       <a class="brand" href="/"><Icon name={icons.clapperboard}/>"Splice"</a>
       <nav>
         <NavLink href="/" section=""><Icon name={icons.film}/>"Ads"</NavLink>
+        if @me.may_order {
+          <NavLink href="/order" section="order"><Icon name={icons.circle_plus}/>"Order"</NavLink>
+        }
         <NavLink href="/pieces" section="pieces"><Icon name={icons.puzzle}/>"Pieces"</NavLink>
         <NavLink href="/languages" section="languages">
           <Icon name={icons.languages}/>"Languages"

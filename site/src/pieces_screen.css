@@ -1,4 +1,4 @@
 .piece-filters { flex-wrap: nowrap; --gap: 1rem }
 .piece-filters label { white-space: nowrap }
-.about { flex: 1 1 15rem; overflow-wrap: anywhere }
+.about { flex: 1 1 15rem; padding-inline-end: 0.5rem; overflow-wrap: anywhere }
 .about strong { margin-inline-end: 0.5rem; font-weight: 600 }

@@ -1,0 +1,167 @@
+// Where a marketer ticks pieces and languages, and orders every combination of them.
+import icons { Icon }
+import router
+import widgets/toasts
+import ../../share/kinds { Kind }
+import ../../share/limits { max_ads_at_once }
+import ../../src/orders { Receipt }
+import ../../src/pieces { Piece }
+import ../../src/recipe { Choice }
+import ./layout { Field, Shell }
+import ./order_preview { OrderPreview }
+import ./parts { KindIcon }
+
+data Offer { key id: Text, name: Text, hint: Text = "", note: Text = "" }
+
+view OrderScreen() at "/order" in Shell {
+  live menu = await Server.orders.menu()
+  var ticked = Set<Text>()
+
+  live openings = offers_of(@menu.pieces, :opening)
+  live scenes = offers_of(@menu.pieces, :scene)
+  live closings = offers_of(@menu.pieces, :closing)
+  live spoken = @menu.languages.map(language => Offer { id: language.id, name: language.name })
+
+  // A piece that's retired while the form is open drops out of the choice.
+  live choice = Choice {
+    openings: ticked_ids(@openings, @ticked),
+    scenes: ticked_ids(@scenes, @ticked),
+    closings: ticked_ids(@closings, @ticked),
+    languages: ticked_ids(@spoken, @ticked),
+  }
+
+  <title>"Order ads"</title>
+  <header>
+    <hgroup>
+      <h1>"Order ads"</h1>
+      <p>"Tick one or more in each column, and you'll get every combination."</p>
+    </hgroup>
+  </header>
+  <div class="pickers">
+    for kind in Kind.all key kind {
+      offers = match kind {
+        :opening => @openings
+        :scene => @scenes
+        :closing => @closings
+      }
+      <Picker title={kind.plural} offers={offers} ticked={edit @ticked}>
+        <KindIcon kind={kind}/>
+      </Picker>
+    }
+    <Picker title="Languages" offers={@spoken} ticked={edit @ticked}>
+      <Icon name={icons.languages}/>
+    </Picker>
+  </div>
+  <OrderForm choice={@choice}/>
+}
+
+fn offers_of(listed: [Piece], kind: Kind) -> List<Offer> {
+  listed.filter(piece => piece.kind == kind).map(piece => {
+    Offer {
+      id: piece.id,
+      name: piece.details.name,
+      hint: progress_of(piece),
+      note: piece.details.note,
+    }
+  })
+}
+
+fn progress_of(piece: Piece) -> Text {
+  if piece.details.is_wordless {
+    is_made = piece.ticks.any(tick => tick.version is :wordless)
+    return if is_made { "Wordless, ready in every language" } else { "Wordless, not made yet" }
+  }
+
+  made = piece.ticks.count(tick => tick.version is :in_language(_))
+  if made == 0 { "Not made yet" } else { "Made in {made.with_noun("language", "languages")}" }
+}
+
+fn ticked_ids(offers: [Offer], ticked: Set<Text>) -> List<Text> {
+  offers.filter(offer => ticked.has(offer.id)).map(offer => offer.id)
+}
+
+// `children` is the title's icon.
+view Picker(title: Str, offers: List<Offer>, edit ticked: Set<Text>, children: view()) {
+  live has_all = offers.all(offer => @ticked.has(offer.id))
+
+  fn set_ticked(id: Str, is_ticked: Bool) {
+    if is_ticked { _ = @ticked.add(id) } else { _ = @ticked.swap_remove(id) }
+  }
+
+  fn set_all(is_ticked: Bool) {
+    for offer in offers { set_ticked(offer.id, is_ticked) }
+  }
+
+  <div class="picker" role="group" aria-label={title}>
+    <div class="row">
+      <h2>children(){title}</h2>
+      if offers.size > 1 {
+        verb = if @has_all { "None" } else { "All" }
+        <button
+          class="link end"
+          aria-label="{verb} of the {title.lower_ascii()}"
+          on.click={set_all(not @has_all)}
+        >
+          {verb}
+        </button>
+      }
+    </div>
+    if offers.is_empty() { <p class="empty">"The artists haven't listed any yet."</p> }
+    <div class="offers">
+      for offer in offers {
+        <label class="offer" data-tip={if not offer.note.is_blank() { offer.note }}>
+          <input
+            type="checkbox"
+            aria-label={offer.name}
+            checked={@ticked.has(offer.id)}
+            on.change={set_ticked(offer.id, checked)}
+          />
+          <span class="two-lines">{offer.name}<small>{offer.hint}</small></span>
+        </label>
+      }
+    </div>
+  </div>
+}
+
+view OrderForm(choice: Choice) {
+  live sizes = [
+    choice.openings.size,
+    choice.scenes.size,
+    choice.closings.size,
+    choice.languages.size,
+  ]
+  live count = Int(@sizes[0]) * @sizes[1] * @sizes[2] * @sizes[3]
+  live is_possible = 1 <= @count <= max_ads_at_once
+
+  <form
+    class="card checkout"
+    on.submit={
+      receipt = await Server.orders.place(choice, form)
+      toasts.show(describe(receipt), kind: :success)
+      router.push("/?mine=true")
+    }
+  >
+    <p class="sum" role="status">
+      <strong>{@count.with_noun("ad", "ads")}</strong>
+      <small>
+        if @count == 0 {
+          "Tick at least one in each column."
+        } else if @count > max_ads_at_once {
+          "Order at most {max_ads_at_once} at once."
+        } else {
+          {@sizes.map(size => "{size}").join(" × ")}
+        }
+      </small>
+    </p>
+    <Field label="Campaign (optional)" name="campaign" autocomplete="off"/>
+    <Field label="Due (optional)" name="due" type="date"/>
+    <button class="primary" disabled={not @is_possible}>"Place order"</button>
+  </form>
+  if @is_possible { <OrderPreview choice={choice}/> }
+}
+
+fn describe(receipt: Receipt) -> Text {
+  placed = "Ordered {receipt.placed.with_noun("ad", "ads")}."
+  if receipt.repeated == 0 { return placed }
+  "{placed} You had already ordered {receipt.repeated} more."
+}
