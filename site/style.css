@@ -8,6 +8,7 @@
   --ready-wash: light-dark(#e3f6ea, #12301f);
   --missing: light-dark(#8a4b00, #fcc96b);
   --missing-wash: light-dark(#fff4dc, #38290c);
+  --film: light-dark(#211c33, #332d47);
 }
 
 /* The frame */

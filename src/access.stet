@@ -60,6 +60,10 @@ pub fn State.put_piece(edit self, id: Str, take piece: Piece) { @pieces.put(id, 
 // By number.
 pub fn State.all_ads(self, _viewer: Viewer) -> Map<Int, Ad> { @ads.all().to_map() }
 
+pub fn State.ad(self, _viewer: Viewer, number: Int) -> Ad {
+  @ads.get(number) else fail calls.not_found("There's no ad with that number.")
+}
+
 pub fn State.find_ad(self, _viewer: Viewer, recipe: Recipe) -> (Int, Ad)? {
   @ads.find(it => it.recipe, recipe)
 }
@@ -88,4 +92,8 @@ pub fn State.own_order(self, viewer: Viewer, number: Int) -> Order? {
 
 pub fn State.put_order(edit self, viewer: Viewer, number: Int, take order: Order) {
   @orders.put((number, viewer.id), order)
+}
+
+pub fn State.remove_order(edit self, viewer: Viewer, number: Int) {
+  @orders.remove((number, viewer.id))
 }

@@ -2,9 +2,12 @@
 import fields
 import time
 import server/backend { User }
+import ../share/kinds { Kind }
 import ./account { name_of }
 import ./catalog { Catalog }
+import ./orders { OwnOrder, Terms }
 import ./readiness { Video }
+import ./recipe { Choice }
 import ./standing { all_standings, Stage, Standing }
 import ./state { as_viewer, State, Viewer }
 
@@ -21,7 +24,7 @@ pub data Ad {
   marketers: Text,
   campaigns: Text,
   due: time.Date?,
-  is_mine: Bool,
+  own_order: OwnOrder?,
 }
 
 pub Ad is fields.Fields
@@ -50,6 +53,56 @@ export query board(user: User, db: State, shelf: Shelf, only_mine: Bool) -> Boar
   Board { ads: standings.map(standing => describe(db, viewer, catalog, standing)), counts }
 }
 
+// One of an ad's pieces, in full.
+pub data Shot {
+  kind: Kind,
+  name: Text,
+  note: Text,
+  location: Text,
+  is_wordless: Bool,
+  is_missing: Bool,
+}
+
+pub data ListedOrder { key user_id: Text, marketer: Text, terms: Terms, at: Moment, is_mine: Bool }
+
+// All that's known about one ad. `choice` is what to send to order it.
+pub data Sheet { ad: Ad, shots: List<Shot>, orders: List<ListedOrder>, choice: Choice }
+
+export query sheet(user: User, db: State, number: Int) -> Sheet {
+  viewer = as_viewer(user)
+  catalog = Catalog(db, viewer)
+  standing = Standing(db, viewer, catalog, number, db.ad(viewer, number))
+  recipe = standing.ad.recipe
+  listed = standing.orders.map((user_id, order) => ListedOrder {
+    user_id,
+    marketer: name_of(db, user_id),
+    terms: Terms.of_order(order),
+    at: order.at,
+    is_mine: user_id == viewer.id,
+  })
+
+  Sheet {
+    ad: describe(db, viewer, catalog, standing),
+    shots: [recipe.opening, recipe.scene, recipe.closing].map(
+      id => shot_of(catalog, standing.lacks, id)
+    ),
+    orders: listed.sorted_by(order => order.at),
+    choice: Choice.of_one(recipe),
+  }
+}
+
+fn shot_of(catalog: Catalog, lacks: [Video], piece_id: Str) -> Shot {
+  piece = catalog.piece(piece_id)
+  Shot {
+    kind: piece.kind,
+    name: piece.name,
+    note: piece.note,
+    location: piece.location,
+    is_wordless: piece.progress.is_wordless,
+    is_missing: lacks.any(video => video.piece_id == piece_id),
+  }
+}
+
 fn describe(db: State, viewer: Viewer, catalog: Catalog, standing: Standing) -> Ad {
   recipe = standing.ad.recipe
   var campaigns = List<Text>()
@@ -68,7 +121,9 @@ fn describe(db: State, viewer: Viewer, catalog: Catalog, standing: Standing) -> 
     marketers: marketers_of(db, standing),
     campaigns: campaigns.sorted().join(", "),
     due: standing.due(),
-    is_mine: standing.orders.has(viewer.id),
+    own_order: standing.orders.get(viewer.id).map(order => {
+      OwnOrder { number: standing.number, terms: Terms.of_order(order) }
+    }),
   }
 }
 

@@ -2,7 +2,7 @@ import test_tabs { BrowserTab, css, wait }
 import server/scenarios
 import ./main { play }
 import ./orders { due_on, Terms }
-import ./studio { open_studio }
+import ./studio { canceling, open_studio }
 
 with scenarios
 
@@ -77,5 +77,39 @@ test "Only mine keeps the ads that are shared, and a day that passes is late" wi
     expect table_rows(tab) == ["#1 | Ready | Dragon | Boss | Install | English | max, mia | Mar 1"]
     wait(24h)
     expect tab.is_visible("Mar 1, late")
+  })
+}
+
+// ## One ad
+
+test "an ad stays until its last order is canceled, and comes back with its number" with test_tabs {
+  play(() => {
+    studio = open_studio()
+    studio.order(studio.mia, "Dragon Boss Install German")
+    tab = studio.max.open_tab("/")
+    tab.click("#1")
+    expect tab.texts(css(".frame h2")) == ["Dragon", "Boss", "Install"]
+    expect tab.texts(css(".frame .status"))
+      == ["Not made in German yet", "Wordless, ready in every language", "Made in German"]
+    expect not tab.is_visible("Cancel my order")
+
+    tab.click("Order this ad")
+    tab.click("Change")
+    tab.type("Campaign", "Spring")
+    tab.click("Save")
+    expect tab.has_text(css("section"), "max, for Spring")
+    tab.click("Cancel my order")
+    expect tab.is_visible("Someone else has ordered it too, and their order stays.")
+    tab.click("Yes, cancel")
+    expect tab.texts(css("section li strong")) == ["mia"] and tab.is_visible("Lacks 1")
+
+    studio.mia.send(canceling(1))
+    tab.reload()
+    expect tab.is_visible("Canceled")
+    expect studio.ada.open_tab("/").is_visible("There are no open orders.")
+    tab.click("Order this ad")
+    expect studio.marketers(1) == "max"
+    tab.visit("/ads/2")
+    expect tab.is_visible("There's no ad with that number.")
   })
 }

@@ -1,5 +1,5 @@
 // Marketers' orders. Each is one person's request for one ad, which others may have ordered too.
-import calls
+import calls { Edit, Seen }
 import fields
 import time
 import server/backend { Now, User }
@@ -11,7 +11,7 @@ import ./languages { Language }
 import ./pieces { Piece }
 import ./recipe { Choice, Recipe }
 import ./standing { Stage, Standing }
-import ./state { as_marketer, Campaign, Order, State, Viewer }
+import ./state { as_marketer, as_viewer, Campaign, Order, State, Viewer }
 
 // What can be ordered now.
 pub data Menu { pieces: List<Piece>, languages: List<Language> }
@@ -62,6 +62,11 @@ export query preview(user: User, db: State, choice: Choice) -> List<Prospect> {
 
 pub data Terms { campaign: Campaign = "", due: time.Date? = none }
 
+pub fn Terms.of_order(order: Order) -> Terms { Terms { campaign: order.campaign, due: order.due } }
+
+// The caller's order for the ad that has this number.
+pub data OwnOrder { number: Int, terms: Terms }
+
 // `repeated` counts the ads that this marketer had ordered already. Those orders are left alone.
 pub data Receipt { placed: Int = 0, repeated: Int = 0 }
 
@@ -92,6 +97,33 @@ export mutation place(
   }
 
   receipt
+}
+
+// Someone who is no longer a marketer can still change and cancel what they ordered.
+export mutation change(
+  user: User,
+  now: Now,
+  edit db: State,
+  number: Int,
+  terms: Edit<Terms>,
+) -> Terms {
+  viewer = as_viewer(user)
+  saved = db.own_order(viewer, number) else fail calls.not_found("You have no order for that ad.")
+  Terms { campaign, due } = terms.over(Terms.of_order(saved))
+  if due != saved.due { check_not_past(due, now) }
+  db.put_order(viewer, number, Order { ..saved, campaign, due })
+  Terms { campaign, due }
+}
+
+// An order that's already gone is skipped.
+export mutation cancel(user: User, edit db: State, seen: Seen<List<OwnOrder>>) {
+  viewer = as_viewer(user)
+  seen.check_unchanged(seen.value.map(shown => {
+    saved = db.own_order(viewer, shown.number) else return copy shown
+    OwnOrder { number: shown.number, terms: Terms.of_order(saved) }
+  }))
+
+  for shown in seen.value { db.remove_order(viewer, shown.number) }
 }
 
 fn recipes_of(choice: Choice) -> List<Recipe> {

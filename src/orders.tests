@@ -1,8 +1,10 @@
+import tasks
 import test_tabs { BrowserTab, css }
-import server/scenarios { becomes_true, wait }
+import server/scenarios { becomes_true, kill, start, wait }
+import ./account { signed_in }
 import ./ads { shelf_counts, table_rows }
 import ./main { play }
-import ./studio { open_studio }
+import ./studio { canceling, open_studio }
 import ./pieces
 
 with scenarios
@@ -49,6 +51,62 @@ test "an ad can't be due on a day that has passed in every time zone" {
       studio.ordering("Dragon Boss Install German", due_on("2027-02-28"))
     ) fails e and e.message == "That day has already passed."
     studio.order(studio.mia, "Dragon Boss Install German", due_on("2027-03-01"))
+  })
+}
+
+test "nobody's cancellation removes another's order, and a restart loses none" {
+  play(() => {
+    studio = open_studio()
+    for marketer in [copy studio.mia, copy studio.max] {
+      studio.order(marketer, "Dragon Boss Install German")
+    }
+
+    for other in [copy studio.max, copy studio.max, copy studio.ada, signed_in("admin")] {
+      other.send(canceling(1))
+    }
+
+    expect studio.max.send(Server.orders.change(1, Edit.of(Terms {}, due_on("2027-05-01")))) fails e
+      and e.message == "You have no order for that ad."
+    kill()
+    start([])
+    expect studio.marketers(1) == "mia"
+  })
+}
+
+test "two marketers who order one ad at once share it, and one can cancel as the other orders" {
+  play(() => {
+    studio = open_studio()
+    (both, ordering) =
+      ([copy studio.mia, copy studio.max], studio.ordering("Dragon Boss Install German"))
+    simulate(only: [], () => {
+      _ = tasks.map_index(2, i => both[i].post_call(ordering))
+      expect studio.ada.send(Server.ads.board(:open, false)).ads.map(ad => ad.marketers)
+        == ["max, mia"]
+
+      studio.max.send(canceling(1))
+      _ = tasks.map_index(2, i => if i == 0 {
+        studio.mia.post_call(canceling(1))
+      } else {
+        studio.max.post_call(ordering)
+      })
+
+      expect studio.marketers(1) == "max"
+    })
+  })
+}
+
+test "an order isn't canceled from an old screen, and a late one can still be edited" {
+  play(() => {
+    studio = open_studio()
+    studio.order(studio.mia, "Dragon Boss Install German")
+    soon = studio.mia.send(Server.orders.change(1, Edit.of(Terms {}, due_on("2027-03-02"))))
+    expect studio.mia.send(canceling(1)) fails e and e.code == "changed_elsewhere"
+
+    wait(96h)
+    expect studio.mia.send(Server.orders.change(1, Edit.of(soon, due_on("2027-03-03")))) fails e
+      and e.message == "That day has already passed."
+    renamed = Terms { ..soon, campaign: "Spring" }
+    expect studio.mia.send(Server.orders.change(1, Edit.of(soon, renamed))) == renamed
   })
 }
 

@@ -32,3 +32,8 @@ pub fn Choice.recipes(self, limit: Size) -> List<Recipe>? {
 
   recipes
 }
+
+pub fn Choice.of_one(recipe: Recipe) -> Choice {
+  Recipe { opening, scene, closing, language } = recipe
+  Choice { openings: [opening], scenes: [scene], closings: [closing], languages: [language] }
+}

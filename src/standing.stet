@@ -4,7 +4,7 @@ import ./catalog { Catalog }
 import ./readiness { Video }
 import ./state { Ad, Order, State, Viewer }
 
-pub type Stage = ready | waiting
+pub type Stage = ready | waiting | canceled
 
 // `orders` is by user id.
 pub data Standing { number: Int, ad: Ad, orders: Map<Text, Order>, lacks: List<Video> }
@@ -19,7 +19,13 @@ pub fn all_standings(db: State, viewer: Viewer, catalog: Catalog) -> List<Standi
 }
 
 pub fn Standing.stage(self) -> Stage {
-  if @lacks.is_empty() { :ready } else { :waiting }
+  stage_of(is_ordered: @orders.size > 0, is_complete: @lacks.is_empty())
+}
+
+table stage_of(is_ordered: Bool, is_complete: Bool) -> Stage {
+  false | _     => :canceled
+  true  | true  => :ready
+  true  | false => :waiting
 }
 
 // The first day by which anyone needs it.

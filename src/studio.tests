@@ -1,9 +1,10 @@
 // A small studio for scenes to start from. Tests name its pieces and languages, and not their ids.
-import calls { ExportCall }
+import calls { ExportCall, Seen }
 import server/scenarios { TestClient }
 import ../share/kinds { Kind }
+import ./ads
 import ./languages
-import ./orders { Receipt, Terms }
+import ./orders { OwnOrder, Receipt, Terms }
 import ./people { invited }
 import ./pieces { Details }
 import ./readiness { Video }
@@ -66,4 +67,15 @@ pub fn Studio.ordering(self, names: Str, terms: Terms = Terms {}) -> ExportCall<
 
 pub fn Studio.order(self, marketer: TestClient, names: Str, terms: Terms = Terms {}) {
   _ = marketer.send(@ordering(names, terms))
+}
+
+// Cancels an order that has no campaign or date.
+pub fn canceling(number: Int) -> ExportCall<()> {
+  seen: List<OwnOrder> = [OwnOrder { number, terms: Terms {} }]
+  Server.orders.cancel(Seen.of(seen))
+}
+
+// Who has an order for this ad.
+pub fn Studio.marketers(self, number: Int) -> Text {
+  @ada.send(Server.ads.sheet(number)).ad.marketers
 }

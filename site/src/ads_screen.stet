@@ -96,7 +96,7 @@ view AdTable(rows: List<Ad>, shelf: Shelf, query: Query, on.query: Query, childr
 
 view AdCell(ad: Ad, field: Str) {
   match field {
-    "number" => "#{ad.number}"
+    "number" => <a class="row-link" href="/ads/{ad.number}">"#{ad.number}"</a>
     "stage" => <StageBadge stage={ad.stage} parts={[ad.opening, ad.scene, ad.closing]}/>
     "opening.name" => <PartChip part={ad.opening} kind={:opening}/>
     "scene.name" => <PartChip part={ad.scene} kind={:scene}/>

@@ -1,6 +1,7 @@
 // The page. Each screen is a view with an address, in one of the files that's imported here.
 import calls { CallError }
 import ./account_screen
+import ./ad_screen
 import ./ads_screen
 import ./languages_screen
 import ./layout { Layout, Welcome }

@@ -31,7 +31,7 @@ pub view Shell(children: view()) in Layout {
     <header>
       <a class="brand" href="/"><Icon name={icons.clapperboard}/>"Splice"</a>
       <nav>
-        <NavLink href="/" section=""><Icon name={icons.film}/>"Ads"</NavLink>
+        <NavLink href="/" section="ads"><Icon name={icons.film}/>"Ads"</NavLink>
         if @me.may_order {
           <NavLink href="/order" section="order"><Icon name={icons.circle_plus}/>"Order"</NavLink>
         }
@@ -60,9 +60,9 @@ pub view Shell(children: view()) in Layout {
   <tooltips.Tooltips/>
 }
 
-// `section` is the first part of the addresses that the link stands for.
+// `section` is the first part of the addresses that the link stands for. The ads are at the top.
 view NavLink(section: Str, children: view(), ...a) {
-  <a aria-current={if (router.segments().first() else "") == section { "page" }} ...>
+  <a aria-current={if (router.segments().first() else "ads") == section { "page" }} ...>
     children()
   </a>
 }

@@ -46,6 +46,7 @@ pub view PartChip(part: Part, kind: Kind) {
 pub view StageBadge(stage: Stage, parts: List<Part>) {
   match stage {
     :ready => <span class="badge success">"Ready"</span>
+    :canceled => <span class="badge">"Canceled"</span>
     :waiting => <span class="badge warning">"Lacks {parts.count(part => part.is_missing)}"</span>
   }
 }
