@@ -76,6 +76,8 @@ pub fn State.find_or_add_ad(edit self, recipe: Recipe) -> Int {
   next
 }
 
+pub fn State.put_ad(edit self, number: Int, take ad: Ad) { @ads.put(number, ad) }
+
 // ## Orders
 
 // Everyone in the studio may see who has ordered an ad. The result is by user id.

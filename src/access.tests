@@ -10,6 +10,8 @@ import ./studio { open_studio }
 import ./languages
 import ./pieces
 import ./orders { due_on }
+import ./assembly
+import ./ads
 
 // This finds each export by itself, and fails if a role can use one that isn't listed for it below.
 // Everyone in the studio works on the same rows, so all the routes are shared.
@@ -40,7 +42,7 @@ test "only an admin can tell what someone's email address is" with scenarios {
 const for_anyone = "/_calls/account/* /_calls/reset/* /_calls/session /_calls/sign_out"
 const for_viewers = "{for_anyone} /_calls/ads/* /_calls/orders/change /_calls/orders/cancel /_calls/languages/list /_calls/pieces/list"
 const for_marketers = "{for_viewers} /_calls/orders/*"
-const for_artists = "{for_viewers} /_calls/languages/* /_calls/pieces/*"
+const for_artists = "{for_viewers} /_calls/assembly/* /_calls/languages/* /_calls/pieces/*"
 
 // This is called twice, on one server.
 fn set_up_users(name: Str) -> Customer {
@@ -53,6 +55,8 @@ fn set_up_users(name: Str) -> Customer {
   choice = add_parts(artist, name)
   _ = marketer.send(Server.orders.place(choice, due_on("2027-06-01")))
   _ = marketer.send(Server.orders.preview(choice))
+  ready = artist.send(Server.ads.board(:ready, false)).ads.map(ad => ad.number)
+  artist.send(Server.assembly.mark([ready[0], ready[1]]))
   spoken = artist.send(Server.pieces.add(:opening, pieces.Details { name: "Spoken {name}" }))
   video = Video { piece_id: spoken, version: :in_language(choice.languages[0]) }
   for is_made in [true, false, true] { artist.send(Server.pieces.set_made(video, is_made)) }
@@ -70,13 +74,13 @@ fn set_up_users(name: Str) -> Customer {
   }
 }
 
-// Adds a language and one wordless piece of each kind.
+// Adds four languages and one wordless piece of each kind.
 fn add_parts(artist: TestClient, name: Str) -> Choice {
   details = pieces.Details { name: "Piece {name}", is_wordless: true }
   Choice {
     openings: [artist.send(Server.pieces.add(:opening, details))],
     scenes: [artist.send(Server.pieces.add(:scene, details))],
     closings: [artist.send(Server.pieces.add(:closing, details))],
-    languages: [artist.send(Server.languages.add("Language {name}"))],
+    languages: List.filled_by(4, i => artist.send(Server.languages.add("Language {i} {name}"))),
   }
 }

@@ -4,6 +4,7 @@ import time
 import server/backend { User }
 import ../share/kinds { Kind }
 import ./account { name_of }
+import ./assembly { Assembled }
 import ./catalog { Catalog }
 import ./orders { OwnOrder, Terms }
 import ./readiness { Video }
@@ -24,19 +25,21 @@ pub data Ad {
   marketers: Text,
   campaigns: Text,
   due: time.Date?,
+  assembled_at: Moment?,
   own_order: OwnOrder?,
 }
 
 pub Ad is fields.Fields
 
 // Which ads to list. The open ones are those that are ready or waiting.
-pub type Shelf = open | ready | waiting
+pub type Shelf = open | ready | waiting | assembled
 
 table Shelf.holds(self, stage: Stage) -> Bool {
-  :open    | :ready or :waiting => true
-  :ready   | :ready             => true
-  :waiting | :waiting           => true
-  _        | _                  => false
+  :open      | :ready or :waiting => true
+  :ready     | :ready             => true
+  :waiting   | :waiting           => true
+  :assembled | :assembled         => true
+  _          | _                  => false
 }
 
 // `counts` has the number of ads on each shelf.
@@ -66,7 +69,13 @@ pub data Shot {
 pub data ListedOrder { key user_id: Text, marketer: Text, terms: Terms, at: Moment, is_mine: Bool }
 
 // All that's known about one ad. `choice` is what to send to order it.
-pub data Sheet { ad: Ad, shots: List<Shot>, orders: List<ListedOrder>, choice: Choice }
+pub data Sheet {
+  ad: Ad,
+  shots: List<Shot>,
+  orders: List<ListedOrder>,
+  assembled: Assembled?,
+  choice: Choice,
+}
 
 export query sheet(user: User, db: State, number: Int) -> Sheet {
   viewer = as_viewer(user)
@@ -87,6 +96,7 @@ export query sheet(user: User, db: State, number: Int) -> Sheet {
       id => shot_of(catalog, standing.lacks, id)
     ),
     orders: listed.sorted_by(order => order.at),
+    assembled: standing.ad.assembly.map(saved => Assembled(db, number, saved)),
     choice: Choice.of_one(recipe),
   }
 }
@@ -121,6 +131,7 @@ fn describe(db: State, viewer: Viewer, catalog: Catalog, standing: Standing) -> 
     marketers: marketers_of(db, standing),
     campaigns: campaigns.sorted().join(", "),
     due: standing.due(),
+    assembled_at: standing.ad.assembly?.stamp.at,
     own_order: standing.orders.get(viewer.id).map(order => {
       OwnOrder { number: standing.number, terms: Terms.of_order(order) }
     }),

@@ -1,5 +1,6 @@
-import test_tabs { BrowserTab, css, wait }
+import test_tabs { BrowserTab, css, open_blank_tab, wait }
 import server/scenarios
+import ./account { sign_in_by_form }
 import ./main { play }
 import ./orders { due_on, Terms }
 import ./studio { canceling, open_studio }
@@ -31,7 +32,7 @@ test "each ad is listed once with what it lacks, and ready ones come first" with
     })
 
     wait(15s)
-    expect shelf_counts(tab) == ["3", "1", "2"]
+    expect shelf_counts(tab) == ["3", "1", "2", "0"]
     expect table_rows(tab) == [
       "#3 | Ready | Dragon | Boss | Install | English | mia | Mar 9",
       "#2 | Lacks 1 | Missing: Dragon | Boss | Install | German | max, mia Spring | Mar 5",
@@ -71,11 +72,14 @@ test "Only mine keeps the ads that are shared, and a day that passes is late" wi
     studio = open_studio()
     studio.order(studio.mia, "Dragon Boss Install English,German")
     studio.order(studio.max, "Dragon Boss Install English", due_on("2027-03-01"))
-    tab = studio.max.open_tab("/")
+    tab = open_blank_tab()
+    tab.set_time_zone("Pacific/Kiritimati")  // It's 23:00 there.
+    tab.visit("/")
+    sign_in_by_form(tab, "max", "a-password")
     tab.click("Only mine")
-    expect shelf_counts(tab) == ["1", "1", "0"]
+    expect shelf_counts(tab) == ["1", "1", "0", "0"]
     expect table_rows(tab) == ["#1 | Ready | Dragon | Boss | Install | English | max, mia | Mar 1"]
-    wait(24h)
+    wait(70m)
     expect tab.is_visible("Mar 1, late")
   })
 }

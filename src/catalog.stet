@@ -18,6 +18,14 @@ pub fn Catalog.language_name(self, id: Str) -> Text {
   @languages.get(id)?.name else panic("a language is never deleted")
 }
 
+pub fn Catalog.title_of(self, video: Video) -> Text {
+  name = @piece(video.piece_id).name
+  match video.version {
+    :wordless => name
+    :in_language(id) => "{name} in {@language_name(id)}"
+  }
+}
+
 // The videos that have to be made before this ad can be assembled, in the order that they play.
 pub fn Catalog.lacks(self, recipe: Recipe) -> List<Video> {
   var lacking = List<Video>()

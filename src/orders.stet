@@ -10,7 +10,7 @@ import ./catalog { Catalog }
 import ./languages { Language }
 import ./pieces { Piece }
 import ./recipe { Choice, Recipe }
-import ./standing { Stage, Standing }
+import ./standing { Stage, stage_of, Standing }
 import ./state { as_marketer, as_viewer, Campaign, Order, State, Viewer }
 
 // What can be ordered now.
@@ -52,7 +52,11 @@ export query preview(user: User, db: State, choice: Choice) -> List<Prospect> {
       scene: part_of(catalog, lacks, recipe.scene),
       closing: part_of(catalog, lacks, recipe.closing),
       language: catalog.language_name(recipe.language),
-      stage: if lacks.is_empty() { :ready } else { :waiting },
+      stage: stage_of(
+        existing?.ad.assembly is not none,
+        is_ordered: true,
+        is_complete: lacks.is_empty(),
+      ),
       marketers: existing.map(it => marketers_of(db, it)) else "",
     })
   }

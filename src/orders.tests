@@ -150,7 +150,7 @@ test "a marketer sees what each combination lacks and who has it, and orders the
     tab.type("Due (optional)", "2027-04-01")
     tab.click("Place order")
     expect tab.is_visible("Ordered 3 ads. You had already ordered 1 more.")
-    expect shelf_counts(tab)[..3] == ["4", "1", "3"]
+    expect shelf_counts(tab) == ["4", "1", "3", "0"]
     expect table_rows(tab)[0]
       == "#3 | Ready | Dragon | Boss | Install | English | mia Spring | Apr 1"
   })

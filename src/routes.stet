@@ -4,6 +4,7 @@ import server/http
 import ./account
 import ./account_mail
 import ./ads
+import ./assembly
 import ./languages
 import ./orders
 import ./people
@@ -22,6 +23,7 @@ pub fn config() -> http.Config {
 pub fn add(edit router: backend.Router) {
   account.add_routes(edit router)
   ads.add_routes(edit router)
+  assembly.add_routes(edit router)
   languages.add_routes(edit router)
   orders.add_routes(edit router)
   people.add_routes(edit router)

@@ -38,6 +38,24 @@ pub State is saved_state.Stored {
 
     tx.guard_rule("an ad is never removed, and what it's made of never changes", ads_stay)
 
+    artists_assemble = ads.all_changes(before.ads, (_, old_ad, ad) => {
+      old_ad?.assembly == ad?.assembly or role.may(:make)
+    })
+
+    tx.guard_rule("only artists say whether an ad is assembled", artists_assemble)
+
+    assembled_once = ads.all_changes(before.ads, (_, old_ad, new_ad) => {
+      ad = new_ad else return true
+      assembly = ad.assembly else return true
+      if old_ad?.assembly is some(earlier) {
+        earlier.stamp == assembly.stamp
+      } else {
+        after.has_videos_for(ad.recipe)
+      }
+    })
+
+    tx.guard_rule("an ad is assembled once, when it lacks nothing", assembled_once)
+
     only_own_orders = orders.all_changes(before.orders, (id, _, _) => id.1 == tx.user_id)
     tx.guard_rule("nobody can place, change or cancel someone else's order", only_own_orders)
 
@@ -64,4 +82,14 @@ fn State.has_parts_of(self, recipe: Recipe) -> Bool {
     and @pieces.get(recipe.scene)?.kind == :scene
     and @pieces.get(recipe.closing)?.kind == :closing
     and @languages.has(recipe.language)
+}
+
+fn State.has_videos_for(self, recipe: Recipe) -> Bool {
+  @is_ready(recipe.opening, recipe.language)
+    and @is_ready(recipe.scene, recipe.language)
+    and @is_ready(recipe.closing, recipe.language)
+}
+
+fn State.is_ready(self, piece_id: Str, language_id: Str) -> Bool {
+  @pieces.get(piece_id) is some(piece) and piece.progress.is_ready_in(language_id)
 }

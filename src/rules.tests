@@ -5,14 +5,16 @@ const in_english = Recipe { opening: "intro", scene: "play", closing: "end", lan
 const in_german = Recipe { ..in_english, language: "de" }
 const an_order = Order { campaign: "", due: none, at: Moment.epoch() }
 
-// Mia has ordered ad 1, which is in English.
+// Every piece is made in English. Mia has ordered ad 1, which is in English.
 fn sample_state() -> State {
   var sample = State {}
   sample.languages.insert("en", Language { name: "English" })
   sample.languages.insert("de", Language { name: "German" })
-  sample.pieces.insert("intro", Piece { kind: :opening, name: "Intro" })
-  sample.pieces.insert("play", Piece { kind: :scene, name: "Play" })
-  sample.pieces.insert("end", Piece { kind: :closing, name: "End" })
+  var progress = Progress {}
+  progress.set_made(:in_language("en"), true, Stamp { user_id: "ada", at: Moment.epoch() })
+  sample.pieces.insert("intro", Piece { kind: :opening, name: "Intro", progress })
+  sample.pieces.insert("play", Piece { kind: :scene, name: "Play", progress })
+  sample.pieces.insert("end", Piece { kind: :closing, name: "End", progress })
   sample.ads.insert(1, Ad { recipe: in_english })
   sample.orders.insert((1, "mia"), an_order)
   sample
@@ -20,7 +22,10 @@ fn sample_state() -> State {
 
 // Returns whether the rules let this person make this edit to the sample.
 fn is_allowed(user_id: Str, role: Role, make_edit: fn(edit State)) -> Bool {
-  before = sample_state()
+  is_allowed_from(sample_state(), user_id, role, make_edit)
+}
+
+fn is_allowed_from(before: State, user_id: Str, role: Role, make_edit: fn(edit State)) -> Bool {
   var after = copy before, tx = saved_state.fake_tx(user_id, Moment.epoch(), role.rank())
   make_edit(edit after)
   saved_state.run_rules(before, after, edit tx)
@@ -79,4 +84,27 @@ test "an ad has one piece of each kind, and a language" {
 
 test "an order's ad exists" {
   expect not is_allowed("mia", :marketer, db => db.orders.put((2, "mia"), an_order))
+}
+
+fn assembled_by(user_id: Str) -> Ad {
+  Ad { recipe: in_english, assembly: Assembly { stamp: Stamp { user_id, at: Moment.epoch() } } }
+}
+
+test "only artists say whether an ad is assembled" {
+  expect is_allowed("ada", :artist, db => db.ads.put(1, assembled_by("ada")))
+  expect not is_allowed("mia", :marketer, db => db.ads.put(1, assembled_by("mia")))
+
+  var done = sample_state()
+  done.ads.put(1, assembled_by("ada"))
+  expect not is_allowed_from(done, "mia", :marketer, db => db.ads.put(1, Ad { recipe: in_english }))
+}
+
+test "an ad is assembled once, when it lacks nothing" {
+  var lacking = sample_state()
+  _ = lacking.pieces.update(each("intro", "play", "end"), piece => { piece.progress = Progress {} })
+  expect not is_allowed_from(lacking, "ada", :artist, db => db.ads.put(1, assembled_by("ada")))
+
+  var done = sample_state()
+  done.ads.put(1, assembled_by("ada"))
+  expect not is_allowed_from(done, "art", :artist, db => db.ads.put(1, assembled_by("art")))
 }

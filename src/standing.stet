@@ -4,7 +4,7 @@ import ./catalog { Catalog }
 import ./readiness { Video }
 import ./state { Ad, Order, State, Viewer }
 
-pub type Stage = ready | waiting | canceled
+pub type Stage = ready | waiting | assembled | canceled
 
 // `orders` is by user id.
 pub data Standing { number: Int, ad: Ad, orders: Map<Text, Order>, lacks: List<Video> }
@@ -19,13 +19,14 @@ pub fn all_standings(db: State, viewer: Viewer, catalog: Catalog) -> List<Standi
 }
 
 pub fn Standing.stage(self) -> Stage {
-  stage_of(is_ordered: @orders.size > 0, is_complete: @lacks.is_empty())
+  stage_of(@ad.assembly is not none, is_ordered: @orders.size > 0, is_complete: @lacks.is_empty())
 }
 
-table stage_of(is_ordered: Bool, is_complete: Bool) -> Stage {
-  false | _     => :canceled
-  true  | true  => :ready
-  true  | false => :waiting
+pub table stage_of(is_assembled: Bool, is_ordered: Bool, is_complete: Bool) -> Stage {
+  true  | _     | _     => :assembled
+  false | false | _     => :canceled
+  false | true  | true  => :ready
+  false | true  | false => :waiting
 }
 
 // The first day by which anyone needs it.

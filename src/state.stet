@@ -11,7 +11,7 @@ import server/members
 import server/saved_state
 import server/store
 import ../share/kinds { Kind }
-import ./readiness { Progress }
+import ./readiness { Progress, Stamp }
 import ./recipe { Recipe }
 import ./roles { Role }
 
@@ -39,8 +39,10 @@ pub data Piece {
   is_retired: Bool = false,
 }
 
+pub data Assembly { stamp: Stamp, location: Location = "" }
+
 // An ad is added when it's first ordered. It's never removed, so it keeps its number.
-pub data Ad { recipe: Recipe }
+pub data Ad { recipe: Recipe, assembly: Assembly? = none }
 
 pub data AdIndexes { recipe: store.Index<Recipe> }
 

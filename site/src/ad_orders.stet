@@ -22,7 +22,7 @@ pub view AdOrders(sheet: Sheet, may_order: Bool) {
     if sheet.orders.is_empty() { <p class="empty">"Nobody has an order for this ad now."</p> }
     <ul class="list">
       for order in sheet.orders {
-        <OrderRow order={order}>
+        <OrderRow order={order} is_met={sheet.assembled is not none}>
           if order.is_mine and sheet.ad.own_order is some(own) {
             <OwnButtons own={own} is_shared={sheet.orders.size > 1}/>
           }
@@ -32,7 +32,7 @@ pub view AdOrders(sheet: Sheet, may_order: Bool) {
   </section>
 }
 
-view OrderRow(order: ListedOrder, children: view()) {
+view OrderRow(order: ListedOrder, is_met: Bool, children: view()) {
   <li>
     <Avatar name={order.marketer}/>
     <div>
@@ -40,7 +40,9 @@ view OrderRow(order: ListedOrder, children: view()) {
       if not order.terms.campaign.is_blank() { ", for {order.terms.campaign}" }
       <small>
         "Ordered " <RelativeTime at={order.at} is_past={true}/>
-        if order.terms.due is not none { " · Due " <DueDate due={order.terms.due}/> }
+        if order.terms.due is not none {
+          " · Due " <DueDate due={order.terms.due} is_met={is_met}/>
+        }
       </small>
     </div>
     children()

@@ -2,8 +2,10 @@
 import ../../src/account
 import ../../src/ads { Shot }
 import ./ad_orders { AdOrders }
+import ./assembly_panel { AssemblyPanel }
 import ./layout { Shell }
 import ./parts { KindIcon, StageBadge, VideoLocation }
+import ../../src/assembly
 
 view AdScreen(number: Int) at "/ads/{number}" in Shell {
   live me = await Server.account.me()
@@ -16,7 +18,15 @@ view AdScreen(number: Int) at "/ads/{number}" in Shell {
       <h1>"Ad #{number}, in {@ad.language}"</h1>
       <p><StageBadge stage={@ad.stage} parts={[@ad.opening, @ad.scene, @ad.closing]}/></p>
     </hgroup>
+    if @me.may_make and @sheet.assembled is none and not @sheet.shots.any(shot => shot.is_missing) {
+      <button class="primary" on.click={await Server.assembly.mark([number])}>
+        "Mark as assembled"
+      </button>
+    }
   </header>
+  if @sheet.assembled is some(assembled) {
+    <AssemblyPanel assembled={assembled} may_make={@me.may_make}/>
+  }
   <ol class="filmstrip">
     for shot in @sheet.shots key shot.kind { <Frame shot={shot} language={@ad.language}/> }
   </ol>

@@ -1,4 +1,5 @@
 // The first screen, which shows which ads can be assembled now and what the others lack.
+import locale
 import extra/data_table { DataTable, Query }
 import widgets/tabs
 import ../../src/ads { Ad, Shelf }
@@ -6,15 +7,17 @@ import ./layout { Shell }
 import ./parts { DueDate, PartChip, StageBadge }
 
 table title_of(shelf: Shelf) -> Str {
-  :open    => "All open"
-  :ready   => "Ready to assemble"
-  :waiting => "Waiting for pieces"
+  :open      => "All open"
+  :ready     => "Ready to assemble"
+  :waiting   => "Waiting for pieces"
+  :assembled => "Assembled"
 }
 
 table when_empty(shelf: Shelf) -> Str {
-  :open    => "There are no open orders."
-  :ready   => "No ad can be assembled right now."
-  :waiting => "No ad is waiting for a piece."
+  :open      => "There are no open orders."
+  :ready     => "No ad can be assembled right now."
+  :waiting   => "No ad is waiting for a piece."
+  :assembled => "No ad has been assembled yet."
 }
 
 view AdsScreen(
@@ -76,7 +79,11 @@ view AdTable(rows: List<Ad>, shelf: Shelf, query: Query, on.query: Query, childr
     data_table.column("closing.name", "Closing card", filter: true),
     data_table.column("language", "Language", filter: true),
     data_table.column("marketers", "Ordered by", cell_class: "wrap", also_shows: ["campaigns"]),
-    data_table.column("due", "Due"),
+    if shelf is :assembled {
+      data_table.column("assembled_at", "Assembled")
+    } else {
+      data_table.column("due", "Due")
+    },
   ]
 
   live table = data_table.table(
@@ -84,7 +91,7 @@ view AdTable(rows: List<Ad>, shelf: Shelf, query: Query, on.query: Query, childr
     ad => "{ad.number}",
     @columns,
     query,
-    default_sort: "stage,due",
+    default_sort: if shelf is :assembled { "-assembled_at" } else { "stage,due" },
     on.query: on.query(value),
   )
 
@@ -103,6 +110,7 @@ view AdCell(ad: Ad, field: Str) {
     "closing.name" => <PartChip part={ad.closing} kind={:closing}/>
     "language" => "{ad.language}"
     "due" => <DueDate due={ad.due}/>
+    "assembled_at" => "{ad.assembled_at.map(at => locale.moment_date(at)) else ""}"
     else => <div class="two-lines">{ad.marketers}<small>{ad.campaigns}</small></div>
   }
 }

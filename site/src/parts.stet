@@ -46,12 +46,13 @@ pub view PartChip(part: Part, kind: Kind) {
 pub view StageBadge(stage: Stage, parts: List<Part>) {
   match stage {
     :ready => <span class="badge success">"Ready"</span>
+    :assembled => <span class="badge primary">"Assembled"</span>
     :canceled => <span class="badge">"Canceled"</span>
     :waiting => <span class="badge warning">"Lacks {parts.count(part => part.is_missing)}"</span>
   }
 }
 
-pub view DueDate(due: time.Date?) {
+pub view DueDate(due: time.Date?, is_met: Bool = false) {
   var today = locale.local_date(Clock.now())
 
   // A screen may be left open overnight.
@@ -66,7 +67,7 @@ pub view DueDate(due: time.Date?) {
   is_this_year = @today?.year == day.year
   text = locale.date(day, if is_this_year { :month_and_day } else { :medium })
 
-  if @today is some(today) and day < today {
+  if not is_met and @today is some(today) and day < today {
     <span class="danger">"{text}, late"</span>
   } else {
     <span>{text}</span>

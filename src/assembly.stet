@@ -1,0 +1,63 @@
+// Recording that an ad has been cut together, so that nobody makes it a second time.
+import calls { Edit, Seen }
+import server/backend { Now, User }
+import ./account { name_of }
+import ./catalog { Catalog }
+import ./readiness { Stamp }
+import ./state { Ad, as_artist, Assembly, State }
+
+pub type Location = state.Location
+
+// `number` is the ad's.
+pub data Assembled { number: Int, artist: Text, at: Moment, location: Location }
+
+pub fn Assembled.new(db: State, number: Int, saved: Assembly) -> Assembled {
+  Assembled {
+    number,
+    artist: name_of(db, saved.stamp.user_id),
+    at: saved.stamp.at,
+    location: saved.location,
+  }
+}
+
+// If any is refused, none is marked. An ad that was canceled meanwhile is accepted, since the work
+// has been done and someone may order it again.
+export mutation mark(user: User, now: Now, edit db: State, numbers: List<Int>) {
+  artist = as_artist(user)
+  catalog = Catalog(db, artist)
+  for number in numbers {
+    ad = db.ad(artist, number)
+    if ad.assembly is some(earlier) {
+      fail calls.invalid("{name_of(db, earlier.stamp.user_id)} has already assembled ad #{number}.")
+    }
+
+    if catalog.lacks(ad.recipe).first() is some(video) {
+      fail calls.invalid("Ad #{number} still lacks {catalog.title_of(video)}.")
+    }
+
+    assembly = Assembly { stamp: Stamp { user_id: artist.id, at: now } }
+    db.put_ad(number, Ad { ..ad, assembly })
+  }
+}
+
+// For a mistake, or an ad that has to be cut again.
+export mutation take_back(user: User, edit db: State, seen: Seen<Assembled>) {
+  number = seen.value.number
+  ad = db.ad(as_artist(user), number)
+  saved = ad.assembly else return
+  seen.check_unchanged(Assembled(db, number, saved))
+  db.put_ad(number, Ad { ..ad, assembly: none })
+}
+
+export mutation set_location(
+  user: User,
+  edit db: State,
+  number: Int,
+  change: Edit<Location>,
+) -> Location {
+  ad = db.ad(as_artist(user), number)
+  saved = ad.assembly else fail calls.invalid("That ad is no longer marked as assembled.")
+  location = change.over(saved.location)
+  db.put_ad(number, Ad { ..ad, assembly: Assembly { ..saved, location } })
+  location
+}
