@@ -1,3 +1,4 @@
+import calls { Edit }
 import server/access_test { Customer }
 import server/scenarios { TestClient, anonymous }
 import server/two_worlds
@@ -35,12 +36,14 @@ test "only an admin can tell what someone's email address is" with scenarios {
     )
 
     studio.order(studio.mia, "Dragon Boss Install German")
+    studio.ada.send(Server.assembly.mark([1]))
+    _ = studio.ada.send(Server.assembly.set_location(1, Edit.of("", "S:/ads")))
   })
 }
 
 // Each role is refused everything but these, so a route that's added later is refused too.
 const for_anyone = "/_calls/account/* /_calls/reset/* /_calls/session /_calls/sign_out"
-const for_viewers = "{for_anyone} /_calls/ads/* /_calls/orders/change /_calls/orders/cancel /_calls/languages/list /_calls/pieces/list"
+const for_viewers = "{for_anyone} /_calls/ads/* /_calls/orders/change /_calls/orders/cancel /_calls/languages/list /_calls/pieces/list /_calls/queue/list"
 const for_marketers = "{for_viewers} /_calls/orders/*"
 const for_artists = "{for_viewers} /_calls/assembly/* /_calls/languages/* /_calls/pieces/*"
 
