@@ -1,10 +1,11 @@
+import test_tabs { css }
 import server/scenarios
 import ./assembly
 import ./main { play }
 import ./orders { due_on }
 import ./studio { canceling, open_studio, Studio }
 import ./pieces
-import ./ads
+import ./ads { table_rows }
 
 with scenarios
 
@@ -74,5 +75,66 @@ test "making a video readies exactly as many ads as the ranking said" {
     }
 
     expect ready == 24
+  })
+}
+
+// ## Through the page
+
+// Four ads are waiting. Two lack only Puzzle, one only Rescue in German, and one lacks both.
+fn busy_studio() -> Studio {
+  studio = open_studio()
+  studio.tick("Dragon German")
+  studio.order(studio.mia, "Rescue Boss Install German", due_on("2027-03-20"))
+  studio.order(studio.mia, "Dragon Puzzle Install English,German")
+  studio.order(studio.max, "Rescue Puzzle Install German", due_on("2027-03-10"))
+  studio.order(studio.max, "Dragon Boss,Puzzle Install English")
+  studio
+}
+
+test "an artist reads the ranking, ticks off its first video, and undoes that" with test_tabs {
+  play(() => {
+    tab = busy_studio().ada.open_tab("/next")
+    expect tab.has_text(css("hgroup"), "4 ads are waiting for 2 videos.")
+    at_first: List<Text> = [
+      "1 Puzzle Gameplay scene | Wordless, for all | 2 ads | 1 more | Mar 10",
+      "2 Rescue Opening | German | 1 ad | 1 more | Mar 10",
+    ]
+    expect without_buttons(table_rows(tab)) == at_first
+    expect tab.count(css("tr:first-child .track > [style*='100%']")) == 1
+    expect tab.count(css("tr:last-child .track > [style*='50%']")) == 1
+
+    tab.click("Tick off Puzzle")
+    expect without_buttons(table_rows(tab)) == ["1 Rescue Opening | German | 2 ads | Mar 10"]
+    tab.click("Undo")
+    expect without_buttons(table_rows(tab)) == at_first
+
+    tab.click("Tick off Puzzle")
+    tab.click("Tick off Rescue in German")
+    expect tab.is_visible("No ad is waiting for a piece.")
+  })
+}
+
+fn without_buttons(rows: [Text]) -> List<Text> { rows.map(row => row.replace(" | Made", "")) }
+
+test "a marketer follows a video to the ads that lack it, but can't tick it off" with test_tabs {
+  play(() => {
+    studio = busy_studio()
+    studio.order(studio.mia, "Rescue Boss Install English")
+    tab = studio.mia.open_tab("/next")
+    expect not tab.is_visible("Tick off Puzzle")
+    tab.click("Ads waiting for Rescue in German")
+    expect tab.texts(css(".row-link")) == ["#4", "#1"]
+    tab.back()
+    tab.click("Ads waiting for Puzzle")
+    expect tab.texts(css(".row-link")) == ["#4", "#2", "#3"]
+  })
+}
+
+test "the list of pieces says how many ads are waiting for each video" with test_tabs {
+  play(() => {
+    tab = busy_studio().mia.open_tab("/pieces")
+    expect tab.texts(css("[aria-label='Videos of Rescue'] label"))
+      == ["English", "German 2 waiting", "Japanese"]
+    expect tab.texts(css(".wanted b")) == ["2 waiting", "3 waiting"]
   })
 }

@@ -8,6 +8,7 @@ import ./layout { Layout, Welcome }
 import ./order_screen
 import ./people_screen
 import ./pieces_screen
+import ./queue_screen
 import ./reset_screens
 import ./sign_in { SignInForm }
 

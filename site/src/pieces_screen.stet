@@ -6,6 +6,7 @@ import ../../share/kinds { Kind }
 import ../../src/account
 import ../../src/languages
 import ../../src/pieces { Piece }
+import ../../src/queue
 import ./layout { Shell }
 import ./parts { KindIcon, VideoLocation }
 import ./piece_forms { EditPieceDialog, NewPieceDialog }
@@ -15,6 +16,8 @@ view PiecesScreen(edit search: Text = "", edit retired: Bool = false) at "/piece
   live me = await Server.account.me()
   live all = await Server.pieces.list()
   live all_languages = await Server.languages.list()
+  live backlog = await Server.queue.list()
+  live waiting = Map.of(@backlog.jobs, job => (job.video, job.finishes + job.helps))
   live shown_languages = @all_languages.filter(language => @retired or not language.is_retired)
   live shown = @all.filter(piece => {
     (@retired or not piece.is_retired) and text_search.contains(piece.details.name, @search)
@@ -24,7 +27,7 @@ view PiecesScreen(edit search: Text = "", edit retired: Bool = false) at "/piece
   <header>
     <hgroup>
       <h1>"Pieces"</h1>
-      <p>"Every ad is cut from one piece of each kind. A tick says that its video is made."</p>
+      <p>"Ticked videos are made, and a number says how many ads are waiting for one."</p>
     </hgroup>
     <div class="row piece-filters">
       <label><input type="checkbox" role="switch" checked={edit @retired}/>"Show retired"</label>
@@ -44,7 +47,12 @@ view PiecesScreen(edit search: Text = "", edit retired: Bool = false) at "/piece
       may_make={@me.may_make}
     >
       view ticks(piece) {
-        <TickBoxes piece={piece} offered={@shown_languages} may_make={@me.may_make}/>
+        <TickBoxes
+          piece={piece}
+          offered={@shown_languages}
+          waiting={@waiting}
+          may_make={@me.may_make}
+        />
       }
     </KindSection>
   }

@@ -6,3 +6,4 @@
 .tick input { flex: none; margin: 0; opacity: 1 }
 .tick input:checked { border-color: #1a8047; background-color: #1a8047; color: white }
 .made { border-color: transparent; background: var(--ready-wash); color: var(--ready) }
+.wanted { border: 1px dashed color-mix(in oklab, var(--missing) 55%, transparent); background: var(--missing-wash); color: var(--missing) }

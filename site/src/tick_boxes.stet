@@ -4,10 +4,16 @@ import ../../src/languages { Language }
 import ../../src/pieces { Piece }
 import ../../src/readiness { Version, Video }
 
-pub view TickBoxes(piece: Piece, offered: List<Language>, may_make: Bool) {
+// `waiting` has the number of ads that lack each video.
+pub view TickBoxes(
+  piece: Piece,
+  offered: List<Language>,
+  waiting: Map<Video, Int>,
+  may_make: Bool,
+) {
   <div class="ticks" role="group" aria-label="Videos of {piece.details.name}">
     if piece.details.is_wordless {
-      <TickBox piece={piece} version={:wordless} may_make={may_make}/>
+      <TickBox piece={piece} version={:wordless} waiting={waiting} may_make={may_make}/>
     } else if offered.is_empty() {
       <a href="/languages">"There are no languages to tick yet."</a>
     } else {
@@ -16,6 +22,7 @@ pub view TickBoxes(piece: Piece, offered: List<Language>, may_make: Bool) {
           piece={piece}
           version={:in_language(language.id)}
           language={language.name}
+          waiting={waiting}
           may_make={may_make}
         />
       }
@@ -23,17 +30,26 @@ pub view TickBoxes(piece: Piece, offered: List<Language>, may_make: Bool) {
   </div>
 }
 
-view TickBox(piece: Piece, version: Version, language: Str = "every language", may_make: Bool) {
+view TickBox(
+  piece: Piece,
+  version: Version,
+  language: Str = "every language",
+  waiting: Map<Video, Int>,
+  may_make: Bool,
+) {
   live video = Video { piece_id: piece.id, version }
   live tick = piece.ticks.first_where(it => it.version == version)
 
   // The box shows the value that's being saved until the server replies.
   live is_made = Server.pieces.set_made.pending_for(@video)?.is_made else (@tick is not none)
 
+  live wanted = if @is_made { 0 } else { waiting.get(@video) else 0 }
+
   <label
     class="tick"
     class.wordless={version is :wordless}
     class.made={@is_made}
+    class.wanted={@wanted > 0}
     data-tip={@tick.map(it => "Ticked by {it.artist}, {locale.moment_date(it.at)}")}
   >
     <input
@@ -46,5 +62,6 @@ view TickBox(piece: Piece, version: Version, language: Str = "every language", m
     <span>
       if version is :wordless { "Wordless: one video for every language" } else { {language} }
     </span>
+    if @wanted > 0 { <b>{@wanted}<span class="sr-only">" waiting"</span></b> }
   </label>
 }

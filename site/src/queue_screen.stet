@@ -1,0 +1,109 @@
+// The missing videos, with the one that would finish the most ads first.
+import icons { Icon }
+import extra/data_table { DataTable, FilterOption, Query }
+import widgets/toasts
+import ../../share/kinds { Kind }
+import ../../src/account
+import ../../src/pieces
+import ../../src/queue { Job }
+import ./layout { Shell }
+import ./parts { DueDate, KindIcon }
+
+view QueueScreen() at "/next" in Shell {
+  live me = await Server.account.me()
+  live backlog = await Server.queue.list()
+
+  <title>"Make next"</title>
+  <header>
+    <hgroup>
+      <h1>"Make next"</h1>
+      <p>
+        if @backlog.jobs.is_empty() {
+          "Missing pieces are ranked here by how many ads each would finish."
+        } else {
+          ads = @backlog.waiting_ads.with_noun("ad is", "ads are")
+          "{ads} waiting for {@backlog.jobs.size.with_noun("video", "videos")}. The one at the top would finish the most."
+        }
+      </p>
+    </hgroup>
+  </header>
+  if @backlog.jobs.is_empty() {
+    <p class="empty"><Icon name={icons.party_popper}/>"No ad is waiting for a piece."</p>
+  } else {
+    <JobTable jobs={@backlog.jobs} may_make={@me.may_make}/>
+  }
+}
+
+view JobTable(jobs: List<Job>, may_make: Bool) {
+  live kinds = Kind.all.map(kind => FilterOption { value: kind.name, label: kind.label })
+  live columns = [
+    data_table.column("piece", "Piece"),
+    data_table.column("kind", "Kind", options: @kinds, hidden: true),
+    data_table.column("language", "Language", filter: true),
+    data_table.column("finishes", "Would finish", cell_class: "score-cell"),
+    data_table.column("helps", "Also needed by"),
+    data_table.column("due", "First due"),
+    data_table.actions_column("Actions", 220),
+  ]
+
+  live table = data_table.table(jobs, job => "{job.video}", @columns)
+  live best = jobs.first()?.finishes else 0
+
+  <DataTable table={@table} label="Missing videos">
+    view cell(job, field) {
+      match field {
+        "piece" => <PieceCell job={job}/>
+        "kind" => "{job.kind.label}"
+        "language" => "{job.language else "Wordless, for all"}"
+        "finishes" => <Score finishes={job.finishes} best={@best}/>
+        "helps" => if job.helps > 0 { <span class="muted">"{job.helps} more"</span> }
+        "due" => <DueDate due={job.due}/>
+        else => if may_make { <JobButtons job={job}/> }
+      }
+    }
+  </DataTable>
+}
+
+view PieceCell(job: Job) {
+  <div class="job">
+    <span class="place" class.top={job.place == 1}>{job.place}</span>
+    <KindIcon kind={job.kind}/>
+    <div class="two-lines">
+      <a href={ads_waiting_for(job)} aria-label="Ads waiting for {job.title}">{job.piece}</a>
+      <small>{job.kind.label}</small>
+    </div>
+  </div>
+}
+
+// A waiting ad that has this piece, in this language, is one that lacks it.
+fn ads_waiting_for(job: Job) -> Href {
+  var query = Query {}.with_filter("{job.kind.name}.name", job.piece, true)
+  if job.language is some(language) { query = query.with_filter("language", language, true) }
+  "/?shelf=waiting&filter={query.filter}"
+}
+
+view Score(finishes: Int, best: Int) {
+  <div class="score">
+    <span class="track"><span style.width="{finishes * 100 / max(best, 1)}%"></span></span>
+    <strong class.muted={finishes == 0}>{finishes.with_noun("ad", "ads")}</strong>
+  </div>
+}
+
+view JobButtons(job: Job) {
+  <div class="row job-buttons">
+    <button class="small" aria-label="Tick off {job.title}" on.click={tick_off(job)}>
+      <Icon name={icons.check}/>
+      "Made"
+    </button>
+  </div>
+}
+
+// This is outside the views, since the job's row goes as soon as it's ticked.
+action tick_off(job: Job) {
+  overlap if running
+
+  await Server.pieces.set_made(job.video, true)
+  if await toasts.show_with_button("{job.title} is ticked off.", "Undo", kind: :success) {
+    await Server.pieces.set_made(job.video, false)
+  }
+}
