@@ -45,7 +45,9 @@ test "only an admin can tell what someone's email address is" with scenarios {
 const for_anyone = "/_calls/account/* /_calls/reset/* /_calls/session /_calls/sign_out"
 const for_viewers = "{for_anyone} /_calls/ads/* /_calls/orders/change /_calls/orders/cancel /_calls/languages/list /_calls/pieces/list /_calls/queue/list"
 const for_marketers = "{for_viewers} /_calls/orders/*"
-const for_artists = "{for_viewers} /_calls/assembly/* /_calls/languages/* /_calls/pieces/*"
+
+const for_artists =
+  "{for_viewers} /_calls/assembly/* /_calls/languages/* /_calls/pieces/* /_calls/queue/*"
 
 // This is called twice, on one server.
 fn set_up_users(name: Str) -> Customer {

@@ -80,7 +80,7 @@ export mutation set_made(user: User, now: Now, edit db: State, video: Video, is_
 }
 
 // Refuses a video that the piece doesn't need, as when a screen is out of date.
-fn piece_of(db: State, artist: Viewer, video: Video) -> state.Piece {
+pub fn piece_of(db: State, artist: Viewer, video: Video) -> state.Piece {
   piece = db.piece(artist, video.piece_id)
   match video.version {
     :wordless if not piece.progress.is_wordless =>

@@ -1,13 +1,28 @@
 // The artists' queue: the missing videos, with the one that would finish the most ads first.
+import calls { Seen }
 import fields
 import time
-import server/backend { User }
+import server/backend { Now, User }
 import ../share/kinds { Kind }
+import ./account { name_of }
 import ./catalog { Catalog }
+import ./pieces { piece_of }
 import ./ranking { rank }
-import ./readiness { Video }
+import ./readiness { Stamp, Video }
 import ./standing { all_standings, Standing }
-import ./state { as_viewer, State }
+import ./state { as_artist, as_viewer, State, Viewer }
+
+// An artist's word that they're making a video.
+pub data Start { video: Video, artist: Text, at: Moment, is_mine: Bool }
+
+fn Start.new(db: State, viewer: Viewer, video: Video, stamp: Stamp) -> Start {
+  Start {
+    video,
+    artist: name_of(db, stamp.user_id),
+    at: stamp.at,
+    is_mine: stamp.user_id == viewer.id,
+  }
+}
 
 // `language` is none for a wordless piece. `helps` counts the ads that lack this and something
 // else.
@@ -21,6 +36,7 @@ pub data Job {
   finishes: Int,
   helps: Int,
   due: time.Date?,
+  start: Start?,
 }
 
 pub Job is fields.Fields
@@ -51,6 +67,8 @@ export query list(user: User, db: State) -> Queue {
       finishes: need.finishes,
       helps: need.needed_by - need.finishes,
       due: due_days.get(need.video),
+      start: piece.progress.started.get(need.video.version)
+        .map(stamp => Start(db, viewer, need.video, stamp)),
     })
   }
 
@@ -74,4 +92,29 @@ fn first_due_days(ads: [Standing]) -> Map<Video, time.Date> {
   }
 
   days
+}
+
+export mutation start(user: User, now: Now, edit db: State, video: Video) {
+  artist = as_artist(user)
+  var piece = piece_of(db, artist, video)
+  if piece.progress.made.get(video.version) is some(tick) {
+    fail calls.invalid("{name_of(db, tick.user_id)} has already made that.")
+  }
+
+  if piece.progress.started.get(video.version) is some(earlier) {
+    if earlier.user_id == artist.id { return }
+    fail calls.invalid("{name_of(db, earlier.user_id)} has already started on that.")
+  }
+
+  piece.progress.started[video.version] = Stamp { user_id: artist.id, at: now }
+  db.put_piece(video.piece_id, piece)
+}
+
+// Any artist may do this, since the one who started may be away.
+export mutation hand_back(user: User, edit db: State, seen: Seen<Start>) {
+  (artist, video) = (as_artist(user), seen.value.video)
+  var piece = db.piece(artist, video.piece_id)
+  stamp = piece.progress.started.swap_remove(video.version) else return
+  seen.check_unchanged(Start(db, artist, video, stamp))
+  db.put_piece(video.piece_id, piece)
 }

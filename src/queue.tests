@@ -1,9 +1,11 @@
+import tasks
 import test_tabs { css }
 import server/scenarios
 import ./assembly
 import ./main { play }
 import ./orders { due_on }
 import ./studio { canceling, open_studio, Studio }
+import ./people { invited }
 import ./pieces
 import ./ads { table_rows }
 
@@ -100,8 +102,8 @@ test "an artist reads the ranking, ticks off its first video, and undoes that" w
       "2 Rescue Opening | German | 1 ad | 1 more | Mar 10",
     ]
     expect without_buttons(table_rows(tab)) == at_first
-    expect tab.count(css("tr:first-child .track > [style*='100%']")) == 1
-    expect tab.count(css("tr:last-child .track > [style*='50%']")) == 1
+    expect tab.count(css("tr:first-child progress[value='2'][max='2']")) == 1
+    expect tab.count(css("tr:last-child progress[value='1'][max='2']")) == 1
 
     tab.click("Tick off Puzzle")
     expect without_buttons(table_rows(tab)) == ["1 Rescue Opening | German | 2 ads | Mar 10"]
@@ -114,7 +116,9 @@ test "an artist reads the ranking, ticks off its first video, and undoes that" w
   })
 }
 
-fn without_buttons(rows: [Text]) -> List<Text> { rows.map(row => row.replace(" | Made", "")) }
+fn without_buttons(rows: [Text]) -> List<Text> {
+  rows.map(row => row.replace(" | I'll make it | Made", ""))
+}
 
 test "a marketer follows a video to the ads that lack it, but can't tick it off" with test_tabs {
   play(() => {
@@ -136,5 +140,54 @@ test "the list of pieces says how many ads are waiting for each video" with test
     expect tab.texts(css("[aria-label='Videos of Rescue'] label"))
       == ["English", "German 2 waiting", "Japanese"]
     expect tab.texts(css(".wanted b")) == ["2 waiting", "3 waiting"]
+  })
+}
+
+// ## Who is making what
+
+test "an artist starts on a video, and another takes it over" with test_tabs {
+  play(() => {
+    studio = busy_studio()
+    adas = studio.ada.open_tab("/next")
+    adas.click("Start on Puzzle")
+    expect adas.texts(css("td .badge")) == ["You"]
+    expect studio.mia.open_tab("/next").texts(css("td .badge")) == ["ada"]
+
+    arts = invited("art", :artist).0.open_tab("/next")
+    expect not arts.is_visible("Start on Puzzle")
+    arts.click("Hand back Puzzle")
+    arts.click("Yes, hand it back")
+    arts.click("Start on Puzzle")
+    adas.reload()
+    expect adas.texts(css("td .badge")) == ["art"]
+  })
+}
+
+test "of two artists who start on a video at once, one is told that it's taken" {
+  play(() => {
+    studio = busy_studio()
+    artists = [copy studio.ada, invited("art", :artist).0]
+    starting = Server.queue.start(studio.video("Puzzle"))
+    simulate(only: [], () => {
+      replies = tasks.map_index(2, i => artists[i].post_call(starting))
+      expect replies.count(reply => reply.status() == 200) == 1
+      expect replies.count(reply => reply.contains("has already started on that.")) == 1
+    })
+  })
+}
+
+test "an old screen can't start on a video that's made, or hand back someone's new start" {
+  play(() => {
+    (studio, (art, _)) = (busy_studio(), invited("art", :artist))
+    starting = Server.queue.start(studio.video("Puzzle"))
+    studio.ada.send(starting)
+    seen = studio.ada.send(Server.queue.list()).jobs[0].start else panic("Ada has started")
+    studio.tick("Puzzle")
+    expect art.send(starting) fails e and e.message == "ada has already made that."
+
+    studio.tick("Puzzle", is_made: false)
+    art.send(starting)
+    expect studio.ada.send(Server.queue.hand_back(Seen.of(seen))) fails e
+      and e.code == "changed_elsewhere"
   })
 }

@@ -10,7 +10,11 @@ pub data Video { piece_id: Text, version: Version }
 pub data Stamp { user_id: Text, at: Moment }
 
 // A piece keeps its languages' ticks while it's wordless, in case that was set by mistake.
-pub data Progress { is_wordless: Bool = false, made: Map<Version, Stamp> = Map() }
+pub data Progress {
+  is_wordless: Bool = false,
+  made: Map<Version, Stamp> = Map(),
+  started: Map<Version, Stamp> = Map(),  // Who is working on what, so that no two make one video.
+}
 
 pub fn Progress.version_for(self, language_id: Str) -> Version {
   if @is_wordless { :wordless } else { :in_language(language_id) }
@@ -34,6 +38,7 @@ pub fn Progress.set_made(edit self, version: Version, is_made: Bool, stamp: Stam
     _ = @made.swap_remove(version)
   } else if not @made.has(version) {
     @made[version] = stamp
+    _ = @started.swap_remove(version)
   }
 }
 

@@ -5,6 +5,4 @@
 .place.top { background: var(--primary); color: var(--primary-foreground) }
 .score { display: flex; align-items: center; gap: 0.75rem; min-width: 11rem }
 .score strong { min-width: 3.25rem; text-align: end }
-.track { flex: 1; height: 0.6rem; border-radius: 1rem; background: var(--muted); overflow: hidden }
-.track > span { display: block; height: 100%; border-radius: inherit; background: var(--primary); transition: width 0.3s }
-.job-buttons { flex-wrap: nowrap; justify-content: end }
+.score progress { flex: 1; width: 8rem; height: 0.6rem }

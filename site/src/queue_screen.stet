@@ -1,11 +1,13 @@
 // The missing videos, with the one that would finish the most ads first.
+import calls
 import icons { Icon }
 import extra/data_table { DataTable, FilterOption, Query }
+import widgets/dialog
 import widgets/toasts
 import ../../share/kinds { Kind }
 import ../../src/account
 import ../../src/pieces
-import ../../src/queue { Job }
+import ../../src/queue { Job, Start }
 import ./layout { Shell }
 import ./parts { DueDate, KindIcon }
 
@@ -40,10 +42,11 @@ view JobTable(jobs: List<Job>, may_make: Bool) {
     data_table.column("piece", "Piece"),
     data_table.column("kind", "Kind", options: @kinds, hidden: true),
     data_table.column("language", "Language", filter: true),
-    data_table.column("finishes", "Would finish", cell_class: "score-cell"),
+    data_table.column("finishes", "Would finish"),
     data_table.column("helps", "Also needed by"),
     data_table.column("due", "First due"),
-    data_table.actions_column("Actions", 220),
+    data_table.column("start.artist", "Who's on it"),
+    data_table.actions_column("Actions", 100),
   ]
 
   live table = data_table.table(jobs, job => "{job.video}", @columns)
@@ -58,7 +61,8 @@ view JobTable(jobs: List<Job>, may_make: Bool) {
         "finishes" => <Score finishes={job.finishes} best={@best}/>
         "helps" => if job.helps > 0 { <span class="muted">"{job.helps} more"</span> }
         "due" => <DueDate due={job.due}/>
-        else => if may_make { <JobButtons job={job}/> }
+        "start.artist" => <StartCell job={job} may_make={may_make}/>
+        else => if may_make { <MadeButton job={job}/> }
       }
     }
   </DataTable>
@@ -84,18 +88,51 @@ fn ads_waiting_for(job: Job) -> Href {
 
 view Score(finishes: Int, best: Int) {
   <div class="score">
-    <span class="track"><span style.width="{finishes * 100 / max(best, 1)}%"></span></span>
+    <progress value={finishes} max={max(best, 1)} aria-hidden="true"></progress>
     <strong class.muted={finishes == 0}>{finishes.with_noun("ad", "ads")}</strong>
   </div>
 }
 
-view JobButtons(job: Job) {
-  <div class="row job-buttons">
-    <button class="small" aria-label="Tick off {job.title}" on.click={tick_off(job)}>
-      <Icon name={icons.check}/>
-      "Made"
+view StartCell(job: Job, may_make: Bool) {
+  if job.start is some(start) {
+    <span class="badge" class.primary={start.is_mine}>
+      if start.is_mine { "You" } else { {start.artist} }
+    </span>
+    if may_make { <HandBackButton start={start} title={job.title}/> }
+  } else if may_make {
+    <button
+      class="link"
+      aria-label="Start on {job.title}"
+      on.click={await Server.queue.start(job.video)}
+    >
+      "I'll make it"
     </button>
-  </div>
+  }
+}
+
+view HandBackButton(start: Start, title: Str) {
+  live decision = calls.deciding_on(start)
+
+  <button
+    class="ghost icon small"
+    aria-label="Hand back {title}"
+    data-tip="Hand it back"
+    on.click={
+      if start.is_mine
+          or await dialog.confirm("Take {title} off {start.artist}?", accept: "Yes, hand it back") {
+        await Server.queue.hand_back(@decision.seen)
+      }
+    }
+  >
+    <Icon name={icons.x}/>
+  </button>
+}
+
+view MadeButton(job: Job) {
+  <button class="small" aria-label="Tick off {job.title}" on.click={tick_off(job)}>
+    <Icon name={icons.check}/>
+    "Made"
+  </button>
 }
 
 // This is outside the views, since the job's row goes as soon as it's ticked.
