@@ -84,6 +84,50 @@ test "Only mine keeps the ads that are shared, and a day that passes is late" wi
   })
 }
 
+test "a marketer cancels all that's selected, and only their own orders go" with test_tabs {
+  play(() => {
+    studio = open_studio()
+    studio.order(studio.mia, "Dragon Boss Install English,German")
+    studio.order(studio.max, "Dragon Boss Install German,Japanese")
+    tab = studio.mia.open_tab("/")
+    tab.click(css("thead input"))
+    expect not tab.is_visible("Mark 1 as assembled")
+    tab.click("Cancel 2 of mine")
+    tab.click("Yes, cancel")
+    expect table_rows(tab) == [
+      "#2 | Lacks 1 | Missing: Dragon | Boss | Install | German | max",
+      "#3 | Lacks 2 | Missing: Dragon | Boss | Missing: Install | Japanese | max",
+    ]
+    expect tab.count(css("tbody input:checked")) == 0
+  })
+}
+
+test "an artist marks all that's selected, and only the ready ads are assembled" with test_tabs {
+  play(() => {
+    studio = open_studio()
+    studio.tick("Dragon German")
+    studio.order(studio.mia, "Dragon Boss Install English,German,Japanese")
+    tab = studio.ada.open_tab("/")
+    tab.click(css("thead input"))
+    tab.click("Mark 2 as assembled")
+    tab.click("Yes, mark")
+    expect shelf_counts(tab) == ["1", "0", "1", "2"]
+  })
+}
+
+test "the spreadsheet has the ads that the search finds, and runs no formula" with test_tabs {
+  play(() => {
+    studio = open_studio()
+    terms = Terms { ..due_on("2027-04-01"), campaign: "=1+1" }
+    studio.order(studio.mia, "Dragon Boss Install English,Japanese", terms)
+    tab = studio.mia.open_tab("/?search=japanese")
+    tab.click("Download as a spreadsheet")
+    lines = tab.downloads()[0].text().replace("\"", "").lines().map(line => Text(line))
+    expect lines[1..]
+      == ["2,waiting,Dragon,Boss,Install,Japanese,Dragon, Install,mia,'=1+1,2027-04-01"]
+  })
+}
+
 // ## One ad
 
 test "an ad stays until its last order is canceled, and comes back with its number" with test_tabs {

@@ -1,23 +1,16 @@
 // The first screen, which shows which ads can be assembled now and what the others lack.
-import locale
-import extra/data_table { DataTable, Query }
+import extra/data_table { Query }
 import widgets/tabs
-import ../../src/ads { Ad, Shelf }
+import ../../src/account
+import ../../src/ads { Shelf }
+import ./ad_table { AdTable }
 import ./layout { Shell }
-import ./parts { DueDate, PartChip, StageBadge }
 
 table title_of(shelf: Shelf) -> Str {
   :open      => "All open"
   :ready     => "Ready to assemble"
   :waiting   => "Waiting for pieces"
   :assembled => "Assembled"
-}
-
-table when_empty(shelf: Shelf) -> Str {
-  :open      => "There are no open orders."
-  :ready     => "No ad can be assembled right now."
-  :waiting   => "No ad is waiting for a piece."
-  :assembled => "No ad has been assembled yet."
 }
 
 view AdsScreen(
@@ -29,6 +22,7 @@ view AdsScreen(
   edit page: Int = 1,
   edit page_size: Int = 25,
 ) at "/" in Shell {
+  live me = await Server.account.me()
   live board = await Server.ads.board(@shelf, @mine)
   live query = Query {
     search: @search,
@@ -62,55 +56,11 @@ view AdsScreen(
     <AdTable
       rows={@board.ads}
       shelf={@shelf}
+      may_make={@me.may_make}
       query={@query}
       on.query={(@search, @filter, @sort, @page, @page_size) = value.parts()}
     >
       <label><input type="checkbox" role="switch" checked={edit @mine}/>"Only mine"</label>
     </AdTable>
   </tabs.Panel>
-}
-
-view AdTable(rows: List<Ad>, shelf: Shelf, query: Query, on.query: Query, children: view()) {
-  live columns = [
-    data_table.column("number", "Ad"),
-    data_table.column("stage", "Status", cell_class: "card-top"),
-    data_table.column("opening.name", "Opening", filter: true),
-    data_table.column("scene.name", "Scene", filter: true),
-    data_table.column("closing.name", "Closing card", filter: true),
-    data_table.column("language", "Language", filter: true),
-    data_table.column("marketers", "Ordered by", cell_class: "wrap", also_shows: ["campaigns"]),
-    if shelf is :assembled {
-      data_table.column("assembled_at", "Assembled")
-    } else {
-      data_table.column("due", "Due")
-    },
-  ]
-
-  live table = data_table.table(
-    rows,
-    ad => "{ad.number}",
-    @columns,
-    query,
-    default_sort: if shelf is :assembled { "-assembled_at" } else { "stage,due" },
-    on.query: on.query(value),
-  )
-
-  <DataTable table={@table} label="Ads" empty={when_empty(shelf)}>
-    view cell(ad, field) { <AdCell ad={ad} field={field}/> }
-    view filters() { children() }
-  </DataTable>
-}
-
-view AdCell(ad: Ad, field: Str) {
-  match field {
-    "number" => <a class="row-link" href="/ads/{ad.number}">"#{ad.number}"</a>
-    "stage" => <StageBadge stage={ad.stage} parts={[ad.opening, ad.scene, ad.closing]}/>
-    "opening.name" => <PartChip part={ad.opening} kind={:opening}/>
-    "scene.name" => <PartChip part={ad.scene} kind={:scene}/>
-    "closing.name" => <PartChip part={ad.closing} kind={:closing}/>
-    "language" => "{ad.language}"
-    "due" => <DueDate due={ad.due}/>
-    "assembled_at" => "{ad.assembled_at.map(at => locale.moment_date(at)) else ""}"
-    else => <div class="two-lines">{ad.marketers}<small>{ad.campaigns}</small></div>
-  }
 }

@@ -1,0 +1,76 @@
+// What can be done with the ads that are selected in the table, or with all that it lists.
+import browser
+import calls { Seen }
+import csv
+import widgets/dialog
+import widgets/toasts
+import ../../src/ads { Ad }
+import ../../src/assembly
+import ../../src/orders
+import ./ad_orders { confirm_canceling }
+
+// Each button acts only on the selected ads that it fits, and says how many those are.
+pub view SelectionButtons(selected: List<Ad>, may_make: Bool, on.done) {
+  live ready = selected.filter(ad => ad.stage is :ready).map(ad => ad.number)
+  live mine = selected.filter_map(ad => ad.own_order)
+
+  if may_make and not @ready.is_empty() {
+    <button
+      class="primary"
+      on.click={
+        numbers = copy @ready
+        ads = numbers.size.with_noun("ad", "ads")
+        if await dialog.confirm("Mark {ads} as assembled?", accept: "Yes, mark") {
+          await Server.assembly.mark(numbers)
+          toasts.show("Marked {ads} as assembled.", kind: :success)
+          await on.done()
+        }
+      }
+    >
+      "Mark {@ready.size} as assembled"
+    </button>
+  }
+  if not @mine.is_empty() {
+    <button
+      on.click={
+        seen = Seen.of(@mine)
+        counted = @mine.size.with_noun("order", "orders")
+        if await confirm_canceling("Cancel {counted} of yours?", "Other people's orders stay.") {
+          await Server.orders.cancel(seen)
+          toasts.show("Canceled {counted}.")
+          await on.done()
+        }
+      }
+    >
+      "Cancel {@mine.size} of mine"
+    </button>
+  }
+}
+
+pub fn spreadsheet(listed: [Ad]) -> File {
+  var sheet = csv.Writer.for_people(',')
+  sheet.write_row([
+    "Ad", "Status", "Opening", "Gameplay scene", "Closing card", "Language", "Lacks", "Ordered by",
+    "Campaigns", "Due",
+  ])
+
+  for ad in listed {
+    lacks =
+      [ad.opening, ad.scene, ad.closing].filter(part => part.is_missing).map(part => part.name)
+    sheet.write_row([
+      "{ad.number}",
+      ad.stage.name,
+      ad.opening.name,
+      ad.scene.name,
+      ad.closing.name,
+      ad.language,
+      lacks.join(", "),
+      ad.marketers,
+      ad.campaigns,
+      ad.due.map(day => "{day}") else "",
+    ])
+  }
+
+  // Excel needs the mark at the start to read names that aren't ASCII.
+  File(["\u{feff}{sheet.take_text()}"], "ads.csv")
+}

@@ -1,0 +1,84 @@
+// The ads on one shelf, to search, filter, select and download.
+import browser
+import icons { Icon }
+import locale
+import extra/data_table { DataTable, Query }
+import ../../src/ads { Ad, Shelf }
+import ./ad_actions { SelectionButtons, spreadsheet }
+import ./parts { DueDate, PartChip, StageBadge }
+
+table when_empty(shelf: Shelf) -> Str {
+  :open      => "There are no open orders."
+  :ready     => "No ad can be assembled right now."
+  :waiting   => "No ad is waiting for a piece."
+  :assembled => "No ad has been assembled yet."
+}
+
+// `children` is drawn after the filters.
+pub view AdTable(
+  rows: List<Ad>,
+  shelf: Shelf,
+  may_make: Bool,
+  query: Query,
+  on.query: Query,
+  children: view(),
+) {
+  live columns = [
+    data_table.column("number", "Ad"),
+    data_table.column("stage", "Status", cell_class: "card-top"),
+    data_table.column("opening.name", "Opening", filter: true),
+    data_table.column("scene.name", "Scene", filter: true),
+    data_table.column("closing.name", "Closing card", filter: true),
+    data_table.column("language", "Language", filter: true),
+    data_table.column("marketers", "Ordered by", cell_class: "wrap", also_shows: ["campaigns"]),
+    if shelf is :assembled {
+      data_table.column("assembled_at", "Assembled")
+    } else {
+      data_table.column("due", "Due")
+    },
+  ]
+
+  live table = data_table.table(
+    rows,
+    ad => "{ad.number}",
+    @columns,
+    query,
+    default_sort: if shelf is :assembled { "-assembled_at" } else { "stage,due" },
+    selectable: true,
+    on.query: on.query(value),
+  )
+
+  <DataTable table={@table} label="Ads" empty={when_empty(shelf)}>
+    view cell(ad, field) { <AdCell ad={ad} field={field}/> }
+    view filters() { children() }
+    view buttons() {
+      <SelectionButtons
+        selected={@table.selected_rows()}
+        may_make={may_make}
+        on.done={@table.clear_selection()}
+      />
+      <button
+        class="icon"
+        aria-label="Download as a spreadsheet"
+        data-tip="Download as a spreadsheet"
+        on.click={Files.download(spreadsheet(@table.matching_rows()))}
+      >
+        <Icon name={icons.download}/>
+      </button>
+    }
+  </DataTable>
+}
+
+view AdCell(ad: Ad, field: Str) {
+  match field {
+    "number" => <a class="row-link" href="/ads/{ad.number}">"#{ad.number}"</a>
+    "stage" => <StageBadge stage={ad.stage} parts={[ad.opening, ad.scene, ad.closing]}/>
+    "opening.name" => <PartChip part={ad.opening} kind={:opening}/>
+    "scene.name" => <PartChip part={ad.scene} kind={:scene}/>
+    "closing.name" => <PartChip part={ad.closing} kind={:closing}/>
+    "language" => "{ad.language}"
+    "due" => <DueDate due={ad.due}/>
+    "assembled_at" => "{ad.assembled_at.map(at => locale.moment_date(at)) else ""}"
+    else => <div class="two-lines">{ad.marketers}<small>{ad.campaigns}</small></div>
+  }
+}
