@@ -1,17 +1,25 @@
 // The languages that ads can be ordered in.
+import calls { Edit }
 import unicode
 import server/backend { Tx, User }
 import ./pieces { name_is_taken }
 import ./state { as_artist, as_viewer, State, Viewer }
 
 pub type Name = state.Name
-pub data Language { key id: Text, name: Name, is_retired: Bool }
+
+// The counts leave out the pieces that are retired.
+pub data Language { key id: Text, name: Name, is_retired: Bool, pieces: Int, ready_pieces: Int }
 
 export query list(user: User, db: State) -> List<Language> { all_for(db, as_viewer(user)) }
 
 pub fn all_for(db: State, viewer: Viewer) -> List<Language> {
-  db.all_languages(viewer).map((id, saved) => {
-    Language { id, name: saved.name, is_retired: saved.is_retired }
+  in_use = db.all_pieces(viewer).values().filter(piece => not piece.is_retired)
+  db.all_languages(viewer).map((id, saved) => Language {
+    id,
+    name: saved.name,
+    is_retired: saved.is_retired,
+    pieces: in_use.size,
+    ready_pieces: in_use.count(piece => piece.progress.is_ready_in(id)),
   })
 }
 
@@ -20,6 +28,20 @@ export mutation add(user: User, edit db: State, edit tx: Tx, name: Name) -> Text
   check_name_is_free(db, as_artist(user), id, name)
   db.put_language(id, state.Language { name })
   id
+}
+
+export mutation rename(user: User, edit db: State, id: Text, name: Edit<Name>) -> Name {
+  artist = as_artist(user)
+  saved = db.language(artist, id)
+  new_name = name.over(saved.name)
+  check_name_is_free(db, artist, id, new_name)
+  db.put_language(id, state.Language { ..saved, name: new_name })
+  new_name
+}
+
+// A retired language can't go in new orders. The ads that are already in it go on as before.
+export mutation set_retired(user: User, edit db: State, id: Text, is_retired: Bool) {
+  db.put_language(id, state.Language { ..db.language(as_artist(user), id), is_retired })
 }
 
 // Two rows for one language would let the same ad be ordered, and made, under each.

@@ -1,4 +1,4 @@
-import test_tabs { becomes_true, open_tab }
+import test_tabs { becomes_true, css, open_tab }
 import server/scenarios { TestClient, anonymous, checkpoint }
 import ./account { join_by_form, mailed_code, signed_in }
 import ./main { play }
@@ -24,18 +24,22 @@ test "an admin invites an artist, makes them a marketer, and disables them"
   play(() => {
     (office, since) = (signed_in("admin").open_tab("/account"), checkpoint())
     office.click("People")
+    office.click("Invite someone")
     office.type("Their name", "ann")
     office.type("Their email", "ann@example.com")
-    office.type("Their role", "artist")
+    office.click("artist")
     office.click("Invite")
     anonymous().send(Server.reset.set_password(mailed_code("ann", since), "a-password"))
 
     ann = signed_in("ann")
     expect ann.send(Server.account.me()).role is :artist
-    office.click("Make ann@example.com marketer")
+    office.click("Change ann@example.com")
+    office.click("Make marketer")
     expect ann.send(Server.account.me()).role is :marketer
-    office.click("Disable ann@example.com")
+    office.click("Change ann@example.com")
+    office.click("Disable")
     expect ann.send(Server.account.me()) fails e and e.kind is :signed_out
+    expect office.texts(css("td .row:has(.badge)")) == ["marketer Disabled", "admin"]
   })
 }
 

@@ -1,0 +1,1 @@
+progress { flex: none; width: 45%; height: 0.6rem }

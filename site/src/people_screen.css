@@ -1,0 +1,2 @@
+.badge, fieldset label { text-transform: capitalize }
+fieldset small { text-transform: none }
