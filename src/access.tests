@@ -43,7 +43,7 @@ test "only an admin can tell what someone's email address is" with scenarios {
 
 // Each role is refused everything but these, so a route that's added later is refused too.
 const for_anyone = "/_calls/account/* /_calls/reset/* /_calls/session /_calls/sign_out"
-const for_viewers = "{for_anyone} /_calls/ads/* /_calls/orders/change /_calls/orders/cancel /_calls/languages/list /_calls/pieces/list /_calls/queue/list"
+const for_viewers = "{for_anyone} /_calls/ads/* /_calls/orders/change /_calls/orders/cancel /_calls/languages/list /_calls/pieces/list /_calls/queue/list /_calls/queue/next_step"
 const for_marketers = "{for_viewers} /_calls/orders/*"
 
 const for_artists =

@@ -45,7 +45,24 @@ pub data Queue { jobs: List<Job>, waiting_ads: Int }
 
 export query list(user: User, db: State) -> Queue {
   viewer = as_viewer(user)
+  queue_for(db, viewer, Catalog(db, viewer))
+}
+
+// What would move things along. A new studio needs its lists first.
+pub type NextStep = add_language | add_piece(Kind) | make(Job) | nothing
+
+export query next_step(user: User, db: State) -> NextStep {
+  viewer = as_viewer(user)
   catalog = Catalog(db, viewer)
+  if catalog.languages.size == 0 { return :add_language }
+  for kind in Kind.all {
+    if not catalog.pieces.any((_, piece) => piece.kind == kind) { return :add_piece(kind) }
+  }
+
+  if queue_for(db, viewer, catalog).jobs.first() is some(job) { :make(job) } else { :nothing }
+}
+
+fn queue_for(db: State, viewer: Viewer, catalog: Catalog) -> Queue {
   waiting =
     most_urgent_first(all_standings(db, viewer, catalog).filter(it => it.stage() is :waiting))
   due_days = first_due_days(waiting)

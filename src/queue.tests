@@ -8,6 +8,7 @@ import ./studio { canceling, open_studio, Studio }
 import ./people { invited }
 import ./pieces
 import ./ads { table_rows }
+import ./languages
 
 with scenarios
 
@@ -140,6 +141,31 @@ test "the list of pieces says how many ads are waiting for each video" with test
     expect tab.texts(css("[aria-label='Videos of Rescue'] label"))
       == ["English", "German 2 waiting", "Japanese"]
     expect tab.texts(css(".wanted b")) == ["2 waiting", "3 waiting"]
+  })
+}
+
+fn banner(studio: Studio) -> List<Text> { studio.mia.open_tab("/").texts(css(".banner p")) }
+
+test "the first screen names the video at the top of the ranking" with test_tabs {
+  play(() => {
+    studio = open_studio()
+    expect banner(studio).is_empty()
+    studio.order(studio.mia, "Rescue Puzzle Install English,German")
+    expect banner(studio) == ["Puzzle is needed by 2 ads. No one video would finish an ad."]
+    studio.order(studio.mia, "Rescue Boss Install German")
+    expect banner(studio) == ["Rescue in German would finish 1 ad."]
+  })
+}
+
+test "a new studio is told which list to begin with" with test_tabs {
+  play(() => {
+    (ada, _) = invited("ada", :artist)
+    tab = ada.open_tab("/")
+    expect tab.is_visible("To begin, an artist adds the languages that ads come in.")
+    _ = ada.send(Server.languages.add("English"))
+    _ = ada.send(Server.pieces.add(:opening, pieces.Details { name: "Dragon" }))
+    tab.reload()
+    expect tab.has_text(css(".banner"), "until an artist has listed some gameplay scenes.")
   })
 }
 

@@ -3,8 +3,10 @@ import extra/data_table { Query }
 import widgets/tabs
 import ../../src/account
 import ../../src/ads { Shelf }
+import ../../src/queue
 import ./ad_table { AdTable }
 import ./layout { Shell }
+import ./next_step { NextStepBanner }
 
 table title_of(shelf: Shelf) -> Str {
   :open      => "All open"
@@ -24,6 +26,7 @@ view AdsScreen(
 ) at "/" in Shell {
   live me = await Server.account.me()
   live board = await Server.ads.board(@shelf, @mine)
+  live step = await Server.queue.next_step()
   live query = Query {
     search: @search,
     filter: @filter,
@@ -38,7 +41,9 @@ view AdsScreen(
       <h1>"Ads"</h1>
       <p>"Each ad is listed once, however many people have ordered it."</p>
     </hgroup>
+    if @me.may_order { <a class="button primary" href="/order">"Order ads"</a> }
   </header>
+  <NextStepBanner step={@step}/>
   <tabs.Tabs
     id="shelves"
     aria-label="Which ads"
