@@ -43,6 +43,7 @@ h2:has(> .kind-icon) { display: flex; align-items: center; gap: 0.5rem }
 
 /* An ad's pieces */
 .part { display: inline-flex; align-items: center; gap: 0.4rem; padding: 0.15rem 0.5rem; margin-inline-start: -0.5rem; border: 1px dashed transparent; border-radius: 1rem }
+td:first-child .part { margin-inline-start: 0 }
 .part svg { flex: none; width: 0.95em; height: 0.95em }
 .part.missing { border-color: color-mix(in oklab, var(--missing) 55%, transparent); background: var(--missing-wash); color: var(--missing); font-weight: 550 }
 .two-lines { line-height: 1.3 }
@@ -55,3 +56,9 @@ h2:has(> .kind-icon) { display: flex; align-items: center; gap: 0.5rem }
 [role=tab] .count { font-size: 1.75rem; font-weight: 700; line-height: 1.2; color: var(--foreground) }
 [role=tab] .count.ready { color: var(--ready) }
 [role=tab] .count.waiting { color: var(--missing) }
+
+@media (width < 40rem) {
+  [role=tablist] { grid-auto-flow: row; grid-template-columns: 1fr 1fr; gap: 0.5rem }
+  [role=tab] { padding: 0.5rem 0.75rem }
+  [role=tab] .count { font-size: 1.25rem }
+}

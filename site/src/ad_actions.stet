@@ -6,45 +6,48 @@ import widgets/dialog
 import widgets/toasts
 import ../../src/ads { Ad }
 import ../../src/assembly
-import ../../src/orders
+import ../../src/orders { OwnOrder }
 import ./ad_orders { confirm_canceling }
 
 // Each button acts only on the selected ads that it fits, and says how many those are.
-pub view SelectionButtons(selected: List<Ad>, may_make: Bool, on.done) {
+pub view SelectionBar(selected: List<Ad>, may_make: Bool, on.done) {
   live ready = selected.filter(ad => ad.stage is :ready).map(ad => ad.number)
   live mine = selected.filter_map(ad => ad.own_order)
 
-  if may_make and not @ready.is_empty() {
-    <button
-      class="primary"
-      on.click={
-        numbers = copy @ready
-        ads = numbers.size.with_noun("ad", "ads")
-        if await dialog.confirm("Mark {ads} as assembled?", accept: "Yes, mark") {
-          await Server.assembly.mark(numbers)
-          toasts.show("Marked {ads} as assembled.", kind: :success)
-          await on.done()
-        }
-      }
-    >
-      "Mark {@ready.size} as assembled"
-    </button>
+  <div class="card row selection-bar">
+    <strong>"{selected.size.with_noun("ad", "ads")} selected"</strong>
+    if may_make and not @ready.is_empty() {
+      <button class="primary" on.click={if await mark_assembled(copy @ready) { await on.done() }}>
+        "Mark {@ready.size} as assembled"
+      </button>
+    }
+    if not @mine.is_empty() {
+      <button on.click={if await cancel(copy @mine) { await on.done() }}>
+        "Cancel {@mine.size} of mine"
+      </button>
+    }
+    <button class="ghost" on.click={on.done()}>"Clear"</button>
+  </div>
+}
+
+// These two ask first, and return false if the person says no.
+fn mark_assembled(numbers: List<Int>) -> Bool {
+  counted = numbers.size.with_noun("ad", "ads")
+  if not await dialog.confirm("Mark {counted} as assembled?", accept: "Yes, mark") { return false }
+  await Server.assembly.mark(numbers)
+  toasts.show("Marked {counted} as assembled.", kind: :success)
+  true
+}
+
+fn cancel(own: List<OwnOrder>) -> Bool {
+  counted = own.size.with_noun("order", "orders")
+  if not await confirm_canceling("Cancel {counted} of yours?", "Other people's orders stay.") {
+    return false
   }
-  if not @mine.is_empty() {
-    <button
-      on.click={
-        seen = Seen.of(@mine)
-        counted = @mine.size.with_noun("order", "orders")
-        if await confirm_canceling("Cancel {counted} of yours?", "Other people's orders stay.") {
-          await Server.orders.cancel(seen)
-          toasts.show("Canceled {counted}.")
-          await on.done()
-        }
-      }
-    >
-      "Cancel {@mine.size} of mine"
-    </button>
-  }
+
+  await Server.orders.cancel(Seen.of(own))
+  toasts.show("Canceled {counted}.")
+  true
 }
 
 pub fn spreadsheet(listed: [Ad]) -> File {

@@ -6,8 +6,8 @@ import widgets/dialog
 import widgets/relative_time { RelativeTime }
 import ../../src/ads { ListedOrder, Sheet }
 import ../../src/orders { OwnOrder, Terms }
+import ./due_date { DueDate }
 import ./layout { Field }
-import ./parts { DueDate }
 
 pub view AdOrders(sheet: Sheet, may_order: Bool) {
   <section>

@@ -4,8 +4,9 @@ import icons { Icon }
 import locale
 import extra/data_table { DataTable, Query }
 import ../../src/ads { Ad, Shelf }
-import ./ad_actions { SelectionButtons, spreadsheet }
-import ./parts { DueDate, PartChip, StageBadge }
+import ./ad_actions { SelectionBar, spreadsheet }
+import ./due_date { DueDate }
+import ./parts { PartChip, StageBadge }
 
 table when_empty(shelf: Shelf) -> Str {
   :open      => "There are no open orders."
@@ -26,9 +27,9 @@ pub view AdTable(
   live columns = [
     data_table.column("number", "Ad"),
     data_table.column("stage", "Status", cell_class: "card-top"),
-    data_table.column("opening.name", "Opening", filter: true),
-    data_table.column("scene.name", "Scene", filter: true),
-    data_table.column("closing.name", "Closing card", filter: true),
+    data_table.column("opening.name", "Opening", filter: true, cell_class: "wrap"),
+    data_table.column("scene.name", "Scene", filter: true, cell_class: "wrap"),
+    data_table.column("closing.name", "Closing card", filter: true, cell_class: "wrap"),
     data_table.column("language", "Language", filter: true),
     data_table.column("marketers", "Ordered by", cell_class: "wrap", also_shows: ["campaigns"]),
     if shelf is :assembled {
@@ -52,11 +53,6 @@ pub view AdTable(
     view cell(ad, field) { <AdCell ad={ad} field={field}/> }
     view filters() { children() }
     view buttons() {
-      <SelectionButtons
-        selected={@table.selected_rows()}
-        may_make={may_make}
-        on.done={@table.clear_selection()}
-      />
       <button
         class="icon"
         aria-label="Download as a spreadsheet"
@@ -67,6 +63,13 @@ pub view AdTable(
       </button>
     }
   </DataTable>
+  if @table.selected.size > 0 {
+    <SelectionBar
+      selected={@table.selected_rows()}
+      may_make={may_make}
+      on.done={@table.clear_selection()}
+    />
+  }
 }
 
 view AdCell(ad: Ad, field: Str) {

@@ -41,7 +41,9 @@ view AdsScreen(
       <h1>"Ads"</h1>
       <p>"Each ad is listed once, however many people have ordered it."</p>
     </hgroup>
-    if @me.may_order { <a class="button primary" href="/order">"Order ads"</a> }
+    if @me.may_order {
+      <a class="button primary wide-only" href="/order">"Order ads"</a>
+    }
   </header>
   <NextStepBanner step={@step}/>
   <tabs.Tabs

@@ -1,1 +1,1 @@
-progress { flex: none; width: 45%; height: 0.6rem }
+progress { flex: none; width: 45% }

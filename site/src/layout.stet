@@ -6,6 +6,7 @@ import widgets/dialog
 import widgets/toasts
 import widgets/tooltips
 import ../../src/account
+import ./due_date
 import ./sign_in { SignInAgain }
 
 // Goes around every screen.
@@ -26,6 +27,7 @@ pub view Shell(children: view()) in Layout {
 
   // Shows what the rest of the studio has done meanwhile.
   task live { await Server.follow_changes() }
+  task calendar { await due_date.follow_the_calendar() }
 
   <div class="shell">
     <header>

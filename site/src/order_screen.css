@@ -11,3 +11,4 @@
 .sum { flex: 1 1 12rem; margin: 0; line-height: 1.2 }
 .sum strong { font-size: 1.75rem }
 .sum small { display: block; margin-top: 0.2rem; color: var(--muted-foreground) }
+.checkout > button { align-self: end }

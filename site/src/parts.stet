@@ -1,7 +1,5 @@
 // Small views that several screens use.
 import icons { Icon }
-import locale
-import time
 import ../../share/kinds { Kind }
 import ../../src/ads { Part }
 import ../../src/standing { Stage }
@@ -49,27 +47,5 @@ pub view StageBadge(stage: Stage, parts: List<Part>) {
     :assembled => <span class="badge primary">"Assembled"</span>
     :canceled => <span class="badge">"Canceled"</span>
     :waiting => <span class="badge warning">"Lacks {parts.count(part => part.is_missing)}"</span>
-  }
-}
-
-pub view DueDate(due: time.Date?, is_met: Bool = false) {
-  var today = locale.local_date(Clock.now())
-
-  // A screen may be left open overnight.
-  task live {
-    loop {
-      await sleep(10m)
-      @today = locale.local_date(Clock.now())
-    }
-  }
-
-  day = due else return
-  is_this_year = @today?.year == day.year
-  text = locale.date(day, if is_this_year { :month_and_day } else { :medium })
-
-  if not is_met and @today is some(today) and day < today {
-    <span class="danger">"{text}, late"</span>
-  } else {
-    <span>{text}</span>
   }
 }

@@ -5,4 +5,4 @@
 .place.top { background: var(--primary); color: var(--primary-foreground) }
 .score { display: flex; align-items: center; gap: 0.75rem; min-width: 11rem }
 .score strong { min-width: 3.25rem; text-align: end }
-.score progress { flex: 1; width: 8rem; height: 0.6rem }
+.score progress { flex: 1; width: 8rem }

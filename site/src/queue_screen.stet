@@ -8,8 +8,9 @@ import ../../share/kinds { Kind }
 import ../../src/account
 import ../../src/pieces
 import ../../src/queue { Job, Start }
+import ./due_date { DueDate }
 import ./layout { Shell }
-import ./parts { DueDate, KindIcon }
+import ./parts { KindIcon }
 
 view QueueScreen() at "/next" in Shell {
   live me = await Server.account.me()
@@ -39,7 +40,7 @@ view QueueScreen() at "/next" in Shell {
 view JobTable(jobs: List<Job>, may_make: Bool) {
   live kinds = Kind.all.map(kind => FilterOption { value: kind.name, label: kind.label })
   live columns = [
-    data_table.column("piece", "Piece"),
+    data_table.column("piece", "Piece", cell_class: "wrap"),
     data_table.column("kind", "Kind", options: @kinds, hidden: true),
     data_table.column("language", "Language", filter: true),
     data_table.column("finishes", "Would finish"),
