@@ -53,6 +53,7 @@ pub fn State.piece(self, _viewer: Viewer, id: Str) -> Piece {
   @pieces.get(id) else fail calls.not_found("That piece isn't on the list.")
 }
 
+pub fn State.add_piece(edit self, id: Str, take piece: Piece) { @pieces.insert(id, piece) }
 pub fn State.put_piece(edit self, id: Str, take piece: Piece) { @pieces.put(id, piece) }
 
 // ## Ads

@@ -90,7 +90,7 @@ test "a marketer cancels all that's selected, and only their own orders go" with
     studio.order(studio.mia, "Dragon Boss Install English,German")
     studio.order(studio.max, "Dragon Boss Install German,Japanese")
     tab = studio.mia.open_tab("/")
-    tab.click(css("thead input"))
+    for row in 1..=3 { tab.click(css("tbody tr:nth-child({row}) input")) }
     expect not tab.is_visible("Mark 1 as assembled")
     tab.click("Cancel 2 of mine")
     tab.click("Yes, cancel")

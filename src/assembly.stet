@@ -4,7 +4,7 @@ import server/backend { Now, User }
 import ./account { name_of }
 import ./catalog { Catalog }
 import ./readiness { Stamp }
-import ./state { Ad, as_artist, Assembly, State }
+import ./state { Ad, as_artist, Assembly, State, Viewer }
 
 pub type Location = state.Location
 
@@ -25,19 +25,24 @@ pub fn Assembled.new(db: State, number: Int, saved: Assembly) -> Assembled {
 export mutation mark(user: User, now: Now, edit db: State, numbers: List<Int>) {
   artist = as_artist(user)
   catalog = Catalog(db, artist)
+  assembly = Assembly { stamp: Stamp { user_id: artist.id, at: now } }
+  original = copy db  // Each ad is judged as it was, so it does no harm to list one twice.
   for number in numbers {
-    ad = db.ad(artist, number)
-    if ad.assembly is some(earlier) {
-      fail calls.invalid("{name_of(db, earlier.stamp.user_id)} has already assembled ad #{number}.")
-    }
-
-    if catalog.lacks(ad.recipe).first() is some(video) {
-      fail calls.invalid("Ad #{number} still lacks {catalog.title_of(video)}.")
-    }
-
-    assembly = Assembly { stamp: Stamp { user_id: artist.id, at: now } }
-    db.put_ad(number, Ad { ..ad, assembly })
+    db.put_ad(number, Ad { ..ready_ad(original, artist, catalog, number), assembly })
   }
+}
+
+fn ready_ad(db: State, artist: Viewer, catalog: Catalog, number: Int) -> Ad {
+  ad = db.ad(artist, number)
+  if ad.assembly is some(earlier) {
+    fail calls.invalid("{name_of(db, earlier.stamp.user_id)} has already assembled ad #{number}.")
+  }
+
+  if catalog.lacks(ad.recipe).first() is some(video) {
+    fail calls.invalid("Ad #{number} still lacks {catalog.title_of(video)}.")
+  }
+
+  ad
 }
 
 // For a mistake, or an ad that has to be cut again.

@@ -28,6 +28,21 @@ pub fn Catalog.title_of(self, video: Video) -> Text {
 
 // The videos that have to be made before this ad can be assembled, in the order that they play.
 pub fn Catalog.lacks(self, recipe: Recipe) -> List<Video> {
+  spec ids = [recipe.opening, recipe.scene, recipe.closing]
+  claim result.is_empty() == ids.all(id => @piece(id).progress.is_ready_in(recipe.language))
+
+  // Nobody is sent to make a video that exists, or that wouldn't help this ad.
+  claim every video in result {
+    ids.has(video.piece_id)
+      and video.version == @piece(video.piece_id).progress.version_for(recipe.language)
+      and not @piece(video.piece_id).progress.made.has(video.version)
+  }
+
+  // No piece that's missing goes unnamed.
+  claim every id in ids {
+    @piece(id).progress.is_ready_in(recipe.language) or result.any(video => video.piece_id == id)
+  }
+
   var lacking = List<Video>()
   if @missing(recipe.opening, recipe.language) is some(video) { lacking.push(video) }
   if @missing(recipe.scene, recipe.language) is some(video) { lacking.push(video) }

@@ -50,7 +50,7 @@ export mutation add(
   check_name_is_free(db, as_artist(user), id, kind, name)
   var piece = state.Piece { kind, name, note, location }
   piece.progress.set_wordless(is_wordless, is_planned, Stamp { user_id: user.id, at: tx.now })
-  db.put_piece(id, piece)
+  db.add_piece(id, piece)
   id
 }
 

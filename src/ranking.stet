@@ -2,18 +2,64 @@
 import ./readiness { Video }
 
 // `finishes` counts the ads that lack only this video, and `needed_by` all those that lack it.
-pub data Need { video: Video, finishes: Int = 0, needed_by: Int = 0 }
+pub data Need { video: Video, finishes: Size, needed_by: Size }
 
 // `waiting` has what each ad lacks. Videos that tie stay in the order that they first appear.
 pub fn rank(waiting: [List<Video>]) -> List<Need> {
-  var needs = Map<Video, Need>()
-  for lacks in waiting {
-    for video in lacks {
-      edit need = needs.get_or_insert(video, Need { video })
-      need.needed_by += 1
-      if lacks.size == 1 { need.finishes += 1 }
-    }
+  // Each score is the number of ads that lack this video and nothing else, and the highest is
+  // first.
+  claim every need in result {
+    need.finishes == waiting.count(lacks => is_only(lacks, need.video))
   }
 
-  needs.values().sorted_by(need => (-need.finishes, -need.needed_by))
+  claim every i in 1..result.size { result[i - 1].finishes >= result[i].finishes }
+
+  // No ad waits for a video that isn't listed, and nobody is sent to make one twice, or for
+  // nothing.
+  claim every lacks in waiting {
+    every video in lacks { result.any(need => need.video == video) }
+  }
+
+  claim every i in 0..result.size {
+    every j in 0..i { result[i].video != result[j].video }
+  }
+
+  claim every need in result { waiting.any(lacks => lacks.has(need.video)) }
+
+  finishing = count_finishing(waiting)
+  needs = count_needing(waiting).map((video, needed_by) => {
+    Need { video, finishes: finishing.get(video) else 0, needed_by }
+  })
+
+  needs.sorted_by(need => (-need.finishes, -need.needed_by))
 }
+
+fn count_finishing(waiting: [List<Video>]) -> Map<Video, Size> {
+  claim every video: Video {
+    (result.get(video) else 0) == waiting.count(lacks => is_only(lacks, video))
+  }
+
+  var counts = Map<Video, Size>()
+  for done, lacks in waiting {
+    invariant every video: Video {
+      (counts.get(video) else 0) == waiting[..done].count(it => is_only(it, video))
+    }
+
+    if lacks.size == 1 { counts.get_or_insert(lacks[0], 0) += 1 }
+  }
+
+  counts
+}
+
+fn count_needing(waiting: [List<Video>]) -> Map<Video, Size> {
+  claim every video: Video { result.has(video) == waiting.any(lacks => lacks.has(video)) }
+
+  var counts = Map<Video, Size>()
+  for lacks in waiting {
+    for video in lacks { counts.get_or_insert(video, 0) += 1 }
+  }
+
+  counts
+}
+
+spec fn is_only(lacks: [Video], video: Video) -> Bool { lacks.size == 1 and lacks[0] == video }

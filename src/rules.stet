@@ -7,74 +7,87 @@ pub State is saved_state.Stored {
   keeps_jobs = true
   staff_role = Role.admin.rank()  // Only an admin may call an export that takes `Staff`.
 
+  // Each `proved require` has `stet prove` show that no mutation can break the rule above it.
   fn rules(before: State, after: State, edit tx: saved_state.Tx) {
     // A new table won't compile until it's listed here.
-    State { names, languages, pieces, ads, orders } = after
+    State { names, languages: _, pieces: _, ads: _, orders } = after
     role = roles.with_rank(tx.role)
 
     only_own_name = names.all_changes(before.names, (member_id, _, _) => member_id == tx.user_id)
     tx.guard_rule("only an admin can set someone else's name", only_own_name or role is :admin)
 
-    artists_keep_languages = languages.all_changes(before.languages, (_, _, language) => {
-      role.may(:make) and language is not none
-    })
-
-    tx.guard_rule("only artists change a language, and none is deleted", artists_keep_languages)
-
-    artists_keep_pieces = pieces.all_changes(before.pieces, (_, old_piece, piece) => {
-      role.may(:make)
-        and piece is not none
-        and (old_piece is none or old_piece?.kind == piece?.kind)
-    })
-
-    tx.guard_rule(
-      "only artists change a piece, and none is deleted or changes its kind",
-      artists_keep_pieces,
-    )
-
-    ads_stay = ads.all_changes(before.ads, (_, old_ad, ad) => {
-      old_ad is none or old_ad?.recipe == ad?.recipe
-    })
-
-    tx.guard_rule("an ad is never removed, and what it's made of never changes", ads_stay)
-
-    artists_assemble = ads.all_changes(before.ads, (_, old_ad, ad) => {
-      old_ad?.assembly == ad?.assembly or role.may(:make)
-    })
-
-    tx.guard_rule("only artists say whether an ad is assembled", artists_assemble)
-
-    assembled_once = ads.all_changes(before.ads, (_, old_ad, new_ad) => {
-      ad = new_ad else return true
-      assembly = ad.assembly else return true
-      if old_ad?.assembly is some(earlier) {
-        earlier.stamp == assembly.stamp
-      } else {
-        after.has_videos_for(ad.recipe)
-      }
-    })
-
-    tx.guard_rule("an ad is assembled once, when it lacks nothing", assembled_once)
-
     only_own_orders = orders.all_changes(before.orders, (id, _, _) => id.1 == tx.user_id)
-    tx.guard_rule("nobody can place, change or cancel someone else's order", only_own_orders)
+    kept_own_orders =
+      tx.keeps_rule("nobody can place, change or cancel someone else's order", only_own_orders)
+    proved require kept_own_orders
 
-    marketers_order = orders.all_changes(before.orders, (_, old_order, _) => {
-      old_order is not none or role.may(:order)
-    })
+    kept_ordering =
+      tx.keeps_rule("only marketers place orders", role.may(:order) or adds_no_order(before, after))
+    proved require kept_ordering
 
-    tx.guard_rule("only marketers place orders", marketers_order)
+    kept_making = tx.keeps_rule(
+      "only artists change the lists, the ticks and what's assembled",
+      role.may(:make) or leaves_artists_work(before, after),
+    )
+    proved require kept_making
+
+    kept_parts =
+      tx.keeps_rule("no ad loses a part, or gets another", keeps_ads_whole(before, after))
+    proved require kept_parts
+
+    kept_assembly =
+      tx.keeps_rule("an ad is assembled once, when it lacks nothing", assembles_once(before, after))
+    proved require kept_assembly
   }
 
-  // Nothing that these refer to is ever removed, so only the rows that refer need testing.
+  // Nothing that these refer to is ever removed, so only new rows need testing.
   fn invariants(before: State, after: State, edit checks: saved_state.Checks) {
     State { ads, orders, .. } = after
     has_its_parts = ads.all_new_values(before.ads, ad => ad.recipe, it => after.has_parts_of(it))
-    checks.guard_rule("an ad has one piece of each kind, and a language", has_its_parts)
+    kept_recipes =
+      checks.keeps_rule("an ad has one piece of each kind, and a language", has_its_parts)
+    proved require kept_recipes
 
-    ad_exists = orders.all_changes(before.orders, (id, _, order) => order is none or ads.has(id.0))
-    checks.guard_rule("an order's ad exists", ad_exists)
+    ad_exists = orders.all_changes(
+      before.orders,
+      (id, old_order, _) => old_order is not none or ads.has(id.0),
+    )
+    kept_ads = checks.keeps_rule("an order's ad exists", ad_exists)
+    proved require kept_ads
   }
+}
+
+fn adds_no_order(before: State, after: State) -> Bool {
+  after.orders.all_changes(before.orders, (_, old_order, _) => old_order is not none)
+}
+
+fn leaves_artists_work(before: State, after: State) -> Bool {
+  after.languages.all_changes(before.languages, (_, _, _) => false)
+    and after.pieces.all_changes(before.pieces, (_, _, _) => false)
+    and after.ads.all_changes(before.ads, (_, old_ad, ad) => old_ad?.assembly == ad?.assembly)
+}
+
+// No language, piece or ad is removed. A piece keeps its kind, and an ad its recipe.
+fn keeps_ads_whole(before: State, after: State) -> Bool {
+  after.languages.all_changes(before.languages, (_, _, language) => language is not none)
+    and after.pieces.all_changes(
+      before.pieces,
+      (_, old_piece, piece) => old_piece is none or old_piece?.kind == piece?.kind,
+    )
+    and after.ads.all_changes(
+      before.ads,
+      (_, old_ad, ad) => old_ad is none or old_ad?.recipe == ad?.recipe,
+    )
+}
+
+// An ad that's assembled can be reopened, but nobody else's work can take its place in one step.
+fn assembles_once(before: State, after: State) -> Bool {
+  after.ads.all_changes(before.ads, (_, old_ad, new_ad) => {
+    ad = new_ad else return true
+    assembly = ad.assembly else return true
+    earlier = old_ad?.assembly else return after.has_videos_for(ad.recipe)
+    earlier.stamp == assembly.stamp
+  })
 }
 
 fn State.has_parts_of(self, recipe: Recipe) -> Bool {

@@ -38,14 +38,14 @@ test "only an admin can set someone else's name" {
   expect is_allowed("bo", :admin, db => db.names.put("ann", "Ann"))
 }
 
-test "only artists change a language, and none is deleted" {
+test "only artists change a language, and nobody deletes one" {
   (id, dutch) = (each("en", "nl"), Language { name: "Dutch" })
   expect is_allowed("ada", :artist, db => db.languages.put(id, dutch))
   expect not is_allowed("mia", :marketer, db => db.languages.put(id, dutch))
   expect not is_allowed("ada", :admin, db => db.languages.remove("en"))
 }
 
-test "only artists change a piece, and none is deleted or changes its kind" {
+test "only artists change a piece, and nobody deletes one or changes its kind" {
   (id, hook) = (each("intro", "new"), Piece { kind: :opening, name: "Hook" })
   expect is_allowed("ada", :artist, db => db.pieces.put(id, hook))
   expect not is_allowed("mia", :marketer, db => db.pieces.put(id, hook))

@@ -19,6 +19,12 @@ pub fn all_standings(db: State, viewer: Viewer, catalog: Catalog) -> List<Standi
 }
 
 pub fn Standing.stage(self) -> Stage {
+  // An ad is made once, and is neither dropped while someone wants it nor offered with a gap in it.
+  claim (result is :assembled) == (@ad.assembly is not none)
+  claim if @orders.size > 0 { result is not :canceled }
+  claim (result is :ready) == (@ad.assembly is none and @orders.size > 0 and @lacks.is_empty())
+  claim (result is :waiting) == (@ad.assembly is none and @orders.size > 0 and @lacks.size > 0)
+
   stage_of(@ad.assembly is not none, is_ordered: @orders.size > 0, is_complete: @lacks.is_empty())
 }
 

@@ -1,18 +1,19 @@
 // What can be done with the ads that are selected in the table, or with all that it lists.
 import browser
-import calls { Seen }
+import calls
 import csv
 import widgets/dialog
 import widgets/toasts
 import ../../src/ads { Ad }
 import ../../src/assembly
-import ../../src/orders { OwnOrder }
+import ../../src/orders
 import ./ad_orders { confirm_canceling }
 
 // Each button acts only on the selected ads that it fits, and says how many those are.
 pub view SelectionBar(selected: List<Ad>, may_make: Bool, on.done) {
   live ready = selected.filter(ad => ad.stage is :ready).map(ad => ad.number)
   live mine = selected.filter_map(ad => ad.own_order)
+  live decision = calls.deciding_on(@mine)
 
   <div class="card row selection-bar">
     <strong>"{selected.size.with_noun("ad", "ads")} selected"</strong>
@@ -22,7 +23,16 @@ pub view SelectionBar(selected: List<Ad>, may_make: Bool, on.done) {
       </button>
     }
     if not @mine.is_empty() {
-      <button on.click={if await cancel(copy @mine) { await on.done() }}>
+      <button
+        on.click={
+          counted = @mine.size.with_noun("order", "orders")
+          if await confirm_canceling("Cancel {counted} of yours?", "Other people's orders stay.") {
+            await Server.orders.cancel(@decision.seen)
+            toasts.show("Canceled {counted}.")
+            await on.done()
+          }
+        }
+      >
         "Cancel {@mine.size} of mine"
       </button>
     }
@@ -30,23 +40,12 @@ pub view SelectionBar(selected: List<Ad>, may_make: Bool, on.done) {
   </div>
 }
 
-// These two ask first, and return false if the person says no.
+// Asks first, and returns false if the person says no.
 fn mark_assembled(numbers: List<Int>) -> Bool {
   counted = numbers.size.with_noun("ad", "ads")
   if not await dialog.confirm("Mark {counted} as assembled?", accept: "Yes, mark") { return false }
   await Server.assembly.mark(numbers)
   toasts.show("Marked {counted} as assembled.", kind: :success)
-  true
-}
-
-fn cancel(own: List<OwnOrder>) -> Bool {
-  counted = own.size.with_noun("order", "orders")
-  if not await confirm_canceling("Cancel {counted} of yours?", "Other people's orders stay.") {
-    return false
-  }
-
-  await Server.orders.cancel(Seen.of(own))
-  toasts.show("Canceled {counted}.")
   true
 }
 
