@@ -1,10 +1,11 @@
 import calls { Edit }
 import server/access_test { Customer }
+import server/request_search
 import server/scenarios { TestClient, anonymous }
 import server/two_worlds
 import ./account { joined, signed_in }
 import ./main { play }
-import ./people { invited }
+import ./people { id_of, invited }
 import ./readiness { Video }
 import ./recipe { Choice }
 import ./studio { open_studio }
@@ -41,6 +42,24 @@ test "only an admin can tell what someone's email address is" with scenarios {
   })
 }
 
+test "a newcomer can't tell what the studio is working on" with scenarios {
+  set_time_limit(5m)
+  two_worlds.run(play, worlds => {
+    (studio, newcomer) = (open_studio(), joined("nia"))
+    _ = worlds.secretly(owner: studio.mia, outsiders: [newcomer, anonymous()], () => {
+      _ = studio.ada.send(Server.pieces.add(:scene, pieces.Details { name: "Secret level" }))
+      studio.tick("Rescue German")
+      studio.mia.post_call(studio.ordering("Dragon Boss Install German"))
+    })
+  })
+}
+
+// A request that breaks a rule gets a 500, where it should have been told what was wrong.
+test "no request breaks a rule or panics" (seed: request_search.Seed) with scenarios {
+  set_time_limit(10m)
+  request_search.run(play, seed, set_up_users)
+}
+
 // Each role is refused everything but these, so a route that's added later is refused too.
 const for_anyone = "/_calls/account/* /_calls/reset/* /_calls/session /_calls/sign_out"
 const for_viewers = "{for_anyone} /_calls/ads/* /_calls/orders/change /_calls/orders/cancel /_calls/languages/list /_calls/pieces/list /_calls/queue/list /_calls/queue/next_step"
@@ -57,11 +76,16 @@ fn set_up_users(name: Str) -> Customer {
   (marketer, _) = invited("marketer-{name}", :marketer)
   (leaver, leaver_id) = invited("left-{name}", :admin)
   admin.send(Server.people.set_disabled(leaver_id, true))
+  admin.send(Server.people.invite("Unwanted", "unwanted-{name}@example.com", :artist))
+  admin.send(Server.people.withdraw(id_of(admin, "unwanted-{name}")))
   choice = add_parts(artist, name)
   _ = marketer.send(Server.orders.place(choice, due_on("2027-06-01")))
   _ = marketer.send(Server.orders.preview(choice))
-  ready = artist.send(Server.ads.board(:ready, false)).ads.map(ad => ad.number)
+  ready = marketer.send(Server.ads.board(:ready, true)).ads.map(ad => ad.number)
   artist.send(Server.assembly.mark([ready[0], ready[1]]))
+  _ = marketer.send(
+    Server.orders.change(ready[0], Edit.of(due_on("2027-06-01"), due_on("2027-07-01")))
+  )
   spoken = artist.send(Server.pieces.add(:opening, pieces.Details { name: "Spoken {name}" }))
   video = Video { piece_id: spoken, version: :in_language(choice.languages[0]) }
   for is_made in [true, false, true] { artist.send(Server.pieces.set_made(video, is_made)) }

@@ -5,6 +5,7 @@ import ./account { signed_in }
 import ./ads { shelf_counts, table_rows }
 import ./main { play }
 import ./studio { canceling, open_studio }
+import ./people { invited }
 import ./pieces
 
 with scenarios
@@ -92,6 +93,28 @@ test "two marketers who order one ad at once share it, and one can cancel as the
 
       expect studio.marketers(1) == "max"
     })
+  })
+}
+
+test "an order is saved whole and once, even if the server crashes or its disk fails" {
+  play(() => {
+    studio = open_studio()
+    same_call = studio.mia.with_header("idempotency-key", "first-order")
+    ordering = studio.ordering("Dragon,Rescue Boss Install English,German")
+    _ = simulate(() => same_call.post_call(ordering))
+    expect same_call.send(ordering) == Receipt { placed: 4, repeated: 0 }
+    expect studio.ada.send(Server.ads.board(:open, false)).ads.map(ad => ad.number) == [1, 2, 3, 4]
+  })
+}
+
+test "someone who is no longer a marketer can cancel their orders, but not add to them" {
+  play(() => {
+    (studio, (meg, meg_id)) = (open_studio(), invited("meg", :marketer))
+    studio.order(meg, "Dragon Boss Install German")
+    signed_in("admin").send(Server.people.set_role(meg_id, :artist))
+    expect meg.send(studio.ordering("Dragon Boss Install English")) fails e and e.kind is :forbidden
+    meg.send(canceling(1))
+    expect studio.marketers(1) == ""
   })
 }
 

@@ -1,7 +1,9 @@
+import tasks
 import test_tabs { BrowserTab, becomes_true, css, wait }
 import server/scenarios
 import ./main { play }
 import ./people { invited }
+import ./studio { open_studio }
 import ./languages
 
 with scenarios
@@ -105,6 +107,40 @@ test "a wordless piece has one tick, which is on unless it's only planned" with 
     if is_planned { tab.click("Its video isn't made yet") }
     tab.click("Add")
     expect tab.is_checked("Boss fight in every language") != is_planned
+  })
+}
+
+test "a piece that's edited to be wordless, and back, has its old ticks" with test_tabs {
+  play(() => {
+    tab = open_studio().ada.open_tab("/pieces")
+    tab.click("More for Dragon")
+    tab.click("Edit")
+    tab.click("Wordless")
+    tab.type("Name", "rescue")
+    tab.click("Save")
+    expect tab.is_visible("Rescue is already on the list.")
+    tab.type("Name", "Dragon")
+    tab.click("Save")
+    expect tab.is_checked("Dragon in every language")
+
+    tab.click("More for Dragon")
+    tab.click("Edit")
+    tab.click("Wordless")
+    tab.click("Save")
+    expect tab.is_checked("Dragon in English") and not tab.is_checked("Dragon in German")
+  })
+}
+
+test "artists who tick one piece at once, in different languages, lose no tick" {
+  play(() => {
+    studio = open_studio()
+    artists = [copy studio.ada, invited("art", :artist).0]
+    videos = [studio.video("Rescue German"), studio.video("Rescue Japanese")]
+    simulate(only: [], () => {
+      _ = tasks.map_index(2, i => artists[i].post_call(Server.pieces.set_made(videos[i], true)))
+      rescue = copy studio.mia.send(Server.pieces.list())[1]
+      expect rescue.ticks.map(it => it.artist).sorted() == ["ada", "art"]
+    })
   })
 }
 
