@@ -11,17 +11,11 @@ pub type UserName = state.UserName
 pub fn name_of(db: State, user_id: Str) -> Text { db.names.get(user_id) else "" }
 
 // The page offers only what the server would allow, and goes by these answers.
-pub data Me { name: Text, role: Role, may_look: Bool, may_order: Bool, may_make: Bool }
+pub data Me { name: Text, role: Role, may_order: Bool, may_make: Bool }
 
 export query me(user: User, db: State) -> Me {
   role = roles.with_rank(user.role)
-  Me {
-    name: name_of(db, user.id),
-    role,
-    may_look: role.may(:look),
-    may_order: role.may(:order),
-    may_make: role.may(:make),
-  }
+  Me { name: name_of(db, user.id), role, may_order: role.may(:order), may_make: role.may(:make) }
 }
 
 // The page calls this twice: the first call mails a code, and the second brings it. Without that, a

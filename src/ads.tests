@@ -41,6 +41,17 @@ test "each ad is listed once with what it lacks, and ready ones come first" with
   })
 }
 
+test "a shared ad names each of its campaigns once" {
+  play(() => {
+    studio = open_studio()
+    studio.order(studio.mia, "Dragon Boss Install English,German", Terms { campaign: "Spring" })
+    studio.order(studio.max, "Dragon Boss Install English", Terms { campaign: "Spring " })
+    studio.order(studio.max, "Dragon Boss Install German", Terms { campaign: "Easter" })
+    expect studio.ada.send(Server.ads.board(:open, false)).ads.map(ad => ad.campaigns)
+      == ["Spring", "Easter, Spring"]
+  })
+}
+
 test "a wordless piece is ready in a language that's added later, and no other is" with test_tabs {
   play(() => {
     var studio = open_studio()
@@ -156,6 +167,10 @@ test "an ad stays until its last order is canceled, and comes back with its numb
     expect tab.is_visible("Canceled")
     expect studio.ada.open_tab("/").is_visible("There are no open orders.")
     tab.click("Order this ad")
+    expect studio.marketers(1) == "max"
+    tab.click("Cancel my order")
+    expect tab.is_visible("Nobody else has ordered it.")
+    tab.click("No, keep")
     expect studio.marketers(1) == "max"
     tab.visit("/ads/2")
     expect tab.is_visible("There's no ad with that number.")

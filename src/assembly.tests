@@ -51,6 +51,20 @@ test "an ad that's assembled isn't made again for whoever orders it later" with 
   })
 }
 
+test "the ad that was assembled last is listed first" with test_tabs {
+  play(() => {
+    studio = open_studio()
+    for video in ["Dragon German", "Dragon Japanese", "Install Japanese"] { studio.tick(video) }
+    studio.order(studio.mia, "Dragon Boss Install English,German,Japanese")
+    for number in [2, 3, 1] {
+      studio.ada.send(Server.assembly.mark([number]))
+      scenarios.wait(1m)
+    }
+
+    expect studio.mia.open_tab("/?shelf=assembled").texts(css(".row-link")) == ["#1", "#3", "#2"]
+  })
+}
+
 test "nothing is marked if one of the ads has lost a piece meanwhile" {
   play(() => {
     studio = open_studio()

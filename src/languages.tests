@@ -58,6 +58,10 @@ test "a language that's renamed and retired keeps its ads, but takes no more"
     expect studio.max.send(studio.ordering("Dragon Boss Install German")) fails e
       and e.message == "Deutsch has been retired, so it can't be ordered."
     expect not studio.max.open_tab("/order").is_visible("Deutsch")
+    tab.visit("/pieces")
+    expect not tab.is_visible("Dragon in Deutsch")
+    tab.click("Show retired")
+    expect tab.is_visible("Dragon in Deutsch")
     expect studio.ada.send(Server.queue.list()).jobs[0].title == "Dragon in Deutsch"
   })
 }

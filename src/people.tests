@@ -75,3 +75,17 @@ test "an admin can disable another, even the first, but not themselves" with sce
     expect ann.send(Server.people.set_disabled(ann_id, true)) fails e and e.kind is :forbidden
   })
 }
+
+test "an invitation that's withdrawn leaves the list, and its link stops working"
+    with scenarios, test_tabs {
+  play(() => {
+    (admin, since) = (signed_in("admin"), checkpoint())
+    admin.send(Server.people.invite("Ann", "ann@example.com", :artist))
+    code = mailed_code("ann", since)
+    office = admin.open_tab("/people")
+    office.click("Change ann@example.com")
+    office.click("Withdraw the invitation")
+    expect office.count(css("tbody tr")) == 1
+    expect anonymous().send(Server.reset.set_password(code, "a-password")) fails _
+  })
+}
