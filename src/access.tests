@@ -14,6 +14,7 @@ import ./pieces
 import ./orders { due_on }
 import ./assembly
 import ./ads
+import ./order_form
 
 // This finds each export by itself, and fails if a role can use one that isn't listed for it below.
 // Everyone in the studio works on the same rows, so all the routes are shared.
@@ -63,7 +64,7 @@ test "no request breaks a rule or panics" (seed: request_search.Seed) with scena
 // Each role is refused everything but these, so a route that's added later is refused too.
 const for_anyone = "/_calls/account/* /_calls/reset/* /_calls/session /_calls/sign_out"
 const for_viewers = "{for_anyone} /_calls/ads/* /_calls/orders/change /_calls/orders/cancel /_calls/languages/list /_calls/pieces/list /_calls/queue/list /_calls/queue/next_step"
-const for_marketers = "{for_viewers} /_calls/orders/*"
+const for_marketers = "{for_viewers} /_calls/order_form/* /_calls/orders/*"
 
 const for_artists =
   "{for_viewers} /_calls/assembly/* /_calls/languages/* /_calls/pieces/* /_calls/queue/*"
@@ -80,7 +81,7 @@ fn set_up_users(name: Str) -> Customer {
   admin.send(Server.people.withdraw(id_of(admin, "unwanted-{name}")))
   choice = add_parts(artist, name)
   _ = marketer.send(Server.orders.place(choice, due_on("2027-06-01")))
-  _ = marketer.send(Server.orders.preview(choice))
+  _ = marketer.send(Server.order_form.preview(choice))
   ready = marketer.send(Server.ads.board(:ready, true)).ads.map(ad => ad.number)
   artist.send(Server.assembly.mark([ready[0], ready[1]]))
   _ = marketer.send(

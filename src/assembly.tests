@@ -6,6 +6,7 @@ import ./main { play }
 import ./orders { due_on }
 import ./people { invited }
 import ./studio { canceling, open_studio }
+import ./order_form
 
 with scenarios
 
@@ -45,7 +46,7 @@ test "an ad that's assembled isn't made again for whoever orders it later" with 
     studio.tick("Dragon English", is_made: false)
 
     choice = studio.choice("Dragon Boss Install English")
-    expect studio.max.send(Server.orders.preview(choice))[0].stage is :assembled
+    expect studio.max.send(Server.order_form.preview(choice))[0].stage is :assembled
     studio.order(studio.max, "Dragon Boss Install English")
     expect shelf_counts(studio.max.open_tab("/?mine=true")) == ["0", "0", "0", "1"]
   })

@@ -18,12 +18,14 @@ pub fn Catalog.language_name(self, id: Str) -> Text {
   @languages.get(id)?.name else panic("a language is never deleted")
 }
 
+// It's none for a wordless piece.
+pub fn Catalog.language_of(self, video: Video) -> Text? {
+  if video.version is :in_language(id) { @language_name(id) } else { none }
+}
+
 pub fn Catalog.title_of(self, video: Video) -> Text {
   name = @piece(video.piece_id).name
-  match video.version {
-    :wordless => name
-    :in_language(id) => "{name} in {@language_name(id)}"
-  }
+  if @language_of(video) is some(language) { "{name} in {language}" } else { name }
 }
 
 // The videos that have to be made before this ad can be assembled, in the order that they play.

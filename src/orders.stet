@@ -1,68 +1,11 @@
 // Marketers' orders. Each is one person's request for one ad, which others may have ordered too.
 import calls { Edit, Seen }
-import fields
 import time
 import server/backend { Now, User }
 import ../share/kinds { Kind }
 import ../share/limits { max_ads_at_once }
-import ./ads { marketers_of, Part, part_of }
-import ./catalog { Catalog }
-import ./languages { Language }
-import ./pieces { Piece }
 import ./recipe { Choice, Recipe }
-import ./standing { Stage, stage_of, Standing }
 import ./state { as_marketer, as_viewer, Campaign, Order, State, Viewer }
-
-// What can be ordered now.
-pub data Menu { pieces: List<Piece>, languages: List<Language> }
-
-export query menu(user: User, db: State) -> Menu {
-  marketer = as_marketer(user)
-  Menu {
-    pieces: pieces.all_for(db, marketer).filter(piece => not piece.is_retired),
-    languages: languages.all_for(db, marketer).filter(language => not language.is_retired),
-  }
-}
-
-// An ad that a marketer is about to order. `marketers` are those who have ordered it already.
-pub data Prospect {
-  position: Int,
-  opening: Part,
-  scene: Part,
-  closing: Part,
-  language: Text,
-  stage: Stage,
-  marketers: Text,
-}
-
-pub Prospect is fields.Fields
-
-export query preview(user: User, db: State, choice: Choice) -> List<Prospect> {
-  marketer = as_marketer(user)
-  catalog = Catalog(db, marketer)
-  var prospects = List<Prospect>()
-  for position, recipe in recipes_of(choice) {
-    check_can_order(db, marketer, recipe)
-    lacks = catalog.lacks(recipe)
-    existing = db.find_ad(marketer, recipe)
-      .map(((number, ad)) => Standing(db, marketer, catalog, number, ad))
-    prospects.push(Prospect {
-      position,
-      opening: part_of(catalog, lacks, recipe.opening),
-      scene: part_of(catalog, lacks, recipe.scene),
-      closing: part_of(catalog, lacks, recipe.closing),
-      language: catalog.language_name(recipe.language),
-      stage: stage_of(
-        existing?.ad.assembly is not none,
-        is_ordered: true,
-        is_complete: lacks.is_empty(),
-      ),
-      marketers: existing.map(it => marketers_of(db, it)) else "",
-    })
-  }
-
-  prospects
-}
 
 pub data Terms { campaign: Campaign = "", due: time.Date? = none }
 
@@ -130,13 +73,13 @@ export mutation cancel(user: User, edit db: State, seen: Seen<List<OwnOrder>>) {
   for shown in seen.value { db.remove_order(viewer, shown.number) }
 }
 
-fn recipes_of(choice: Choice) -> List<Recipe> {
+pub fn recipes_of(choice: Choice) -> List<Recipe> {
   choice.recipes(max_ads_at_once) else fail calls.invalid(
     "That's more than {max_ads_at_once} ads. Order them in smaller batches."
   )
 }
 
-fn check_can_order(db: State, marketer: Viewer, recipe: Recipe) {
+pub fn check_can_order(db: State, marketer: Viewer, recipe: Recipe) {
   check_piece(db, marketer, recipe.opening, :opening)
   check_piece(db, marketer, recipe.scene, :scene)
   check_piece(db, marketer, recipe.closing, :closing)

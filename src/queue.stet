@@ -76,11 +76,7 @@ fn queue_for(db: State, viewer: Viewer, catalog: Catalog) -> Queue {
       title: catalog.title_of(need.video),
       kind: piece.kind,
       piece: piece.name,
-      language: if need.video.version is :in_language(id) {
-        catalog.language_name(id)
-      } else {
-        none
-      },
+      language: catalog.language_of(need.video),
       finishes: need.finishes,
       helps: need.needed_by - need.finishes,
       due: due_days.get(need.video),

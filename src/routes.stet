@@ -6,6 +6,7 @@ import ./account_mail
 import ./ads
 import ./assembly
 import ./languages
+import ./order_form
 import ./orders
 import ./people
 import ./pieces
@@ -26,6 +27,7 @@ pub fn add(edit router: backend.Router) {
   ads.add_routes(edit router)
   assembly.add_routes(edit router)
   languages.add_routes(edit router)
+  order_form.add_routes(edit router)
   orders.add_routes(edit router)
   people.add_routes(edit router)
   pieces.add_routes(edit router)

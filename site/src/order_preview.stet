@@ -1,12 +1,12 @@
 // The ads that an order would be for, and how far along each one is already.
 import calls
 import extra/data_table
-import ../../src/orders { Prospect }
+import ../../src/order_form { Prospect }
 import ../../src/recipe { Choice }
 import ./parts { PartChip, StageBadge }
 
 pub view OrderPreview(choice: Choice) {
-  live latest = Server.orders.preview(choice)
+  live latest = Server.order_form.preview(choice)
   live preview = calls.keep_previous(@latest)
   live columns = [
     data_table.column("opening.name", "Opening"),
@@ -17,7 +17,7 @@ pub view OrderPreview(choice: Choice) {
     data_table.column("marketers", "Already ordered by", cell_class: "wrap"),
   ]
 
-  live table = data_table.table(@preview.value, it => "{it.position}", @columns)
+  live table = data_table.table(@preview.value, it => "{it.recipe}", @columns)
 
   if @latest.failure is some(error) {
     <p class="alert danger">{error.message}</p>

@@ -4,6 +4,7 @@ import router
 import widgets/toasts
 import ../../share/kinds { Kind }
 import ../../share/limits { max_ads_at_once }
+import ../../src/order_form
 import ../../src/orders { Receipt }
 import ../../src/pieces { Piece }
 import ../../src/recipe { Choice }
@@ -14,7 +15,7 @@ import ./parts { KindIcon }
 data Offer { key id: Text, name: Text, hint: Text = "", note: Text = "" }
 
 view OrderScreen() at "/order" in Shell {
-  live menu = await Server.orders.menu()
+  live menu = await Server.order_form.menu()
   var ticked = Set<Text>()
 
   live openings = offers_of(@menu.pieces, :opening)
