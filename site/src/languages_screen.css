@@ -1,1 +1,1 @@
-progress { flex: none; width: 45% }
+progress { flex: none; align-self: center; width: 45% }

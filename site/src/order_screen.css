@@ -1,7 +1,7 @@
 .pickers { display: grid; grid-template-columns: repeat(auto-fit, minmax(14rem, 1fr)); gap: 1.5rem 1.25rem }
 .picker { display: grid; gap: 0.6rem; align-content: start }
 .picker h2 { display: flex; align-items: center; gap: 0.5rem; margin: 0; font-size: 1rem }
-.offers { display: grid; gap: 0.375rem; max-height: 22rem; overflow-y: auto }
+.offers { display: grid; gap: 0.375rem; max-height: 24rem; overflow-y: auto }
 .offer { display: flex; align-items: center; gap: 0.6rem; padding: 0.5rem 0.7rem; border: 1px solid var(--border); border-radius: var(--radius); cursor: pointer; overflow-wrap: anywhere }
 .offer input { flex: none; margin: 0 }
 .offer:hover { border-color: var(--primary) }
