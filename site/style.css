@@ -15,6 +15,7 @@
 .me { flex-wrap: nowrap }
 .me > a { display: flex; align-items: center; gap: 0.5rem; color: inherit; text-decoration: none; line-height: 1.15 }
 .me small { display: block; color: var(--muted-foreground); text-transform: capitalize }
+@media (width < 64rem) { .who { display: none } }
 .interlude { display: grid; justify-items: center; gap: 0.75rem; padding: 15dvh 1rem; text-align: center }
 .interlude > * { margin: 0 }
 .interlude > svg { width: 2.5rem; height: 2.5rem; color: var(--primary-text) }

@@ -63,7 +63,7 @@ test "a newcomer waits, and is let in as soon as they have a role" with scenario
     expect tab.is_visible("You're almost in")
     admin = signed_in("admin")
     admin.send(Server.people.set_role(id_of(admin, "ann"), :artist))
-    expect becomes_true(30s, () => tab.is_visible("Languages"))
+    expect becomes_true(30s, () => tab.is_visible("There are no open orders."))
   })
 }
 

@@ -49,7 +49,7 @@ pub view Shell(children: view()) in Layout {
       <div class="row me">
         <a href="/account" aria-label="Your account">
           <Avatar name={@me.name}/>
-          <span class="wide-only">{@me.name}<small>{@me.role.name}</small></span>
+          <span class="who">{@me.name}<small>{@me.role.name}</small></span>
         </a>
         <button class="ghost icon" aria-label="Sign out" on.click={Server.sign_out("/")}>
           <Icon name={icons.log_out}/>
