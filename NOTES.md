@@ -38,3 +38,18 @@ Anyone can create an account. They're a newcomer, and learn nothing about the st
 
 ### The lists
 - Pieces and languages are never deleted, and a piece never changes its kind, so no ad loses a part.
+
+## Other rules that a user would notice
+- One order can be for up to 500 ads. If any of them can't be ordered, none is.
+- Ordering an ad that you've already ordered leaves your campaign and due date for it as they were.
+- A due date is optional. A new one is refused once that day has passed in every time zone. An ad is due on the earliest date of its orders, and is late once that has passed where the reader is.
+- Videos with the same score are ranked by how many waiting ads need them, then by the earliest due date, and then by their most urgent ad's number.
+- An ad keeps its number for good. When its last order is canceled it leaves the lists, unless it's assembled, and a new order brings it back.
+- An assembled ad stays assembled, even if a piece is later unticked, until an artist reopens it. Reopening forgets where its video was.
+- A canceled ad can still be marked as assembled, in case the work was already done.
+- If several ads are marked as assembled at once and one is refused, none is marked.
+- A retired piece or language can't go in new orders. Ads that already have it go on waiting for it, and it's still ranked.
+- No two languages, and no two pieces of one kind, have the same name, whatever its case. Retired ones count.
+- A piece that's changed to wordless keeps its languages' ticks, which count again if it's changed back.
+- Only one artist at a time can say that they're making a video. Any artist can hand it back or tick it off.
+- A place where videos are kept is a link if it starts with http:// or https://, and is otherwise shown as text.
