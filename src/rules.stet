@@ -38,6 +38,14 @@ pub State is saved_state.Stored {
     kept_assembly =
       tx.keeps_rule("an ad is assembled once, when it lacks nothing", assembles_once(before, after))
     proved require kept_assembly
+
+    // These are about all the rows (validity.stet). No mutation needs a guard to keep them.
+    if not tx.skips_proof {
+      proved require if before.has_no_twin_ads() { after.has_no_twin_ads() }
+      proved require if before.has_no_twin_languages() { after.has_no_twin_languages() }
+      proved require if before.has_no_twin_pieces() { after.has_no_twin_pieces() }
+      proved require if before.has_whole_ads() { after.has_whole_ads() }
+    }
   }
 
   // Nothing that these refer to is ever removed, so only new rows need testing.
@@ -54,6 +62,17 @@ pub State is saved_state.Stored {
     )
     kept_ads = checks.keeps_rule("an order's ad exists", ad_exists)
     proved require kept_ads
+
+    // `rules` proves that no mutation trips these three. They're for the rows that a release starts
+    // with, which another may have saved.
+    is_only_ad = ads.all_new_values(
+      before.ads,
+      ad => ad.recipe,
+      recipe => ads.count_by(it => it.recipe, recipe) == 1,
+    )
+    checks.guard_rule("identical ads are one ad", is_only_ad)
+    checks.guard_rule("no two languages have one name", language_names_differ(before, after))
+    checks.guard_rule("no two pieces of one kind have one name", piece_names_differ(before, after))
   }
 }
 
@@ -88,6 +107,19 @@ fn assembles_once(before: State, after: State) -> Bool {
     earlier = old_ad?.assembly else return after.has_videos_for(ad.recipe)
     earlier.stamp == assembly.stamp
   })
+}
+
+// These two only walk their table if a name has been given or changed.
+fn language_names_differ(before: State, after: State) -> Bool {
+  if after.languages.all_new_values(before.languages, it => it.name, _ => false) { return true }
+  name_keys = after.languages.all().values().map(it => unicode.name_key(it.name))
+  Set.of(name_keys).size == name_keys.size
+}
+
+fn piece_names_differ(before: State, after: State) -> Bool {
+  if after.pieces.all_new_values(before.pieces, it => it.name, _ => false) { return true }
+  name_keys = after.pieces.all().values().map(it => (it.kind, unicode.name_key(it.name)))
+  Set.of(name_keys).size == name_keys.size
 }
 
 fn State.has_parts_of(self, recipe: Recipe) -> Bool {

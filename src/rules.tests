@@ -82,6 +82,41 @@ test "an ad has one piece of each kind, and a language" {
   expect not is_allowed("mia", :marketer, db => db.ads.put(2, Ad { recipe }))
 }
 
+test "identical ads are one ad" {
+  expect is_allowed("max", :marketer, db => db.ads.put(2, Ad { recipe: in_german }))
+  expect not is_allowed("max", :admin, db => db.ads.put(2, Ad { recipe: in_english }))
+  expect not is_allowed("max", :admin, db => {
+    for number in [2, 3] { db.ads.put(number, Ad { recipe: in_german }) }
+  })
+}
+
+test "the index refuses a second ad with the same recipe too" {
+  expect sample_state().ads.has_conflict(2, Ad { recipe: in_english })
+  expect not sample_state().ads.has_conflict(2, Ad { recipe: in_german })
+}
+
+test "no two languages have one name, even if one is retired" {
+  twin = Language { name: each("English", " ENGLISH "), is_retired: each(false, true) }
+  expect is_allowed("ada", :artist, db => db.languages.put("en", twin))
+  expect not is_allowed("ada", :admin, db => db.languages.put(each("de", "new"), twin))
+}
+
+test "no two pieces of one kind have one name, even if one is retired" {
+  var before = sample_state()
+  before.pieces.insert("cafe", Piece {
+    kind: :opening,
+    name: "Café",
+    is_retired: each(false, true),
+  })
+
+  twin = Piece { kind: :opening, name: each("Café", " CAFÉ ", "Cafe\u{301}") }
+  expect is_allowed_from(before, "ada", :artist, db => db.pieces.put("cafe", twin))
+  expect not is_allowed_from(before, "ada", :admin, db => db.pieces.put(each("intro", "new"), twin))
+
+  scene = Piece { ..twin, kind: :scene }
+  expect is_allowed_from(before, "ada", :artist, db => db.pieces.put("new", scene))
+}
+
 test "an order's ad exists" {
   expect not is_allowed("mia", :marketer, db => db.orders.put((2, "mia"), an_order))
 }
