@@ -45,6 +45,13 @@ pub fn Catalog.lacks(self, recipe: Recipe) -> List<Video> {
     @piece(id).progress.is_ready_in(recipe.language) or result.any(video => video.piece_id == id)
   }
 
+  // The ranking counts these, so none is listed twice. A saved ad's three pieces always differ.
+  claim if recipe.has_three_pieces() {
+    every i in 0..result.size {
+      every j in 0..i { result[i] != result[j] }
+    }
+  }
+
   var lacking = List<Video>()
   if @missing(recipe.opening, recipe.language) is some(video) { lacking.push(video) }
   if @missing(recipe.scene, recipe.language) is some(video) { lacking.push(video) }
