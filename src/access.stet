@@ -58,8 +58,8 @@ pub fn State.put_piece(edit self, id: Str, take piece: Piece) { @pieces.put(id, 
 
 // ## Ads
 
-// By number.
-pub fn State.all_ads(self, _viewer: Viewer) -> Map<Int, Ad> { @ads.all().to_map() }
+// With their numbers, oldest first.
+pub fn State.all_ads(self, _viewer: Viewer) -> List<(Int, Ad)> { @ads.all().to_list() }
 
 pub fn State.ad(self, _viewer: Viewer, number: Int) -> Ad {
   @ads.get(number) else fail calls.not_found("There's no ad with that number.")
@@ -83,8 +83,18 @@ pub fn State.put_ad(edit self, number: Int, take ad: Ad) { @ads.put(number, ad) 
 
 // Everyone in the studio may see who has ordered an ad. The result is by user id.
 pub fn State.orders_for(self, _viewer: Viewer, number: Int) -> Map<Text, Order> {
+  claim every user_id: Text { result.get(user_id) == @saved_order(number, user_id) }
+
   var found = Map<Text, Order>()
-  for row in @orders.all().under(number) { found[row.key().1] = row.value() }
+  for row in @orders.all().under(number) {
+    invariant every user_id: Text {
+      _rest.rows_left().has((number, user_id))
+        or found.get(user_id) == @saved_order(number, user_id)
+    }
+
+    found[row.key().1] = row.value()
+  }
+
   found
 }
 

@@ -1,4 +1,6 @@
 // The ads that have been ordered, and what each one lacks.
+part ads_claims
+
 import fields
 import time
 import server/backend { User }
@@ -6,10 +8,11 @@ import ../share/kinds { Kind }
 import ./account { name_of }
 import ./assembly { Assembled }
 import ./catalog { Catalog }
+import ./lemmas { filters_agree }
 import ./orders { OwnOrder, Terms }
 import ./readiness { Video }
-import ./recipe { Choice }
-import ./standing { all_standings, Stage, Standing }
+import ./recipe { Choice, Recipe }
+import ./standing { all_standings, saved_stage, Stage, Standing }
 import ./state { as_viewer, State, Viewer }
 
 pub data Part { name: Text, is_missing: Bool }
@@ -46,14 +49,41 @@ table Shelf.holds(self, stage: Stage) -> Bool {
 pub data Board { ads: List<Ad>, counts: List<(Shelf, Int)> }
 
 export query board(user: User, db: State, shelf: Shelf, only_mine: Bool) -> Board {
+  // A shelf lists each of its ads once, and no others, and every shelf's count is right.
+  claim if succeeds {
+    result.ads.map(it => it.number) == listed_numbers(db, user.id, shelf, only_mine)
+  }
+
+  claim if succeeds {
+    every (other, count) in result.counts {
+      count == listed_numbers(db, user.id, other, only_mine).size
+    }
+  }
+
+  claim if succeeds {
+    every ad in result.ads { ad.is_of(db) }
+  }
+
   viewer = as_viewer(user)
   catalog = Catalog(db, viewer)
-  var standings = all_standings(db, viewer, catalog)
-  if only_mine { standings.retain(standing => standing.orders.has(viewer.id)) }
+  all = all_standings(db, viewer, catalog)
+  prove every other: Shelf {
+    all.filter(it => other.lists(it, viewer, only_mine)).map(it => it.number)
+      == listed_numbers(db, user.id, other, only_mine)
+  } by {
+    lists_its_ads(db, viewer, all, other, only_mine)
+  }
 
-  counts = Shelf.all.map(it => (it, standings.count(standing => it.holds(standing.stage()))))
-  standings.retain(standing => shelf.holds(standing.stage()))
-  Board { ads: standings.map(standing => describe(db, viewer, catalog, standing)), counts }
+  Board {
+    ads: all
+      .filter(it => shelf.lists(it, viewer, only_mine))
+      .map(it => describe(db, viewer, catalog, it)),
+    counts: Shelf.all.map(other => (other, all.count(it => other.lists(it, viewer, only_mine)))),
+  }
+}
+
+fn Shelf.lists(self, standing: Standing, viewer: Viewer, only_mine: Bool) -> Bool {
+  @holds(standing.stage()) and (not only_mine or standing.orders.has(viewer.id))
 }
 
 // One of an ad's pieces, in full.
@@ -78,6 +108,8 @@ pub data Sheet {
 }
 
 export query sheet(user: User, db: State, number: Int) -> Sheet {
+  claim if succeeds { result.ad.number == number and result.ad.is_of(db) }
+
   viewer = as_viewer(user)
   catalog = Catalog(db, viewer)
   standing = Standing(db, viewer, catalog, number, db.ad(viewer, number))
@@ -114,6 +146,9 @@ fn shot_of(catalog: Catalog, lacks: [Video], piece_id: Str) -> Shot {
 }
 
 fn describe(db: State, viewer: Viewer, catalog: Catalog, standing: Standing) -> Ad {
+  proved require catalog.is_of(db) and standing.is_of(db)
+  claim result.number == standing.number and result.is_of(db)
+
   recipe = standing.ad.recipe
   var campaigns = List<Text>()
   for _, order in standing.orders {

@@ -7,7 +7,15 @@ import ./state { Language, Piece, State, Viewer }
 pub data Catalog { pieces: Map<Text, Piece>, languages: Map<Text, Language> }
 
 pub fn Catalog.new(db: State, viewer: Viewer) -> Catalog {
+  claim result.is_of(db)
+
   Catalog { pieces: db.all_pieces(viewer), languages: db.all_languages(viewer) }
+}
+
+pub spec fn Catalog.is_of(self, db: State) -> Bool {
+  every id: Text {
+    identical(@pieces.get(id), db.saved_piece(id)) and @languages.get(id) == db.saved_language(id)
+  }
 }
 
 pub fn Catalog.piece(self, id: Str) -> read Piece {
@@ -45,17 +53,13 @@ pub fn Catalog.lacks(self, recipe: Recipe) -> List<Video> {
     @piece(id).progress.is_ready_in(recipe.language) or result.any(video => video.piece_id == id)
   }
 
-  // The ranking counts these, so none is listed twice. A saved ad's three pieces always differ.
-  claim if recipe.has_three_pieces() {
-    every i in 0..result.size {
-      every j in 0..i { result[i] != result[j] }
-    }
-  }
+  // The ranking counts these, so none is listed twice.
+  claim result.all_distinct(it => it)
 
   var lacking = List<Video>()
-  if @missing(recipe.opening, recipe.language) is some(video) { lacking.push(video) }
-  if @missing(recipe.scene, recipe.language) is some(video) { lacking.push(video) }
-  if @missing(recipe.closing, recipe.language) is some(video) { lacking.push(video) }
+  if @missing(recipe.opening, recipe.language) is some(video) { lacking.push_unique(video) }
+  if @missing(recipe.scene, recipe.language) is some(video) { lacking.push_unique(video) }
+  if @missing(recipe.closing, recipe.language) is some(video) { lacking.push_unique(video) }
   lacking
 }
 

@@ -41,6 +41,8 @@ export query preview(user: User, db: State, choice: Choice) -> List<Prospect> {
 }
 
 fn prospect_of(db: State, marketer: Viewer, catalog: Catalog, recipe: Recipe) -> Prospect {
+  proved require catalog.is_of(db)
+
   check_can_order(db, marketer, recipe)
   lacks = catalog.lacks(recipe)
   existing =

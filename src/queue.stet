@@ -63,6 +63,8 @@ export query next_step(user: User, db: State) -> NextStep {
 }
 
 fn queue_for(db: State, viewer: Viewer, catalog: Catalog) -> Queue {
+  proved require catalog.is_of(db)
+
   waiting =
     most_urgent_first(all_standings(db, viewer, catalog).filter(it => it.stage() is :waiting))
   due_days = first_due_days(waiting)

@@ -5,10 +5,6 @@ pub data Recipe { opening: Text, scene: Text, closing: Text, language: Text }
 
 pub Recipe is Ordered
 
-pub spec fn Recipe.has_three_pieces(self) -> Bool {
-  @opening != @scene and @scene != @closing and @closing != @opening
-}
-
 // What a marketer ticks on the order form. It stands for every ad that has one from each list.
 pub data Choice {
   openings: List<Text> = [],

@@ -10,12 +10,34 @@ pub type Stage = ready | waiting | assembled | canceled
 pub data Standing { number: Int, ad: Ad, orders: Map<Text, Order>, lacks: List<Video> }
 
 pub fn Standing.new(db: State, viewer: Viewer, catalog: Catalog, number: Int, ad: Ad) -> Standing {
+  proved require catalog.is_of(db) and db.saved_ad(number) == ad
+  claim result.number == number and result.ad == ad and result.is_of(db)
+
   Standing { number, ad, orders: db.orders_for(viewer, number), lacks: catalog.lacks(ad.recipe) }
+}
+
+// It has just the orders that are saved for its ad, and each video that the ad misses, once.
+pub spec fn Standing.is_of(self, db: State) -> Bool {
+  db.saved_ad(@number) == @ad
+    and (every user_id: Text { @orders.get(user_id) == db.saved_order(@number, user_id) })
+    and (every video: Video { @lacks.has(video) == db.misses(@ad.recipe, video) })
+    and @lacks.all_distinct(it => it)
+    and @stage() == saved_stage(db, @number, @ad)
+}
+
+pub spec fn saved_stage(db: State, number: Int, ad: Ad) -> Stage {
+  if ad.assembly is not none { return :assembled }
+  if not db.is_wanted(number) { return :canceled }
+  if db.misses_nothing(ad.recipe) { :ready } else { :waiting }
 }
 
 // Every ad, oldest first.
 pub fn all_standings(db: State, viewer: Viewer, catalog: Catalog) -> List<Standing> {
-  db.all_ads(viewer).map((number, ad) => Standing(db, viewer, catalog, number, ad))
+  proved require catalog.is_of(db)
+  claim result.map(it => (it.number, it.ad)) == db.saved_ads()
+  claim every standing in result { standing.is_of(db) }
+
+  db.all_ads(viewer).map(((number, ad)) => Standing(db, viewer, catalog, number, ad))
 }
 
 pub fn Standing.stage(self) -> Stage {
@@ -36,4 +58,11 @@ pub table stage_of(is_assembled: Bool, is_ordered: Bool, is_complete: Bool) -> S
 }
 
 // The first day by which anyone needs it.
-pub fn Standing.due(self) -> time.Date? { @orders.values().filter_map(order => order.due).min() }
+pub fn Standing.due(self) -> time.Date? {
+  claim result is none or @orders.any((_, order) => order.due == result)
+  claim every _, order in @orders {
+    if order.due is some(day) { result is some(first) and first <= day }
+  }
+
+  @orders.values().filter_map(order => order.due).min()
+}
