@@ -1,4 +1,6 @@
 // The artists' queue: the missing videos, with the one that would finish the most ads first.
+part queue_claims
+
 import calls { Seen }
 import fields
 import time
@@ -6,11 +8,12 @@ import server/backend { Now, User }
 import ../share/kinds { Kind }
 import ./account { name_of }
 import ./catalog { Catalog }
+import ./lemmas { filters_agree }
 import ./pieces { piece_of }
-import ./ranking { rank }
+import ./ranking { is_only, Need, rank }
 import ./readiness { Stamp, Video }
-import ./standing { all_standings, Standing }
-import ./state { as_artist, as_viewer, State, Viewer }
+import ./standing { all_standings, saved_stage, Standing }
+import ./state { Ad, as_artist, as_viewer, State, Viewer }
 
 // An artist's word that they're making a video.
 pub data Start { video: Video, artist: Text, at: Moment, is_mine: Bool }
@@ -44,6 +47,8 @@ pub Job is fields.Fields
 pub data Queue { jobs: List<Job>, waiting_ads: Int }
 
 export query list(user: User, db: State) -> Queue {
+  claim if succeeds { result.is_of(db) }
+
   viewer = as_viewer(user)
   queue_for(db, viewer, Catalog(db, viewer))
 }
@@ -52,6 +57,15 @@ export query list(user: User, db: State) -> Queue {
 pub type NextStep = add_language | add_piece(Kind) | make(Job) | nothing
 
 export query next_step(user: User, db: State) -> NextStep {
+  // No other video would finish more ads, and nobody is told to rest while an ad waits.
+  claim if succeeds and result is :make(job) {
+    job.is_of(db) and every video: Video { ads_finished_by(db, video) <= job.finishes }
+  }
+
+  claim if succeeds and result is :nothing {
+    every video: Video { ads_missing(db, video) == 0 }
+  }
+
   viewer = as_viewer(user)
   catalog = Catalog(db, viewer)
   if catalog.languages.size == 0 { return :add_language }
@@ -64,13 +78,19 @@ export query next_step(user: User, db: State) -> NextStep {
 
 fn queue_for(db: State, viewer: Viewer, catalog: Catalog) -> Queue {
   proved require catalog.is_of(db)
+  claim result.is_of(db)
 
-  waiting =
-    most_urgent_first(all_standings(db, viewer, catalog).filter(it => it.stage() is :waiting))
+  waiting = most_urgent_first(all_waiting(db, viewer, catalog))
   due_days = first_due_days(waiting)
+  needs = needs_of(db, waiting)
 
   var jobs = List<Job>()
-  for index, need in rank(waiting.map(standing => standing.lacks)) {
+  for index, need in needs {
+    invariant jobs.size == index
+    invariant every i in 0..index {
+      jobs[i].shows(needs[i]) and jobs[i].place == i + 1 and jobs[i].names_its_video(db)
+    }
+
     piece = catalog.piece(need.video.piece_id)
     jobs.push(Job {
       video: need.video,
@@ -88,6 +108,46 @@ fn queue_for(db: State, viewer: Viewer, catalog: Catalog) -> Queue {
   }
 
   Queue { jobs, waiting_ads: waiting.size }
+}
+
+fn needs_of(db: State, waiting: [Standing]) -> List<Need> {
+  proved require are_the_waiting(db, waiting)
+  claim every video: Video {
+    result.any(need => need.video == video) == (ads_missing(db, video) > 0)
+  }
+
+  claim every need in result {
+    need.finishes == ads_finished_by(db, need.video)
+      and need.needed_by == ads_missing(db, need.video)
+  }
+
+  claim result.all_distinct(need => need.video)
+  claim every i in 1..result.size { result[i - 1].finishes >= result[i].finishes }
+
+  all_lacks = waiting.map(standing => standing.lacks)
+  prove every video: Video {
+    all_lacks.count(lacks => lacks.has(video)) == ads_missing(db, video)
+      and all_lacks.count(lacks => is_only(lacks, video)) == ads_finished_by(db, video)
+  } by {
+    counts_agree(db, waiting, video)
+  }
+
+  rank(all_lacks)
+}
+
+fn all_waiting(db: State, viewer: Viewer, catalog: Catalog) -> List<Standing> {
+  proved require catalog.is_of(db)
+  claim result.map(it => (it.number, it.ad)) == waiting_ads(db)
+  claim every standing in result { standing.is_of(db) }
+
+  all = all_standings(db, viewer, catalog)
+  proof filters_agree(
+    all,
+    it => (it.number, it.ad),
+    it => it.stage() is :waiting,
+    ((number, ad)) => saved_stage(db, number, ad) is :waiting,
+  )
+  all.filter(it => it.stage() is :waiting)
 }
 
 // The ranking keeps this order among videos that tie. Ads with no date go last, oldest first.

@@ -111,7 +111,7 @@ fn count_needing(waiting: [List<Video>]) -> Map<Video, Size> {
   counts
 }
 
-spec fn is_only(lacks: [Video], video: Video) -> Bool { lacks.size == 1 and lacks[0] == video }
+pub spec fn is_only(lacks: [Video], video: Video) -> Bool { lacks.size == 1 and lacks[0] == video }
 
 pub spec fn first_to_lack(waiting: [List<Video>], video: Video) -> Int {
   waiting.find_where(lacks => lacks.has(video)) else waiting.size
