@@ -30,6 +30,7 @@ spec fn is_listed(
 spec fn Ad.is_of(self, db: State) -> Bool {
   db.saved_ad(@number) is some(saved)
     and @stage == saved_stage(db, @number, saved)
+    and @due == db.first_due(@number)
     and @opening.is_of(db, saved.recipe, saved.recipe.opening)
     and @scene.is_of(db, saved.recipe, saved.recipe.scene)
     and @closing.is_of(db, saved.recipe, saved.recipe.closing)

@@ -1,5 +1,6 @@
 // The artists' queue: the missing videos, with the one that would finish the most ads first.
 part queue_claims
+part queue_proof
 
 import calls { Seen }
 import fields
@@ -10,10 +11,10 @@ import ./account { name_of }
 import ./catalog { Catalog }
 import ./lemmas { filters_agree }
 import ./pieces { piece_of }
-import ./ranking { is_only, Need, rank }
+import ./ranking { first_to_lack, is_only, Need, rank }
 import ./readiness { Stamp, Video }
 import ./standing { all_standings, saved_stage, Standing }
-import ./state { Ad, as_artist, as_viewer, State, Viewer }
+import ./state { Ad, as_artist, as_viewer, earliest, State, Viewer }
 
 // An artist's word that they're making a video.
 pub data Start { video: Video, artist: Text, at: Moment, is_mine: Bool }
@@ -73,7 +74,9 @@ export query next_step(user: User, db: State) -> NextStep {
     if not catalog.pieces.any((_, piece) => piece.kind == kind) { return :add_piece(kind) }
   }
 
-  if queue_for(db, viewer, catalog).jobs.first() is some(job) { :make(job) } else { :nothing }
+  queue = queue_for(db, viewer, catalog)
+  proof first_finishes_most(db, queue)
+  if queue.jobs.first() is some(job) { :make(job) } else { :nothing }
 }
 
 fn queue_for(db: State, viewer: Viewer, catalog: Catalog) -> Queue {
@@ -83,12 +86,18 @@ fn queue_for(db: State, viewer: Viewer, catalog: Catalog) -> Queue {
   waiting = most_urgent_first(all_waiting(db, viewer, catalog))
   due_days = first_due_days(waiting)
   needs = needs_of(db, waiting)
+  prove every video: Video { due_days.get(video) == first_due_for(db, video) } by {
+    due_days_agree(db, waiting, due_days, video)
+  }
 
   var jobs = List<Job>()
   for index, need in needs {
     invariant jobs.size == index
     invariant every i in 0..index {
-      jobs[i].shows(needs[i]) and jobs[i].place == i + 1 and jobs[i].names_its_video(db)
+      jobs[i].shows(needs[i])
+        and jobs[i].place == i + 1
+        and jobs[i].due == due_days.get(needs[i].video)
+        and jobs[i].names_its_video(db)
     }
 
     piece = catalog.piece(need.video.piece_id)
@@ -111,7 +120,7 @@ fn queue_for(db: State, viewer: Viewer, catalog: Catalog) -> Queue {
 }
 
 fn needs_of(db: State, waiting: [Standing]) -> List<Need> {
-  proved require are_the_waiting(db, waiting)
+  proved require are_the_waiting(db, waiting) and are_by_urgency(waiting)
   claim every video: Video {
     result.any(need => need.video == video) == (ads_missing(db, video) > 0)
   }
@@ -122,7 +131,7 @@ fn needs_of(db: State, waiting: [Standing]) -> List<Need> {
   }
 
   claim result.all_distinct(need => need.video)
-  claim every i in 1..result.size { result[i - 1].finishes >= result[i].finishes }
+  claim every i in 1..result.size { may_precede(db, result[i - 1].video, result[i].video) }
 
   all_lacks = waiting.map(standing => standing.lacks)
   prove every video: Video {
@@ -130,6 +139,16 @@ fn needs_of(db: State, waiting: [Standing]) -> List<Need> {
       and all_lacks.count(lacks => is_only(lacks, video)) == ads_finished_by(db, video)
   } by {
     counts_agree(db, waiting, video)
+  }
+
+  prove every video: Video {
+    every other: Video {
+      if first_to_lack(all_lacks, video) <= first_to_lack(all_lacks, other) {
+        is_needed_as_soon(db, video, other)
+      }
+    }
+  } by {
+    earlier_is_more_urgent(db, waiting, video, other)
   }
 
   rank(all_lacks)
@@ -152,14 +171,19 @@ fn all_waiting(db: State, viewer: Viewer, catalog: Catalog) -> List<Standing> {
 
 // The ranking keeps this order among videos that tie. Ads with no date go last, oldest first.
 fn most_urgent_first(ads: [Standing]) -> List<Standing> {
+  claim is_permutation(result, ads)
+  claim are_by_urgency(result)
+
   ads.sorted_by(ad => if ad.due() is some(day) {
-    (0, day.year, day.month, day.day)
+    (0, day.year, day.month, day.day, ad.number)
   } else {
-    (1, 0, 1, 1)
+    (1, 0, 1, 1, ad.number)
   })
 }
 
 fn first_due_days(ads: [Standing]) -> Map<Video, time.Date> {
+  claim are_first_due_days(result, ads)
+
   var days = Map<Video, time.Date>()
   for ad in ads {
     day = ad.due() else continue

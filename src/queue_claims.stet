@@ -1,6 +1,7 @@
 // What the claims in queue.stet mean, in terms of the saved rows. None of this runs.
 part of queue
 
+// Each video that a waiting ad misses is listed once, in order, and no other is.
 spec fn Queue.is_of(self, db: State) -> Bool {
   @waiting_ads == waiting_ads(db).size
     and (every video: Video {
@@ -8,12 +9,13 @@ spec fn Queue.is_of(self, db: State) -> Bool {
     })
     and @jobs.all_distinct(job => job.video)
     and (every i, job in @jobs { job.place == i + 1 and job.is_of(db) })
-    and every i in 1..@jobs.size { @jobs[i - 1].finishes >= @jobs[i].finishes }
+    and every i in 1..@jobs.size { may_precede(db, @jobs[i - 1].video, @jobs[i].video) }
 }
 
 spec fn Job.is_of(self, db: State) -> Bool {
   @finishes == ads_finished_by(db, @video)
     and @finishes + @helps == ads_missing(db, @video)
+    and @due == first_due_for(db, @video)
     and @names_its_video(db)
 }
 
@@ -25,10 +27,6 @@ spec fn Job.names_its_video(self, db: State) -> Bool {
       :wordless => @language is none
       :in_language(id) => @language is some(name) and db.saved_language(id)?.name == name
     }
-}
-
-spec fn Job.shows(self, need: Need) -> Bool {
-  @video == need.video and @finishes == need.finishes and @finishes + @helps == need.needed_by
 }
 
 // An ad is here once, however many people have ordered it, and not if it's assembled or canceled.
@@ -48,30 +46,39 @@ spec fn misses_only(db: State, ad: Ad, video: Video) -> Bool {
   every other: Video { db.misses(ad.recipe, other) == (other == video) }
 }
 
-// The waiting ads, in any order.
-spec fn are_the_waiting(db: State, ads: [Standing]) -> Bool {
-  is_permutation(ads.map(it => (it.number, it.ad)), waiting_ads(db))
-    and every standing in ads { standing.is_of(db) }
+// The first day by which any ad that misses this video is due.
+spec fn first_due_for(db: State, video: Video) -> time.Date? {
+  earliest(waiting_ads(db)
+    .map(((number, ad)) => if db.misses(ad.recipe, video) { db.first_due(number) } else { none }))
 }
 
-proof fn counts_agree(db: State, ads: [Standing], video: Video) {
-  require are_the_waiting(db, ads)
-  claim ads.map(it => it.lacks).count(lacks => lacks.has(video)) == ads_missing(db, video)
-  claim ads.map(it => it.lacks).count(lacks => is_only(lacks, video)) == ads_finished_by(db, video)
-
-  prove every it in ads { is_only(it.lacks, video) == misses_only(db, it.ad, video) } by {
-    prove if it.lacks.size > 1 {
-      it.lacks[0] != it.lacks[1]
-        and db.misses(it.ad.recipe, it.lacks[0])
-        and db.misses(it.ad.recipe, it.lacks[1])
-    }
-
-    prove it.lacks.has(video) == db.misses(it.ad.recipe, video)
+// By the ads that it finishes, then by those that need it, and then by the most urgent of them.
+spec fn may_precede(db: State, video: Video, other: Video) -> Bool {
+  if ads_finished_by(db, video) != ads_finished_by(db, other) {
+    return ads_finished_by(db, video) > ads_finished_by(db, other)
   }
 
-  rows = ads.map(it => (it.number, it.ad))
-  prove ads.map(it => it.lacks).count(lacks => lacks.has(video))
-    == rows.count(((_, ad)) => db.misses(ad.recipe, video))
-  prove ads.map(it => it.lacks).count(lacks => is_only(lacks, video))
-    == rows.count(((_, ad)) => misses_only(db, ad, video))
+  if ads_missing(db, video) != ads_missing(db, other) {
+    return ads_missing(db, video) > ads_missing(db, other)
+  }
+
+  is_needed_as_soon(db, video, other)
+}
+
+// For each ad that misses `other`, one that's at least as urgent misses `video`.
+spec fn is_needed_as_soon(db: State, video: Video, other: Video) -> Bool {
+  every (number, ad) in waiting_ads(db) {
+    if db.misses(ad.recipe, other) {
+      any (rival, its_ad) in waiting_ads(db) {
+        db.misses(its_ad.recipe, video)
+          and is_as_urgent(db.first_due(rival), rival, db.first_due(number), number)
+      }
+    }
+  }
+}
+
+// An ad that has a date is more urgent than one that hasn't, and an older ad wins a tie.
+spec fn is_as_urgent(due: time.Date?, number: Int, other_due: time.Date?, other: Int) -> Bool {
+  if due == other_due { return number <= other }
+  due is some(day) and (other_due is none or other_due is some(other_day) and day < other_day)
 }

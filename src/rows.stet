@@ -18,6 +18,28 @@ pub spec fn State.is_wanted(self, number: Int) -> Bool {
   any user_id: Text { @saved_order(number, user_id) is not none }
 }
 
+// The earliest date on any of this ad's orders.
+pub spec fn State.first_due(self, number: Int) -> time.Date? {
+  claim result is none or any user_id: Text { @saved_order(number, user_id)?.due == result }
+  claim every user_id: Text {
+    if @saved_order(number, user_id)?.due is some(day) { result is some(first) and first <= day }
+  }
+
+  earliest(@orders.entries().map(((id, order)) => if id.0 == number { order.due } else { none }))
+}
+
+pub spec fn earliest(days: [time.Date?]) -> time.Date? {
+  claim result is none or days.has(result)
+  claim every due in days {
+    if due is some(day) { result is some(first) and first <= day }
+  }
+
+  if days.is_empty() { return none }
+  others = earliest(days[1..])
+  day = days[0] else return others
+  if others is some(other) and other < day { other } else { day }
+}
+
 // An ad with this recipe needs this video, which isn't made.
 pub spec fn State.misses(self, recipe: Recipe, video: Video) -> Bool {
   [recipe.opening, recipe.scene, recipe.closing].has(video.piece_id)

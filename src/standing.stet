@@ -23,6 +23,7 @@ pub spec fn Standing.is_of(self, db: State) -> Bool {
     and (every video: Video { @lacks.has(video) == db.misses(@ad.recipe, video) })
     and @lacks.all_distinct(it => it)
     and @stage() == saved_stage(db, @number, @ad)
+    and @due() == db.first_due(@number)
 }
 
 pub spec fn saved_stage(db: State, number: Int, ad: Ad) -> Stage {
