@@ -7,6 +7,7 @@ pub check Viewer { pub readonly id: Text, pub readonly role: Role }
 
 pub fn as_viewer(user: User) -> Viewer {
   claim succeeds == (roles.with_rank(user.role) != :newcomer)
+  claim if succeeds { result.id == user.id }
 
   role = roles.with_rank(user.role)
   if not role.may(:look) {
@@ -18,12 +19,16 @@ pub fn as_viewer(user: User) -> Viewer {
 }
 
 pub fn as_artist(user: User) -> Viewer {
+  claim succeeds == [Role.artist, Role.admin].has(roles.with_rank(user.role))
+
   viewer = as_viewer(user)
   if not viewer.role.may(:make) { fail calls.forbidden("Only artists can do that.") }
   viewer
 }
 
 pub fn as_marketer(user: User) -> Viewer {
+  claim succeeds == [Role.marketer, Role.admin].has(roles.with_rank(user.role))
+
   viewer = as_viewer(user)
   if not viewer.role.may(:order) { fail calls.forbidden("Only marketers can order ads.") }
   viewer

@@ -1,10 +1,13 @@
 // Marketers' orders. Each is one person's request for one ad, which others may have ordered too.
+part orders_claims
+
 import calls { Edit, Seen }
 import time
 import server/backend { Now, User }
 import ../share/kinds { Kind }
 import ../share/limits { max_ads_at_once }
 import ./recipe { Choice, Recipe }
+import ./roles
 import ./state { as_marketer, as_viewer, Campaign, Order, State, Viewer }
 
 pub data Terms { campaign: Campaign = "", due: time.Date? = none }
@@ -24,15 +27,54 @@ export mutation place(
   choice: Choice,
   terms: Terms,
 ) -> Receipt {
+  spec order = Order { campaign: terms.campaign, due: terms.due, at: now }
+
+  // They get every ad that they chose, and no other. No earlier order or ad is touched.
+  claim if succeeds {
+    every recipe: Recipe {
+      if choice.includes(recipe) { has_ordered(db, user.id, recipe) }
+    }
+  }
+
+  claim if succeeds { adds_only(old db, db, user.id, choice, order) }
+
+  claim if succeeds { keeps_every_ad(old db, db) and db.has_same_lists(old db) }
+  claim if succeeds { db.order_count() == (old db).order_count() + result.placed }
+
+  // Nothing that's retired is ordered, and a marketer's sound order isn't refused.
+  claim if succeeds { all_are_on_offer(old db, choice) }
+  claim if roles.with_rank(user.role).may(:order)
+      and 1 <= choice.size() <= 500
+      and all_are_on_offer(old db, choice)
+      and (terms.due is none or terms.due is some(day) and day >= time.date(now - 12h)) {
+    succeeds
+  }
+
   marketer = as_marketer(user)
   recipes = recipes_of(choice)
+  prove if choice.size() > 0 {
+    recipes.has(Recipe {
+      opening: choice.openings[0],
+      scene: choice.scenes[0],
+      closing: choice.closings[0],
+      language: choice.languages[0],
+    })
+  }
+
   if recipes.is_empty() {
     fail calls.invalid("Choose an opening, a gameplay scene, a closing card and a language.")
   }
 
   check_not_past(terms.due, now)
   var receipt = Receipt {}
-  for recipe in recipes {
+  for done, recipe in recipes {
+    invariant every i in 0..done {
+      has_ordered(db, user.id, recipes[i]) and is_on_offer(old db, recipes[i])
+    }
+
+    invariant adds_only(old db, db, user.id, choice, order)
+    invariant db.order_count() == (old db).order_count() + receipt.placed
+
     check_can_order(db, marketer, recipe)
     number = db.find_or_add_ad(recipe)
     if db.own_order(marketer, number) is none {
@@ -54,6 +96,23 @@ export mutation change(
   number: Int,
   terms: Edit<Terms>,
 ) -> Terms {
+  // The new terms are saved on that one order, and nothing else changes.
+  claim if succeeds {
+    (old db).saved_order(number, user.id) is some(was)
+      and result == terms.over(Terms { campaign: was.campaign, due: was.due })
+      and db.saved_order(number, user.id)
+        == Order { campaign: result.campaign, due: result.due, at: was.at }
+  }
+
+  claim every other: Int {
+    every owner: Text {
+      (other, owner) == (number, user.id)
+        or db.saved_order(other, owner) == (old db).saved_order(other, owner)
+    }
+  }
+
+  claim db.has_same_lists(old db) and db.has_same_ads(old db)
+
   viewer = as_viewer(user)
   saved = db.own_order(viewer, number) else fail calls.not_found("You have no order for that ad.")
   Terms { campaign, due } = terms.over(Terms.of_order(saved))
@@ -64,6 +123,28 @@ export mutation change(
 
 // An order that's already gone is skipped.
 export mutation cancel(user: User, edit db: State, seen: Seen<List<OwnOrder>>) {
+  // Just the caller's orders for these ads are removed, and nothing else changes.
+  claim if succeeds {
+    every number: Int {
+      every owner: Text {
+        is_canceled = owner == user.id and seen.value.any(shown => shown.number == number)
+        db.saved_order(number, owner)
+          == if is_canceled { none } else { (old db).saved_order(number, owner) }
+      }
+    }
+  }
+
+  claim db.has_same_lists(old db) and db.has_same_ads(old db)
+
+  // It isn't refused if their screen was up to date.
+  claim if roles.with_rank(user.role) != :newcomer and every shown in seen.value {
+    if (old db).saved_order(shown.number, user.id) is some(order) {
+      shown.terms == Terms { campaign: order.campaign, due: order.due }
+    }
+  } {
+    succeeds
+  }
+
   viewer = as_viewer(user)
   seen.check_unchanged(seen.value.map(shown => {
     saved = db.own_order(viewer, shown.number) else return copy shown
@@ -80,6 +161,8 @@ pub fn recipes_of(choice: Choice) -> List<Recipe> {
 }
 
 pub fn check_can_order(db: State, marketer: Viewer, recipe: Recipe) {
+  claim succeeds == is_on_offer(db, recipe)
+
   check_piece(db, marketer, recipe.opening, :opening)
   check_piece(db, marketer, recipe.scene, :scene)
   check_piece(db, marketer, recipe.closing, :closing)

@@ -13,6 +13,8 @@ pub spec fn State.saved_order(self, number: Int, user_id: Str) -> Order? {
   @orders.row((number, user_id))
 }
 
+pub spec fn State.order_count(self) -> Int { @orders.sum(_ => 1) }
+
 // It makes no difference how many people have ordered it.
 pub spec fn State.is_wanted(self, number: Int) -> Bool {
   any user_id: Text { @saved_order(number, user_id) is not none }
@@ -54,3 +56,10 @@ pub spec fn State.misses(self, recipe: Recipe, video: Video) -> Bool {
 pub spec fn State.misses_nothing(self, recipe: Recipe) -> Bool {
   every video: Video { not @misses(recipe, video) }
 }
+
+pub spec fn State.has_same_lists(self, other: State) -> Bool {
+  identical(@languages, other.languages) and identical(@pieces, other.pieces)
+}
+
+pub spec fn State.has_same_ads(self, other: State) -> Bool { identical(@ads, other.ads) }
+pub spec fn State.has_same_orders(self, other: State) -> Bool { identical(@orders, other.orders) }
