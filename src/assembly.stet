@@ -4,6 +4,7 @@ import server/backend { Now, User }
 import ./account { name_of }
 import ./catalog { Catalog }
 import ./readiness { Stamp }
+import ./roles
 import ./state { Ad, as_artist, Assembly, State, Viewer }
 
 pub type Location = state.Location
@@ -23,6 +24,26 @@ pub fn Assembled.new(db: State, number: Int, saved: Assembly) -> Assembled {
 // If any is refused, none is marked. An ad that was canceled meanwhile is accepted, since the work
 // has been done and someone may order it again.
 export mutation mark(user: User, now: Now, edit db: State, numbers: List<Int>) {
+  // An artist can mark just the ads that miss nothing and aren't assembled, and no other changes.
+  claim succeeds
+    == (roles.with_rank(user.role).may(:make) and every number in numbers {
+      (old db).saved_ad(number) is some(ad)
+        and ad.assembly is none
+        and (old db).misses_nothing(ad.recipe)
+    })
+
+  claim if succeeds {
+    every number: Int {
+      if numbers.has(number) {
+        db.saved_ad(number)?.assembly?.stamp == Stamp { user_id: user.id, at: now }
+      } else {
+        db.saved_ad(number) == (old db).saved_ad(number)
+      }
+    }
+  }
+
+  claim db.has_same_lists(old db) and db.has_same_orders(old db)
+
   artist = as_artist(user)
   catalog = Catalog(db, artist)
   assembly = Assembly { stamp: Stamp { user_id: artist.id, at: now } }
@@ -33,6 +54,12 @@ export mutation mark(user: User, now: Now, edit db: State, numbers: List<Int>) {
 }
 
 fn ready_ad(db: State, artist: Viewer, catalog: Catalog, number: Int) -> Ad {
+  proved require catalog.is_of(db)
+  claim succeeds
+    == (db.saved_ad(number) is some(saved)
+      and saved.assembly is none
+      and db.misses_nothing(saved.recipe))
+
   ad = db.ad(artist, number)
   if ad.assembly is some(earlier) {
     fail calls.invalid("{name_of(db, earlier.stamp.user_id)} has already assembled ad #{number}.")
@@ -47,6 +74,9 @@ fn ready_ad(db: State, artist: Viewer, catalog: Catalog, number: Int) -> Ad {
 
 // For a mistake, or an ad that has to be cut again.
 export mutation take_back(user: User, edit db: State, seen: Seen<Assembled>) {
+  claim if succeeds { db.saved_ad(seen.value.number)?.assembly is none }
+  claim db.differs_only_in_ad(old db, seen.value.number)
+
   number = seen.value.number
   ad = db.ad(as_artist(user), number)
   saved = ad.assembly else return
@@ -60,6 +90,9 @@ export mutation set_location(
   number: Int,
   change: Edit<Location>,
 ) -> Location {
+  claim if succeeds { db.saved_ad(number)?.assembly?.location == result }
+  claim db.differs_only_in_ad(old db, number)
+
   ad = db.ad(as_artist(user), number)
   saved = ad.assembly else fail calls.invalid("That ad is no longer marked as assembled.")
   location = change.over(saved.location)

@@ -24,6 +24,8 @@ pub fn all_for(db: State, viewer: Viewer) -> List<Language> {
 }
 
 export mutation add(user: User, edit db: State, edit tx: Tx, name: Name) -> Text {
+  claim db.has_same_work(old db)
+
   id = tx.new_id()
   check_name_is_free(db, as_artist(user), id, name)
   db.put_language(id, state.Language { name })
@@ -31,6 +33,8 @@ export mutation add(user: User, edit db: State, edit tx: Tx, name: Name) -> Text
 }
 
 export mutation rename(user: User, edit db: State, id: Text, name: Edit<Name>) -> Name {
+  claim db.has_same_work(old db)
+
   artist = as_artist(user)
   saved = db.language(artist, id)
   new_name = name.over(saved.name)
@@ -41,6 +45,9 @@ export mutation rename(user: User, edit db: State, id: Text, name: Edit<Name>) -
 
 // A retired language can't go in new orders. The ads that are already in it go on as before.
 export mutation set_retired(user: User, edit db: State, id: Text, is_retired: Bool) {
+  claim if succeeds { db.saved_language(id)?.is_retired == is_retired }
+  claim db.has_same_work(old db)
+
   db.put_language(id, state.Language { ..db.language(as_artist(user), id), is_retired })
 }
 

@@ -5,6 +5,7 @@ import server/backend { Now, Tx, User }
 import ../share/kinds { Kind }
 import ./account { name_of }
 import ./readiness { Stamp, Version, Video }
+import ./roles
 import ./state { as_artist, as_viewer, Location, Name, Note, State, Viewer }
 
 // What an artist can edit.
@@ -45,6 +46,20 @@ export mutation add(
   details: Details,
   is_planned: Bool = false,
 ) -> Text {
+  // A wordless piece is ready at once unless it's only planned, and nothing else is ticked.
+  claim if succeeds {
+    db.saved_piece(result)?.progress.is_wordless == details.is_wordless
+  }
+
+  claim if succeeds {
+    every version: Version {
+      is_ticked(db, Video { piece_id: result, version })
+        == (version is :wordless and details.is_wordless and not is_planned)
+    }
+  }
+
+  claim if succeeds { db.differs_only_in_piece(old db, result) }
+
   id = tx.new_id()
   Details { name, note, location, is_wordless } = details
   check_name_is_free(db, as_artist(user), id, kind, name)
@@ -62,6 +77,26 @@ export mutation update(
   change: Edit<Details>,
   is_planned: Bool = false,
 ) -> Details {
+  // No language's tick is lost, and the wordless one only changes along with `is_wordless`.
+  claim if succeeds {
+    db.saved_piece(id)?.progress.is_wordless == result.is_wordless
+  }
+
+  claim if succeeds {
+    has_switched = (old db).saved_piece(id)?.progress.is_wordless != result.is_wordless
+    every version: Version {
+      video = Video { piece_id: id, version }
+      is_ticked(db, video)
+        == if version is :wordless and has_switched {
+          result.is_wordless and not is_planned
+        } else {
+          is_ticked(old db, video)
+        }
+    }
+  }
+
+  claim db.differs_only_in_piece(old db, id)
+
   artist = as_artist(user)
   saved = db.piece(artist, id)
   Details { name, note, location, is_wordless } = change.over(details_of(saved))
@@ -74,9 +109,32 @@ export mutation update(
 
 // This takes the new value and isn't a toggle, so two artists who tick at once don't cancel out.
 export mutation set_made(user: User, now: Now, edit db: State, video: Video, is_made: Bool) {
+  // An artist can tick or untick any video that a piece needs, and no other tick changes.
+  claim succeeds == (roles.with_rank(user.role).may(:make) and can_be_made(old db, video))
+  claim if succeeds {
+    every other: Video {
+      is_ticked(db, other) == if other == video { is_made } else { is_ticked(old db, other) }
+    }
+  }
+
+  claim db.differs_only_in_piece(old db, video.piece_id)
+  claim db.saved_piece(video.piece_id)?.progress.is_wordless
+    == (old db).saved_piece(video.piece_id)?.progress.is_wordless
+
   var piece = piece_of(db, as_artist(user), video)
   piece.progress.set_made(video.version, is_made, Stamp { user_id: user.id, at: now })
   db.put_piece(video.piece_id, piece)
+}
+
+spec fn is_ticked(db: State, video: Video) -> Bool {
+  db.saved_piece(video.piece_id) is some(piece) and piece.progress.made.has(video.version)
+}
+
+spec fn can_be_made(db: State, video: Video) -> Bool {
+  db.saved_piece(video.piece_id) is some(piece) and match video.version {
+    :wordless => piece.progress.is_wordless
+    :in_language(id) => not piece.progress.is_wordless and db.saved_language(id) is not none
+  }
 }
 
 // Refuses a video that the piece doesn't need, as when a screen is out of date.
@@ -96,6 +154,9 @@ pub fn piece_of(db: State, artist: Viewer, video: Video) -> state.Piece {
 
 // A retired piece can't go in new orders. The ads that already have it keep it.
 export mutation set_retired(user: User, edit db: State, id: Text, is_retired: Bool) {
+  claim if succeeds { db.saved_piece(id)?.is_retired == is_retired }
+  claim db.has_same_work(old db)
+
   db.put_piece(id, state.Piece { ..db.piece(as_artist(user), id), is_retired })
 }
 

@@ -194,6 +194,13 @@ fn first_due_days(ads: [Standing]) -> Map<Video, time.Date> {
 }
 
 export mutation start(user: User, now: Now, edit db: State, video: Video) {
+  // Nobody takes over a video that another artist has started.
+  claim if succeeds {
+    maker_of(db, video) == user.id and (maker_of(old db, video) else user.id) == user.id
+  }
+
+  claim db.has_same_work(old db)
+
   artist = as_artist(user)
   var piece = piece_of(db, artist, video)
   if piece.progress.made.get(video.version) is some(tick) {
@@ -211,6 +218,9 @@ export mutation start(user: User, now: Now, edit db: State, video: Video) {
 
 // Any artist may do this, since the one who started may be away.
 export mutation hand_back(user: User, edit db: State, seen: Seen<Start>) {
+  claim if succeeds { maker_of(db, seen.value.video) is none }
+  claim db.has_same_work(old db)
+
   (artist, video) = (as_artist(user), seen.value.video)
   var piece = db.piece(artist, video.piece_id)
   stamp = piece.progress.started.swap_remove(video.version) else return

@@ -63,3 +63,21 @@ pub spec fn State.has_same_lists(self, other: State) -> Bool {
 
 pub spec fn State.has_same_ads(self, other: State) -> Bool { identical(@ads, other.ads) }
 pub spec fn State.has_same_orders(self, other: State) -> Bool { identical(@orders, other.orders) }
+
+pub spec fn State.differs_only_in_ad(self, other: State, number: Int) -> Bool {
+  @has_same_lists(other) and @has_same_orders(other) and @ads.differs_only_at(other.ads, number)
+}
+
+pub spec fn State.differs_only_in_piece(self, other: State, id: Str) -> Bool {
+  @has_same_ads(other)
+    and @has_same_orders(other)
+    and identical(@languages, other.languages)
+    and @pieces.differs_only_at(other.pieces, id)
+}
+
+// The same ads are wanted in both, and each misses the same videos.
+pub spec fn State.has_same_work(self, other: State) -> Bool {
+  @has_same_ads(other) and @has_same_orders(other) and every recipe: Recipe {
+    every video: Video { @misses(recipe, video) == other.misses(recipe, video) }
+  }
+}
