@@ -75,7 +75,7 @@ pub fn State.find_ad(self, _viewer: Viewer, recipe: Recipe) -> (Int, Ad)? {
 }
 
 // Returns the ad's number.
-pub fn State.find_or_add_ad(edit self, recipe: Recipe) -> Int {
+pub fn State.find_or_add_ad(edit self, _viewer: Viewer, recipe: Recipe) -> Int {
   if @ads.find(it => it.recipe, recipe) is some((number, _)) { return number }
   next = @ads.size() + 1
   @ads.insert(next, Ad { recipe })

@@ -14,6 +14,7 @@ import ./pieces
 import ./orders { due_on }
 import ./assembly
 import ./ads
+import ./queue
 import ./order_form
 
 // This finds each export by itself, and fails if a role can use one that isn't listed for it below.
@@ -49,7 +50,12 @@ test "a newcomer can't tell what the studio is working on" with scenarios {
     (studio, newcomer) = (open_studio(), joined("nia"))
     _ = worlds.secretly(owner: studio.mia, outsiders: [newcomer, anonymous()], () => {
       _ = studio.ada.send(Server.pieces.add(:scene, pieces.Details { name: "Secret level" }))
+      _ = studio.ada.send(Server.languages.add("Korean"))
       studio.tick("Rescue German")
+      studio.ada.send(Server.queue.start(studio.video("Dragon German")))
+      studio.ada.send(Server.pieces.set_retired(studio.id("Bonus"), true))
+      studio.order(studio.max, "Dragon Boss Install English", due_on("2027-06-01"))
+      studio.ada.send(Server.assembly.mark([1]))
       studio.mia.post_call(studio.ordering("Dragon Boss Install German"))
     })
   })

@@ -76,7 +76,7 @@ export mutation place(
     invariant db.order_count() == (old db).order_count() + receipt.placed
 
     check_can_order(db, marketer, recipe)
-    number = db.find_or_add_ad(recipe)
+    number = db.find_or_add_ad(marketer, recipe)
     if db.own_order(marketer, number) is none {
       db.put_order(marketer, number, Order { campaign: terms.campaign, due: terms.due, at: now })
       receipt.placed += 1
