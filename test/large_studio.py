@@ -1,104 +1,190 @@
 #!/usr/bin/env python3
-"""Fills the built server with 10,000 ads, in orders of the largest size, and checks the ads and the
-ranking against answers that are worked out here, the slow way. It also starts it with no settings."""
-import contextlib, http.client, itertools, json, os, random, subprocess, time
+"""Has three marketers fill the built server with 10,000 ads, in orders of the largest size. They
+and an artist then change things, all at once. The ads and the ranking are checked against a slow
+model before that, after it and after a restart. It also starts the server with no settings."""
+import collections, itertools, random, time
+from concurrent.futures import ThreadPoolExecutor
+from support.model import NEVER, WORDLESS, Piece, Studio
+from support.server import ADMIN, Person, mail_relay, server
 
-PORT = int(os.environ["PORT"])
-ADMIN = {"ADMIN_EMAIL": "admin@example.com", "ADMIN_PASSWORD": "a-long-password"}
 KINDS = ["opening", "scene", "closing"]
-cookies = []
+SHELVES = ["open", "ready", "waiting", "assembled"]
+studio, ids = Studio(), {}
 
 
-@contextlib.contextmanager
-def server(settings):
-    program = subprocess.Popen(
-        [os.environ["PROGRAM"]], env={"PORT": str(PORT), **settings},
-        stdout=subprocess.PIPE, stderr=subprocess.DEVNULL)
-    try:
-        assert program.stdout.readline().startswith(b"ready"), "the server didn't start"
-        yield
-    finally:
-        program.terminate()
-        program.wait()
+def some_terms(dice):
+    terms = {"campaign": dice.choice(["Spring", "Summer"])}
+    if dice.random() < 0.3:
+        terms["due"] = dice.choice(["2100-12-31", "2101-01-02", "2101-02-01"])
+    return terms
 
 
-def call(export, **arguments):
-    with contextlib.closing(http.client.HTTPConnection("127.0.0.1", PORT, timeout=30)) as link:
-        headers = {"content-type": "application/json", "cookie": "; ".join(cookies)}
-        link.request("POST", f"/_calls/{export}", json.dumps(arguments), headers)
-        reply = link.getresponse()
-        body = reply.read()
-    assert reply.status == 200, (export, reply.status, body)
-    cookies.extend(value.split(";")[0] for value in reply.headers.get_all("set-cookie", []))
-    return json.loads(body)
+def tick(artist, name, language, is_made):
+    piece = studio.pieces[name]
+    version = piece.version_for(language)
+    sent = "wordless" if version is WORDLESS else {"in_language": ids[version]}
+    artist.call("pieces/set_made", video={"piece_id": ids[name], "version": sent}, is_made=is_made)
+    (piece.made.add if is_made else piece.made.discard)(version)
 
 
-def timed(export, **arguments):
-    start = time.monotonic()
-    result = call(export, **arguments)
-    print(f"{export}: {time.monotonic() - start:.2f} s")
-    return result
-
-
-def fill_lists(dice):
-    """Returns the languages' ids, each kind's ids, and what's missing of each piece by language."""
-    languages = [call("languages/add", name=f"Language {n}") for n in range(20)]
-    pieces, missing = {kind: [] for kind in KINDS}, {}
+def fill_lists(artist, dice):
+    studio.languages = [f"Language {n}" for n in range(20)]
+    for name in studio.languages:
+        ids[name] = artist.call("languages/add", name=name)
     for kind, n in itertools.product(KINDS, range(20)):
         name, is_wordless, is_planned = f"{kind} {n}", n % 4 == 0, n % 8 == 0
         details = {"name": name, "is_wordless": is_wordless}
-        piece = call("pieces/add", kind=kind, details=details, is_planned=is_planned)
-        pieces[kind].append(piece)
-        for position, language in enumerate(languages):
-            if is_wordless:
-                missing[piece, language] = name if is_planned else None
-            elif dice.random() < 0.5:
-                video = {"piece_id": piece, "version": {"in_language": language}}
-                call("pieces/set_made", video=video, is_made=True)
-                missing[piece, language] = None
-            else:
-                missing[piece, language] = f"{name} in Language {position}"
-    return languages, pieces, missing
+        ids[name] = artist.call("pieces/add", kind=kind, details=details, is_planned=is_planned)
+        made = {WORDLESS} if is_wordless and not is_planned else set()
+        studio.pieces[name] = Piece(is_wordless, made)
+        for language in studio.languages:
+            if not is_wordless and dice.random() < 0.5:
+                tick(artist, name, language, True)
 
 
-def order_ads(dice, languages, pieces):
-    """Returns the ads. The orders overlap, so some ads are asked for more than once."""
-    ads = set()
-    while len(ads) < 10_000:
-        lists = [dice.sample(pieces[kind], 5) for kind in KINDS] + [dice.sample(languages, 4)]
-        choice = dict(zip(["openings", "scenes", "closings", "languages"], lists))
-        new_ads = set(itertools.product(*lists)) - ads
-        receipt = call("orders/place", choice=choice, terms={"campaign": "A campaign"})
-        assert receipt == {"placed": len(new_ads), "repeated": 500 - len(new_ads)}, receipt
-        ads |= new_ads
-    return ads
+def place(marketer, lists, terms):
+    fields = ["openings", "scenes", "closings", "languages"]
+    choice = {field: [ids[name] for name in names] for field, names in zip(fields, lists)}
+    ads = [studio.ad(recipe) for recipe in itertools.product(*lists)]
+    new_ads = [ad for ad in ads if marketer.name not in ad.orders]
+    receipt = marketer.call("orders/place", choice=choice, terms=terms)
+    assert receipt == {"placed": len(new_ads), "repeated": len(ads) - len(new_ads)}, receipt
+    for ad in new_ads:
+        ad.orders[marketer.name] = terms
 
 
-def check_answers(lacks):
-    board = timed("ads/board", shelf="open", only_mine=False)
-    ready = sum(not titles for titles in lacks)
-    expected = {"open": len(lacks), "ready": ready, "waiting": len(lacks) - ready, "assembled": 0}
-    assert dict(board["counts"]) == expected, board["counts"]
+def order_ads(marketers, dice):
+    """The orders overlap, so some ads are shared, and some are asked for twice by one person."""
+    while len(studio.ads) < 10_000:
+        lists = [[f"{kind} {n}" for n in dice.sample(range(20), 5)] for kind in KINDS]
+        lists.append(dice.sample(studio.languages, 4))
+        place(dice.choice(marketers), lists, some_terms(dice))
+        lists[0] = lists[0][:1]
+        place(dice.choice(marketers), lists, some_terms(dice))
 
-    jobs = timed("queue/list")["jobs"]
-    assert sorted(job["title"] for job in jobs) == sorted(set().union(*lacks))
-    for job in jobs:
-        needing = [titles for titles in lacks if job["title"] in titles]
-        assert job["finishes"] == needing.count({job["title"]}), job
-        assert job["finishes"] + job["helps"] == len(needing), job
-    assert all(a["finishes"] >= b["finishes"] for a, b in zip(jobs, jobs[1:]))
+
+# A marketer's day only touches their own orders, and the artist's touches none, so the outcome is
+# the same however they interleave.
+def marketers_day(marketer, dice):
+    for _ in range(40):
+        mine = [ad for ad in studio.ads.values() if marketer.name in ad.orders]
+        edited, *canceled = dice.sample(mine, 21)
+        terms = {"was": edited.orders[marketer.name], "now": some_terms(dice)}
+        marketer.call("orders/change", number=edited.number, terms=terms)
+        edited.orders[marketer.name] = terms["now"]
+
+        seen = [{"number": ad.number, "terms": ad.orders.pop(marketer.name)} for ad in canceled]
+        marketer.call("orders/cancel", seen=seen)
+        for ad in [canceled[0], dice.choice(list(studio.ads.values()))]:
+            place(marketer, [[name] for name in (*ad.pieces, ad.language)], some_terms(dice))
+
+
+def switch_wordless(artist, name, is_planned):
+    piece = studio.pieces[name]
+    was = {"name": name, "is_wordless": piece.is_wordless}
+    change = {"was": was, "now": {**was, "is_wordless": not piece.is_wordless}}
+    artist.call("pieces/update", id=ids[name], change=change, is_planned=is_planned)
+    piece.is_wordless = not piece.is_wordless
+    (piece.made.add if piece.is_wordless and not is_planned else piece.made.discard)(WORDLESS)
+
+
+def artists_day(artist, dice):
+    names, ads = list(studio.pieces), list(studio.ads.values())
+    for turn in range(20):
+        for is_made in [True, False] * 3:
+            tick(artist, dice.choice(names), dice.choice(studio.languages), is_made)
+        switch_wordless(artist, dice.choice(names[::3]), is_planned=turn % 2 == 0)
+
+        batch = dice.sample([ad for ad in ads if not ad.is_assembled and not studio.lacks(ad)], 20)
+        numbers = [ad.number for ad in batch]
+        unready = dice.choice([ad for ad in ads if studio.lacks(ad)])
+        artist.call("assembly/mark", status=400, numbers=numbers + [unready.number])
+        artist.call("assembly/mark", numbers=numbers)
+        seen = artist.call("ads/sheet", number=numbers[0])["assembled"]
+        artist.call("assembly/take_back", seen=seen)
+        for ad in batch[1:]:
+            ad.is_assembled = True
+
+
+def timed(person, export, **arguments):
+    start = time.monotonic()
+    result = person.call(export, **arguments)
+    print(f"{export} {arguments}: {time.monotonic() - start:.2f} s")
+    return result
+
+
+def check_shelf(person, shelf, only_mine):
+    board = timed(person, "ads/board", shelf=shelf, only_mine=only_mine)
+    owner = person.name if only_mine else None
+    assert dict(board["counts"]) == {it: len(studio.shelf(it, owner)) for it in SHELVES}
+    ads = studio.shelf(shelf, owner)
+    assert [row["number"] for row in board["ads"]] == [ad.number for ad in ads]
+    for row, ad in zip(board["ads"], ads):
+        missing = {name for name, _ in studio.lacks(ad)}
+        parts = [{"name": name, "is_missing": name in missing} for name in ad.pieces]
+        campaigns = {terms["campaign"] for terms in ad.orders.values()}
+        assert [row[kind] for kind in KINDS] == parts and row["language"] == ad.language, row
+        assert (row["stage"], row.get("due")) == (studio.stage(ad), ad.due()), row
+        assert row["marketers"] == ", ".join(sorted(ad.orders)), row
+        assert row["campaigns"] == ", ".join(sorted(campaigns)), row
+        assert row.get("own_order", {}).get("terms") == ad.orders.get(person.name), row
+
+
+def check_ranking(person):
+    queue, needs = timed(person, "queue/list"), studio.needs()
+    videos = [(job["piece"], job.get("language")) for job in queue["jobs"]]
+    assert queue["waiting_ads"] == len(studio.shelf("waiting"))
+    assert collections.Counter(videos) == collections.Counter(needs.keys())
+    ranks = [studio.rank_of(needs[video]) for video in videos]
+    for job, (name, language), rank in zip(queue["jobs"], videos, ranks):
+        needed_by = job["finishes"] + job["helps"]
+        assert (-job["finishes"], -needed_by, job.get("due", NEVER)) == rank[:3], job
+        assert job["title"] == (f"{name} in {language}" if language else name), job
+    assert ranks == sorted(ranks)
+
+    # Each of the four rules has to have settled some pair's order.
+    for n in range(4):
+        assert any(a[:n] == b[:n] and a[n] < b[n] for a, b in zip(ranks, ranks[1:])), n
+
+
+def check_answers(artist, marketers):
+    for shelf in ["open", "assembled"]:
+        check_shelf(artist, shelf, only_mine=False)
+    for marketer, shelf in zip(marketers, ["ready", "waiting", "assembled"]):
+        check_shelf(marketer, shelf, only_mine=True)
+    check_ranking(artist)
+
+
+def check_variety():
+    """Makes sure that the day has left ads that the ranking has to count once, or skip."""
+    kinds = {(studio.stage(ad), min(len(ad.orders), 2), bool(studio.lacks(ad)))
+             for ad in studio.ads.values()}
+    assert kinds >= {("waiting", 2, True), ("canceled", 0, True), ("assembled", 1, True),
+                     ("assembled", 0, False)}, kinds
 
 
 with server({}):
     pass
 
-with server(ADMIN):
-    dice = random.Random(1)
-    call("account/sign_in", email=ADMIN["ADMIN_EMAIL"], password=ADMIN["ADMIN_PASSWORD"])
-    languages, pieces, missing = fill_lists(dice)
-    ads = order_ads(dice, languages, pieces)
-    lacks = [{missing[piece, ad[3]] for piece in ad[:3]} - {None} for ad in ads]
-    check_answers(lacks)
+with mail_relay() as mail, server({**ADMIN, **mail}):
+    dice, admin = random.Random(1), Person("Admin").sign_in()
+    artist = admin.invite("Ada", "artist")
+    marketers = [admin.invite("Mia", "marketer"), admin.invite("Max", "marketer"), admin]
+    fill_lists(artist, dice)
+    order_ads(marketers, dice)
+    check_answers(artist, marketers)
+
+    with ThreadPoolExecutor(4) as pool:
+        days = [pool.submit(marketers_day, it, random.Random(it.name)) for it in marketers]
+        days.append(pool.submit(artists_day, artist, dice))
+    for day in days:
+        day.result()
+
+    # The ads that have these go on as before.
+    artist.call("pieces/set_retired", id=ids["opening 1"], is_retired=True)
+    artist.call("languages/set_retired", id=ids["Language 1"], is_retired=True)
+    check_variety()
+    check_answers(artist, marketers)
 
 with server(ADMIN):
-    check_answers(lacks)
+    check_answers(artist, marketers)

@@ -1,0 +1,69 @@
+"""Runs the built server, with a mail relay of its own, and calls it as different people."""
+import contextlib, email, http.client, json, os, queue, re, socketserver, subprocess, threading
+
+PORT = int(os.environ["PORT"])
+PASSWORD = "a-long-password"
+ADMIN = {"ADMIN_EMAIL": "admin@example.com", "ADMIN_PASSWORD": PASSWORD}
+inbox = queue.Queue()
+
+
+@contextlib.contextmanager
+def server(settings):
+    program = subprocess.Popen(
+        [os.environ["PROGRAM"]], env={"PORT": str(PORT), **settings},
+        stdout=subprocess.PIPE, stderr=subprocess.DEVNULL)
+    try:
+        assert program.stdout.readline().startswith(b"ready"), "the server didn't start"
+        yield
+    finally:
+        program.terminate()
+        program.wait()
+
+
+class Relay(socketserver.StreamRequestHandler):
+    def handle(self):
+        self.wfile.write(b"220 relay\r\n")
+        for command in self.rfile:
+            if command.startswith(b"DATA"):
+                self.wfile.write(b"354 go on\r\n")
+                mail = email.message_from_bytes(b"".join(iter(self.rfile.readline, b".\r\n")))
+                inbox.put(mail.get_payload(decode=True).decode())
+            self.wfile.write(b"221 bye\r\n" if command.startswith(b"QUIT") else b"250 ok\r\n")
+
+
+@contextlib.contextmanager
+def mail_relay():
+    """Gives the settings that send the server's mail to `inbox`."""
+    with socketserver.TCPServer(("127.0.0.1", 0), Relay) as relay:
+        threading.Thread(target=relay.serve_forever, daemon=True).start()
+        yield {
+            "SMTP": f"127.0.0.1:{relay.server_address[1]}",
+            "MAIL_FROM": "app@example.com",
+            "SITE_URL": "https://app.example",
+        }
+
+
+class Person:
+    def __init__(self, name):
+        self.name, self.address, self.cookies = name, f"{name.lower()}@example.com", []
+
+    def call(self, export, /, status=200, **arguments):
+        with contextlib.closing(http.client.HTTPConnection("127.0.0.1", PORT, timeout=60)) as link:
+            headers = {"content-type": "application/json", "cookie": "; ".join(self.cookies)}
+            link.request("POST", f"/_calls/{export}", json.dumps(arguments), headers)
+            reply = link.getresponse()
+            body = reply.read()
+        assert reply.status == status, (self.name, export, reply.status, body)
+        self.cookies += [value.split(";")[0] for value in reply.headers.get_all("set-cookie", [])]
+        return json.loads(body)
+
+    def sign_in(self):
+        self.call("account/sign_in", email=self.address, password=PASSWORD)
+        return self
+
+    def invite(self, name, role):
+        guest = Person(name)
+        self.call("people/invite", name=name, email=guest.address, role=role)
+        code = re.search(r"#(\S+)", inbox.get(timeout=60))[1]
+        guest.call("reset/set_password", code=code, password=PASSWORD)
+        return guest.sign_in()
