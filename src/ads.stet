@@ -12,6 +12,7 @@ import ./lemmas { filters_agree }
 import ./orders { OwnOrder, Terms }
 import ./readiness { Video }
 import ./recipe { Choice, Recipe }
+import ./roles
 import ./standing { all_standings, saved_stage, Stage, Standing }
 import ./state { as_viewer, State, Viewer }
 
@@ -49,6 +50,8 @@ table Shelf.holds(self, stage: Stage) -> Bool {
 pub data Board { ads: List<Ad>, counts: List<(Shelf, Int)> }
 
 export query board(user: User, db: State, shelf: Shelf, only_mine: Bool) -> Board {
+  claim succeeds == (roles.with_rank(user.role) != :newcomer)
+
   // A shelf lists each of its ads once, and no others, and every shelf's count is right.
   claim if succeeds {
     result.ads.map(it => it.number) == listed_numbers(db, user.id, shelf, only_mine)
@@ -60,6 +63,7 @@ export query board(user: User, db: State, shelf: Shelf, only_mine: Bool) -> Boar
     }
   }
 
+  claim if succeeds { result.counts.map(it => it.0) == Shelf.all }
   claim if succeeds {
     every ad in result.ads { ad.is_of(db) }
   }
@@ -108,6 +112,7 @@ pub data Sheet {
 }
 
 export query sheet(user: User, db: State, number: Int) -> Sheet {
+  claim succeeds == (roles.with_rank(user.role) != :newcomer and db.saved_ad(number) is not none)
   claim if succeeds { result.ad.number == number and result.ad.is_of(db) }
 
   viewer = as_viewer(user)

@@ -13,6 +13,7 @@ import ./lemmas { filters_agree }
 import ./pieces { piece_of }
 import ./ranking { first_to_lack, is_only, Need, rank }
 import ./readiness { Stamp, Video }
+import ./roles
 import ./standing { all_standings, saved_stage, Standing }
 import ./state { Ad, as_artist, as_viewer, earliest, State, Viewer }
 
@@ -48,6 +49,7 @@ pub Job is fields.Fields
 pub data Queue { jobs: List<Job>, waiting_ads: Int }
 
 export query list(user: User, db: State) -> Queue {
+  claim succeeds == (roles.with_rank(user.role) != :newcomer)
   claim if succeeds { result.is_of(db) }
 
   viewer = as_viewer(user)
@@ -58,6 +60,8 @@ export query list(user: User, db: State) -> Queue {
 pub type NextStep = add_language | add_piece(Kind) | make(Job) | nothing
 
 export query next_step(user: User, db: State) -> NextStep {
+  claim succeeds == (roles.with_rank(user.role) != :newcomer)
+
   // No other video would finish more ads, and nobody is told to rest while an ad waits.
   claim if succeeds and result is :make(job) {
     job.is_of(db) and every video: Video { ads_finished_by(db, video) <= job.finishes }
