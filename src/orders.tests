@@ -133,6 +133,17 @@ test "an order isn't canceled from an old screen, and a late one can still be ed
   })
 }
 
+test "an edit of an order from an old screen doesn't undo a newer one" {
+  play(() => {
+    studio = open_studio()
+    studio.order(studio.mia, "Dragon Boss Install German")
+    soon = studio.mia.send(Server.orders.change(1, Edit.of(Terms {}, due_on("2027-03-02"))))
+    stale = Server.orders.change(1, Edit.of(Terms {}, Terms { campaign: "Spring" }))
+    expect studio.mia.send(stale) fails e and e.code == "changed_elsewhere"
+    expect studio.mia.send(Server.ads.sheet(1)).ad.own_order?.terms == soon
+  })
+}
+
 // ## Through the page
 
 fn tick_all(tab: BrowserTab, names: Str) {
