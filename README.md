@@ -11,29 +11,45 @@ Open http://127.0.0.1:8081 and sign in as that admin, who can do both jobs. Add 
 ## What's proved, and what's only tested
 `stet prove --thorough` checks the proofs, and `stet test --thorough --scripts` runs the tests.
 
-**Proved for every mutation** (src/rules.stet), and checked again before each change is saved:
+**Proved for every mutation,** including any that's added later (src/rules.stet):
 - Nobody can place, change or cancel someone else's order, and only marketers and admins place orders.
 - Only artists and admins change the lists, the ticks and what's assembled.
 - An ad has one piece of each kind and a language, and never loses or swaps one.
 - An ad is only marked as assembled while all three pieces are ready in its language, and can't be marked again unless it's reopened.
+- Identical ads are one ad. No two languages, and no two pieces of one kind, have the same name (src/validity.stet).
 
-**Proved of the functions that work out the answers:**
-- A wordless piece is ready in every language once its one video is ticked, and any other piece just in the languages ticked (src/readiness.stet).
-- An ad lacks exactly those of its pieces that aren't ready in its language (src/catalog.stet).
-- An ad that someone has ordered, and that isn't assembled, is ready if it lacks nothing, and is otherwise waiting (src/standing.stet).
-- Given what each waiting ad lacks, the ranking lists each of those videos once, and no others. A video's score is the number of ads that lack only it, and a higher score comes first (src/ranking.stet).
+**Proved of what the server answers,** from whatever rows are saved (src/rows.stet says what those mean):
+- An ad lacks exactly those of its pieces that aren't ready in its language. A wordless piece is ready in every language once its one video is ticked, and any other just in the languages ticked.
+- An ad that anyone has an order for, and that isn't assembled, is ready if it lacks nothing, and is otherwise waiting. It's due on the earliest date of its orders.
+- Each tab of ads lists just its own, once each, with the right count, pieces and language. So does "Only mine" (src/ads_claims.stet).
+- The queue lists each video that a waiting ad lacks, once, and no other. Its score is the number of waiting ads that lack only it. A shared ad counts once, and an assembled or canceled one counts for nothing (src/queue_claims.stet).
+- A higher score comes first. Ties go by how many ads need the video, then by the earliest due date, and then by the most urgent ad's number. The counts and dates that are shown are those.
+- Everyone with a role is given the ads and the queue. A newcomer gets one and the same refusal from each of the studio's queries and mutations, whatever is saved (src/secrecy.stet). That covers the 23 that are listed there, and not how long a reply takes.
+
+**Proved of each of today's mutations:**
+- Ordering gives the marketer one order for each combination that they ticked, and for no other. Earlier orders and assembled ads stay as they were, and nothing that's retired is ordered. An order for up to 500 ads is accepted if its parts are on offer and its day hasn't passed.
+- Canceling removes just the caller's orders for the ads that they named, and is accepted if their screen was up to date. Editing an order changes just that one.
+- An artist can mark any ads that lack nothing and aren't assembled, and just those are marked. Reopening an ad changes no other.
+- An artist can tick or untick any video that a piece needs, and no other tick changes. A piece that's changed to wordless, or back, keeps its languages' ticks.
+- Nobody can start on a video that another artist has started. Starting, handing back and retiring change nothing about which ads are wanted or what they lack, and nor does adding or renaming a language.
+
+**Where the proofs stop.** They take Stet's word for the store, for who is signed in and for when two names match. They say nothing about a call that panics. The rules for every mutation are about changes, so the rows that another release saved aren't proved to keep them.
+
+**Checked at run time:**
+- The rules for every mutation are checked again before each change is saved. Those about an ad's parts, identical ads and names are also checked of all the rows, when a release first starts on what another saved.
+- Only an admin can set someone else's name. That's checked at each change, and isn't proved.
 
 **Only tested:**
-- That the queries give those functions the right rows, and that the screens show their answers. test/large_studio.py also compares the built server's counts and ranking with a slow model, at 10,000 ads.
-- That identical orders share one ad. The store also refuses a second ad with the same parts.
-- That an allowed change is saved, and saved once, through lost replies, crashes and two people acting at once.
-- The order of videos that tie, the "also needed by" counts, due dates, retiring, and who is making what.
-- That a newcomer or a visitor learns nothing about the studio's work, and that only admins see email addresses. The studio's tables are private to one module, and reading them takes a `Viewer`, which a newcomer can't get.
+- That a change is saved whole and once, through lost replies, crashes and several people acting at once, and that a refused one saves nothing.
+- That no request panics, that the other valid requests are accepted, and that an order is refused if it's for over 500 ads, is due on a day that has passed or is edited or canceled from an old screen.
+- The order form's preview, the lists of pieces and languages, and the people, campaigns and places that are shown beside an ad or a video.
+- Accounts, roles and mail. That a visitor learns nothing, and that only admins see email addresses, is tested by comparing every reply in two studios that differ in a secret (src/access.tests). That also covers newcomers, for any export that's added later.
+- The built server as a whole. In test/large_studio.py, four people order 10,000 ads and then change things at once, and its answers are compared with a slow model.
 
 Nothing about the page is proved. It fetches all the ads on a tab at once, which suits thousands of them and not hundreds of thousands.
 
 ## Finding your way
-- src/ is the server. Begin with state.stet for the data, rules.stet for how it may change, and access.stet for who may see it. The tests are beside the code, and most start from the small studio in studio.tests.
+- src/ is the server. Begin with state.stet for the data, rules.stet for how it may change, and access.stet for who may see it. A file whose name ends in _claims says what a module's claims mean. The tests are beside the code, and most start from the small studio in studio.tests.
 - site/ is the page, which starts in site/src/app.stet. share/ has what both sides use.
 - After changing a saved type, run `stet accept`, and commit saved/.
 
