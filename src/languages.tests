@@ -20,6 +20,19 @@ test "an artist adds languages, but not the same one twice" with scenarios, test
   })
 }
 
+test "a language can't be given a name that shows as another's, or as nothing" with scenarios {
+  play(() => {
+    studio = open_studio()
+    (name, refusal) = each(
+      ("Ger\u{ad}man", "German is already on the list."),
+      ("\u{200b}", "Enter a name that can be seen."),
+    )
+    expect studio.ada.send(Server.languages.add(name)) fails e and e.message == refusal
+    renaming = Server.languages.rename(studio.id("English"), Edit.of("English", name))
+    expect studio.ada.send(renaming) fails e and e.message == refusal
+  })
+}
+
 test "a marketer isn't offered a way to add a language, and is refused" with scenarios, test_tabs {
   play(() => {
     (mia, _) = invited("mia", :marketer)

@@ -36,6 +36,16 @@ test "each piece is listed under its kind, where no two have one name" with test
   })
 }
 
+test "a piece's name is taken even if it's typed with an extra space or an invisible character" {
+  play(() => {
+    (ada, _) = invited("ada", :artist)
+    _ = ada.send(Server.pieces.add(:scene, Details { name: "Boss fight" }))
+    name = each("Boss  fight", "Boss\u{a0}fight", "Boss fight\u{200b}")
+    expect ada.send(Server.pieces.add(:scene, Details { name })) fails e
+      and e.message == "Boss fight is already on the list."
+  })
+}
+
 test "an artist edits a piece, retires it and brings it back" with test_tabs {
   play(() => {
     tab = invited("ada", :artist).0.open_tab("/pieces")
