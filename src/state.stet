@@ -13,6 +13,7 @@ import server/members
 import server/saved_state
 import server/store
 import ../share/kinds { Kind }
+import ./naming
 import ./readiness { Progress, Stamp, Video }
 import ./recipe { Recipe }
 import ./roles { Role }

@@ -39,11 +39,11 @@ pub spec fn State.has_no_twin_pieces(self) -> Bool {
   }
 }
 
-// By more than their case. The conditions only let a proof call ordinary code.
+// In a way that can be seen, and by more than their case. The conditions only let a proof call ordinary code.
 spec fn names_differ(a: Str, b: Str) -> Bool {
   if max(a.size, b.size) <= Size.max_items() {
-    if unicode.name_key(a) returns key_a {
-      if unicode.name_key(b) returns key_b { key_a != key_b }
+    if naming.key_of(a) returns key_a {
+      if naming.key_of(b) returns key_b { key_a != key_b }
     }
   }
 }

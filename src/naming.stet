@@ -1,0 +1,17 @@
+// When two names on a list count as one.
+import unicode
+
+// Names that have the same key can't be told apart on a screen, other than by their case. A browser
+// shows any run of spaces as one, and pasted text often brings characters that don't show at all.
+pub fn key_of(name: Str) -> Text {
+  var visible = ""
+  for c in unicode.name_key(name).chars {
+    if not is_invisible(c) { visible.push_char(c) }
+  }
+
+  unicode.words(visible).join(" ")
+}
+
+fn is_invisible(c: Char) -> Bool {
+  unicode.is_default_ignorable(c) or unicode.category(c) is :control and not c.is_space()
+}
