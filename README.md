@@ -16,7 +16,7 @@ Open http://127.0.0.1:8081 and sign in as that admin, who can do both jobs. Add 
 - Only artists and admins change the lists, the ticks and what's assembled.
 - An ad has one piece of each kind and a language, and never loses or swaps one.
 - An ad is only marked as assembled while all three pieces are ready in its language, and can't be marked again unless it's reopened.
-- Identical ads are one ad. No two languages, and no two pieces of one kind, have the same name (src/validity.stet).
+- Identical ads are one ad. No two languages, and no two pieces of one kind, come to have the same name (src/validity.stet).
 
 **Proved of what the server answers,** from whatever rows are saved (src/rows.stet says what those mean):
 - An ad lacks exactly those of its pieces that aren't ready in its language. A wordless piece is ready in every language once its one video is ticked, and any other just in the languages ticked.
@@ -33,10 +33,10 @@ Open http://127.0.0.1:8081 and sign in as that admin, who can do both jobs. Add 
 - An artist can tick or untick any video that a piece needs, and no other tick changes. A piece that's changed to wordless, or back, keeps its languages' ticks.
 - Nobody can start on a video that another artist has started. Starting, handing back and retiring change nothing about which ads are wanted or what they lack, and nor does adding or renaming a language.
 
-**Where the proofs stop.** They take Stet's word for the store, for who is signed in and for when two names match. They say nothing about a call that panics. The rules for every mutation are about changes, so the rows that another release saved aren't proved to keep them.
+**Where the proofs stop.** They take Stet's word for the store and for who is signed in. When two names match (src/naming.stet) is only tested, and letters of different alphabets that look alike don't match. They say nothing about a call that panics. The rules for every mutation are about changes, so the rows that another release saved aren't proved to keep them.
 
 **Checked at run time:**
-- The rules for every mutation are checked again before each change is saved. Those about an ad's parts, identical ads and names are also checked of all the rows, when a release first starts on what another saved.
+- The rules for every mutation are checked again before each change is saved. Those about an ad's parts, identical ads and names are also checked of all the rows, when a release first starts on what another saved. Of names, these checks only ignore case and the spaces at either end.
 - Only an admin can set someone else's name. That's checked at each change, and isn't proved.
 
 **Only tested:**

@@ -1,7 +1,7 @@
 // The languages that ads can be ordered in.
 import calls { Edit }
-import unicode
 import server/backend { Tx, User }
+import ./naming
 import ./pieces { name_is_taken }
 import ./state { as_artist, as_viewer, State, Viewer }
 
@@ -53,8 +53,9 @@ export mutation set_retired(user: User, edit db: State, id: Text, is_retired: Bo
 
 // Two rows for one language would let the same ad be ordered, and made, under each.
 fn check_name_is_free(db: State, artist: Viewer, id: Str, name: Str) {
+  naming.check_can_be_seen(name)
   for other_id, other in db.all_languages(artist) {
-    if other_id != id and unicode.name_key(other.name) == unicode.name_key(name) {
+    if other_id != id and naming.key_of(other.name) == naming.key_of(name) {
       fail name_is_taken(other.name, other.is_retired)
     }
   }

@@ -1,4 +1,5 @@
 // When two names on a list count as one.
+import calls
 import unicode
 
 // Names that have the same key can't be told apart on a screen, other than by their case. A browser
@@ -10,6 +11,12 @@ pub fn key_of(name: Str) -> Text {
   }
 
   unicode.words(visible).join(" ")
+}
+
+pub fn check_can_be_seen(name: Str) {
+  if key_of(name).is_empty() {
+    fail calls.invalid("Enter a name that can be seen.", field: "name")
+  }
 }
 
 fn is_invisible(c: Char) -> Bool {

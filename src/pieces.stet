@@ -1,9 +1,9 @@
 // The list of openings, gameplay scenes and closing cards, which artists keep.
 import calls { Edit }
-import unicode
 import server/backend { Now, Tx, User }
 import ../share/kinds { Kind }
 import ./account { name_of }
+import ./naming
 import ./readiness { Stamp, Version, Video }
 import ./roles
 import ./state { as_artist, as_viewer, Location, Name, Note, State, Viewer }
@@ -97,10 +97,15 @@ export mutation update(
 
   claim db.differs_only_in_piece(old db, id)
 
+  // An edit that keeps the name is accepted, even if another saved name looks like it.
+  claim if roles.with_rank(user.role).may(:make) and (old db).saved_piece(id) is some(was) {
+    if change.over(details_of(was)) returns edited { edited.name != was.name or succeeds }
+  }
+
   artist = as_artist(user)
   saved = db.piece(artist, id)
   Details { name, note, location, is_wordless } = change.over(details_of(saved))
-  check_name_is_free(db, artist, id, saved.kind, name)
+  if name != saved.name { check_name_is_free(db, artist, id, saved.kind, name) }
   var piece = state.Piece { ..saved, name, note, location }
   piece.progress.set_wordless(is_wordless, is_planned, Stamp { user_id: user.id, at: now })
   db.put_piece(id, piece)
@@ -162,9 +167,10 @@ export mutation set_retired(user: User, edit db: State, id: Text, is_retired: Bo
 
 // Two rows for one piece would let the same ad be ordered, and made, with each.
 fn check_name_is_free(db: State, artist: Viewer, id: Str, kind: Kind, name: Str) {
-  name_key = unicode.name_key(name)
+  naming.check_can_be_seen(name)
+  name_key = naming.key_of(name)
   for other_id, other in db.all_pieces(artist) {
-    if other_id != id and other.kind == kind and unicode.name_key(other.name) == name_key {
+    if other_id != id and other.kind == kind and naming.key_of(other.name) == name_key {
       fail name_is_taken(other.name, other.is_retired)
     }
   }

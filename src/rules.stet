@@ -109,7 +109,8 @@ fn assembles_once(before: State, after: State) -> Bool {
   })
 }
 
-// These two only walk their table if a name has been given or changed.
+// These two only walk their table if a name has been given or changed. They ask less than
+// naming.key_of does, so that the server still starts if two saved names only look alike.
 fn language_names_differ(before: State, after: State) -> Bool {
   if after.languages.all_new_values(before.languages, it => it.name, _ => false) { return true }
   name_keys = after.languages.all().values().map(it => unicode.name_key(it.name))

@@ -39,7 +39,8 @@ pub spec fn State.has_no_twin_pieces(self) -> Bool {
   }
 }
 
-// In a way that can be seen, and by more than their case. The conditions only let a proof call ordinary code.
+// In a way that can be seen, and by more than their case. The conditions only let a proof call
+// ordinary code.
 spec fn names_differ(a: Str, b: Str) -> Bool {
   if max(a.size, b.size) <= Size.max_items() {
     if naming.key_of(a) returns key_a {
