@@ -1,5 +1,5 @@
 import tasks
-import test_tabs { css }
+import test_tabs { css, wait }
 import server/scenarios
 import ./assembly
 import ./main { play }
@@ -186,6 +186,32 @@ test "an artist starts on a video, and another takes it over" with test_tabs {
     arts.click("Start on Puzzle")
     adas.reload()
     expect adas.texts(css("td .badge")) == ["art"]
+  })
+}
+
+test "Undo gives a video back to the artist who had started on it" with test_tabs {
+  play(() => {
+    studio = busy_studio()
+    studio.ada.send(Server.queue.start(studio.video("Puzzle")))
+    arts = invited("art", :artist).0.open_tab("/next")
+    arts.click("Tick off Puzzle")
+    arts.click("Undo")
+    expect arts.texts(css("td .badge")) == ["ada"]
+  })
+}
+
+test "Undo doesn't take away a tick that another artist made first" with test_tabs {
+  play(() => {
+    studio = busy_studio()
+    arts = invited("art", :artist).0.open_tab("/next")
+    arts.set_network(:late_request(3s), only: "pieces/set_made")
+    arts.click("Tick off Puzzle")
+    studio.tick("Puzzle")
+    wait(5s)
+    arts.click("Undo")
+    wait(5s)
+    expect scores(studio) == ["Rescue in German 2+0"]
+    expect arts.is_visible("ada ticked that off first, so it stays ticked.")
   })
 }
 
