@@ -95,6 +95,7 @@ export mutation update(
     }
   }
 
+  claim db.has_same_makers(old db, Video { piece_id: id, version: :wordless })
   claim db.differs_only_in_piece(old db, id)
 
   // An edit that keeps the name is accepted, even if another saved name looks like it.
@@ -122,6 +123,8 @@ export mutation set_made(user: User, now: Now, edit db: State, video: Video, is_
     }
   }
 
+  // A tick may be undone, so it doesn't forget who was making the video.
+  claim db.has_same_makers(old db, if is_made { none } else { video })
   claim db.differs_only_in_piece(old db, video.piece_id)
   claim db.saved_piece(video.piece_id)?.progress.is_wordless
     == (old db).saved_piece(video.piece_id)?.progress.is_wordless
@@ -160,7 +163,7 @@ pub fn piece_of(db: State, artist: Viewer, video: Video) -> state.Piece {
 // A retired piece can't go in new orders. The ads that already have it keep it.
 export mutation set_retired(user: User, edit db: State, id: Text, is_retired: Bool) {
   claim if succeeds { db.saved_piece(id)?.is_retired == is_retired }
-  claim db.has_same_work(old db)
+  claim db.has_same_work(old db) and db.has_same_makers(old db, none)
 
   db.put_piece(id, state.Piece { ..db.piece(as_artist(user), id), is_retired })
 }

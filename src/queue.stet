@@ -200,10 +200,10 @@ fn first_due_days(ads: [Standing]) -> Map<Video, time.Date> {
 export mutation start(user: User, now: Now, edit db: State, video: Video) {
   // Nobody takes over a video that another artist has started.
   claim if succeeds {
-    maker_of(db, video) == user.id and (maker_of(old db, video) else user.id) == user.id
+    db.maker_of(video) == user.id and ((old db).maker_of(video) else user.id) == user.id
   }
 
-  claim db.has_same_work(old db)
+  claim db.has_same_work(old db) and db.has_same_makers(old db, video)
 
   artist = as_artist(user)
   var piece = piece_of(db, artist, video)
@@ -222,8 +222,8 @@ export mutation start(user: User, now: Now, edit db: State, video: Video) {
 
 // Any artist may do this, since the one who started may be away.
 export mutation hand_back(user: User, edit db: State, seen: Seen<Start>) {
-  claim if succeeds { maker_of(db, seen.value.video) is none }
-  claim db.has_same_work(old db)
+  claim if succeeds { db.maker_of(seen.value.video) is none }
+  claim db.has_same_work(old db) and db.has_same_makers(old db, seen.value.video)
 
   (artist, video) = (as_artist(user), seen.value.video)
   var piece = db.piece(artist, video.piece_id)

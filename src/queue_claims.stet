@@ -82,8 +82,3 @@ spec fn is_as_urgent(due: time.Date?, number: Int, other_due: time.Date?, other:
   if due == other_due { return number <= other }
   due is some(day) and (other_due is none or other_due is some(other_day) and day < other_day)
 }
-
-// The id of the artist who has said that they're making it.
-spec fn maker_of(db: State, video: Video) -> Text? {
-  db.saved_piece(video.piece_id)?.progress.started.get(video.version)?.user_id
-}

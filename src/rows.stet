@@ -57,6 +57,16 @@ pub spec fn State.misses_nothing(self, recipe: Recipe) -> Bool {
   every video: Video { not @misses(recipe, video) }
 }
 
+// The id of the artist who has said that they're making it.
+pub spec fn State.maker_of(self, video: Video) -> Text? {
+  @saved_piece(video.piece_id)?.progress.started.get(video.version)?.user_id
+}
+
+// The same artists are making the same videos in both, leaving out `except`.
+pub spec fn State.has_same_makers(self, other: State, except: Video?) -> Bool {
+  every video: Video { except == video or @maker_of(video) == other.maker_of(video) }
+}
+
 pub spec fn State.has_same_lists(self, other: State) -> Bool {
   identical(@languages, other.languages) and identical(@pieces, other.pieces)
 }
