@@ -51,5 +51,5 @@ Anyone can create an account. They're a newcomer, and learn nothing about the st
 - A retired piece or language can't go in new orders. Ads that already have it go on waiting for it, and it's still ranked.
 - No two languages, and no two pieces of one kind, can be given the same name, whatever its case, extra spaces or invisible characters. Retired ones count, and a name can't be wholly invisible. Any that an earlier release let in stay until an artist renames them.
 - A piece that's changed to wordless keeps its languages' ticks, which count again if it's changed back.
-- Only one artist at a time can say that they're making a video. Any artist can hand it back or tick it off.
+- Only one artist at a time can say that they're making a video. Any artist can hand it back or tick it off. Undo, in the ranking, gives it back to whoever was making it, and is refused if the tick is someone else's. A video that's unticked in the list of pieces is free for anyone to start on.
 - A place where videos are kept is a link if it starts with http:// or https://, and is otherwise shown as text.

@@ -24,14 +24,15 @@ Open http://127.0.0.1:8081 and sign in as that admin, who can do both jobs. Add 
 - Each tab of ads lists just its own, once each, with the right count, pieces and language. So does "Only mine" (src/ads_claims.stet).
 - The queue lists each video that a waiting ad lacks, once, and no other. Its score is the number of waiting ads that lack only it. A shared ad counts once, and an assembled or canceled one counts for nothing (src/queue_claims.stet).
 - A higher score comes first. Ties go by how many ads need the video, then by the earliest due date, and then by the most urgent ad's number. The counts and dates that are shown are those.
-- Everyone with a role is given the ads and the queue. A newcomer gets one and the same refusal from each of the studio's queries and mutations, whatever is saved (src/secrecy.stet). That covers the 23 that are listed there, and not how long a reply takes.
+- Everyone with a role is given the ads and the queue. A newcomer gets one and the same refusal from each of the studio's queries and mutations, whatever is saved (src/secrecy.stet). That covers the 24 that are listed there, and not how long a reply takes.
 
 **Proved of each of today's mutations:**
 - Ordering gives the marketer one order for each combination that they ticked, and for no other. Earlier orders and assembled ads stay as they were, and nothing that's retired is ordered. An order for up to 500 ads is accepted if its parts are on offer and its day hasn't passed.
 - Canceling removes just the caller's orders for the ads that they named, and is accepted if their screen was up to date. Editing an order changes just that one.
 - An artist can mark any ads that lack nothing and aren't assembled, and just those are marked. Reopening an ad changes no other.
 - An artist can tick or untick any video that a piece needs, and no other tick changes. A piece that's changed to wordless, or back, keeps its languages' ticks.
-- Nobody can start on a video that another artist has started. Starting, handing back and retiring change nothing about which ads are wanted or what they lack, and nor does adding or renaming a language.
+- An artist can undo their own tick and nobody else's. A tick and its Undo leave every video with the artist who had started on it.
+- Nobody can start on a video that another artist has started, and starting on one or handing it back takes no other from its artist. Starting, handing back and retiring change nothing about which ads are wanted or what they lack, and nor does adding or renaming a language.
 
 **Where the proofs stop.** They take Stet's word for the store and for who is signed in. When two names match (src/naming.stet) is only tested, and letters of different alphabets that look alike don't match. They say nothing about a call that panics. The rules for every mutation are about changes, so the rows that another release saved aren't proved to keep them.
 

@@ -95,6 +95,8 @@ fn set_up_users(name: Str) -> Customer {
   )
   spoken = artist.send(Server.pieces.add(:opening, pieces.Details { name: "Spoken {name}" }))
   video = Video { piece_id: spoken, version: :in_language(choice.languages[0]) }
+  artist.send(Server.pieces.set_made(video, true))
+  artist.send(Server.pieces.undo_tick(video))
   for is_made in [true, false, true] { artist.send(Server.pieces.set_made(video, is_made)) }
   Customer {
     people: [copy artist, copy marketer],

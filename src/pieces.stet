@@ -134,6 +134,33 @@ export mutation set_made(user: User, now: Now, edit db: State, video: Video, is_
   db.put_piece(video.piece_id, piece)
 }
 
+// For a tick that was a slip. Unlike unticking, it gives the video back to whoever was making it.
+export mutation undo_tick(user: User, edit db: State, video: Video) {
+  spec ticked_by = (old db).saved_piece(video.piece_id)?.progress.made.get(video.version)?.user_id
+
+  // An artist can undo their own tick and nobody else's, and nothing else changes.
+  claim succeeds
+    == (roles.with_rank(user.role).may(:make)
+      and can_be_made(old db, video)
+      and (ticked_by else user.id) == user.id)
+
+  claim if succeeds {
+    every other: Video {
+      is_ticked(db, other) == (other != video and is_ticked(old db, other))
+    }
+  }
+
+  claim db.has_same_makers(old db, none) and db.differs_only_in_piece(old db, video.piece_id)
+
+  var piece = piece_of(db, as_artist(user), video)
+  tick = piece.progress.made.swap_remove(video.version) else return
+  if tick.user_id != user.id {
+    fail calls.invalid("{name_of(db, tick.user_id)} ticked that off first, so it stays ticked.")
+  }
+
+  db.put_piece(video.piece_id, piece)
+}
+
 spec fn is_ticked(db: State, video: Video) -> Bool {
   db.saved_piece(video.piece_id) is some(piece) and piece.progress.made.has(video.version)
 }

@@ -27,17 +27,19 @@ pub fn Progress.is_ready_in(self, language_id: Str) -> Bool {
   @made.has(@version_for(language_id))
 }
 
-// Ticking a version again keeps the name of whoever made it.
+// Ticking a version again keeps the name of whoever made it. Whoever had started on it is kept too,
+// for `pieces.undo_tick`, until it's unticked and has to be made afresh.
 pub fn Progress.set_made(edit self, version: Version, is_made: Bool, stamp: Stamp) {
   claim @made.has(version) == is_made and @is_wordless == old @is_wordless
   claim every other: Version {
     other == version or @made.has(other) == (old @made).has(other)
   }
 
-  if not is_made {
-    _ = @made.swap_remove(version)
-  } else if not @made.has(version) {
+  if is_made == @made.has(version) { return }
+  if is_made {
     @made[version] = stamp
+  } else {
+    _ = @made.swap_remove(version)
     _ = @started.swap_remove(version)
   }
 }

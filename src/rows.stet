@@ -57,7 +57,7 @@ pub spec fn State.misses_nothing(self, recipe: Recipe) -> Bool {
   every video: Video { not @misses(recipe, video) }
 }
 
-// The id of the artist who has said that they're making it.
+// The id of the artist who has said that they're making it. It's only shown while it isn't made.
 pub spec fn State.maker_of(self, video: Video) -> Text? {
   @saved_piece(video.piece_id)?.progress.started.get(video.version)?.user_id
 }

@@ -37,6 +37,7 @@ pub type Call =
   | add_piece(Kind, Details, Bool)
   | update_piece(Text, Edit<Details>, Bool)
   | set_made(Video, Bool)
+  | undo_tick(Video)
   | retire_piece(Text, Bool)
   | start(Video)
   | hand_back(Seen<Start>)
@@ -70,6 +71,7 @@ pub fn send_as_newcomer(user: User, now: Now, edit db: State, edit tx: Tx, call:
     :update_piece(id, change, is_planned) =>
       _ = pieces.update(user, now, edit db, id, change, is_planned)
     :set_made(video, is_made) => pieces.set_made(user, now, edit db, video, is_made)
+    :undo_tick(video) => pieces.undo_tick(user, edit db, video)
     :retire_piece(id, is_retired) => pieces.set_retired(user, edit db, id, is_retired)
     :start(video) => queue.start(user, now, edit db, video)
     :hand_back(seen) => queue.hand_back(user, edit db, seen)

@@ -142,6 +142,6 @@ action tick_off(job: Job) {
 
   await Server.pieces.set_made(job.video, true)
   if await toasts.show_with_button("{job.title} is ticked off.", "Undo", kind: :success) {
-    await Server.pieces.set_made(job.video, false)
+    await Server.pieces.undo_tick(job.video)
   }
 }
