@@ -108,3 +108,28 @@ test "an old screen can't reopen an ad that has been assembled again" {
       and e.code == "changed_elsewhere"
   })
 }
+
+test "the place of an ad's first cut isn't saved on the one that replaced it" with test_tabs {
+  play(() => {
+    (studio, (art, _)) = (open_studio(), invited("art", :artist))
+    studio.order(studio.mia, "Dragon Boss Install English")
+    studio.ada.send(Server.assembly.mark([1]))
+    tab = studio.ada.open_tab("/ads/1")
+    tab.click("Say where it is")
+    tab.type("Link or folder", "S:/first-cut")
+
+    // Her page either misses what follows, or catches up just before she saves.
+    tab.hide()
+    first = art.send(Server.ads.sheet(1)).assembled else panic("it was just marked")
+    art.send(Server.assembly.take_back(Seen.of(first)))
+    scenarios.wait(1m)
+    art.send(Server.assembly.mark([1]))
+    if each(false, true) { tab.set_network(:late_request(20s)) }
+    tab.show()
+    scenarios.wait(5s)
+    tab.click("Save")
+    scenarios.wait(1m)
+    expect art.send(Server.ads.sheet(1)).assembled?.location == ""
+    expect tab.is_visible("Ad #1 has been assembled again, so this may not be the right video.")
+  })
+}
