@@ -40,7 +40,8 @@ test "only an admin can tell what someone's email address is" with scenarios {
 
     studio.order(studio.mia, "Dragon Boss Install German")
     studio.ada.send(Server.assembly.mark([1]))
-    _ = studio.ada.send(Server.assembly.set_location(1, Edit.of("", "S:/ads")))
+    at = studio.ada.send(Server.ads.sheet(1)).ad.assembled_at else panic("it was just marked")
+    _ = studio.ada.send(Server.assembly.set_location(1, at, Edit.of("", "S:/ads")))
   })
 }
 
@@ -90,6 +91,8 @@ fn set_up_users(name: Str) -> Customer {
   _ = marketer.send(Server.order_form.preview(choice))
   ready = marketer.send(Server.ads.board(:ready, true)).ads.map(ad => ad.number)
   artist.send(Server.assembly.mark([ready[0], ready[1]]))
+  at = artist.send(Server.ads.sheet(ready[1])).ad.assembled_at else panic("it was just marked")
+  _ = artist.send(Server.assembly.set_location(ready[1], at, Edit.of("", "S:/ads")))
   _ = marketer.send(
     Server.orders.change(ready[0], Edit.of(due_on("2027-06-01"), due_on("2027-07-01")))
   )

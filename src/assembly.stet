@@ -75,6 +75,12 @@ fn ready_ad(db: State, artist: Viewer, catalog: Catalog, number: Int) -> Ad {
 // For a mistake, or an ad that has to be cut again.
 export mutation take_back(user: User, edit db: State, seen: Seen<Assembled>) {
   claim if succeeds { db.saved_ad(seen.value.number)?.assembly is none }
+
+  // It's only ever the cut that they saw that's taken back.
+  claim if succeeds and (old db).saved_ad(seen.value.number)?.assembly is some(was) {
+    was.stamp.at == seen.value.at
+  }
+
   claim db.differs_only_in_ad(old db, seen.value.number)
 
   number = seen.value.number
@@ -84,13 +90,22 @@ export mutation take_back(user: User, edit db: State, seen: Seen<Assembled>) {
   db.put_ad(number, Ad { ..ad, assembly: none })
 }
 
+// `assembled_at` says which cut of the ad they mean, since it may have been reopened and cut again.
 export mutation set_location(
   user: User,
   edit db: State,
   number: Int,
+  assembled_at: Moment,
   change: Edit<Location>,
 ) -> Location {
-  claim if succeeds { db.saved_ad(number)?.assembly?.location == result }
+  // The place that they gave is saved on the cut that they saw, and on no other.
+  claim if succeeds {
+    (old db).saved_ad(number)?.assembly is some(was)
+      and was.stamp.at == assembled_at
+      and result == change.over(was.location)
+      and db.saved_ad(number)?.assembly == Assembly { stamp: was.stamp, location: result }
+  }
+
   claim db.differs_only_in_ad(old db, number)
 
   ad = db.ad(as_artist(user), number)

@@ -99,7 +99,7 @@ test "an old screen can't reopen an ad that has been assembled again" {
     ada.send(Server.assembly.mark([1]))
     first = ada.send(Server.ads.sheet(1)).assembled else panic("it was just marked")
     ada.send(Server.assembly.take_back(Seen.of(first)))
-    expect ada.send(Server.assembly.set_location(1, Edit.of("", "S:/ads"))) fails e
+    expect ada.send(Server.assembly.set_location(1, first.at, Edit.of("", "S:/ads"))) fails e
       and e.message == "That ad is no longer marked as assembled."
 
     scenarios.wait(1m)

@@ -27,7 +27,7 @@ pub type Call =
   | next_step
   | mark(List<Int>)
   | take_back(Seen<Assembled>)
-  | set_location(Int, Edit<Location>)
+  | set_location(Int, Moment, Edit<Location>)
   | add_language(Name)
   | rename_language(Text, Edit<Name>)
   | retire_language(Text, Bool)
@@ -59,7 +59,8 @@ pub fn send_as_newcomer(user: User, now: Now, edit db: State, edit tx: Tx, call:
     :next_step => _ = queue.next_step(user, db)
     :mark(numbers) => assembly.mark(user, now, edit db, numbers)
     :take_back(seen) => assembly.take_back(user, edit db, seen)
-    :set_location(number, change) => _ = assembly.set_location(user, edit db, number, change)
+    :set_location(number, at, change) =>
+      _ = assembly.set_location(user, edit db, number, at, change)
     :add_language(name) => _ = languages.add(user, edit db, edit tx, name)
     :rename_language(id, name) => _ = languages.rename(user, edit db, id, name)
     :retire_language(id, is_retired) => languages.set_retired(user, edit db, id, is_retired)

@@ -40,13 +40,14 @@ pub view AssemblyPanel(assembled: Assembled, may_make: Bool) {
 
 view LocationDialog(assembled: Assembled, on.close) {
   var draft = Draft.of(assembled.location)
+  var opened_for = assembled.at  // This stays as it is if the ad is cut again meanwhile.
 
   <dialog.Dialog aria-label="Where the video is" on.close={on.close()}>
     <form
       edits={edit @draft}
       key={assembled.number}
       on.submit={
-        await Server.assembly.set_location(assembled.number, form)
+        await Server.assembly.set_location(assembled.number, @opened_for, form)
         on.close()
       }
     >
