@@ -29,7 +29,7 @@ Open http://127.0.0.1:8081 and sign in as that admin, who can do both jobs. Add 
 **Proved of each of today's mutations:**
 - Ordering gives the marketer one order for each combination that they ticked, and for no other. Earlier orders and assembled ads stay as they were, and nothing that's retired is ordered. An order for up to 500 ads is accepted if its parts are on offer and its day hasn't passed.
 - Canceling removes just the caller's orders for the ads that they named, and is accepted if their screen was up to date. Editing an order changes just that one.
-- An artist can mark any ads that lack nothing and aren't assembled, and just those are marked. Reopening an ad changes no other.
+- An artist can mark any ads that lack nothing and aren't assembled, and just those are marked. Reopening an ad, or saying where its video is, changes no other, and is refused if the ad has been assembled again since their screen showed it.
 - An artist can tick or untick any video that a piece needs, and no other tick changes. A piece that's changed to wordless, or back, keeps its languages' ticks.
 - An artist can undo their own tick and nobody else's. A tick and its Undo leave every video with the artist who had started on it.
 - Nobody can start on a video that another artist has started, and starting on one or handing it back takes no other from its artist. Starting, handing back and retiring change nothing about which ads are wanted or what they lack, and nor does adding or renaming a language.

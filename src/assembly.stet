@@ -110,6 +110,10 @@ export mutation set_location(
 
   ad = db.ad(as_artist(user), number)
   saved = ad.assembly else fail calls.invalid("That ad is no longer marked as assembled.")
+  if saved.stamp.at != assembled_at {
+    fail calls.invalid("Ad #{number} has been assembled again, so this may not be the right video.")
+  }
+
   location = change.over(saved.location)
   db.put_ad(number, Ad { ..ad, assembly: Assembly { ..saved, location } })
   location
