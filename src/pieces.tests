@@ -108,6 +108,18 @@ test "an artist ticks one language, and a marketer sees that but can't change it
   })
 }
 
+test "the keyboard shows who ticked a video, to an artist and to a marketer" with test_tabs {
+  play(() => {
+    studio = open_studio()
+    (reader, stops_before) = each((copy studio.ada, 1), (copy studio.mia, 0))
+    tab = reader.open_tab("/pieces")
+    tab.focus("Find a piece")
+    for _ in 0..=stops_before { tab.press("tab") }
+    wait(1s)
+    expect tab.texts(css("[role=tooltip]")) == ["Ticked by ada, Mar 1, 2027"]
+  })
+}
+
 test "a wordless piece has one tick, which is on unless it's only planned" with test_tabs {
   play(() => {
     (tab, is_planned) = (invited("ada", :artist).0.open_tab("/pieces"), each(false, true))
