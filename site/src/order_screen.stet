@@ -110,10 +110,12 @@ view Picker(title: Str, offers: List<Offer>, edit ticked: Set<Text>, children: v
     if offers.is_empty() { <p class="empty">"The artists haven't listed any yet."</p> }
     <div class="offers">
       for offer in offers {
-        <label class="offer" data-tip={if not offer.note.is_blank() { offer.note }}>
+        tip: Text? = if offer.note.is_blank() { none } else { offer.note }
+        <label class="offer" data-tip={tip}>
           <input
             type="checkbox"
             aria-label={offer.name}
+            data-tip={tip}
             checked={@ticked.has(offer.id)}
             on.change={set_ticked(offer.id, checked)}
           />

@@ -44,17 +44,21 @@ view TickBox(
   live is_made = Server.pieces.set_made.pending_for(@video)?.is_made else (@tick is not none)
 
   live wanted = if @is_made { 0 } else { waiting.get(@video) else 0 }
+  live credit = @tick.map(it => "Ticked by {it.artist}, {locale.moment_date(it.at)}")
 
+  // The keyboard gets the tooltip from the box, or from the label if the box is disabled.
   <label
     class="tick"
     class.wordless={version is :wordless}
     class.made={@is_made}
     class.wanted={@wanted > 0}
-    data-tip={@tick.map(it => "Ticked by {it.artist}, {locale.moment_date(it.at)}")}
+    data-tip={@credit}
+    tabindex={if @credit is not none and not may_make { 0 }}
   >
     <input
       type="checkbox"
       aria-label="{piece.details.name} in {language}"
+      data-tip={if may_make { @credit } else { none }}
       checked={@is_made}
       disabled={not may_make}
       on.change={Server.pieces.set_made(@video, checked)}
