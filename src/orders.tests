@@ -201,6 +201,15 @@ test "an order is placed once, whatever the network does" with test_tabs {
   })
 }
 
+test "an order that's half made is still there after a reload" with test_tabs {
+  play(() => {
+    tab = open_studio().mia.open_tab("/order")
+    tick_all(tab, "Dragon Boss Install English German")
+    tab.reload()
+    expect tab.is_checked("Dragon") and tab.is_visible("2 ads")
+  })
+}
+
 test "a piece that's retired leaves an order form that's open" with test_tabs {
   play(() => {
     studio = open_studio()
