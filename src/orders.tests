@@ -210,6 +210,40 @@ test "an order that's half made is still there after a reload" with test_tabs {
   })
 }
 
+type Detour = reload | look_and_go_back | look_and_follow_the_link | reopen_the_tab
+
+test "all of an order is kept until it's placed, however the form is left" with test_tabs {
+  play(() => {
+    studio = open_studio()
+    var tab = studio.mia.open_tab("/order")
+    tab.click("All of the openings")
+    tick_all(tab, "Boss Install English German English")
+    tab.type("Campaign (optional)", "Spring")
+    tab.type("Due (optional)", "2027-04-01")
+    match each(Detour.all) {
+      :reload => tab.reload()
+      :look_and_go_back => {
+        tab.click("Pieces")
+        tab.back()
+      }
+      :look_and_follow_the_link => tick_all(tab, "Pieces Order")
+      :reopen_the_tab => {
+        tab.close()
+        tab = studio.mia.open_tab("/order")
+      }
+    }
+
+    tab.click("Place order")
+    expect table_rows(tab) == [
+      "#1 | Lacks 1 | Missing: Dragon | Boss | Install | German | mia Spring | Apr 1",
+      "#2 | Lacks 1 | Missing: Rescue | Boss | Install | German | mia Spring | Apr 1",
+    ]
+
+    tab.click("Order")
+    expect tab.is_visible("0 ads") and tab.value("Campaign (optional)") == ""
+  })
+}
+
 test "a piece that's retired leaves an order form that's open" with test_tabs {
   play(() => {
     studio = open_studio()
