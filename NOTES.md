@@ -41,6 +41,7 @@ Anyone can create an account. They're a newcomer, and learn nothing about the st
 
 ## Other rules that a user would notice
 - One order can be for up to 500 ads. If any of them can't be ordered, none is.
+- An order that's half made is kept on the marketer's device, for their account, until it's placed or discarded.
 - Ordering an ad that you've already ordered leaves your campaign and due date for it as they were.
 - A due date is optional. A new one is refused once that day has passed in every time zone. An ad is due on the earliest date of its orders, and is late once that has passed where the reader is.
 - Videos with the same score are ranked by how many waiting ads need them, then by the earliest due date, and then by their most urgent ad's number.

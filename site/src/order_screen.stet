@@ -1,11 +1,13 @@
 // Where a marketer ticks pieces and languages, and orders every combination of them.
+import drafts
+import editing { Draft }
 import icons { Icon }
 import router
 import widgets/toasts
 import ../../share/kinds { Kind }
 import ../../share/limits { max_ads_at_once }
 import ../../src/order_form
-import ../../src/orders { Receipt }
+import ../../src/orders { Receipt, Terms }
 import ../../src/pieces { Piece }
 import ../../src/recipe { Choice }
 import ./layout { Field, Shell }
@@ -14,9 +16,13 @@ import ./parts { KindIcon }
 
 data Offer { key id: Text, name: Text, hint: Text = "", note: Text = "" }
 
+// All that's been entered, which is kept on the device until it's ordered. `ticked` has ids.
+data Basket { ticked: List<Text> = [], terms: Terms = Terms {} }
+
 view OrderScreen() at "/order" in Shell {
   live menu = await Server.order_form.menu()
-  var ticked = Set<Text>()
+  var draft = Draft<Basket>.blank()
+  live ticked = ids_in(@draft.ticked)
 
   live openings = offers_of(@menu.pieces, :opening)
   live scenes = offers_of(@menu.pieces, :scene)
@@ -30,6 +36,12 @@ view OrderScreen() at "/order" in Shell {
     closings: ticked_ids(@closings, @ticked),
     languages: ticked_ids(@spoken, @ticked),
   }
+
+  live sizes = sizes_of(@choice)
+  live count = @sizes[0] * @sizes[1] * @sizes[2] * @sizes[3]
+  live is_possible = 1 <= @count <= max_ads_at_once
+
+  fn place(basket: Basket) -> Receipt { await Server.orders.place(@choice, basket.terms) }
 
   <title>"Order ads"</title>
   <header>
@@ -45,15 +57,32 @@ view OrderScreen() at "/order" in Shell {
         :scene => @scenes
         :closing => @closings
       }
-      <Picker title={kind.plural} offers={offers} ticked={edit @ticked}>
+      <Picker title={kind.plural} offers={offers} ticked={edit @draft.ticked}>
         <KindIcon kind={kind}/>
       </Picker>
     }
-    <Picker title="Languages" offers={@spoken} ticked={edit @ticked}>
+    <Picker title="Languages" offers={@spoken} ticked={edit @draft.ticked}>
       <Icon name={icons.languages}/>
     </Picker>
   </div>
-  <OrderForm choice={@choice}/>
+  <form
+    class="card checkout"
+    edits={edit @draft}
+    key={1}
+    on.submit={
+      receipt = await place(form)
+      form.reset()
+      toasts.show(describe(receipt), kind: :success)
+      router.push("/?mine=true")
+    }
+  >
+    <Total count={@count} sizes={@sizes}/>
+    <Field label="Campaign (optional)" value={edit @draft.terms.campaign} autocomplete="off"/>
+    <Field label="Due (optional)" value={edit @draft.terms.due} type="date"/>
+    <button class="primary" disabled={not @is_possible}>"Place order"</button>
+    <drafts.Autosave name="order"/>
+  </form>
+  if @is_possible { <OrderPreview choice={@choice}/> }
 }
 
 fn offers_of(listed: [Piece], kind: Kind) -> List<Offer> {
@@ -77,20 +106,22 @@ fn progress_of(piece: Piece) -> Text {
   if made == 0 { "Not made yet" } else { "Made in {made.with_noun("language", "languages")}" }
 }
 
+fn ids_in(ticked: Draft<List<Text>>) -> Set<Text> {
+  Set.of(ticked.value() else panic("any text fits a list of ids"))
+}
+
 fn ticked_ids(offers: [Offer], ticked: Set<Text>) -> List<Text> {
   offers.filter(offer => ticked.has(offer.id)).map(offer => offer.id)
 }
 
 // `children` is the title's icon.
-view Picker(title: Str, offers: List<Offer>, edit ticked: Set<Text>, children: view()) {
-  live has_all = offers.all(offer => @ticked.has(offer.id))
+view Picker(title: Str, offers: List<Offer>, edit ticked: Draft<List<Text>>, children: view()) {
+  live ids = ids_in(@ticked)
+  live has_all = offers.all(offer => @ids.has(offer.id))
 
-  fn set_ticked(id: Str, is_ticked: Bool) {
-    if is_ticked { _ = @ticked.add(id) } else { _ = @ticked.swap_remove(id) }
-  }
-
-  fn set_all(is_ticked: Bool) {
-    for offer in offers { set_ticked(offer.id, is_ticked) }
+  fn set_ticked(changed: List<Text>, is_ticked: Bool) {
+    others = ids_in(@ticked).into_list().filter(id => not changed.has(id))
+    @ticked.set(if is_ticked { others + changed } else { others })
   }
 
   <div class="picker" role="group" aria-label={title}>
@@ -101,7 +132,7 @@ view Picker(title: Str, offers: List<Offer>, edit ticked: Set<Text>, children: v
         <button
           class="link end"
           aria-label="{verb} of the {title.lower_ascii()}"
-          on.click={set_all(not @has_all)}
+          on.click={set_ticked(offers.map(offer => offer.id), not @has_all)}
         >
           {verb}
         </button>
@@ -116,8 +147,8 @@ view Picker(title: Str, offers: List<Offer>, edit ticked: Set<Text>, children: v
             type="checkbox"
             aria-label={offer.name}
             data-tip={tip}
-            checked={@ticked.has(offer.id)}
-            on.change={set_ticked(offer.id, checked)}
+            checked={@ids.has(offer.id)}
+            on.change={set_ticked([offer.id], checked)}
           />
           <span class="two-lines">{offer.name}<small>{offer.hint}</small></span>
         </label>
@@ -126,41 +157,23 @@ view Picker(title: Str, offers: List<Offer>, edit ticked: Set<Text>, children: v
   </div>
 }
 
-view OrderForm(choice: Choice) {
-  live sizes = [
-    choice.openings.size,
-    choice.scenes.size,
-    choice.closings.size,
-    choice.languages.size,
-  ]
-  live count = Int(@sizes[0]) * @sizes[1] * @sizes[2] * @sizes[3]
-  live is_possible = 1 <= @count <= max_ads_at_once
+fn sizes_of(choice: Choice) -> List<Int> {
+  [choice.openings.size, choice.scenes.size, choice.closings.size, choice.languages.size]
+}
 
-  <form
-    class="card checkout"
-    on.submit={
-      receipt = await Server.orders.place(choice, form)
-      toasts.show(describe(receipt), kind: :success)
-      router.push("/?mine=true")
-    }
-  >
-    <p class="sum" role="status">
-      <strong>{@count.with_noun("ad", "ads")}</strong>
-      <small>
-        if @count == 0 {
-          "Tick at least one in each column."
-        } else if @count > max_ads_at_once {
-          "Order at most {max_ads_at_once} at once."
-        } else {
-          {@sizes.map(size => "{size}").join(" × ")}
-        }
-      </small>
-    </p>
-    <Field label="Campaign (optional)" name="campaign" autocomplete="off"/>
-    <Field label="Due (optional)" name="due" type="date"/>
-    <button class="primary" disabled={not @is_possible}>"Place order"</button>
-  </form>
-  if @is_possible { <OrderPreview choice={choice}/> }
+view Total(count: Int, sizes: List<Int>) {
+  <p class="sum" role="status">
+    <strong>{count.with_noun("ad", "ads")}</strong>
+    <small>
+      if count == 0 {
+        "Tick at least one in each column."
+      } else if count > max_ads_at_once {
+        "Order at most {max_ads_at_once} at once."
+      } else {
+        {sizes.map(size => "{size}").join(" × ")}
+      }
+    </small>
+  </p>
 }
 
 fn describe(receipt: Receipt) -> Text {
