@@ -1,30 +1,57 @@
 #!/usr/bin/env python3
-"""Ads are never removed. This gives the built server 400,000 that are done with, and checks that it
-still shows the one that's waiting."""
+"""Ads are never removed, so those that are done with mustn't fill a request's memory. This gives the
+built server 400,000, first canceled and then assembled, and asks every query about one that waits."""
 import itertools
 from support.server import ADMIN, Person, server
 
+BATCH, BATCHES = 500, 800
+WAITING = BATCH * BATCHES + 1  # the number of the last ad
+admin = Person("Admin")
+
+
+def add_piece(kind, name, is_wordless=True):
+    return admin.call("pieces/add", kind=kind, details={"name": name, "is_wordless": is_wordless})
+
+
+def order(opening, scene, closings, languages):
+    choice = {"openings": [opening], "scenes": [scene], "closings": closings, "languages": languages}
+    admin.call("orders/place", choice=choice, terms={})
+    return choice
+
+
+def batches():
+    return (list(range(first, first + BATCH)) for first in range(1, WAITING, BATCH))
+
+
+def check_every_query(choice, assembled):
+    for shelf, listed in [("open", [WAITING]), ("ready", []), ("waiting", [WAITING])]:
+        board = admin.call("ads/board", shelf=shelf, only_mine=False)
+        assert [ad["number"] for ad in board["ads"]] == listed
+        assert dict(board["counts"]) == {"open": 1, "ready": 0, "waiting": 1, "assembled": assembled}
+    assert admin.call("ads/board", shelf="assembled", only_mine=True)["ads"] == []
+    assert admin.call("ads/sheet", number=WAITING)["ad"]["stage"] == "waiting"
+    [job] = admin.call("queue/list")["jobs"]
+    assert (job["title"], job["finishes"]) == ("Spoken in Language 0", 1)
+    assert admin.call("queue/next_step") == {"make": job}
+    assert [it["stage"] for it in admin.call("order_form/preview", choice=choice)] == ["waiting"]
+    lists = {"pieces": admin.call("pieces/list"), "languages": admin.call("languages/list")}
+    assert admin.call("order_form/menu") == lists
+
+
 with server(ADMIN):
-    admin = Person("Admin").sign_in()
-
-    def add_pieces(kind, count, is_wordless=True):
-        return [admin.call("pieces/add", kind=kind,
-                           details={"name": f"{kind} {n} {is_wordless}", "is_wordless": is_wordless})
-                for n in range(count)]
-
-    def order(opening, scene, closings, languages):
-        choice = {"openings": [opening], "scenes": [scene], "closings": closings, "languages": languages}
-        admin.call("orders/place", choice=choice, terms={})
-
+    admin.sign_in()
     languages = [admin.call("languages/add", name=f"Language {n}") for n in range(20)]
-    openings, scenes, closings = add_pieces("opening", 32), add_pieces("scene", 25), add_pieces("closing", 25)
-    for batch, (opening, scene) in enumerate(itertools.product(openings, scenes)):
+    openings, scenes, closings = (
+        [add_piece(kind, f"{kind} {n}") for n in range(count)]
+        for kind, count in [("opening", 32), ("scene", 25), ("closing", 25)])
+    for (opening, scene), numbers in zip(itertools.product(openings, scenes), batches()):
         order(opening, scene, closings, languages)
-        numbers = range(batch * 500 + 1, batch * 500 + 501)
         admin.call("orders/cancel", seen=[{"number": n, "terms": {}} for n in numbers])
 
-    [spoken] = add_pieces("opening", 1, is_wordless=False)
-    order(spoken, scenes[0], closings[:1], languages[:1])
-    board = admin.call("ads/board", shelf="open", only_mine=False)
-    assert [ad["number"] for ad in board["ads"]] == [400_001]
-    assert [job["finishes"] for job in admin.call("queue/list")["jobs"]] == [1]
+    spoken = add_piece("opening", "Spoken", is_wordless=False)
+    choice = order(spoken, scenes[0], closings[:1], languages[:1])
+    check_every_query(choice, assembled=0)
+
+    for numbers in batches():
+        admin.call("assembly/mark", numbers=numbers)
+    check_every_query(choice, assembled=BATCH * BATCHES)
