@@ -63,8 +63,12 @@ pub fn State.put_piece(edit self, id: Str, take piece: Piece) { @pieces.put(id, 
 
 // ## Ads
 
-// With their numbers, oldest first.
-pub fn State.all_ads(self, _viewer: Viewer) -> List<(Int, Ad)> { @ads.all().to_list() }
+// Oldest first. Ads are never removed, so a list of the ads themselves would outgrow a request.
+pub fn State.ad_numbers(self, _viewer: Viewer) -> List<Int> {
+  claim result == @saved_ads().map(it => it.0)
+
+  @ads.all().keys()
+}
 
 pub fn State.ad(self, _viewer: Viewer, number: Int) -> Ad {
   @ads.get(number) else fail calls.not_found("There's no ad with that number.")

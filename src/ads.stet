@@ -13,7 +13,9 @@ import ./orders { OwnOrder, Terms }
 import ./readiness { Video }
 import ./recipe { Choice, Recipe }
 import ./roles
-import ./standing { all_standings, saved_stage, Stage, Standing }
+import ./standing {
+  all_outlines, Outline, saved_outline, saved_stage, Stage, Standing, standing_of,
+}
 import ./state { as_viewer, State, Viewer }
 
 pub data Part { name: Text, is_missing: Bool }
@@ -70,9 +72,9 @@ export query board(user: User, db: State, shelf: Shelf, only_mine: Bool) -> Boar
 
   viewer = as_viewer(user)
   catalog = Catalog(db, viewer)
-  all = all_standings(db, viewer, catalog)
+  all = all_outlines(db, viewer, catalog)
   prove every other: Shelf {
-    all.filter(it => other.lists(it, viewer, only_mine)).map(it => it.number)
+    all.filter(it => other.lists(it, only_mine)).map(it => it.number)
       == listed_numbers(db, user.id, other, only_mine)
   } by {
     lists_its_ads(db, viewer, all, other, only_mine)
@@ -80,14 +82,14 @@ export query board(user: User, db: State, shelf: Shelf, only_mine: Bool) -> Boar
 
   Board {
     ads: all
-      .filter(it => shelf.lists(it, viewer, only_mine))
-      .map(it => describe(db, viewer, catalog, it)),
-    counts: Shelf.all.map(other => (other, all.count(it => other.lists(it, viewer, only_mine)))),
+      .filter(it => shelf.lists(it, only_mine))
+      .map(it => describe(db, viewer, catalog, standing_of(db, viewer, catalog, it.number))),
+    counts: Shelf.all.map(other => (other, all.count(it => other.lists(it, only_mine)))),
   }
 }
 
-fn Shelf.lists(self, standing: Standing, viewer: Viewer, only_mine: Bool) -> Bool {
-  @holds(standing.stage()) and (not only_mine or standing.orders.has(viewer.id))
+fn Shelf.lists(self, outline: Outline, only_mine: Bool) -> Bool {
+  @holds(outline.stage) and (not only_mine or outline.is_mine)
 }
 
 // One of an ad's pieces, in full.

@@ -42,16 +42,15 @@ spec fn Part.is_of(self, db: State, recipe: Recipe, piece_id: Str) -> Bool {
     and @is_missing == any video: Video { video.piece_id == piece_id and db.misses(recipe, video) }
 }
 
-proof fn lists_its_ads(db: State, viewer: Viewer, all: [Standing], shelf: Shelf, only_mine: Bool) {
-  require all.map(it => (it.number, it.ad)) == db.saved_ads()
-  require every standing in all { standing.is_of(db) }
-  claim all.filter(it => shelf.lists(it, viewer, only_mine)).map(it => it.number)
+proof fn lists_its_ads(db: State, viewer: Viewer, all: [Outline], shelf: Shelf, only_mine: Bool) {
+  require all == db.saved_ads().map(row => saved_outline(db, viewer.id, row))
+  claim all.filter(it => shelf.lists(it, only_mine)).map(it => it.number)
     == listed_numbers(db, viewer.id, shelf, only_mine)
 
   filters_agree(
-    all,
-    it => (it.number, it.ad),
-    it => shelf.lists(it, viewer, only_mine),
+    db.saved_ads(),
+    row => saved_outline(db, viewer.id, row),
     ((number, ad)) => is_listed(db, viewer.id, shelf, only_mine, number, ad),
+    it => shelf.lists(it, only_mine),
   )
 }

@@ -14,7 +14,7 @@ import ./pieces { piece_of }
 import ./ranking { first_to_lack, is_only, Need, rank }
 import ./readiness { Stamp, Video }
 import ./roles
-import ./standing { all_standings, saved_stage, Standing }
+import ./standing { all_outlines, saved_outline, saved_stage, Standing, standing_of }
 import ./state { Ad, as_artist, as_viewer, earliest, State, Viewer }
 
 // An artist's word that they're making a video.
@@ -163,14 +163,14 @@ fn all_waiting(db: State, viewer: Viewer, catalog: Catalog) -> List<Standing> {
   claim result.map(it => (it.number, it.ad)) == waiting_ads(db)
   claim every standing in result { standing.is_of(db) }
 
-  all = all_standings(db, viewer, catalog)
+  waiting = all_outlines(db, viewer, catalog).filter(it => it.stage is :waiting)
   proof filters_agree(
-    all,
-    it => (it.number, it.ad),
-    it => it.stage() is :waiting,
+    db.saved_ads(),
+    row => saved_outline(db, viewer.id, row),
     ((number, ad)) => saved_stage(db, number, ad) is :waiting,
+    it => it.stage is :waiting,
   )
-  all.filter(it => it.stage() is :waiting)
+  waiting.map(it => standing_of(db, viewer, catalog, it.number))
 }
 
 // The ranking keeps this order among videos that tie. Ads with no date go last, oldest first.

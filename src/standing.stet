@@ -32,13 +32,34 @@ pub spec fn saved_stage(db: State, number: Int, ad: Ad) -> Stage {
   if db.misses_nothing(ad.recipe) { :ready } else { :waiting }
 }
 
-// Every ad, oldest first.
-pub fn all_standings(db: State, viewer: Viewer, catalog: Catalog) -> List<Standing> {
-  proved require catalog.is_of(db)
-  claim result.map(it => (it.number, it.ad)) == db.saved_ads()
-  claim every standing in result { standing.is_of(db) }
+// Just enough to pick out the ads that a query needs in full. `is_mine` says that the viewer has an
+// order for it.
+pub data Outline { number: Int, stage: Stage, is_mine: Bool }
 
-  db.all_ads(viewer).map(((number, ad)) => Standing(db, viewer, catalog, number, ad))
+pub spec fn saved_outline(db: State, user_id: Str, row: (Int, Ad)) -> Outline {
+  (number, ad) = row
+  is_mine = db.saved_order(number, user_id) is not none
+  Outline { number, stage: saved_stage(db, number, ad), is_mine }
+}
+
+// Every ad, oldest first.
+pub fn all_outlines(db: State, viewer: Viewer, catalog: Catalog) -> List<Outline> {
+  proved require catalog.is_of(db)
+  claim result == db.saved_ads().map(row => saved_outline(db, viewer.id, row))
+
+  db.ad_numbers(viewer).map(number => {
+    standing = standing_of(db, viewer, catalog, number)
+    Outline { number, stage: standing.stage(), is_mine: standing.orders.has(viewer.id) }
+  })
+}
+
+// For an ad that's known to exist.
+pub fn standing_of(db: State, viewer: Viewer, catalog: Catalog, number: Int) -> Standing {
+  proved require catalog.is_of(db) and db.saved_ad(number) is not none
+  claim result.number == number and result.is_of(db)
+
+  ad = db.ad(viewer, number) catch _ { panic("an ad is never removed") }
+  Standing(db, viewer, catalog, number, ad)
 }
 
 pub fn Standing.stage(self) -> Stage {

@@ -51,7 +51,12 @@ view PeopleScreen() at "/people" in Shell {
 
 view RoleCell(person: Person) {
   <div class="row">
-    <span class="badge" class.warning={person.role is :newcomer} data-tip={job_of(person.role)} tabindex="0">
+    <span
+      class="badge"
+      class.warning={person.role is :newcomer}
+      data-tip={job_of(person.role)}
+      tabindex="0"
+    >
       {person.role.name}
     </span>
     if person.is_invited { <span class="muted">"Invited"</span> }
