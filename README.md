@@ -22,8 +22,10 @@ Open http://127.0.0.1:8081 and sign in as that admin, who can do both jobs. Add 
 - An ad lacks exactly those of its pieces that aren't ready in its language. A wordless piece is ready in every language once its one video is ticked, and any other just in the languages ticked.
 - An ad that anyone has an order for, and that isn't assembled, is ready if it lacks nothing, and is otherwise waiting. It's due on the earliest date of its orders.
 - Each tab of ads lists just its own, once each, with the right count, pieces and language. So does "Only mine" (src/ads_claims.stet).
+- An ad's own screen is told the same pieces as missing. The order that it's given to change or cancel is the caller's own for that ad, and what it's given to order is that ad and no other.
 - The queue lists each video that a waiting ad lacks, once, and no other. Its score is the number of waiting ads that lack only it. A shared ad counts once, and an assembled or canceled one counts for nothing (src/queue_claims.stet).
-- A higher score comes first. Ties go by how many ads need the video, then by the earliest due date, and then by the most urgent ad's number. The counts and dates that are shown are those.
+- A higher score comes first. Ties go by how many ads need the video, then by the earliest due date, and then by the most urgent ad's number. The counts, dates and titles that are given are those.
+- The line above the ads names a missing video that no other would beat, and only sends anyone to a list that's empty.
 - Everyone with a role is given the ads and the queue. A newcomer gets one and the same refusal from each of the studio's queries and mutations, whatever is saved (src/secrecy.stet). That covers the 24 that are listed there, and not how long a reply takes.
 
 **Proved of each of today's mutations:**

@@ -67,7 +67,7 @@ export query board(user: User, db: State, shelf: Shelf, only_mine: Bool) -> Boar
 
   claim if succeeds { result.counts.map(it => it.0) == Shelf.all }
   claim if succeeds {
-    every ad in result.ads { ad.is_of(db) }
+    every ad in result.ads { ad.is_of(db) and ad.has_order_of(db, user.id) }
   }
 
   viewer = as_viewer(user)
@@ -116,6 +116,7 @@ pub data Sheet {
 export query sheet(user: User, db: State, number: Int) -> Sheet {
   claim succeeds == (roles.with_rank(user.role) != :newcomer and db.saved_ad(number) is not none)
   claim if succeeds { result.ad.number == number and result.ad.is_of(db) }
+  claim if succeeds { result.ad.has_order_of(db, user.id) and result.is_of(db) }
 
   viewer = as_viewer(user)
   catalog = Catalog(db, viewer)
@@ -155,6 +156,7 @@ fn shot_of(catalog: Catalog, lacks: [Video], piece_id: Str) -> Shot {
 fn describe(db: State, viewer: Viewer, catalog: Catalog, standing: Standing) -> Ad {
   proved require catalog.is_of(db) and standing.is_of(db)
   claim result.number == standing.number and result.is_of(db)
+  claim result.has_order_of(db, viewer.id)
 
   recipe = standing.ad.recipe
   var campaigns = List<Text>()

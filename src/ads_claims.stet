@@ -37,6 +37,30 @@ spec fn Ad.is_of(self, db: State) -> Bool {
     and db.saved_language(saved.recipe.language)?.name == @language
 }
 
+// The page sends `own_order` back to change or cancel it, so it has to be theirs for this ad.
+spec fn Ad.has_order_of(self, db: State, user_id: Str) -> Bool {
+  order = db.saved_order(@number, user_id) else return @own_order is none
+  @own_order
+    == OwnOrder { number: @number, terms: Terms { campaign: order.campaign, due: order.due } }
+}
+
+// An ad's own screen agrees with its row, and its button orders that ad and no other.
+spec fn Sheet.is_of(self, db: State) -> Bool {
+  @shots.size == 3
+    and @shots[0].shows(@ad.opening)
+    and @shots[1].shows(@ad.scene)
+    and @shots[2].shows(@ad.closing)
+    and (@assembled is not none) == (@ad.stage is :assembled)
+    and (@assembled?.number else @ad.number) == @ad.number
+    and every recipe: Recipe {
+      @choice.includes(recipe) == (db.saved_ad(@ad.number)?.recipe == recipe)
+    }
+}
+
+spec fn Shot.shows(self, part: Part) -> Bool {
+  @name == part.name and @is_missing == part.is_missing
+}
+
 spec fn Part.is_of(self, db: State, recipe: Recipe, piece_id: Str) -> Bool {
   db.saved_piece(piece_id)?.name == @name
     and @is_missing == any video: Video { video.piece_id == piece_id and db.misses(recipe, video) }

@@ -67,8 +67,19 @@ export query next_step(user: User, db: State) -> NextStep {
     job.is_of(db) and every video: Video { ads_finished_by(db, video) <= job.finishes }
   }
 
+  claim if succeeds and result is :make(job) { ads_missing(db, job.video) > 0 }
+
   claim if succeeds and result is :nothing {
     every video: Video { ads_missing(db, video) == 0 }
+  }
+
+  // Nobody is sent to a list unless it's empty.
+  claim if succeeds and result is :add_language {
+    every id: Text { db.saved_language(id) is none }
+  }
+
+  claim if succeeds and result is :add_piece(kind) {
+    every id: Text { db.saved_piece(id)?.kind != kind }
   }
 
   viewer = as_viewer(user)

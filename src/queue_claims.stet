@@ -24,8 +24,10 @@ spec fn Job.names_its_video(self, db: State) -> Bool {
     and @piece == piece.name
     and @kind == piece.kind
     and match @video.version {
-      :wordless => @language is none
-      :in_language(id) => @language is some(name) and db.saved_language(id)?.name == name
+      :wordless => @language is none and @title == @piece
+      :in_language(id) => @language is some(name)
+        and db.saved_language(id)?.name == name
+        and @title == "{@piece} in {name}"
     }
 }
 
