@@ -24,6 +24,10 @@ pub fn all_for(db: State, viewer: Viewer) -> List<Language> {
 }
 
 export mutation add(user: User, edit db: State, edit tx: Tx, name: Name) -> Text {
+  claim if succeeds {
+    db.saved_language(result) == state.Language { name, is_retired: false }
+  }
+
   claim db.has_same_work(old db)
 
   id = tx.new_id()
@@ -33,6 +37,12 @@ export mutation add(user: User, edit db: State, edit tx: Tx, name: Name) -> Text
 }
 
 export mutation rename(user: User, edit db: State, id: Text, name: Edit<Name>) -> Name {
+  claim if succeeds {
+    (old db).saved_language(id) is some(was)
+      and result == name.over(was.name)
+      and db.saved_language(id) == state.Language { name: result, is_retired: was.is_retired }
+  }
+
   claim db.has_same_work(old db)
 
   artist = as_artist(user)

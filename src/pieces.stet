@@ -77,6 +77,15 @@ export mutation update(
   change: Edit<Details>,
   is_planned: Bool = false,
 ) -> Details {
+  // What they typed is saved, and a piece that's retired stays so.
+  claim if succeeds {
+    (old db).saved_piece(id) is some(was)
+      and db.saved_piece(id) is some(piece)
+      and result == change.over(details_of(was))
+      and (piece.name, piece.note, piece.location) == (result.name, result.note, result.location)
+      and piece.is_retired == was.is_retired
+  }
+
   // No language's tick is lost, and the wordless one only changes along with `is_wordless`.
   claim if succeeds {
     db.saved_piece(id)?.progress.is_wordless == result.is_wordless
@@ -125,9 +134,7 @@ export mutation set_made(user: User, now: Now, edit db: State, video: Video, is_
 
   // A tick may be undone, so it doesn't forget who was making the video.
   claim db.has_same_makers(old db, if is_made { none } else { video })
-  claim db.differs_only_in_piece(old db, video.piece_id)
-  claim db.saved_piece(video.piece_id)?.progress.is_wordless
-    == (old db).saved_piece(video.piece_id)?.progress.is_wordless
+  claim db.differs_only_in_videos(old db, video.piece_id)
 
   var piece = piece_of(db, as_artist(user), video)
   piece.progress.set_made(video.version, is_made, Stamp { user_id: user.id, at: now })
@@ -150,7 +157,7 @@ export mutation undo_tick(user: User, edit db: State, video: Video) {
     }
   }
 
-  claim db.has_same_makers(old db, none) and db.differs_only_in_piece(old db, video.piece_id)
+  claim db.has_same_makers(old db, none) and db.differs_only_in_videos(old db, video.piece_id)
 
   var piece = piece_of(db, as_artist(user), video)
   tick = piece.progress.made.swap_remove(video.version) else return
@@ -189,7 +196,12 @@ pub fn piece_of(db: State, artist: Viewer, video: Video) -> state.Piece {
 
 // A retired piece can't go in new orders. The ads that already have it keep it.
 export mutation set_retired(user: User, edit db: State, id: Text, is_retired: Bool) {
-  claim if succeeds { db.saved_piece(id)?.is_retired == is_retired }
+  claim if succeeds {
+    (old db).saved_piece(id) is some(was)
+      and identical(db.saved_piece(id), some(state.Piece { ..was, is_retired }))
+  }
+
+  claim db.differs_only_in_piece(old db, id)
   claim db.has_same_work(old db) and db.has_same_makers(old db, none)
 
   db.put_piece(id, state.Piece { ..db.piece(as_artist(user), id), is_retired })

@@ -215,6 +215,7 @@ export mutation start(user: User, now: Now, edit db: State, video: Video) {
   }
 
   claim db.has_same_work(old db) and db.has_same_makers(old db, video)
+  claim db.differs_only_in_videos(old db, video.piece_id)
 
   artist = as_artist(user)
   var piece = piece_of(db, artist, video)
@@ -235,6 +236,7 @@ export mutation start(user: User, now: Now, edit db: State, video: Video) {
 export mutation hand_back(user: User, edit db: State, seen: Seen<Start>) {
   claim if succeeds { db.maker_of(seen.value.video) is none }
   claim db.has_same_work(old db) and db.has_same_makers(old db, seen.value.video)
+  claim db.differs_only_in_videos(old db, seen.value.video.piece_id)
 
   (artist, video) = (as_artist(user), seen.value.video)
   var piece = db.piece(artist, video.piece_id)

@@ -85,6 +85,16 @@ pub spec fn State.differs_only_in_piece(self, other: State, id: Str) -> Bool {
     and @pieces.differs_only_at(other.pieces, id)
 }
 
+// Apart from that piece's ticks, and who is making its videos.
+pub spec fn State.differs_only_in_videos(self, other: State, id: Str) -> Bool {
+  @differs_only_in_piece(other, id) and match (@saved_piece(id), other.saved_piece(id)) {
+    (some(a), some(b)) => a.progress.is_wordless == b.progress.is_wordless
+      and identical(a, Piece { ..b, progress: a.progress })
+    (none, none) => true
+    else => false
+  }
+}
+
 // The same ads are wanted in both, and each misses the same videos.
 pub spec fn State.has_same_work(self, other: State) -> Bool {
   @has_same_ads(other) and @has_same_orders(other) and every recipe: Recipe {
