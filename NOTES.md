@@ -1,9 +1,12 @@
 # Notes
 
 ## Open questions for the owner
-1. **Is a wordless piece ready before its video exists?** The brief says that it counts as ready in every language, so it does from the moment that it's added. But an artist may say that its video isn't made yet. It then has one tick for all languages, and is ranked like any other missing piece.
-2. **Should someone be able to clear the orders of a marketer who has left?** The brief says that one person's cancellation never removes another's order, so nobody can, not even an admin. Those ads go on waiting until they're made.
+1. **Is a wordless piece ready before its video exists?** The brief says that it counts as ready in every language, so it does from the moment that it's added. But an artist may say that its video isn't made yet. It then has one tick for all languages, and is ranked like any other missing piece. If they don't say so, ads show as ready, and can be marked as assembled, with no video. The other way is to have every wordless piece wait for its tick.
+2. **Should someone be able to clear the orders of a marketer who has left?** The brief says that one person's cancellation never removes another's order, so nobody can, not even an admin. Those ads go on waiting until they're made, so artists are sent to make videos that nobody may want, and the dates on them still count. The other way is to let an admin cancel a disabled account's orders.
 3. **Does an ad that lacks two pieces count toward either?** A piece is said to finish only the ads that lack nothing else. The others that need it are shown beside that, and settle ties.
+4. **Should there be a limit on how many ads are open?** There's none. Somewhere past 100,000 open ads, or 60,000 with the longest names, the first screen fails for everyone, and the ranking and the list of pieces can too. A marketer's script can order that many in seconds. The screens come back once those orders are canceled, but only that marketer can cancel them (question 2), and not from the first screen. The other ways are a limit for each marketer, or fetching a page of ads at a time, which would end selecting ads across pages.
+5. **Should ordering an ad again bring its due date forward?** It doesn't. A marketer who orders it again for an earlier day is only told that they had already ordered it, and artists go on seeing the old date, or none, until the order is changed on the ad's screen. The other way is to keep the earlier of the two dates.
+6. **Should a piece that's redone, or renamed, reopen the ads that were cut from it?** It doesn't. They stay assembled, so whoever orders one later is sent to the old video. And a new name shows on every order and assembled ad, with the old ticks, even if German is renamed French. The other way is to flag those ads for an artist to check.
 
 ## Rules that must always hold
 

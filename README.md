@@ -37,7 +37,7 @@ Open http://127.0.0.1:8081 and sign in as that admin, who can do both jobs. Add 
 - Nobody can start on a video that another artist has started, and starting on one or handing it back takes no other from its artist. Starting, handing back and retiring change nothing about which ads are wanted or what they lack, and nor does adding or renaming a language.
 - Editing a piece or renaming a language saves what was typed, and doesn't bring back one that's retired. Ticking, undoing, starting and handing back change nothing else about the piece.
 
-**Where the proofs stop.** They take Stet's word for the store and for who is signed in. When two names match (src/naming.stet) is only tested, and letters of different alphabets that look alike don't match. They say nothing about a call that panics. The rules for every mutation are about changes, so the rows that another release saved aren't proved to keep them.
+**Where the proofs stop.** They take Stet's word for the store and for who is signed in. When two names match (src/naming.stet) is only tested, and letters of different alphabets that look alike don't match. They say nothing about a call that panics or runs out of memory. The rules for every mutation are about changes, so the rows that another release saved aren't proved to keep them.
 
 **Checked at run time:**
 - The rules for every mutation are checked again before each change is saved. Those about an ad's parts, identical ads and names are also checked of all the rows, when a release first starts on what another saved. Of names, these checks only ignore case and the spaces at either end.
@@ -48,9 +48,9 @@ Open http://127.0.0.1:8081 and sign in as that admin, who can do both jobs. Add 
 - That no request panics, that the other valid requests are accepted, and that an order is refused if it's for over 500 ads, is due on a day that has passed or is edited or canceled from an old screen.
 - The order form's preview, the lists of pieces and languages, and the people, campaigns and places that are shown beside an ad or a video.
 - Accounts, roles and mail. That a visitor learns nothing, and that only admins see email addresses, is tested by comparing every reply in two studios that differ in a secret (src/access.tests). That also covers newcomers, for any export that's added later.
-- The built server as a whole. In test/large_studio.py, four people order 10,000 ads and then change things at once, and its answers are compared with a slow model.
+- The built server as a whole. In test/large_studio.py, four people order 10,000 ads and then change things at once, and its answers are compared with a slow model. In test/long_history.py, every query still answers beside 400,000 ads that are canceled or assembled.
 
-Nothing about the page is proved. It fetches all the ads on a tab at once, which suits thousands of them and not hundreds of thousands.
+Nothing about the page is proved. It fetches all the ads on a tab at once, which took under a second for 10,000 and two seconds for 100,000. Far more than that on one tab, or waiting, is too much for a request (NOTES.md, question 4).
 
 ## Finding your way
 - src/ is the server. Begin with state.stet for the data, rules.stet for how it may change, and access.stet for who may see it. A file whose name ends in _claims says what a module's claims mean. The tests are beside the code, and most start from the small studio in studio.tests.
