@@ -35,9 +35,9 @@ Open http://127.0.0.1:8081 and sign in as that admin, who can do both jobs. Add 
 - An artist can tick or untick any video that a piece needs, and no other tick changes. A piece that's changed to wordless, or back, keeps its languages' ticks.
 - An artist can undo their own tick and nobody else's. A tick and its Undo leave every video with the artist who had started on it.
 - Nobody can start on a video that another artist has started, and starting on one or handing it back takes no other from its artist. Starting, handing back and retiring change nothing about which ads are wanted or what they lack, and nor does adding or renaming a language.
-- Editing a piece or renaming a language saves what was typed, and doesn't bring back one that's retired. Ticking, undoing, starting and handing back change nothing else about the piece.
+- Editing a piece or renaming a language saves what was typed, and doesn't bring back one that's retired. Ticking, undoing, starting and handing back leave a piece's details as they were.
 
-**Where the proofs stop.** They take Stet's word for the store and for who is signed in. When two names match (src/naming.stet) is only tested, and letters of different alphabets that look alike don't match. They say nothing about a call that panics or runs out of memory. The rules for every mutation are about changes, so the rows that another release saved aren't proved to keep them.
+**Where the proofs stop.** They take Stet's word for the store and for who is signed in. They say nothing about a call that panics or runs out of memory. The rules for every mutation are about changes, so the rows that another release saved aren't proved to keep them, and the one about names is only proved of a list that has no two alike already. When two names are alike (src/naming.stet) is only tested, and goes by their letters, so a Cyrillic "о" isn't a Latin "o".
 
 **Checked at run time:**
 - The rules for every mutation are checked again before each change is saved. Those about an ad's parts, identical ads and names are also checked of all the rows, when a release first starts on what another saved. Of names, these checks only ignore case and the spaces at either end.

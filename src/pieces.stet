@@ -132,6 +132,11 @@ export mutation set_made(user: User, now: Now, edit db: State, video: Video, is_
     }
   }
 
+  // A tick belongs to whoever made it first, and only they may undo it.
+  claim if succeeds and is_made {
+    ticked_by(db, video) == (ticked_by(old db, video) else user.id)
+  }
+
   // A tick may be undone, so it doesn't forget who was making the video.
   claim db.has_same_makers(old db, if is_made { none } else { video })
   claim db.differs_only_in_videos(old db, video.piece_id)
@@ -143,13 +148,11 @@ export mutation set_made(user: User, now: Now, edit db: State, video: Video, is_
 
 // For a tick that was a slip. Unlike unticking, it gives the video back to whoever was making it.
 export mutation undo_tick(user: User, edit db: State, video: Video) {
-  spec ticked_by = (old db).saved_piece(video.piece_id)?.progress.made.get(video.version)?.user_id
-
   // An artist can undo their own tick and nobody else's, and nothing else changes.
   claim succeeds
     == (roles.with_rank(user.role).may(:make)
       and can_be_made(old db, video)
-      and (ticked_by else user.id) == user.id)
+      and (ticked_by(old db, video) else user.id) == user.id)
 
   claim if succeeds {
     every other: Video {
@@ -170,6 +173,10 @@ export mutation undo_tick(user: User, edit db: State, video: Video) {
 
 spec fn is_ticked(db: State, video: Video) -> Bool {
   db.saved_piece(video.piece_id) is some(piece) and piece.progress.made.has(video.version)
+}
+
+spec fn ticked_by(db: State, video: Video) -> Text? {
+  db.saved_piece(video.piece_id)?.progress.made.get(video.version)?.user_id
 }
 
 spec fn can_be_made(db: State, video: Video) -> Bool {
