@@ -1,12 +1,9 @@
 # Notes
 
 ## Open questions for the owner
-1. **Is a wordless piece ready before its video exists?** The brief says that it counts as ready in every language, so it does from the moment that it's added. But an artist may say that its video isn't made yet. It then has one tick for all languages, and is ranked like any other missing piece. If they don't say so, ads show as ready, and can be marked as assembled, with no video. The other way is to have every wordless piece wait for its tick.
-2. **Should someone be able to clear the orders of a marketer who has left?** The brief says that one person's cancellation never removes another's order, so nobody can, not even an admin. Those ads go on waiting until they're made, so artists are sent to make videos that nobody may want, and the dates on them still count. The other way is to let an admin cancel a disabled account's orders.
-3. **Does an ad that lacks two pieces count toward either?** A piece is said to finish only the ads that lack nothing else. The others that need it are shown beside that, and settle ties.
-4. **Should there be a limit on how many ads are open?** There's none. Somewhere past 100,000 open ads, or 60,000 with the longest names, the first screen fails for everyone, and the ranking and the list of pieces can too. A marketer's script can order that many in seconds. The screens come back once those orders are canceled, but only that marketer can cancel them (question 2), and not from the first screen. The other ways are a limit for each marketer, or fetching a page of ads at a time, which would end selecting ads across pages.
-5. **Should ordering an ad again bring its due date forward?** It doesn't. A marketer who orders it again for an earlier day is only told that they had already ordered it, and artists go on seeing the old date, or none, until the order is changed on the ad's screen. The other way is to keep the earlier of the two dates.
-6. **Should a piece that's redone, or renamed, reopen the ads that were cut from it?** It doesn't. They stay assembled, so whoever orders one later is sent to the old video. And a new name shows on every order and assembled ad, with the old ticks, even if German is renamed French. The other way is to flag those ads for an artist to check.
+1. **Should someone be able to clear the orders of a marketer who has left?** The brief says that one person's cancellation never removes another's order, so nobody can, not even an admin. Those ads go on waiting until they're made, so artists are sent to make videos that nobody may want, and the dates on them still count. The other way is to let an admin cancel a disabled account's orders.
+2. **Should there be a limit on how many ads are open?** There's none. Somewhere past 100,000 open ads, or 60,000 with the longest names, the first screen fails for everyone, and the ranking and the list of pieces can too. A marketer's script can order that many in seconds. The screens come back once those orders are canceled, but only that marketer can cancel them (question 1), and not from the first screen. The other ways are a limit for each marketer, or fetching a page of ads at a time, which would end selecting ads across pages.
+3. **Should ordering an ad again bring its due date forward?** It doesn't. A marketer who orders it again for an earlier day is only told that they had already ordered it, and artists go on seeing the old date, or none, until the order is changed on the ad's screen. The other way is to keep the earlier of the two dates.
 
 ## Rules that must always hold
 
@@ -29,6 +26,7 @@ Anyone can create an account. They're a newcomer, and learn nothing about the st
 - An ad stays wanted for as long as anyone has an order for it.
 
 ### Readiness
+- A wordless piece is ready when it's added, unless the artist says that it isn't made. It then has one tick for all languages.
 - A wordless piece that's made is ready in every language, including one that's added later.
 - Any other piece is ready only in the languages that are ticked.
 - An ad can be assembled exactly when all three of its pieces are ready in its language. Otherwise the app names each piece that it lacks.
@@ -36,11 +34,12 @@ Anyone can create an account. They're a newcomer, and learn nothing about the st
 
 ### The ranking
 - Every missing piece that a waiting ad needs is ranked, once for each language that it's needed in. A wordless one is ranked once for all languages.
-- A piece's score is the number of waiting ads that lack it and nothing else, and a higher score always comes first.
+- A piece's score is the number of waiting ads that lack it and nothing else, and a higher score always comes first. An ad that lacks two pieces adds to neither's score.
 - Ads that are assembled, or that nobody wants any more, count for nothing.
 
 ### The lists
 - Pieces and languages are never deleted, and a piece never changes its kind, so no ad loses a part.
+- Renaming or redoing a piece leaves its ads assembled. A new name, of a piece or a language, shows on every ad that has it.
 
 ## Other rules that a user would notice
 - One order can be for up to 500 ads. If any of them can't be ordered, none is.

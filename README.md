@@ -6,6 +6,8 @@ A web app for a game studio that cuts its ads from shared pieces. Marketers orde
 
 Open http://127.0.0.1:8081 and sign in as that admin, who can do both jobs. Add some languages and pieces, and order an ad. Under People, invite marketers and artists, or give a role to those who have created an account. `stet run` prints the mail that it would send, and needs Node 22.15 or later. Admins can demote or disable each other.
 
+Renaming or redoing a piece leaves its ads assembled. So add a new version as a new piece, and retire the old one.
+
 [NOTES.md](NOTES.md) has the rules, and the questions that the brief leaves open.
 
 ## What's proved, and what's only tested
@@ -50,7 +52,7 @@ Open http://127.0.0.1:8081 and sign in as that admin, who can do both jobs. Add 
 - Accounts, roles and mail. That a visitor learns nothing, and that only admins see email addresses, is tested by comparing every reply in two studios that differ in a secret (src/access.tests). That also covers newcomers, for any export that's added later.
 - The built server as a whole. In test/large_studio.py, four people order 10,000 ads and then change things at once, and its answers are compared with a slow model. In test/long_history.py, every query still answers beside 400,000 ads that are canceled or assembled.
 
-Nothing about the page is proved. It fetches all the ads on a tab at once, which took under a second for 10,000 and two seconds for 100,000. Far more than that on one tab, or waiting, is too much for a request (NOTES.md, question 4).
+Nothing about the page is proved. It fetches all the ads on a tab at once, which took under a second for 10,000 and two seconds for 100,000. Far more than that on one tab, or waiting, is too much for a request (NOTES.md, question 2).
 
 ## Finding your way
 - src/ is the server. Begin with state.stet for the data, rules.stet for how it may change, and access.stet for who may see it. A file whose name ends in _claims says what a module's claims mean. The tests are beside the code, and most start from the small studio in studio.tests.
