@@ -7,6 +7,7 @@ import ./main { play }
 import ./studio { canceling, open_studio }
 import ./people { invited }
 import ./pieces
+import ./queue
 
 with scenarios
 
@@ -19,6 +20,17 @@ test "ordering an ad again adds nothing, but another marketer can order it too" 
     four_ads = studio.ordering("Dragon,Rescue Boss Install English,German")
     expect studio.mia.send(four_ads) == Receipt { placed: 3, repeated: 1 }
     expect studio.max.send(four_ads) == Receipt { placed: 4, repeated: 0 }
+  })
+}
+
+test "ordering an ad again for an earlier day brings its date forward in the ranking" {
+  play(() => {
+    studio = open_studio()
+    for day in ["2030-03-20", "2030-03-05"] {
+      studio.order(studio.mia, "Dragon Boss Install German", due_on(day))
+    }
+
+    expect studio.ada.send(Server.queue.list()).jobs[0].due == time.Date.parse("2030-03-05")
   })
 }
 
