@@ -36,6 +36,13 @@ export mutation place(
     }
   }
 
+  // Whatever was ordered before, none of those ads is due later than the day that they asked for.
+  claim if succeeds and terms.due is some(day) {
+    every recipe: Recipe {
+      if choice.includes(recipe) { is_due_by(db, recipe, day) }
+    }
+  }
+
   claim if succeeds { adds_only(old db, db, user.id, choice, order) }
 
   claim if succeeds { keeps_every_ad(old db, db) and db.has_same_lists(old db) }

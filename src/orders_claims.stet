@@ -7,6 +7,12 @@ spec fn has_ordered(db: State, user_id: Str, recipe: Recipe) -> Bool {
   }
 }
 
+spec fn is_due_by(db: State, recipe: Recipe, day: time.Date) -> Bool {
+  any number: Int {
+    db.saved_ad(number)?.recipe == recipe and db.first_due(number) is some(due) and due <= day
+  }
+}
+
 // Each order is as it was, unless it's a new one of this user's for an ad that they chose.
 spec fn adds_only(before: State, after: State, user_id: Str, choice: Choice, order: Order) -> Bool {
   every number: Int {
