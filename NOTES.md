@@ -3,7 +3,6 @@
 ## Open questions for the owner
 1. **Should someone be able to clear the orders of a marketer who has left?** The brief says that one person's cancellation never removes another's order, so nobody can, not even an admin. Those ads go on waiting until they're made, so artists are sent to make videos that nobody may want, and the dates on them still count. The other way is to let an admin cancel a disabled account's orders.
 2. **Should there be a limit on how many ads are open?** There's none. Somewhere past 100,000 open ads, or 60,000 with the longest names, the first screen fails for everyone, and the ranking and the list of pieces can too. A marketer's script can order that many in seconds. The screens come back once those orders are canceled, but only that marketer can cancel them (question 1), and not from the first screen. The other ways are a limit for each marketer, or fetching a page of ads at a time, which would end selecting ads across pages.
-3. **Should ordering an ad again bring its due date forward?** It doesn't. A marketer who orders it again for an earlier day is only told that they had already ordered it, and artists go on seeing the old date, or none, until the order is changed on the ad's screen. The other way is to keep the earlier of the two dates.
 
 ## Rules that must always hold
 
@@ -24,6 +23,7 @@ Anyone can create an account. They're a newcomer, and learn nothing about the st
 - Identical ads are one ad, however many people order it. It's listed once, counted once and assembled once.
 - Nobody can place, change or cancel someone else's order.
 - An ad stays wanted for as long as anyone has an order for it.
+- Once an order is accepted, none of its ads is due later than the day that it asked for.
 
 ### Readiness
 - A wordless piece is ready when it's added, unless the artist says that it isn't made. It then has one tick for all languages.
@@ -44,7 +44,7 @@ Anyone can create an account. They're a newcomer, and learn nothing about the st
 ## Other rules that a user would notice
 - One order can be for up to 500 ads. If any of them can't be ordered, none is.
 - An order that's half made is kept on the marketer's device, for their account, until it's placed or discarded.
-- Ordering an ad that you've already ordered leaves your campaign and due date for it as they were.
+- If you order an ad again, your order keeps the earlier of the two dates, and any date is earlier than none. It keeps its campaign, and takes the new one only if its own was blank. You're told how many ads you had already ordered, and how many of your dates were brought forward, if any. A date is made later on the ad's screen.
 - A due date is optional. A new one is refused once that day has passed in every time zone. An ad is due on the earliest date of its orders, and is late once that has passed where the reader is.
 - Videos with the same score are ranked by how many waiting ads need them, then by the earliest due date, and then by their most urgent ad's number.
 - An ad keeps its number for good. When its last order is canceled it leaves the lists, unless it's assembled, and a new order brings it back.

@@ -31,7 +31,7 @@ Renaming or redoing a piece leaves its ads assembled. So add a new version as a 
 - Everyone with a role is given the ads and the queue. A newcomer gets one and the same refusal from each of the studio's queries and mutations, whatever is saved (src/secrecy.stet). That covers the 24 that are listed there, and not how long a reply takes.
 
 **Proved of each of today's mutations:**
-- Ordering gives the marketer one order for each combination that they ticked, and for no other. Earlier orders and assembled ads stay as they were, and nothing that's retired is ordered. An order for up to 500 ads is accepted if its parts are on offer and its day hasn't passed.
+- Ordering gives the marketer one order for each combination that they ticked, and for no other. One that they had already keeps the earlier date, and its campaign if it had one, so none of those ads is due later than they asked. Other orders and assembled ads stay as they were, and nothing that's retired is ordered. An order for up to 500 ads is accepted if its parts are on offer and its day hasn't passed.
 - Canceling removes just the caller's orders for the ads that they named, and is accepted if their screen was up to date. Editing an order changes just that one.
 - An artist can mark any ads that lack nothing and aren't assembled, and just those are marked. Reopening an ad, or saying where its video is, changes no other, and is refused if the ad has been assembled again since their screen showed it.
 - An artist can tick or untick any video that a piece needs, and no other tick changes. A piece that's changed to wordless, or back, keeps its languages' ticks.

@@ -8,7 +8,7 @@ import ../share/kinds { Kind }
 import ../share/limits { max_ads_at_once }
 import ./recipe { Choice, Recipe }
 import ./roles
-import ./state { as_marketer, as_viewer, Campaign, Order, State, Viewer }
+import ./state { as_marketer, as_viewer, Campaign, earliest, Order, State, Viewer }
 
 pub data Terms { campaign: Campaign = "", due: time.Date? = none }
 
@@ -17,8 +17,9 @@ pub fn Terms.of_order(order: Order) -> Terms { Terms { campaign: order.campaign,
 // The caller's order for the ad that has this number.
 pub data OwnOrder { number: Int, terms: Terms }
 
-// `repeated` counts the ads that this marketer had ordered already. Those orders are left alone.
-pub data Receipt { placed: Int = 0, repeated: Int = 0 }
+// `repeated` counts the ads that this marketer had ordered already. `brought_forward` counts those
+// of them whose order now has an earlier date, or its first.
+pub data Receipt { placed: Int = 0, repeated: Int = 0, brought_forward: Int = 0 }
 
 export mutation place(
   user: User,
@@ -29,10 +30,10 @@ export mutation place(
 ) -> Receipt {
   spec order = Order { campaign: terms.campaign, due: terms.due, at: now }
 
-  // They get every ad that they chose, and no other. No earlier order or ad is touched.
+  // They get every ad that they chose, and no other. No other order, and no earlier ad, is touched.
   claim if succeeds {
     every recipe: Recipe {
-      if choice.includes(recipe) { has_ordered(db, user.id, recipe) }
+      if choice.includes(recipe) { has_ordered(old db, db, user.id, recipe, order) }
     }
   }
 
@@ -43,7 +44,7 @@ export mutation place(
     }
   }
 
-  claim if succeeds { adds_only(old db, db, user.id, choice, order) }
+  claim if succeeds { orders_only(old db, db, user.id, choice, order) }
 
   claim if succeeds { keeps_every_ad(old db, db) and db.has_same_lists(old db) }
   claim if succeeds { db.order_count() == (old db).order_count() + result.placed }
@@ -76,23 +77,33 @@ export mutation place(
   var receipt = Receipt {}
   for done, recipe in recipes {
     invariant every i in 0..done {
-      has_ordered(db, user.id, recipes[i]) and is_on_offer(old db, recipes[i])
+      has_ordered(old db, db, user.id, recipes[i], order) and is_on_offer(old db, recipes[i])
     }
 
-    invariant adds_only(old db, db, user.id, choice, order)
+    invariant orders_only(old db, db, user.id, choice, order)
     invariant db.order_count() == (old db).order_count() + receipt.placed
 
     check_can_order(db, marketer, recipe)
     number = db.find_or_add_ad(marketer, recipe)
-    if db.own_order(marketer, number) is none {
+    if db.own_order(marketer, number) is some(saved) {
+      renewed = ordered_again(saved, terms)
+      receipt.repeated += 1
+      if renewed.due != saved.due { receipt.brought_forward += 1 }
+      if renewed != saved { db.put_order(marketer, number, renewed) }
+    } else {
       db.put_order(marketer, number, Order { campaign: terms.campaign, due: terms.due, at: now })
       receipt.placed += 1
-    } else {
-      receipt.repeated += 1
     }
   }
 
   receipt
+}
+
+fn ordered_again(saved: Order, terms: Terms) -> Order {
+  var order = copy saved
+  if saved.campaign.is_blank() { order.campaign = terms.campaign }
+  if terms.due is some(day) { order.due = min(saved.due else day, day) }
+  order
 }
 
 // Someone who is no longer a marketer can still change and cancel what they ordered.

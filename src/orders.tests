@@ -4,7 +4,7 @@ import server/scenarios { becomes_true, kill, start, wait }
 import ./account { signed_in }
 import ./ads { shelf_counts, table_rows }
 import ./main { play }
-import ./studio { canceling, open_studio }
+import ./studio { canceling, open_studio, open_tiny_studio, Studio }
 import ./people { invited }
 import ./pieces
 import ./queue
@@ -12,6 +12,13 @@ import ./queue
 with scenarios
 
 pub fn due_on(day: Str) -> Terms { Terms { due: time.Date.parse(day) } }
+
+pub fn terms_of(campaign: Campaign, day: Str) -> Terms { Terms { ..due_on(day), campaign } }
+
+// Everyone's orders for this ad, oldest first.
+pub fn listed_orders(studio: Studio, number: Int) -> List<(Text, Terms)> {
+  studio.ada.send(Server.ads.sheet(number)).orders.map(order => (order.marketer, order.terms))
+}
 
 test "ordering an ad again adds nothing, but another marketer can order it too" {
   play(() => {
@@ -30,6 +37,27 @@ test "ordering an ad again for an earlier day brings its date forward in the ran
       studio.order(studio.mia, "Dragon Boss Install German", due_on(day))
     }
 
+    expect studio.ada.send(Server.queue.list()).jobs[0].due == time.Date.parse("2030-03-05")
+  })
+}
+
+test "a repeated order keeps the earlier date and its first campaign, and leaves others' alone" {
+  play(() => {
+    (studio, hook) = (open_tiny_studio(), "Hook Boss Logo English")
+    (unchanged, sooner) = (Receipt { repeated: 1 }, Receipt { repeated: 1, brought_forward: 1 })
+    studio.order(studio.mia, hook, terms_of("Spring", "2030-03-20"))
+    expect studio.mia.send(studio.ordering(hook, terms_of("Launch", "2030-03-05"))) == sooner
+    for terms in [due_on("2030-04-01"), due_on("2030-03-05"), Terms {}] {
+      expect studio.mia.send(studio.ordering(hook, terms)) == unchanged
+    }
+
+    expect listed_orders(studio, 1) == [("mia", terms_of("Spring", "2030-03-05"))]
+
+    wait(1s)
+    studio.order(studio.max, hook, Terms { campaign: each("", " ") })
+    expect studio.max.send(studio.ordering(hook, terms_of("Summer", "2030-06-01"))) == sooner
+    expect listed_orders(studio, 1)
+      == [("mia", terms_of("Spring", "2030-03-05")), ("max", terms_of("Summer", "2030-06-01"))]
     expect studio.ada.send(Server.queue.list()).jobs[0].due == time.Date.parse("2030-03-05")
   })
 }
@@ -195,10 +223,26 @@ test "a marketer sees what each combination lacks and who has it, and orders the
     expect tab.is_visible("That day has already passed.")
     tab.type("Due (optional)", "2027-04-01")
     tab.click("Place order")
-    expect tab.is_visible("Ordered 3 ads. You had already ordered 1 more.")
+    expect tab.is_visible(
+      "Ordered 3 ads. You had already ordered 1 more. 1 due date was brought forward."
+    )
     expect shelf_counts(tab) == ["4", "1", "3", "0"]
     expect table_rows(tab)[0]
       == "#3 | Ready | Dragon | Boss | Install | English | mia Spring | Apr 1"
+  })
+}
+
+test "a marketer is told how many of their dates were brought forward, if any were" with test_tabs {
+  play(() => {
+    studio = open_studio()
+    studio.order(studio.mia, "Dragon Boss Install English", due_on("2030-03-01"))
+    studio.order(studio.mia, "Dragon Boss Install German,Japanese", due_on("2030-03-20"))
+    (day, told) = each(("2030-03-05", " 2 due dates were brought forward."), ("2030-04-01", ""))
+    tab = studio.mia.open_tab("/order")
+    tick_all(tab, "Dragon Boss Install English German Japanese")
+    tab.type("Due (optional)", day)
+    tab.click("Place order")
+    expect tab.is_visible("Ordered 0 ads. You had already ordered 3 more.{told}")
   })
 }
 

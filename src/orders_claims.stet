@@ -1,9 +1,26 @@
 // What the claims in orders.stet mean, in terms of the saved rows. None of this runs.
 part of orders
 
-spec fn has_ordered(db: State, user_id: Str, recipe: Recipe) -> Bool {
+// What someone's order for an ad has to be, once they've asked for it on top of any that they had.
+spec fn combined(had: Order?, asked: Order) -> Order {
+  was = had else return asked
+  Order {
+    campaign: if was.campaign.is_blank() { asked.campaign } else { was.campaign },
+    due: earliest([was.due, asked.due]),
+    at: was.at,
+  }
+}
+
+spec fn has_ordered(
+  before: State,
+  after: State,
+  user_id: Str,
+  recipe: Recipe,
+  asked: Order,
+) -> Bool {
   any number: Int {
-    db.saved_ad(number)?.recipe == recipe and db.saved_order(number, user_id) is not none
+    after.saved_ad(number)?.recipe == recipe
+      and after.saved_order(number, user_id) == combined(before.saved_order(number, user_id), asked)
   }
 }
 
@@ -13,13 +30,18 @@ spec fn is_due_by(db: State, recipe: Recipe, day: time.Date) -> Bool {
   }
 }
 
-// Each order is as it was, unless it's a new one of this user's for an ad that they chose.
-spec fn adds_only(before: State, after: State, user_id: Str, choice: Choice, order: Order) -> Bool {
+// Each order is as it was, unless it's this user's for an ad that they chose.
+spec fn orders_only(
+  before: State,
+  after: State,
+  user_id: Str,
+  choice: Choice,
+  asked: Order,
+) -> Bool {
   every number: Int {
     every owner: Text {
       after.saved_order(number, owner) == before.saved_order(number, owner)
-        or before.saved_order(number, owner) is none
-          and after.saved_order(number, owner) == order
+        or after.saved_order(number, owner) == combined(before.saved_order(number, owner), asked)
           and owner == user_id
           and after.saved_ad(number) is some(ad)
           and choice.includes(ad.recipe)

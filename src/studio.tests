@@ -19,12 +19,7 @@ pub data Studio { ada: TestClient, mia: TestClient, max: TestClient, ids: Map<Te
 //     Gameplay scenes  Boss (wordless and made), Puzzle (wordless, but only planned)
 //     Closing cards    Install (made in English and German), Bonus (not made)
 pub fn open_studio() -> Studio {
-  var studio = Studio {
-    ada: invited("ada", :artist).0,
-    mia: invited("mia", :marketer).0,
-    max: invited("max", :marketer).0,
-  }
-
+  var studio = hire()
   for name in ["English", "German", "Japanese"] { studio.add_language(name) }
   for name in ["Dragon", "Rescue"] { studio.add_piece(:opening, Details { name }) }
   studio.add_piece(:scene, Details { name: "Boss", is_wordless: true })
@@ -32,6 +27,25 @@ pub fn open_studio() -> Studio {
   for name in ["Install", "Bonus"] { studio.add_piece(:closing, Details { name }) }
   for video in ["Dragon English", "Install English", "Install German"] { studio.tick(video) }
   studio
+}
+
+// Its one language is English. The openings Hook and Chase aren't made, and the scene Boss and the
+// closing card Logo are wordless and made.
+pub fn open_tiny_studio() -> Studio {
+  var studio = hire()
+  studio.add_language("English")
+  for name in ["Hook", "Chase"] { studio.add_piece(:opening, Details { name }) }
+  studio.add_piece(:scene, Details { name: "Boss", is_wordless: true })
+  studio.add_piece(:closing, Details { name: "Logo", is_wordless: true })
+  studio
+}
+
+fn hire() -> Studio {
+  Studio {
+    ada: invited("ada", :artist).0,
+    mia: invited("mia", :marketer).0,
+    max: invited("max", :marketer).0,
+  }
 }
 
 pub fn Studio.add_language(edit self, name: Str) {

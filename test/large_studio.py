@@ -13,7 +13,7 @@ studio, ids = Studio(), {}
 
 
 def some_terms(dice):
-    terms = {"campaign": dice.choice(["Spring", "Summer"])}
+    terms = {"campaign": dice.choice(["Spring", "Summer", ""])}
     if dice.random() < 0.3:
         terms["due"] = dice.choice(["2100-12-31", "2101-01-02", "2101-02-01"])
     return terms
@@ -46,11 +46,9 @@ def place(marketer, lists, terms):
     fields = ["openings", "scenes", "closings", "languages"]
     choice = {field: [ids[name] for name in names] for field, names in zip(fields, lists)}
     ads = [studio.ad(recipe) for recipe in itertools.product(*lists)]
-    new_ads = [ad for ad in ads if marketer.name not in ad.orders]
+    told = collections.Counter(field for ad in ads for field in ad.order(marketer.name, terms))
     receipt = marketer.call("orders/place", choice=choice, terms=terms)
-    assert receipt == {"placed": len(new_ads), "repeated": len(ads) - len(new_ads)}, receipt
-    for ad in new_ads:
-        ad.orders[marketer.name] = terms
+    assert receipt == {it: told[it] for it in ["placed", "repeated", "brought_forward"]}, receipt
 
 
 def order_ads(marketers, dice):
@@ -122,7 +120,7 @@ def check_shelf(person, shelf, only_mine):
     for row, ad in zip(board["ads"], ads):
         missing = {name for name, _ in studio.lacks(ad)}
         parts = [{"name": name, "is_missing": name in missing} for name in ad.pieces]
-        campaigns = {terms["campaign"] for terms in ad.orders.values()}
+        campaigns = {terms["campaign"] for terms in ad.orders.values()} - {""}
         assert [row[kind] for kind in KINDS] == parts and row["language"] == ad.language, row
         assert (row["stage"], row.get("due")) == (studio.stage(ad), ad.due()), row
         assert row["marketers"] == ", ".join(sorted(ad.orders)), row

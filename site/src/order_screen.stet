@@ -179,5 +179,7 @@ view Total(count: Int, sizes: List<Int>) {
 fn describe(receipt: Receipt) -> Text {
   placed = "Ordered {receipt.placed.with_noun("ad", "ads")}."
   if receipt.repeated == 0 { return placed }
-  "{placed} You had already ordered {receipt.repeated} more."
+  repeated = "{placed} You had already ordered {receipt.repeated} more."
+  if receipt.brought_forward == 0 { return repeated }
+  "{repeated} {receipt.brought_forward.with_noun("due date was", "due dates were")} brought forward."
 }

@@ -25,6 +25,19 @@ class Ad:
     def due(self):
         return min((terms["due"] for terms in self.orders.values() if "due" in terms), default=None)
 
+    def order(self, marketer, terms):
+        """Returns what to tell the marketer, as some of the receipt's fields."""
+        had = self.orders.get(marketer)
+        if had is None:
+            self.orders[marketer] = terms
+            return ["placed"]
+        kept = {**had, "campaign": had["campaign"] or terms["campaign"]}
+        if terms.get("due", NEVER) < had.get("due", NEVER):
+            self.orders[marketer] = {**kept, "due": terms["due"]}
+            return ["repeated", "brought_forward"]
+        self.orders[marketer] = kept
+        return ["repeated"]
+
 
 class Studio:
     def __init__(self):
