@@ -47,15 +47,20 @@ class Person:
     def __init__(self, name):
         self.name, self.address, self.cookies = name, f"{name.lower()}@example.com", []
 
-    def call(self, export, /, status=200, **arguments):
+    def send(self, export, /, **arguments):
+        """Returns the reply's status and what it says."""
         with contextlib.closing(http.client.HTTPConnection("127.0.0.1", PORT, timeout=60)) as link:
             headers = {"content-type": "application/json", "cookie": "; ".join(self.cookies)}
             link.request("POST", f"/_calls/{export}", json.dumps(arguments), headers)
             reply = link.getresponse()
             body = reply.read()
-        assert reply.status == status, (self.name, export, reply.status, body)
         self.cookies += [value.split(";")[0] for value in reply.headers.get_all("set-cookie", [])]
-        return json.loads(body)
+        return reply.status, json.loads(body)
+
+    def call(self, export, /, status=200, **arguments):
+        answered, body = self.send(export, **arguments)
+        assert answered == status, (self.name, export, answered, body)
+        return body
 
     def sign_in(self):
         self.call("account/sign_in", email=self.address, password=PASSWORD)
