@@ -20,6 +20,19 @@ pub spec fn State.is_wanted(self, number: Int) -> Bool {
   any user_id: Text { @saved_order(number, user_id) is not none }
 }
 
+// It's ready or waiting. If there's an `owner`, they're one of those who have ordered it.
+pub spec fn State.is_open(self, number: Int, owner: Text?) -> Bool {
+  @saved_ad(number) is some(ad) and ad.assembly is none and match owner {
+    some(user_id) => @saved_order(number, user_id) is not none
+    none => @is_wanted(number)
+  }
+}
+
+// How many open ads that person has orders for, or with no `owner`, how many the studio has.
+pub spec fn State.open_count(self, owner: Text?) -> Int {
+  @saved_ads().count(((number, _)) => @is_open(number, owner))
+}
+
 // The earliest date on any of this ad's orders.
 pub spec fn State.first_due(self, number: Int) -> time.Date? {
   claim result is none or any user_id: Text { @saved_order(number, user_id)?.due == result }

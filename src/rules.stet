@@ -45,6 +45,10 @@ pub State is saved_state.Stored {
       proved require if before.has_no_twin_languages() { after.has_no_twin_languages() }
       proved require if before.has_no_twin_pieces() { after.has_no_twin_pieces() }
       proved require if before.has_whole_ads() { after.has_whole_ads() }
+
+      // A guard for these would count every open ad again.
+      proved require keeps_limit(before, after, none, 40_000)
+      proved require every user_id: Text { keeps_limit(before, after, user_id, 10_000) }
     }
   }
 
@@ -107,6 +111,16 @@ fn assembles_once(before: State, after: State) -> Bool {
     earlier = old_ad?.assembly else return after.has_videos_for(ad.recipe)
     earlier.stamp == assembly.stamp
   })
+}
+
+// A change that gives the studio, or `owner`, another open ad leaves them within the limit, unless
+// it's by reopening one. So those who are over it can still do anything else.
+spec fn keeps_limit(before: State, after: State, owner: Text?, limit: Int) -> Bool {
+  after.open_count(owner) <= limit or every number: Int {
+    if after.is_open(number, owner) {
+      before.is_open(number, owner) or before.saved_ad(number)?.assembly is not none
+    }
+  }
 }
 
 // These two only walk their table if a name has been given or changed. They ask less than
