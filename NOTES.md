@@ -2,7 +2,7 @@
 
 ## Open questions for the owner
 1. **Should someone be able to clear the orders of a marketer who has left?** The brief says that one person's cancellation never removes another's order, so nobody can, not even an admin. Those ads go on waiting until they're made, so artists are sent to make videos that nobody may want, and the dates on them still count. The other way is to let an admin cancel a disabled account's orders.
-2. **Should there be a limit on how many ads are open?** There's none. Somewhere past 100,000 open ads, or 60,000 with the longest names, the first screen fails for everyone, and the ranking and the list of pieces can too. A marketer's script can order that many in seconds. The screens come back once those orders are canceled, but only that marketer can cancel them (question 1), and not from the first screen. The other ways are a limit for each marketer, or fetching a page of ads at a time, which would end selecting ads across pages.
+2. **Should the lists of ads be fetched a page at a time?** A tab is fetched whole, so it can still outgrow a request in ways that the limits on open ads don't cover. The Assembled tab has no limit, and nor does reopening. And a shared ad lists each marketer and campaign, so the first screen fails if about 35 people each have 10,000 open ads, with the longest names. Pages would mend those, but would end selecting ads across pages.
 
 ## Rules that must always hold
 
@@ -25,6 +25,11 @@ Anyone can create an account. They're a newcomer, and learn nothing about the st
 - An ad stays wanted for as long as anyone has an order for it.
 - Once an order is accepted, none of its ads is due later than the day that it asked for.
 
+### The limits
+- An ad is open if it's ready or waiting. A shared ad counts once for the studio, and once for each person who has ordered it.
+- No order takes a person above 10,000 open ads, or the studio above 40,000, even when several people order at once.
+- A limit never refuses an order that doesn't raise its count, and never refuses to reopen an ad. A studio that's over one still starts, and loses nothing.
+
 ### Readiness
 - A wordless piece is ready when it's added, unless the artist says that it isn't made. It then has one tick for all languages.
 - A wordless piece that's made is ready in every language, including one that's added later.
@@ -43,6 +48,7 @@ Anyone can create an account. They're a newcomer, and learn nothing about the st
 
 ## Other rules that a user would notice
 - One order can be for up to 500 ads. If any of them can't be ordered, none is.
+- An order that's over a limit on open ads is refused whole, and its draft is kept. The message names the limit, and says how many more ads fit. If it's over both, that's the one with less room.
 - An order that's half made is kept on the marketer's device, for their account, until it's placed or discarded.
 - If you order an ad again, your order keeps the earlier of the two dates, and any date is earlier than none. It keeps its campaign, and takes the new one only if its own was blank. You're told how many ads you had already ordered, and how many of your dates were brought forward, if any. A date is made later on the ad's screen.
 - A due date is optional. A new one is refused once that day has passed in every time zone. An ad is due on the earliest date of its orders, and is late once that has passed where the reader is.

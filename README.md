@@ -18,6 +18,7 @@ Renaming or redoing a piece leaves its ads assembled. So add a new version as a 
 - Only artists and admins change the lists, the ticks and what's assembled.
 - An ad has one piece of each kind and a language, and never loses or swaps one.
 - An ad is only marked as assembled while all three pieces are ready in its language, and can't be marked again unless it's reopened.
+- Nothing but reopening an ad takes a person above 10,000 open ads, or the studio above 40,000, or adds to a count that's over already.
 - Identical ads are one ad. No two languages, and no two pieces of one kind, come to have the same name (src/validity.stet).
 
 **Proved of what the server answers,** from whatever rows are saved (src/rows.stet says what those mean):
@@ -31,7 +32,7 @@ Renaming or redoing a piece leaves its ads assembled. So add a new version as a 
 - Everyone with a role is given the ads and the queue. A newcomer gets one and the same refusal from each of the studio's queries and mutations, whatever is saved (src/secrecy.stet). That covers the 24 that are listed there, and not how long a reply takes.
 
 **Proved of each of today's mutations:**
-- Ordering gives the marketer one order for each combination that they ticked, and for no other. One that they had already keeps the earlier date, and its campaign if it had one, so none of those ads is due later than they asked. Other orders and assembled ads stay as they were, and nothing that's retired is ordered. An order for up to 500 ads is accepted if its parts are on offer and its day hasn't passed.
+- Ordering gives the marketer one order for each combination that they ticked, and for no other. One that they had already keeps the earlier date, and its campaign if it had one, so none of those ads is due later than they asked. Other orders and assembled ads stay as they were, and nothing that's retired is ordered. An order for up to 500 ads is accepted if its parts are on offer, its day hasn't passed and it raises neither count of open ads above its limit.
 - Canceling removes just the caller's orders for the ads that they named, and is accepted if their screen was up to date. Editing an order changes just that one.
 - An artist can mark any ads that lack nothing and aren't assembled, and just those are marked. Reopening an ad, or saying where its video is, changes no other, and is refused if the ad has been assembled again since their screen showed it.
 - An artist can tick or untick any video that a piece needs, and no other tick changes. A piece that's changed to wordless, or back, keeps its languages' ticks.
@@ -42,17 +43,18 @@ Renaming or redoing a piece leaves its ads assembled. So add a new version as a 
 **Where the proofs stop.** They take Stet's word for the store and for who is signed in. They say nothing about a call that panics or runs out of memory. The rules for every mutation are about changes, so the rows that another release saved aren't proved to keep them, and the one about names is only proved of a list that has no two alike already. When two names are alike (src/naming.stet) is only tested, and goes by their letters, so a Cyrillic "о" isn't a Latin "o".
 
 **Checked at run time:**
-- The rules for every mutation are checked again before each change is saved. Those about an ad's parts, identical ads and names are also checked of all the rows, when a release first starts on what another saved. Of names, these checks only ignore case and the spaces at either end.
+- The rules for every mutation are checked again before each change is saved. The limits on open ads are only checked by the mutations that could pass them. The rules about an ad's parts, identical ads and names are also checked of all the rows, when a release first starts on what another saved. Of names, these checks only ignore case and the spaces at either end.
 - Only an admin can set someone else's name. That's checked at each change, and isn't proved.
 
 **Only tested:**
 - That a change is saved whole and once, through lost replies, crashes and several people acting at once, and that a refused one saves nothing.
 - That no request panics, that the other valid requests are accepted, and that an order is refused if it's for over 500 ads, is due on a day that has passed or is edited or canceled from an old screen.
+- The numbers that a marketer is told: how many more ads fit, how many they had already ordered and how many dates were brought forward.
 - The order form's preview, the lists of pieces and languages, and the people, campaigns and places that are shown beside an ad or a video.
 - Accounts, roles and mail. That a visitor learns nothing, and that only admins see email addresses, is tested by comparing every reply in two studios that differ in a secret (src/access.tests). That also covers newcomers, for any export that's added later.
-- The built server as a whole. In test/large_studio.py, four people order 10,000 ads and then change things at once, and its answers are compared with a slow model. In test/long_history.py, every query still answers beside 400,000 ads that are canceled or assembled.
+- The built server as a whole. In test/large_studio.py, four people order 10,000 ads and then change things at once, and its answers are compared with a slow model. In test/full_studio.py, people order up to each limit, alone and at once, and the screens answer with 40,000 waiting ads and the longest names. In test/long_history.py, every query still answers beside 400,000 ads that are canceled or assembled.
 
-Nothing about the page is proved. It fetches all the ads on a tab at once, which took under a second for 10,000 and two seconds for 100,000. Far more than that on one tab, or waiting, is too much for a request (NOTES.md, question 2).
+Nothing about the page is proved. It fetches all the ads on a tab at once, which took under a second for 40,000. Far more than that on one tab is too much for a request (NOTES.md, question 2). An order counts the open ads by reading every order that hasn't been canceled, which took 0.04 s for 40,000 and 0.24 s for 400,000, and other changes wait meanwhile.
 
 ## Finding your way
 - src/ is the server. Begin with state.stet for the data, rules.stet for how it may change, and access.stet for who may see it. A file whose name ends in _claims says what a module's claims mean. The tests are beside the code, and most start from the small studio in studio.tests.

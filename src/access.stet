@@ -107,6 +107,31 @@ pub fn State.orders_for(self, _viewer: Viewer, number: Int) -> Map<Text, Order> 
   found
 }
 
+// How many open ads `owner` has orders for, or with none, how many the studio has. This goes by the
+// orders, so canceled ads cost it nothing.
+pub fn State.count_open(self, _viewer: Viewer, owner: Text?) -> Size {
+  claim result == @open_count(owner)
+
+  var open = Set<Int>()
+  for row in @orders.all() {
+    invariant every number in open { @is_open(number, owner) }
+    invariant every number: Int {
+      every user_id: Text {
+        if @saved_order(number, user_id) is not none and (owner else user_id) == user_id {
+          _rest.rows_left().has((number, user_id)) or open.has(number) == @is_open(number, owner)
+        }
+      }
+    }
+
+    (number, user_id) = row.key()
+    if owner is some(id) and id != user_id { continue }
+    if @ads.read(number, ad => ad.assembly is none) == true { open.add(number) }
+  }
+
+  proof counts_the_open(self, owner, open.keys())
+  open.size
+}
+
 // The rest take the order's owner from the Viewer, so they can't reach anyone else's.
 pub fn State.own_order(self, viewer: Viewer, number: Int) -> Order? {
   @orders.get((number, viewer.id))

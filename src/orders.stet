@@ -6,9 +6,12 @@ import time
 import server/backend { Now, User }
 import ../share/kinds { Kind }
 import ../share/limits { max_ads_at_once }
+import ./capacity { check_order_fits, order_fits }
 import ./recipe { Choice, Recipe }
 import ./roles
-import ./state { as_marketer, as_viewer, Campaign, earliest, Order, State, Viewer }
+import ./state {
+  as_marketer, as_viewer, Campaign, count_shows_openings, earliest, Order, State, Viewer,
+}
 
 pub data Terms { campaign: Campaign = "", due: time.Date? = none }
 
@@ -30,8 +33,13 @@ export mutation place(
 ) -> Receipt {
   spec order = Order { campaign: terms.campaign, due: terms.due, at: now }
 
+  spec is_sound = roles.with_rank(user.role).may(:order)
+    and 1 <= choice.size() <= 500
+    and all_are_on_offer(old db, choice)
+    and (terms.due is none or terms.due is some(day) and day >= time.date(now - 12h))
+
   // They get every ad that they chose, and no other. No other order, and no earlier ad, is touched.
-  claim if succeeds {
+  claim if succeeds or is_sound {
     every recipe: Recipe {
       if choice.includes(recipe) { has_ordered(old db, db, user.id, recipe, order) }
     }
@@ -44,19 +52,15 @@ export mutation place(
     }
   }
 
-  claim if succeeds { orders_only(old db, db, user.id, choice, order) }
+  claim if succeeds or is_sound { orders_only(old db, db, user.id, choice, order) }
 
-  claim if succeeds { keeps_every_ad(old db, db) and db.has_same_lists(old db) }
+  claim if succeeds or is_sound { keeps_every_ad(old db, db) and db.has_same_lists(old db) }
   claim if succeeds { db.order_count() == (old db).order_count() + result.placed }
 
-  // Nothing that's retired is ordered, and a marketer's sound order isn't refused.
+  // Nothing that's retired is ordered. A sound order is refused just if the rows that it would save
+  // raise a count above its limit.
   claim if succeeds { all_are_on_offer(old db, choice) }
-  claim if roles.with_rank(user.role).may(:order)
-      and 1 <= choice.size() <= 500
-      and all_are_on_offer(old db, choice)
-      and (terms.due is none or terms.due is some(day) and day >= time.date(now - 12h)) {
-    succeeds
-  }
+  claim if succeeds or is_sound { succeeds == order_fits(old db, db, user.id) }
 
   marketer = as_marketer(user)
   recipes = recipes_of(choice)
@@ -74,6 +78,7 @@ export mutation place(
   }
 
   check_not_past(terms.due, now)
+  original = copy db
   var receipt = Receipt {}
   for done, recipe in recipes {
     invariant every i in 0..done {
@@ -96,6 +101,9 @@ export mutation place(
     }
   }
 
+  check_order_fits(original, db, marketer)
+  proof count_shows_openings(original, db, none)
+  proof count_shows_openings(original, db, user.id)
   receipt
 }
 

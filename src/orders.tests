@@ -186,7 +186,7 @@ test "an edit of an order from an old screen doesn't undo a newer one" {
 
 // ## Through the page
 
-fn tick_all(tab: BrowserTab, names: Str) {
+pub fn tick_all(tab: BrowserTab, names: Str) {
   for name in names.split(' ') { tab.click(name) }
 }
 

@@ -18,6 +18,9 @@ import ./state { database }
 pub fn config() -> http.Config {
   http.Config {
     logged_params: ["id"],  // The log shows each mutation's id, so it mustn't be a secret.
+
+    // A full studio's ranking can have 120,000 videos, which with long names is past the default.
+    memory: 512 << 20,
   }
 }
 

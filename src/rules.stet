@@ -48,7 +48,9 @@ pub State is saved_state.Stored {
 
       // A guard for these would count every open ad again.
       proved require keeps_limit(before, after, none, 40_000)
-      proved require every user_id: Text { keeps_limit(before, after, user_id, 10_000) }
+      proved require if before.has_an_ad_for_each_order() {
+        every user_id: Text { keeps_limit(before, after, user_id, 10_000) }
+      }
     }
   }
 

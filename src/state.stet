@@ -1,6 +1,7 @@
 // What the server saves. Rows are held in memory, and each change is synced to a log on disk before
 // the reply is sent. access.stet says who may see the rows, and rules.stet how they may change.
 part access
+part counting
 part rows
 part rules
 part validity

@@ -1,22 +1,160 @@
 #!/usr/bin/env python3
-"""Fills the built server with as many open ads as it will take, and checks that its screens answer."""
-import itertools
-from support.server import ADMIN, Person, server
+"""Fills the built server with as many open ads as it will take, with the longest names allowed. It
+tries each limit at its edge, alone and with several people at once, and checks that the screens
+answer. Each part has a studio of its own."""
+import contextlib, itertools, tempfile, time
+from concurrent.futures import ThreadPoolExecutor
+from support.server import ADMIN, Person, mail_relay, server
 
-admin = Person("Admin")
+OWN_LIMIT = "One person can have orders for at most 10,000 open ads."
+STUDIO_LIMIT = "The studio can have at most 40,000 open ads."
 
 
-def add_piece(kind, n):
-    return admin.call("pieces/add", kind=kind, details={"name": f"{kind} {n}"})
+def longest(n, size=60):
+    return chr(0x1F600 + n // 64) + chr(0x1F600 + n % 64) + "🐉" * (size - 2)
 
 
-with server(ADMIN):
-    admin.sign_in()
-    languages = [admin.call("languages/add", name=f"Language {n}") for n in range(20)]
-    openings, scenes, closings = (
-        [add_piece(kind, n) for n in range(count)]
-        for kind, count in [("opening", 20), ("scene", 16), ("closing", 25)])
-    for opening, scene in itertools.product(openings, scenes):
-        choice = {"openings": [opening], "scenes": [scene], "closings": closings, "languages": languages}
-        admin.send("orders/place", choice=choice, terms={})
-    assert admin.call("queue/list")["waiting_ads"] == 10_000
+class Studio:
+    """Its ads come in batches of 500, which are 25 closing cards in 20 languages."""
+
+    def __init__(self, is_wordless, marketers):
+        self.admin = Person("Admin").sign_in()
+        self.artist = self.admin.invite("Ada", "artist")
+        self.marketers = [self.admin.invite(f"M{n}", "marketer", shown_as=longest(n, 100))
+                          for n in range(marketers)]
+        self.languages = [self.artist.call("languages/add", name=longest(n)) for n in range(20)]
+        openings, scenes, self.closings = (
+            [self.artist.call("pieces/add", kind=kind,
+                              details={"name": longest(n), "is_wordless": is_wordless})
+             for n in range(count)]
+            for kind, count in [("opening", 20), ("scene", 16), ("closing", 25)])
+        self.batches = list(itertools.product(openings, scenes))
+
+    def order(self, marketer, batch, count=500, **terms):
+        """Orders 1 ad of a batch, or a multiple of 20. Returns the receipt, or why it was refused."""
+        opening, scene = self.batches[batch]
+        choice = {"openings": [opening], "scenes": [scene], "languages": self.languages[:count],
+                  "closings": self.closings[:max(1, count // 20)]}
+        status, body = marketer.send(
+            "orders/place", choice=choice, terms={"campaign": longest(batch), **terms})
+        assert status in (200, 400), (status, body)
+        return body if status == 200 else body["message"]
+
+    def fill(self, marketer, batches):
+        for batch in batches:
+            assert self.order(marketer, batch) == receipt(500)
+
+    def open_ads(self, marketer=None):
+        board = (marketer or self.artist).call("ads/board", shelf="assembled", only_mine=bool(marketer))
+        return dict(board["counts"])["open"]
+
+    def check_screens(self, waiting, pieces=61):
+        start = time.monotonic()
+        assert len(self.artist.call("ads/board", shelf="open", only_mine=False)["ads"]) == waiting
+        queue = self.artist.call("queue/list")
+        assert queue["waiting_ads"] == waiting
+        assert self.artist.call("queue/next_step") == {"make": queue["jobs"][0]}
+        assert len(self.artist.call("pieces/list")) == pieces
+        print(f"The screens took {time.monotonic() - start:.2f} s with {waiting} waiting ads.")
+
+
+@contextlib.contextmanager
+def new_studio(is_wordless=False, marketers=1):
+    with tempfile.TemporaryDirectory(dir=".") as data, mail_relay() as mail:
+        with server({**ADMIN, **mail, "DATA": data}):
+            yield Studio(is_wordless, marketers)
+
+
+def receipt(placed, repeated=0, brought_forward=0):
+    return {"placed": placed, "repeated": repeated, "brought_forward": brought_forward}
+
+
+def at_once(calls):
+    with ThreadPoolExecutor(len(calls)) as pool:
+        return list(pool.map(lambda call: call(), calls))
+
+
+def one_marketer_keeps_ordering():
+    with new_studio() as studio:
+        [mia] = studio.marketers
+        with ThreadPoolExecutor(8) as pool:
+            answers = list(pool.map(lambda batch: studio.order(mia, batch), range(320)))
+        assert answers.count(receipt(500)) == 20
+        assert answers.count(f"{OWN_LIMIT} No more ads fit.") == 300
+        studio.check_screens(waiting=10_000)
+
+
+def one_marketer_reaches_her_limit():
+    with new_studio(is_wordless=True) as studio:
+        [mia], artist = studio.marketers, studio.artist
+        studio.fill(mia, range(19))
+        assert studio.order(mia, 19, 100) == receipt(100)
+        assert studio.order(mia, 20) == f"{OWN_LIMIT} 400 more ads fit."
+        assert studio.open_ads(mia) == 9_600
+        artist.call("ads/sheet", status=404, number=9_601)
+        assert studio.order(mia, 20, 400, due="2100-03-20") == receipt(400)
+        assert studio.order(mia, 20, 1, due="2100-03-05") == receipt(0, 1, brought_forward=1)
+        assert studio.order(mia, 21, 1) == f"{OWN_LIMIT} No more ads fit."
+
+        artist.call("assembly/mark", numbers=[1])
+        assert studio.order(mia, 21, 20) == f"{OWN_LIMIT} 1 more ad fits."
+        assert studio.order(mia, 21, 1) == receipt(1)
+        artist.call("assembly/take_back", seen=artist.call("ads/sheet", number=1)["assembled"])
+        assert studio.open_ads(mia) == 10_001
+
+        # She's over the limit, which only stops an order that would take her further.
+        assert studio.order(mia, 22, 1) == f"{OWN_LIMIT} No more ads fit."
+        assert studio.order(mia, 0, due="2100-03-05") == receipt(0, 500, brought_forward=500)
+        assert studio.order(studio.admin, 22, 1) == receipt(1)
+        assert studio.order(mia, 22, 1) == f"{OWN_LIMIT} No more ads fit."
+        artist.call("assembly/mark", numbers=[10_002])
+        assert studio.order(mia, 22, 1) == receipt(1)
+
+
+def several_order_the_last_ads_at_once():
+    with new_studio(marketers=8) as studio:
+        for n, marketer in enumerate(studio.marketers):
+            studio.fill(marketer, range(n, 78, 8))
+        answers = at_once([lambda n=n, it=it: studio.order(it, 100 + n, 400)
+                           for n, it in enumerate(studio.marketers)])
+        assert answers.count(receipt(400)) == 2
+        assert answers.count(f"{STUDIO_LIMIT} 200 more ads fit.") == 6
+        assert studio.open_ads() == 39_800
+
+        # An order that's over both limits is told of the one that leaves less room.
+        studio.fill(studio.admin, range(19))
+        assert studio.order(studio.admin, 19, 200) == receipt(200)
+        assert studio.order(studio.admin, 200) == f"{STUDIO_LIMIT} 200 more ads fit."
+        assert studio.order(studio.admin, 20, 200) == receipt(200)
+        assert studio.order(studio.admin, 200) == f"{OWN_LIMIT} 100 more ads fit."
+
+
+def the_studio_is_full():
+    with new_studio(marketers=5) as studio:
+        *four, fifth = studio.marketers
+        for n, marketer in enumerate(four):
+            studio.fill(marketer, range(20 * n, 20 * n + 20))
+        studio.check_screens(waiting=40_000)
+        assert studio.order(fifth, 80, 1) == f"{STUDIO_LIMIT} No more ads fit."
+        assert studio.order(fifth, 79, 1) == receipt(1)
+
+
+def no_two_ads_share_a_video():
+    """This gives the longest ranking that the limits allow."""
+    with new_studio(marketers=4) as studio:
+        artist = studio.artist
+        languages = [artist.call("languages/add", name=longest(100 + n)) for n in range(500)]
+        for n in range(80):
+            details = {"name": longest(100 + n)}
+            choice = {f"{kind}s": [artist.call("pieces/add", kind=kind, details=details)]
+                      for kind in ["opening", "scene", "closing"]}
+            studio.marketers[n % 4].call("orders/place", choice={**choice, "languages": languages},
+                                         terms={"campaign": longest(n), "due": "2100-01-01"})
+        studio.check_screens(waiting=40_000, pieces=301)
+
+
+one_marketer_keeps_ordering()
+one_marketer_reaches_her_limit()
+several_order_the_last_ads_at_once()
+the_studio_is_full()
+no_two_ads_share_a_video()

@@ -22,6 +22,10 @@ def server(settings):
 
 class Relay(socketserver.StreamRequestHandler):
     def handle(self):
+        with contextlib.suppress(ConnectionResetError):  # The server may stop before it says QUIT.
+            self.take_mail()
+
+    def take_mail(self):
         self.wfile.write(b"220 relay\r\n")
         for command in self.rfile:
             if command.startswith(b"DATA"):
@@ -66,9 +70,9 @@ class Person:
         self.call("account/sign_in", email=self.address, password=PASSWORD)
         return self
 
-    def invite(self, name, role):
+    def invite(self, name, role, shown_as=None):
         guest = Person(name)
-        self.call("people/invite", name=name, email=guest.address, role=role)
+        self.call("people/invite", name=shown_as or name, email=guest.address, role=role)
         code = re.search(r"#(\S+)", inbox.get(timeout=60))[1]
         guest.call("reset/set_password", code=code, password=PASSWORD)
         return guest.sign_in()

@@ -1,0 +1,47 @@
+// The limits on open ads, without which the list of ads and the ranking would outgrow a request.
+// A change is made first and judged afterwards, since nothing is saved if it's refused.
+import calls
+import ./state { State, Viewer }
+
+const max_open_per_person = 10_000
+const max_open_in_studio = 40_000
+
+// Refuses an order that has raised either count above its limit.
+pub fn check_order_fits(before: State, after: State, marketer: Viewer) {
+  claim succeeds == order_fits(before, after, marketer.id)
+
+  own_room = room_if_over(before, after, marketer, marketer.id, max_open_per_person)
+  studio_room = room_if_over(before, after, marketer, none, max_open_in_studio)
+
+  // If it's over both, they're told of the one that leaves less room.
+  if own_room is some(room) and room <= (studio_room else room) {
+    limit = max_open_per_person.with_commas()
+    fail calls.invalid("One person can have orders for at most {limit} open ads. {fitting(room)}")
+  }
+
+  if studio_room is some(room) {
+    limit = max_open_in_studio.with_commas()
+    fail calls.invalid("The studio can have at most {limit} open ads. {fitting(room)}")
+  }
+}
+
+// Neither count has been raised above its limit.
+pub spec fn order_fits(before: State, after: State, user_id: Str) -> Bool {
+  after.open_count(user_id) <= max(10_000, before.open_count(user_id))
+    and after.open_count(none) <= max(40_000, before.open_count(none))
+}
+
+fn fitting(room: Int) -> Text {
+  if room == 0 { "No more ads fit." } else { "{room.with_noun("more ad fits", "more ads fit")}." }
+}
+
+// If the change has raised the count above the limit, this is how many more ads would have fitted.
+fn room_if_over(before: State, after: State, viewer: Viewer, owner: Text?, limit: Size) -> Int? {
+  spec was = before.open_count(owner)
+  claim result == if after.open_count(owner) > max(limit, was) { max(0, limit - was) } else { none }
+
+  count = after.count_open(viewer, owner)
+  if count <= limit { return none }
+  earlier = before.count_open(viewer, owner)
+  if count <= earlier { none } else { max(0, limit - earlier) }
+}

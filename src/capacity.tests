@@ -1,0 +1,34 @@
+// test/full_studio.py tries both limits at their edges, on the built server.
+import test_tabs
+import server/scenarios
+import ./main { play }
+import ./orders { tick_all }
+import ./pieces { Details }
+import ./studio { open_tiny_studio }
+
+fn numbered(letter: Str, count: Size) -> List<Text> { List.filled_by(count, n => "{letter}{n}") }
+
+test "an order that's over a limit says so, and its draft is kept" with scenarios, test_tabs {
+  set_time_limit(2m)
+  play(() => {
+    var studio = open_tiny_studio()
+    (scenes, closings, spoken) = (numbered("S", 20), numbered("C", 25), numbered("L", 20))
+    for name in scenes { studio.add_piece(:scene, Details { name }) }
+    for name in closings { studio.add_piece(:closing, Details { name }) }
+    for name in spoken { studio.add_language(name) }
+    for scene in scenes {
+      studio.order(studio.mia, "Hook {scene} {closings.join(",")} {spoken.join(",")}")
+    }
+
+    tab = studio.mia.open_tab("/order")
+    tick_all(tab, "Chase Boss Logo English")
+    tab.type("Campaign (optional)", "Spring")
+    tab.click("Place order")
+    expect tab.is_visible(
+      "One person can have orders for at most 10,000 open ads. No more ads fit."
+    )
+    tab.reload()
+    expect tab.is_checked("Chase") and tab.is_visible("1 ad")
+    expect tab.value("Campaign (optional)") == "Spring"
+  })
+}
