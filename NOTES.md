@@ -1,8 +1,7 @@
 # Notes
 
 ## Open questions for the owner
-1. **Should someone be able to clear the orders of a marketer who has left?** The brief says that one person's cancellation never removes another's order, so nobody can, not even an admin. Those ads go on waiting until they're made, so artists are sent to make videos that nobody may want, and the dates on them still count. The other way is to let an admin cancel a disabled account's orders.
-2. **Should the lists of ads be fetched a page at a time?** A tab is fetched whole, so it can still outgrow a request in ways that the limits on open ads don't cover. The Assembled tab has no limit, and nor does reopening. And a shared ad lists each marketer and campaign, so the first screen fails if about 35 people each have 10,000 open ads, with the longest names. Pages would mend those, but would end selecting ads across pages.
+1. **Should the lists of ads be fetched a page at a time?** A tab is fetched whole, so it can still outgrow a request in ways that the limits on open ads don't cover. The Assembled tab has no limit, and nor does reopening. And a shared ad lists each marketer and campaign, so the first screen fails if about 35 people each have 10,000 open ads, with the longest names. Pages would mend those, but would end selecting ads across pages.
 
 ## Rules that must always hold
 
@@ -15,6 +14,7 @@
 | Keep the pieces and languages, and tick off what's made | | | yes | yes |
 | Mark an ad as assembled, or take that back | | | yes | yes |
 | See email addresses, invite people, give roles and disable accounts | | | | yes |
+| Set a disabled account's orders aside, or bring them back | | | | yes |
 
 Anyone can create an account. They're a newcomer, and learn nothing about the studio's work, until an admin gives them a role.
 
@@ -22,8 +22,14 @@ Anyone can create an account. They're a newcomer, and learn nothing about the st
 - An ad is one opening, one gameplay scene, one closing card and one language, all from the studio's lists. What an ad is made of never changes.
 - Identical ads are one ad, however many people order it. It's listed once, counted once and assembled once.
 - Nobody can place, change or cancel someone else's order.
-- An ad stays wanted for as long as anyone has an order for it.
+- An ad stays wanted for as long as anyone has an order for it that isn't set aside.
 - Once an order is accepted, none of its ads is due later than the day that it asked for.
+
+### Orders that are set aside
+- Only an admin can set orders aside or bring them back, and neither removes or changes any order.
+- It's all of one account's orders or none, and only a disabled account's can be set aside. Disabling alone changes no ad.
+- They count for nothing, and only People shows that they exist: not the tabs, counts, due dates, marketers, campaigns, spreadsheet, order form, ranking or limits.
+- Enabling the account brings them back. Either way of bringing them back is refused, and changes nothing, if it would raise the studio's open ads above the limit.
 
 ### The limits
 - An ad is open if it's ready or waiting. A shared ad counts once for the studio, and once for each person who has ordered it.
@@ -53,7 +59,9 @@ Anyone can create an account. They're a newcomer, and learn nothing about the st
 - If you order an ad again, your order keeps the earlier of the two dates, and any date is earlier than none. It keeps its campaign, and takes the new one only if its own was blank. You're told how many ads you had already ordered, and how many of your dates were brought forward, if any. A date is made later on the ad's screen.
 - A due date is optional. A new one is refused once that day has passed in every time zone. An ad is due on the earliest date of its orders, and is late once that has passed where the reader is.
 - Videos with the same score are ranked by how many waiting ads need them, then by the earliest due date, and then by their most urgent ad's number.
-- An ad keeps its number for good. When its last order is canceled it leaves the lists, unless it's assembled, and a new order brings it back.
+- An ad keeps its number for good. When its last order is canceled or set aside it leaves the lists, unless it's assembled, and a new order brings it back.
+- Before an admin sets orders aside, they're told how many open ads will leave the lists, and confirm it. If that number has changed by then, it's refused, and they can ask again.
+- Orders that are brought back are exactly as they were, even if their dates have passed, their pieces are retired or their owner is over 10,000.
 - An assembled ad stays assembled, even if a piece is later unticked, until an artist reopens it. Reopening forgets where its video was.
 - A canceled ad can still be marked as assembled, in case the work was already done.
 - If several ads are marked as assembled at once and one is refused, none is marked.

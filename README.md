@@ -54,7 +54,7 @@ Renaming or redoing a piece leaves its ads assembled. So add a new version as a 
 - Accounts, roles and mail. That a visitor learns nothing, and that only admins see email addresses, is tested by comparing every reply in two studios that differ in a secret (src/access.tests). That also covers newcomers, for any export that's added later.
 - The built server as a whole. In test/large_studio.py, four people order 10,000 ads and then change things at once, and its answers are compared with a slow model. In test/full_studio.py, people order up to each limit, alone and at once, and the screens answer with 40,000 waiting ads and the longest names. In test/long_history.py, every query still answers beside 400,000 ads that are canceled or assembled.
 
-Nothing about the page is proved. It fetches all the ads on a tab at once, which took under a second for 40,000. Far more than that on one tab is too much for a request (NOTES.md, question 2). An order counts the open ads by reading every order that hasn't been canceled, which took 0.04 s for 40,000 and 0.24 s for 400,000, and other changes wait meanwhile.
+Nothing about the page is proved. It fetches all the ads on a tab at once, which took under a second for 40,000. Far more than that on one tab is too much for a request (NOTES.md, question 1). An order counts the open ads by reading every order that hasn't been canceled, which took 0.04 s for 40,000 and 0.24 s for 400,000, and other changes wait meanwhile.
 
 ## Finding your way
 - src/ is the server. Begin with state.stet for the data, rules.stet for how it may change, and access.stet for who may see it. A file whose name ends in _claims says what a module's claims mean. The tests are beside the code, and most start from the small studio in studio.tests.
