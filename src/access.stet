@@ -34,6 +34,8 @@ pub fn as_marketer(user: User) -> Viewer {
   viewer
 }
 
+pub fn as_admin(staff: Staff) -> Viewer { Viewer { id: staff.id, role: :admin } }
+
 // ## Languages
 
 // By id, in the order that they were added.
@@ -90,18 +92,22 @@ pub fn State.put_ad(edit self, number: Int, take ad: Ad) { @ads.put(number, ad) 
 
 // ## Orders
 
-// Everyone in the studio may see who has ordered an ad. The result is by user id.
+// Everyone in the studio may see who has ordered an ad. The result is by user id, and leaves out
+// the orders that are set aside.
 pub fn State.orders_for(self, _viewer: Viewer, number: Int) -> Map<Text, Order> {
-  claim every user_id: Text { result.get(user_id) == @saved_order(number, user_id) }
+  claim every user_id: Text { result.get(user_id) == @counted_order(number, user_id) }
 
   var found = Map<Text, Order>()
   for row in @orders.all().under(number) {
     invariant every user_id: Text {
       _rest.rows_left().has((number, user_id))
-        or found.get(user_id) == @saved_order(number, user_id)
+        or found.get(user_id) == @counted_order(number, user_id)
     }
 
-    found[row.key().1] = row.value()
+    invariant every user_id, _ in found { not @is_set_aside(user_id) }
+
+    (_, owner) = row.key()
+    if not @set_aside.has(owner) { found[owner] = row.value() }
   }
 
   found
@@ -117,19 +123,30 @@ pub fn State.count_open(self, _viewer: Viewer, owner: Text?) -> Size {
     invariant every number in open { @is_open(number, owner) }
     invariant every number: Int {
       every user_id: Text {
-        if @saved_order(number, user_id) is not none and (owner else user_id) == user_id {
+        if @saved_order(number, user_id) is not none and @counts_for(owner, user_id) {
           _rest.rows_left().has((number, user_id)) or open.has(number) == @is_open(number, owner)
         }
       }
     }
 
     (number, user_id) = row.key()
-    if owner is some(id) and id != user_id { continue }
+    if not @counts_for(owner, user_id) { continue }
     if @ads.read(number, ad => ad.assembly is none) == true { open.add(number) }
   }
 
   proof counts_the_open(self, owner, open.keys())
   open.size
+}
+
+// Whether this user's orders go toward the count of `owner`, or with none, the studio's.
+fn State.counts_for(self, owner: Text?, user_id: Str) -> Bool {
+  if owner is some(id) { id == user_id } else { not @set_aside.has(user_id) }
+}
+
+pub fn State.has_set_aside(self, _viewer: Viewer, user_id: Str) -> Bool { @set_aside.has(user_id) }
+
+pub fn State.put_set_aside(edit self, user_id: Str, is_set_aside: Bool) {
+  if is_set_aside { @set_aside.put(user_id, ()) } else { @set_aside.remove(user_id) }
 }
 
 // The rest take the order's owner from the Viewer, so they can't reach anyone else's.

@@ -1,4 +1,4 @@
-import calls { Edit }
+import calls { Edit, Seen }
 import server/access_test { Customer }
 import server/request_search
 import server/scenarios { TestClient, anonymous }
@@ -84,6 +84,8 @@ fn set_up_users(name: Str) -> Customer {
   (marketer, _) = invited("marketer-{name}", :marketer)
   (leaver, leaver_id) = invited("left-{name}", :admin)
   admin.send(Server.people.set_disabled(leaver_id, true))
+  admin.send(Server.people.set_aside(Seen.of(admin.send(Server.people.departure(leaver_id)))))
+  admin.send(Server.people.bring_back(leaver_id))
   admin.send(Server.people.invite("Unwanted", "unwanted-{name}@example.com", :artist))
   admin.send(Server.people.withdraw(id_of(admin, "unwanted-{name}")))
   choice = add_parts(artist, name)

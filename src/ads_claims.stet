@@ -23,7 +23,7 @@ spec fn is_listed(
     :assembled => stage is :assembled
   }
 
-  is_on_shelf and (not only_mine or db.saved_order(number, user_id) is not none)
+  is_on_shelf and (not only_mine or db.counted_order(number, user_id) is not none)
 }
 
 // It shows the saved ad's stage, and names each of its pieces and says whether that's missing.
@@ -39,7 +39,7 @@ spec fn Ad.is_of(self, db: State) -> Bool {
 
 // The page sends `own_order` back to change or cancel it, so it has to be theirs for this ad.
 spec fn Ad.has_order_of(self, db: State, user_id: Str) -> Bool {
-  order = db.saved_order(@number, user_id) else return @own_order is none
+  order = db.counted_order(@number, user_id) else return @own_order is none
   @own_order
     == OwnOrder { number: @number, terms: Terms { campaign: order.campaign, due: order.due } }
 }

@@ -25,6 +25,17 @@ pub fn check_order_fits(before: State, after: State, marketer: Viewer) {
   }
 }
 
+// Refuses to bring orders back if that has raised the studio's count above its limit.
+pub fn check_return_fits(before: State, after: State, admin: Viewer) {
+  claim succeeds == (after.open_count(none) <= max(40_000, before.open_count(none)))
+
+  if room_if_over(before, after, admin, none, max_open_in_studio) is none { return }
+  (count, limit) = (after.count_open(admin, none).with_commas(), max_open_in_studio.with_commas())
+  fail calls.invalid(
+    "Bringing their orders back would make {count} open ads, and the studio can have at most {limit}."
+  )
+}
+
 // Neither count has been raised above its limit.
 pub spec fn order_fits(before: State, after: State, user_id: Str) -> Bool {
   after.open_count(user_id) <= max(10_000, before.open_count(user_id))

@@ -34,6 +34,7 @@ export mutation place(
   spec order = Order { campaign: terms.campaign, due: terms.due, at: now }
 
   spec is_sound = roles.with_rank(user.role).may(:order)
+    and not (old db).is_set_aside(user.id)
     and 1 <= choice.size() <= 500
     and all_are_on_offer(old db, choice)
     and (terms.due is none or terms.due is some(day) and day >= time.date(now - 12h))
@@ -55,6 +56,7 @@ export mutation place(
   claim if succeeds or is_sound { orders_only(old db, db, user.id, choice, order) }
 
   claim if succeeds or is_sound { keeps_every_ad(old db, db) and db.has_same_lists(old db) }
+  claim db.sets_same_aside(old db)
   claim if succeeds { db.order_count() == (old db).order_count() + result.placed }
 
   // Nothing that's retired is ordered. A sound order is refused just if the rows that it would save
@@ -63,6 +65,12 @@ export mutation place(
   claim if succeeds or is_sound { succeeds == order_fits(old db, db, user.id) }
 
   marketer = as_marketer(user)
+
+  // Such an account is disabled, but if it ever got here, its order would be accepted and ignored.
+  if db.has_set_aside(marketer, user.id) {
+    fail calls.forbidden("Your orders are set aside. An admin can bring them back.")
+  }
+
   recipes = recipes_of(choice)
   prove if choice.size() > 0 {
     recipes.has(Recipe {
@@ -137,7 +145,7 @@ export mutation change(
     }
   }
 
-  claim db.has_same_lists(old db) and db.has_same_ads(old db)
+  claim db.has_same_lists(old db) and db.has_same_ads(old db) and db.sets_same_aside(old db)
 
   viewer = as_viewer(user)
   saved = db.own_order(viewer, number) else fail calls.not_found("You have no order for that ad.")
@@ -160,7 +168,7 @@ export mutation cancel(user: User, edit db: State, seen: Seen<List<OwnOrder>>) {
     }
   }
 
-  claim db.has_same_lists(old db) and db.has_same_ads(old db)
+  claim db.has_same_lists(old db) and db.has_same_ads(old db) and db.sets_same_aside(old db)
 
   // It isn't refused if their screen was up to date.
   claim if roles.with_rank(user.role) != :newcomer and every shown in seen.value {

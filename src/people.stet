@@ -3,6 +3,7 @@
 //
 // Nothing here sets a password or an address, since whoever can do that can sign in as anyone, and
 // read what's private to them. People choose their own passwords, by a link that's mailed to them.
+import calls { Seen }
 import fields
 import server/backend { After, Staff, Tx }
 import server/members
@@ -10,9 +11,10 @@ import server/password_reset
 import ./account
 import ./account { UserName }
 import ./account_mail
+import ./capacity { check_return_fits }
 import ./roles
 import ./roles { Role }
-import ./state { database, State }
+import ./state { as_admin, count_shows_openings, database, State, Viewer }
 
 // If the role went to whoever joined first, a stranger could take over a new server. If no admin
 // can sign in, a new ADMIN_EMAIL adds another, who can then disable the old ones.
@@ -33,6 +35,7 @@ pub data Person {
   role: Role,
   is_invited: Bool,
   is_disabled: Bool,
+  has_orders_set_aside: Bool,
   may_change: Bool,
 }
 
@@ -46,6 +49,7 @@ export query list(staff: Staff) -> List<Person> {
     role: roles.with_rank(member.role),
     is_invited: member.invited,
     is_disabled: member.disabled,
+    has_orders_set_aside: database.state().has_set_aside(as_admin(staff), member.id),
     may_change: member.id != staff.id,
   })
 }
@@ -72,23 +76,85 @@ Invitation is backend.Change {
 export mutation withdraw(staff: Staff, edit db: State, edit tx: Tx, id: Text) {
   members.withdraw_invitation(edit tx, id, members.as_staff(staff), database)
   db.names.remove(id)
+  bring_back(staff, edit db, id)  // They have no orders, so this only removes their row.
 }
 
 export mutation set_role(staff: Staff, edit _db: State, edit tx: Tx, id: Text, role: Role) {
   members.set_role(edit tx, id, role.rank(), members.as_staff(staff), database)
 }
 
-// For someone who has left. They're signed out and can't sign in, and their rows stay.
+// For someone who has left. They're signed out and can't sign in, and their orders go on
+// counting. Enabling them brings back any that were set aside.
 export mutation set_disabled(
   staff: Staff,
-  edit _db: State,
+  edit db: State,
   edit tx: Tx,
   id: Text,
   is_disabled: Bool,
 ) {
+  claim if is_disabled { identical(db, old db) }
+  claim if succeeds and not is_disabled { not db.is_set_aside(id) }
+  claim db.differs_only_in_setting_aside(old db, id)
+
   if is_disabled {
     members.disable(edit tx, id, members.as_staff(staff), database)
   } else {
     members.enable(edit tx, id, members.as_staff(staff), database)
+    bring_back(staff, edit db, id)
   }
+}
+
+// ## The orders of someone who has left
+
+// `leaving_ads` is how many open ads would leave the lists if this person's orders were set aside.
+pub data Departure { id: Text, leaving_ads: Int }
+
+export query departure(staff: Staff, db: State, id: Text) -> Departure {
+  var after = copy db
+
+  // allow(lost-edit): This only asks what would happen.
+  after.put_set_aside(id, true)
+  departure_between(db, after, as_admin(staff), id)
+}
+
+fn departure_between(before: State, after: State, admin: Viewer, id: Str) -> Departure {
+  Departure { id, leaving_ads: before.count_open(admin, none) - after.count_open(admin, none) }
+}
+
+export mutation set_aside(staff: Staff, edit db: State, edit tx: Tx, seen: Seen<Departure>) {
+  claim if succeeds { db.is_set_aside(seen.value.id) }
+  claim db.differs_only_in_setting_aside(old db, seen.value.id)
+
+  // Just as many open ads leave the lists as the admin was told.
+  claim if succeeds and not (old db).is_set_aside(seen.value.id) {
+    db.open_count(none) == (old db).open_count(none) - seen.value.leaving_ads
+  }
+
+  (admin, id) = (as_admin(staff), seen.value.id)
+  member = tx.members.get(id) else fail calls.not_found("There's no such account.")
+  if not member.disabled {
+    fail calls.invalid("Only a disabled account's orders can be set aside.")
+  }
+
+  if db.has_set_aside(admin, id) { return }
+  original = copy db
+  db.put_set_aside(id, true)
+  seen.check_unchanged(
+    departure_between(original, db, admin, id),
+    message: "The number of ads that would leave has changed, so nothing was set aside. Try again.",
+  )
+}
+
+export mutation bring_back(staff: Staff, edit db: State, id: Text) {
+  claim not db.is_set_aside(id) and db.differs_only_in_setting_aside(old db, id)
+
+  // It's refused just if the rows that it would save raise the studio's count above its limit.
+  claim succeeds == (db.open_count(none) <= max(40_000, (old db).open_count(none)))
+
+  admin = as_admin(staff)
+  if not db.has_set_aside(admin, id) { return }
+  original = copy db
+  db.put_set_aside(id, false)
+  check_return_fits(original, db, admin)
+  proof count_shows_openings(original, db, none)
 }

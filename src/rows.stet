@@ -13,14 +13,22 @@ pub spec fn State.saved_order(self, number: Int, user_id: Str) -> Order? {
   @orders.row((number, user_id))
 }
 
+pub spec fn State.is_set_aside(self, user_id: Str) -> Bool { @set_aside.row(user_id) is not none }
+
+// The saved order, unless it's set aside.
+pub spec fn State.counted_order(self, number: Int, user_id: Str) -> Order? {
+  if @is_set_aside(user_id) { none } else { @saved_order(number, user_id) }
+}
+
 pub spec fn State.order_count(self) -> Int { @orders.sum(_ => 1) }
 
 // It makes no difference how many people have ordered it.
 pub spec fn State.is_wanted(self, number: Int) -> Bool {
-  any user_id: Text { @saved_order(number, user_id) is not none }
+  any user_id: Text { @counted_order(number, user_id) is not none }
 }
 
-// It's ready or waiting. If there's an `owner`, they're one of those who have ordered it.
+// It's ready or waiting. With an `owner`, it's one that their order keeps open, or would if it
+// weren't set aside.
 pub spec fn State.is_open(self, number: Int, owner: Text?) -> Bool {
   @saved_ad(number) is some(ad) and ad.assembly is none and match owner {
     some(user_id) => @saved_order(number, user_id) is not none
@@ -33,14 +41,18 @@ pub spec fn State.open_count(self, owner: Text?) -> Int {
   @saved_ads().count(((number, _)) => @is_open(number, owner))
 }
 
-// The earliest date on any of this ad's orders.
+// The earliest date on any of this ad's orders that count.
 pub spec fn State.first_due(self, number: Int) -> time.Date? {
-  claim result is none or any user_id: Text { @saved_order(number, user_id)?.due == result }
+  claim result is none or any user_id: Text { @counted_order(number, user_id)?.due == result }
   claim every user_id: Text {
-    if @saved_order(number, user_id)?.due is some(day) { result is some(first) and first <= day }
+    if @counted_order(number, user_id)?.due is some(day) { result is some(first) and first <= day }
   }
 
-  earliest(@orders.entries().map(((id, order)) => if id.0 == number { order.due } else { none }))
+  earliest(@orders.entries().map(((id, order)) => if id.0 == number and not @is_set_aside(id.1) {
+    order.due
+  } else {
+    none
+  }))
 }
 
 pub spec fn earliest(days: [time.Date?]) -> time.Date? {
@@ -85,7 +97,22 @@ pub spec fn State.has_same_lists(self, other: State) -> Bool {
 }
 
 pub spec fn State.has_same_ads(self, other: State) -> Bool { identical(@ads, other.ads) }
-pub spec fn State.has_same_orders(self, other: State) -> Bool { identical(@orders, other.orders) }
+
+pub spec fn State.has_same_orders(self, other: State) -> Bool {
+  identical(@orders, other.orders) and @sets_same_aside(other)
+}
+
+pub spec fn State.sets_same_aside(self, other: State) -> Bool {
+  identical(@set_aside, other.set_aside)
+}
+
+// Apart from whether that person's orders are set aside.
+pub spec fn State.differs_only_in_setting_aside(self, other: State, user_id: Str) -> Bool {
+  @has_same_lists(other)
+    and @has_same_ads(other)
+    and identical(@orders, other.orders)
+    and @set_aside.differs_only_at(other.set_aside, user_id)
+}
 
 pub spec fn State.differs_only_in_ad(self, other: State, number: Int) -> Bool {
   @has_same_lists(other) and @has_same_orders(other) and @ads.differs_only_at(other.ads, number)

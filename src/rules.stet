@@ -10,7 +10,7 @@ pub State is saved_state.Stored {
   // Each `proved require` has `stet prove` show that no mutation can break the rule above it.
   fn rules(before: State, after: State, edit tx: saved_state.Tx) {
     // A new table won't compile until it's listed here.
-    State { names, languages: _, pieces: _, ads: _, orders } = after
+    State { names, languages: _, pieces: _, ads: _, orders, set_aside } = after
     role = roles.with_rank(tx.role)
 
     only_own_name = names.all_changes(before.names, (member_id, _, _) => member_id == tx.user_id)
@@ -24,6 +24,20 @@ pub State is saved_state.Stored {
     kept_ordering =
       tx.keeps_rule("only marketers place orders", role.may(:order) or adds_no_order(before, after))
     proved require kept_ordering
+
+    kept_setting_aside = tx.keeps_rule(
+      "only an admin sets orders aside or brings them back, and that changes no order",
+      set_aside.all_changes(before.set_aside, (_, _, _) => false)
+        or tx.role >= Role.admin.rank() and orders.all_changes(before.orders, (_, _, _) => false),
+    )
+    proved require kept_setting_aside
+
+    only_disabled = set_aside.all_changes(
+      before.set_aside,
+      (id, _, row) => row is none or tx.members.get(id)?.disabled == true,
+    )
+    kept_leavers = tx.keeps_rule("only a disabled account's orders are set aside", only_disabled)
+    proved require kept_leavers
 
     kept_making = tx.keeps_rule(
       "only artists change the lists, the ticks and what's assembled",

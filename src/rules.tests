@@ -66,6 +66,23 @@ test "nobody can place, change or cancel someone else's order" {
   expect not is_allowed("max", role, db => db.orders.put((1, each("mia", "meg")), edited))
 }
 
+test "only an admin brings orders back, and no order changes as they do" {
+  var before = sample_state()
+  before.set_aside.put("mia", ())
+  expect is_allowed_from(before, "boss", :admin, db => db.set_aside.remove("mia"))
+  (user_id, role) = each(("mia", Role.marketer), ("ada", Role.artist))
+  expect not is_allowed_from(before, user_id, role, db => db.set_aside.remove("mia"))
+  expect not is_allowed_from(before, "mia", :admin, db => {
+    db.set_aside.remove("mia")
+    db.orders.remove((1, "mia"))
+  })
+}
+
+// The sample has no accounts at all, so leavers.tests has the change that's allowed.
+test "only a disabled account's orders are set aside" {
+  expect not is_allowed("boss", :admin, db => db.set_aside.put("mia", ()))
+}
+
 test "only marketers place orders" {
   expect is_allowed("max", :marketer, db => db.orders.put((1, "max"), an_order))
   expect not is_allowed("ada", :artist, db => db.orders.put((1, "ada"), an_order))

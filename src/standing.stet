@@ -16,10 +16,10 @@ pub fn Standing.new(db: State, viewer: Viewer, catalog: Catalog, number: Int, ad
   Standing { number, ad, orders: db.orders_for(viewer, number), lacks: catalog.lacks(ad.recipe) }
 }
 
-// It has just the orders that are saved for its ad, and each video that the ad misses, once.
+// It has just the orders that count for its ad, and each video that the ad misses, once.
 pub spec fn Standing.is_of(self, db: State) -> Bool {
   db.saved_ad(@number) == @ad
-    and (every user_id: Text { @orders.get(user_id) == db.saved_order(@number, user_id) })
+    and (every user_id: Text { @orders.get(user_id) == db.counted_order(@number, user_id) })
     and (every video: Video { @lacks.has(video) == db.misses(@ad.recipe, video) })
     and @lacks.all_distinct(it => it)
     and @stage() == saved_stage(db, @number, @ad)
@@ -38,7 +38,7 @@ pub data Outline { number: Int, stage: Stage, is_mine: Bool }
 
 pub spec fn saved_outline(db: State, user_id: Str, row: (Int, Ad)) -> Outline {
   (number, ad) = row
-  is_mine = db.saved_order(number, user_id) is not none
+  is_mine = db.counted_order(number, user_id) is not none
   Outline { number, stage: saved_stage(db, number, ad), is_mine }
 }
 

@@ -9,7 +9,7 @@ part validity
 import calls
 import time
 import unicode
-import server/backend { User }
+import server/backend { Staff, User }
 import server/members
 import server/saved_state
 import server/store
@@ -67,6 +67,9 @@ pub type State {
   pieces: store.Table<Text, Piece> = store.Table(),  // by id
   ads: store.Table<Int, Ad, store.InMemory, AdIndexes> = store.Table(),  // by number, from 1
   orders: store.Table<(Int, Text), Order> = store.Table(),  // by the ad's number and the user's id
+
+  // The ids of those whose orders are set aside. Those orders are kept, but count for nothing.
+  set_aside: store.Table<Text, ()> = store.Table(),
 }
 
 pub State is store.Tables

@@ -1,0 +1,147 @@
+// Setting aside the orders of someone who has left, and bringing them back.
+import calls { ExportCall, Seen }
+import tasks
+import server/scenarios { kill, start, TestClient, wait }
+import ./account { signed_in }
+import ./ads { Shelf }
+import ./assembly
+import ./main { play }
+import ./order_form
+import ./orders { listed_orders, Terms, terms_of }
+import ./people { Departure, id_of }
+import ./queue
+import ./studio { canceling, open_tiny_studio, Studio }
+
+with scenarios
+
+const hook = "Hook Boss Logo English"
+const chase = "Chase Boss Logo English"
+
+// Mia and Max share ad 1, which has the Hook. Ad 2 has the Chase and is hers alone. She's disabled.
+fn after_mia_left() -> (Studio, TestClient, Text) {
+  (studio, admin) = (open_tiny_studio(), signed_in("admin"))
+  studio.order(studio.mia, hook, terms_of("Spring", "2030-03-05"))
+  wait(1s)
+  studio.order(studio.max, hook, terms_of("Summer", "2030-06-01"))
+  studio.order(studio.mia, chase)
+  mia_id = id_of(admin, "mia")
+  admin.send(Server.people.set_disabled(mia_id, true))
+  (studio, admin, mia_id)
+}
+
+fn setting_aside(id: Str, leaving_ads: Int) -> ExportCall<()> {
+  Server.people.set_aside(Seen.of(Departure { id, leaving_ads }))
+}
+
+fn listed(studio: Studio, shelf: Shelf) -> List<Text> {
+  studio.ada.send(Server.ads.board(shelf, false)).ads.map(ad => {
+    "#{ad.number} | {ad.marketers} | {ad.campaigns} | {ad.due.map(day => "{day}") else ""}"
+  })
+}
+
+const with_mias: List<Text> = ["#1 | max, mia | Spring, Summer | 2030-03-05", "#2 | mia |  | "]
+const without_mias: List<Text> = ["#1 | max | Summer | 2030-06-01"]
+
+fn set_aside_names(admin: TestClient) -> List<Text> {
+  admin.send(Server.people.list()).filter(it => it.has_orders_set_aside).map(it => it.name)
+}
+
+test "disabling changes no ad, but orders that are set aside count for nothing" {
+  play(() => {
+    (studio, admin, mia_id) = after_mia_left()
+    expect admin.send(Server.people.departure(mia_id)).leaving_ads == 1
+    expect listed(studio, :waiting) == with_mias and set_aside_names(admin).is_empty()
+
+    admin.send(setting_aside(mia_id, 1))
+    expect listed(studio, :open) == without_mias and set_aside_names(admin) == ["mia"]
+    expect studio.ada.send(Server.ads.board(:open, false)).counts.map(it => it.1) == [1, 0, 1, 0]
+    expect listed_orders(studio, 1) == [("max", terms_of("Summer", "2030-06-01"))]
+    expect listed_orders(studio, 2).is_empty()
+    expect studio.ada.send(Server.ads.sheet(2)).ad.stage is :canceled
+    jobs = studio.ada.send(Server.queue.list()).jobs
+    expect jobs.map(job => (job.title, job.finishes, job.due.map(day => "{day}") else ""))
+      == [("Hook in English", 1, "2030-06-01")]
+
+    both = studio.choice("Hook,Chase Boss Logo English")
+    expect studio.max.send(Server.order_form.preview(both)).map(it => it.marketers) == ["max", ""]
+
+    studio.order(studio.max, chase)
+    expect listed(studio, :open) == without_mias + ["#2 | max |  | "]
+  })
+}
+
+test "orders stay set aside through a restart, and come back exactly as they were" {
+  play(() => {
+    (studio, admin, mia_id) = after_mia_left()
+    sheets = [1, 2].map(number => studio.ada.send(Server.ads.sheet(number)))
+    admin.send(setting_aside(mia_id, 1))
+    kill()
+    start([])
+    expect listed(studio, :open) == without_mias and set_aside_names(admin) == ["mia"]
+
+    is_enabled = each(true, false)
+    admin.send(
+      if is_enabled {
+        Server.people.set_disabled(mia_id, false)
+      } else {
+        Server.people.bring_back(mia_id)
+      }
+    )
+
+    expect listed(studio, :waiting) == with_mias and set_aside_names(admin).is_empty()
+    expect [1, 2].map(number => studio.ada.send(Server.ads.sheet(number))) == sheets
+    expect admin.send(Server.people.list()).any(it => it.is_disabled) != is_enabled
+  })
+}
+
+test "only an admin can set orders aside or bring them back, and only a disabled account's" {
+  play(() => {
+    (studio, admin, mia_id) = after_mia_left()
+    expect admin.send(setting_aside(id_of(admin, "max"), 0)) fails e
+      and e.message == "Only a disabled account's orders can be set aside."
+    expect admin.send(setting_aside("nobody", 0)) fails e and e.kind is :not_found
+
+    other = each(copy studio.max, copy studio.ada)
+    expect other.send(setting_aside(mia_id, 1)) fails e and e.kind is :forbidden
+    expect listed(studio, :open) == with_mias
+    admin.send(setting_aside(mia_id, 1))
+    expect other.send(Server.people.bring_back(mia_id)) fails e and e.kind is :forbidden
+    expect listed(studio, :open) == without_mias
+  })
+}
+
+test "an assembled ad stays assembled, and leaves the lists if it's reopened" {
+  play(() => {
+    (studio, admin, mia_id) = after_mia_left()
+    studio.tick("Chase English")
+    studio.ada.send(Server.assembly.mark([2]))
+    admin.send(setting_aside(mia_id, 0))
+    expect listed(studio, :assembled) == ["#2 |  |  | "]
+
+    cut = studio.ada.send(Server.ads.sheet(2)).assembled else panic("it was just marked")
+    studio.ada.send(Server.assembly.take_back(Seen.of(cut)))
+    expect listed(studio, :open) == without_mias
+  })
+}
+
+test "nothing is set aside if more or fewer ads would leave than the admin was told" {
+  play(() => {
+    (studio, admin, mia_id) = after_mia_left()
+    studio.order(studio.max, chase)
+    expect admin.send(setting_aside(mia_id, 1)) fails e and e.code == "changed_elsewhere"
+    studio.max.send(canceling(2))
+    expect admin.send(setting_aside(mia_id, 0)) fails e and e.code == "changed_elsewhere"
+    expect listed(studio, :open) == with_mias
+  })
+}
+
+test "if one admin enables an account as another sets its orders aside, they end up counting" {
+  play(() => {
+    (studio, admin, mia_id) = after_mia_left()
+    changes = [setting_aside(mia_id, 1), Server.people.set_disabled(mia_id, false)]
+    simulate(only: [], () => {
+      _ = tasks.map_index(2, i => admin.post_call(changes[i]))
+      expect listed(studio, :open) == with_mias
+    })
+  })
+}
