@@ -1,9 +1,10 @@
 // Setting aside the orders of someone who has left, and bringing them back.
 import calls { ExportCall, Seen }
 import tasks
+import test_tabs { BrowserTab, css }
 import server/scenarios { kill, start, TestClient, wait }
 import ./account { signed_in }
-import ./ads { Shelf }
+import ./ads { Shelf, shelf_counts, table_rows }
 import ./assembly
 import ./main { play }
 import ./order_form
@@ -143,5 +144,59 @@ test "if one admin enables an account as another sets its orders aside, they end
       _ = tasks.map_index(2, i => admin.post_call(changes[i]))
       expect listed(studio, :open) == with_mias
     })
+  })
+}
+
+// ## Through the page
+
+fn pick(office: BrowserTab, item: Str) {
+  office.click("Change mia@example.com")
+  office.click(item)
+}
+
+fn mias_status(office: BrowserTab) -> List<Text> { office.texts(css("td .row:has(.danger)")) }
+
+test "an admin is told what will leave, sets the orders aside and brings them back" with test_tabs {
+  play(() => {
+    (studio, admin, _) = after_mia_left()
+    (office, ads) = (admin.open_tab("/people"), studio.ada.open_tab("/"))
+    office.click("Change max@example.com")
+    expect office.is_visible("Disable") and not office.is_visible("Set their orders aside")
+    office.press("escape")
+
+    pick(office, "Set their orders aside")
+    expect office.has_text(css("dialog"), "1 open ad will leave the lists.")
+    office.click("Cancel")
+    expect mias_status(office) == ["marketer Disabled"] and listed(studio, :open) == with_mias
+
+    pick(office, "Set their orders aside")
+    office.click("Yes, set aside")
+    expect mias_status(office) == ["marketer Disabled Orders set aside"]
+    wait(15s)
+    expect shelf_counts(ads) == ["1", "0", "1", "0"]
+    expect table_rows(ads)
+      == ["#1 | Lacks 1 | Missing: Hook | Boss | Logo | English | max Summer | Jun 1, 2030"]
+
+    pick(office, "Bring their orders back")
+    expect mias_status(office) == ["marketer Disabled"]
+    wait(15s)
+    expect shelf_counts(ads) == ["2", "0", "2", "0"]
+  })
+}
+
+test "an admin is asked again if the number changes while they decide" with test_tabs {
+  play(() => {
+    (studio, admin, _) = after_mia_left()
+    office = admin.open_tab("/people")
+    pick(office, "Set their orders aside")
+    studio.order(studio.max, chase)
+    office.click("Yes, set aside")
+    expect office.screen().contains("The number of ads that would leave has changed")
+    expect mias_status(office) == ["marketer Disabled"]
+
+    pick(office, "Set their orders aside")
+    expect office.has_text(css("dialog"), "0 open ads will leave the lists.")
+    office.click("Yes, set aside")
+    expect mias_status(office) == ["marketer Disabled Orders set aside"]
   })
 }

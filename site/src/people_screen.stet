@@ -1,5 +1,6 @@
 // The admins' list of accounts. For anyone else the query is refused, and they get the error page.
 import avatar { Avatar }
+import calls { Seen }
 import icons { Icon }
 import extra/data_table { DataTable }
 import widgets/dialog
@@ -61,6 +62,7 @@ view RoleCell(person: Person) {
     </span>
     if person.is_invited { <span class="muted">"Invited"</span> }
     if person.is_disabled { <span class="danger">"Disabled"</span> }
+    if person.has_orders_set_aside { <span class="muted">"Orders set aside"</span> }
   </div>
 }
 
@@ -75,12 +77,33 @@ view PersonMenu(person: Person) {
     <menus.MenuItem on.click={await Server.people.set_disabled(person.id, not person.is_disabled)}>
       if person.is_disabled { "Enable" } else { "Disable" }
     </menus.MenuItem>
+    if person.has_orders_set_aside {
+      <menus.MenuItem on.click={await Server.people.bring_back(person.id)}>
+        "Bring their orders back"
+      </menus.MenuItem>
+    } else if person.is_disabled {
+      <menus.MenuItem on.click={await set_orders_aside(person)}>
+        "Set their orders aside"
+      </menus.MenuItem>
+    }
     if person.is_invited {
       <menus.MenuItem on.click={await Server.people.withdraw(person.id)}>
         "Withdraw the invitation"
       </menus.MenuItem>
     }
   </menus.Menu>
+}
+
+fn set_orders_aside(person: Person) {
+  departure = await Server.people.departure(person.id)
+  leaving = departure.leaving_ads.with_noun("open ad", "open ads")
+  is_confirmed = await dialog.confirm(
+    "Set {person.name}'s orders aside?",
+    "{leaving} will leave the lists. The orders are kept, and you can bring them back.",
+    accept: "Yes, set aside",
+  )
+
+  if is_confirmed { await Server.people.set_aside(Seen.of(departure)) }
 }
 
 view InviteDialog(on.close) {
