@@ -103,6 +103,7 @@ fn set_orders_aside(person: Person) {
     accept: "Yes, set aside",
   )
 
+  // allow(unchecked-edit): It was fetched once, so it's just what they were told.
   if is_confirmed { await Server.people.set_aside(Seen.of(departure)) }
 }
 
