@@ -17,7 +17,8 @@ def longest(n, size=60):
 class Studio:
     """Its ads come in batches of 500, which are 25 closing cards in 20 languages."""
 
-    def __init__(self, is_wordless, marketers):
+    def __init__(self, is_wordless, marketers, restart):
+        self.restart = restart
         self.admin = Person("Admin").sign_in()
         self.artist = self.admin.invite("Ada", "artist")
         self.marketers = [self.admin.invite(f"M{n}", "marketer", shown_as=longest(n, 100))
@@ -61,8 +62,13 @@ class Studio:
 @contextlib.contextmanager
 def new_studio(is_wordless=False, marketers=1):
     with tempfile.TemporaryDirectory(dir=".") as data, mail_relay() as mail:
-        with server({**ADMIN, **mail, "DATA": data}):
-            yield Studio(is_wordless, marketers)
+        with contextlib.ExitStack() as running:
+            def restart():
+                running.close()
+                running.enter_context(server({**ADMIN, **mail, "DATA": data}))
+
+            restart()
+            yield Studio(is_wordless, marketers, restart)
 
 
 def receipt(placed, repeated=0, brought_forward=0):
@@ -138,6 +144,47 @@ def the_studio_is_full():
         assert studio.order(fifth, 80, 1) == f"{STUDIO_LIMIT} No more ads fit."
         assert studio.order(fifth, 79, 1) == receipt(1)
 
+        admin, leaver = studio.admin, studio.admin.id_of(four[0])
+        assert admin.set_aside(four[0]) == 10_000
+        assert studio.order(fifth, 80, 1) == receipt(1)
+        people = admin.call("people/list")
+        for refusal in [admin.call("people/bring_back", status=400, id=leaver),
+                        admin.call("people/set_disabled", status=400, id=leaver, is_disabled=False)]:
+            assert refusal["message"] == (
+                "Bringing their orders back would make 40,001 open ads, "
+                "and the studio can have at most 40,000.")
+        assert admin.call("people/list") == people and studio.open_ads() == 30_001
+
+        # With one of the leaver's ads open anyway, theirs add 9,999, which is still one too many.
+        assert studio.order(fifth, 0, 1) == receipt(1)
+        admin.call("people/bring_back", status=400, id=leaver)
+        fifth.call("orders/cancel", seen=[{"number": 40_001, "terms": {"campaign": longest(80)}}])
+
+        # There's now room for the leaver's orders or for a new ad, but not for both.
+        (brought_back, _), ordered = at_once([lambda: admin.send("people/bring_back", id=leaver),
+                                              lambda: studio.order(fifth, 81, 1)])
+        assert (brought_back, ordered, studio.open_ads()) in [
+            (200, f"{STUDIO_LIMIT} No more ads fit.", 40_000), (400, receipt(1), 30_002)]
+
+
+def the_studio_is_over_its_limit():
+    with new_studio(is_wordless=True, marketers=5) as studio:
+        (*four, fifth), admin, artist = studio.marketers, studio.admin, studio.artist
+        studio.fill(fifth, [80])
+        artist.call("assembly/mark", numbers=list(range(1, 501)))
+        for n, marketer in enumerate(four):
+            studio.fill(marketer, range(20 * n, 20 * n + 20))
+        artist.call("assembly/take_back", seen=artist.call("ads/sheet", number=1)["assembled"])
+        studio.restart()
+        assert studio.open_ads() == 40_001
+        assert studio.order(admin, 81, 1) == f"{STUDIO_LIMIT} No more ads fit."
+
+        # None of this raises the studio's count.
+        assert studio.order(admin, 80) == receipt(500)
+        assert admin.set_aside(fifth) == 0
+        admin.call("people/set_disabled", id=admin.id_of(fifth), is_disabled=False)
+        assert studio.open_ads(fifth.sign_in()) == 1
+
 
 def no_two_ads_share_a_video():
     """This gives the longest ranking that the limits allow."""
@@ -157,4 +204,5 @@ one_marketer_keeps_ordering()
 one_marketer_reaches_her_limit()
 several_order_the_last_ads_at_once()
 the_studio_is_full()
+the_studio_is_over_its_limit()
 no_two_ads_share_a_video()

@@ -1,7 +1,8 @@
 #!/usr/bin/env python3
 """Has three marketers fill the built server with 10,000 ads, in orders of the largest size. They
 and an artist then change things, all at once. The ads and the ranking are checked against a slow
-model before that, after it and after a restart. It also starts the server with no settings."""
+model before that and after it, then with one marketer's orders set aside across a restart, and with
+those brought back. It also starts the server with no settings."""
 import collections, itertools, random, time
 from concurrent.futures import ThreadPoolExecutor
 from support.model import NEVER, WORDLESS, Piece, Studio
@@ -184,5 +185,12 @@ with mail_relay() as mail, server({**ADMIN, **mail}):
     check_variety()
     check_answers(artist, marketers)
 
+    leaver, *others = marketers
+    were_open, kept = len(studio.shelf("open")), studio.set_aside(leaver.name)
+    assert admin.set_aside(leaver) == were_open - len(studio.shelf("open")) > 0
+
 with server(ADMIN):
-    check_answers(artist, marketers)
+    check_answers(artist, others)
+    admin.call("people/set_disabled", id=admin.id_of(leaver), is_disabled=False)
+    studio.bring_back(leaver.name, kept)
+    check_answers(artist, [leaver.sign_in(), *others])

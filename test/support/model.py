@@ -43,6 +43,14 @@ class Studio:
     def __init__(self):
         self.languages, self.pieces, self.ads = [], {}, {}
 
+    def set_aside(self, marketer):
+        """Until they're brought back, it's as if their orders were canceled. Returns those."""
+        return [(ad, ad.orders.pop(marketer)) for ad in self.ads.values() if marketer in ad.orders]
+
+    def bring_back(self, marketer, orders):
+        for ad, terms in orders:
+            ad.orders[marketer] = terms
+
     def ad(self, recipe):
         return self.ads.setdefault(recipe, Ad(len(self.ads) + 1, recipe[:3], recipe[3]))
 

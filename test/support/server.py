@@ -67,8 +67,19 @@ class Person:
         return body
 
     def sign_in(self):
+        self.cookies = []
         self.call("account/sign_in", email=self.address, password=PASSWORD)
         return self
+
+    def id_of(self, other):
+        return next(it["id"] for it in self.call("people/list") if it["email"] == other.address)
+
+    def set_aside(self, leaver):
+        """Disables them first. Returns how many open ads the admin was told would leave."""
+        self.call("people/set_disabled", id=self.id_of(leaver), is_disabled=True)
+        departure = self.call("people/departure", id=self.id_of(leaver))
+        self.call("people/set_aside", seen=departure)
+        return departure["leaving_ads"]
 
     def invite(self, name, role, shown_as=None):
         guest = Person(name)
