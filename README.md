@@ -4,7 +4,7 @@ A web app for a game studio that cuts its ads from shared pieces. Marketers orde
 
     ADMIN_EMAIL=you@example.com ADMIN_PASSWORD=a-long-password stet run --watch
 
-Open http://127.0.0.1:8081 and sign in as that admin, who can do both jobs. Add some languages and pieces, and order an ad. Under People, invite marketers and artists, or give a role to those who have created an account. `stet run` prints the mail that it would send, and needs Node 22.15 or later. Admins can demote or disable each other.
+Open http://127.0.0.1:8081 and sign in as that admin, who can do both jobs. Add some languages and pieces, and order an ad. Under People, invite marketers and artists, or give a role to those who have created an account. `stet run` prints the mail that it would send, and needs Node 22.15 or later. Admins can demote or disable each other. When someone leaves, an admin can disable them and then set their orders aside, so that those stop counting until they're brought back.
 
 Renaming or redoing a piece leaves its ads assembled. So add a new version as a new piece, and retire the old one.
 
@@ -15,14 +15,16 @@ Renaming or redoing a piece leaves its ads assembled. So add a new version as a 
 
 **Proved for every mutation,** including any that's added later (src/rules.stet):
 - Nobody can place, change or cancel someone else's order, and only marketers and admins place orders.
+- Only an admin sets orders aside or brings them back, and no order changes as they do. An account has to be disabled at the time that its orders are set aside.
 - Only artists and admins change the lists, the ticks and what's assembled.
 - An ad has one piece of each kind and a language, and never loses or swaps one.
 - An ad is only marked as assembled while all three pieces are ready in its language, and can't be marked again unless it's reopened.
-- Nothing but reopening an ad takes a person above 10,000 open ads, or the studio above 40,000, or adds to a count that's over already.
+- Nothing but reopening an ad takes a person above 10,000 open ads, or the studio above 40,000, or adds to a count that's over already. Bringing orders back is only held to the studio's limit.
 - Identical ads are one ad. No two languages, and no two pieces of one kind, come to have the same name (src/validity.stet).
 
 **Proved of what the server answers,** from whatever rows are saved (src/rows.stet says what those mean):
 - An ad lacks exactly those of its pieces that aren't ready in its language. A wordless piece is ready in every language once its one video is ticked, and any other just in the languages ticked.
+- An order that's set aside counts for nothing in any of these.
 - An ad that anyone has an order for, and that isn't assembled, is ready if it lacks nothing, and is otherwise waiting. It's due on the earliest date of its orders.
 - Each tab of ads lists just its own, once each, with the right count, pieces and language. So does "Only mine" (src/ads_claims.stet).
 - An ad's own screen is told the same pieces as missing. The order that it's given to change or cancel is the caller's own for that ad, and what it's given to order is that ad and no other.
@@ -34,27 +36,29 @@ Renaming or redoing a piece leaves its ads assembled. So add a new version as a 
 **Proved of each of today's mutations:**
 - Ordering gives the marketer one order for each combination that they ticked, and for no other. One that they had already keeps the earlier date, and its campaign if it had one, so none of those ads is due later than they asked. Other orders and assembled ads stay as they were, and nothing that's retired is ordered. An order for up to 500 ads is accepted if its parts are on offer, its day hasn't passed and it raises neither count of open ads above its limit.
 - Canceling removes just the caller's orders for the ads that they named, and is accepted if their screen was up to date. Editing an order changes just that one.
+- Setting orders aside takes just as many open ads off the lists as the admin confirmed. Disabling an account changes none of the studio's rows, and enabling it brings its orders back. Bringing them back by themselves is refused just if it would raise the studio's count above 40,000. None of these touches another account's orders.
 - An artist can mark any ads that lack nothing and aren't assembled, and just those are marked. Reopening an ad, or saying where its video is, changes no other, and is refused if the ad has been assembled again since their screen showed it.
 - An artist can tick or untick any video that a piece needs, and no other tick changes. A piece that's changed to wordless, or back, keeps its languages' ticks.
 - An artist can undo their own tick and nobody else's. A tick and its Undo leave every video with the artist who had started on it.
 - Nobody can start on a video that another artist has started, and starting on one or handing it back takes no other from its artist. Starting, handing back and retiring change nothing about which ads are wanted or what they lack, and nor does adding or renaming a language.
 - Editing a piece or renaming a language saves what was typed, and doesn't bring back one that's retired. Ticking, undoing, starting and handing back leave a piece's details as they were.
 
-**Where the proofs stop.** They take Stet's word for the store and for who is signed in. They say nothing about a call that panics or runs out of memory. The rules for every mutation are about changes, so the rows that another release saved aren't proved to keep them, and the one about names is only proved of a list that has no two alike already. When two names are alike (src/naming.stet) is only tested, and goes by their letters, so a Cyrillic "о" isn't a Latin "o".
+**Where the proofs stop.** They take Stet's word for the store and for who is signed in. They say nothing about a call that panics or runs out of memory. The rules for every mutation are about changes, so the rows that another release saved aren't proved to keep them, the one about names is only proved of a list that has no two alike already, and a person's limit of rows in which every order's ad exists. When two names are alike (src/naming.stet) is only tested, and goes by their letters, so a Cyrillic "о" isn't a Latin "o".
 
 **Checked at run time:**
-- The rules for every mutation are checked again before each change is saved. The limits on open ads are only checked by the mutations that could pass them. The rules about an ad's parts, identical ads and names are also checked of all the rows, when a release first starts on what another saved. Of names, these checks only ignore case and the spaces at either end.
+- The rules for every mutation are checked again before each change is saved, apart from the limits on open ads, which ordering and bringing orders back check for themselves. The rules about an ad's parts, identical ads and names are also checked of all the rows, when a release first starts on what another saved. Of names, these checks only ignore case and the spaces at either end.
 - Only an admin can set someone else's name. That's checked at each change, and isn't proved.
 
 **Only tested:**
 - That a change is saved whole and once, through lost replies, crashes and several people acting at once, and that a refused one saves nothing.
 - That no request panics, that the other valid requests are accepted, and that an order is refused if it's for over 500 ads, is due on a day that has passed or is edited or canceled from an old screen.
 - The numbers that a marketer is told: how many more ads fit, how many they had already ordered and how many dates were brought forward.
+- The number that an admin is first told will leave the lists, whose orders People shows as set aside, and that orders which are set aside leave an ad's list of marketers and campaigns.
 - The order form's preview, the lists of pieces and languages, and the people, campaigns and places that are shown beside an ad or a video.
 - Accounts, roles and mail. That a visitor learns nothing, and that only admins see email addresses, is tested by comparing every reply in two studios that differ in a secret (src/access.tests). That also covers newcomers, for any export that's added later.
-- The built server as a whole. In test/large_studio.py, four people order 10,000 ads and then change things at once, and its answers are compared with a slow model. In test/full_studio.py, people order up to each limit, alone and at once, and the screens answer with 40,000 waiting ads and the longest names. In test/long_history.py, every query still answers beside 400,000 ads that are canceled or assembled.
+- The built server as a whole. In test/large_studio.py, four people order 10,000 ads and then change things at once, one's orders are set aside and brought back, and its answers are compared with a slow model. In test/full_studio.py, people order up to each limit, alone and at once, and the screens answer with 40,000 waiting ads and the longest names. In test/long_history.py, every query still answers beside 400,000 ads that are canceled or assembled.
 
-Nothing about the page is proved. It fetches all the ads on a tab at once, which took under a second for 40,000. Far more than that on one tab is too much for a request (NOTES.md, question 1). An order counts the open ads by reading every order that hasn't been canceled, which took 0.04 s for 40,000 and 0.24 s for 400,000, and other changes wait meanwhile.
+Nothing about the page is proved. It fetches all the ads on a tab at once, which took under a second for 40,000. Far more than that on one tab is too much for a request (NOTES.md, question 1). An order counts the open ads by reading every order that hasn't been canceled, which took 0.04 s for 40,000 and 0.24 s for 400,000, and other changes wait meanwhile. A request may use 512 MiB, and a full studio's ranking can need over half of that.
 
 ## Finding your way
 - src/ is the server. Begin with state.stet for the data, rules.stet for how it may change, and access.stet for who may see it. A file whose name ends in _claims says what a module's claims mean. The tests are beside the code, and most start from the small studio in studio.tests.

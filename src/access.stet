@@ -34,6 +34,7 @@ pub fn as_marketer(user: User) -> Viewer {
   viewer
 }
 
+// Only an admin is staff (`staff_role`, in rules.stet).
 pub fn as_admin(staff: Staff) -> Viewer { Viewer { id: staff.id, role: :admin } }
 
 // ## Languages

@@ -66,7 +66,7 @@ export mutation place(
 
   marketer = as_marketer(user)
 
-  // Such an account is disabled, but if it ever got here, its order would be accepted and ignored.
+  // Disabling should have kept them out, but no order may be accepted and then count for nothing.
   if db.has_set_aside(marketer, user.id) {
     fail calls.forbidden("Your orders are set aside. An admin can bring them back.")
   }

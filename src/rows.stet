@@ -48,10 +48,8 @@ pub spec fn State.first_due(self, number: Int) -> time.Date? {
     if @counted_order(number, user_id)?.due is some(day) { result is some(first) and first <= day }
   }
 
-  earliest(@orders.entries().map(((id, order)) => if id.0 == number and not @is_set_aside(id.1) {
-    order.due
-  } else {
-    none
+  earliest(@orders.entries().map(((id, order)) => {
+    if id.0 == number and not @is_set_aside(id.1) { order.due } else { none }
   }))
 }
 
