@@ -1,16 +1,17 @@
 # Notes
 
 ## Open questions for the owner
-1. **Should the lists of ads be fetched a page at a time?** A tab is fetched whole, so it can still outgrow a request in ways that the limits on open ads don't cover. The Assembled tab has no limit, and nor does reopening. And a shared ad lists each marketer and campaign, so the first screen fails if about 35 people each have 10,000 open ads, with the longest names. Pages would mend those, but would end selecting ads across pages.
+None.
 
 ## Rules that must always hold
 
 ### Who may see and do what
 | | Newcomer | Marketer | Artist | Admin |
 |-|-|-|-|-|
-| See the pieces, ads, orders and ranking | | yes | yes | yes |
+| See the pieces, ads, orders, campaigns and ranking | | yes | yes | yes |
 | Order ads | | yes | | yes |
 | Change or cancel an order | | their own | their own | their own |
+| Move, rename or cancel a campaign | | their own | their own | their own |
 | Keep the pieces and languages, and tick off what's made | | | yes | yes |
 | Mark an ad as assembled, or take that back | | | yes | yes |
 | See email addresses, invite people, give roles and disable accounts | | | | yes |
@@ -25,6 +26,14 @@ Anyone can create an account. They're a newcomer, and learn nothing about the st
 - An ad stays wanted for as long as anyone has an order for it that isn't set aside.
 - Once an order is accepted, none of its ads is due later than the day that it asked for.
 
+### Campaigns
+- A campaign is all of one person's orders that have one campaign name. Names are compared as pieces' names are, and the first spelling is kept. Their orders without one are "No campaign". Two people's campaigns are always separate.
+- An ad can be in several of a person's campaigns, with one order and one date in each.
+- Moving, renaming or canceling a campaign changes all of its orders or none, and no order of any other campaign.
+- Each of those is refused, and changes nothing, if the campaign's orders have changed since the owner's screen showed it.
+- A campaign lists exactly the videos that it needs. Once they're all made, none of its ads waits. If any is left out, one still does.
+- Orders that were saved before there were campaigns fall into them by their names, and keep their dates.
+
 ### Orders that are set aside
 - Only an admin can set orders aside or bring them back, and neither removes or changes any order.
 - It's all of one account's orders or none, and only a disabled account's can be set aside. Disabling alone changes no ad.
@@ -32,8 +41,8 @@ Anyone can create an account. They're a newcomer, and learn nothing about the st
 - Enabling the account brings them back. Either way of bringing them back is refused, and changes nothing, if it would raise the studio's open ads above the limit.
 
 ### The limits
-- An ad is open if it's ready or waiting. A shared ad counts once for the studio, and once for each person who has ordered it.
-- No order takes a person above 10,000 open ads, or the studio above 40,000, even when several people order at once.
+- An ad is open if it's ready or waiting. It counts once for the studio. For a person, each of their orders for it counts, so an ad in two of their campaigns counts twice.
+- No order takes a person above 10,000 orders for open ads, or the studio above 40,000 open ads, even when several people order at once.
 - A limit never refuses an order that doesn't raise its count, and never refuses to reopen an ad. A studio that's over one still starts, and loses nothing.
 
 ### Readiness
@@ -56,7 +65,15 @@ Anyone can create an account. They're a newcomer, and learn nothing about the st
 - One order can be for up to 500 ads. If any of them can't be ordered, none is.
 - An order that's over a limit on open ads is refused whole, and its draft is kept. The message names the limit, and says how many more ads fit. If it's over both, that's the one with less room.
 - An order that's half made is kept on the marketer's device, for their account, until it's placed or discarded.
-- If you order an ad again, your order keeps the earlier of the two dates, and any date is earlier than none. It keeps its campaign, and takes the new one only if its own was blank. You're told how many ads you had already ordered, and how many of your dates were brought forward, if any. A date is made later on the ad's screen.
+- If you order an ad again for the same campaign, your order keeps the earlier of the two dates, and any date is earlier than none. You're told how many ads you had already ordered, and how many of your dates were brought forward, if any. A date is made later on the ad's screen, or by moving the campaign.
+- On an ad's screen, each of your orders has its own Change and Cancel. Changing one to a campaign that already has the ad is refused.
+- Canceling selected ads on a campaign's screen removes only that campaign's orders. On the first screen it removes all of yours for those ads, and says so first. Either is refused if you have an order for one of them that your screen didn't know of.
+- A campaign's name loses the spaces at its ends. One that can't be seen, or that reads "No campaign", counts as none. A campaign goes with its last order, and its name is then free to be spelled anew.
+- Campaigns are listed by the earliest date of their own orders for open ads, with those that have none last. Ties go by name, and then by the owner's. One with every ad assembled is finished, and is hidden until asked for. The order form suggests your own that aren't finished.
+- A campaign's screen shows its own dates, and ranks its videos as Make next does, counting only its own ads and dates. Its spreadsheet also says where each assembled video is.
+- Moving a campaign gives every order in it the new date or none, even those for assembled ads. A day that has passed is refused.
+- Renaming a campaign is refused if another of yours has the name, even a finished one. "No campaign" can be renamed like any other, and a blank name makes a campaign "No campaign". A link to a campaign still works after it's renamed.
+- Before you cancel a campaign, you're told how many open ads will leave the lists, and confirm it. If that number has changed by then, it's refused, and you can ask again. Its assembled ads stay assembled.
 - A due date is optional. A new one is refused once that day has passed in every time zone. An ad is due on the earliest date of its orders, and is late once that has passed where the reader is.
 - Videos with the same score are ranked by how many waiting ads need them, then by the earliest due date, and then by their most urgent ad's number.
 - An ad keeps its number for good. When its last order is canceled or set aside it leaves the lists, unless it's assembled, and a new order brings it back.
