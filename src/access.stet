@@ -91,24 +91,51 @@ pub fn State.find_or_add_ad(edit self, _viewer: Viewer, recipe: Recipe) -> Int {
 
 pub fn State.put_ad(edit self, number: Int, take ad: Ad) { @ads.put(number, ad) }
 
+// ## Campaigns
+
+// The campaign of an order.
+pub fn State.campaign_of(self, _viewer: Viewer, key: CampaignKey) -> Campaign {
+  @campaigns.get(key) else panic("a campaign is saved for as long as it has an order")
+}
+
+// The viewer's own campaign with that name, however it's spelled.
+pub fn State.find_campaign(self, viewer: Viewer, name: Str) -> CampaignKey? {
+  @campaigns.find(it => it.name, (viewer.id, naming.campaign_key(name)))?.0
+}
+
+pub fn State.find_or_add_campaign(
+  edit self,
+  viewer: Viewer,
+  name: CampaignName,
+  new_id: Str,
+) -> CampaignKey {
+  if @find_campaign(viewer, name) is some(found) { return found }
+  key = CampaignKey { owner: viewer.id, id: new_id }
+  @campaigns.insert(key, Campaign.named(name))
+  key
+}
+
 // ## Orders
 
-// Everyone in the studio may see who has ordered an ad. The result is by user id, and leaves out
+// Everyone in the studio may see who has ordered an ad, and for which campaigns. This leaves out
 // the orders that are set aside.
-pub fn State.orders_for(self, _viewer: Viewer, number: Int) -> Map<Text, Order> {
-  claim every user_id: Text { result.get(user_id) == @counted_order(number, user_id) }
+pub fn State.orders_for(self, _viewer: Viewer, number: Int) -> Map<CampaignKey, Order> {
+  claim every campaign: CampaignKey { result.get(campaign) == @counted_order(number, campaign) }
 
-  var found = Map<Text, Order>()
+  var found = Map<CampaignKey, Order>()
   for row in @orders.all().under(number) {
-    invariant every user_id: Text {
-      _rest.rows_left().has((number, user_id))
-        or found.get(user_id) == @counted_order(number, user_id)
+    invariant every campaign: CampaignKey {
+      found.get(campaign)
+        == if _rest.rows_left().has((number, campaign.owner)) {
+          none
+        } else {
+          @counted_order(number, campaign)
+        }
     }
 
-    invariant every user_id, _ in found { not @is_set_aside(user_id) }
-
     (_, owner) = row.key()
-    if not @set_aside.has(owner) { found[owner] = row.value() }
+    if @set_aside.has(owner) { continue }
+    for id, order in row.value().by_campaign { found[CampaignKey { owner, id }] = order }
   }
 
   found
@@ -124,14 +151,14 @@ pub fn State.count_open(self, _viewer: Viewer, owner: Text?) -> Size {
     invariant every number in open { @is_open(number, owner) }
     invariant every number: Int {
       every user_id: Text {
-        if @saved_order(number, user_id) is not none and @counts_for(owner, user_id) {
+        if @order_count_for(number, user_id) > 0 and @counts_for(owner, user_id) {
           _rest.rows_left().has((number, user_id)) or open.has(number) == @is_open(number, owner)
         }
       }
     }
 
     (number, user_id) = row.key()
-    if not @counts_for(owner, user_id) { continue }
+    if not @counts_for(owner, user_id) or row.read(it => it.by_campaign.size) == 0 { continue }
     if @ads.read(number, ad => ad.assembly is none) == true { open.add(number) }
   }
 
@@ -150,15 +177,35 @@ pub fn State.put_set_aside(edit self, user_id: Str, is_set_aside: Bool) {
   if is_set_aside { @set_aside.put(user_id, ()) } else { @set_aside.remove(user_id) }
 }
 
-// The rest take the order's owner from the Viewer, so they can't reach anyone else's.
-pub fn State.own_order(self, viewer: Viewer, number: Int) -> Order? {
-  @orders.get((number, viewer.id))
+// The rest take the orders' owner from the Viewer, so they can't reach anyone else's. This is by
+// their campaigns' ids.
+pub fn State.own_orders(self, viewer: Viewer, number: Int) -> Map<Text, Order> {
+  @orders.get((number, viewer.id))?.by_campaign else Map()
 }
 
-pub fn State.put_order(edit self, viewer: Viewer, number: Int, take order: Order) {
-  @orders.put((number, viewer.id), order)
+pub fn State.put_order(
+  edit self,
+  viewer: Viewer,
+  number: Int,
+  campaign_id: Str,
+  take order: Order,
+) {
+  var by_campaign = @own_orders(viewer, number)
+  by_campaign[campaign_id] = order
+  @orders.put((number, viewer.id), Orders { by_campaign })
 }
 
-pub fn State.remove_order(edit self, viewer: Viewer, number: Int) {
+pub fn State.remove_order(edit self, viewer: Viewer, number: Int, campaign_id: Str) {
+  var by_campaign = @own_orders(viewer, number)
+  if by_campaign.swap_remove(campaign_id) is none { return }
+  if by_campaign.size == 0 {
+    @remove_orders(viewer, number)
+  } else {
+    @orders.put((number, viewer.id), Orders { by_campaign })
+  }
+}
+
+// From all of their campaigns.
+pub fn State.remove_orders(edit self, viewer: Viewer, number: Int) {
   @orders.remove((number, viewer.id))
 }

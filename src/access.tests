@@ -8,7 +8,7 @@ import ./main { play }
 import ./people { id_of, invited }
 import ./readiness { Video }
 import ./recipe { Choice }
-import ./studio { open_studio }
+import ./studio { changing, open_studio }
 import ./languages
 import ./pieces
 import ./orders { due_on }
@@ -95,9 +95,7 @@ fn set_up_users(name: Str) -> Customer {
   artist.send(Server.assembly.mark([ready[0], ready[1]]))
   at = artist.send(Server.ads.sheet(ready[1])).ad.assembled_at else panic("it was just marked")
   _ = artist.send(Server.assembly.set_location(ready[1], at, Edit.of("", "S:/ads")))
-  _ = marketer.send(
-    Server.orders.change(ready[0], Edit.of(due_on("2027-06-01"), due_on("2027-07-01")))
-  )
+  _ = marketer.send(changing(marketer, ready[0], due_on("2027-06-01"), due_on("2027-07-01")))
   spoken = artist.send(Server.pieces.add(:opening, pieces.Details { name: "Spoken {name}" }))
   video = Video { piece_id: spoken, version: :in_language(choice.languages[0]) }
   artist.send(Server.pieces.set_made(video, true))

@@ -16,7 +16,7 @@ import ./roles
 import ./standing {
   all_outlines, Outline, saved_outline, saved_stage, Stage, Standing, standing_of,
 }
-import ./state { as_viewer, State, Viewer }
+import ./state { as_viewer, CampaignKey, State, Viewer }
 
 pub data Part { name: Text, is_missing: Bool }
 
@@ -32,7 +32,7 @@ pub data Ad {
   campaigns: Text,
   due: time.Date?,
   assembled_at: Moment?,
-  own_order: OwnOrder?,
+  own_orders: List<OwnOrder>,
 }
 
 pub Ad is fields.Fields
@@ -67,7 +67,7 @@ export query board(user: User, db: State, shelf: Shelf, only_mine: Bool) -> Boar
 
   claim if succeeds { result.counts.map(it => it.0) == Shelf.all }
   claim if succeeds {
-    every ad in result.ads { ad.is_of(db) and ad.has_order_of(db, user.id) }
+    every ad in result.ads { ad.is_of(db) and ad.has_orders_of(db, user.id) }
   }
 
   viewer = as_viewer(user)
@@ -102,7 +102,14 @@ pub data Shot {
   is_missing: Bool,
 }
 
-pub data ListedOrder { key user_id: Text, marketer: Text, terms: Terms, at: Moment, is_mine: Bool }
+pub data ListedOrder {
+  user_id: Text,
+  campaign_id: Text,
+  marketer: Text,
+  terms: Terms,
+  at: Moment,
+  is_mine: Bool,
+}
 
 // All that's known about one ad. `choice` is what to send to order it.
 pub data Sheet {
@@ -116,18 +123,19 @@ pub data Sheet {
 export query sheet(user: User, db: State, number: Int) -> Sheet {
   claim succeeds == (roles.with_rank(user.role) != :newcomer and db.saved_ad(number) is not none)
   claim if succeeds { result.ad.number == number and result.ad.is_of(db) }
-  claim if succeeds { result.ad.has_order_of(db, user.id) and result.is_of(db) }
+  claim if succeeds { result.ad.has_orders_of(db, user.id) and result.is_of(db) }
 
   viewer = as_viewer(user)
   catalog = Catalog(db, viewer)
   standing = Standing(db, viewer, catalog, number, db.ad(viewer, number))
   recipe = standing.ad.recipe
-  listed = standing.orders.map((user_id, order) => ListedOrder {
-    user_id,
-    marketer: name_of(db, user_id),
-    terms: Terms.of_order(order),
+  listed = standing.orders.map((campaign, order) => ListedOrder {
+    user_id: campaign.owner,
+    campaign_id: campaign.id,
+    marketer: name_of(db, campaign.owner),
+    terms: Terms { campaign: db.campaign_of(viewer, campaign).name, due: order.due },
     at: order.at,
-    is_mine: user_id == viewer.id,
+    is_mine: campaign.owner == viewer.id,
   })
 
   Sheet {
@@ -156,13 +164,16 @@ fn shot_of(catalog: Catalog, lacks: [Video], piece_id: Str) -> Shot {
 fn describe(db: State, viewer: Viewer, catalog: Catalog, standing: Standing) -> Ad {
   proved require catalog.is_of(db) and standing.is_of(db)
   claim result.number == standing.number and result.is_of(db)
-  claim result.has_order_of(db, viewer.id)
+  claim result.has_orders_of(db, viewer.id)
 
   recipe = standing.ad.recipe
-  var campaigns = List<Text>()
-  for _, order in standing.orders {
-    campaign: Text = order.campaign.trim()
-    if not campaign.is_empty() and not campaigns.has(campaign) { campaigns.push(campaign) }
+  var campaigns = Set<Text>(), own_orders = List<OwnOrder>()
+  for campaign, order in standing.orders {
+    name = db.campaign_of(viewer, campaign).name
+    if not name.is_empty() { campaigns.add(name) }
+    if campaign.owner == viewer.id {
+      own_orders.push(OwnOrder { campaign_id: campaign.id, due: order.due })
+    }
   }
 
   Ad {
@@ -173,17 +184,16 @@ fn describe(db: State, viewer: Viewer, catalog: Catalog, standing: Standing) -> 
     language: catalog.language_name(recipe.language),
     stage: standing.stage(),
     marketers: marketers_of(db, standing),
-    campaigns: campaigns.sorted().join(", "),
+    campaigns: campaigns.into_list().sorted().join(", "),
     due: standing.due(),
     assembled_at: standing.ad.assembly?.stamp.at,
-    own_order: standing.orders.get(viewer.id).map(order => {
-      OwnOrder { number: standing.number, terms: Terms.of_order(order) }
-    }),
+    own_orders,
   }
 }
 
 pub fn marketers_of(db: State, standing: Standing) -> Text {
-  standing.orders.map((user_id, _) => name_of(db, user_id)).sorted().join(", ")
+  owners = Set.of(standing.orders.map((campaign, _) => campaign.owner)).into_list()
+  owners.map(user_id => name_of(db, user_id)).sorted().join(", ")
 }
 
 pub fn part_of(catalog: Catalog, lacks: [Video], piece_id: Str) -> Part {

@@ -2,7 +2,7 @@ import test_tabs { BrowserTab, css, open_blank_tab, wait }
 import server/scenarios
 import ./account { sign_in_by_form }
 import ./main { play }
-import ./orders { due_on, Terms }
+import ./orders { due_on, Terms, terms_of }
 import ./studio { canceling, open_studio }
 
 with scenarios
@@ -113,6 +113,23 @@ test "a marketer cancels all that's selected, and only their own orders go" with
   })
 }
 
+test "the first screen cancels an ad in all my campaigns, and says so first" with test_tabs {
+  play(() => {
+    studio = open_studio()
+    studio.order(studio.mia, "Dragon Boss Install English,German", terms_of("Spring", "2027-03-20"))
+    studio.order(studio.mia, "Dragon Boss Install English", terms_of("Launch", "2027-03-05"))
+    tab = studio.mia.open_tab("/")
+    expect table_rows(tab)[0]
+      == "#1 | Ready | Dragon | Boss | Install | English | mia Launch, Spring | Mar 5"
+    tab.click(css("tbody tr:first-child input"))
+    tab.click("Cancel 1 of mine")
+    expect tab.is_visible("Cancel 2 orders of yours?")
+    expect tab.has_text(css("dialog"), "That's all of yours for 1 ad, in every campaign.")
+    tab.click("Yes, cancel")
+    expect tab.texts(css(".row-link")) == ["#2"]
+  })
+}
+
 test "an artist marks all that's selected, and only the ready ads are assembled" with test_tabs {
   play(() => {
     studio = open_studio()
@@ -153,16 +170,16 @@ test "an ad stays until its last order is canceled, and comes back with its numb
     expect not tab.is_visible("Cancel my order")
 
     tab.click("Order this ad")
-    tab.click("Change")
+    tab.click("Change my order")
     tab.type("Campaign", "Spring")
     tab.click("Save")
     expect tab.has_text(css("section"), "max, for Spring")
-    tab.click("Cancel my order")
+    tab.click("Cancel my order for Spring")
     expect tab.is_visible("Someone else has ordered it too, and their order stays.")
     tab.click("Yes, cancel")
     expect tab.texts(css("section li strong")) == ["mia"] and tab.is_visible("Lacks 1")
 
-    studio.mia.send(canceling(1))
+    studio.mia.send(canceling(studio.mia, 1))
     tab.reload()
     expect tab.is_visible("Canceled")
     expect studio.ada.open_tab("/").is_visible("There are no open orders.")
@@ -174,5 +191,34 @@ test "an ad stays until its last order is canceled, and comes back with its numb
     expect studio.marketers(1) == "max"
     tab.visit("/ads/2")
     expect tab.is_visible("There's no ad with that number.")
+  })
+}
+
+test "each of my orders for an ad has its own Change and Cancel" with test_tabs {
+  play(() => {
+    studio = open_studio()
+    for campaign in ["Spring", "Launch", "Easter"] {
+      studio.order(studio.mia, "Dragon Boss Install German", terms_of(campaign, "2027-03-20"))
+      wait(1s)
+    }
+
+    tab = studio.mia.open_tab("/ads/1")
+    tab.click("Change my order for Spring")
+    tab.type("Campaign", "Launch")
+    tab.click("Save")
+    expect tab.is_visible("That campaign already has this ad.")
+    tab.type("Campaign", "Summer")
+    tab.type("Due", "2027-07-01")
+    tab.click("Save")
+    expect tab.count(css("dialog")) == 0
+    expect tab.texts(css("section li small span")) == ["Jul 1", "Mar 20", "Mar 20"]
+
+    for campaign in ["Launch", "Easter"] {
+      tab.click("Cancel my order for {campaign}")
+      expect tab.is_visible("Your other campaigns keep this ad. Nobody else has ordered it.")
+      tab.click("Yes, cancel")
+    }
+
+    expect tab.count(css("section li")) == 1 and tab.has_text(css("section"), "mia, for Summer")
   })
 }

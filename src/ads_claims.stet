@@ -23,7 +23,7 @@ spec fn is_listed(
     :assembled => stage is :assembled
   }
 
-  is_on_shelf and (not only_mine or db.counted_order(number, user_id) is not none)
+  is_on_shelf and (not only_mine or db.is_wanted_by(number, user_id))
 }
 
 // It shows the saved ad's stage, and names each of its pieces and says whether that's missing.
@@ -37,11 +37,14 @@ spec fn Ad.is_of(self, db: State) -> Bool {
     and db.saved_language(saved.recipe.language)?.name == @language
 }
 
-// The page sends `own_order` back to change or cancel it, so it has to be theirs for this ad.
-spec fn Ad.has_order_of(self, db: State, user_id: Str) -> Bool {
-  order = db.counted_order(@number, user_id) else return @own_order is none
-  @own_order
-    == OwnOrder { number: @number, terms: Terms { campaign: order.campaign, due: order.due } }
+// The page sends `own_orders` back to cancel them, so they have to be all of theirs for this ad.
+spec fn Ad.has_orders_of(self, db: State, user_id: Str) -> Bool {
+  every own: OwnOrder {
+    @own_orders.has(own)
+      == (db.counted_order(@number, CampaignKey { owner: user_id, id: own.campaign_id })
+          is some(order)
+        and order.due == own.due)
+  }
 }
 
 // An ad's own screen agrees with its row, and its button orders that ad and no other.

@@ -42,7 +42,7 @@ test "an ad that's assembled isn't made again for whoever orders it later" with 
     studio = open_studio()
     studio.order(studio.mia, "Dragon Boss Install English")
     studio.ada.send(Server.assembly.mark([1]))
-    studio.mia.send(canceling(1))
+    studio.mia.send(canceling(studio.mia, 1))
     studio.tick("Dragon English", is_made: false)
 
     choice = studio.choice("Dragon Boss Install English")

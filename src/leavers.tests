@@ -130,7 +130,7 @@ test "nothing is set aside if more or fewer ads would leave than the admin was t
     (studio, admin, mia_id) = after_mia_left()
     studio.order(studio.max, chase)
     expect admin.send(setting_aside(mia_id, 1)) fails e and e.code == "changed_elsewhere"
-    studio.max.send(canceling(2))
+    studio.max.send(canceling(studio.max, 2))
     expect admin.send(setting_aside(mia_id, 0)) fails e and e.code == "changed_elsewhere"
     expect listed(studio, :open) == with_mias
   })

@@ -2,6 +2,8 @@
 import calls
 import unicode
 
+pub const no_campaign = "No campaign"
+
 // Names that have the same key can't be told apart on a screen, other than by their case. A browser
 // shows any run of spaces as one, and pasted text often brings characters that don't show at all.
 pub fn key_of(name: Str) -> Text {
@@ -11,6 +13,13 @@ pub fn key_of(name: Str) -> Text {
   }
 
   unicode.words(visible).join(" ")
+}
+
+// Orders that have no campaign are listed under `no_campaign`, so no other campaign can be called
+// so.
+pub fn campaign_key(name: Str) -> Text {
+  key = key_of(name)
+  if key == no_campaign.lower_ascii() { "" } else { key }
 }
 
 pub fn check_can_be_seen(name: Str) {

@@ -1,26 +1,27 @@
-// Marketers' orders. Each is one person's request for one ad, which others may have ordered too.
+// Marketers' orders. Each asks for one ad for one campaign, and other campaigns may have it too.
 part orders_claims
 
 import calls { Edit, Seen }
 import time
-import server/backend { Now, User }
+import server/backend { Now, Tx, User }
 import ../share/kinds { Kind }
 import ../share/limits { max_ads_at_once }
 import ./capacity { check_order_fits, order_fits }
 import ./recipe { Choice, Recipe }
 import ./roles
 import ./state {
-  as_marketer, as_viewer, Campaign, count_shows_openings, earliest, Order, State, Viewer,
+  as_marketer, as_viewer, CampaignKey, CampaignName, count_shows_openings, earliest, Order, State,
+  Viewer,
 }
 
-pub data Terms { campaign: Campaign = "", due: time.Date? = none }
+pub data Terms { campaign: CampaignName = "", due: time.Date? = none }
 
-pub fn Terms.of_order(order: Order) -> Terms { Terms { campaign: order.campaign, due: order.due } }
+pub data OwnOrder { campaign_id: Text, due: time.Date? }
 
-// The caller's order for the ad that has this number.
-pub data OwnOrder { number: Int, terms: Terms }
+// All of the caller's orders for the ad that has this number.
+pub data OwnOrders { number: Int, orders: List<OwnOrder> }
 
-// `repeated` counts the ads that this marketer had ordered already. `brought_forward` counts those
+// `repeated` counts the ads that this campaign had already. `brought_forward` counts those
 // of them whose order now has an earlier date, or its first.
 pub data Receipt { placed: Int = 0, repeated: Int = 0, brought_forward: Int = 0 }
 
@@ -28,10 +29,11 @@ export mutation place(
   user: User,
   now: Now,
   edit db: State,
+  edit tx: Tx,
   choice: Choice,
   terms: Terms,
 ) -> Receipt {
-  spec order = Order { campaign: terms.campaign, due: terms.due, at: now }
+  spec order = Order { due: terms.due, at: now }
 
   spec is_sound = roles.with_rank(user.role).may(:order)
     and not (old db).is_set_aside(user.id)
@@ -39,12 +41,19 @@ export mutation place(
     and all_are_on_offer(old db, choice)
     and (terms.due is none or terms.due is some(day) and day >= time.date(now - 12h))
 
-  // They get every ad that they chose, and no other. No other order, and no earlier ad, is touched.
+  // Their campaign of that name gets every ad that they chose, and no other. No other order, no
+  // campaign's name and no earlier ad is touched.
   claim if succeeds or is_sound {
-    every recipe: Recipe {
-      if choice.includes(recipe) { has_ordered(old db, db, user.id, recipe, order) }
+    any campaign: CampaignKey {
+      db.is_called(campaign, user.id, terms.campaign)
+        and orders_only(old db, db, campaign, choice, order)
+        and every recipe: Recipe {
+          if choice.includes(recipe) { has_ordered(old db, db, campaign, recipe, order) }
+        }
     }
   }
+
+  claim keeps_every_campaign(old db, db)
 
   // Whatever was ordered before, none of those ads is due later than the day that they asked for.
   claim if succeeds and terms.due is some(day) {
@@ -52,8 +61,6 @@ export mutation place(
       if choice.includes(recipe) { is_due_by(db, recipe, day) }
     }
   }
-
-  claim if succeeds or is_sound { orders_only(old db, db, user.id, choice, order) }
 
   claim if succeeds or is_sound { keeps_every_ad(old db, db) and db.has_same_lists(old db) }
   claim db.sets_same_aside(old db)
@@ -87,24 +94,26 @@ export mutation place(
 
   check_not_past(terms.due, now)
   original = copy db
+  campaign = db.find_or_add_campaign(marketer, terms.campaign, tx.new_id())
   var receipt = Receipt {}
   for done, recipe in recipes {
     invariant every i in 0..done {
-      has_ordered(old db, db, user.id, recipes[i], order) and is_on_offer(old db, recipes[i])
+      has_ordered(old db, db, campaign, recipes[i], order) and is_on_offer(old db, recipes[i])
     }
 
-    invariant orders_only(old db, db, user.id, choice, order)
+    invariant orders_only(old db, db, campaign, choice, order)
     invariant db.order_count() == (old db).order_count() + receipt.placed
 
     check_can_order(db, marketer, recipe)
     number = db.find_or_add_ad(marketer, recipe)
-    if db.own_order(marketer, number) is some(saved) {
-      renewed = ordered_again(saved, terms)
+    if db.own_orders(marketer, number).get(campaign.id) is some(saved) {
       receipt.repeated += 1
-      if renewed.due != saved.due { receipt.brought_forward += 1 }
-      if renewed != saved { db.put_order(marketer, number, renewed) }
+      if terms.due is some(day) and min(saved.due else day, day) != saved.due {
+        db.put_order(marketer, number, campaign.id, Order { ..saved, due: day })
+        receipt.brought_forward += 1
+      }
     } else {
-      db.put_order(marketer, number, Order { campaign: terms.campaign, due: terms.due, at: now })
+      db.put_order(marketer, number, campaign.id, Order { due: terms.due, at: now })
       receipt.placed += 1
     }
   }
@@ -115,77 +124,99 @@ export mutation place(
   receipt
 }
 
-fn ordered_again(saved: Order, terms: Terms) -> Order {
-  var order = copy saved
-  if saved.campaign.is_blank() { order.campaign = terms.campaign }
-  if terms.due is some(day) { order.due = min(saved.due else day, day) }
-  order
-}
-
 // Someone who is no longer a marketer can still change and cancel what they ordered.
 export mutation change(
   user: User,
   now: Now,
   edit db: State,
+  edit tx: Tx,
   number: Int,
+  campaign_id: Text,
   terms: Edit<Terms>,
 ) -> Terms {
-  // The new terms are saved on that one order, and nothing else changes.
+  spec source = CampaignKey { owner: user.id, id: campaign_id }
+
+  // That one order takes the new date, and goes to their campaign of the new name. It doesn't take
+  // another order's place, and nothing else changes.
   claim if succeeds {
-    (old db).saved_order(number, user.id) is some(was)
-      and result == terms.over(Terms { campaign: was.campaign, due: was.due })
-      and db.saved_order(number, user.id)
-        == Order { campaign: result.campaign, due: result.due, at: was.at }
+    (old db).saved_order(number, source) is some(was)
+      and (old db).saved_campaign(source) is some(campaign)
+      and terms.over(Terms { campaign: campaign.name, due: was.due }) returns typed
+      and result.due == typed.due
+      and any target: CampaignKey {
+        db.is_called(target, user.id, typed.campaign)
+          and db.saved_campaign(target)?.name == result.campaign
+          and moves_only(old db, db, number, source, target, Order { due: typed.due, at: was.at })
+      }
   }
 
-  claim every other: Int {
-    every owner: Text {
-      (other, owner) == (number, user.id)
-        or db.saved_order(other, owner) == (old db).saved_order(other, owner)
-    }
-  }
-
+  claim keeps_every_campaign(old db, db)
   claim db.has_same_lists(old db) and db.has_same_ads(old db) and db.sets_same_aside(old db)
 
   viewer = as_viewer(user)
-  saved = db.own_order(viewer, number) else fail calls.not_found("You have no order for that ad.")
-  Terms { campaign, due } = terms.over(Terms.of_order(saved))
+  mine = db.own_orders(viewer, number)
+  saved = mine.get(campaign_id) else fail calls.not_found("You have no order for that ad.")
+  old_name = db.campaign_of(viewer, CampaignKey { owner: viewer.id, id: campaign_id }).name
+  Terms { campaign, due } = terms.over(Terms { campaign: old_name, due: saved.due })
   if due != saved.due { check_not_past(due, now) }
-  db.put_order(viewer, number, Order { ..saved, campaign, due })
-  Terms { campaign, due }
+  target = db.find_or_add_campaign(viewer, campaign, tx.new_id())
+  if target.id != campaign_id {
+    if mine.has(target.id) {
+      fail calls.invalid("That campaign already has this ad.", field: "campaign")
+    }
+
+    db.remove_order(viewer, number, campaign_id)
+  }
+
+  db.put_order(viewer, number, target.id, Order { ..saved, due })
+  Terms { campaign: db.campaign_of(viewer, target).name, due }
 }
 
-// An order that's already gone is skipped.
-export mutation cancel(user: User, edit db: State, seen: Seen<List<OwnOrder>>) {
-  // Just the caller's orders for these ads are removed, and nothing else changes.
+// Cancels the caller's orders for these ads in one campaign, or with none, in all of them. An order
+// that's already gone is skipped.
+export mutation cancel(
+  user: User,
+  edit db: State,
+  seen: Seen<List<OwnOrders>>,
+  campaign_id: Text?,
+) {
+  // Just those orders are removed, and nothing else changes.
   claim if succeeds {
     every number: Int {
-      every owner: Text {
-        is_canceled = owner == user.id and seen.value.any(shown => shown.number == number)
-        db.saved_order(number, owner)
-          == if is_canceled { none } else { (old db).saved_order(number, owner) }
+      every campaign: CampaignKey {
+        is_canceled = campaign.owner == user.id
+          and (campaign_id is none or campaign_id == campaign.id)
+          and seen.value.any(shown => shown.number == number)
+        db.saved_order(number, campaign)
+          == if is_canceled { none } else { (old db).saved_order(number, campaign) }
       }
     }
   }
 
   claim db.has_same_lists(old db) and db.has_same_ads(old db) and db.sets_same_aside(old db)
+  claim db.has_same_campaigns(old db)
 
   // It isn't refused if their screen was up to date.
-  claim if roles.with_rank(user.role) != :newcomer and every shown in seen.value {
-    if (old db).saved_order(shown.number, user.id) is some(order) {
-      shown.terms == Terms { campaign: order.campaign, due: order.due }
-    }
-  } {
+  claim if roles.with_rank(user.role) != :newcomer
+      and every shown in seen.value { shows_all_orders(old db, user.id, shown) } {
     succeeds
   }
 
   viewer = as_viewer(user)
   seen.check_unchanged(seen.value.map(shown => {
-    saved = db.own_order(viewer, shown.number) else return copy shown
-    OwnOrder { number: shown.number, terms: Terms.of_order(saved) }
+    saved = db.own_orders(viewer, shown.number)
+      .map((id, order) => OwnOrder { campaign_id: id, due: order.due })
+    if saved.all(order => shown.orders.has(order)) { return copy shown }
+    OwnOrders { number: shown.number, orders: saved }
   }))
 
-  for shown in seen.value { db.remove_order(viewer, shown.number) }
+  for shown in seen.value {
+    if campaign_id is some(id) {
+      db.remove_order(viewer, shown.number, id)
+    } else {
+      db.remove_orders(viewer, shown.number)
+    }
+  }
 }
 
 pub fn recipes_of(choice: Choice) -> List<Recipe> {

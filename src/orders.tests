@@ -4,7 +4,7 @@ import server/scenarios { becomes_true, kill, start, wait }
 import ./account { signed_in }
 import ./ads { shelf_counts, table_rows }
 import ./main { play }
-import ./studio { canceling, open_studio, open_tiny_studio, Studio }
+import ./studio { canceling, changing, open_studio, open_tiny_studio, Studio }
 import ./people { invited }
 import ./pieces
 import ./queue
@@ -13,7 +13,7 @@ with scenarios
 
 pub fn due_on(day: Str) -> Terms { Terms { due: time.Date.parse(day) } }
 
-pub fn terms_of(campaign: Campaign, day: Str) -> Terms { Terms { ..due_on(day), campaign } }
+pub fn terms_of(campaign: CampaignName, day: Str) -> Terms { Terms { ..due_on(day), campaign } }
 
 // Everyone's orders for this ad, oldest first.
 pub fn listed_orders(studio: Studio, number: Int) -> List<(Text, Terms)> {
@@ -41,24 +41,79 @@ test "ordering an ad again for an earlier day brings its date forward in the ran
   })
 }
 
-test "a repeated order keeps the earlier date and its first campaign, and leaves others' alone" {
+test "a repeat for one campaign keeps the earlier date, and leaves other campaigns' alone" {
   play(() => {
     (studio, hook) = (open_tiny_studio(), "Hook Boss Logo English")
     (unchanged, sooner) = (Receipt { repeated: 1 }, Receipt { repeated: 1, brought_forward: 1 })
     studio.order(studio.mia, hook, terms_of("Spring", "2030-03-20"))
-    expect studio.mia.send(studio.ordering(hook, terms_of("Launch", "2030-03-05"))) == sooner
-    for terms in [due_on("2030-04-01"), due_on("2030-03-05"), Terms {}] {
-      expect studio.mia.send(studio.ordering(hook, terms)) == unchanged
+    wait(1s)
+    expect studio.mia.send(studio.ordering(hook, terms_of("Launch", "2030-03-25")))
+      == Receipt { placed: 1 }
+    expect studio.mia.send(studio.ordering(hook, terms_of(" SPR\u{ad}ING ", "2030-03-05")))
+      == sooner
+    for day in ["2030-04-01", "2030-03-05", ""] {
+      expect studio.mia.send(studio.ordering(hook, terms_of("Spring", day))) == unchanged
     }
 
-    expect listed_orders(studio, 1) == [("mia", terms_of("Spring", "2030-03-05"))]
+    mias: List<(Text, Terms)> = [
+      ("mia", terms_of("Spring", "2030-03-05")),
+      ("mia", terms_of("Launch", "2030-03-25")),
+    ]
+    expect listed_orders(studio, 1) == mias
 
     wait(1s)
-    studio.order(studio.max, hook, Terms { campaign: each("", " ") })
-    expect studio.max.send(studio.ordering(hook, terms_of("Summer", "2030-06-01"))) == sooner
-    expect listed_orders(studio, 1)
-      == [("mia", terms_of("Spring", "2030-03-05")), ("max", terms_of("Summer", "2030-06-01"))]
-    expect studio.ada.send(Server.queue.list()).jobs[0].due == time.Date.parse("2030-03-05")
+    studio.order(studio.max, hook, Terms { campaign: each("", " ", "\u{200b}", "no  Campaign") })
+    expect studio.max.send(studio.ordering(hook, due_on("2030-06-01"))) == sooner
+    expect listed_orders(studio, 1) == mias + [("max", due_on("2030-06-01"))]
+    expect studio.ada.send(Server.queue.list()).jobs.map(job => (job.finishes, job.due))
+      == [(1, time.Date.parse("2030-03-05"))]
+  })
+}
+
+test "a campaign keeps its first spelling until its last order goes" {
+  play(() => {
+    (studio, chase) = (open_tiny_studio(), "Chase Boss Logo English")
+    studio.order(studio.mia, "Hook Boss Logo English", Terms { campaign: " Spring" })
+    studio.order(studio.mia, chase, Terms { campaign: "SPRING" })
+    studio.mia.send(canceling(studio.mia, 1))
+    expect listed_orders(studio, 2) == [("mia", Terms { campaign: "Spring" })]
+    studio.mia.send(canceling(studio.mia, 2))
+    studio.order(studio.mia, chase, Terms { campaign: "SPRING" })
+    expect listed_orders(studio, 2) == [("mia", Terms { campaign: "SPRING" })]
+  })
+}
+
+test "an order can be changed to another campaign, unless that has the ad already" {
+  play(() => {
+    (studio, spring) = (open_tiny_studio(), terms_of("Spring", "2030-03-20"))
+    (mia, launch) = (studio.mia, terms_of("Launch", "2030-03-05"))
+    studio.order(mia, "Hook,Chase Boss Logo English", spring)
+    wait(1s)
+    studio.order(mia, "Hook Boss Logo English", launch)
+    expect mia.send(changing(mia, 1, spring, terms_of("launch", "2030-01-01"))) fails e
+      and e.message == "That campaign already has this ad."
+    expect listed_orders(studio, 1) == [("mia", spring), ("mia", launch)]
+
+    moved = terms_of("Launch", "2030-01-01")
+    expect mia.send(changing(mia, 2, spring, terms_of("launch", "2030-01-01"))) == moved
+    expect listed_orders(studio, 2) == [("mia", moved)]
+  })
+}
+
+test "orders aren't canceled from a screen that hasn't seen one of them" {
+  play(() => {
+    (studio, hook) = (open_tiny_studio(), "Hook Boss Logo English")
+    studio.order(studio.mia, hook)
+    stale = canceling(studio.mia, 1)
+    if each(true, false) {
+      studio.order(studio.mia, hook, Terms { campaign: "Launch" })
+    } else {
+      _ = studio.mia.send(changing(studio.mia, 1, Terms {}, Terms { campaign: "Launch" }))
+    }
+
+    orders = listed_orders(studio, 1)
+    expect studio.mia.send(stale) fails e and e.code == "changed_elsewhere"
+    expect listed_orders(studio, 1) == orders
   })
 }
 
@@ -102,11 +157,12 @@ test "nobody's cancellation removes another's order, and a restart loses none" {
       studio.order(marketer, "Dragon Boss Install German")
     }
 
-    for other in [copy studio.max, copy studio.max, copy studio.ada, signed_in("admin")] {
-      other.send(canceling(1))
+    studio.max.send(canceling(studio.max, 1))
+    for other in [copy studio.max, copy studio.ada, signed_in("admin")] {
+      other.send(canceling(studio.mia, 1))
     }
 
-    expect studio.max.send(Server.orders.change(1, Edit.of(Terms {}, due_on("2027-05-01")))) fails e
+    expect studio.max.send(changing(studio.mia, 1, Terms {}, due_on("2027-05-01"))) fails e
       and e.message == "You have no order for that ad."
     kill()
     start([])
@@ -124,9 +180,10 @@ test "two marketers who order one ad at once share it, and one can cancel as the
       expect studio.ada.send(Server.ads.board(:open, false)).ads.map(ad => ad.marketers)
         == ["max, mia"]
 
-      studio.max.send(canceling(1))
+      studio.max.send(canceling(studio.max, 1))
+      hers = canceling(studio.mia, 1)
       _ = tasks.map_index(2, i => if i == 0 {
-        studio.mia.post_call(canceling(1))
+        studio.mia.post_call(hers)
       } else {
         studio.max.post_call(ordering)
       })
@@ -153,7 +210,7 @@ test "someone who is no longer a marketer can cancel their orders, but not add t
     studio.order(meg, "Dragon Boss Install German")
     signed_in("admin").send(Server.people.set_role(meg_id, :artist))
     expect meg.send(studio.ordering("Dragon Boss Install English")) fails e and e.kind is :forbidden
-    meg.send(canceling(1))
+    meg.send(canceling(meg, 1))
     expect studio.marketers(1) == ""
   })
 }
@@ -162,14 +219,15 @@ test "an order isn't canceled from an old screen, and a late one can still be ed
   play(() => {
     studio = open_studio()
     studio.order(studio.mia, "Dragon Boss Install German")
-    soon = studio.mia.send(Server.orders.change(1, Edit.of(Terms {}, due_on("2027-03-02"))))
-    expect studio.mia.send(canceling(1)) fails e and e.code == "changed_elsewhere"
+    stale = canceling(studio.mia, 1)
+    soon = studio.mia.send(changing(studio.mia, 1, Terms {}, due_on("2027-03-02")))
+    expect studio.mia.send(stale) fails e and e.code == "changed_elsewhere"
 
     wait(96h)
-    expect studio.mia.send(Server.orders.change(1, Edit.of(soon, due_on("2027-03-03")))) fails e
+    expect studio.mia.send(changing(studio.mia, 1, soon, due_on("2027-03-03"))) fails e
       and e.message == "That day has already passed."
     renamed = Terms { ..soon, campaign: "Spring" }
-    expect studio.mia.send(Server.orders.change(1, Edit.of(soon, renamed))) == renamed
+    expect studio.mia.send(changing(studio.mia, 1, soon, renamed)) == renamed
   })
 }
 
@@ -177,10 +235,10 @@ test "an edit of an order from an old screen doesn't undo a newer one" {
   play(() => {
     studio = open_studio()
     studio.order(studio.mia, "Dragon Boss Install German")
-    soon = studio.mia.send(Server.orders.change(1, Edit.of(Terms {}, due_on("2027-03-02"))))
-    stale = Server.orders.change(1, Edit.of(Terms {}, Terms { campaign: "Spring" }))
+    soon = studio.mia.send(changing(studio.mia, 1, Terms {}, due_on("2027-03-02")))
+    stale = changing(studio.mia, 1, Terms {}, Terms { campaign: "Spring" })
     expect studio.mia.send(stale) fails e and e.code == "changed_elsewhere"
-    expect studio.mia.send(Server.ads.sheet(1)).ad.own_order?.terms == soon
+    expect listed_orders(studio, 1) == [("mia", soon)]
   })
 }
 
@@ -194,7 +252,7 @@ test "a marketer sees what each combination lacks and who has it, and orders the
   play(() => {
     studio = open_studio()
     studio.order(studio.max, "Dragon Boss Install German")
-    studio.order(studio.mia, "Rescue Boss Install German")
+    studio.order(studio.mia, "Rescue Boss Install German", Terms { campaign: "Spring" })
     tab = studio.mia.open_tab("/order")
     expect tab.texts(css(".offer small"))[..6] == [
       "Made in 1 language",

@@ -1,26 +1,23 @@
 // What the claims in orders.stet mean, in terms of the saved rows. None of this runs.
 part of orders
 
-// What someone's order for an ad has to be, once they've asked for it on top of any that they had.
+// What a campaign's order for an ad has to be, once it's asked for on top of any that it had.
 spec fn combined(had: Order?, asked: Order) -> Order {
   was = had else return asked
-  Order {
-    campaign: if was.campaign.is_blank() { asked.campaign } else { was.campaign },
-    due: earliest([was.due, asked.due]),
-    at: was.at,
-  }
+  Order { due: earliest([was.due, asked.due]), at: was.at }
 }
 
 spec fn has_ordered(
   before: State,
   after: State,
-  user_id: Str,
+  campaign: CampaignKey,
   recipe: Recipe,
   asked: Order,
 ) -> Bool {
   any number: Int {
     after.saved_ad(number)?.recipe == recipe
-      and after.saved_order(number, user_id) == combined(before.saved_order(number, user_id), asked)
+      and after.saved_order(number, campaign)
+        == combined(before.saved_order(number, campaign), asked)
   }
 }
 
@@ -30,22 +27,59 @@ spec fn is_due_by(db: State, recipe: Recipe, day: time.Date) -> Bool {
   }
 }
 
-// Each order is as it was, unless it's this user's for an ad that they chose.
+// Each order is as it was, unless it's this campaign's for an ad that they chose.
 spec fn orders_only(
   before: State,
   after: State,
-  user_id: Str,
+  campaign: CampaignKey,
   choice: Choice,
   asked: Order,
 ) -> Bool {
   every number: Int {
-    every owner: Text {
-      after.saved_order(number, owner) == before.saved_order(number, owner)
-        or after.saved_order(number, owner) == combined(before.saved_order(number, owner), asked)
-          and owner == user_id
+    every other: CampaignKey {
+      after.saved_order(number, other) == before.saved_order(number, other)
+        or after.saved_order(number, other) == combined(before.saved_order(number, other), asked)
+          and other == campaign
           and after.saved_ad(number) is some(ad)
           and choice.includes(ad.recipe)
     }
+  }
+}
+
+// This ad's order in `source` has become `order` in `target`, which had no other for it.
+spec fn moves_only(
+  before: State,
+  after: State,
+  number: Int,
+  source: CampaignKey,
+  target: CampaignKey,
+  order: Order,
+) -> Bool {
+  (target == source or before.saved_order(number, target) is none) and every n: Int {
+    every campaign: CampaignKey {
+      after.saved_order(n, campaign)
+        == if (n, campaign) == (number, target) {
+          order
+        } else if (n, campaign) == (number, source) {
+          none
+        } else {
+          before.saved_order(n, campaign)
+        }
+    }
+  }
+}
+
+spec fn shows_all_orders(db: State, user_id: Str, shown: OwnOrders) -> Bool {
+  every id: Text {
+    if db.saved_order(shown.number, CampaignKey { owner: user_id, id }) is some(order) {
+      shown.orders.has(OwnOrder { campaign_id: id, due: order.due })
+    }
+  }
+}
+
+spec fn keeps_every_campaign(before: State, after: State) -> Bool {
+  every key: CampaignKey {
+    before.saved_campaign(key) is none or after.saved_campaign(key) == before.saved_campaign(key)
   }
 }
 

@@ -38,9 +38,9 @@ test "an ad counts once while anyone wants it, and not once it's canceled or ass
     studio.order(studio.mia, "Dragon Boss Install German")
     studio.order(studio.max, "Dragon Boss Install German")
     expect scores(studio) == ["Dragon in German 1+0"]
-    studio.mia.send(canceling(1))
+    studio.mia.send(canceling(studio.mia, 1))
     expect scores(studio) == ["Dragon in German 1+0"]
-    studio.max.send(canceling(1))
+    studio.max.send(canceling(studio.max, 1))
     expect scores(studio).is_empty()
 
     studio.order(studio.mia, "Dragon Boss Install English")

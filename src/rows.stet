@@ -9,29 +9,50 @@ pub spec fn State.saved_ad(self, number: Int) -> Ad? { @ads.row(number) }
 // Each ad once, with its number, oldest first.
 pub spec fn State.saved_ads(self) -> List<(Int, Ad)> { @ads.entries() }
 
-pub spec fn State.saved_order(self, number: Int, user_id: Str) -> Order? {
-  @orders.row((number, user_id))
+pub spec fn State.saved_campaign(self, key: CampaignKey) -> Campaign? { @campaigns.row(key) }
+
+// It's that person's campaign, and has that name in some spelling. The conditions only let a proof
+// call ordinary code.
+pub spec fn State.is_called(self, key: CampaignKey, user_id: Str, name: Str) -> Bool {
+  key.owner == user_id
+    and @saved_campaign(key) is some(campaign)
+    and naming.campaign_key(campaign.name) == naming.campaign_key(name)
+}
+
+pub spec fn State.saved_order(self, number: Int, campaign: CampaignKey) -> Order? {
+  @orders.row((number, campaign.owner))?.by_campaign.get(campaign.id)
+}
+
+// How many of that person's campaigns have this ad.
+pub spec fn State.order_count_for(self, number: Int, user_id: Str) -> Int {
+  @orders.row((number, user_id))?.by_campaign.size else 0
 }
 
 pub spec fn State.is_set_aside(self, user_id: Str) -> Bool { @set_aside.row(user_id) is not none }
 
 // The saved order, unless it's set aside.
-pub spec fn State.counted_order(self, number: Int, user_id: Str) -> Order? {
-  if @is_set_aside(user_id) { none } else { @saved_order(number, user_id) }
+pub spec fn State.counted_order(self, number: Int, campaign: CampaignKey) -> Order? {
+  if @is_set_aside(campaign.owner) { none } else { @saved_order(number, campaign) }
 }
 
-pub spec fn State.order_count(self) -> Int { @orders.sum(_ => 1) }
+pub spec fn State.order_count(self) -> Int { @orders.sum(it => it.by_campaign.size) }
 
-// It makes no difference how many people have ordered it.
+// It makes no difference how many people have ordered it, or for how many campaigns.
 pub spec fn State.is_wanted(self, number: Int) -> Bool {
-  any user_id: Text { @counted_order(number, user_id) is not none }
+  any campaign: CampaignKey { @counted_order(number, campaign) is not none }
+}
+
+pub spec fn State.is_wanted_by(self, number: Int, user_id: Str) -> Bool {
+  any id: Text {
+    @counted_order(number, CampaignKey { owner: user_id, id }) is not none
+  }
 }
 
 // It's ready or waiting. With an `owner`, it's one that their order keeps open, or would if it
 // weren't set aside.
 pub spec fn State.is_open(self, number: Int, owner: Text?) -> Bool {
   @saved_ad(number) is some(ad) and ad.assembly is none and match owner {
-    some(user_id) => @saved_order(number, user_id) is not none
+    some(user_id) => @order_count_for(number, user_id) > 0
     none => @is_wanted(number)
   }
 }
@@ -43,13 +64,15 @@ pub spec fn State.open_count(self, owner: Text?) -> Int {
 
 // The earliest date on any of this ad's orders that count.
 pub spec fn State.first_due(self, number: Int) -> time.Date? {
-  claim result is none or any user_id: Text { @counted_order(number, user_id)?.due == result }
-  claim every user_id: Text {
-    if @counted_order(number, user_id)?.due is some(day) { result is some(first) and first <= day }
+  claim result is none
+    or any campaign: CampaignKey { @counted_order(number, campaign)?.due == result }
+  claim every campaign: CampaignKey {
+    if @counted_order(number, campaign)?.due is some(day) { result is some(first) and first <= day }
   }
 
-  earliest(@orders.entries().map(((id, order)) => {
-    if id.0 == number and not @is_set_aside(id.1) { order.due } else { none }
+  earliest(@orders.entries().map(((id, orders)) => {
+    if id.0 != number or @is_set_aside(id.1) { return none }
+    earliest(orders.by_campaign.values().map(order => order.due))
   }))
 }
 
@@ -97,7 +120,11 @@ pub spec fn State.has_same_lists(self, other: State) -> Bool {
 pub spec fn State.has_same_ads(self, other: State) -> Bool { identical(@ads, other.ads) }
 
 pub spec fn State.has_same_orders(self, other: State) -> Bool {
-  identical(@orders, other.orders) and @sets_same_aside(other)
+  identical(@orders, other.orders) and @has_same_campaigns(other) and @sets_same_aside(other)
+}
+
+pub spec fn State.has_same_campaigns(self, other: State) -> Bool {
+  identical(@campaigns, other.campaigns)
 }
 
 pub spec fn State.sets_same_aside(self, other: State) -> Bool {
@@ -109,6 +136,7 @@ pub spec fn State.differs_only_in_setting_aside(self, other: State, user_id: Str
   @has_same_lists(other)
     and @has_same_ads(other)
     and identical(@orders, other.orders)
+    and @has_same_campaigns(other)
     and @set_aside.differs_only_at(other.set_aside, user_id)
 }
 

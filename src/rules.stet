@@ -7,10 +7,17 @@ pub State is saved_state.Stored {
   keeps_jobs = true
   staff_role = Role.admin.rank()  // Only an admin may call an export that takes `Staff`.
 
+  // A campaign goes with its last order.
+  fn add_to_change(before: State, edit after: State, edit _tx: saved_state.Tx) {
+    for key in campaigns_with_changed_orders(before, after) {
+      if after.orders.count_by(it => it.campaign, key) == 0 { after.campaigns.remove(key) }
+    }
+  }
+
   // Each `proved require` has `stet prove` show that no mutation can break the rule above it.
   fn rules(before: State, after: State, edit tx: saved_state.Tx) {
     // A new table won't compile until it's listed here.
-    State { names, languages: _, pieces: _, ads: _, orders, set_aside } = after
+    State { names, languages: _, pieces: _, ads: _, campaigns, orders, set_aside } = after
     role = roles.with_rank(tx.role)
 
     only_own_name = names.all_changes(before.names, (member_id, _, _) => member_id == tx.user_id)
@@ -20,6 +27,20 @@ pub State is saved_state.Stored {
     kept_own_orders =
       tx.keeps_rule("nobody can place, change or cancel someone else's order", only_own_orders)
     proved require kept_own_orders
+
+    only_own_names = campaigns.all_changes(
+      before.campaigns,
+      (key, was, now) => key.owner == tx.user_id
+        or was is none
+        or now is none
+        or was?.name == now?.name,
+    )
+    kept_own_names = tx.keeps_rule("nobody can rename someone else's campaign", only_own_names)
+    proved require kept_own_names
+
+    // This can't be an invariant, since old orders only get their campaigns once a release has
+    // started.
+    tx.guard_rule("a campaign is saved just while it has an order", keeps_campaigns(before, after))
 
     kept_ordering =
       tx.keeps_rule("only marketers place orders", role.may(:order) or adds_no_order(before, after))
@@ -96,8 +117,40 @@ pub State is saved_state.Stored {
   }
 }
 
+fn campaigns_with_changed_orders(before: State, after: State) -> Set<CampaignKey> {
+  var changed = Set<CampaignKey>()
+  _ = after.orders.all_changes(before.orders, ((_, owner), old_row, new_row) => {
+    (was, now) = (old_row?.by_campaign else Map(), new_row?.by_campaign else Map())
+    for id, order in was {
+      if now.get(id) != order { changed.add(CampaignKey { owner, id }) }
+    }
+
+    for id, _ in now {
+      if not was.has(id) { changed.add(CampaignKey { owner, id }) }
+    }
+
+    true
+  })
+
+  changed
+}
+
+fn keeps_campaigns(before: State, after: State) -> Bool {
+  after.campaigns.all_changes(before.campaigns, (key, _, _) => after.is_saved_if_used(key))
+    and campaigns_with_changed_orders(before, after)
+      .into_list()
+      .all(key => after.is_saved_if_used(key))
+}
+
+fn State.is_saved_if_used(self, key: CampaignKey) -> Bool {
+  @campaigns.has(key) == (@orders.count_by(it => it.campaign, key) > 0)
+}
+
+// An order may go from one of its owner's campaigns to another.
 fn adds_no_order(before: State, after: State) -> Bool {
-  after.orders.all_changes(before.orders, (_, old_order, _) => old_order is not none)
+  after.orders.all_changes(before.orders, (_, was, now) => {
+    (now?.by_campaign.size else 0) <= (was?.by_campaign.size else 0)
+  })
 }
 
 fn leaves_artists_work(before: State, after: State) -> Bool {

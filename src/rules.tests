@@ -3,9 +3,19 @@
 
 const in_english = Recipe { opening: "intro", scene: "play", closing: "end", language: "en" }
 const in_german = Recipe { ..in_english, language: "de" }
-const an_order = Order { campaign: "", due: none, at: Moment.epoch() }
+const an_order = Order { due: none, at: Moment.epoch() }
+const mias_spring = CampaignKey { owner: "mia", id: "spring" }
 
-// Every piece is made in English. Mia has ordered ad 1, which is in English.
+// Gives this person an order for the ad in each of these campaigns, and in no other.
+fn State.set_orders(edit self, number: Int, owner: Str, ids: [Text], order: Order = an_order) {
+  for id in ids {
+    @campaigns.put(CampaignKey { owner, id }, Campaign { name: id })
+  }
+
+  @orders.put((number, owner), Orders { by_campaign: Map.of(ids, id => (copy id, order)) })
+}
+
+// Every piece is made in English. Mia has ordered ad 1, which is in English, for a campaign.
 fn sample_state() -> State {
   var sample = State {}
   sample.languages.insert("en", Language { name: "English" })
@@ -16,7 +26,7 @@ fn sample_state() -> State {
   sample.pieces.insert("play", Piece { kind: :scene, name: "Play", progress })
   sample.pieces.insert("end", Piece { kind: :closing, name: "End", progress })
   sample.ads.insert(1, Ad { recipe: in_english })
-  sample.orders.insert((1, "mia"), an_order)
+  sample.set_orders(1, "mia", ["spring"])
   sample
 }
 
@@ -62,8 +72,32 @@ test "nobody can place, change or cancel someone else's order" {
   expect is_allowed("mia", :marketer, db => db.orders.remove((1, "mia")))
   role = each(Role.marketer, Role.admin)
   expect not is_allowed("max", role, db => db.orders.remove((1, "mia")))
-  edited = Order { ..an_order, campaign: "Spring" }
-  expect not is_allowed("max", role, db => db.orders.put((1, each("mia", "meg")), edited))
+  edited = Order { ..an_order, due: time.Date.parse("2030-01-01") }
+  expect is_allowed("mia", :marketer, db => db.set_orders(1, "mia", ["spring"], edited))
+  owner = each("mia", "meg")
+  expect not is_allowed("max", role, db => db.set_orders(1, owner, ["spring"], edited))
+}
+
+test "nobody can rename someone else's campaign" {
+  summer = Campaign { name: "Summer" }
+  expect is_allowed("mia", :marketer, db => db.campaigns.put(mias_spring, summer))
+  expect not is_allowed("max", :admin, db => db.campaigns.put(mias_spring, summer))
+}
+
+test "a campaign is saved just while it has an order" {
+  launch = CampaignKey { owner: "mia", id: "launch" }
+  expect not is_allowed("mia", :marketer, db => db.campaigns.remove(mias_spring))
+  expect not is_allowed("mia", :marketer, db => db.campaigns.put(launch, Campaign { name: "L" }))
+  expect not is_allowed("mia", :marketer, db => {
+    db.set_orders(1, "mia", ["spring", "launch"])
+    db.campaigns.remove(launch)
+  })
+}
+
+test "the index refuses a person a second campaign with one name" {
+  twin = Campaign { name: " SPRING" }
+  expect sample_state().campaigns.has_conflict(CampaignKey { owner: "mia", id: "new" }, twin)
+  expect not sample_state().campaigns.has_conflict(CampaignKey { owner: "max", id: "new" }, twin)
 }
 
 test "only an admin brings orders back, and no order changes as they do" {
@@ -84,8 +118,10 @@ test "only a disabled account's orders are set aside" {
 }
 
 test "only marketers place orders" {
-  expect is_allowed("max", :marketer, db => db.orders.put((1, "max"), an_order))
-  expect not is_allowed("ada", :artist, db => db.orders.put((1, "ada"), an_order))
+  expect is_allowed("max", :marketer, db => db.set_orders(1, "max", ["spring"]))
+  expect not is_allowed("ada", :artist, db => db.set_orders(1, "ada", ["spring"]))
+  expect not is_allowed("mia", :artist, db => db.set_orders(1, "mia", ["spring", "launch"]))
+  expect is_allowed("mia", :artist, db => db.set_orders(1, "mia", ["launch"]))
 }
 
 test "an ad has one piece of each kind, and a language" {
@@ -135,7 +171,7 @@ test "no two pieces of one kind have one name, even if one is retired" {
 }
 
 test "an order's ad exists" {
-  expect not is_allowed("mia", :marketer, db => db.orders.put((2, "mia"), an_order))
+  expect not is_allowed("mia", :marketer, db => db.set_orders(2, "mia", ["spring"]))
 }
 
 fn assembled_by(user_id: Str) -> Ad {

@@ -8,7 +8,7 @@ import ./ads { Shelf }
 import ./assembly { Assembled }
 import ./languages
 import ./order_form
-import ./orders { OwnOrder, Terms }
+import ./orders { OwnOrders, Terms }
 import ./pieces { Details }
 import ./queue { Start }
 import ./readiness { Video }
@@ -32,8 +32,8 @@ pub type Call =
   | rename_language(Text, Edit<Name>)
   | retire_language(Text, Bool)
   | place(Choice, Terms)
-  | change(Int, Edit<Terms>)
-  | cancel(Seen<List<OwnOrder>>)
+  | change(Int, Text, Edit<Terms>)
+  | cancel(Seen<List<OwnOrders>>, Text?)
   | add_piece(Kind, Details, Bool)
   | update_piece(Text, Edit<Details>, Bool)
   | set_made(Video, Bool)
@@ -64,9 +64,9 @@ pub fn send_as_newcomer(user: User, now: Now, edit db: State, edit tx: Tx, call:
     :add_language(name) => _ = languages.add(user, edit db, edit tx, name)
     :rename_language(id, name) => _ = languages.rename(user, edit db, id, name)
     :retire_language(id, is_retired) => languages.set_retired(user, edit db, id, is_retired)
-    :place(choice, terms) => _ = orders.place(user, now, edit db, choice, terms)
-    :change(number, terms) => _ = orders.change(user, now, edit db, number, terms)
-    :cancel(seen) => orders.cancel(user, edit db, seen)
+    :place(choice, terms) => _ = orders.place(user, now, edit db, edit tx, choice, terms)
+    :change(number, id, terms) => _ = orders.change(user, now, edit db, edit tx, number, id, terms)
+    :cancel(seen, id) => orders.cancel(user, edit db, seen, id)
     :add_piece(kind, details, is_planned) =>
       _ = pieces.add(user, edit db, edit tx, kind, details, is_planned)
     :update_piece(id, change, is_planned) =>

@@ -2,12 +2,11 @@
 import time
 import ./catalog { Catalog }
 import ./readiness { Video }
-import ./state { Ad, Order, State, Viewer }
+import ./state { Ad, CampaignKey, Order, State, Viewer }
 
 pub type Stage = ready | waiting | assembled | canceled
 
-// `orders` is by user id.
-pub data Standing { number: Int, ad: Ad, orders: Map<Text, Order>, lacks: List<Video> }
+pub data Standing { number: Int, ad: Ad, orders: Map<CampaignKey, Order>, lacks: List<Video> }
 
 pub fn Standing.new(db: State, viewer: Viewer, catalog: Catalog, number: Int, ad: Ad) -> Standing {
   proved require catalog.is_of(db) and db.saved_ad(number) == ad
@@ -19,7 +18,9 @@ pub fn Standing.new(db: State, viewer: Viewer, catalog: Catalog, number: Int, ad
 // It has just the orders that count for its ad, and each video that the ad misses, once.
 pub spec fn Standing.is_of(self, db: State) -> Bool {
   db.saved_ad(@number) == @ad
-    and (every user_id: Text { @orders.get(user_id) == db.counted_order(@number, user_id) })
+    and (every campaign: CampaignKey {
+      @orders.get(campaign) == db.counted_order(@number, campaign)
+    })
     and (every video: Video { @lacks.has(video) == db.misses(@ad.recipe, video) })
     and @lacks.all_distinct(it => it)
     and @stage() == saved_stage(db, @number, @ad)
@@ -38,8 +39,7 @@ pub data Outline { number: Int, stage: Stage, is_mine: Bool }
 
 pub spec fn saved_outline(db: State, user_id: Str, row: (Int, Ad)) -> Outline {
   (number, ad) = row
-  is_mine = db.counted_order(number, user_id) is not none
-  Outline { number, stage: saved_stage(db, number, ad), is_mine }
+  Outline { number, stage: saved_stage(db, number, ad), is_mine: db.is_wanted_by(number, user_id) }
 }
 
 // Every ad, oldest first.
@@ -49,7 +49,8 @@ pub fn all_outlines(db: State, viewer: Viewer, catalog: Catalog) -> List<Outline
 
   db.ad_numbers(viewer).map(number => {
     standing = standing_of(db, viewer, catalog, number)
-    Outline { number, stage: standing.stage(), is_mine: standing.orders.has(viewer.id) }
+    is_mine = standing.orders.any((campaign, _) => campaign.owner == viewer.id)
+    Outline { number, stage: standing.stage(), is_mine }
   })
 }
 

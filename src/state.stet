@@ -2,15 +2,19 @@
 // the reply is sent. access.stet says who may see the rows, and rules.stet how they may change.
 part access
 part counting
+part old_orders
 part rows
 part rules
 part validity
 
 import calls
+import codec
+import sha256
 import time
 import unicode
 import server/backend { Staff, User }
 import server/members
+import server/rules
 import server/saved_state
 import server/store
 import ../share/kinds { Kind }
@@ -55,18 +59,60 @@ pub AdIndexes is store.Indexes<Int, Ad> {
   fn add_keys(edit self, _number: Int, ad: Ad) { @recipe.add_unique(ad.recipe) }
 }
 
-pub type Campaign = Text where it.char_count() <= 60, "Keep this to 60 characters."
+pub type CampaignName = Text where it.char_count() <= 60, "Keep this to 60 characters."
 
-pub data Order { campaign: Campaign, due: time.Date?, at: Moment }
+// `owner` is a user's id. Two people's campaigns may have one `id`.
+pub data CampaignKey { owner: Text, id: Text }
+
+pub CampaignKey is Ordered
+
+// A campaign is saved for as long as it has an order. Its name is empty if it's for the orders that
+// were given none.
+pub data Campaign { name: CampaignName }
+
+pub fn Campaign.named(typed: CampaignName) -> Campaign {
+  Campaign { name: if naming.campaign_key(typed).is_empty() { "" } else { unicode.trim(typed) } }
+}
+
+pub data CampaignIndexes { name: store.Index<(Text, Text)> }
+
+pub CampaignIndexes is store.Indexes<CampaignKey, Campaign> {
+  // The store refuses anyone a second campaign with the same name.
+  fn add_keys(edit self, key: CampaignKey, campaign: Campaign) {
+    @name.add_unique((key.owner, naming.campaign_key(campaign.name)))
+  }
+}
+
+pub data Order { due: time.Date?, at: Moment }
+
+// One person's orders for one ad, by their campaigns' ids. Only old_orders.stet uses `old_label`.
+pub data Orders { by_campaign: Map<Text, Order>, old_label: CampaignName = "" }
+
+pub data OrderIndexes { campaign: store.Index<CampaignKey> }
+
+pub OrderIndexes is store.Indexes<(Int, Text), Orders> {
+  fn add_keys(edit self, key: (Int, Text), orders: Orders) {
+    claim every campaign: CampaignKey {
+      @campaign.has(campaign)
+        == ((old @campaign).has(campaign)
+          or campaign.owner == key.1 and orders.by_campaign.has(campaign.id))
+    }
+
+    for id, _ in orders.by_campaign { @campaign.add(CampaignKey { owner: key.1, id }) }
+  }
+}
 
 // The studio's tables are private to this module, so other code has to ask access.stet for a row.
 pub type State {
   // By user id. Show these to others, and not email addresses.
   pub names: store.Table<Text, UserName> = store.Table(),
-  languages: store.Table<Text, Language> = store.Table(),  // by id
-  pieces: store.Table<Text, Piece> = store.Table(),  // by id
+  languages: store.Table<Text, Language> = store.Table(),                // by id
+  pieces: store.Table<Text, Piece> = store.Table(),                      // by id
   ads: store.Table<Int, Ad, store.InMemory, AdIndexes> = store.Table(),  // by number, from 1
-  orders: store.Table<(Int, Text), Order> = store.Table(),  // by the ad's number and the user's id
+  campaigns: store.Table<CampaignKey, Campaign, store.InMemory, CampaignIndexes> = store.Table(),
+
+  // By the ad's number and the user's id.
+  orders: store.Table<(Int, Text), Orders, store.InMemory, OrderIndexes> = store.Table(),
 
   // The ids of those whose orders are set aside. Those orders are kept, but count for nothing.
   set_aside: store.Table<Text, ()> = store.Table(),

@@ -1,10 +1,10 @@
 // A small studio for scenes to start from. Tests name its pieces and languages, and not their ids.
-import calls { ExportCall, Seen }
+import calls { Edit, ExportCall, Seen }
 import server/scenarios { TestClient }
 import ../share/kinds { Kind }
 import ./ads
 import ./languages
-import ./orders { OwnOrder, Receipt, Terms }
+import ./orders { OwnOrders, Receipt, Terms }
 import ./people { invited }
 import ./pieces { Details }
 import ./readiness { Video }
@@ -83,10 +83,22 @@ pub fn Studio.order(self, marketer: TestClient, names: Str, terms: Terms = Terms
   _ = marketer.send(@ordering(names, terms))
 }
 
-// Cancels an order that has no campaign or date.
-pub fn canceling(number: Int) -> ExportCall<()> {
-  seen: List<OwnOrder> = [OwnOrder { number, terms: Terms {} }]
-  Server.orders.cancel(Seen.of(seen))
+// Cancels all the orders that this person is now shown as theirs for this ad.
+pub fn canceling(person: TestClient, number: Int) -> ExportCall<()> {
+  orders = person.send(Server.ads.sheet(number)).ad.own_orders
+  seen: List<OwnOrders> = [OwnOrders { number, orders }]
+  Server.orders.cancel(Seen.of(seen), none)
+}
+
+// Changes this person's order for this ad in the campaign that `was` names.
+pub fn changing(person: TestClient, number: Int, was: Terms, now: Terms) -> ExportCall<Terms> {
+  order = person.send(Server.ads.sheet(number)).orders
+    .first_where(it => it.is_mine and it.terms.campaign == was.campaign)
+  Server.orders.change(
+    number,
+    order?.campaign_id else panic("there's no such order"),
+    Edit.of(was, now),
+  )
 }
 
 // Who has an order for this ad.

@@ -158,7 +158,7 @@ def the_studio_is_full():
         # With one of the leaver's ads open anyway, theirs add 9,999, which is still one too many.
         assert studio.order(fifth, 0, 1) == receipt(1)
         admin.call("people/bring_back", status=400, id=leaver)
-        fifth.call("orders/cancel", seen=[{"number": 40_001, "terms": {"campaign": longest(80)}}])
+        fifth.call("orders/cancel", seen=[fifth.own_orders(40_001)])
 
         # There's now room for the leaver's orders or for a new ad, but not for both.
         (brought_back, _), ordered = at_once([lambda: admin.send("people/bring_back", id=leaver),

@@ -62,18 +62,29 @@ def order_ads(marketers, dice):
         place(dice.choice(marketers), lists, some_terms(dice))
 
 
+def change_order(marketer, ad, dice):
+    listed = marketer.call("ads/sheet", number=ad.number)["orders"]
+    order, now = dice.choice([it for it in listed if it["is_mine"]]), some_terms(dice)
+    source, target = (marketer.name, order["terms"]["campaign"]), (marketer.name, now["campaign"])
+    is_refused = target != source and target in ad.orders
+    marketer.call("orders/change", status=400 if is_refused else 200, number=ad.number,
+                  campaign_id=order["campaign_id"], terms={"was": order["terms"], "now": now})
+    if not is_refused:
+        del ad.orders[source]
+        ad.orders[target] = now.get("due")
+
+
 # A marketer's day only touches their own orders, and the artist's touches none, so the outcome is
 # the same however they interleave.
 def marketers_day(marketer, dice):
     for _ in range(40):
-        mine = [ad for ad in studio.ads.values() if marketer.name in ad.orders]
+        mine = [ad for ad in studio.ads.values() if ad.orders_of(marketer.name)]
         edited, *canceled = dice.sample(mine, 21)
-        terms = {"was": edited.orders[marketer.name], "now": some_terms(dice)}
-        marketer.call("orders/change", number=edited.number, terms=terms)
-        edited.orders[marketer.name] = terms["now"]
-
-        seen = [{"number": ad.number, "terms": ad.orders.pop(marketer.name)} for ad in canceled]
-        marketer.call("orders/cancel", seen=seen)
+        change_order(marketer, edited, dice)
+        marketer.call("orders/cancel", seen=[marketer.own_orders(ad.number) for ad in canceled])
+        for ad in canceled:
+            for key in ad.orders_of(marketer.name):
+                del ad.orders[key]
         for ad in [canceled[0], dice.choice(list(studio.ads.values()))]:
             place(marketer, [[name] for name in (*ad.pieces, ad.language)], some_terms(dice))
 
@@ -121,12 +132,13 @@ def check_shelf(person, shelf, only_mine):
     for row, ad in zip(board["ads"], ads):
         missing = {name for name, _ in studio.lacks(ad)}
         parts = [{"name": name, "is_missing": name in missing} for name in ad.pieces]
-        campaigns = {terms["campaign"] for terms in ad.orders.values()} - {""}
+        campaigns = {campaign for _, campaign in ad.orders} - {""}
         assert [row[kind] for kind in KINDS] == parts and row["language"] == ad.language, row
         assert (row["stage"], row.get("due")) == (studio.stage(ad), ad.due()), row
-        assert row["marketers"] == ", ".join(sorted(ad.orders)), row
+        assert row["marketers"] == ", ".join(sorted({marketer for marketer, _ in ad.orders})), row
         assert row["campaigns"] == ", ".join(sorted(campaigns)), row
-        assert row.get("own_order", {}).get("terms") == ad.orders.get(person.name), row
+        own_dates = collections.Counter(order.get("due") for order in row["own_orders"])
+        assert own_dates == collections.Counter(ad.orders_of(person.name).values()), row
 
 
 def check_ranking(person):
@@ -192,5 +204,5 @@ with mail_relay() as mail, server({**ADMIN, **mail}):
 with server(ADMIN):
     check_answers(artist, others)
     admin.call("people/set_disabled", id=admin.id_of(leaver), is_disabled=False)
-    studio.bring_back(leaver.name, kept)
+    studio.bring_back(kept)
     check_answers(artist, [leaver.sign_in(), *others])

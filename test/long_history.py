@@ -47,7 +47,8 @@ with server(ADMIN):
         for kind, count in [("opening", 32), ("scene", 25), ("closing", 25)])
     for (opening, scene), numbers in zip(itertools.product(openings, scenes), batches()):
         order(opening, scene, closings, languages)
-        admin.call("orders/cancel", seen=[{"number": n, "terms": {}} for n in numbers])
+        seen = admin.own_orders(numbers[0])
+        admin.call("orders/cancel", seen=[{**seen, "number": n} for n in numbers])
 
     spoken = add_piece("opening", "Spoken", is_wordless=False)
     choice = order(spoken, scenes[0], closings[:1], languages[:1])

@@ -6,13 +6,15 @@ import widgets/dialog
 import widgets/toasts
 import ../../src/ads { Ad }
 import ../../src/assembly
-import ../../src/orders
+import ../../src/orders { OwnOrders }
 import ./ad_orders { confirm_canceling }
 
 // Each button acts only on the selected ads that it fits, and says how many those are.
 pub view SelectionBar(selected: List<Ad>, may_make: Bool, on.done) {
   live ready = selected.filter(ad => ad.stage is :ready).map(ad => ad.number)
-  live mine = selected.filter_map(ad => ad.own_order)
+  live mine = selected
+    .filter(ad => not ad.own_orders.is_empty())
+    .map(ad => OwnOrders { number: ad.number, orders: ad.own_orders })
   live decision = calls.deciding_on(@mine)
 
   <div class="card row selection-bar">
@@ -25,9 +27,11 @@ pub view SelectionBar(selected: List<Ad>, may_make: Bool, on.done) {
     if not @mine.is_empty() {
       <button
         on.click={
-          counted = @mine.size.with_noun("order", "orders")
-          if await confirm_canceling("Cancel {counted} of yours?", "Other people's orders stay.") {
-            await Server.orders.cancel(@decision.seen)
+          counted = @mine.sum(own => own.orders.size).with_noun("order", "orders")
+          ads = @mine.size.with_noun("ad", "ads")
+          detail = "That's all of yours for {ads}, in every campaign. Other people's orders stay."
+          if await confirm_canceling("Cancel {counted} of yours?", detail) {
+            await Server.orders.cancel(@decision.seen, none)
             toasts.show("Canceled {counted}.")
             await on.done()
           }

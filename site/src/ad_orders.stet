@@ -5,15 +5,24 @@ import editing { Draft }
 import widgets/dialog
 import widgets/relative_time { RelativeTime }
 import ../../src/ads { ListedOrder, Sheet }
-import ../../src/orders { OwnOrder, Terms }
+import ../../src/orders { OwnOrders, Terms }
 import ./due_date { DueDate }
 import ./layout { Field }
 
 pub view AdOrders(sheet: Sheet, may_order: Bool) {
+  live mine: List<OwnOrders> = [OwnOrders { number: sheet.ad.number, orders: sheet.ad.own_orders }]
+  live decision = calls.deciding_on(@mine)
+
+  fn cancel(order: ListedOrder) {
+    if await confirm_canceling("Cancel your order{for_campaign(order)}?", what_stays(sheet)) {
+      await Server.orders.cancel(@decision.seen, order.campaign_id)
+    }
+  }
+
   <section>
     <header>
       <h2>"Orders"</h2>
-      if may_order and sheet.ad.own_order is none {
+      if may_order and sheet.ad.own_orders.is_empty() {
         <button on.click={_ = await Server.orders.place(sheet.choice, Terms {})}>
           "Order this ad"
         </button>
@@ -21,10 +30,10 @@ pub view AdOrders(sheet: Sheet, may_order: Bool) {
     </header>
     if sheet.orders.is_empty() { <p class="empty">"Nobody has an order for this ad now."</p> }
     <ul class="list">
-      for order in sheet.orders {
+      for order in sheet.orders key (order.user_id, order.campaign_id) {
         <OrderRow order={order} is_met={sheet.assembled is not none}>
-          if order.is_mine and sheet.ad.own_order is some(own) {
-            <OwnButtons own={own} is_shared={sheet.orders.size > 1}/>
+          if order.is_mine {
+            <OwnButtons number={sheet.ad.number} order={order} on.cancel={await cancel(order)}/>
           }
         </OrderRow>
       }
@@ -49,27 +58,36 @@ view OrderRow(order: ListedOrder, is_met: Bool, children: view()) {
   </li>
 }
 
-view OwnButtons(own: OwnOrder, is_shared: Bool) {
-  live listed: List<OwnOrder> = [own]
-  live decision = calls.deciding_on(@listed)
+view OwnButtons(number: Int, order: ListedOrder, on.cancel) {
   var is_editing = false
 
-  <button class="ghost" on.click={@is_editing = true}>"Change"</button>
   <button
-    on.click={
-      detail = if is_shared {
-        "Someone else has ordered it too, and their order stays."
-      } else {
-        "Nobody else has ordered it."
-      }
-      if await confirm_canceling("Cancel your order?", detail) {
-        await Server.orders.cancel(@decision.seen)
-      }
-    }
+    class="ghost"
+    aria-label="Change my order{for_campaign(order)}"
+    on.click={@is_editing = true}
   >
+    "Change"
+  </button>
+  <button aria-label="Cancel my order{for_campaign(order)}" on.click={await on.cancel()}>
     "Cancel my order"
   </button>
-  if @is_editing { <TermsDialog own={own} on.close={@is_editing = false}/> }
+  if @is_editing {
+    <TermsDialog number={number} order={order} on.close={@is_editing = false}/>
+  }
+}
+
+fn for_campaign(order: ListedOrder) -> Text {
+  if order.terms.campaign.is_empty() { "" } else { " for {order.terms.campaign}" }
+}
+
+fn what_stays(sheet: Sheet) -> Text {
+  others = if sheet.orders.all(order => order.is_mine) {
+    "Nobody else has ordered it."
+  } else {
+    "Someone else has ordered it too, and their order stays."
+  }
+
+  if sheet.ad.own_orders.size > 1 { "Your other campaigns keep this ad. {others}" } else { others }
 }
 
 pub fn confirm_canceling(question: Str, detail: Str) -> Bool {
@@ -82,15 +100,15 @@ pub fn confirm_canceling(question: Str, detail: Str) -> Bool {
   )
 }
 
-view TermsDialog(own: OwnOrder, on.close) {
-  var draft = Draft.of(own.terms)
+view TermsDialog(number: Int, order: ListedOrder, on.close) {
+  var draft = Draft.of(order.terms)
 
   <dialog.Dialog aria-label="Your order" on.close={on.close()}>
     <form
       edits={edit @draft}
-      key={own.number}
+      key={number}
       on.submit={
-        await Server.orders.change(own.number, form)
+        await Server.orders.change(number, order.campaign_id, form)
         on.close()
       }
     >

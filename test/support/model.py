@@ -19,23 +19,25 @@ class Ad:
     number: int
     pieces: tuple
     language: str
-    orders: dict = field(default_factory=dict)  # each marketer's terms
+    orders: dict = field(default_factory=dict)  # the due date, or None, by marketer and campaign
     is_assembled: bool = False
 
     def due(self):
-        return min((terms["due"] for terms in self.orders.values() if "due" in terms), default=None)
+        return min(filter(None, self.orders.values()), default=None)
+
+    def orders_of(self, marketer):
+        # It's copied first, since other marketers' threads may be changing it.
+        return {key: due for key, due in self.orders.copy().items() if key[0] == marketer}
 
     def order(self, marketer, terms):
         """Returns what to tell the marketer, as some of the receipt's fields."""
-        had = self.orders.get(marketer)
-        if had is None:
-            self.orders[marketer] = terms
+        key, due = (marketer, terms["campaign"]), terms.get("due")
+        if key not in self.orders:
+            self.orders[key] = due
             return ["placed"]
-        kept = {**had, "campaign": had["campaign"] or terms["campaign"]}
-        if terms.get("due", NEVER) < had.get("due", NEVER):
-            self.orders[marketer] = {**kept, "due": terms["due"]}
+        if (due or NEVER) < (self.orders[key] or NEVER):
+            self.orders[key] = due
             return ["repeated", "brought_forward"]
-        self.orders[marketer] = kept
         return ["repeated"]
 
 
@@ -45,11 +47,12 @@ class Studio:
 
     def set_aside(self, marketer):
         """Until they're brought back, it's as if their orders were canceled. Returns those."""
-        return [(ad, ad.orders.pop(marketer)) for ad in self.ads.values() if marketer in ad.orders]
+        return [(ad, key, ad.orders.pop(key))
+                for ad in self.ads.values() for key in ad.orders_of(marketer)]
 
-    def bring_back(self, marketer, orders):
-        for ad, terms in orders:
-            ad.orders[marketer] = terms
+    def bring_back(self, orders):
+        for ad, key, due in orders:
+            ad.orders[key] = due
 
     def ad(self, recipe):
         return self.ads.setdefault(recipe, Ad(len(self.ads) + 1, recipe[:3], recipe[3]))
@@ -67,7 +70,7 @@ class Studio:
 
     def shelf(self, shelf, owner=None):
         stages = ["ready", "waiting"] if shelf == "open" else [shelf]
-        ads = [ad for ad in self.ads.values() if owner is None or owner in ad.orders]
+        ads = [ad for ad in self.ads.values() if owner is None or ad.orders_of(owner)]
         return [ad for ad in ads if self.stage(ad) in stages]
 
     def needs(self):

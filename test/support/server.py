@@ -74,6 +74,10 @@ class Person:
     def id_of(self, other):
         return next(it["id"] for it in self.call("people/list") if it["email"] == other.address)
 
+    def own_orders(self, number):
+        """What to send to cancel their orders for this ad."""
+        return {"number": number, "orders": self.call("ads/sheet", number=number)["ad"]["own_orders"]}
+
     def set_aside(self, leaver):
         """Disables them first. Returns how many open ads the admin was told would leave."""
         self.call("people/set_disabled", id=self.id_of(leaver), is_disabled=True)

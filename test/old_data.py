@@ -1,0 +1,32 @@
+#!/usr/bin/env python3
+"""Starts the built server on data that was saved when a campaign was only a label. Max had ordered
+#1 with no label. Mia then ordered #2 for "Spring", due 2030-03-20, and later #1 for "spring ", due
+2030-03-10. Last, Max ordered #2 for "SPRING", due 2030-04-01. Both ads are waiting."""
+import os, pathlib, zipfile
+from support.server import ADMIN, Person, server
+
+os.umask(0o077)
+with zipfile.ZipFile(pathlib.Path(__file__).parent / "support/before_campaigns.zip") as saved:
+    saved.extractall("old")
+SETTINGS, mia = {**ADMIN, "DATA": "old"}, Person("Mia")
+
+
+def ads():
+    return [(ad["number"], ad["marketers"], ad["campaigns"], ad.get("due"))
+            for ad in mia.call("ads/board", shelf="waiting", only_mine=False)["ads"]]
+
+
+for _ in range(2):
+    with server(SETTINGS):
+        mia.sign_in()
+        assert ads() == [(1, "Max, Mia", "Spring", "2030-03-10"),
+                         (2, "Max, Mia", "SPRING, Spring", "2030-03-20")]
+
+with server(SETTINGS):
+    choice = mia.call("ads/sheet", number=1)["choice"]
+    assert mia.call("orders/place", choice=choice, terms={"campaign": "spring"})["repeated"] == 1
+    mia.call("orders/cancel", seen=[mia.own_orders(2)])
+
+# The spelling outlasts the order that it came from.
+with server(SETTINGS):
+    assert ads() == [(1, "Max, Mia", "Spring", "2030-03-10"), (2, "Max", "SPRING", "2030-04-01")]
