@@ -141,34 +141,54 @@ pub fn State.orders_for(self, _viewer: Viewer, number: Int) -> Map<CampaignKey, 
   found
 }
 
-// How many open ads `owner` has orders for, or with none, how many the studio has. This goes by the
-// orders, so canceled ads cost it nothing.
-pub fn State.count_open(self, _viewer: Viewer, owner: Text?) -> Size {
-  claim result == @open_count(owner)
+// How many open ads the studio has. This goes by the orders, so canceled ads cost it nothing.
+pub fn State.count_open(self, _viewer: Viewer) -> Size {
+  claim result == @open_count()
 
   var open = Set<Int>()
   for row in @orders.all() {
-    invariant every number in open { @is_open(number, owner) }
+    invariant every number in open { @is_open(number) }
     invariant every number: Int {
-      every user_id: Text {
-        if @order_count_for(number, user_id) > 0 and @counts_for(owner, user_id) {
-          _rest.rows_left().has((number, user_id)) or open.has(number) == @is_open(number, owner)
+      every campaign: CampaignKey {
+        if @counted_order(number, campaign) is not none {
+          _rest.rows_left().has((number, campaign.owner)) or open.has(number) == @is_open(number)
         }
       }
     }
 
-    (number, user_id) = row.key()
-    if not @counts_for(owner, user_id) or row.read(it => it.by_campaign.size) == 0 { continue }
-    if @ads.read(number, ad => ad.assembly is none) == true { open.add(number) }
+    (number, owner) = row.key()
+    if @set_aside.has(owner) or not @is_unassembled(number) { continue }
+    if row.read(it => it.by_campaign.size) > 0 { open.add(number) }
   }
 
-  proof counts_the_open(self, owner, open.keys())
+  proof counts_the_open(self, open.keys())
   open.size
 }
 
-// Whether this user's orders go toward the count of `owner`, or with none, the studio's.
-fn State.counts_for(self, owner: Text?, user_id: Str) -> Bool {
-  if owner is some(id) { id == user_id } else { not @set_aside.has(user_id) }
+// How many orders the viewer has for open ads.
+pub fn State.count_open_orders(self, viewer: Viewer) -> Size {
+  claim result == @open_order_count(viewer.id)
+
+  var open = Set<(Int, Text)>()
+  for row in @orders.all() {
+    invariant every number: Int {
+      every id: Text {
+        open.has((number, id))
+          == (not _rest.rows_left().has((number, viewer.id)) and @is_open_order(number, viewer.id, id))
+      }
+    }
+
+    (number, owner) = row.key()
+    if owner != viewer.id or not @is_unassembled(number) { continue }
+    for id, _ in row.value().by_campaign { open.add((number, id)) }
+  }
+
+  proof counts_the_open_orders(self, viewer.id, open.keys())
+  open.size
+}
+
+fn State.is_unassembled(self, number: Int) -> Bool {
+  @ads.read(number, ad => ad.assembly is none) == true
 }
 
 pub fn State.has_set_aside(self, _viewer: Viewer, user_id: Str) -> Bool { @set_aside.has(user_id) }

@@ -3,20 +3,21 @@
 import calls
 import ./state { State, Viewer }
 
-const max_open_per_person = 10_000
+const max_open_orders_per_person = 10_000
 const max_open_in_studio = 40_000
 
 // Refuses an order that has raised either count above its limit.
 pub fn check_order_fits(before: State, after: State, marketer: Viewer) {
   claim succeeds == order_fits(before, after, marketer.id)
 
-  own_room = room_if_over(before, after, marketer, marketer.id, max_open_per_person)
-  studio_room = room_if_over(before, after, marketer, none, max_open_in_studio)
+  own_room =
+    room_if_over(before, after, max_open_orders_per_person, db => db.count_open_orders(marketer))
+  studio_room = room_if_over(before, after, max_open_in_studio, db => db.count_open(marketer))
 
   // If it's over both, they're told of the one that leaves less room.
   if own_room is some(room) and room <= (studio_room else room) {
-    limit = max_open_per_person.with_commas()
-    fail calls.invalid("One person can have orders for at most {limit} open ads. {fitting(room)}")
+    limit = max_open_orders_per_person.with_commas()
+    fail calls.invalid("One person can have at most {limit} orders for open ads. {fitting(room)}")
   }
 
   if studio_room is some(room) {
@@ -27,10 +28,10 @@ pub fn check_order_fits(before: State, after: State, marketer: Viewer) {
 
 // Refuses to bring orders back if that has raised the studio's count above its limit.
 pub fn check_return_fits(before: State, after: State, admin: Viewer) {
-  claim succeeds == (after.open_count(none) <= max(40_000, before.open_count(none)))
+  claim succeeds == (after.open_count() <= max(40_000, before.open_count()))
 
-  if room_if_over(before, after, admin, none, max_open_in_studio) is none { return }
-  (count, limit) = (after.count_open(admin, none).with_commas(), max_open_in_studio.with_commas())
+  if room_if_over(before, after, max_open_in_studio, db => db.count_open(admin)) is none { return }
+  (count, limit) = (after.count_open(admin).with_commas(), max_open_in_studio.with_commas())
   fail calls.invalid(
     "Bringing their orders back would make {count} open ads, and the studio can have at most {limit}."
   )
@@ -38,8 +39,8 @@ pub fn check_return_fits(before: State, after: State, admin: Viewer) {
 
 // Neither count has been raised above its limit.
 pub spec fn order_fits(before: State, after: State, user_id: Str) -> Bool {
-  after.open_count(user_id) <= max(10_000, before.open_count(user_id))
-    and after.open_count(none) <= max(40_000, before.open_count(none))
+  after.open_order_count(user_id) <= max(10_000, before.open_order_count(user_id))
+    and after.open_count() <= max(40_000, before.open_count())
 }
 
 fn fitting(room: Int) -> Text {
@@ -47,12 +48,9 @@ fn fitting(room: Int) -> Text {
 }
 
 // If the change has raised the count above the limit, this is how many more ads would have fitted.
-fn room_if_over(before: State, after: State, viewer: Viewer, owner: Text?, limit: Size) -> Int? {
-  spec was = before.open_count(owner)
-  claim result == if after.open_count(owner) > max(limit, was) { max(0, limit - was) } else { none }
-
-  count = after.count_open(viewer, owner)
+fn room_if_over(before: State, after: State, limit: Size, count_in: fn(State) -> Size) -> Int? {
+  count = count_in(after)
   if count <= limit { return none }
-  earlier = before.count_open(viewer, owner)
+  earlier = count_in(before)
   if count <= earlier { none } else { max(0, limit - earlier) }
 }

@@ -25,7 +25,7 @@ test "an order that's over a limit says so, and its draft is kept" with scenario
     tab.type("Campaign (optional)", "Spring")
     tab.click("Place order")
     expect tab.is_visible(
-      "One person can have orders for at most 10,000 open ads. No more ads fit."
+      "One person can have at most 10,000 orders for open ads. No more ads fit."
     )
     tab.reload()
     expect tab.is_checked("Chase") and tab.is_visible("1 ad")

@@ -10,8 +10,8 @@ import ./capacity { check_order_fits, order_fits }
 import ./recipe { Choice, Recipe }
 import ./roles
 import ./state {
-  as_marketer, as_viewer, CampaignKey, CampaignName, count_shows_openings, earliest, Order, State,
-  Viewer,
+  as_marketer, as_viewer, CampaignKey, CampaignName, count_shows_new_orders, count_shows_openings,
+  earliest, Order, State, Viewer,
 }
 
 pub data Terms { campaign: CampaignName = "", due: time.Date? = none }
@@ -119,8 +119,8 @@ export mutation place(
   }
 
   check_order_fits(original, db, marketer)
-  proof count_shows_openings(original, db, none)
-  proof count_shows_openings(original, db, user.id)
+  proof count_shows_openings(original, db)
+  proof count_shows_new_orders(original, db, user.id)
   receipt
 }
 

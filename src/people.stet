@@ -118,7 +118,7 @@ export query departure(staff: Staff, db: State, id: Text) -> Departure {
 }
 
 fn departure_between(before: State, after: State, admin: Viewer, id: Str) -> Departure {
-  Departure { id, leaving_ads: before.count_open(admin, none) - after.count_open(admin, none) }
+  Departure { id, leaving_ads: before.count_open(admin) - after.count_open(admin) }
 }
 
 export mutation set_aside(staff: Staff, edit db: State, edit tx: Tx, seen: Seen<Departure>) {
@@ -127,7 +127,7 @@ export mutation set_aside(staff: Staff, edit db: State, edit tx: Tx, seen: Seen<
 
   // Just as many open ads leave the lists as the admin was told.
   claim if succeeds and not (old db).is_set_aside(seen.value.id) {
-    db.open_count(none) == (old db).open_count(none) - seen.value.leaving_ads
+    db.open_count() == (old db).open_count() - seen.value.leaving_ads
   }
 
   (admin, id) = (as_admin(staff), seen.value.id)
@@ -149,12 +149,12 @@ export mutation bring_back(staff: Staff, edit db: State, id: Text) {
   claim not db.is_set_aside(id) and db.differs_only_in_setting_aside(old db, id)
 
   // It's refused just if the rows that it would save raise the studio's count above its limit.
-  claim succeeds == (db.open_count(none) <= max(40_000, (old db).open_count(none)))
+  claim succeeds == (db.open_count() <= max(40_000, (old db).open_count()))
 
   admin = as_admin(staff)
   if not db.has_set_aside(admin, id) { return }
   original = copy db
   db.put_set_aside(id, false)
   check_return_fits(original, db, admin)
-  proof count_shows_openings(original, db, none)
+  proof count_shows_openings(original, db)
 }

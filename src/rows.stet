@@ -48,18 +48,27 @@ pub spec fn State.is_wanted_by(self, number: Int, user_id: Str) -> Bool {
   }
 }
 
-// It's ready or waiting. With an `owner`, it's one that their order keeps open, or would if it
-// weren't set aside.
-pub spec fn State.is_open(self, number: Int, owner: Text?) -> Bool {
-  @saved_ad(number) is some(ad) and ad.assembly is none and match owner {
-    some(user_id) => @order_count_for(number, user_id) > 0
-    none => @is_wanted(number)
-  }
+// It's ready or waiting.
+pub spec fn State.is_open(self, number: Int) -> Bool {
+  @saved_ad(number) is some(ad) and ad.assembly is none and @is_wanted(number)
 }
 
-// How many open ads that person has orders for, or with no `owner`, how many the studio has.
-pub spec fn State.open_count(self, owner: Text?) -> Int {
-  @saved_ads().count(((number, _)) => @is_open(number, owner))
+pub spec fn State.open_count(self) -> Int { @saved_ads().count(((number, _)) => @is_open(number)) }
+
+// That person's campaign has an order that keeps this ad open, or would if it weren't set aside.
+pub spec fn State.is_open_order(self, number: Int, user_id: Str, campaign_id: Str) -> Bool {
+  @saved_ad(number) is some(ad)
+    and ad.assembly is none
+    and @saved_order(number, CampaignKey { owner: user_id, id: campaign_id }) is not none
+}
+
+// An ad counts once for each of their campaigns that has it.
+pub spec fn State.open_order_count(self, user_id: Str) -> Int {
+  @saved_ads().sum(((number, _)) => @open_orders_for(number, user_id))
+}
+
+pub spec fn State.open_orders_for(self, number: Int, user_id: Str) -> Int {
+  if @saved_ad(number) is some(ad) and ad.assembly is none { @order_count_for(number, user_id) } else { 0 }
 }
 
 // The earliest date on any of this ad's orders that count.

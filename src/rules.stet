@@ -82,9 +82,9 @@ pub State is saved_state.Stored {
       proved require if before.has_whole_ads() { after.has_whole_ads() }
 
       // A guard for these would count every open ad again.
-      proved require keeps_limit(before, after, none, 40_000)
+      proved require keeps_studio_limit(before, after)
       proved require if before.has_an_ad_for_each_order() {
-        every user_id: Text { keeps_limit(before, after, user_id, 10_000) }
+        every user_id: Text { keeps_own_limit(before, after, user_id) }
       }
     }
   }
@@ -182,13 +182,19 @@ fn assembles_once(before: State, after: State) -> Bool {
   })
 }
 
-// A change that gives the studio, or `owner`, another open ad leaves them within the limit, unless
-// it's by reopening one. So those who are over it can still do anything else.
-spec fn keeps_limit(before: State, after: State, owner: Text?, limit: Int) -> Bool {
-  after.open_count(owner) <= limit or every number: Int {
-    if after.is_open(number, owner) {
-      before.is_open(number, owner) or before.saved_ad(number)?.assembly is not none
-    }
+// A change that gives the studio another open ad leaves it within the limit, unless it's by
+// reopening one. So a studio that's over it can still do anything else.
+spec fn keeps_studio_limit(before: State, after: State) -> Bool {
+  after.open_count() <= 40_000 or every number: Int {
+    if after.is_open(number) { before.is_open(number) or before.saved_ad(number)?.assembly is not none }
+  }
+}
+
+// The same goes for a change that gives this person another order for an open ad.
+spec fn keeps_own_limit(before: State, after: State, user_id: Str) -> Bool {
+  after.open_order_count(user_id) <= 10_000 or every number: Int {
+    after.open_orders_for(number, user_id) <= before.open_orders_for(number, user_id)
+      or before.saved_ad(number)?.assembly is not none
   }
 }
 

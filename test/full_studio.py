@@ -6,7 +6,7 @@ import contextlib, itertools, tempfile, time
 from concurrent.futures import ThreadPoolExecutor
 from support.server import ADMIN, Person, mail_relay, server
 
-OWN_LIMIT = "One person can have orders for at most 10,000 open ads."
+OWN_LIMIT = "One person can have at most 10,000 orders for open ads."
 STUDIO_LIMIT = "The studio can have at most 40,000 open ads."
 
 
@@ -117,6 +117,20 @@ def one_marketer_reaches_her_limit():
         assert studio.order(mia, 22, 1) == receipt(1)
 
 
+def an_ad_in_two_campaigns_counts_twice():
+    with new_studio() as studio:
+        [mia] = studio.marketers
+        for batch in range(20):
+            count = 500 if batch < 19 else 100
+            assert studio.order(mia, batch, count, campaign="Spring", due="2100-03-20") == receipt(count)
+        launch = {"campaign": "Launch", "due": "2100-03-05"}
+        assert studio.order(mia, 0, **launch) == f"{OWN_LIMIT} 400 more ads fit."
+        assert studio.order(mia, 0, 400, **launch) == receipt(400)
+        assert studio.order(mia, 0, 400, **launch) == receipt(0, 400)
+        assert studio.order(mia, 0, 1, campaign="Easter") == f"{OWN_LIMIT} No more ads fit."
+        assert studio.open_ads() == 9_600
+
+
 def several_order_the_last_ads_at_once():
     with new_studio(marketers=8) as studio:
         for n, marketer in enumerate(studio.marketers):
@@ -202,6 +216,7 @@ def no_two_ads_share_a_video():
 
 one_marketer_keeps_ordering()
 one_marketer_reaches_her_limit()
+an_ad_in_two_campaigns_counts_twice()
 several_order_the_last_ads_at_once()
 the_studio_is_full()
 the_studio_is_over_its_limit()
