@@ -77,6 +77,10 @@ pub fn State.ad(self, _viewer: Viewer, number: Int) -> Ad {
   @ads.get(number) else fail calls.not_found("There's no ad with that number.")
 }
 
+pub fn State.is_unassembled(self, _viewer: Viewer, number: Int) -> Bool {
+  @ads.read(number, ad => ad.assembly is none) == true
+}
+
 pub fn State.find_ad(self, _viewer: Viewer, recipe: Recipe) -> (Int, Ad)? {
   @ads.find(it => it.recipe, recipe)
 }
@@ -92,6 +96,31 @@ pub fn State.find_or_add_ad(edit self, _viewer: Viewer, recipe: Recipe) -> Int {
 pub fn State.put_ad(edit self, number: Int, take ad: Ad) { @ads.put(number, ad) }
 
 // ## Campaigns
+
+// Everyone in the studio may see every campaign, unless its orders are set aside.
+pub fn State.campaign_keys(self, _viewer: Viewer) -> List<CampaignKey> {
+  claim every key: CampaignKey {
+    result.has(key) == (@saved_campaign(key) is not none and not @is_set_aside(key.owner))
+  }
+
+  @campaigns.all().keys().filter(key => not @set_aside.has(key.owner))
+}
+
+// The numbers of its ads, oldest first.
+pub fn State.ads_in(self, _viewer: Viewer, key: CampaignKey) -> List<Int> {
+  proved require not @is_set_aside(key.owner)
+  claim every number: Int { result.has(number) == (@saved_order(number, key) is not none) }
+  claim result.all_distinct(it => it)
+
+  @orders.all_with_key(it => it.campaign, key).keys().map(it => it.0)
+}
+
+pub fn State.order_in(self, _viewer: Viewer, key: CampaignKey, number: Int) -> Order? {
+  claim result == @counted_order(number, key)
+
+  if @set_aside.has(key.owner) { return none }
+  try @orders.read((number, key.owner), it => it.by_campaign.get(key.id).map(order => copy order))
+}
 
 // The campaign of an order.
 pub fn State.campaign_of(self, _viewer: Viewer, key: CampaignKey) -> Campaign {
@@ -142,7 +171,7 @@ pub fn State.orders_for(self, _viewer: Viewer, number: Int) -> Map<CampaignKey, 
 }
 
 // How many open ads the studio has. This goes by the orders, so canceled ads cost it nothing.
-pub fn State.count_open(self, _viewer: Viewer) -> Size {
+pub fn State.count_open(self, viewer: Viewer) -> Size {
   claim result == @open_count()
 
   var open = Set<Int>()
@@ -157,7 +186,7 @@ pub fn State.count_open(self, _viewer: Viewer) -> Size {
     }
 
     (number, owner) = row.key()
-    if @set_aside.has(owner) or not @is_unassembled(number) { continue }
+    if @set_aside.has(owner) or not @is_unassembled(viewer, number) { continue }
     if row.read(it => it.by_campaign.size) > 0 { open.add(number) }
   }
 
@@ -179,16 +208,12 @@ pub fn State.count_open_orders(self, viewer: Viewer) -> Size {
     }
 
     (number, owner) = row.key()
-    if owner != viewer.id or not @is_unassembled(number) { continue }
+    if owner != viewer.id or not @is_unassembled(viewer, number) { continue }
     for id, _ in row.value().by_campaign { open.add((number, id)) }
   }
 
   proof counts_the_open_orders(self, viewer.id, open.keys())
   open.size
-}
-
-fn State.is_unassembled(self, number: Int) -> Bool {
-  @ads.read(number, ad => ad.assembly is none) == true
 }
 
 pub fn State.has_set_aside(self, _viewer: Viewer, user_id: Str) -> Bool { @set_aside.has(user_id) }

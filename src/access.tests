@@ -70,7 +70,7 @@ test "no request breaks a rule or panics" (seed: request_search.Seed) with scena
 
 // Each role is refused everything but these, so a route that's added later is refused too.
 const for_anyone = "/_calls/account/* /_calls/reset/* /_calls/session /_calls/sign_out"
-const for_viewers = "{for_anyone} /_calls/ads/* /_calls/orders/change /_calls/orders/cancel /_calls/languages/list /_calls/pieces/list /_calls/queue/list /_calls/queue/next_step"
+const for_viewers = "{for_anyone} /_calls/ads/* /_calls/campaigns/* /_calls/orders/change /_calls/orders/cancel /_calls/languages/list /_calls/pieces/list /_calls/queue/list /_calls/queue/next_step"
 const for_marketers = "{for_viewers} /_calls/order_form/* /_calls/orders/*"
 
 const for_artists =

@@ -6,6 +6,7 @@ import server/backend { Now, Tx, User }
 import ../share/kinds { Kind }
 import ./ads { Shelf }
 import ./assembly { Assembled }
+import ./campaigns
 import ./languages
 import ./order_form
 import ./orders { OwnOrders, Terms }
@@ -19,6 +20,7 @@ import ./state { as_viewer, Location, Name, State }
 pub type Call =
   | board(Shelf, Bool)
   | sheet(Int)
+  | list_campaigns(Bool, Bool)
   | list_languages
   | menu
   | preview(Choice)
@@ -51,6 +53,7 @@ pub fn send_as_newcomer(user: User, now: Now, edit db: State, edit tx: Tx, call:
   match call {
     :board(shelf, only_mine) => _ = ads.board(user, db, shelf, only_mine)
     :sheet(number) => _ = ads.sheet(user, db, number)
+    :list_campaigns(only_mine, with_finished) => _ = campaigns.list(user, db, only_mine, with_finished)
     :list_languages => _ = languages.list(user, db)
     :menu => _ = order_form.menu(user, db)
     :preview(choice) => _ = order_form.preview(user, db, choice)

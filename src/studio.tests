@@ -40,6 +40,18 @@ pub fn open_tiny_studio() -> Studio {
   studio
 }
 
+// Hook and Chase are openings, Boss is a wordless scene that's made, and Logo is a closing card.
+// The languages are English and German, and only Hook and Logo in English are ticked.
+pub fn open_bilingual_studio() -> Studio {
+  var studio = hire()
+  for name in ["English", "German"] { studio.add_language(name) }
+  for name in ["Hook", "Chase"] { studio.add_piece(:opening, Details { name }) }
+  studio.add_piece(:scene, Details { name: "Boss", is_wordless: true })
+  studio.add_piece(:closing, Details { name: "Logo" })
+  for video in ["Hook English", "Logo English"] { studio.tick(video) }
+  studio
+}
+
 fn hire() -> Studio {
   Studio {
     ada: invited("ada", :artist).0,

@@ -1,0 +1,109 @@
+// Following campaigns: how far along each one is, and what it still needs.
+part campaigns_claims
+
+import fields
+import time
+import extra/text_order
+import server/backend { User }
+import ./account { name_of }
+import ./catalog { Catalog }
+import ./naming
+import ./readiness { Video }
+import ./roles
+import ./standing { saved_stage, Stage }
+import ./state { as_viewer, CampaignKey, earliest, State, Viewer }
+
+// `videos` counts those that it lacks, and `due` is the earliest date of its orders for open ads.
+pub data Tally {
+  assembled: Int = 0,
+  ready: Int = 0,
+  waiting: Int = 0,
+  videos: Int = 0,
+  due: time.Date? = none,
+}
+
+pub data Summary {
+  owner_id: Text,
+  id: Text,
+  title: Text,
+  owner: Text,
+  is_mine: Bool,
+  tally: Tally,
+  is_finished: Bool,
+}
+
+pub Summary is fields.Fields
+
+// The earliest comes first, and those with no date last.
+export query list(user: User, db: State, only_mine: Bool, with_finished: Bool) -> List<Summary> {
+  claim succeeds == (roles.with_rank(user.role) != :newcomer)
+  claim if succeeds {
+    every summary in result { summary.is_of(db) }
+  }
+
+  claim if succeeds {
+    every key: CampaignKey {
+      result.any(it => it.key() == key) == is_listed(db, key, user.id, only_mine, with_finished)
+    }
+  }
+
+  viewer = as_viewer(user)
+  catalog = Catalog(db, viewer)
+  db.campaign_keys(viewer)
+    .filter(key => not only_mine or key.owner == viewer.id)
+    .filter(key => with_finished or not is_finished(db, viewer, key))
+    .map(key => summary_of(db, viewer, catalog, key))
+    .sorted_by(
+      it => (day_key(it.tally.due), text_order.sort_key(it.title), text_order.sort_key(it.owner))
+    )
+}
+
+fn day_key(due: time.Date?) -> (Int, Int, Int, Int) {
+  if due is some(day) { (0, day.year, day.month, day.day) } else { (1, 0, 0, 0) }
+}
+
+fn is_finished(db: State, viewer: Viewer, key: CampaignKey) -> Bool {
+  claim result == has_no_open_ad(db, key)
+
+  not db.ads_in(viewer, key).any(number => db.is_unassembled(viewer, number))
+}
+
+fn summary_of(db: State, viewer: Viewer, catalog: Catalog, key: CampaignKey) -> Summary {
+  proved require catalog.is_of(db) and not db.is_set_aside(key.owner)
+  claim result.key() == key and result.is_of(db)
+
+  name = db.campaign_of(viewer, key).name
+  tally = tally_of(db, viewer, catalog, key)
+  Summary {
+    owner_id: key.owner,
+    id: key.id,
+    title: if name.is_empty() { naming.no_campaign } else { name },
+    owner: name_of(db, key.owner),
+    is_mine: key.owner == viewer.id,
+    tally,
+    is_finished: tally.ready + tally.waiting == 0,
+  }
+}
+
+fn tally_of(db: State, viewer: Viewer, catalog: Catalog, key: CampaignKey) -> Tally {
+  proved require catalog.is_of(db) and not db.is_set_aside(key.owner)
+  claim result.is_of(db, key)
+
+  var tally = Tally {}, videos = Set<Video>()
+  for number in db.ads_in(viewer, key) {
+    ad = db.ad(viewer, number) catch _ { panic("an order's ad exists") }
+    if ad.assembly is not none {
+      tally.assembled += 1
+      continue
+    }
+
+    lacks = catalog.lacks(ad.recipe)
+    if lacks.is_empty() { tally.ready += 1 } else { tally.waiting += 1 }
+    for video in lacks { videos.add(video) }
+    if db.order_in(viewer, key, number)?.due is some(day) {
+      tally.due = min(tally.due else day, day)
+    }
+  }
+
+  Tally { ..tally, videos: videos.size }
+}

@@ -1,0 +1,112 @@
+import calls { Seen }
+import test_tabs { css }
+import server/scenarios { TestClient, wait }
+import ./account { signed_in }
+import ./ads { table_rows }
+import ./assembly
+import ./main { play }
+import ./orders { due_on, Receipt, terms_of }
+import ./people { id_of }
+import ./studio { open_bilingual_studio, Studio }
+
+with scenarios
+
+// Mia's Spring has #1 (Hook, English), #2 (Hook, German), #3 (Chase, English) and #4 (Chase,
+// German). Her Launch has #1 and #2, and Max's spring has #4.
+pub fn spring_and_launch() -> Studio {
+  studio = open_bilingual_studio()
+  studio.order(studio.mia, "Hook,Chase Boss Logo English,German", terms_of("Spring", "2030-03-20"))
+  wait(1s)
+  launch = studio.ordering("Hook Boss Logo English,German", terms_of("Launch", "2030-03-05"))
+  expect studio.mia.send(launch) == Receipt { placed: 2 }
+  studio.order(studio.max, "Chase Boss Logo German", terms_of("spring", "2030-04-01"))
+  studio
+}
+
+// Each has how many ads are assembled, ready and waiting, and then how many videos it lacks.
+pub fn campaign_rows(person: TestClient, with_finished: Bool = false) -> List<Text> {
+  person.send(Server.campaigns.list(false, with_finished)).map(it => {
+    Tally { assembled, ready, waiting, videos, due } = it.tally
+    "{it.owner}'s {it.title} {assembled}/{ready}/{waiting} lacks {videos} by {day_text(due)}"
+  })
+}
+
+pub fn day_text(due: time.Date?) -> Text { due.map(day => "{day}") else "none" }
+
+test "each campaign counts its own ads and videos, though the ads are shared" {
+  play(() => {
+    studio = spring_and_launch()
+    expect studio.ada.send(Server.ads.board(:open, false)).ads.size == 4
+    expect campaign_rows(studio.ada) == [
+      "mia's Launch 0/1/1 lacks 2 by 2030-03-05",
+      "mia's Spring 0/1/3 lacks 4 by 2030-03-20",
+      "max's spring 0/0/1 lacks 2 by 2030-04-01",
+    ]
+  })
+}
+
+test "an assembled ad's date doesn't count, those with no date go last, and ties go by name" {
+  play(() => {
+    (studio, hook, chase) =
+      (open_bilingual_studio(), "Hook Boss Logo English", "Chase Boss Logo English")
+    studio.order(studio.mia, hook, terms_of("Autumn", "2028-01-01"))
+    studio.order(studio.mia, chase, terms_of("Autumn", ""))
+    for (name, day) in [
+      ("Zoo", "2030-01-02"), ("école", "2030-01-02"), ("Far", "9999-12-31"), ("", ""),
+    ] {
+      studio.order(studio.max, chase, terms_of(name, day))
+    }
+
+    studio.order(studio.mia, chase, terms_of("Yule", "2029-12-31"))
+    studio.ada.send(Server.assembly.mark([1]))
+    expect campaign_rows(studio.ada) == [
+      "mia's Yule 0/0/1 lacks 1 by 2029-12-31",
+      "max's école 0/0/1 lacks 1 by 2030-01-02",
+      "max's Zoo 0/0/1 lacks 1 by 2030-01-02",
+      "max's Far 0/0/1 lacks 1 by 9999-12-31",
+      "mia's Autumn 1/0/1 lacks 1 by none",
+      "max's No campaign 0/0/1 lacks 1 by none",
+    ]
+  })
+}
+
+test "the campaigns of someone whose orders are set aside aren't listed" {
+  play(() => {
+    (studio, admin) = (spring_and_launch(), signed_in("admin"))
+    (rows, max_id) = (campaign_rows(studio.ada), id_of(admin, "max"))
+    admin.send(Server.people.set_disabled(max_id, true))
+    expect campaign_rows(studio.ada) == rows
+    admin.send(Server.people.set_aside(Seen.of(admin.send(Server.people.departure(max_id)))))
+    expect campaign_rows(admin, with_finished: each(true, false)) == rows[..2]
+  })
+}
+
+// ## Through the page
+
+test "campaigns can be searched and narrowed, and finished ones are hidden until asked for"
+    with test_tabs {
+  play(() => {
+    studio = spring_and_launch()
+    studio.order(studio.max, "Hook Boss Logo English", due_on("2027-03-01"))
+    studio.order(studio.max, "Chase Boss Logo English", terms_of("Rush", "2027-02-28"))
+    studio.ada.send(Server.assembly.mark([1]))
+    tab = studio.max.open_tab("/")
+    tab.click("Campaigns")
+    expect table_rows(tab) == [
+      "Rush | max | 0 | 0 | 1 | 1 | Feb 28, late",
+      "Launch | mia | 1 | 0 | 1 | 2 | Mar 5, 2030",
+      "Spring | mia | 1 | 0 | 3 | 4 | Mar 20, 2030",
+      "spring | max | 0 | 0 | 1 | 2 | Apr 1, 2030",
+    ]
+
+    tab.type(css("input[type=search]"), "spr")
+    wait(1s)
+    expect tab.texts(css(".row-link")) == ["Spring", "spring"]
+    tab.type(css("input[type=search]"), "")
+    tab.click("Only mine")
+    expect tab.texts(css(".row-link")) == ["Rush", "spring"]
+    tab.click("Show finished")
+    expect table_rows(tab)[2..] == ["No campaign | max | 1 | 0 | 0 | 0 | Finished"]
+    expect studio.ada.open_tab("/campaigns?mine=true").is_visible("No campaign has an open ad.")
+  })
+}

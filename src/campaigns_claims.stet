@@ -1,0 +1,38 @@
+// What the claims in campaigns.stet mean, in terms of the saved rows. None of this runs.
+part of campaigns
+
+spec fn Summary.key(self) -> CampaignKey { CampaignKey { owner: @owner_id, id: @id } }
+
+spec fn is_listed(
+  db: State,
+  key: CampaignKey,
+  user_id: Str,
+  only_mine: Bool,
+  with_finished: Bool,
+) -> Bool {
+  db.saved_campaign(key) is not none
+    and not db.is_set_aside(key.owner)
+    and (not only_mine or key.owner == user_id)
+    and (with_finished or not has_no_open_ad(db, key))
+}
+
+spec fn has_no_open_ad(db: State, key: CampaignKey) -> Bool {
+  every number: Int { not db.is_open_order(number, key.owner, key.id) }
+}
+
+spec fn Summary.is_of(self, db: State) -> Bool { @tally.is_of(db, @key()) }
+
+spec fn Tally.is_of(self, db: State, key: CampaignKey) -> Bool {
+  @assembled == count_at(db, key, :assembled)
+    and @ready == count_at(db, key, :ready)
+    and @waiting == count_at(db, key, :waiting)
+    and @due == earliest(db.saved_ads().map(((number, ad)) => {
+      if ad.assembly is none { db.saved_order(number, key)?.due } else { none }
+    }))
+}
+
+spec fn count_at(db: State, key: CampaignKey, stage: Stage) -> Int {
+  db.saved_ads().count(((number, ad)) => {
+    db.saved_order(number, key) is not none and saved_stage(db, number, ad) == stage
+  })
+}
