@@ -106,6 +106,15 @@ pub fn State.campaign_keys(self, _viewer: Viewer) -> List<CampaignKey> {
   @campaigns.all().keys().filter(key => not @set_aside.has(key.owner))
 }
 
+// One that's set aside gets the same answer as one that never was.
+pub fn State.campaign(self, _viewer: Viewer, key: CampaignKey) -> Campaign {
+  claim succeeds == (@saved_campaign(key) is not none and not @is_set_aside(key.owner))
+  claim if succeeds { result == @saved_campaign(key) }
+
+  if @campaigns.get(key) is some(found) and not @set_aside.has(key.owner) { return found }
+  fail calls.not_found("There's no such campaign.")
+}
+
 // The numbers of its ads, oldest first.
 pub fn State.ads_in(self, _viewer: Viewer, key: CampaignKey) -> List<Int> {
   proved require not @is_set_aside(key.owner)

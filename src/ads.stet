@@ -20,7 +20,8 @@ import ./state { as_viewer, CampaignKey, State, Viewer }
 
 pub data Part { name: Text, is_missing: Bool }
 
-// The lists of names are joined, so that a table can search and sort them.
+// The lists of names are joined, so that a table can search and sort them. Only a campaign's ads
+// have a `location`, which is where the assembled video is.
 pub data Ad {
   key number: Int,
   opening: Part,
@@ -32,6 +33,7 @@ pub data Ad {
   campaigns: Text,
   due: time.Date?,
   assembled_at: Moment?,
+  location: Text? = none,
   own_orders: List<OwnOrder>,
 }
 
@@ -161,7 +163,7 @@ fn shot_of(catalog: Catalog, lacks: [Video], piece_id: Str) -> Shot {
   }
 }
 
-fn describe(db: State, viewer: Viewer, catalog: Catalog, standing: Standing) -> Ad {
+pub fn describe(db: State, viewer: Viewer, catalog: Catalog, standing: Standing) -> Ad {
   proved require catalog.is_of(db) and standing.is_of(db)
   claim result.number == standing.number and result.is_of(db)
   claim result.has_orders_of(db, viewer.id)

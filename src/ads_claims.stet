@@ -27,7 +27,7 @@ spec fn is_listed(
 }
 
 // It shows the saved ad's stage, and names each of its pieces and says whether that's missing.
-spec fn Ad.is_of(self, db: State) -> Bool {
+pub spec fn Ad.is_of(self, db: State) -> Bool {
   db.saved_ad(@number) is some(saved)
     and @stage == saved_stage(db, @number, saved)
     and @due == db.first_due(@number)
@@ -38,7 +38,7 @@ spec fn Ad.is_of(self, db: State) -> Bool {
 }
 
 // The page sends `own_orders` back to cancel them, so they have to be all of theirs for this ad.
-spec fn Ad.has_orders_of(self, db: State, user_id: Str) -> Bool {
+pub spec fn Ad.has_orders_of(self, db: State, user_id: Str) -> Bool {
   every own: OwnOrder {
     @own_orders.has(own)
       == (db.counted_order(@number, CampaignKey { owner: user_id, id: own.campaign_id })

@@ -6,11 +6,12 @@ import time
 import extra/text_order
 import server/backend { User }
 import ./account { name_of }
+import ./ads { Ad, describe }
 import ./catalog { Catalog }
 import ./naming
 import ./readiness { Video }
 import ./roles
-import ./standing { saved_stage, Stage }
+import ./standing { saved_stage, Stage, Standing }
 import ./state { as_viewer, CampaignKey, earliest, State, Viewer }
 
 // `videos` counts those that it lacks, and `due` is the earliest date of its orders for open ads.
@@ -60,6 +61,52 @@ export query list(user: User, db: State, only_mine: Bool, with_finished: Bool) -
 
 fn day_key(due: time.Date?) -> (Int, Int, Int, Int) {
   if due is some(day) { (0, day.year, day.month, day.day) } else { (1, 0, 0, 0) }
+}
+
+pub data Sheet { summary: Summary }
+
+export query sheet(user: User, db: State, owner_id: Text, id: Text) -> Sheet {
+  spec asked = CampaignKey { owner: owner_id, id }
+  claim succeeds == (roles.with_rank(user.role) != :newcomer and is_shown(db, asked))
+  claim if succeeds { result.summary.key() == asked and result.summary.is_of(db) }
+
+  (viewer, key) = (as_viewer(user), CampaignKey { owner: owner_id, id })
+  _ = db.campaign(viewer, key)
+  Sheet { summary: summary_of(db, viewer, Catalog(db, viewer), key) }
+}
+
+// Each is due on this campaign's own date for it.
+export query ads(user: User, db: State, owner_id: Text, id: Text) -> List<Ad> {
+  spec asked = CampaignKey { owner: owner_id, id }
+  claim succeeds == (roles.with_rank(user.role) != :newcomer and is_shown(db, asked))
+  claim if succeeds {
+    result.all_distinct(ad => ad.number) and every number: Int {
+      result.any(ad => ad.number == number) == (db.saved_order(number, asked) is not none)
+    }
+  }
+
+  claim if succeeds {
+    every ad in result { is_ad_of(db, asked, ad) and ad.has_orders_of(db, user.id) }
+  }
+
+  (viewer, key) = (as_viewer(user), CampaignKey { owner: owner_id, id })
+  _ = db.campaign(viewer, key)
+  catalog = Catalog(db, viewer)
+  db.ads_in(viewer, key).map(number => ad_in(db, viewer, catalog, key, number))
+}
+
+fn ad_in(db: State, viewer: Viewer, catalog: Catalog, key: CampaignKey, number: Int) -> Ad {
+  proved require catalog.is_of(db) and not db.is_set_aside(key.owner)
+  claim result.number == number
+    and is_ad_of(db, key, result)
+    and result.has_orders_of(db, viewer.id)
+
+  ad = db.ad(viewer, number) catch _ { panic("an order's ad exists") }
+  Ad {
+    ..describe(db, viewer, catalog, Standing(db, viewer, catalog, number, ad)),
+    due: db.order_in(viewer, key, number)?.due,
+    location: ad.assembly?.location,
+  }
 }
 
 fn is_finished(db: State, viewer: Viewer, key: CampaignKey) -> Bool {

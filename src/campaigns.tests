@@ -1,11 +1,11 @@
 import calls { Seen }
-import test_tabs { css }
+import test_tabs { BrowserTab, css }
 import server/scenarios { TestClient, wait }
-import ./account { signed_in }
+import ./account { joined, signed_in }
 import ./ads { table_rows }
 import ./assembly
 import ./main { play }
-import ./orders { due_on, Receipt, terms_of }
+import ./orders { due_on, listed_orders, Receipt, terms_of }
 import ./people { id_of }
 import ./studio { open_bilingual_studio, Studio }
 
@@ -70,14 +70,21 @@ test "an assembled ad's date doesn't count, those with no date go last, and ties
   })
 }
 
-test "the campaigns of someone whose orders are set aside aren't listed" {
+test "the campaigns of someone whose orders are set aside can't be listed or opened" {
   play(() => {
     (studio, admin) = (spring_and_launch(), signed_in("admin"))
     (rows, max_id) = (campaign_rows(studio.ada), id_of(admin, "max"))
+    id = studio.campaign("spring").id
     admin.send(Server.people.set_disabled(max_id, true))
     expect campaign_rows(studio.ada) == rows
     admin.send(Server.people.set_aside(Seen.of(admin.send(Server.people.departure(max_id)))))
     expect campaign_rows(admin, with_finished: each(true, false)) == rows[..2]
+    for asked in [id, "unknown"] {
+      expect admin.send(Server.campaigns.sheet(max_id, asked)) fails e
+        and e.message == "There's no such campaign."
+      expect admin.send(Server.campaigns.ads(max_id, asked)) fails e
+        and e.message == "There's no such campaign."
+    }
   })
 }
 
@@ -108,5 +115,75 @@ test "campaigns can be searched and narrowed, and finished ones are hidden until
     tab.click("Show finished")
     expect table_rows(tab)[2..] == ["No campaign | max | 1 | 0 | 0 | 0 | Finished"]
     expect studio.ada.open_tab("/campaigns?mine=true").is_visible("No campaign has an open ad.")
+  })
+}
+
+test "a campaign's screen and spreadsheet have its own dates, and where its videos are"
+    with test_tabs {
+  play(() => {
+    studio = spring_and_launch()
+    studio.assemble(1, "https://example.com/1")
+    tab = studio.ada.open_tab("/campaigns")
+    tab.click("Spring")
+    expect tab.has_text(
+      css("hgroup"),
+      "Ordered by mia · 1 assembled, 0 ready, 3 waiting · Due Mar 20, 2030",
+    )
+    expect table_rows(tab) == [
+      "#2 | Lacks 2 | Missing: Hook | Boss | Missing: Logo | German | mia Launch, Spring | Mar 20, 2030",
+      "#3 | Lacks 1 | Missing: Chase | Boss | Logo | English | mia Spring | Mar 20, 2030",
+      "#4 | Lacks 2 | Missing: Chase | Boss | Missing: Logo | German | max, mia Spring, spring | Mar 20, 2030",
+      "#1 | Assembled | Hook | Boss | Logo | English | mia Launch, Spring | Mar 20, 2030",
+    ]
+
+    expect spreadsheet_ends(tab) == [
+      "Ad: Due,Video",
+      "2: 2030-03-20,",
+      "3: 2030-03-20,",
+      "4: 2030-03-20,",
+      "1: 2030-03-20,https://example.com/1",
+    ]
+  })
+}
+
+// Downloads it, and gives each line's first cell and its last two.
+pub fn spreadsheet_ends(tab: BrowserTab) -> List<Text> {
+  tab.click("Download as a spreadsheet")
+  tab.downloads()[0].text().replace("\"", "").replace("\u{feff}", "").lines().map(line => {
+    cells = line.split(',').list()
+    "{cells[0]}: {cells[cells.size - 2..].join(",")}"
+  })
+}
+
+test "canceling ads on a campaign's screen removes only that campaign's orders" with test_tabs {
+  play(() => {
+    studio = spring_and_launch()
+    others = studio.open_campaign(studio.max, "Spring")
+    others.click(css("thead input"))
+    expect others.texts(css(".selection-bar button")) == ["Clear"]
+
+    tab = studio.open_campaign(studio.mia, "Spring")
+    for row in [1, 4] { tab.click(css("tbody tr:nth-child({row}) input")) }
+    tab.click("Cancel 2 of mine")
+    expect tab.is_visible("Cancel 2 orders of yours?")
+    expect tab.has_text(css("dialog"), "That's only in Spring.")
+    tab.click("Yes, cancel")
+    expect tab.texts(css(".row-link")) == ["#2", "#3"]
+    expect listed_orders(studio, 1) == [("mia", terms_of("Launch", "2030-03-05"))]
+    expect listed_orders(studio, 4) == [("max", terms_of("spring", "2030-04-01"))]
+
+    tab.click(css("thead input"))
+    tab.click("Cancel 2 of mine")
+    tab.click("Yes, cancel")
+    expect tab.texts(css(".row-link")) == ["Launch", "spring"]
+  })
+}
+
+test "a newcomer is refused both screens" with test_tabs {
+  play(() => {
+    (studio, newcomer) = (spring_and_launch(), joined("nia"))
+    for tab in [newcomer.open_tab("/campaigns"), studio.open_campaign(newcomer, "Spring")] {
+      expect tab.is_visible("You're almost in") and not tab.received_text().contains("Spring")
+    }
   })
 }

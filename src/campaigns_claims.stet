@@ -3,6 +3,17 @@ part of campaigns
 
 spec fn Summary.key(self) -> CampaignKey { CampaignKey { owner: @owner_id, id: @id } }
 
+spec fn is_shown(db: State, key: CampaignKey) -> Bool {
+  db.saved_campaign(key) is not none and not db.is_set_aside(key.owner)
+}
+
+// It's as on the first screen, but with the campaign's own date, and where its video is.
+spec fn is_ad_of(db: State, key: CampaignKey, ad: Ad) -> Bool {
+  Ad { ..ad, due: db.first_due(ad.number) }.is_of(db)
+    and ad.due == db.saved_order(ad.number, key)?.due
+    and ad.location == db.saved_ad(ad.number)?.assembly?.location
+}
+
 spec fn is_listed(
   db: State,
   key: CampaignKey,
@@ -10,8 +21,7 @@ spec fn is_listed(
   only_mine: Bool,
   with_finished: Bool,
 ) -> Bool {
-  db.saved_campaign(key) is not none
-    and not db.is_set_aside(key.owner)
+  is_shown(db, key)
     and (not only_mine or key.owner == user_id)
     and (with_finished or not has_no_open_ad(db, key))
 }

@@ -21,6 +21,8 @@ pub type Call =
   | board(Shelf, Bool)
   | sheet(Int)
   | list_campaigns(Bool, Bool)
+  | campaign_sheet(Text, Text)
+  | campaign_ads(Text, Text)
   | list_languages
   | menu
   | preview(Choice)
@@ -54,6 +56,8 @@ pub fn send_as_newcomer(user: User, now: Now, edit db: State, edit tx: Tx, call:
     :board(shelf, only_mine) => _ = ads.board(user, db, shelf, only_mine)
     :sheet(number) => _ = ads.sheet(user, db, number)
     :list_campaigns(only_mine, with_finished) => _ = campaigns.list(user, db, only_mine, with_finished)
+    :campaign_sheet(owner_id, id) => _ = campaigns.sheet(user, db, owner_id, id)
+    :campaign_ads(owner_id, id) => _ = campaigns.ads(user, db, owner_id, id)
     :list_languages => _ = languages.list(user, db)
     :menu => _ = order_form.menu(user, db)
     :preview(choice) => _ = order_form.preview(user, db, choice)

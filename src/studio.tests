@@ -1,8 +1,11 @@
 // A small studio for scenes to start from. Tests name its pieces and languages, and not their ids.
 import calls { Edit, ExportCall, Seen }
+import test_tabs { BrowserTab }
 import server/scenarios { TestClient }
 import ../share/kinds { Kind }
 import ./ads
+import ./assembly
+import ./campaigns { Summary }
 import ./languages
 import ./orders { OwnOrders, Receipt, Terms }
 import ./people { invited }
@@ -116,4 +119,21 @@ pub fn changing(person: TestClient, number: Int, was: Terms, now: Terms) -> Expo
 // Who has an order for this ad.
 pub fn Studio.marketers(self, number: Int) -> Text {
   @ada.send(Server.ads.sheet(number)).ad.marketers
+}
+
+// The title has to be spelled just as it's listed.
+pub fn Studio.campaign(self, title: Str) -> Summary {
+  listed = @ada.send(Server.campaigns.list(false, true))
+  listed.first_where(it => it.title == title) else panic("there's no {title}")
+}
+
+pub fn Studio.open_campaign(self, person: TestClient, title: Str) -> BrowserTab {
+  campaign = @campaign(title)
+  person.open_tab("/campaigns/{campaign.owner_id}/{campaign.id}")
+}
+
+pub fn Studio.assemble(self, number: Int, location: Str) {
+  @ada.send(Server.assembly.mark([number]))
+  at = @ada.send(Server.ads.sheet(number)).ad.assembled_at else panic("it was just marked")
+  _ = @ada.send(Server.assembly.set_location(number, at, Edit.of("", location)))
 }

@@ -1,9 +1,10 @@
-// The ads on one shelf, to search, filter, select and download.
+// The ads on one shelf or in one campaign, to search, filter, select and download.
 import browser
 import icons { Icon }
 import locale
 import extra/data_table { DataTable, Query }
 import ../../src/ads { Ad, Shelf }
+import ../../src/campaigns { Summary }
 import ./ad_actions { SelectionBar, spreadsheet }
 import ./due_date { DueDate }
 import ./parts { PartChip, StageBadge }
@@ -17,8 +18,9 @@ table when_empty(shelf: Shelf) -> Str {
 
 // `children` is drawn after the filters.
 pub view AdTable(
-  rows: List<Ad>,
+  rows: List<Ad>?,
   shelf: Shelf,
+  campaign: Summary? = none,
   may_make: Bool,
   query: Query,
   on.query: Query,
@@ -26,7 +28,7 @@ pub view AdTable(
 ) {
   live columns = [
     data_table.column("number", "Ad"),
-    data_table.column("stage", "Status", cell_class: "card-top"),
+    data_table.column("stage", "Status", filter: campaign is not none, cell_class: "card-top"),
     data_table.column("opening.name", "Opening", filter: true, cell_class: "wrap"),
     data_table.column("scene.name", "Scene", filter: true, cell_class: "wrap"),
     data_table.column("closing.name", "Closing card", filter: true, cell_class: "wrap"),
@@ -57,7 +59,7 @@ pub view AdTable(
         class="icon"
         aria-label="Download as a spreadsheet"
         data-tip="Download as a spreadsheet"
-        on.click={Files.download(spreadsheet(@table.matching_rows()))}
+        on.click={Files.download(spreadsheet(@table.matching_rows(), with_videos: campaign is not none))}
       >
         <Icon name={icons.download}/>
       </button>
@@ -66,6 +68,7 @@ pub view AdTable(
   if @table.selected.size > 0 {
     <SelectionBar
       selected={@table.selected_rows()}
+      campaign={campaign}
       may_make={may_make}
       on.done={@table.clear_selection()}
     />
@@ -80,7 +83,7 @@ view AdCell(ad: Ad, field: Str) {
     "scene.name" => <PartChip part={ad.scene} kind={:scene}/>
     "closing.name" => <PartChip part={ad.closing} kind={:closing}/>
     "language" => "{ad.language}"
-    "due" => <DueDate due={ad.due}/>
+    "due" => <DueDate due={ad.due} is_met={ad.stage is :assembled}/>
     "assembled_at" => "{ad.assembled_at.map(at => locale.moment_date(at)) else ""}"
     else => <div class="two-lines">{ad.marketers}<small>{ad.campaigns}</small></div>
   }

@@ -4,6 +4,7 @@ import icons { Icon }
 import ./account_screen
 import ./ad_screen
 import ./ads_screen
+import ./campaign_screen
 import ./campaigns_screen
 import ./languages_screen
 import ./layout { Layout, Welcome }

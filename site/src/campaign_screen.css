@@ -1,0 +1,1 @@
+h1 { overflow-wrap: anywhere }
