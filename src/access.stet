@@ -179,6 +179,15 @@ pub fn State.orders_for(self, _viewer: Viewer, number: Int) -> Map<CampaignKey, 
   found
 }
 
+pub fn State.orders_within(self, viewer: Viewer, scope: Scope, number: Int) -> Map<CampaignKey, Order> {
+  claim every campaign: CampaignKey { result.get(campaign) == @order_within(scope, number, campaign) }
+
+  campaign = scope else return @orders_for(viewer, number)
+  var found = Map<CampaignKey, Order>()
+  if @order_in(viewer, campaign, number) is some(order) { found[campaign] = order }
+  found
+}
+
 // How many open ads the studio has. This goes by the orders, so canceled ads cost it nothing.
 pub fn State.count_open(self, viewer: Viewer) -> Size {
   claim result == @open_count()

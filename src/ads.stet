@@ -164,7 +164,7 @@ fn shot_of(catalog: Catalog, lacks: [Video], piece_id: Str) -> Shot {
 }
 
 pub fn describe(db: State, viewer: Viewer, catalog: Catalog, standing: Standing) -> Ad {
-  proved require catalog.is_of(db) and standing.is_of(db)
+  proved require catalog.is_of(db) and standing.is_of(db, none)
   claim result.number == standing.number and result.is_of(db)
   claim result.has_orders_of(db, viewer.id)
 

@@ -15,7 +15,7 @@ spec fn is_listed(
   number: Int,
   ad: state.Ad,
 ) -> Bool {
-  stage = saved_stage(db, number, ad)
+  stage = saved_stage(db, number, ad, none)
   is_on_shelf = match shelf {
     :open => stage is :ready or stage is :waiting
     :ready => stage is :ready
@@ -29,7 +29,7 @@ spec fn is_listed(
 // It shows the saved ad's stage, and names each of its pieces and says whether that's missing.
 pub spec fn Ad.is_of(self, db: State) -> Bool {
   db.saved_ad(@number) is some(saved)
-    and @stage == saved_stage(db, @number, saved)
+    and @stage == saved_stage(db, @number, saved, none)
     and @due == db.first_due(@number)
     and @opening.is_of(db, saved.recipe, saved.recipe.opening)
     and @scene.is_of(db, saved.recipe, saved.recipe.scene)
@@ -70,13 +70,13 @@ spec fn Part.is_of(self, db: State, recipe: Recipe, piece_id: Str) -> Bool {
 }
 
 proof fn lists_its_ads(db: State, viewer: Viewer, all: [Outline], shelf: Shelf, only_mine: Bool) {
-  require all == db.saved_ads().map(row => saved_outline(db, viewer.id, row))
+  require all == db.saved_ads().map(row => saved_outline(db, viewer.id, row, none))
   claim all.filter(it => shelf.lists(it, only_mine)).map(it => it.number)
     == listed_numbers(db, viewer.id, shelf, only_mine)
 
   filters_agree(
     db.saved_ads(),
-    row => saved_outline(db, viewer.id, row),
+    row => saved_outline(db, viewer.id, row, none),
     ((number, ad)) => is_listed(db, viewer.id, shelf, only_mine, number, ad),
     it => shelf.lists(it, only_mine),
   )

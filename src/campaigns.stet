@@ -9,7 +9,9 @@ import ./account { name_of }
 import ./ads { Ad, describe }
 import ./catalog { Catalog }
 import ./naming
+import ./queue { Queue, queue_for, waiting_ads }
 import ./readiness { Video }
+import ./recipe { Recipe }
 import ./roles
 import ./standing { saved_stage, Stage, Standing }
 import ./state { as_viewer, CampaignKey, earliest, State, Viewer }
@@ -63,16 +65,22 @@ fn day_key(due: time.Date?) -> (Int, Int, Int, Int) {
   if due is some(day) { (0, day.year, day.month, day.day) } else { (1, 0, 0, 0) }
 }
 
-pub data Sheet { summary: Summary }
+// `queue` counts only this campaign's ads and dates.
+pub data Sheet { summary: Summary, queue: Queue }
 
 export query sheet(user: User, db: State, owner_id: Text, id: Text) -> Sheet {
   spec asked = CampaignKey { owner: owner_id, id }
   claim succeeds == (roles.with_rank(user.role) != :newcomer and is_shown(db, asked))
   claim if succeeds { result.summary.key() == asked and result.summary.is_of(db) }
+  claim if succeeds { result.queue.is_of(db, asked) }
 
   (viewer, key) = (as_viewer(user), CampaignKey { owner: owner_id, id })
   _ = db.campaign(viewer, key)
-  Sheet { summary: summary_of(db, viewer, Catalog(db, viewer), key) }
+  catalog = Catalog(db, viewer)
+  Sheet {
+    summary: summary_of(db, viewer, catalog, key),
+    queue: queue_for(db, viewer, catalog, key),
+  }
 }
 
 // Each is due on this campaign's own date for it.

@@ -2,11 +2,13 @@ import calls { Seen }
 import test_tabs { BrowserTab, css }
 import server/scenarios { TestClient, wait }
 import ./account { joined, signed_in }
-import ./ads { table_rows }
+import ./ads { shelf_counts, table_rows }
 import ./assembly
 import ./main { play }
 import ./orders { due_on, listed_orders, Receipt, terms_of }
+import ./pieces
 import ./people { id_of }
+import ./queue
 import ./studio { open_bilingual_studio, Studio }
 
 with scenarios
@@ -29,6 +31,16 @@ pub fn campaign_rows(person: TestClient, with_finished: Bool = false) -> List<Te
     Tally { assembled, ready, waiting, videos, due } = it.tally
     "{it.owner}'s {it.title} {assembled}/{ready}/{waiting} lacks {videos} by {day_text(due)}"
   })
+}
+
+// Each has how many of the campaign's ads it would finish.
+pub fn video_rows(studio: Studio, title: Str) -> List<Text> {
+  sheet_of(studio, title).queue.jobs.map(job => "{job.title} {job.finishes} by {day_text(job.due)}")
+}
+
+pub fn sheet_of(studio: Studio, title: Str) -> Sheet {
+  campaign = studio.campaign(title)
+  studio.ada.send(Server.campaigns.sheet(campaign.owner_id, campaign.id))
 }
 
 pub fn day_text(due: time.Date?) -> Text { due.map(day => "{day}") else "none" }
@@ -85,6 +97,52 @@ test "the campaigns of someone whose orders are set aside can't be listed or ope
       expect admin.send(Server.campaigns.ads(max_id, asked)) fails e
         and e.message == "There's no such campaign."
     }
+  })
+}
+
+test "a campaign's videos are ranked by its own ads and dates, and Make next by everyone's" {
+  play(() => {
+    studio = spring_and_launch()
+    expect video_rows(studio, "Spring") == [
+      "Chase in English 1 by 2030-03-20",
+      "Logo in German 0 by 2030-03-20",
+      "Hook in German 0 by 2030-03-20",
+      "Chase in German 0 by 2030-03-20",
+    ]
+
+    expect studio.ada.send(Server.queue.list()).jobs.map(job => "{job.title} {day_text(job.due)}")
+      == [
+        "Chase in English 2030-03-20",
+        "Logo in German 2030-03-05",
+        "Hook in German 2030-03-05",
+        "Chase in German 2030-03-20",
+      ]
+
+    // Launch needs #2 sooner, but that settles no tie in Spring.
+    studio.tick("Logo German")
+    sooner = studio.ordering("Chase Boss Logo English", terms_of(" SPRING ", "2030-03-10"))
+    expect studio.mia.send(sooner) == Receipt { repeated: 1, brought_forward: 1 }
+    expect campaign_rows(studio.ada)[1] == "mia's Spring 0/1/3 lacks 3 by 2030-03-10"
+    expect video_rows(studio, "Spring") == [
+      "Chase in English 1 by 2030-03-10",
+      "Hook in German 1 by 2030-03-20",
+      "Chase in German 1 by 2030-03-20",
+    ]
+  })
+}
+
+test "an ad of a campaign waits until the last of the videos that it listed is made" {
+  play(() => {
+    (studio, title) = (spring_and_launch(), each("Spring", "Launch", "spring"))
+    jobs = sheet_of(studio, title).queue.jobs
+    last = jobs[each(0..4) % jobs.size].video
+    for job in jobs {
+      studio.ada.send(Server.pieces.set_made(job.video, job.video != last))
+    }
+
+    expect studio.campaign(title).tally.waiting > 0
+    studio.ada.send(Server.pieces.set_made(last, true))
+    expect studio.campaign(title).tally.waiting == 0
   })
 }
 
@@ -176,6 +234,42 @@ test "canceling ads on a campaign's screen removes only that campaign's orders" 
     tab.click("Cancel 2 of mine")
     tab.click("Yes, cancel")
     expect tab.texts(css(".row-link")) == ["Launch", "spring"]
+  })
+}
+
+test "an artist starts on a campaign's video and ticks it off there" with test_tabs {
+  play(() => {
+    studio = spring_and_launch()
+    tab = studio.open_campaign(studio.ada, "Launch")
+    expect shelf_counts(tab) == ["2", "2"]
+    tab.click(css("[role=tab] .waiting"))
+    tab.click("Start on Logo in German")
+    expect table_rows(tab) == [
+      "1 Hook Opening | German | 0 ads | 1 more | Mar 5, 2030 | I'll make it | Made",
+      "2 Logo Closing card | German | 0 ads | 1 more | Mar 5, 2030 | You | Made",
+    ]
+
+    tab.click("Tick off Logo in German")
+    expect table_rows(tab) == ["1 Hook Opening | German | 1 ad | Mar 5, 2030 | I'll make it | Made"]
+    expect video_rows(studio, "Spring") == [
+      "Hook in German 1 by 2030-03-20",
+      "Chase in English 1 by 2030-03-20",
+      "Chase in German 1 by 2030-03-20",
+    ]
+
+    tab.click("Tick off Hook in German")
+    expect tab.is_visible("None of its ads is waiting for a piece.")
+  })
+}
+
+test "a marketer follows a campaign's video to just that campaign's ads" with test_tabs {
+  play(() => {
+    studio = spring_and_launch()
+    tab = studio.open_campaign(studio.mia, "spring")
+    tab.click(css("[role=tab] .waiting"))
+    expect not tab.is_visible("Tick off Logo in German")
+    tab.click("Ads waiting for Logo in German")
+    expect tab.texts(css(".row-link")) == ["#4"]
   })
 }
 

@@ -43,6 +43,25 @@ spec fn Tally.is_of(self, db: State, key: CampaignKey) -> Bool {
 
 spec fn count_at(db: State, key: CampaignKey, stage: Stage) -> Int {
   db.saved_ads().count(((number, ad)) => {
-    db.saved_order(number, key) is not none and saved_stage(db, number, ad) == stage
+    db.saved_order(number, key) is not none and saved_stage(db, number, ad, none) == stage
   })
+}
+
+// Whichever videos are made next, none of a campaign's ads waits if they include all that it
+// listed, and one still does if they don't.
+pub proof fn lists_just_what_it_needs(
+  db: State,
+  later: State,
+  key: CampaignKey,
+  listed: Queue,
+  made: [Video],
+) {
+  require listed.is_of(db, key) and later.has_same_ads(db) and later.has_same_orders(db)
+  require every recipe: Recipe {
+    every video: Video {
+      later.misses(recipe, video) == (db.misses(recipe, video) and not made.has(video))
+    }
+  }
+
+  claim waiting_ads(later, key).is_empty() == listed.jobs.all(job => made.has(job.video))
 }

@@ -15,7 +15,7 @@ import ./ranking { first_to_lack, is_only, Need, rank }
 import ./readiness { Stamp, Video }
 import ./roles
 import ./standing { all_outlines, saved_outline, saved_stage, Standing, standing_of }
-import ./state { Ad, as_artist, as_viewer, earliest, State, Viewer }
+import ./state { Ad, as_artist, as_viewer, earliest, Scope, State, Viewer }
 
 // An artist's word that they're making a video.
 pub data Start { video: Video, artist: Text, at: Moment, is_mine: Bool }
@@ -50,10 +50,10 @@ pub data Queue { jobs: List<Job>, waiting_ads: Int }
 
 export query list(user: User, db: State) -> Queue {
   claim succeeds == (roles.with_rank(user.role) != :newcomer)
-  claim if succeeds { result.is_of(db) }
+  claim if succeeds { result.is_of(db, none) }
 
   viewer = as_viewer(user)
-  queue_for(db, viewer, Catalog(db, viewer))
+  queue_for(db, viewer, Catalog(db, viewer), none)
 }
 
 // What would move things along. A new studio needs its lists first.
@@ -64,13 +64,13 @@ export query next_step(user: User, db: State) -> NextStep {
 
   // No other video would finish more ads, and nobody is told to rest while an ad waits.
   claim if succeeds and result is :make(job) {
-    job.is_of(db) and every video: Video { ads_finished_by(db, video) <= job.finishes }
+    job.is_of(db, none) and every video: Video { ads_finished_by(db, none, video) <= job.finishes }
   }
 
-  claim if succeeds and result is :make(job) { ads_missing(db, job.video) > 0 }
+  claim if succeeds and result is :make(job) { ads_missing(db, none, job.video) > 0 }
 
   claim if succeeds and result is :nothing {
-    every video: Video { ads_missing(db, video) == 0 }
+    every video: Video { ads_missing(db, none, video) == 0 }
   }
 
   // Nobody is sent to a list unless it's empty.
@@ -89,20 +89,20 @@ export query next_step(user: User, db: State) -> NextStep {
     if not catalog.pieces.any((_, piece) => piece.kind == kind) { return :add_piece(kind) }
   }
 
-  queue = queue_for(db, viewer, catalog)
-  proof first_finishes_most(db, queue)
+  queue = queue_for(db, viewer, catalog, none)
+  proof first_finishes_most(db, none, queue)
   if queue.jobs.first() is some(job) { :make(job) } else { :nothing }
 }
 
-fn queue_for(db: State, viewer: Viewer, catalog: Catalog) -> Queue {
+pub fn queue_for(db: State, viewer: Viewer, catalog: Catalog, scope: Scope) -> Queue {
   proved require catalog.is_of(db)
-  claim result.is_of(db)
+  claim result.is_of(db, scope)
 
-  waiting = most_urgent_first(all_waiting(db, viewer, catalog))
+  waiting = most_urgent_first(all_waiting(db, viewer, catalog, scope))
   due_days = first_due_days(waiting)
-  needs = needs_of(db, waiting)
-  prove every video: Video { due_days.get(video) == first_due_for(db, video) } by {
-    due_days_agree(db, waiting, due_days, video)
+  needs = needs_of(db, scope, waiting)
+  prove every video: Video { due_days.get(video) == first_due_for(db, scope, video) } by {
+    due_days_agree(db, scope, waiting, due_days, video)
   }
 
   var jobs = List<Job>()
@@ -134,54 +134,54 @@ fn queue_for(db: State, viewer: Viewer, catalog: Catalog) -> Queue {
   Queue { jobs, waiting_ads: waiting.size }
 }
 
-fn needs_of(db: State, waiting: [Standing]) -> List<Need> {
-  proved require are_the_waiting(db, waiting) and are_by_urgency(waiting)
+fn needs_of(db: State, scope: Scope, waiting: [Standing]) -> List<Need> {
+  proved require are_the_waiting(db, scope, waiting) and are_by_urgency(waiting)
   claim every video: Video {
-    result.any(need => need.video == video) == (ads_missing(db, video) > 0)
+    result.any(need => need.video == video) == (ads_missing(db, scope, video) > 0)
   }
 
   claim every need in result {
-    need.finishes == ads_finished_by(db, need.video)
-      and need.needed_by == ads_missing(db, need.video)
+    need.finishes == ads_finished_by(db, scope, need.video)
+      and need.needed_by == ads_missing(db, scope, need.video)
   }
 
   claim result.all_distinct(need => need.video)
-  claim every i in 1..result.size { may_precede(db, result[i - 1].video, result[i].video) }
+  claim every i in 1..result.size { may_precede(db, scope, result[i - 1].video, result[i].video) }
 
   all_lacks = waiting.map(standing => standing.lacks)
   prove every video: Video {
-    all_lacks.count(lacks => lacks.has(video)) == ads_missing(db, video)
-      and all_lacks.count(lacks => is_only(lacks, video)) == ads_finished_by(db, video)
+    all_lacks.count(lacks => lacks.has(video)) == ads_missing(db, scope, video)
+      and all_lacks.count(lacks => is_only(lacks, video)) == ads_finished_by(db, scope, video)
   } by {
-    counts_agree(db, waiting, video)
+    counts_agree(db, scope, waiting, video)
   }
 
   prove every video: Video {
     every other: Video {
       if first_to_lack(all_lacks, video) <= first_to_lack(all_lacks, other) {
-        is_needed_as_soon(db, video, other)
+        is_needed_as_soon(db, scope, video, other)
       }
     }
   } by {
-    earlier_is_more_urgent(db, waiting, video, other)
+    earlier_is_more_urgent(db, scope, waiting, video, other)
   }
 
   rank(all_lacks)
 }
 
-fn all_waiting(db: State, viewer: Viewer, catalog: Catalog) -> List<Standing> {
+fn all_waiting(db: State, viewer: Viewer, catalog: Catalog, scope: Scope) -> List<Standing> {
   proved require catalog.is_of(db)
-  claim result.map(it => (it.number, it.ad)) == waiting_ads(db)
-  claim every standing in result { standing.is_of(db) }
+  claim result.map(it => (it.number, it.ad)) == waiting_ads(db, scope)
+  claim every standing in result { standing.is_of(db, scope) }
 
-  waiting = all_outlines(db, viewer, catalog).filter(it => it.stage is :waiting)
+  waiting = all_outlines(db, viewer, catalog, scope).filter(it => it.stage is :waiting)
   proof filters_agree(
     db.saved_ads(),
-    row => saved_outline(db, viewer.id, row),
-    ((number, ad)) => saved_stage(db, number, ad) is :waiting,
+    row => saved_outline(db, viewer.id, row, scope),
+    ((number, ad)) => saved_stage(db, number, ad, scope) is :waiting,
     it => it.stage is :waiting,
   )
-  waiting.map(it => standing_of(db, viewer, catalog, it.number))
+  waiting.map(it => standing_of(db, viewer, catalog, it.number, scope))
 }
 
 // The ranking keeps this order among videos that tie. Ads with no date go last, oldest first.

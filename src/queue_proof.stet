@@ -6,9 +6,9 @@ spec fn Job.shows(self, need: Need) -> Bool {
 }
 
 // The waiting ads, in any order.
-spec fn are_the_waiting(db: State, ads: [Standing]) -> Bool {
-  is_permutation(ads.map(it => (it.number, it.ad)), waiting_ads(db))
-    and every standing in ads { standing.is_of(db) }
+spec fn are_the_waiting(db: State, scope: Scope, ads: [Standing]) -> Bool {
+  is_permutation(ads.map(it => (it.number, it.ad)), waiting_ads(db, scope))
+    and every standing in ads { standing.is_of(db, scope) }
 }
 
 spec fn are_by_urgency(ads: [Standing]) -> Bool {
@@ -28,10 +28,11 @@ spec fn are_first_due_days(days: Map<Video, time.Date>, ads: [Standing]) -> Bool
     }
 }
 
-proof fn counts_agree(db: State, ads: [Standing], video: Video) {
-  require are_the_waiting(db, ads)
-  claim ads.map(it => it.lacks).count(lacks => lacks.has(video)) == ads_missing(db, video)
-  claim ads.map(it => it.lacks).count(lacks => is_only(lacks, video)) == ads_finished_by(db, video)
+proof fn counts_agree(db: State, scope: Scope, ads: [Standing], video: Video) {
+  require are_the_waiting(db, scope, ads)
+  claim ads.map(it => it.lacks).count(lacks => lacks.has(video)) == ads_missing(db, scope, video)
+  claim ads.map(it => it.lacks).count(lacks => is_only(lacks, video))
+    == ads_finished_by(db, scope, video)
 
   prove every it in ads { is_only(it.lacks, video) == misses_only(db, it.ad, video) } by {
     prove if it.lacks.size > 1 {
@@ -50,32 +51,48 @@ proof fn counts_agree(db: State, ads: [Standing], video: Video) {
     == rows.count(((_, ad)) => misses_only(db, ad, video))
 }
 
-proof fn earlier_is_more_urgent(db: State, ads: [Standing], video: Video, other: Video) {
-  require are_the_waiting(db, ads) and are_by_urgency(ads)
+proof fn earlier_is_more_urgent(
+  db: State,
+  scope: Scope,
+  ads: [Standing],
+  video: Video,
+  other: Video,
+) {
+  require are_the_waiting(db, scope, ads) and are_by_urgency(ads)
   claim if first_to_lack(ads.map(it => it.lacks), video)
       <= first_to_lack(ads.map(it => it.lacks), other) {
-    is_needed_as_soon(db, video, other)
+    is_needed_as_soon(db, scope, video, other)
   }
 
   spec rows = ads.map(it => (it.number, it.ad))
-  permutation_has_same_items(rows, waiting_ads(db))
+  permutation_has_same_items(rows, waiting_ads(db, scope))
   spec first = first_to_lack(ads.map(it => it.lacks), video)
   if first < ads.size {
-    prove waiting_ads(db).has((ads[first].number, ads[first].ad))
+    prove waiting_ads(db, scope).has((ads[first].number, ads[first].ad))
       and db.misses(ads[first].ad.recipe, video)
   }
 }
 
-proof fn due_days_agree(db: State, ads: [Standing], days: Map<Video, time.Date>, video: Video) {
-  require are_the_waiting(db, ads) and are_first_due_days(days, ads)
-  claim days.get(video) == first_due_for(db, video)
+proof fn due_days_agree(
+  db: State,
+  scope: Scope,
+  ads: [Standing],
+  days: Map<Video, time.Date>,
+  video: Video,
+) {
+  require are_the_waiting(db, scope, ads) and are_first_due_days(days, ads)
+  claim days.get(video) == first_due_for(db, scope, video)
 
-  spec dues = waiting_ads(db)
-    .map(((number, ad)) => if db.misses(ad.recipe, video) { db.first_due(number) } else { none })
+  spec dues = waiting_ads(db, scope).map(((number, ad)) => if db.misses(ad.recipe, video) {
+    db.due_within(scope, number)
+  } else {
+    none
+  })
+
   permutation_map(
     ads.map(it => (it.number, it.ad)),
-    waiting_ads(db),
-    ((number, ad)) => if db.misses(ad.recipe, video) { db.first_due(number) } else { none },
+    waiting_ads(db, scope),
+    ((number, ad)) => if db.misses(ad.recipe, video) { db.due_within(scope, number) } else { none },
   )
   spec shown = ads.map(it => if it.lacks.has(video) { it.due() } else { none })
   prove is_permutation(shown, dues)
@@ -86,13 +103,15 @@ proof fn due_days_agree(db: State, ads: [Standing], days: Map<Video, time.Date>,
   }
 }
 
-proof fn first_finishes_most(db: State, queue: Queue) {
-  require queue.is_of(db)
+proof fn first_finishes_most(db: State, scope: Scope, queue: Queue) {
+  require queue.is_of(db, scope)
   claim if queue.jobs.first() is some(job) {
-    every video: Video { ads_finished_by(db, video) <= job.finishes }
+    every video: Video { ads_finished_by(db, scope, video) <= job.finishes }
   }
 
   prove every i in 1..queue.jobs.size { queue.jobs[i - 1].finishes >= queue.jobs[i].finishes }
   prove every i in 0..queue.jobs.size { queue.jobs[0].finishes >= queue.jobs[i].finishes }
-  prove every video: Video { ads_finished_by(db, video) <= ads_missing(db, video) }
+  prove every video: Video {
+    ads_finished_by(db, scope, video) <= ads_missing(db, scope, video)
+  }
 }

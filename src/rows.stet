@@ -42,6 +42,18 @@ pub spec fn State.is_wanted(self, number: Int) -> Bool {
   any campaign: CampaignKey { @counted_order(number, campaign) is not none }
 }
 
+pub spec fn State.order_within(self, scope: Scope, number: Int, campaign: CampaignKey) -> Order? {
+  if scope is none or scope == campaign { @counted_order(number, campaign) } else { none }
+}
+
+pub spec fn State.is_wanted_within(self, scope: Scope, number: Int) -> Bool {
+  if scope is some(campaign) { @counted_order(number, campaign) is not none } else { @is_wanted(number) }
+}
+
+pub spec fn State.due_within(self, scope: Scope, number: Int) -> time.Date? {
+  if scope is some(campaign) { @counted_order(number, campaign)?.due } else { @first_due(number) }
+}
+
 pub spec fn State.is_wanted_by(self, number: Int, user_id: Str) -> Bool {
   any id: Text {
     @counted_order(number, CampaignKey { owner: user_id, id }) is not none

@@ -2,34 +2,34 @@
 import time
 import ./catalog { Catalog }
 import ./readiness { Video }
-import ./state { Ad, CampaignKey, Order, State, Viewer }
+import ./state { Ad, CampaignKey, Order, Scope, State, Viewer }
 
 pub type Stage = ready | waiting | assembled | canceled
 
 pub data Standing { number: Int, ad: Ad, orders: Map<CampaignKey, Order>, lacks: List<Video> }
 
-pub fn Standing.new(db: State, viewer: Viewer, catalog: Catalog, number: Int, ad: Ad) -> Standing {
+pub fn Standing.new(db: State, viewer: Viewer, catalog: Catalog, number: Int, ad: Ad, scope: Scope = none) -> Standing {
   proved require catalog.is_of(db) and db.saved_ad(number) == ad
-  claim result.number == number and result.ad == ad and result.is_of(db)
+  claim result.number == number and result.ad == ad and result.is_of(db, scope)
 
-  Standing { number, ad, orders: db.orders_for(viewer, number), lacks: catalog.lacks(ad.recipe) }
+  Standing { number, ad, orders: db.orders_within(viewer, scope, number), lacks: catalog.lacks(ad.recipe) }
 }
 
 // It has just the orders that count for its ad, and each video that the ad misses, once.
-pub spec fn Standing.is_of(self, db: State) -> Bool {
+pub spec fn Standing.is_of(self, db: State, scope: Scope) -> Bool {
   db.saved_ad(@number) == @ad
     and (every campaign: CampaignKey {
-      @orders.get(campaign) == db.counted_order(@number, campaign)
+      @orders.get(campaign) == db.order_within(scope, @number, campaign)
     })
     and (every video: Video { @lacks.has(video) == db.misses(@ad.recipe, video) })
     and @lacks.all_distinct(it => it)
-    and @stage() == saved_stage(db, @number, @ad)
-    and @due() == db.first_due(@number)
+    and @stage() == saved_stage(db, @number, @ad, scope)
+    and @due() == db.due_within(scope, @number)
 }
 
-pub spec fn saved_stage(db: State, number: Int, ad: Ad) -> Stage {
+pub spec fn saved_stage(db: State, number: Int, ad: Ad, scope: Scope) -> Stage {
   if ad.assembly is not none { return :assembled }
-  if not db.is_wanted(number) { return :canceled }
+  if not db.is_wanted_within(scope, number) { return :canceled }
   if db.misses_nothing(ad.recipe) { :ready } else { :waiting }
 }
 
@@ -37,30 +37,31 @@ pub spec fn saved_stage(db: State, number: Int, ad: Ad) -> Stage {
 // order for it.
 pub data Outline { number: Int, stage: Stage, is_mine: Bool }
 
-pub spec fn saved_outline(db: State, user_id: Str, row: (Int, Ad)) -> Outline {
+pub spec fn saved_outline(db: State, user_id: Str, row: (Int, Ad), scope: Scope) -> Outline {
   (number, ad) = row
-  Outline { number, stage: saved_stage(db, number, ad), is_mine: db.is_wanted_by(number, user_id) }
+  is_mine = any id: Text { db.order_within(scope, number, CampaignKey { owner: user_id, id }) is not none }
+  Outline { number, stage: saved_stage(db, number, ad, scope), is_mine }
 }
 
 // Every ad, oldest first.
-pub fn all_outlines(db: State, viewer: Viewer, catalog: Catalog) -> List<Outline> {
+pub fn all_outlines(db: State, viewer: Viewer, catalog: Catalog, scope: Scope = none) -> List<Outline> {
   proved require catalog.is_of(db)
-  claim result == db.saved_ads().map(row => saved_outline(db, viewer.id, row))
+  claim result == db.saved_ads().map(row => saved_outline(db, viewer.id, row, scope))
 
   db.ad_numbers(viewer).map(number => {
-    standing = standing_of(db, viewer, catalog, number)
+    standing = standing_of(db, viewer, catalog, number, scope)
     is_mine = standing.orders.any((campaign, _) => campaign.owner == viewer.id)
     Outline { number, stage: standing.stage(), is_mine }
   })
 }
 
 // For an ad that's known to exist.
-pub fn standing_of(db: State, viewer: Viewer, catalog: Catalog, number: Int) -> Standing {
+pub fn standing_of(db: State, viewer: Viewer, catalog: Catalog, number: Int, scope: Scope = none) -> Standing {
   proved require catalog.is_of(db) and db.saved_ad(number) is not none
-  claim result.number == number and result.is_of(db)
+  claim result.number == number and result.is_of(db, scope)
 
   ad = db.ad(viewer, number) catch _ { panic("an ad is never removed") }
-  Standing(db, viewer, catalog, number, ad)
+  Standing(db, viewer, catalog, number, ad, scope)
 }
 
 pub fn Standing.stage(self) -> Stage {

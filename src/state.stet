@@ -66,6 +66,9 @@ pub data CampaignKey { owner: Text, id: Text }
 
 pub CampaignKey is Ordered
 
+// Whose orders count: one campaign's, or with none, the whole studio's.
+pub type Scope = CampaignKey?
+
 // A campaign is saved for as long as it has an order. Its name is empty if it's for the orders that
 // were given none.
 pub data Campaign { name: CampaignName }

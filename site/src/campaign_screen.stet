@@ -1,14 +1,20 @@
-// One campaign, with its ads and its own dates.
+// One campaign, with its ads and the videos that it lacks.
+import icons { Icon }
 import extra/data_table { Query }
+import widgets/tabs
 import ../../src/account
 import ../../src/campaigns { Summary }
 import ./ad_table { AdTable }
 import ./campaigns_screen { CampaignDue }
 import ./layout { Shell }
+import ./queue_screen { JobTable }
+
+type Listing = ads | videos
 
 view CampaignScreen(
   owner_id: Text,
   id: Text,
+  edit show: Listing = :ads,
   edit search: Text = "",
   edit filter: Text = "",
   edit sort: Text = "",
@@ -26,12 +32,35 @@ view CampaignScreen(
       <p><Progress campaign={@campaign}/></p>
     </hgroup>
   </header>
-  <CampaignAds
-    campaign={@campaign}
-    may_make={@me.may_make}
-    query={Query { search: @search, filter: @filter, sort: @sort, page: @page, page_size: @page_size }}
-    on.query={(@search, @filter, @sort, @page, @page_size) = value.parts()}
-  />
+  <tabs.Tabs id="listings" aria-label="What to list" items={Listing.all} selected={@show} on.select={@show = value}>
+    view label(it) {
+      tally = @campaign.tally
+      match it {
+        :ads => {
+          <span class="count">{(tally.assembled + tally.ready + tally.waiting).with_commas()}</span>
+          <span>"Ads"</span>
+        }
+        :videos => {
+          <span class="count waiting">{@sheet.queue.jobs.size.with_commas()}</span>
+          <span>"Videos it lacks"</span>
+        }
+      }
+    }
+  </tabs.Tabs>
+  <tabs.Panel id="listings">
+    if @show is :ads {
+      <CampaignAds
+        campaign={@campaign}
+        may_make={@me.may_make}
+        query={Query { search: @search, filter: @filter, sort: @sort, page: @page, page_size: @page_size }}
+        on.query={(@search, @filter, @sort, @page, @page_size) = value.parts()}
+      />
+    } else if @sheet.queue.jobs.is_empty() {
+      <p class="empty"><Icon name={icons.party_popper}/>"None of its ads is waiting for a piece."</p>
+    } else {
+      <JobTable jobs={@sheet.queue.jobs} may_make={@me.may_make} campaign={@campaign}/>
+    }
+  </tabs.Panel>
 }
 
 view Progress(campaign: Summary) {

@@ -6,6 +6,7 @@ import widgets/dialog
 import widgets/toasts
 import ../../share/kinds { Kind }
 import ../../src/account
+import ../../src/campaigns { Summary }
 import ../../src/pieces
 import ../../src/queue { Job, Start }
 import ./due_date { DueDate }
@@ -37,7 +38,8 @@ view QueueScreen() at "/next" in Shell {
   }
 }
 
-view JobTable(jobs: List<Job>, may_make: Bool) {
+// With a `campaign`, each video leads to that campaign's ads.
+pub view JobTable(jobs: List<Job>, may_make: Bool, campaign: Summary? = none) {
   live kinds = Kind.all.map(kind => FilterOption { value: kind.name, label: kind.label })
   live columns = [
     data_table.column("piece", "Piece", cell_class: "wrap"),
@@ -56,7 +58,7 @@ view JobTable(jobs: List<Job>, may_make: Bool) {
   <DataTable table={@table} label="Missing videos">
     view cell(job, field) {
       match field {
-        "piece" => <PieceCell job={job}/>
+        "piece" => <PieceCell job={job} campaign={campaign}/>
         "kind" => "{job.kind.label}"
         "language" => "{job.language else "Wordless, for all"}"
         "finishes" => <Score finishes={job.finishes} best={@best}/>
@@ -69,22 +71,23 @@ view JobTable(jobs: List<Job>, may_make: Bool) {
   </DataTable>
 }
 
-view PieceCell(job: Job) {
+view PieceCell(job: Job, campaign: Summary?) {
   <div class="job">
     <span class="place" class.top={job.place == 1}>{job.place}</span>
     <KindIcon kind={job.kind}/>
     <div class="two-lines">
-      <a href={ads_waiting_for(job)} aria-label="Ads waiting for {job.title}">{job.piece}</a>
+      <a href={ads_waiting_for(job, campaign)} aria-label="Ads waiting for {job.title}">{job.piece}</a>
       <small>{job.kind.label}</small>
     </div>
   </div>
 }
 
 // A waiting ad that has this piece, in this language, is one that lacks it.
-fn ads_waiting_for(job: Job) -> Href {
+fn ads_waiting_for(job: Job, campaign: Summary?) -> Href {
   var query = Query {}.with_filter("{job.kind.name}.name", job.piece, true)
   if job.language is some(language) { query = query.with_filter("language", language, true) }
-  "/?shelf=waiting&filter={query.filter}"
+  it = campaign else return "/?shelf=waiting&filter={query.filter}"
+  "/campaigns/{it.owner_id}/{it.id}?filter={query.with_filter("stage", "waiting", true).filter}"
 }
 
 view Score(finishes: Int, best: Int) {
