@@ -118,7 +118,10 @@ pub fn State.campaign(self, _viewer: Viewer, key: CampaignKey) -> Campaign {
 // The numbers of its ads, oldest first.
 pub fn State.ads_in(self, _viewer: Viewer, key: CampaignKey) -> List<Int> {
   proved require not @is_set_aside(key.owner)
-  claim every number: Int { result.has(number) == (@saved_order(number, key) is not none) }
+  claim every number: Int {
+    result.has(number) == (@saved_order(number, key) is not none)
+  }
+
   claim result.all_distinct(it => it)
 
   @orders.all_with_key(it => it.campaign, key).keys().map(it => it.0)
@@ -153,6 +156,10 @@ pub fn State.find_or_add_campaign(
   key
 }
 
+pub fn State.put_campaign(edit self, viewer: Viewer, id: Str, take campaign: Campaign) {
+  @campaigns.put(CampaignKey { owner: viewer.id, id }, campaign)
+}
+
 // ## Orders
 
 // Everyone in the studio may see who has ordered an ad, and for which campaigns. This leaves out
@@ -179,8 +186,15 @@ pub fn State.orders_for(self, _viewer: Viewer, number: Int) -> Map<CampaignKey, 
   found
 }
 
-pub fn State.orders_within(self, viewer: Viewer, scope: Scope, number: Int) -> Map<CampaignKey, Order> {
-  claim every campaign: CampaignKey { result.get(campaign) == @order_within(scope, number, campaign) }
+pub fn State.orders_within(
+  self,
+  viewer: Viewer,
+  scope: Scope,
+  number: Int,
+) -> Map<CampaignKey, Order> {
+  claim every campaign: CampaignKey {
+    result.get(campaign) == @order_within(scope, number, campaign)
+  }
 
   campaign = scope else return @orders_for(viewer, number)
   var found = Map<CampaignKey, Order>()
@@ -221,7 +235,8 @@ pub fn State.count_open_orders(self, viewer: Viewer) -> Size {
     invariant every number: Int {
       every id: Text {
         open.has((number, id))
-          == (not _rest.rows_left().has((number, viewer.id)) and @is_open_order(number, viewer.id, id))
+          == (not _rest.rows_left().has((number, viewer.id))
+            and @is_open_order(number, viewer.id, id))
       }
     }
 

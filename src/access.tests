@@ -11,9 +11,11 @@ import ./recipe { Choice }
 import ./studio { changing, open_studio }
 import ./languages
 import ./pieces
-import ./orders { due_on }
+import ./orders { due_on, terms_of }
 import ./assembly
 import ./ads
+import ./campaign_changes
+import ./campaigns
 import ./queue
 import ./order_form
 
@@ -70,7 +72,7 @@ test "no request breaks a rule or panics" (seed: request_search.Seed) with scena
 
 // Each role is refused everything but these, so a route that's added later is refused too.
 const for_anyone = "/_calls/account/* /_calls/reset/* /_calls/session /_calls/sign_out"
-const for_viewers = "{for_anyone} /_calls/ads/* /_calls/campaigns/* /_calls/orders/change /_calls/orders/cancel /_calls/languages/list /_calls/pieces/list /_calls/queue/list /_calls/queue/next_step"
+const for_viewers = "{for_anyone} /_calls/ads/* /_calls/campaigns/* /_calls/campaign_changes/* /_calls/orders/change /_calls/orders/cancel /_calls/languages/list /_calls/pieces/list /_calls/queue/list /_calls/queue/next_step"
 const for_marketers = "{for_viewers} /_calls/order_form/* /_calls/orders/*"
 
 const for_artists =
@@ -96,6 +98,7 @@ fn set_up_users(name: Str) -> Customer {
   at = artist.send(Server.ads.sheet(ready[1])).ad.assembled_at else panic("it was just marked")
   _ = artist.send(Server.assembly.set_location(ready[1], at, Edit.of("", "S:/ads")))
   _ = marketer.send(changing(marketer, ready[0], due_on("2027-06-01"), due_on("2027-07-01")))
+  change_a_campaign(marketer, choice, name)
   spoken = artist.send(Server.pieces.add(:opening, pieces.Details { name: "Spoken {name}" }))
   video = Video { piece_id: spoken, version: :in_language(choice.languages[0]) }
   artist.send(Server.pieces.set_made(video, true))
@@ -113,6 +116,19 @@ fn set_up_users(name: Str) -> Customer {
       (artist, "/_calls/* except {for_artists}"),
     ],
   }
+}
+
+fn change_a_campaign(marketer: TestClient, choice: Choice, name: Str) {
+  _ = marketer.send(Server.orders.place(choice, terms_of("Spring {name}", "2027-04-01")))
+  spring = marketer.send(Server.campaigns.list(true, false))[0]
+  _ = marketer.send(Server.campaigns.ads(spring.owner_id, spring.id))
+  sheet = Server.campaigns.sheet(spring.owner_id, spring.id)
+  marketer.send(Server.campaign_changes.move(Seen.of(marketer.send(sheet).edition), none))
+  marketer.send(
+    Server.campaign_changes.rename(Seen.of(marketer.send(sheet).edition), "Summer {name}")
+  )
+  leaving = marketer.send(Server.campaign_changes.leaving_ads(spring.id))
+  marketer.send(Server.campaign_changes.cancel(Seen.of(marketer.send(sheet).edition), leaving))
 }
 
 // Adds four languages and one wordless piece of each kind.

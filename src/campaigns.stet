@@ -7,8 +7,8 @@ import extra/text_order
 import server/backend { User }
 import ./account { name_of }
 import ./ads { Ad, describe }
+import ./campaign_changes { Edition }
 import ./catalog { Catalog }
-import ./naming
 import ./queue { Queue, queue_for, waiting_ads }
 import ./readiness { Video }
 import ./recipe { Recipe }
@@ -65,21 +65,25 @@ fn day_key(due: time.Date?) -> (Int, Int, Int, Int) {
   if due is some(day) { (0, day.year, day.month, day.day) } else { (1, 0, 0, 0) }
 }
 
-// `queue` counts only this campaign's ads and dates.
-pub data Sheet { summary: Summary, queue: Queue }
+// `queue` counts only this campaign's ads and dates. `edition` is what to send to change it.
+pub data Sheet { summary: Summary, queue: Queue, edition: Edition }
 
 export query sheet(user: User, db: State, owner_id: Text, id: Text) -> Sheet {
   spec asked = CampaignKey { owner: owner_id, id }
   claim succeeds == (roles.with_rank(user.role) != :newcomer and is_shown(db, asked))
   claim if succeeds { result.summary.key() == asked and result.summary.is_of(db) }
   claim if succeeds { result.queue.is_of(db, asked) }
+  claim if succeeds {
+    result.edition.key() == asked and db.saved_campaign(asked)?.revision == result.edition.revision
+  }
 
   (viewer, key) = (as_viewer(user), CampaignKey { owner: owner_id, id })
-  _ = db.campaign(viewer, key)
+  revision = db.campaign(viewer, key).revision
   catalog = Catalog(db, viewer)
   Sheet {
     summary: summary_of(db, viewer, catalog, key),
     queue: queue_for(db, viewer, catalog, key),
+    edition: Edition { owner_id, id, revision },
   }
 }
 
@@ -127,12 +131,11 @@ fn summary_of(db: State, viewer: Viewer, catalog: Catalog, key: CampaignKey) -> 
   proved require catalog.is_of(db) and not db.is_set_aside(key.owner)
   claim result.key() == key and result.is_of(db)
 
-  name = db.campaign_of(viewer, key).name
   tally = tally_of(db, viewer, catalog, key)
   Summary {
     owner_id: key.owner,
     id: key.id,
-    title: if name.is_empty() { naming.no_campaign } else { name },
+    title: db.campaign_of(viewer, key).title(),
     owner: name_of(db, key.owner),
     is_mine: key.owner == viewer.id,
     tally,

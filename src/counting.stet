@@ -59,12 +59,16 @@ proof fn counts_the_open_orders(db: State, user_id: Str, pairs: [(Int, Text)]) {
 // If none of their open orders has gone and the count is no higher, then none has been added.
 pub proof fn count_shows_new_orders(before: State, after: State, user_id: Str) {
   require every pair: (Int, Text) {
-    if before.is_open_order(pair.0, user_id, pair.1) { after.is_open_order(pair.0, user_id, pair.1) }
+    if before.is_open_order(pair.0, user_id, pair.1) {
+      after.is_open_order(pair.0, user_id, pair.1)
+    }
   }
 
   claim if after.open_order_count(user_id) <= before.open_order_count(user_id) {
     every pair: (Int, Text) {
-      if after.is_open_order(pair.0, user_id, pair.1) { before.is_open_order(pair.0, user_id, pair.1) }
+      if after.is_open_order(pair.0, user_id, pair.1) {
+        before.is_open_order(pair.0, user_id, pair.1)
+      }
     }
   }
 

@@ -193,8 +193,7 @@ export mutation cancel(
     }
   }
 
-  claim db.has_same_lists(old db) and db.has_same_ads(old db) and db.sets_same_aside(old db)
-  claim db.has_same_campaigns(old db)
+  claim db.differs_only_in_orders(old db)
 
   // It isn't refused if their screen was up to date.
   claim if roles.with_rank(user.role) != :newcomer
@@ -249,7 +248,7 @@ fn has_been_retired(name: Str) -> calls.CallError {
 }
 
 // The server doesn't know the marketer's time zone, so a day has passed once it has everywhere.
-fn check_not_past(due: time.Date?, now: Moment) {
+pub fn check_not_past(due: time.Date?, now: Moment) {
   if due is some(day) and day < time.date(now - 12h) {
     fail calls.invalid("That day has already passed.", field: "due")
   }

@@ -5,6 +5,7 @@ import ./account
 import ./account_mail
 import ./ads
 import ./assembly
+import ./campaign_changes
 import ./campaigns
 import ./languages
 import ./order_form
@@ -30,6 +31,7 @@ pub fn add(edit router: backend.Router) {
   account.add_routes(edit router)
   ads.add_routes(edit router)
   assembly.add_routes(edit router)
+  campaign_changes.add_routes(edit router)
   campaigns.add_routes(edit router)
   languages.add_routes(edit router)
   order_form.add_routes(edit router)

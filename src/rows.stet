@@ -47,7 +47,11 @@ pub spec fn State.order_within(self, scope: Scope, number: Int, campaign: Campai
 }
 
 pub spec fn State.is_wanted_within(self, scope: Scope, number: Int) -> Bool {
-  if scope is some(campaign) { @counted_order(number, campaign) is not none } else { @is_wanted(number) }
+  if scope is some(campaign) {
+    @counted_order(number, campaign) is not none
+  } else {
+    @is_wanted(number)
+  }
 }
 
 pub spec fn State.due_within(self, scope: Scope, number: Int) -> time.Date? {
@@ -80,7 +84,11 @@ pub spec fn State.open_order_count(self, user_id: Str) -> Int {
 }
 
 pub spec fn State.open_orders_for(self, number: Int, user_id: Str) -> Int {
-  if @saved_ad(number) is some(ad) and ad.assembly is none { @order_count_for(number, user_id) } else { 0 }
+  if @saved_ad(number) is some(ad) and ad.assembly is none {
+    @order_count_for(number, user_id)
+  } else {
+    0
+  }
 }
 
 // The earliest date on any of this ad's orders that count.
@@ -159,6 +167,21 @@ pub spec fn State.differs_only_in_setting_aside(self, other: State, user_id: Str
     and identical(@orders, other.orders)
     and @has_same_campaigns(other)
     and @set_aside.differs_only_at(other.set_aside, user_id)
+}
+
+pub spec fn State.differs_only_in_orders(self, other: State) -> Bool {
+  @has_same_lists(other)
+    and @has_same_ads(other)
+    and @has_same_campaigns(other)
+    and @sets_same_aside(other)
+}
+
+pub spec fn State.differs_only_in_campaign(self, other: State, key: CampaignKey) -> Bool {
+  @has_same_lists(other)
+    and @has_same_ads(other)
+    and identical(@orders, other.orders)
+    and @sets_same_aside(other)
+    and @campaigns.differs_only_at(other.campaigns, key)
 }
 
 pub spec fn State.differs_only_in_ad(self, other: State, number: Int) -> Bool {

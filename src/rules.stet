@@ -7,10 +7,14 @@ pub State is saved_state.Stored {
   keeps_jobs = true
   staff_role = Role.admin.rank()  // Only an admin may call an export that takes `Staff`.
 
-  // A campaign goes with its last order.
+  // A change to a campaign's orders gives it a new revision, and it goes with the last of them.
   fn add_to_change(before: State, edit after: State, edit _tx: saved_state.Tx) {
     for key in campaigns_with_changed_orders(before, after) {
-      if after.orders.count_by(it => it.campaign, key) == 0 { after.campaigns.remove(key) }
+      if after.orders.count_by(it => it.campaign, key) == 0 {
+        after.campaigns.remove(key)
+      } else {
+        _ = after.campaigns.update(key, campaign => { campaign.revision += 1 })
+      }
     }
   }
 
@@ -186,7 +190,9 @@ fn assembles_once(before: State, after: State) -> Bool {
 // reopening one. So a studio that's over it can still do anything else.
 spec fn keeps_studio_limit(before: State, after: State) -> Bool {
   after.open_count() <= 40_000 or every number: Int {
-    if after.is_open(number) { before.is_open(number) or before.saved_ad(number)?.assembly is not none }
+    if after.is_open(number) {
+      before.is_open(number) or before.saved_ad(number)?.assembly is not none
+    }
   }
 }
 

@@ -7,7 +7,9 @@ import ./pieces { Details }
 import ./queue
 import ./studio { open_studio }
 
-const addresses = ["/", "/ads/1", "/order", "/campaigns", "/next", "/pieces", "/languages", "/people"]
+const addresses = [
+  "/", "/ads/1", "/order", "/campaigns", "/next", "/pieces", "/languages", "/people",
+]
 
 // A tooltip shows while its own element has the focus, so a label's has to be on its box too.
 const tip_for_mouse_only =

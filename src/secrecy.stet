@@ -2,10 +2,12 @@
 // they send, each export gives them the refusal of `as_viewer`, which is never shown the rows.
 // Nothing calls this, so add a case here for each new export.
 import calls { CallError, Edit, Seen }
+import time
 import server/backend { Now, Tx, User }
 import ../share/kinds { Kind }
 import ./ads { Shelf }
 import ./assembly { Assembled }
+import ./campaign_changes { Edition }
 import ./campaigns
 import ./languages
 import ./order_form
@@ -15,7 +17,7 @@ import ./queue { Start }
 import ./readiness { Video }
 import ./recipe { Choice }
 import ./roles
-import ./state { as_viewer, Location, Name, State }
+import ./state { as_viewer, CampaignName, Location, Name, State }
 
 pub type Call =
   | board(Shelf, Bool)
@@ -23,6 +25,7 @@ pub type Call =
   | list_campaigns(Bool, Bool)
   | campaign_sheet(Text, Text)
   | campaign_ads(Text, Text)
+  | leaving_ads(Text)
   | list_languages
   | menu
   | preview(Choice)
@@ -32,6 +35,9 @@ pub type Call =
   | mark(List<Int>)
   | take_back(Seen<Assembled>)
   | set_location(Int, Moment, Edit<Location>)
+  | move_campaign(Seen<Edition>, time.Date?)
+  | rename_campaign(Seen<Edition>, CampaignName)
+  | cancel_campaign(Seen<Edition>, Int)
   | add_language(Name)
   | rename_language(Text, Edit<Name>)
   | retire_language(Text, Bool)
@@ -55,9 +61,11 @@ pub fn send_as_newcomer(user: User, now: Now, edit db: State, edit tx: Tx, call:
   match call {
     :board(shelf, only_mine) => _ = ads.board(user, db, shelf, only_mine)
     :sheet(number) => _ = ads.sheet(user, db, number)
-    :list_campaigns(only_mine, with_finished) => _ = campaigns.list(user, db, only_mine, with_finished)
+    :list_campaigns(only_mine, with_finished) =>
+      _ = campaigns.list(user, db, only_mine, with_finished)
     :campaign_sheet(owner_id, id) => _ = campaigns.sheet(user, db, owner_id, id)
     :campaign_ads(owner_id, id) => _ = campaigns.ads(user, db, owner_id, id)
+    :leaving_ads(id) => _ = campaign_changes.leaving_ads(user, db, id)
     :list_languages => _ = languages.list(user, db)
     :menu => _ = order_form.menu(user, db)
     :preview(choice) => _ = order_form.preview(user, db, choice)
@@ -68,6 +76,9 @@ pub fn send_as_newcomer(user: User, now: Now, edit db: State, edit tx: Tx, call:
     :take_back(seen) => assembly.take_back(user, edit db, seen)
     :set_location(number, at, change) =>
       _ = assembly.set_location(user, edit db, number, at, change)
+    :move_campaign(seen, due) => campaign_changes.move(user, now, edit db, seen, due)
+    :rename_campaign(seen, name) => campaign_changes.rename(user, edit db, seen, name)
+    :cancel_campaign(seen, leaving) => campaign_changes.cancel(user, edit db, seen, leaving)
     :add_language(name) => _ = languages.add(user, edit db, edit tx, name)
     :rename_language(id, name) => _ = languages.rename(user, edit db, id, name)
     :retire_language(id, is_retired) => languages.set_retired(user, edit db, id, is_retired)

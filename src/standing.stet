@@ -8,11 +8,23 @@ pub type Stage = ready | waiting | assembled | canceled
 
 pub data Standing { number: Int, ad: Ad, orders: Map<CampaignKey, Order>, lacks: List<Video> }
 
-pub fn Standing.new(db: State, viewer: Viewer, catalog: Catalog, number: Int, ad: Ad, scope: Scope = none) -> Standing {
+pub fn Standing.new(
+  db: State,
+  viewer: Viewer,
+  catalog: Catalog,
+  number: Int,
+  ad: Ad,
+  scope: Scope = none,
+) -> Standing {
   proved require catalog.is_of(db) and db.saved_ad(number) == ad
   claim result.number == number and result.ad == ad and result.is_of(db, scope)
 
-  Standing { number, ad, orders: db.orders_within(viewer, scope, number), lacks: catalog.lacks(ad.recipe) }
+  Standing {
+    number,
+    ad,
+    orders: db.orders_within(viewer, scope, number),
+    lacks: catalog.lacks(ad.recipe),
+  }
 }
 
 // It has just the orders that count for its ad, and each video that the ad misses, once.
@@ -39,12 +51,20 @@ pub data Outline { number: Int, stage: Stage, is_mine: Bool }
 
 pub spec fn saved_outline(db: State, user_id: Str, row: (Int, Ad), scope: Scope) -> Outline {
   (number, ad) = row
-  is_mine = any id: Text { db.order_within(scope, number, CampaignKey { owner: user_id, id }) is not none }
+  is_mine = any id: Text {
+    db.order_within(scope, number, CampaignKey { owner: user_id, id }) is not none
+  }
+
   Outline { number, stage: saved_stage(db, number, ad, scope), is_mine }
 }
 
 // Every ad, oldest first.
-pub fn all_outlines(db: State, viewer: Viewer, catalog: Catalog, scope: Scope = none) -> List<Outline> {
+pub fn all_outlines(
+  db: State,
+  viewer: Viewer,
+  catalog: Catalog,
+  scope: Scope = none,
+) -> List<Outline> {
   proved require catalog.is_of(db)
   claim result == db.saved_ads().map(row => saved_outline(db, viewer.id, row, scope))
 
@@ -56,7 +76,13 @@ pub fn all_outlines(db: State, viewer: Viewer, catalog: Catalog, scope: Scope = 
 }
 
 // For an ad that's known to exist.
-pub fn standing_of(db: State, viewer: Viewer, catalog: Catalog, number: Int, scope: Scope = none) -> Standing {
+pub fn standing_of(
+  db: State,
+  viewer: Viewer,
+  catalog: Catalog,
+  number: Int,
+  scope: Scope = none,
+) -> Standing {
   proved require catalog.is_of(db) and db.saved_ad(number) is not none
   claim result.number == number and result.is_of(db, scope)
 

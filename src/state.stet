@@ -70,8 +70,12 @@ pub CampaignKey is Ordered
 pub type Scope = CampaignKey?
 
 // A campaign is saved for as long as it has an order. Its name is empty if it's for the orders that
-// were given none.
-pub data Campaign { name: CampaignName }
+// were given none. `revision` goes up whenever it or one of its orders changes (rules.stet).
+pub data Campaign { name: CampaignName, revision: Int = 0 }
+
+pub fn Campaign.title(self) -> Text {
+  if @name.is_empty() { naming.no_campaign } else { @name }
+}
 
 pub fn Campaign.named(typed: CampaignName) -> Campaign {
   Campaign { name: if naming.campaign_key(typed).is_empty() { "" } else { unicode.trim(typed) } }

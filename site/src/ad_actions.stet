@@ -31,7 +31,8 @@ pub view SelectionBar(selected: List<Ad>, campaign: Summary?, may_make: Bool, on
       "That's all of yours for {ads}, in every campaign. Other people's orders stay."
     }
 
-    is_the_last = campaign?.tally is some(tally) and count == tally.assembled + tally.ready + tally.waiting
+    is_the_last =
+      campaign?.tally is some(tally) and count == tally.assembled + tally.ready + tally.waiting
     if not await confirm_canceling("Cancel {counted} of yours?", detail) { return false }
     await Server.orders.cancel(@decision.seen, campaign?.id)
     toasts.show("Canceled {counted}.")

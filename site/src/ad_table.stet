@@ -59,7 +59,9 @@ pub view AdTable(
         class="icon"
         aria-label="Download as a spreadsheet"
         data-tip="Download as a spreadsheet"
-        on.click={Files.download(spreadsheet(@table.matching_rows(), with_videos: campaign is not none))}
+        on.click={Files.download(
+          spreadsheet(@table.matching_rows(), with_videos: campaign is not none)
+        )}
       >
         <Icon name={icons.download}/>
       </button>

@@ -32,7 +32,13 @@ view CampaignScreen(
       <p><Progress campaign={@campaign}/></p>
     </hgroup>
   </header>
-  <tabs.Tabs id="listings" aria-label="What to list" items={Listing.all} selected={@show} on.select={@show = value}>
+  <tabs.Tabs
+    id="listings"
+    aria-label="What to list"
+    items={Listing.all}
+    selected={@show}
+    on.select={@show = value}
+  >
     view label(it) {
       tally = @campaign.tally
       match it {
@@ -52,11 +58,19 @@ view CampaignScreen(
       <CampaignAds
         campaign={@campaign}
         may_make={@me.may_make}
-        query={Query { search: @search, filter: @filter, sort: @sort, page: @page, page_size: @page_size }}
+        query={Query {
+          search: @search,
+          filter: @filter,
+          sort: @sort,
+          page: @page,
+          page_size: @page_size,
+        }}
         on.query={(@search, @filter, @sort, @page, @page_size) = value.parts()}
       />
     } else if @sheet.queue.jobs.is_empty() {
-      <p class="empty"><Icon name={icons.party_popper}/>"None of its ads is waiting for a piece."</p>
+      <p class="empty">
+        <Icon name={icons.party_popper}/>"None of its ads is waiting for a piece."
+      </p>
     } else {
       <JobTable jobs={@sheet.queue.jobs} may_make={@me.may_make} campaign={@campaign}/>
     }

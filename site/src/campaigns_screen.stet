@@ -58,7 +58,9 @@ fn count_column(field: Str, label: Str) -> data_table.Column {
 
 view CampaignCell(campaign: Summary, field: Str) {
   match field {
-    "title" => <a class="row-link" href="/campaigns/{campaign.owner_id}/{campaign.id}">{campaign.title}</a>
+    "title" => <a class="row-link" href="/campaigns/{campaign.owner_id}/{campaign.id}">
+      {campaign.title}
+    </a>
     "owner" => "{campaign.owner}"
     "tally.assembled" => "{campaign.tally.assembled.with_commas()}"
     "tally.ready" => "{campaign.tally.ready.with_commas()}"

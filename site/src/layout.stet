@@ -37,7 +37,9 @@ pub view Shell(children: view()) in Layout {
         if @me.may_order {
           <NavLink href="/order" section="order"><Icon name={icons.circle_plus}/>"Order"</NavLink>
         }
-        <NavLink href="/campaigns" section="campaigns"><Icon name={icons.megaphone}/>"Campaigns"</NavLink>
+        <NavLink href="/campaigns" section="campaigns">
+          <Icon name={icons.megaphone}/>"Campaigns"
+        </NavLink>
         <NavLink href="/next" section="next"><Icon name={icons.list_ordered}/>"Make next"</NavLink>
         <NavLink href="/pieces" section="pieces"><Icon name={icons.puzzle}/>"Pieces"</NavLink>
         <NavLink href="/languages" section="languages">

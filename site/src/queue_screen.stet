@@ -76,7 +76,9 @@ view PieceCell(job: Job, campaign: Summary?) {
     <span class="place" class.top={job.place == 1}>{job.place}</span>
     <KindIcon kind={job.kind}/>
     <div class="two-lines">
-      <a href={ads_waiting_for(job, campaign)} aria-label="Ads waiting for {job.title}">{job.piece}</a>
+      <a href={ads_waiting_for(job, campaign)} aria-label="Ads waiting for {job.title}">
+        {job.piece}
+      </a>
       <small>{job.kind.label}</small>
     </div>
   </div>

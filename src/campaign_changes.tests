@@ -1,0 +1,224 @@
+import calls { ExportCall }
+import tasks
+import server/scenarios
+import ./account { signed_in }
+import ./ads
+import ./campaigns { campaign_rows, day_text, sheet_of, spring_and_launch }
+import ./main { play }
+import ./orders { listed_orders, Terms, terms_of }
+import ./people { id_of }
+import ./studio { canceling, changing, Studio }
+
+with scenarios
+
+fn seen_now(studio: Studio, title: Str) -> Seen<Edition> {
+  Seen.of(sheet_of(studio, title).edition)
+}
+
+fn moving(studio: Studio, title: Str, day: Str) -> ExportCall<()> {
+  Server.campaign_changes.move(seen_now(studio, title), time.Date.parse(day))
+}
+
+fn renaming(studio: Studio, title: Str, name: CampaignName) -> ExportCall<()> {
+  Server.campaign_changes.rename(seen_now(studio, title), name)
+}
+
+fn canceling_all(studio: Studio, title: Str, leaving: Int) -> ExportCall<()> {
+  Server.campaign_changes.cancel(seen_now(studio, title), leaving)
+}
+
+// Canceling Spring takes only #3 off the lists.
+fn each_change_to_spring(studio: Studio) -> List<ExportCall<()>> {
+  [
+    moving(studio, "Spring", "2030-05-01"),
+    renaming(studio, "Spring", "Summer"),
+    canceling_all(studio, "Spring", 1),
+  ]
+}
+
+fn open_ads(studio: Studio) -> List<Text> {
+  studio.ada.send(Server.ads.board(:open, false)).ads.map(ad => "#{ad.number} {day_text(ad.due)}")
+}
+
+fn all_orders(studio: Studio) -> List<List<(Text, Terms)>> {
+  List.filled_by(4, i => listed_orders(studio, i + 1))
+}
+
+test "moving a campaign gives all its orders the date, and leaves every other campaign's alone" {
+  play(() => {
+    studio = spring_and_launch()
+    studio.order(studio.mia, "Chase Boss Logo English", terms_of(" SPRING ", "2030-03-10"))
+    expect studio.mia.send(moving(studio, "Spring", "2020-01-01")) fails e
+      and e.message == "That day has already passed."
+    studio.mia.send(moving(studio, "Spring", "2030-05-01"))
+    expect open_ads(studio) == ["#1 2030-03-05", "#2 2030-03-05", "#3 2030-05-01", "#4 2030-04-01"]
+    expect campaign_rows(studio.ada) == [
+      "mia's Launch 0/1/1 lacks 2 by 2030-03-05",
+      "max's spring 0/0/1 lacks 2 by 2030-04-01",
+      "mia's Spring 0/1/3 lacks 4 by 2030-05-01",
+    ]
+
+    studio.assemble(1, "")
+    day = each("2029-01-01", "")
+    studio.mia.send(moving(studio, "Spring", day))
+    expect all_orders(studio).map(listed => listed[0].1) == List.filled(4, terms_of("Spring", day))
+  })
+}
+
+test "a campaign can be given any name that none of its owner's others has" {
+  play(() => {
+    studio = spring_and_launch()
+    expect studio.mia.send(renaming(studio, "Spring", each("launch", " LAUNCH\u{200b}"))) fails e
+      and e.message == "You already have a campaign called Launch."
+    studio.max.send(renaming(studio, "spring", "launch"))
+    studio.mia.send(renaming(studio, "Spring", "SPRING"))
+    studio.mia.send(renaming(studio, "SPRING", " "))
+    expect studio.mia.send(renaming(studio, "Launch", each("", "no campaign"))) fails e
+      and e.message == "You already have a campaign called No campaign."
+    studio.mia.send(renaming(studio, "No campaign", "Summer"))
+
+    // The old name is free, and the new one is taken.
+    for name in ["Spring", "summer"] {
+      studio.order(studio.mia, "Hook Boss Logo English", terms_of(name, ""))
+    }
+
+    expect campaign_rows(studio.ada) == [
+      "mia's Launch 0/1/1 lacks 2 by 2030-03-05",
+      "mia's Summer 0/1/3 lacks 4 by 2030-03-20",
+      "max's launch 0/0/1 lacks 2 by 2030-04-01",
+      "mia's Spring 0/1/0 lacks 0 by none",
+    ]
+  })
+}
+
+test "nobody but its owner can change a campaign, and she still can as an artist" {
+  play(() => {
+    (studio, admin) = (spring_and_launch(), signed_in("admin"))
+    (orders, change) = (all_orders(studio), each_change_to_spring(studio)[each(0..3)])
+    for other in [copy studio.max, copy studio.ada, copy admin] {
+      expect other.send(change) fails e and e.kind is :forbidden
+    }
+
+    expect all_orders(studio) == orders
+    admin.send(Server.people.set_role(id_of(admin, "mia"), :artist))
+    studio.mia.send(change)
+  })
+}
+
+type Meanwhile =
+  | order
+  | bring_forward
+  | change
+  | change_and_change_back
+  | take_out
+  | cancel
+  | move
+  | rename
+
+test "a campaign isn't changed if its orders have changed since it was shown" {
+  play(() => {
+    (studio, spring) = (spring_and_launch(), terms_of("Spring", "2030-03-20"))
+    (mia, later) = (studio.mia, terms_of("Spring", "2030-03-21"))
+    mia.send(canceling(mia, 2))
+    stale = each_change_to_spring(studio)
+    match each(Meanwhile.all) {
+      :order => studio.order(mia, "Hook Boss Logo German", spring)
+      :bring_forward =>
+        studio.order(mia, "Hook Boss Logo English", terms_of("Spring", "2030-03-19"))
+      :change => _ = mia.send(changing(mia, 3, spring, later))
+      :change_and_change_back => {
+        _ = mia.send(changing(mia, 3, spring, later))
+        _ = mia.send(changing(mia, 3, later, spring))
+      }
+      :take_out => _ = mia.send(changing(mia, 4, spring, terms_of("Launch", "2030-03-20")))
+      :cancel => mia.send(canceling(mia, 4))
+      :move => mia.send(moving(studio, "Spring", ""))
+      :rename => mia.send(renaming(studio, "Spring", "Easter"))
+    }
+
+    orders = all_orders(studio)
+    for change in stale {
+      expect mia.send(change) fails e and e.code == "changed_elsewhere"
+    }
+
+    expect all_orders(studio) == orders
+  })
+}
+
+test "work on its ads, and changes to other campaigns, don't stop a campaign from being changed" {
+  play(() => {
+    studio = spring_and_launch()
+    change = each_change_to_spring(studio)[each(0..3)]
+    studio.tick("Logo German")
+    studio.assemble(1, "")
+    studio.mia.send(moving(studio, "Launch", "2031-01-01"))
+    studio.max.send(moving(studio, "spring", ""))
+    studio.order(studio.mia, "Hook Boss Logo German", terms_of("Spring", "2030-12-01"))
+    studio.mia.send(change)
+  })
+}
+
+test "canceling a campaign takes off the lists just as many open ads as its owner was told" {
+  play(() => {
+    studio = spring_and_launch()
+    leaving = Server.campaign_changes.leaving_ads(studio.campaign("Spring").id)
+    expect studio.mia.send(leaving) == 1
+    expect studio.max.send(leaving) fails e and e.kind is :not_found
+    studio.max.send(canceling_all(studio, "spring", 0))
+    orders = all_orders(studio)
+    expect studio.mia.send(canceling_all(studio, "Spring", 1)) fails e
+      and e.message.starts_with("The number of ads that would leave has changed")
+    expect all_orders(studio) == orders
+
+    studio.mia.send(canceling_all(studio, "Launch", 0))
+    studio.assemble(1, "")
+    expect studio.mia.send(leaving) == 3
+    studio.mia.send(canceling_all(studio, "Spring", 3))
+    expect open_ads(studio).is_empty() and campaign_rows(studio.ada, with_finished: true).is_empty()
+    expect studio.ada.send(Server.ads.sheet(1)).ad.stage is :assembled
+  })
+}
+
+test "a campaign is changed whole or not at all, even if the server crashes or its disk fails" {
+  play(() => {
+    studio = spring_and_launch()
+    (before, which) = (all_orders(studio), each(0..3))
+    after = before.map(listed => listed.filter_map(((marketer, terms)) => {
+      if terms.campaign != "Spring" { return (marketer, terms) }
+      if which == 2 { return none }
+      (
+        marketer,
+        if which == 0 {
+          terms_of("Spring", "2030-05-01")
+        } else {
+          terms_of("Summer", "2030-03-20")
+        },
+      )
+    }))
+
+    change = each_change_to_spring(studio)[which]
+    same_call = studio.mia.with_header("idempotency-key", "first-change")
+    _ = simulate(() => same_call.post_call(change))
+    expect [before, after].has(all_orders(studio))
+    same_call.send(change)
+    expect all_orders(studio) == after
+  })
+}
+
+test "an order that's placed as its campaign is canceled or moved is never lost or moved unseen" {
+  play(() => {
+    (studio, spring) = (spring_and_launch(), terms_of("Spring", "2030-03-20"))
+    studio.mia.send(canceling(studio.mia, 2))
+    change = each_change_to_spring(studio)[each(0, 2)]
+    ordering = studio.ordering("Hook Boss Logo German", spring)
+    simulate(only: [], () => {
+      _ = tasks.map_index(2, i => if i == 0 {
+        studio.mia.post_call(change)
+      } else {
+        studio.mia.post_call(ordering)
+      })
+
+      expect listed_orders(studio, 2) == [("mia", spring)]
+    })
+  })
+}
