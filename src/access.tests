@@ -8,7 +8,7 @@ import ./main { play }
 import ./people { id_of, invited }
 import ./readiness { Video }
 import ./recipe { Choice }
-import ./studio { changing, open_studio }
+import ./studio { canceling, changing, open_studio }
 import ./languages
 import ./pieces
 import ./orders { due_on, terms_of }
@@ -121,7 +121,9 @@ fn set_up_users(name: Str) -> Customer {
 fn change_a_campaign(marketer: TestClient, choice: Choice, name: Str) {
   _ = marketer.send(Server.orders.place(choice, terms_of("Spring {name}", "2027-04-01")))
   spring = marketer.send(Server.campaigns.list(true, false))[0]
-  _ = marketer.send(Server.campaigns.ads(spring.owner_id, spring.id))
+  marketer.send(
+    canceling(marketer, marketer.send(Server.campaigns.ads(spring.owner_id, spring.id))[3].number)
+  )
   sheet = Server.campaigns.sheet(spring.owner_id, spring.id)
   marketer.send(Server.campaign_changes.move(Seen.of(marketer.send(sheet).edition), none))
   marketer.send(

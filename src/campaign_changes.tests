@@ -1,9 +1,10 @@
 import calls { ExportCall }
 import tasks
-import server/scenarios
+import test_tabs { css }
+import server/scenarios { kill, start, wait }
 import ./account { signed_in }
 import ./ads
-import ./campaigns { campaign_rows, day_text, sheet_of, spring_and_launch }
+import ./campaigns { campaign_rows, day_text, sheet_of, spreadsheet_ends, spring_and_launch }
 import ./main { play }
 import ./orders { listed_orders, Terms, terms_of }
 import ./people { id_of }
@@ -220,5 +221,133 @@ test "an order that's placed as its campaign is canceled or moved is never lost 
 
       expect listed_orders(studio, 2) == [("mia", spring)]
     })
+  })
+}
+
+// ## Through the page
+
+test "an owner moves and renames a campaign, and nobody else is offered that" with test_tabs {
+  play(() => {
+    studio = spring_and_launch()
+    (tab, others) = (
+      studio.open_campaign(studio.mia, "Spring"),
+      studio.open_campaign(signed_in("admin"), "Spring"),
+    )
+    expect tab.texts(css("main header button")) == ["Move", "Rename", "Cancel campaign"]
+    expect others.count(css("main header button")) == 0
+
+    tab.click("Move")
+    expect tab.value("New date") == "2030-03-20"
+    tab.type("New date", "2020-01-01")
+    tab.click("Save")
+    expect tab.is_visible("That day has already passed.")
+    tab.type("New date", "2030-05-01")
+    tab.click("Save")
+    expect tab.texts(css("td:last-child")) == List.filled(4, Text("May 1, 2030"))
+
+    tab.click("Rename")
+    tab.type("New name", "launch")
+    tab.click("Save")
+    expect tab.is_visible("You already have a campaign called Launch.")
+    tab.type("New name", "Summer")
+    tab.click("Save")
+    wait(15s)
+    expect tab.texts(css("h1")) == ["Summer"] and others.texts(css("h1")) == ["Summer"]
+
+    tab.click("Move")
+    tab.type("New date", "")
+    tab.click("Save")
+    expect campaign_rows(studio.ada)[2] == "mia's Summer 0/1/3 lacks 4 by none"
+  })
+}
+
+test "a move is refused if the campaign changes while its date is being typed" with test_tabs {
+  play(() => {
+    studio = spring_and_launch()
+    tab = studio.open_campaign(studio.mia, "Launch")
+    tab.click("Move")
+    tab.type("New date", "2030-05-01")
+    studio.order(studio.mia, "Chase Boss Logo English", terms_of("Launch", "2030-03-05"))
+    wait(each(0s, 15s))
+    tab.click("Save")
+    expect campaign_rows(studio.ada)[0] == "mia's Launch 0/1/2 lacks 3 by 2030-03-05"
+    expect tab.count(css("dialog .form-error")) == 1
+    tab.click("Save")
+    expect campaign_rows(studio.ada)[2] == "mia's Launch 0/1/2 lacks 3 by 2030-05-01"
+  })
+}
+
+// Spring has been moved to 2030-05-01 and renamed Summer, and #1 is assembled.
+fn summer() -> Studio {
+  studio = spring_and_launch()
+  studio.tick("Logo German")
+  studio.mia.send(moving(studio, "Spring", "2030-05-01"))
+  studio.mia.send(renaming(studio, "Spring", "Summer"))
+  studio.assemble(1, "https://example.com/1")
+  studio
+}
+
+test "canceling is refused if another tab has changed the campaign, and can be tried again"
+    with test_tabs {
+  play(() => {
+    studio = summer()
+    tab = studio.open_campaign(studio.mia, "Summer")
+    expect spreadsheet_ends(tab)[1..] == [
+      "2: 2030-05-01,",
+      "3: 2030-05-01,",
+      "4: 2030-05-01,",
+      "1: 2030-05-01,https://example.com/1",
+    ]
+
+    tab.click("Cancel campaign")
+    expect tab.has_text(css("dialog"), "1 open ad will leave the lists.")
+    other_tab = studio.mia.open_tab("/ads/3")
+    other_tab.click("Change my order for Summer")
+    other_tab.type("Due", "2030-05-02")
+    other_tab.click("Save")
+    other_tab.close()
+    wait(each(0s, 15s))
+    tab.click("Yes, cancel")
+    expect tab.texts(css("h1")) == ["Summer"] and open_ads(studio).size == 3
+    expect tab.has_text(css("#notices"), "changed")
+
+    tab.click("Cancel campaign")
+    tab.click("Yes, cancel")
+    expect tab.is_visible("Canceled Summer.")
+      and tab.texts(css(".row-link")) == ["Launch", "spring"]
+    tab.close()
+
+    kill()
+    start([])
+    expect open_ads(studio) == ["#2 2030-03-05", "#4 2030-04-01"]
+    expect campaign_rows(studio.ada, with_finished: true)
+      == ["mia's Launch 1/0/1 lacks 1 by 2030-03-05", "max's spring 0/0/1 lacks 1 by 2030-04-01"]
+  })
+}
+
+test "a finished campaign is hidden, and a leaver's come back as they were" with test_tabs {
+  play(() => {
+    (studio, admin) = (summer(), signed_in("admin"))
+    studio.mia.send(canceling_all(studio, "Summer", 1))
+    studio.tick("Hook German")
+    studio.assemble(2, "")
+    studio.order(studio.max, "Chase Boss Logo English")
+    maxes: List<Text> = [
+      "max's spring 0/0/1 lacks 1 by 2030-04-01",
+      "max's No campaign 0/0/1 lacks 1 by none",
+    ]
+    expect open_ads(studio) == ["#3 none", "#4 2030-04-01"] and campaign_rows(studio.ada) == maxes
+    expect campaign_rows(studio.ada, with_finished: true)
+      == [maxes[0], "mia's Launch 2/0/0 lacks 0 by none", maxes[1]]
+
+    (title, max_id) = (each("spring", "No campaign"), id_of(admin, "max"))
+    (sheet, tab) = (sheet_of(studio, title), studio.open_campaign(studio.ada, title))
+    admin.send(Server.people.set_disabled(max_id, true))
+    admin.send(Server.people.set_aside(Seen.of(admin.send(Server.people.departure(max_id)))))
+    tab.reload()
+    expect tab.is_visible("There's no such campaign.") and campaign_rows(studio.ada).is_empty()
+
+    admin.send(Server.people.set_disabled(max_id, false))
+    expect campaign_rows(studio.ada) == maxes and sheet_of(studio, title) == sheet
   })
 }

@@ -5,6 +5,7 @@ import widgets/tabs
 import ../../src/account
 import ../../src/campaigns { Summary }
 import ./ad_table { AdTable }
+import ./campaign_actions { CampaignActions }
 import ./campaigns_screen { CampaignDue }
 import ./layout { Shell }
 import ./queue_screen { JobTable }
@@ -31,6 +32,7 @@ view CampaignScreen(
       <h1>{@campaign.title}</h1>
       <p><Progress campaign={@campaign}/></p>
     </hgroup>
+    if @campaign.is_mine { <CampaignActions sheet={@sheet}/> }
   </header>
   <tabs.Tabs
     id="listings"
