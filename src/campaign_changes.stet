@@ -3,11 +3,9 @@
 import calls { Seen }
 import time
 import server/backend { Now, User }
-import ./orders { check_not_past }
+import ./orders { CampaignName, check_not_past }
 import ./roles
-import ./state { as_viewer, Campaign, CampaignKey, CampaignName, Order, State, Viewer }
-
-pub type NewName = CampaignName
+import ./state { as_viewer, Campaign, CampaignKey, Order, State, Viewer }
 
 // A campaign as a screen showed it. A list of its orders might not fit in a request.
 pub data Edition { owner_id: Text, id: Text, revision: Int }
@@ -44,7 +42,7 @@ export mutation move(user: User, now: Now, edit db: State, seen: Seen<Edition>, 
   }
 }
 
-export mutation rename(user: User, edit db: State, seen: Seen<Edition>, name: NewName) {
+export mutation rename(user: User, edit db: State, seen: Seen<Edition>, name: CampaignName) {
   claim succeeds
     == (may_change(old db, user, seen.value) and every other: CampaignKey {
       other == seen.value.key() or not (old db).is_called(other, user.id, name)

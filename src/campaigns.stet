@@ -121,6 +121,15 @@ fn ad_in(db: State, viewer: Viewer, catalog: Catalog, key: CampaignKey, number: 
   }
 }
 
+// The names of the viewer's own campaigns that aren't finished.
+pub fn unfinished_names(db: State, viewer: Viewer) -> List<Text> {
+  db.campaign_keys(viewer)
+    .filter(key => key.owner == viewer.id and not is_finished(db, viewer, key))
+    .map(key => Text(db.campaign_of(viewer, key).name))
+    .filter(name => not name.is_empty())
+    .sorted_by(name => text_order.sort_key(name))
+}
+
 fn is_finished(db: State, viewer: Viewer, key: CampaignKey) -> Bool {
   claim result == has_no_open_ad(db, key)
 

@@ -5,7 +5,7 @@ import ./account { joined, signed_in }
 import ./ads { shelf_counts, table_rows }
 import ./assembly
 import ./main { play }
-import ./orders { due_on, listed_orders, Receipt, terms_of }
+import ./orders { due_on, listed_orders, Receipt, terms_of, tick_all }
 import ./pieces
 import ./people { id_of }
 import ./queue
@@ -270,6 +270,29 @@ test "a marketer follows a campaign's video to just that campaign's ads" with te
     expect not tab.is_visible("Tick off Logo in German")
     tab.click("Ads waiting for Logo in German")
     expect tab.texts(css(".row-link")) == ["#4"]
+  })
+}
+
+test "the order form suggests the marketer's own unfinished campaigns" with test_tabs {
+  play(() => {
+    studio = spring_and_launch()
+    studio.order(studio.mia, "Hook Boss Logo English", terms_of("Done", ""))
+    studio.order(studio.mia, "Hook Boss Logo German")
+    studio.assemble(1, "")
+    tab = studio.mia.open_tab("/order")
+    tick_all(tab, "Chase Boss Logo English")
+    tab.press_in("Campaign (optional)", "down")
+    expect tab.texts(css("[role=option]")) == ["Launch", "Spring"]
+
+    tab.type("Campaign (optional)", "x".repeat(61))
+    tab.click("Place order")
+    expect tab.is_visible("Keep this to 60 characters.")
+    tab.type("Campaign (optional)", "lau")
+    tab.click(css("[role=option]"))
+    expect tab.value("Campaign (optional)") == "Launch"
+    tab.click("Place order")
+    expect tab.is_visible("Ordered 1 ad.")
+    expect campaign_rows(studio.ada)[0] == "mia's Launch 1/0/2 lacks 3 by 2030-03-05"
   })
 }
 

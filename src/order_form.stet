@@ -2,6 +2,7 @@
 import fields
 import server/backend { User }
 import ./ads { marketers_of, Part, part_of }
+import ./campaigns { unfinished_names }
 import ./catalog { Catalog }
 import ./languages { Language }
 import ./orders { check_can_order, recipes_of }
@@ -10,14 +11,15 @@ import ./recipe { Choice, Recipe }
 import ./standing { Stage, stage_of, Standing }
 import ./state { as_marketer, State, Viewer }
 
-// What can be ordered now.
-pub data Menu { pieces: List<Piece>, languages: List<Language> }
+// What can be ordered now, and the campaigns to suggest.
+pub data Menu { pieces: List<Piece>, languages: List<Language>, campaigns: List<Text> }
 
 export query menu(user: User, db: State) -> Menu {
   marketer = as_marketer(user)
   Menu {
     pieces: pieces.all_for(db, marketer).filter(piece => not piece.is_retired),
     languages: languages.all_for(db, marketer).filter(language => not language.is_retired),
+    campaigns: unfinished_names(db, marketer),
   }
 }
 

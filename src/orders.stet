@@ -10,9 +10,11 @@ import ./capacity { check_order_fits, order_fits }
 import ./recipe { Choice, Recipe }
 import ./roles
 import ./state {
-  as_marketer, as_viewer, CampaignKey, CampaignName, count_shows_new_orders, count_shows_openings,
-  earliest, Order, State, Viewer,
+  as_marketer, as_viewer, CampaignKey, count_shows_new_orders, count_shows_openings, earliest,
+  Order, State, Viewer,
 }
+
+pub type CampaignName = state.CampaignName
 
 pub data Terms { campaign: CampaignName = "", due: time.Date? = none }
 

@@ -36,7 +36,7 @@ def check_every_query(choice, assembled):
     assert [it["stage"] for it in admin.call("order_form/preview", choice=choice)] == ["waiting"]
     assert admin.call("people/departure", id=admin.id_of(admin))["leaving_ads"] == 1
     lists = {"pieces": admin.call("pieces/list"), "languages": admin.call("languages/list")}
-    assert admin.call("order_form/menu") == lists
+    assert admin.call("order_form/menu") == {**lists, "campaigns": []}
 
 
 with server(ADMIN):

@@ -4,8 +4,9 @@ import router
 import time
 import widgets/dialog
 import widgets/toasts
-import ../../src/campaign_changes { NewName }
+import ../../src/campaign_changes
 import ../../src/campaigns { Sheet }
+import ../../src/orders { CampaignName }
 import ./ad_orders { confirm_canceling }
 import ./layout { Field }
 
@@ -17,7 +18,7 @@ pub view CampaignActions(sheet: Sheet) {
   var asking: Question? = none
 
   fn move(due: time.Date?) { await Server.campaign_changes.move(@decision.seen, due) }
-  fn rename(name: NewName) { await Server.campaign_changes.rename(@decision.seen, name) }
+  fn rename(name: CampaignName) { await Server.campaign_changes.rename(@decision.seen, name) }
 
   fn cancel() {
     title = copy @campaign.title

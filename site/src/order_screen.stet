@@ -3,11 +3,13 @@ import drafts
 import editing { Draft }
 import icons { Icon }
 import router
+import text_search
+import widgets/combobox
 import widgets/toasts
 import ../../share/kinds { Kind }
 import ../../share/limits { max_ads_at_once }
 import ../../src/order_form
-import ../../src/orders { Receipt, Terms }
+import ../../src/orders { CampaignName, Receipt, Terms }
 import ../../src/pieces { Piece }
 import ../../src/recipe { Choice }
 import ./layout { Field, Shell }
@@ -77,7 +79,7 @@ view OrderScreen() at "/order" in Shell {
     }
   >
     <Total count={@count} sizes={@sizes}/>
-    <Field label="Campaign (optional)" value={edit @draft.terms.campaign} autocomplete="off"/>
+    <CampaignField name={edit @draft.terms.campaign} suggestions={@menu.campaigns}/>
     <Field label="Due (optional)" value={edit @draft.terms.due} type="date"/>
     <button class="primary" disabled={not @is_possible}>"Place order"</button>
     <drafts.Autosave name="order"/>
@@ -154,6 +156,27 @@ view Picker(title: Str, offers: List<Offer>, edit ticked: Draft<List<Text>>, chi
         </label>
       }
     </div>
+  </div>
+}
+
+// The list draws every option, so it's given only the first that match.
+view CampaignField(edit name: Draft<CampaignName>, suggestions: List<Text>) {
+  live matches = suggestions.filter(it => text_search.contains(it, @name.text().trim()))
+
+  <div>
+    <label>
+      "Campaign (optional)"
+      <combobox.Combobox
+        text={@name.text()}
+        options={@matches[..min(@matches.size, 50)]}
+        no_options=""
+        form-part={edit @name}
+        on.input={editing.enter(edit @name, value)}
+        on.pick={editing.enter(edit @name, value)}
+      >
+        view row(suggestion) { {suggestion} }
+      </combobox.Combobox>
+    </label>
   </div>
 }
 
