@@ -5,20 +5,16 @@ import time
 import widgets/dialog
 import widgets/toasts
 import ../../src/campaign_changes
-import ../../src/campaigns { Sheet }
+import ../../src/campaigns { Sheet, Summary }
 import ../../src/orders { CampaignName }
 import ./ad_orders { confirm_canceling }
 import ./layout { Field }
 
-type Question = date | name
-
 pub view CampaignActions(sheet: Sheet) {
   live campaign = sheet.summary
   live decision = calls.deciding_on(sheet.edition)
-  var asking: Question? = none
-
-  fn move(due: time.Date?) { await Server.campaign_changes.move(@decision.seen, due) }
-  fn rename(name: CampaignName) { await Server.campaign_changes.rename(@decision.seen, name) }
+  var is_moving = false
+  var is_renaming = false
 
   fn cancel() {
     title = copy @campaign.title
@@ -33,39 +29,61 @@ pub view CampaignActions(sheet: Sheet) {
   }
 
   <div class="row">
-    <button on.click={@asking = :date}>"Move"</button>
-    <button on.click={@asking = :name}>"Rename"</button>
+    <button on.click={@is_moving = true}>"Move"</button>
+    <button on.click={@is_renaming = true}>"Rename"</button>
     <button on.click={await cancel()}>"Cancel campaign"</button>
   </div>
-  if @asking is some(question) {
-    heading = if question is :date { "Move {@campaign.title}" } else { "Rename {@campaign.title}" }
-    <dialog.Dialog aria-label={heading} on.close={@asking = none}>
-      if question is :date {
-        <form
-          on.submit={
-            await move(form)
-            @asking = none
-          }
-        >
-          <h2>{heading}</h2>
-          <p>"Every order in it takes this date. Leave it blank for none."</p>
-          <Field label="New date" name="due" type="date" value={@campaign.tally.due} autofocus/>
-          <Buttons on.close={@asking = none}/>
-        </form>
-      } else {
-        <form
-          on.submit={
-            await rename(form)
-            @asking = none
-          }
-        >
-          <h2>{heading}</h2>
-          <Field label="New name" name="name" value={@campaign.title} autocomplete="off" autofocus/>
-          <Buttons on.close={@asking = none}/>
-        </form>
-      }
-    </dialog.Dialog>
+  if @is_moving {
+    <MoveDialog
+      campaign={@campaign}
+      on.move={await Server.campaign_changes.move(@decision.seen, value)}
+      on.close={@is_moving = false}
+    />
   }
+  if @is_renaming {
+    <RenameDialog
+      campaign={@campaign}
+      on.rename={await Server.campaign_changes.rename(@decision.seen, value)}
+      on.close={@is_renaming = false}
+    />
+  }
+}
+
+view MoveDialog(campaign: Summary, on.move: time.Date?, on.close) {
+  fn move(due: time.Date?) { await on.move(due) }
+
+  <dialog.Dialog aria-label="Move the campaign" on.close={on.close()}>
+    // allow(unchecked-edit): It's refused if the campaign has changed since it was shown.
+    <form
+      on.submit={
+        await move(form)
+        on.close()
+      }
+    >
+      <h2>"Move {campaign.title}"</h2>
+      <p>"Every order in it takes this date. Leave it blank for none."</p>
+      <Field label="New date" name="due" type="date" value={campaign.tally.due} autofocus/>
+      <Buttons on.close={on.close()}/>
+    </form>
+  </dialog.Dialog>
+}
+
+view RenameDialog(campaign: Summary, on.rename: CampaignName, on.close) {
+  fn rename(name: CampaignName) { await on.rename(name) }
+
+  <dialog.Dialog aria-label="Rename the campaign" on.close={on.close()}>
+    // allow(unchecked-edit): It's refused if the campaign has changed since it was shown.
+    <form
+      on.submit={
+        await rename(form)
+        on.close()
+      }
+    >
+      <h2>"Rename {campaign.title}"</h2>
+      <Field label="New name" name="name" value={campaign.title} autocomplete="off" autofocus/>
+      <Buttons on.close={on.close()}/>
+    </form>
+  </dialog.Dialog>
 }
 
 view Buttons(on.close) {
