@@ -16,6 +16,7 @@
 .me > a { display: flex; align-items: center; gap: 0.5rem; color: inherit; text-decoration: none; line-height: 1.15 }
 .me small { display: block; color: var(--muted-foreground); text-transform: capitalize }
 @media (width < 64rem) { .who { display: none } }
+@media (48rem <= width < 64rem) { .shell > header nav svg { display: none } }
 .interlude { display: grid; justify-items: center; gap: 0.75rem; padding: 15dvh 1rem; text-align: center }
 .interlude > * { margin: 0 }
 .interlude > svg { width: 2.5rem; height: 2.5rem; color: var(--primary-text) }
@@ -51,7 +52,7 @@ td:first-child .part { margin-inline-start: 0 }
 .part svg { flex: none; width: 0.95em; height: 0.95em }
 .part.missing { border-color: color-mix(in oklab, var(--missing) 55%, transparent); background: var(--missing-wash); color: var(--missing); font-weight: 550 }
 .two-lines { line-height: 1.3 }
-.two-lines small { display: block; color: var(--muted-foreground) }
+.two-lines small { display: block; overflow-wrap: anywhere; color: var(--muted-foreground) }
 
 /* The tabs of the ads are tiles, each with its count. */
 [role=tablist] { display: grid; grid-auto-flow: column; grid-auto-columns: 1fr; gap: 0.75rem; width: auto; padding: 0; border: 0; background: none; box-shadow: none }

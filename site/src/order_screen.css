@@ -12,3 +12,7 @@
 .sum strong { font-size: 1.75rem }
 .sum small { display: block; margin-top: 0.2rem; color: var(--muted-foreground) }
 .checkout > button { align-self: end }
+
+/* The list of suggestions would otherwise add a gap under its field. */
+.suggesting { row-gap: 0 }
+.suggesting > span { margin-bottom: 0.375rem }

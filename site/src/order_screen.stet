@@ -164,8 +164,8 @@ view CampaignField(edit name: Draft<CampaignName>, suggestions: List<Text>) {
   live matches = suggestions.filter(it => text_search.contains(it, @name.text().trim()))
 
   <div>
-    <label>
-      "Campaign (optional)"
+    <label class="suggesting">
+      <span>"Campaign (optional)"</span>
       <combobox.Combobox
         text={@name.text()}
         options={@matches[..min(@matches.size, 50)]}
