@@ -56,6 +56,12 @@ class Studio:
         assert queue["waiting_ads"] == waiting
         assert self.artist.call("queue/next_step") == {"make": queue["jobs"][0]}
         assert len(self.artist.call("pieces/list")) == pieces
+        listed = self.artist.call("campaigns/list", only_mine=False, with_finished=False)
+        assert sum(it["tally"]["waiting"] for it in listed) == waiting
+        first = listed[0]
+        queue = self.artist.call("campaigns/sheet", owner_id=first["owner_id"], id=first["id"])["queue"]
+        assert len(queue["jobs"]) == first["tally"]["videos"]
+        assert len(campaign_ads(self.artist, first)) == first["tally"]["waiting"]
         print(f"The screens took {time.monotonic() - start:.2f} s with {waiting} waiting ads.")
 
 
@@ -69,6 +75,10 @@ def new_studio(is_wordless=False, marketers=1):
 
             restart()
             yield Studio(is_wordless, marketers, restart)
+
+
+def campaign_ads(person, summary):
+    return person.call("campaigns/ads", owner_id=summary["owner_id"], id=summary["id"])
 
 
 def receipt(placed, repeated=0, brought_forward=0):
@@ -129,6 +139,12 @@ def an_ad_in_two_campaigns_counts_twice():
         assert studio.order(mia, 0, 400, **launch) == receipt(0, 400)
         assert studio.order(mia, 0, 1, campaign="Easter") == f"{OWN_LIMIT} No more ads fit."
         assert studio.open_ads() == 9_600
+
+        mia.change_campaign("Spring", "move", due="2100-05-01")
+        for title, count, due in [("Spring", 9_600, "2100-05-01"), ("Launch", 400, "2100-03-05")]:
+            assert [ad["due"] for ad in campaign_ads(mia, mia.campaign(title)["summary"])] == [due] * count
+        assert mia.cancel_campaign("Spring") == 9_200
+        assert studio.open_ads() == 400
 
 
 def several_order_the_last_ads_at_once():
@@ -201,7 +217,7 @@ def the_studio_is_over_its_limit():
 
 
 def no_two_ads_share_a_video():
-    """This gives the longest ranking that the limits allow."""
+    """This gives the longest ranking that the limits allow, for the studio and for a campaign."""
     with new_studio(marketers=4) as studio:
         artist = studio.artist
         languages = [artist.call("languages/add", name=longest(100 + n)) for n in range(500)]
@@ -210,7 +226,7 @@ def no_two_ads_share_a_video():
             choice = {f"{kind}s": [artist.call("pieces/add", kind=kind, details=details)]
                       for kind in ["opening", "scene", "closing"]}
             studio.marketers[n % 4].call("orders/place", choice={**choice, "languages": languages},
-                                         terms={"campaign": longest(n), "due": "2100-01-01"})
+                                         terms={"campaign": longest(n % 4), "due": "2100-01-01"})
         studio.check_screens(waiting=40_000, pieces=301)
 
 

@@ -1,8 +1,9 @@
 #!/usr/bin/env python3
 """Has three marketers fill the built server with 10,000 ads, in orders of the largest size. They
-and an artist then change things, all at once. The ads and the ranking are checked against a slow
-model before that and after it, then with one marketer's orders set aside across a restart, and with
-those brought back. It also starts the server with no settings."""
+and an artist then change things, all at once. The ads, the campaigns and the ranking are checked
+against a slow model before that and after it, then once a campaign is canceled, with one marketer's
+orders set aside across a restart, and with those brought back. It also starts the server with no
+settings."""
 import collections, itertools, random, time
 from concurrent.futures import ThreadPoolExecutor
 from support.model import NEVER, WORDLESS, Piece, Studio
@@ -88,6 +89,14 @@ def marketers_day(marketer, dice):
         for ad in [canceled[0], dice.choice(list(studio.ads.values()))]:
             place(marketer, [[name] for name in (*ad.pieces, ad.language)], some_terms(dice))
 
+    due = dice.choice(["2100-06-01", "2101-06-01", None])
+    marketer.change_campaign("Spring", "move", due=due)
+    for ad, _ in studio.take_orders((marketer.name, "Spring")):
+        ad.orders[marketer.name, "Spring"] = due
+    marketer.change_campaign("Summer", "rename", name="Autumn")
+    for ad, due in studio.take_orders((marketer.name, "Summer")):
+        ad.orders[marketer.name, "Autumn"] = due
+
 
 def switch_wordless(artist, name, is_planned):
     piece = studio.pieces[name]
@@ -141,8 +150,8 @@ def check_shelf(person, shelf, only_mine):
         assert own_dates == collections.Counter(ad.orders_of(person.name).values()), row
 
 
-def check_ranking(person):
-    queue, needs = timed(person, "queue/list"), studio.needs()
+def check_queue(queue, studio):
+    needs = studio.needs()
     videos = [(job["piece"], job.get("language")) for job in queue["jobs"]]
     assert queue["waiting_ads"] == len(studio.shelf("waiting"))
     assert collections.Counter(videos) == collections.Counter(needs.keys())
@@ -152,10 +161,36 @@ def check_ranking(person):
         assert (-job["finishes"], -needed_by, job.get("due", NEVER)) == rank[:3], job
         assert job["title"] == (f"{name} in {language}" if language else name), job
     assert ranks == sorted(ranks)
+    return ranks
+
+
+def check_ranking(person):
+    ranks = check_queue(timed(person, "queue/list"), studio)
 
     # Each of the four rules has to have settled some pair's order.
     for n in range(4):
         assert any(a[:n] == b[:n] and a[n] < b[n] for a, b in zip(ranks, ranks[1:])), n
+
+
+def check_campaigns(person):
+    listed = timed(person, "campaigns/list", only_mine=False, with_finished=True)
+    keys = [(it["owner"], it["title"].replace("No campaign", "")) for it in listed]
+    assert sorted(keys) == sorted(studio.campaigns())
+    places = [(it["tally"].get("due", NEVER), it["title"], it["owner"]) for it in listed]
+    assert places == sorted(places)
+    for summary, key in zip(listed, keys):
+        alone, tally = studio.only(key), summary["tally"]
+        assert all(tally[it] == len(alone.shelf(it)) for it in SHELVES[1:]), summary
+        assert tally["videos"] == len(alone.needs()), summary
+        assert tally.get("due", NEVER) == min(ad.due() or NEVER for ad in alone.shelf("open")), summary
+
+        which = {"owner_id": summary["owner_id"], "id": summary["id"]}
+        sheet = person.call("campaigns/sheet", **which)
+        assert sheet["summary"] == summary
+        check_queue(sheet["queue"], alone)
+        rows = person.call("campaigns/ads", **which)
+        assert [(row["number"], row["stage"], row.get("due")) for row in rows] == [
+            (ad.number, alone.stage(ad), ad.due()) for ad in alone.ads.values()]
 
 
 def check_answers(artist, marketers):
@@ -164,6 +199,7 @@ def check_answers(artist, marketers):
     for marketer, shelf in zip(marketers, ["ready", "waiting", "assembled"]):
         check_shelf(marketer, shelf, only_mine=True)
     check_ranking(artist)
+    check_campaigns(artist)
 
 
 def check_variety():
@@ -195,6 +231,11 @@ with mail_relay() as mail, server({**ADMIN, **mail}):
     artist.call("pieces/set_retired", id=ids["opening 1"], is_retired=True)
     artist.call("languages/set_retired", id=ids["Language 1"], is_retired=True)
     check_variety()
+    check_answers(artist, marketers)
+
+    were_open = len(studio.shelf("open"))
+    studio.take_orders((admin.name, "Autumn"))
+    assert admin.cancel_campaign("Autumn") == were_open - len(studio.shelf("open")) > 0
     check_answers(artist, marketers)
 
     leaver, *others = marketers

@@ -1,6 +1,7 @@
 #!/usr/bin/env python3
 """Ads are never removed, so those that are done with mustn't fill a request's memory. This gives the
-built server 400,000, first canceled and then assembled, and asks every query about one that waits."""
+built server 400,000, first canceled and then assembled, and asks every query about one that waits.
+Last, it moves, renames and cancels a campaign that has 50,000 of them."""
 import itertools
 from support.server import ADMIN, Person, server
 
@@ -13,9 +14,9 @@ def add_piece(kind, name, is_wordless=True):
     return admin.call("pieces/add", kind=kind, details={"name": name, "is_wordless": is_wordless})
 
 
-def order(opening, scene, closings, languages):
+def order(opening, scene, closings, languages, **terms):
     choice = {"openings": [opening], "scenes": [scene], "closings": closings, "languages": languages}
-    admin.call("orders/place", choice=choice, terms={})
+    admin.call("orders/place", choice=choice, terms=terms)
     return choice
 
 
@@ -35,6 +36,10 @@ def check_every_query(choice, assembled):
     assert admin.call("queue/next_step") == {"make": job}
     assert [it["stage"] for it in admin.call("order_form/preview", choice=choice)] == ["waiting"]
     assert admin.call("people/departure", id=admin.id_of(admin))["leaving_ads"] == 1
+    assert admin.campaign("No campaign")["queue"]["jobs"] == [job]
+    [campaign] = admin.call("campaigns/list", only_mine=False, with_finished=False)
+    assert len(admin.call("campaigns/ads", owner_id=campaign["owner_id"], id=campaign["id"])) == 1
+    assert admin.call("campaign_changes/leaving_ads", id=campaign["id"]) == 1
     lists = {"pieces": admin.call("pieces/list"), "languages": admin.call("languages/list")}
     assert admin.call("order_form/menu") == {**lists, "campaigns": []}
 
@@ -56,4 +61,14 @@ with server(ADMIN):
 
     for numbers in batches():
         admin.call("assembly/mark", numbers=numbers)
+    check_every_query(choice, assembled=BATCH * BATCHES)
+
+    for opening, scene in itertools.product(openings[:4], scenes):
+        order(opening, scene, closings, languages, campaign="Archive")
+    admin.change_campaign("Archive", "move", due="2100-01-01")
+    admin.change_campaign("Archive", "rename", name="Done")
+    done = admin.campaign("Done")["summary"]
+    listed = admin.call("campaigns/ads", owner_id=done["owner_id"], id=done["id"])
+    assert [ad["due"] for ad in listed] == ["2100-01-01"] * 50_000
+    assert admin.cancel_campaign("Done") == 0
     check_every_query(choice, assembled=BATCH * BATCHES)

@@ -1,5 +1,5 @@
 """The studio as NOTES.md describes it, worked out the slow way. It knows things by their names."""
-from dataclasses import dataclass, field
+from dataclasses import dataclass, field, replace
 
 WORDLESS = None  # A video is a piece's name, and either this or a language.
 NEVER = "9999"  # sorts after any date
@@ -72,6 +72,21 @@ class Studio:
         stages = ["ready", "waiting"] if shelf == "open" else [shelf]
         ads = [ad for ad in self.ads.values() if owner is None or ad.orders_of(owner)]
         return [ad for ad in ads if self.stage(ad) in stages]
+
+    def campaigns(self):
+        """Each is its owner and its name."""
+        return {key for ad in self.ads.values() for key in ad.orders}
+
+    def only(self, campaign):
+        """The studio as it would be with no ads or orders but this campaign's."""
+        alone = Studio()
+        alone.languages, alone.pieces = self.languages, self.pieces
+        alone.ads = {recipe: replace(ad, orders={campaign: ad.orders[campaign]})
+                     for recipe, ad in self.ads.items() if campaign in ad.orders}
+        return alone
+
+    def take_orders(self, campaign):
+        return [(ad, ad.orders.pop(campaign)) for ad in self.ads.values() if campaign in ad.orders]
 
     def needs(self):
         """Gives each missing video the ads that wait for it."""

@@ -78,6 +78,21 @@ class Person:
         """What to send to cancel their orders for this ad."""
         return {"number": number, "orders": self.call("ads/sheet", number=number)["ad"]["own_orders"]}
 
+    def campaign(self, title):
+        """The sheet of their own campaign that has this title."""
+        listed = self.call("campaigns/list", only_mine=True, with_finished=True)
+        [found] = [it for it in listed if it["title"] == title]
+        return self.call("campaigns/sheet", owner_id=found["owner_id"], id=found["id"])
+
+    def change_campaign(self, title, change, **arguments):
+        self.call(f"campaign_changes/{change}", seen=self.campaign(title)["edition"], **arguments)
+
+    def cancel_campaign(self, title):
+        """Returns how many open ads they were told would leave."""
+        leaving = self.call("campaign_changes/leaving_ads", id=self.campaign(title)["edition"]["id"])
+        self.change_campaign(title, "cancel", leaving=leaving)
+        return leaving
+
     def set_aside(self, leaver):
         """Disables them first. Returns how many open ads the admin was told would leave."""
         self.call("people/set_disabled", id=self.id_of(leaver), is_disabled=True)
