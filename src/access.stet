@@ -103,6 +103,8 @@ pub fn State.campaign_keys(self, _viewer: Viewer) -> List<CampaignKey> {
     result.has(key) == (@saved_campaign(key) is not none and not @is_set_aside(key.owner))
   }
 
+  claim result.all_distinct(it => it)
+
   @campaigns.all().keys().filter(key => not @set_aside.has(key.owner))
 }
 
@@ -141,6 +143,8 @@ pub fn State.campaign_of(self, _viewer: Viewer, key: CampaignKey) -> Campaign {
 
 // The viewer's own campaign with that name, however it's spelled.
 pub fn State.find_campaign(self, viewer: Viewer, name: Str) -> CampaignKey? {
+  claim every key: CampaignKey { (result == key) == @is_called(key, viewer.id, name) }
+
   @campaigns.find(it => it.name, (viewer.id, naming.campaign_key(name)))?.0
 }
 
@@ -150,6 +154,9 @@ pub fn State.find_or_add_campaign(
   name: CampaignName,
   new_id: Str,
 ) -> CampaignKey {
+  claim @is_found_or_added(old self, result, viewer.id, name)
+  claim @differs_only_in_campaign(old self, result)
+
   if @find_campaign(viewer, name) is some(found) { return found }
   key = CampaignKey { owner: viewer.id, id: new_id }
   @campaigns.insert(key, Campaign.named(name))
@@ -180,7 +187,16 @@ pub fn State.orders_for(self, _viewer: Viewer, number: Int) -> Map<CampaignKey, 
 
     (_, owner) = row.key()
     if @set_aside.has(owner) { continue }
-    for id, order in row.value().by_campaign { found[CampaignKey { owner, id }] = order }
+    spec earlier = found
+    theirs = row.value().by_campaign
+    for id, order in theirs {
+      invariant every campaign: CampaignKey {
+        is_done = campaign.owner == owner and theirs.has(campaign.id) and not _rest.has(campaign.id)
+        found.get(campaign) == if is_done { theirs.get(campaign.id) } else { earlier.get(campaign) }
+      }
+
+      found[CampaignKey { owner, id }] = order
+    }
   }
 
   found
@@ -219,6 +235,7 @@ pub fn State.count_open(self, viewer: Viewer) -> Size {
 
     (number, owner) = row.key()
     if @set_aside.has(owner) or not @is_unassembled(viewer, number) { continue }
+    proof has_order_if_counted(self, number, owner)
     if row.read(it => it.by_campaign.size) > 0 { open.add(number) }
   }
 
@@ -242,7 +259,16 @@ pub fn State.count_open_orders(self, viewer: Viewer) -> Size {
 
     (number, owner) = row.key()
     if owner != viewer.id or not @is_unassembled(viewer, number) { continue }
-    for id, _ in row.value().by_campaign { open.add((number, id)) }
+    spec earlier = open
+    mine = row.value().by_campaign
+    for id, _ in mine {
+      invariant every pair: (Int, Text) {
+        open.has(pair)
+          == (earlier.has(pair) or pair.0 == number and mine.has(pair.1) and not _rest.has(pair.1))
+      }
+
+      open.add((number, id))
+    }
   }
 
   proof counts_the_open_orders(self, viewer.id, open.keys())

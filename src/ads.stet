@@ -171,6 +171,12 @@ pub fn describe(db: State, viewer: Viewer, catalog: Catalog, standing: Standing)
   recipe = standing.ad.recipe
   var campaigns = Set<Text>(), own_orders = List<OwnOrder>()
   for campaign, order in standing.orders {
+    invariant every own: OwnOrder {
+      key = CampaignKey { owner: viewer.id, id: own.campaign_id }
+      own_orders.has(own)
+        == (not _rest.has(key) and standing.orders.get(key) is some(it) and it.due == own.due)
+    }
+
     name = db.campaign_of(viewer, campaign).name
     if not name.is_empty() { campaigns.add(name) }
     if campaign.owner == viewer.id {

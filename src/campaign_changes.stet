@@ -22,11 +22,7 @@ export mutation move(user: User, now: Now, edit db: State, seen: Seen<Edition>, 
       every campaign: CampaignKey {
         was = (old db).saved_order(number, campaign)
         db.saved_order(number, campaign)
-          == if campaign == seen.value.key() and was is some(order) {
-            Order { due, at: order.at }
-          } else {
-            was
-          }
+          == if campaign == seen.value.key() { moved(was, due) } else { was }
       }
     }
   }
@@ -36,7 +32,16 @@ export mutation move(user: User, now: Now, edit db: State, seen: Seen<Edition>, 
   owner = as_viewer(user)
   key = check_may_change(db, owner, seen)
   check_not_past(due, now)
-  for number in db.ads_in(owner, key) {
+  numbers = db.ads_in(owner, key)
+  for done, number in numbers {
+    invariant every n: Int {
+      every campaign: CampaignKey {
+        was = (old db).saved_order(n, campaign)
+        db.saved_order(n, campaign)
+          == if campaign == key and numbers[..done].has(n) { moved(was, due) } else { was }
+      }
+    }
+
     order = db.order_in(owner, key, number) else panic("the campaign has this ad")
     if order.due != due { db.put_order(owner, number, key.id, Order { ..order, due }) }
   }
@@ -103,7 +108,22 @@ export mutation cancel(user: User, edit db: State, seen: Seen<Edition>, leaving:
   owner = as_viewer(user)
   key = check_may_change(db, owner, seen)
   were_open = db.count_open(owner)
-  for number in db.ads_in(owner, key) { db.remove_order(owner, number, key.id) }
+  numbers = db.ads_in(owner, key)
+  for done, number in numbers {
+    invariant every n: Int {
+      every campaign: CampaignKey {
+        db.saved_order(n, campaign)
+          == if campaign == key and numbers[..done].has(n) {
+            none
+          } else {
+            (old db).saved_order(n, campaign)
+          }
+      }
+    }
+
+    db.remove_order(owner, number, key.id)
+  }
+
   if were_open - db.count_open(owner) != leaving {
     fail calls.invalid(
       "The number of ads that would leave has changed, so nothing was canceled. Try again."
@@ -133,3 +153,7 @@ spec fn may_change(db: State, user: User, shown: Edition) -> Bool {
 }
 
 pub spec fn Edition.key(self) -> CampaignKey { CampaignKey { owner: @owner_id, id: @id } }
+
+spec fn moved(order: Order?, due: time.Date?) -> Order? {
+  if order is some(was) { Order { due, at: was.at } } else { none }
+}

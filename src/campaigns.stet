@@ -14,7 +14,7 @@ import ./readiness { Video }
 import ./recipe { Recipe }
 import ./roles
 import ./standing { saved_stage, Stage, Standing }
-import ./state { as_viewer, CampaignKey, earliest, State, Viewer }
+import ./state { as_viewer, CampaignKey, State, Viewer }
 
 // `videos` counts those that it lacks, and `due` is the earliest date of its orders for open ads.
 pub data Tally {
@@ -44,6 +44,7 @@ export query list(user: User, db: State, only_mine: Bool, with_finished: Bool) -
     every summary in result { summary.is_of(db) }
   }
 
+  claim if succeeds { result.all_distinct(it => it.key()) }
   claim if succeeds {
     every key: CampaignKey {
       result.any(it => it.key() == key) == is_listed(db, key, user.id, only_mine, with_finished)
@@ -52,13 +53,30 @@ export query list(user: User, db: State, only_mine: Bool, with_finished: Bool) -
 
   viewer = as_viewer(user)
   catalog = Catalog(db, viewer)
-  db.campaign_keys(viewer)
-    .filter(key => not only_mine or key.owner == viewer.id)
-    .filter(key => with_finished or not is_finished(db, viewer, key))
-    .map(key => summary_of(db, viewer, catalog, key))
-    .sorted_by(
-      it => (day_key(it.tally.due), text_order.sort_key(it.title), text_order.sort_key(it.owner))
-    )
+  keys = db.campaign_keys(viewer)
+  var summaries = List<Summary>()
+  for done, key in keys {
+    invariant every summary in summaries { summary.is_of(db) }
+    invariant summaries.all_distinct(it => it.key())
+    invariant every other: CampaignKey {
+      summaries.any(it => it.key() == other)
+        == (keys[..done].has(other) and is_listed(db, other, user.id, only_mine, with_finished))
+    }
+
+    if only_mine and key.owner != viewer.id { continue }
+    if not with_finished and is_finished(db, viewer, key) { continue }
+    summaries.push(summary_of(db, viewer, catalog, key))
+  }
+
+  earliest_first(summaries)
+}
+
+fn earliest_first(summaries: [Summary]) -> List<Summary> {
+  claim is_permutation(result, summaries)
+
+  summaries.sorted_by(
+    it => (day_key(it.tally.due), text_order.sort_key(it.title), text_order.sort_key(it.owner))
+  )
 }
 
 fn day_key(due: time.Date?) -> (Int, Int, Int, Int) {
@@ -131,6 +149,7 @@ pub fn unfinished_names(db: State, viewer: Viewer) -> List<Text> {
 }
 
 fn is_finished(db: State, viewer: Viewer, key: CampaignKey) -> Bool {
+  proved require not db.is_set_aside(key.owner)
   claim result == has_no_open_ad(db, key)
 
   not db.ads_in(viewer, key).any(number => db.is_unassembled(viewer, number))
@@ -157,7 +176,14 @@ fn tally_of(db: State, viewer: Viewer, catalog: Catalog, key: CampaignKey) -> Ta
   claim result.is_of(db, key)
 
   var tally = Tally {}, videos = Set<Video>()
-  for number in db.ads_in(viewer, key) {
+  numbers = db.ads_in(viewer, key)
+  for done, number in numbers {
+    invariant tally.assembled == numbers[..done].count(it => is_at(db, it, :assembled))
+    invariant tally.ready == numbers[..done].count(it => is_at(db, it, :ready))
+    invariant tally.waiting == numbers[..done].count(it => is_at(db, it, :waiting))
+    invariant tally.due is none or any i in 0..done { open_due(db, key, numbers[i]) == tally.due }
+    invariant every i in 0..done { is_no_later(tally.due, open_due(db, key, numbers[i])) }
+
     ad = db.ad(viewer, number) catch _ { panic("an order's ad exists") }
     if ad.assembly is not none {
       tally.assembled += 1
@@ -170,6 +196,14 @@ fn tally_of(db: State, viewer: Viewer, catalog: Catalog, key: CampaignKey) -> Ta
     if db.order_in(viewer, key, number)?.due is some(day) {
       tally.due = min(tally.due else day, day)
     }
+  }
+
+  prove every stage: Stage {
+    if stage != :canceled {
+      numbers.count(it => is_at(db, it, stage)) == count_at(db, key, stage)
+    }
+  } by {
+    counts_its_ads(db, key, numbers, stage)
   }
 
   Tally { ..tally, videos: videos.size }

@@ -32,19 +32,48 @@ spec fn has_no_open_ad(db: State, key: CampaignKey) -> Bool {
 
 spec fn Summary.is_of(self, db: State) -> Bool { @tally.is_of(db, @key()) }
 
+// This leaves out `videos`.
 spec fn Tally.is_of(self, db: State, key: CampaignKey) -> Bool {
   @assembled == count_at(db, key, :assembled)
     and @ready == count_at(db, key, :ready)
     and @waiting == count_at(db, key, :waiting)
-    and @due == earliest(db.saved_ads().map(((number, ad)) => {
-      if ad.assembly is none { db.saved_order(number, key)?.due } else { none }
-    }))
+    and (@due is none or any number: Int { open_due(db, key, number) == @due })
+    and every number: Int { is_no_later(@due, open_due(db, key, number)) }
 }
 
 spec fn count_at(db: State, key: CampaignKey, stage: Stage) -> Int {
-  db.saved_ads().count(((number, ad)) => {
-    db.saved_order(number, key) is not none and saved_stage(db, number, ad, none) == stage
-  })
+  db.saved_ads()
+    .count(((number, _)) => db.saved_order(number, key) is not none and is_at(db, number, stage))
+}
+
+spec fn is_at(db: State, number: Int, stage: Stage) -> Bool {
+  db.saved_ad(number) is some(ad) and saved_stage(db, number, ad, none) == stage
+}
+
+// The campaign's own date for this ad, if the ad is open.
+spec fn open_due(db: State, key: CampaignKey, number: Int) -> time.Date? {
+  if db.is_open_order(number, key.owner, key.id) { db.saved_order(number, key)?.due } else { none }
+}
+
+spec fn is_no_later(first: time.Date?, due: time.Date?) -> Bool {
+  if due is some(day) { first is some(earliest) and earliest <= day }
+}
+
+proof fn counts_its_ads(db: State, key: CampaignKey, numbers: [Int], stage: Stage) {
+  require numbers.all_distinct(it => it)
+  require every number: Int {
+    numbers.has(number) == (db.saved_order(number, key) is not none)
+  }
+
+  claim numbers.count(it => is_at(db, it, stage)) == count_at(db, key, stage)
+
+  spec found = numbers.filter(it => is_at(db, it, stage))
+  spec saved = db.saved_ads()
+    .filter(((number, _)) => db.saved_order(number, key) is not none and is_at(db, number, stage))
+    .map(it => it.0)
+  prove every number: Int { found.has(number) == saved.has(number) }
+  pigeonhole(found, it => it, saved)
+  pigeonhole(saved, it => it, found)
 }
 
 // Whichever videos are made next, none of a campaign's ads waits if they include all that it
@@ -64,4 +93,22 @@ pub proof fn lists_just_what_it_needs(
   }
 
   claim waiting_ads(later, key).is_empty() == listed.jobs.all(job => made.has(job.video))
+
+  prove every (number, ad) in waiting_ads(later, key) {
+    not listed.jobs.all(job => made.has(job.video))
+  } by {
+    prove waiting_ads(db, key).has((number, ad))
+    prove every video: Video {
+      if later.misses(ad.recipe, video) { listed.jobs.any(job => job.video == video) }
+    }
+  }
+
+  prove every job in listed.jobs {
+    made.has(job.video) or not waiting_ads(later, key).is_empty()
+  } by {
+    prove waiting_ads(db, key).any(((_, ad)) => db.misses(ad.recipe, job.video))
+    prove every (number, ad) in waiting_ads(db, key) {
+      if later.misses(ad.recipe, job.video) { waiting_ads(later, key).has((number, ad)) }
+    }
+  }
 }

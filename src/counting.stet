@@ -8,6 +8,16 @@ spec fn State.open_numbers(self) -> [Int] {
   @saved_ads().filter(((number, _)) => @is_open(number)).map(it => it.0)
 }
 
+proof fn has_order_if_counted(db: State, number: Int, owner: Str) {
+  claim if db.order_count_for(number, owner) > 0 and not db.is_set_aside(owner) {
+    db.is_wanted(number)
+  }
+
+  if db.orders.row((number, owner))?.by_campaign.keys().first() is some(id) {
+    prove db.saved_order(number, CampaignKey { owner, id }) is not none
+  }
+}
+
 proof fn counts_the_open(db: State, numbers: [Int]) {
   require numbers.all_distinct(it => it)
   require every number: Int { numbers.has(number) == db.is_open(number) }

@@ -19,3 +19,9 @@ test "a name's key is its words, however they're typed" (parts: List<Typed>) {
 
   expect key_of(name) == parts.map(part => pick(words, part.word)).join(" ")
 }
+
+// A campaign is looked up by what was typed, and saved under the trimmed name.
+test "trimming a campaign's name keeps its key" (name: Text) {
+  padded = "{each(spaces)}{name}{each(invisibles)} "
+  expect campaign_key(unicode.trim(padded)) == campaign_key(padded)
+}

@@ -11,7 +11,7 @@ import ./recipe { Choice, Recipe }
 import ./roles
 import ./state {
   as_marketer, as_viewer, CampaignKey, count_shows_new_orders, count_shows_openings, earliest,
-  Order, State, Viewer,
+  keeps_own_limit, keeps_studio_limit, Order, State, Viewer,
 }
 
 pub type CampaignName = state.CampaignName
@@ -47,7 +47,7 @@ export mutation place(
   // campaign's name and no earlier ad is touched.
   claim if succeeds or is_sound {
     any campaign: CampaignKey {
-      db.is_called(campaign, user.id, terms.campaign)
+      db.is_found_or_added(old db, campaign, user.id, terms.campaign)
         and orders_only(old db, db, campaign, choice, order)
         and every recipe: Recipe {
           if choice.includes(recipe) { has_ordered(old db, db, campaign, recipe, order) }
@@ -72,6 +72,13 @@ export mutation place(
   // raise a count above its limit.
   claim if succeeds { all_are_on_offer(old db, choice) }
   claim if succeeds or is_sound { succeeds == order_fits(old db, db, user.id) }
+
+  // These are for the rules about every mutation.
+  claim if (old db).has_no_twin_ads() { db.has_no_twin_ads() }
+  claim if succeeds { keeps_studio_limit(old db, db) }
+  claim if succeeds and (old db).has_an_ad_for_each_order() {
+    every user_id: Text { keeps_own_limit(old db, db, user_id) }
+  }
 
   marketer = as_marketer(user)
 
@@ -104,6 +111,16 @@ export mutation place(
     }
 
     invariant orders_only(old db, db, campaign, choice, order)
+    invariant every number: Int {
+      every user_id: Text {
+        db.order_count_for(number, user_id) <= (old db).order_count_for(number, user_id)
+          or user_id == user.id
+            and (old db).saved_order(number, campaign) is none
+            and db.saved_order(number, campaign) is not none
+      }
+    }
+
+    invariant if (old db).has_no_twin_ads() { db.has_no_twin_ads() }
     invariant db.order_count() == (old db).order_count() + receipt.placed
 
     check_can_order(db, marketer, recipe)
@@ -146,7 +163,7 @@ export mutation change(
       and terms.over(Terms { campaign: campaign.name, due: was.due }) returns typed
       and result.due == typed.due
       and any target: CampaignKey {
-        db.is_called(target, user.id, typed.campaign)
+        db.is_found_or_added(old db, target, user.id, typed.campaign)
           and db.saved_campaign(target)?.name == result.campaign
           and moves_only(old db, db, number, source, target, Order { due: typed.due, at: was.at })
       }

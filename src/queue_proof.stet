@@ -95,7 +95,14 @@ proof fn due_days_agree(
     ((number, ad)) => if db.misses(ad.recipe, video) { db.due_within(scope, number) } else { none },
   )
   spec shown = ads.map(it => if it.lacks.has(video) { it.due() } else { none })
-  prove is_permutation(shown, dues)
+  prove identical(
+    shown,
+    ads.map(it => (it.number, it.ad)).map(((number, ad)) => if db.misses(ad.recipe, video) {
+      db.due_within(scope, number)
+    } else {
+      none
+    }),
+  )
   permutation_has_same_items(shown, dues)
   prove days.get(video) is none or shown.has(days.get(video))
   prove every due in shown {

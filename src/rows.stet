@@ -11,12 +11,29 @@ pub spec fn State.saved_ads(self) -> List<(Int, Ad)> { @ads.entries() }
 
 pub spec fn State.saved_campaign(self, key: CampaignKey) -> Campaign? { @campaigns.row(key) }
 
-// It's that person's campaign, and has that name in some spelling. The conditions only let a proof
-// call ordinary code.
+// It's that person's campaign, and has that name in some spelling.
 pub spec fn State.is_called(self, key: CampaignKey, user_id: Str, name: Str) -> Bool {
   key.owner == user_id
     and @saved_campaign(key) is some(campaign)
     and naming.campaign_key(campaign.name) == naming.campaign_key(name)
+}
+
+// It's the campaign of that name that this person had `before`, or if they had none, a new one.
+pub spec fn State.is_found_or_added(
+  self,
+  before: State,
+  key: CampaignKey,
+  user_id: Str,
+  name: CampaignName,
+) -> Bool {
+  if before.is_called(key, user_id, name) {
+    return @saved_campaign(key) == before.saved_campaign(key)
+  }
+
+  key.owner == user_id
+    and before.saved_campaign(key) is none
+    and @saved_campaign(key) == Campaign.named(name)
+    and every other: CampaignKey { not before.is_called(other, user_id, name) }
 }
 
 pub spec fn State.saved_order(self, number: Int, campaign: CampaignKey) -> Order? {
@@ -99,10 +116,25 @@ pub spec fn State.first_due(self, number: Int) -> time.Date? {
     if @counted_order(number, campaign)?.due is some(day) { result is some(first) and first <= day }
   }
 
-  earliest(@orders.entries().map(((id, orders)) => {
-    if id.0 != number or @is_set_aside(id.1) { return none }
-    earliest(orders.by_campaign.values().map(order => order.due))
-  }))
+  earliest(@orders.entries()
+    .map(((id, _)) => if id.0 == number { @first_due_of(number, id.1) } else { none }))
+}
+
+spec fn State.first_due_of(self, number: Int, owner: Str) -> time.Date? {
+  claim result is none or any id: Text {
+    @counted_order(number, CampaignKey { owner, id })?.due == result
+  }
+
+  claim every id: Text {
+    if @counted_order(number, CampaignKey { owner, id })?.due is some(day) {
+      result is some(first) and first <= day
+    }
+  }
+
+  orders = @orders.row((number, owner)) else return none
+  earliest(
+    orders.by_campaign.keys().map(id => @counted_order(number, CampaignKey { owner, id })?.due)
+  )
 }
 
 pub spec fn earliest(days: [time.Date?]) -> time.Date? {

@@ -9,11 +9,19 @@ pub State is saved_state.Stored {
 
   // A change to a campaign's orders gives it a new revision, and it goes with the last of them.
   fn add_to_change(before: State, edit after: State, edit _tx: saved_state.Tx) {
+    // So what a mutation claims of the orders and their campaigns' names is what's saved.
+    claim identical(after, State { ..old after, campaigns: after.campaigns })
+    claim every key: CampaignKey {
+      if after.saved_campaign(key) is some(now) {
+        (old after).saved_campaign(key)?.name == now.name
+      }
+    }
+
     for key in campaigns_with_changed_orders(before, after) {
       if after.orders.count_by(it => it.campaign, key) == 0 {
         after.campaigns.remove(key)
-      } else {
-        _ = after.campaigns.update(key, campaign => { campaign.revision += 1 })
+      } else if after.campaigns.get(key) is some(campaign) {
+        after.campaigns.put(key, Campaign { ..campaign, revision: campaign.revision + 1 })
       }
     }
   }
@@ -188,7 +196,7 @@ fn assembles_once(before: State, after: State) -> Bool {
 
 // A change that gives the studio another open ad leaves it within the limit, unless it's by
 // reopening one. So a studio that's over it can still do anything else.
-spec fn keeps_studio_limit(before: State, after: State) -> Bool {
+pub spec fn keeps_studio_limit(before: State, after: State) -> Bool {
   after.open_count() <= 40_000 or every number: Int {
     if after.is_open(number) {
       before.is_open(number) or before.saved_ad(number)?.assembly is not none
@@ -197,7 +205,7 @@ spec fn keeps_studio_limit(before: State, after: State) -> Bool {
 }
 
 // The same goes for a change that gives this person another order for an open ad.
-spec fn keeps_own_limit(before: State, after: State, user_id: Str) -> Bool {
+pub spec fn keeps_own_limit(before: State, after: State, user_id: Str) -> Bool {
   after.open_order_count(user_id) <= 10_000 or every number: Int {
     after.open_orders_for(number, user_id) <= before.open_orders_for(number, user_id)
       or before.saved_ad(number)?.assembly is not none

@@ -62,7 +62,7 @@ pub spec fn State.has_whole_ads(self) -> Bool {
 }
 
 // This is the invariant "an order's ad exists", said of all the rows.
-spec fn State.has_an_ad_for_each_order(self) -> Bool {
+pub spec fn State.has_an_ad_for_each_order(self) -> Bool {
   every number: Int {
     every user_id: Text {
       @orders.row((number, user_id)) is none or @ads.row(number) is not none
