@@ -29,6 +29,7 @@ export mutation add(user: User, edit db: State, edit tx: Tx, name: Name) -> Text
   }
 
   claim db.has_same_work(old db)
+  claim if (old db).has_no_twin_languages() { db.has_no_twin_languages() }
 
   id = tx.new_id()
   check_name_is_free(db, as_artist(user), id, name)
@@ -44,6 +45,7 @@ export mutation rename(user: User, edit db: State, id: Text, name: Edit<Name>) -
   }
 
   claim db.has_same_work(old db)
+  claim if (old db).has_no_twin_languages() { db.has_no_twin_languages() }
 
   artist = as_artist(user)
   saved = db.language(artist, id)

@@ -14,7 +14,7 @@ import ./account_mail
 import ./capacity { check_return_fits }
 import ./roles
 import ./roles { Role }
-import ./state { as_admin, count_shows_openings, database, State, Viewer }
+import ./state { as_admin, count_shows_openings, database, keeps_studio_limit, State, Viewer }
 
 // If the role went to whoever joined first, a stranger could take over a new server. If no admin
 // can sign in, a new ADMIN_EMAIL adds another, who can then disable the old ones.
@@ -95,6 +95,7 @@ export mutation set_disabled(
   claim if is_disabled { identical(db, old db) }
   claim if succeeds and not is_disabled { not db.is_set_aside(id) }
   claim db.differs_only_in_setting_aside(old db, id)
+  claim if succeeds { keeps_studio_limit(old db, db) }
 
   if is_disabled {
     members.disable(edit tx, id, members.as_staff(staff), database)

@@ -59,6 +59,7 @@ export mutation add(
   }
 
   claim if succeeds { db.differs_only_in_piece(old db, result) }
+  claim if (old db).has_no_twin_pieces() { db.has_no_twin_pieces() }
 
   id = tx.new_id()
   Details { name, note, location, is_wordless } = details
@@ -106,6 +107,7 @@ export mutation update(
 
   claim db.has_same_makers(old db, Video { piece_id: id, version: :wordless })
   claim db.differs_only_in_piece(old db, id)
+  claim if (old db).has_no_twin_pieces() { db.has_no_twin_pieces() }
 
   // An edit that keeps the name is accepted, even if another saved name looks like it.
   claim if roles.with_rank(user.role).may(:make) and (old db).saved_piece(id) is some(was) {
