@@ -200,9 +200,23 @@ fn first_due_days(ads: [Standing]) -> Map<Video, time.Date> {
   claim are_first_due_days(result, ads)
 
   var days = Map<Video, time.Date>()
-  for ad in ads {
+  for done, ad in ads {
+    invariant are_first_due_days(days, ads[..done])
+
     day = ad.due() else continue
-    for video in ad.lacks { days[video] = min(days.get(video) else day, day) }
+    spec earlier = days
+    for at, video in ad.lacks {
+      invariant every other: Video {
+        days.get(other)
+          == if ad.lacks[..at].has(other) {
+            min(earlier.get(other) else day, day)
+          } else {
+            earlier.get(other)
+          }
+      }
+
+      days[video] = min(days.get(video) else day, day)
+    }
   }
 
   days

@@ -9,6 +9,14 @@ pub State is saved_state.Stored {
 
   // A change to a campaign's orders gives it a new revision, and it goes with the last of them.
   fn add_to_change(before: State, edit after: State, edit _tx: saved_state.Tx) {
+    // So what a mutation claims of the orders and their campaigns' names is what's saved.
+    claim identical(after.orders, (old after).orders)
+    claim every key: CampaignKey {
+      if after.saved_campaign(key) is some(now) {
+        (old after).saved_campaign(key)?.name == now.name
+      }
+    }
+
     for key in campaigns_with_changed_orders(before, after) {
       if after.orders.count_by(it => it.campaign, key) == 0 {
         after.campaigns.remove(key)
