@@ -40,8 +40,6 @@ proof fn counts_agree(db: State, scope: Scope, ads: [Standing], video: Video) {
         and db.misses(it.ad.recipe, it.lacks[0])
         and db.misses(it.ad.recipe, it.lacks[1])
     }
-
-    prove it.lacks.has(video) == db.misses(it.ad.recipe, video)
   }
 
   rows = ads.map(it => (it.number, it.ad))
@@ -83,12 +81,6 @@ proof fn due_days_agree(
   require are_the_waiting(db, scope, ads) and are_first_due_days(days, ads)
   claim days.get(video) == first_due_for(db, scope, video)
 
-  spec dues = waiting_ads(db, scope).map(((number, ad)) => if db.misses(ad.recipe, video) {
-    db.due_within(scope, number)
-  } else {
-    none
-  })
-
   permutation_map(
     ads.map(it => (it.number, it.ad)),
     waiting_ads(db, scope),
@@ -103,7 +95,6 @@ proof fn due_days_agree(
       none
     }),
   )
-  permutation_has_same_items(shown, dues)
   prove days.get(video) is none or shown.has(days.get(video))
   prove every due in shown {
     if due is some(day) { days.get(video) is some(first) and first <= day }
@@ -116,7 +107,6 @@ proof fn first_finishes_most(db: State, scope: Scope, queue: Queue) {
     every video: Video { ads_finished_by(db, scope, video) <= job.finishes }
   }
 
-  prove every i in 1..queue.jobs.size { queue.jobs[i - 1].finishes >= queue.jobs[i].finishes }
   prove every i in 0..queue.jobs.size { queue.jobs[0].finishes >= queue.jobs[i].finishes }
   prove every video: Video {
     ads_finished_by(db, scope, video) <= ads_missing(db, scope, video)
