@@ -48,7 +48,15 @@ fn fitting(room: Int) -> Text {
 }
 
 // If the change has raised the count above the limit, this is how many more ads would have fitted.
-fn room_if_over(before: State, after: State, limit: Size, count_in: fn(State) -> Size) -> Int? {
+fn room_if_over(
+  before: State,
+  after: State,
+  limit: Size,
+  count_in: pure fn(State) -> Size,
+) -> Int? {
+  spec was = count_in(before)
+  claim result == if count_in(after) > max(limit, was) { max(0, limit - was) } else { none }
+
   count = count_in(after)
   if count <= limit { return none }
   earlier = count_in(before)
