@@ -2,7 +2,7 @@
 
 fn State.add_old_order(edit self, number: Int, owner: Str, label: CampaignName, at_ms: Int) {
   old_order = OrderV1 { campaign: label, due: none, at: Moment.epoch() + Duration.from_ms(at_ms) }
-  @orders.insert((number, owner), Orders.upgrade(old_order))
+  @orders.put((number, owner), Orders.upgrade(old_order))
 }
 
 test "old orders fall into campaigns by their labels, each spelled as its earliest order was" {
