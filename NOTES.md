@@ -1,7 +1,7 @@
 # Notes
 
 ## Open questions for the owner
-None.
+- Should an owner who has become an artist be able to swap a piece? They can still move, rename and cancel. For now they can't swap, since that orders other ads, and only marketers and admins place orders.
 
 ## Rules that must always hold
 
@@ -12,6 +12,7 @@ None.
 | Order ads | | yes | | yes |
 | Change or cancel an order | | their own | their own | their own |
 | Move, rename or cancel a campaign | | their own | their own | their own |
+| Swap a piece in a campaign | | their own | | their own |
 | Keep the pieces and languages, and tick off what's made | | | yes | yes |
 | Mark an ad as assembled, or take that back | | | yes | yes |
 | See email addresses, invite people, give roles and disable accounts | | | | yes |
@@ -34,6 +35,13 @@ Anyone can create an account. They're a newcomer, and learn nothing about the st
 - A campaign lists exactly the videos that it needs. Once they're all made, none of its ads waits. If any is left out, one still does.
 - Orders that were saved before there were campaigns fall into them by their names, and keep their dates.
 
+### Swapping a piece
+- After a swap, none of the campaign's open ads has the old piece.
+- A swap happens whole or not at all. It's refused if the campaign's orders have changed since the owner's screen showed it.
+- It changes no ad. The campaign's order for each open ad that has the old piece becomes an order for the ad that has the new one, with the same other pieces and language. Other campaigns, the owner's too, keep the old ad.
+- The campaign's assembled ads stay in it as they are, dates included.
+- The new piece is another of the same kind, and isn't retired. It needn't be made.
+
 ### Orders that are set aside
 - Only an admin can set orders aside or bring them back, and neither removes or changes any order.
 - It's all of one account's orders or none, and only a disabled account's can be set aside. Disabling alone changes no ad.
@@ -43,7 +51,8 @@ Anyone can create an account. They're a newcomer, and learn nothing about the st
 ### The limits
 - An ad is open if it's ready or waiting. It counts once for the studio. For a person, each of their orders for it counts, so an ad in two of their campaigns counts twice.
 - No order takes a person above 10,000 orders for open ads, or the studio above 40,000 open ads, even when several people order at once.
-- A limit never refuses an order that doesn't raise its count, and never refuses to reopen an ad. A studio that's over one still starts, and loses nothing.
+- A swap raises the studio's count if other campaigns keep the old ads, and is refused if that takes it above the limit. It never raises its owner's count.
+- A limit never refuses an order or a swap that doesn't raise its count, and never refuses to reopen an ad. A studio that's over one still starts, and loses nothing.
 
 ### Readiness
 - A wordless piece is ready when it's added, unless the artist says that it isn't made. It then has one tick for all languages.
@@ -74,6 +83,9 @@ Anyone can create an account. They're a newcomer, and learn nothing about the st
 - Moving a campaign gives every order in it the new date or none, even those for assembled ads. A day that has passed is refused.
 - Renaming a campaign is refused if another of yours has the name, even a finished one. "No campaign" can be renamed like any other, and a blank name makes a campaign "No campaign". A link to a campaign still works after it's renamed.
 - Before you cancel a campaign, you're told how many open ads will leave the lists, and confirm it. If that number has changed by then, it's refused, and you can ask again. Its assembled ads stay assembled.
+- Any piece of a campaign's open ads can be swapped out, retired or not, but a language can't. A swap is refused if no open ad has the piece. It can be for more than 500 ads, and works in "No campaign".
+- A swapped order keeps its date, even one that has passed, and the time that it was placed. If the campaign has the new ad already, the two become one order with the earlier date, unless that ad is assembled. If the new ad is assembled, it counts as done at once.
+- After a swap you're told how many open ads had the old piece, including any that became one with another.
 - A due date is optional. A new one is refused once that day has passed in every time zone. An ad is due on the earliest date of its orders, and is late once that has passed where the reader is.
 - Videos with the same score are ranked by how many waiting ads need them, then by the earliest due date, and then by their most urgent ad's number.
 - An ad keeps its number for good. When its last order is canceled or set aside it leaves the lists, unless it's assembled, and a new order brings it back.
@@ -82,7 +94,7 @@ Anyone can create an account. They're a newcomer, and learn nothing about the st
 - An assembled ad stays assembled, even if a piece is later unticked, until an artist reopens it. Reopening forgets where its video was.
 - A canceled ad can still be marked as assembled, in case the work was already done.
 - If several ads are marked as assembled at once and one is refused, none is marked.
-- A retired piece or language can't go in new orders. Ads that already have it go on waiting for it, and it's still ranked.
+- A retired piece or language can't go in new orders, though a swap keeps an ad's other pieces and its language even if they're retired. Ads that already have it go on waiting for it, and it's still ranked.
 - No two languages, and no two pieces of one kind, can be given the same name, whatever its case, extra spaces or invisible characters. Retired ones count, and a name can't be wholly invisible. Any that an earlier release let in stay until an artist renames them.
 - A piece that's changed to wordless keeps its languages' ticks, which count again if it's changed back.
 - Only one artist at a time can say that they're making a video. Any artist can hand it back or tick it off. Undo, in the ranking, gives it back to whoever was making it, and is refused if the tick is someone else's. A video that's unticked in the list of pieces is free for anyone to start on.
