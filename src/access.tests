@@ -18,6 +18,7 @@ import ./campaign_changes
 import ./campaigns
 import ./queue
 import ./order_form
+import ./swaps
 
 // This finds each export by itself, and fails if a role can use one that isn't listed for it below.
 // Everyone in the studio works on the same rows, so all the routes are shared.
@@ -73,7 +74,7 @@ test "no request breaks a rule or panics" (seed: request_search.Seed) with scena
 // Each role is refused everything but these, so a route that's added later is refused too.
 const for_anyone = "/_calls/account/* /_calls/reset/* /_calls/session /_calls/sign_out"
 const for_viewers = "{for_anyone} /_calls/ads/* /_calls/campaigns/* /_calls/campaign_changes/* /_calls/orders/change /_calls/orders/cancel /_calls/languages/list /_calls/pieces/list /_calls/queue/list /_calls/queue/next_step"
-const for_marketers = "{for_viewers} /_calls/order_form/* /_calls/orders/*"
+const for_marketers = "{for_viewers} /_calls/order_form/* /_calls/orders/* /_calls/swaps/*"
 
 const for_artists =
   "{for_viewers} /_calls/assembly/* /_calls/languages/* /_calls/pieces/* /_calls/queue/*"
@@ -98,8 +99,8 @@ fn set_up_users(name: Str) -> Customer {
   at = artist.send(Server.ads.sheet(ready[1])).ad.assembled_at else panic("it was just marked")
   _ = artist.send(Server.assembly.set_location(ready[1], at, Edit.of("", "S:/ads")))
   _ = marketer.send(changing(marketer, ready[0], due_on("2027-06-01"), due_on("2027-07-01")))
-  change_a_campaign(marketer, choice, name)
   spoken = artist.send(Server.pieces.add(:opening, pieces.Details { name: "Spoken {name}" }))
+  change_a_campaign(marketer, choice, spoken, name)
   video = Video { piece_id: spoken, version: :in_language(choice.languages[0]) }
   artist.send(Server.pieces.set_made(video, true))
   artist.send(Server.pieces.undo_tick(video))
@@ -118,7 +119,7 @@ fn set_up_users(name: Str) -> Customer {
   }
 }
 
-fn change_a_campaign(marketer: TestClient, choice: Choice, name: Str) {
+fn change_a_campaign(marketer: TestClient, choice: Choice, other_opening: Text, name: Str) {
   _ = marketer.send(Server.orders.place(choice, terms_of("Spring {name}", "2027-04-01")))
   spring = marketer.send(Server.campaigns.list(true, false))[0]
   marketer.send(
@@ -129,6 +130,8 @@ fn change_a_campaign(marketer: TestClient, choice: Choice, name: Str) {
   marketer.send(
     Server.campaign_changes.rename(Seen.of(marketer.send(sheet).edition), "Summer {name}")
   )
+  seen = Seen.of(marketer.send(sheet).edition)
+  _ = marketer.send(Server.swaps.swap(seen, choice.openings[0], other_opening))
   leaving = marketer.send(Server.campaign_changes.leaving_ads(spring.id))
   marketer.send(Server.campaign_changes.cancel(Seen.of(marketer.send(sheet).edition), leaving))
 }

@@ -131,7 +131,7 @@ export mutation cancel(user: User, edit db: State, seen: Seen<Edition>, leaving:
   }
 }
 
-fn check_may_change(db: State, viewer: Viewer, seen: Seen<Edition>) -> CampaignKey {
+pub fn check_may_change(db: State, viewer: Viewer, seen: Seen<Edition>) -> CampaignKey {
   key = CampaignKey { owner: seen.value.owner_id, id: seen.value.id }
   if key.owner != viewer.id {
     fail calls.forbidden("Only a campaign's owner can change it.")

@@ -12,11 +12,11 @@ import ./studio { canceling, changing, Studio }
 
 with scenarios
 
-fn seen_now(studio: Studio, title: Str) -> Seen<Edition> {
+pub fn seen_now(studio: Studio, title: Str) -> Seen<Edition> {
   Seen.of(sheet_of(studio, title).edition)
 }
 
-fn moving(studio: Studio, title: Str, day: Str) -> ExportCall<()> {
+pub fn moving(studio: Studio, title: Str, day: Str) -> ExportCall<()> {
   Server.campaign_changes.move(seen_now(studio, title), time.Date.parse(day))
 }
 

@@ -26,14 +26,14 @@ pub fn check_order_fits(before: State, after: State, marketer: Viewer) {
   }
 }
 
-// Refuses to bring orders back if that has raised the studio's count above its limit.
-pub fn check_return_fits(before: State, after: State, admin: Viewer) {
+// Refuses a change that has raised the studio's count above its limit. `change` begins the message.
+pub fn check_studio_fits(before: State, after: State, viewer: Viewer, change: Str) {
   claim succeeds == (after.open_count() <= max(40_000, before.open_count()))
 
-  if room_if_over(before, after, max_open_in_studio, db => db.count_open(admin)) is none { return }
-  (count, limit) = (after.count_open(admin).with_commas(), max_open_in_studio.with_commas())
+  if room_if_over(before, after, max_open_in_studio, db => db.count_open(viewer)) is none { return }
+  (count, limit) = (after.count_open(viewer).with_commas(), max_open_in_studio.with_commas())
   fail calls.invalid(
-    "Bringing their orders back would make {count} open ads, and the studio can have at most {limit}."
+    "{change} would make {count} open ads, and the studio can have at most {limit}."
   )
 }
 

@@ -11,7 +11,7 @@ import server/password_reset
 import ./account
 import ./account { UserName }
 import ./account_mail
-import ./capacity { check_return_fits }
+import ./capacity { check_studio_fits }
 import ./roles
 import ./roles { Role }
 import ./state { as_admin, count_shows_openings, database, keeps_studio_limit, State, Viewer }
@@ -156,6 +156,6 @@ export mutation bring_back(staff: Staff, edit db: State, id: Text) {
   if not db.has_set_aside(admin, id) { return }
   original = copy db
   db.put_set_aside(id, false)
-  check_return_fits(original, db, admin)
+  check_studio_fits(original, db, admin, "Bringing their orders back")
   proof count_shows_openings(original, db)
 }

@@ -5,6 +5,17 @@ pub data Recipe { opening: Text, scene: Text, closing: Text, language: Text }
 
 pub Recipe is Ordered
 
+pub fn Recipe.has_piece(self, id: Str) -> Bool { @opening == id or @scene == id or @closing == id }
+
+pub fn Recipe.replacing(self, old_id: Str, new_id: Str) -> Recipe {
+  Recipe {
+    opening: if @opening == old_id { new_id } else { @opening },
+    scene: if @scene == old_id { new_id } else { @scene },
+    closing: if @closing == old_id { new_id } else { @closing },
+    language: @language,
+  }
+}
+
 // What a marketer ticks on the order form. It stands for every ad that has one from each list.
 pub data Choice {
   openings: List<Text> = [],

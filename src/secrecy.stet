@@ -18,6 +18,7 @@ import ./readiness { Video }
 import ./recipe { Choice }
 import ./roles
 import ./state { as_viewer, CampaignName, Location, Name, State }
+import ./swaps
 
 pub type Call =
   | board(Shelf, Bool)
@@ -38,6 +39,7 @@ pub type Call =
   | move_campaign(Seen<Edition>, time.Date?)
   | rename_campaign(Seen<Edition>, CampaignName)
   | cancel_campaign(Seen<Edition>, Int)
+  | swap(Seen<Edition>, Text, Text)
   | add_language(Name)
   | rename_language(Text, Edit<Name>)
   | retire_language(Text, Bool)
@@ -79,6 +81,7 @@ pub fn send_as_newcomer(user: User, now: Now, edit db: State, edit tx: Tx, call:
     :move_campaign(seen, due) => campaign_changes.move(user, now, edit db, seen, due)
     :rename_campaign(seen, name) => campaign_changes.rename(user, edit db, seen, name)
     :cancel_campaign(seen, leaving) => campaign_changes.cancel(user, edit db, seen, leaving)
+    :swap(seen, old_id, new_id) => _ = swaps.swap(user, edit db, seen, old_id, new_id)
     :add_language(name) => _ = languages.add(user, edit db, edit tx, name)
     :rename_language(id, name) => _ = languages.rename(user, edit db, id, name)
     :retire_language(id, is_retired) => languages.set_retired(user, edit db, id, is_retired)

@@ -55,6 +55,20 @@ pub fn open_bilingual_studio() -> Studio {
   studio
 }
 
+// Its languages are English and German.
+//
+//     Openings         Hook (made in both), Chase (not made)
+//     Gameplay scenes  Boss (wordless and made), Race (wordless, but only planned)
+//     Closing cards    Logo (made in English), Badge (made in German), Star (retired)
+pub fn open_studio_with_spares() -> Studio {
+  var studio = open_bilingual_studio()
+  studio.add_piece(:scene, Details { name: "Race", is_wordless: true }, is_planned: true)
+  for name in ["Badge", "Star"] { studio.add_piece(:closing, Details { name }) }
+  for video in ["Hook German", "Badge German"] { studio.tick(video) }
+  studio.retire("Star")
+  studio
+}
+
 fn hire() -> Studio {
   Studio {
     ada: invited("ada", :artist).0,
@@ -83,6 +97,8 @@ pub fn Studio.video(self, names: Str) -> Video {
 pub fn Studio.tick(self, video: Str, is_made: Bool = true) {
   @ada.send(Server.pieces.set_made(@video(video), is_made))
 }
+
+pub fn Studio.retire(self, piece: Str) { @ada.send(Server.pieces.set_retired(@id(piece), true)) }
 
 // Reads "Dragon,Rescue Boss Install English,German", which is four ads.
 pub fn Studio.choice(self, names: Str) -> Choice {

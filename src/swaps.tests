@@ -1,0 +1,126 @@
+import calls { ExportCall }
+import server/scenarios { kill, start }
+import ./account { joined, signed_in }
+import ./ads
+import ./campaign_changes { moving, seen_now }
+import ./campaigns { campaign_rows, day_text, video_rows }
+import ./languages
+import ./main { play }
+import ./orders { terms_of }
+import ./people { id_of }
+import ./queue
+import ./studio { open_studio_with_spares, Studio }
+
+with scenarios
+
+fn swapping(studio: Studio, title: Str, old_name: Str, new_name: Str) -> ExportCall<Int> {
+  Server.swaps.swap(seen_now(studio, title), studio.id(old_name), studio.id(new_name))
+}
+
+fn ad_rows(studio: Studio, title: Str) -> List<Text> {
+  campaign = studio.campaign(title)
+  studio.ada.send(Server.campaigns.ads(campaign.owner_id, campaign.id)).map(ad => {
+    parts = "{ad.opening.name} {ad.scene.name} {ad.closing.name} {ad.language}"
+    "#{ad.number} {parts} {ad.stage.name} {day_text(ad.due)}"
+  })
+}
+
+// Each has how many ads it would finish.
+fn make_next(studio: Studio) -> List<Text> {
+  studio.ada.send(Server.queue.list()).jobs.map(job => "{job.title} {job.finishes}")
+}
+
+// Mia's Spring has three ads with Logo, which is retired. The first is assembled.
+fn spring_with_logo() -> Studio {
+  studio = open_studio_with_spares()
+  studio.order(studio.mia, "Hook Boss Logo English,German", terms_of("Spring", "2030-03-20"))
+  studio.order(studio.mia, "Chase Boss Logo English", terms_of("Spring", "2030-03-10"))
+  studio.assemble(1, "")
+  studio.retire("Logo")
+  studio
+}
+
+fn spring_with_badge() -> Studio {
+  studio = spring_with_logo()
+  expect studio.mia.send(swapping(studio, "Spring", "Logo", "Badge")) == 2
+  studio
+}
+
+const ads_with_badge: List<Text> = [
+  "#1 Hook Boss Logo English assembled 2030-03-20",
+  "#4 Hook Boss Badge German ready 2030-03-20",
+  "#5 Chase Boss Badge English waiting 2030-03-10",
+]
+
+test "a swap gives a campaign's open ads the new piece, and leaves its assembled ones alone" {
+  play(() => {
+    studio = spring_with_badge()
+    if each(false, true) {
+      kill()
+      start([])
+    }
+
+    expect ad_rows(studio, "Spring") == ads_with_badge
+    expect campaign_rows(studio.ada) == ["mia's Spring 1/1/1 lacks 2 by 2030-03-10"]
+    expect make_next(studio) == ["Chase in English 0", "Badge in English 0"]
+  })
+}
+
+test "a swap needs a piece of an open ad, and another of its kind that isn't retired" {
+  play(() => {
+    studio = spring_with_badge()
+    seen = seen_now(studio, "Spring")
+    for (old_name, new_name, message) in [
+      ("Logo", "Badge", "None of this campaign's open ads has Logo."),
+      ("Badge", "Star", "Star has been retired, so it can't be swapped in."),
+      ("Badge", "Hook", "Hook isn't one of the closing cards."),
+      ("Badge", "Badge", "Badge can't be swapped for itself."),
+      ("Badge", "German", "That piece isn't on the list."),
+      ("English", "German", "That piece isn't on the list."),
+    ] {
+      expect studio.mia.send(swapping(studio, "Spring", old_name, new_name)) fails e
+        and e.message == message
+    }
+
+    expect ad_rows(studio, "Spring") == ads_with_badge
+    expect seen_now(studio, "Spring").value == seen.value
+  })
+}
+
+test "only a campaign's owner can swap a piece in it, and only while she may order ads" {
+  play(() => {
+    (studio, admin) = (spring_with_badge(), signed_in("admin"))
+    (swap, mia_id) = (swapping(studio, "Spring", "Chase", "Hook"), id_of(admin, "mia"))
+    admin.send(Server.people.set_role(mia_id, :artist))
+    for person in [copy studio.max, copy studio.ada, copy admin, joined("nia"), copy studio.mia] {
+      expect person.send(swap) fails e and e.kind is :forbidden
+    }
+
+    expect ad_rows(studio, "Spring") == ads_with_badge
+    admin.send(Server.people.set_role(mia_id, each(:marketer, :admin)))
+    expect studio.mia.send(swap) == 1
+  })
+}
+
+test "a swap is refused if the campaign has changed, and keeps a retired language" {
+  play(() => {
+    studio = spring_with_badge()
+    stale = swapping(studio, "Spring", "Chase", "Hook")
+    studio.mia.send(moving(studio, "Spring", "2030-05-01"))
+    expect studio.mia.send(stale) fails e and e.code == "changed_elsewhere"
+    expect studio.mia.send(swapping(studio, "Spring", "Chase", "Hook")) == 1
+    expect ad_rows(studio, "Spring")[2..] == ["#6 Hook Boss Badge English waiting 2030-05-01"]
+    expect video_rows(studio, "Spring") == ["Badge in English 1 by 2030-05-01"]
+
+    studio.ada.send(Server.languages.set_retired(studio.id("German"), true))
+    expect studio.mia.send(swapping(studio, "Spring", "Boss", "Race")) == 2
+    expect ad_rows(studio, "Spring") == [
+      "#1 Hook Boss Logo English assembled 2030-05-01",
+      "#7 Hook Race Badge German waiting 2030-05-01",
+      "#8 Hook Race Badge English waiting 2030-05-01",
+    ]
+
+    expect video_rows(studio, "Spring")
+      == ["Race 1 by 2030-05-01", "Badge in English 0 by 2030-05-01"]
+  })
+}
