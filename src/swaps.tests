@@ -1,12 +1,14 @@
 import calls { ExportCall }
-import server/scenarios { kill, start }
+import tasks
+import server/scenarios { kill, start, wait }
 import ./account { joined, signed_in }
 import ./ads
+import ./assembly
 import ./campaign_changes { moving, seen_now }
 import ./campaigns { campaign_rows, day_text, video_rows }
 import ./languages
 import ./main { play }
-import ./orders { terms_of }
+import ./orders { listed_orders, terms_of }
 import ./people { id_of }
 import ./queue
 import ./studio { open_studio_with_spares, Studio }
@@ -122,5 +124,121 @@ test "a swap is refused if the campaign has changed, and keeps a retired languag
 
     expect video_rows(studio, "Spring")
       == ["Race 1 by 2030-05-01", "Badge in English 0 by 2030-05-01"]
+  })
+}
+
+test "other campaigns keep the old ad, and share the new one" {
+  play(() => {
+    studio = open_studio_with_spares()
+    (spring, launch, maxes) =
+      (terms_of("Spring", "2030-03-20"), terms_of("Launch", ""), terms_of("Spring", "2030-04-01"))
+    studio.order(studio.mia, "Hook Boss Logo German", spring)
+    wait(1s)
+    studio.order(studio.mia, "Hook Boss Logo,Badge German", launch)
+    wait(1s)
+    studio.order(studio.max, "Hook Boss Logo,Badge German", maxes)
+    expect studio.mia.send(swapping(studio, "Spring", "Logo", "Badge")) == 1
+    expect listed_orders(studio, 1) == [("mia", launch), ("max", maxes)]
+    expect listed_orders(studio, 2) == [("mia", spring), ("mia", launch), ("max", maxes)]
+  })
+}
+
+test "if the campaign has the new ad already, it's left with one order and the earlier date" {
+  play(() => {
+    (logo_day, badge_day, kept) = each(
+      ("2030-03-10", "2030-03-20", "2030-03-10"),
+      ("2030-03-20", "2030-03-10", "2030-03-10"),
+      ("9999-12-31", "", "9999-12-31"),
+      ("", "2030-03-20", "2030-03-20"),
+      ("", "", "none"),
+    )
+
+    studio = open_studio_with_spares()
+    studio.order(studio.mia, "Hook Boss Logo German", terms_of("Spring", logo_day))
+    studio.order(studio.mia, "Hook Boss Badge German", terms_of("Spring", badge_day))
+    expect studio.mia.send(swapping(studio, "Spring", "Logo", "Badge")) == 1
+    expect ad_rows(studio, "Spring") == ["#2 Hook Boss Badge German ready {kept}"]
+  })
+}
+
+test "a new ad that's assembled stays so, and keeps any date that the campaign had for it" {
+  play(() => {
+    (badge_campaign, kept) = each(("Spring", "2030-03-20"), ("Launch", "2030-03-10"))
+    studio = open_studio_with_spares()
+    studio.order(studio.mia, "Hook Boss Logo German", terms_of("Spring", "2030-03-10"))
+    studio.order(studio.mia, "Hook Boss Badge German", terms_of(badge_campaign, "2030-03-20"))
+    studio.assemble(2, "")
+    expect studio.mia.send(swapping(studio, "Spring", "Logo", "Badge")) == 1
+    expect ad_rows(studio, "Spring") == ["#2 Hook Boss Badge German assembled {kept}"]
+  })
+}
+
+test "a swap keeps the other pieces if they're retired, and swapping back finds the old ads" {
+  play(() => {
+    studio = spring_with_logo()
+    before = ad_rows(studio, "Spring")
+    expect studio.mia.send(swapping(studio, "Spring", "Boss", "Race")) == 2
+    expect ad_rows(studio, "Spring")[1] == "#4 Hook Race Logo German waiting 2030-03-20"
+    expect studio.ada.send(Server.ads.sheet(2)).ad.stage is :canceled
+    expect studio.mia.send(swapping(studio, "Spring", "Race", "Boss")) == 2
+    expect ad_rows(studio, "Spring") == before
+  })
+}
+
+test "a swap happens whole or not at all, even if the server crashes or its disk fails" {
+  play(() => {
+    studio = spring_with_logo()
+    (before, swap) = (ad_rows(studio, "Spring"), swapping(studio, "Spring", "Logo", "Badge"))
+    same_call = studio.mia.with_header("idempotency-key", "first-swap")
+    _ = simulate(() => same_call.post_call(swap))
+    expect [before, ads_with_badge].has(ad_rows(studio, "Spring"))
+    expect same_call.send(swap) == 2
+    expect ad_rows(studio, "Spring") == ads_with_badge
+  })
+}
+
+test "of two swaps that are sent at once, just one is saved" {
+  play(() => {
+    studio = spring_with_logo()
+    swaps = [
+      swapping(studio, "Spring", "Logo", "Badge"),
+      swapping(studio, "Spring", "Boss", "Race"),
+    ]
+    simulate(only: [], () => {
+      is_saved = tasks.map_index(2, i => studio.mia.post_call(swaps[i]).status() == 200)
+      expect is_saved[0] != is_saved[1]
+      expect ad_rows(studio, "Spring")[1..]
+        == if is_saved[0] {
+          ads_with_badge[1..]
+        } else {
+          [
+            "#4 Hook Race Logo German waiting 2030-03-20",
+            "#5 Chase Race Logo English waiting 2030-03-10",
+          ]
+        }
+    })
+  })
+}
+
+test "an ad that's assembled as its piece is swapped stays in the campaign just if that came first" {
+  play(() => {
+    studio = open_studio_with_spares()
+    studio.order(studio.mia, "Hook Boss Logo English", terms_of("Spring", ""))
+    swap = swapping(studio, "Spring", "Logo", "Badge")
+    simulate(only: [], () => {
+      replies = tasks.map_index(2, i => if i == 0 {
+        studio.mia.post_call(swap)
+      } else {
+        studio.ada.post_call(Server.assembly.mark([1]))
+      })
+
+      expect studio.ada.send(Server.ads.sheet(1)).ad.stage is :assembled
+      expect ad_rows(studio, "Spring")
+        == if replies[0].status() == 200 {
+          ["#2 Hook Boss Badge English waiting none"]
+        } else {
+          ["#1 Hook Boss Logo English assembled none"]
+        }
+    })
   })
 }
