@@ -233,7 +233,8 @@ test "an owner moves and renames a campaign, and nobody else is offered that" wi
       studio.open_campaign(studio.mia, "Spring"),
       studio.open_campaign(signed_in("admin"), "Spring"),
     )
-    expect tab.texts(css("main header button")) == ["Move", "Rename", "Cancel campaign"]
+    expect tab.texts(css("main header button"))
+      == ["Move", "Rename", "Swap a piece", "Cancel campaign"]
     expect others.count(css("main header button")) == 0
 
     tab.click("Move")

@@ -27,6 +27,7 @@ pub type Call =
   | campaign_sheet(Text, Text)
   | campaign_ads(Text, Text)
   | leaving_ads(Text)
+  | swap_candidates(Text)
   | list_languages
   | menu
   | preview(Choice)
@@ -68,6 +69,7 @@ pub fn send_as_newcomer(user: User, now: Now, edit db: State, edit tx: Tx, call:
     :campaign_sheet(owner_id, id) => _ = campaigns.sheet(user, db, owner_id, id)
     :campaign_ads(owner_id, id) => _ = campaigns.ads(user, db, owner_id, id)
     :leaving_ads(id) => _ = campaign_changes.leaving_ads(user, db, id)
+    :swap_candidates(id) => _ = swaps.candidates(user, db, id)
     :list_languages => _ = languages.list(user, db)
     :menu => _ = order_form.menu(user, db)
     :preview(choice) => _ = order_form.preview(user, db, choice)

@@ -1,15 +1,18 @@
 import calls { ExportCall }
 import tasks
+import test_tabs { BrowserTab, css }
 import server/scenarios { kill, start, wait }
 import ./account { joined, signed_in }
-import ./ads
+import ./ads { shelf_counts }
 import ./assembly
 import ./campaign_changes { moving, seen_now }
 import ./campaigns { campaign_rows, day_text, video_rows }
+import ./capacity { numbered }
 import ./languages
 import ./main { play }
-import ./orders { listed_orders, terms_of }
+import ./orders { due_on, listed_orders, terms_of }
 import ./people { id_of }
+import ./pieces { Details }
 import ./queue
 import ./studio { open_studio_with_spares, Studio }
 
@@ -240,5 +243,130 @@ test "an ad that's assembled as its piece is swapped stays in the campaign just 
           ["#1 Hook Boss Logo English assembled none"]
         }
     })
+  })
+}
+
+// ## Through the page
+
+fn start_swap(tab: BrowserTab, old_name: Str, new_name: Str) {
+  tab.click("Swap a piece")
+  tab.type("Old piece", old_name)
+  tab.type("New piece", new_name)
+}
+
+// The list's name is old_id or new_id.
+fn offered(tab: BrowserTab, list: Str) -> List<Text> {
+  tab.texts(css("select[name={list}] option:not([value=''])"))
+}
+
+test "the form offers only what can be swapped, and every screen follows a swap" with test_tabs {
+  play(() => {
+    studio = spring_with_logo()
+    (tab, adas) = (studio.open_campaign(studio.mia, "Spring"), studio.ada.open_tab("/"))
+    expect shelf_counts(adas) == ["2", "0", "2", "1"]
+    tab.click("Swap a piece")
+    expect offered(tab, "old_id") == ["Hook", "Chase", "Boss", "Logo (retired)"]
+    for (old_name, new_name) in [("Hook", "Chase"), ("Boss", "Race"), ("Logo (retired)", "Badge")] {
+      tab.type("Old piece", old_name)
+      expect offered(tab, "new_id") == [new_name]
+    }
+
+    tab.type("New piece", "Badge")
+    tab.click("Save")
+    expect tab.is_visible("2 ads were swapped.") and tab.count(css("dialog")) == 0
+    expect tab.has_text(css("hgroup"), "1 assembled, 1 ready, 1 waiting")
+    expect shelf_counts(tab) == ["3", "2"] and ad_rows(studio, "Spring") == ads_with_badge
+    wait(15s)
+    expect shelf_counts(adas) == ["2", "1", "1", "1"]
+
+    tab.click("Swap a piece")
+    expect offered(tab, "old_id") == ["Hook", "Chase", "Boss", "Badge"]
+    tab.type("Old piece", "Badge")
+    expect offered(tab, "new_id").is_empty()
+    expect tab.is_visible("There's no other closing card to use. An artist can add one.")
+  })
+}
+
+test "the swap is only offered to a campaign's owner, while she may order ads" with test_tabs {
+  play(() => {
+    (studio, admin) = (spring_with_badge(), signed_in("admin"))
+    admin.send(Server.people.set_role(id_of(admin, "mia"), :artist))
+    person = each(copy studio.max, copy studio.ada, copy admin, copy studio.mia)
+    tab = studio.open_campaign(person, "Spring")
+    expect tab.texts(css("h1")) == ["Spring"] and not tab.is_visible("Swap a piece")
+    expect person.send(Server.swaps.candidates(studio.campaign("Spring").id)) fails _
+  })
+}
+
+test "a swap is refused if another tab moves the campaign, and can be tried again" with test_tabs {
+  play(() => {
+    studio = spring_with_badge()
+    (tab, other_tab) =
+      (studio.open_campaign(studio.mia, "Spring"), studio.open_campaign(studio.mia, "Spring"))
+    start_swap(tab, "Chase", "Hook")
+    other_tab.click("Move")
+    other_tab.type("New date", "2030-05-01")
+    other_tab.click("Save")
+    wait(each(0s, 15s))
+    tab.click("Save")
+    expect tab.has_text(css("dialog .form-error"), "changed")
+    expect ad_rows(studio, "Spring")[2] == "#5 Chase Boss Badge English waiting 2030-05-01"
+    tab.click("Save")
+    expect tab.is_visible("1 ad was swapped.")
+    expect ad_rows(studio, "Spring")[2] == "#6 Hook Boss Badge English waiting 2030-05-01"
+  })
+}
+
+test "if the new piece is retired while the form is open, no other is used instead" with test_tabs {
+  play(() => {
+    var studio = spring_with_logo()
+    studio.add_piece(:closing, Details { name: "Seal" })
+    (before, tab) = (ad_rows(studio, "Spring"), studio.open_campaign(studio.mia, "Spring"))
+    start_swap(tab, "Logo (retired)", "Badge")
+    studio.retire("Badge")
+    (delay, message) = each(
+      (0s, "Badge has been retired, so it can't be swapped in."),
+      (15s, "Choose one of the options."),
+    )
+
+    wait(delay)
+    tab.click("Save")
+    expect tab.is_visible(message) and ad_rows(studio, "Spring") == before
+  })
+}
+
+test "a finished campaign has no piece to swap" with test_tabs {
+  play(() => {
+    studio = open_studio_with_spares()
+    studio.order(studio.mia, "Hook Boss Logo English")
+    studio.assemble(1, "")
+    tab = studio.open_campaign(studio.mia, "No campaign")
+    tab.click("Swap a piece")
+    expect tab.is_visible("All of its ads are assembled.") and offered(tab, "old_id").is_empty()
+  })
+}
+
+test "2,000 late ads with no campaign are swapped in one step, and stay late" with test_tabs {
+  set_time_limit(2m)
+  play(() => {
+    var studio = open_studio_with_spares()
+    (openings, scenes, spoken) = (numbered("O", 4), numbered("S", 25), numbered("L", 20))
+    for name in openings { studio.add_piece(:opening, Details { name }) }
+    for name in scenes { studio.add_piece(:scene, Details { name }) }
+    for name in spoken { studio.add_language(name) }
+    for opening in openings {
+      names = "{opening} {scenes.join(",")} Logo {spoken.join(",")}"
+      studio.order(studio.mia, names, due_on("2027-03-01"))
+    }
+
+    wait(48h)
+    tab = studio.open_campaign(studio.mia, "No campaign")
+    start_swap(tab, "Logo", "Badge")
+    tab.click("Save")
+    expect tab.is_visible("2,000 ads were swapped.")
+    expect tab.has_text(css("hgroup"), "0 assembled, 0 ready, 2,000 waiting · Due Mar 1, late")
+    rows = ad_rows(studio, "No campaign")
+    expect rows.size == 2_000
+      and rows.all(it => it.contains(" Badge ") and it.ends_with(" waiting 2027-03-01"))
   })
 }

@@ -4,17 +4,25 @@ import router
 import time
 import widgets/dialog
 import widgets/toasts
+import ../../share/kinds { Kind }
 import ../../src/campaign_changes
 import ../../src/campaigns { Sheet, Summary }
 import ../../src/orders { CampaignName }
+import ../../src/swaps { Candidate }
 import ./ad_orders { confirm_canceling }
 import ./layout { Field }
 
-pub view CampaignActions(sheet: Sheet) {
+pub view CampaignActions(sheet: Sheet, may_order: Bool) {
   live campaign = sheet.summary
   live decision = calls.deciding_on(sheet.edition)
   var is_moving = false
   var is_renaming = false
+  var is_swapping = false
+
+  fn swap(old_id: Str, new_id: Str) {
+    swapped = await Server.swaps.swap(@decision.seen, old_id, new_id)
+    toasts.show("{swapped.with_noun("ad was", "ads were")} swapped.")
+  }
 
   fn cancel() {
     title = copy @campaign.title
@@ -31,6 +39,7 @@ pub view CampaignActions(sheet: Sheet) {
   <div class="row">
     <button on.click={@is_moving = true}>"Move"</button>
     <button on.click={@is_renaming = true}>"Rename"</button>
+    if may_order { <button on.click={@is_swapping = true}>"Swap a piece"</button> }
     <button on.click={await cancel()}>"Cancel campaign"</button>
   </div>
   if @is_moving {
@@ -45,6 +54,13 @@ pub view CampaignActions(sheet: Sheet) {
       campaign={@campaign}
       on.rename={await Server.campaign_changes.rename(@decision.seen, value)}
       on.close={@is_renaming = false}
+    />
+  }
+  if @is_swapping {
+    <SwapDialog
+      campaign={@campaign}
+      on.swap={await swap(value.0, value.1)}
+      on.close={@is_swapping = false}
     />
   }
 }
@@ -84,6 +100,68 @@ view RenameDialog(campaign: Summary, on.rename: CampaignName, on.close) {
       <Buttons on.close={on.close()}/>
     </form>
   </dialog.Dialog>
+}
+
+view SwapDialog(campaign: Summary, on.swap: (Text, Text), on.close) {
+  live pieces = Server.swaps.candidates(campaign.id)
+
+  fn swap(old_id: Text, new_id: Text) { await on.swap((old_id, new_id)) }
+
+  <dialog.Dialog aria-label="Swap a piece" on.close={on.close()}>
+    <form
+      on.submit={
+        await swap(form)
+        on.close()
+      }
+    >
+      <h2>"Swap a piece in {campaign.title}"</h2>
+      <p>
+        "Every open ad that has the old piece gets the new one, and keeps its date. "
+        "Assembled ads stay as they are."
+      </p>
+      if @pieces.failure is some(error) { <p class="alert danger">{error.message}</p> }
+      if campaign.is_finished { <p class="alert">"All of its ads are assembled."</p> }
+      <SwapFields pieces={@pieces else []}/>
+      <Buttons on.close={on.close()}/>
+    </form>
+  </dialog.Dialog>
+}
+
+// Each list begins with a blank, so that nothing is chosen for someone whose choice is withdrawn.
+view SwapFields(pieces: [Candidate]) {
+  var old_id = ""
+  live old_kind = pieces.first_where(it => it.id == @old_id)?.kind
+  live others = pieces.filter(it => it.kind == @old_kind and it.id != @old_id and not it.is_retired)
+
+  <div>
+    <label>
+      "Old piece"
+      <select name="old_id" value={edit @old_id} required autofocus>
+        <option value="">"Choose…"</option>
+        for kind in Kind.all if pieces.any(it => it.is_in_use and it.kind == kind) {
+          <optgroup label={kind.plural}>
+            for piece in pieces if piece.is_in_use and piece.kind == kind {
+              <option value={piece.id}>
+                if piece.is_retired { "{piece.name} (retired)" } else { {piece.name} }
+              </option>
+            }
+          </optgroup>
+        }
+      </select>
+    </label>
+  </div>
+  <div>
+    <label>
+      "New piece"
+      <select name="new_id" required>
+        <option value="">"Choose…"</option>
+        for piece in @others { <option value={piece.id}>{piece.name}</option> }
+      </select>
+    </label>
+  </div>
+  if @old_kind is some(kind) and @others.is_empty() {
+    <p class="alert">"There's no other {kind.label.lower_ascii()} to use. An artist can add one."</p>
+  }
 }
 
 view Buttons(on.close) {
