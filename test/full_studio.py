@@ -216,6 +216,50 @@ def the_studio_is_over_its_limit():
         assert studio.open_ads(fifth.sign_in()) == 1
 
 
+def swaps_in_a_full_studio():
+    with new_studio(is_wordless=True, marketers=5) as studio:
+        (mia, *three, fifth), artist = studio.marketers, studio.artist
+        batches = range(0, 320, 16)  # These all have the first scene.
+        scenes = [scene for _, scene in studio.batches[:16]]
+        for batch in batches:
+            assert studio.order(mia, batch, campaign="Spring") == receipt(500)
+        for n, marketer in enumerate(three):
+            studio.fill(marketer, [batch + 1 + n for batch in batches])
+
+        # She and the studio are both at their limits, and this raises neither count.
+        start = time.monotonic()
+        assert mia.swap("Spring", scenes[0], scenes[4]) == 10_000
+        print(f"A swap of 10,000 ads took {time.monotonic() - start:.2f} s.")
+        assert (studio.open_ads(mia), studio.open_ads()) == (10_000, 40_000)
+
+        # Someone else's order keeps one of the old ads open.
+        assert studio.order(fifth, 4, 1) == receipt(1)
+        spring = mia.campaign("Spring")
+        ads = campaign_ads(mia, spring["summary"])
+        assert mia.swap("Spring", scenes[4], scenes[5]) == (
+            "This swap would make 40,001 open ads, and the studio can have at most 40,000.")
+        assert mia.campaign("Spring") == spring and campaign_ads(mia, spring["summary"]) == ads
+        artist.call("ads/sheet", status=404, number=50_001)
+
+        # There's room for the swap or for a new ad, but not for both.
+        artist.call("assembly/mark", numbers=[10_001])
+        swapped, ordered = at_once([lambda: mia.swap("Spring", scenes[4], scenes[5]),
+                                    lambda: studio.order(fifth, 6, 1)])
+        assert (swapped == 10_000) != (ordered == receipt(1)) and studio.open_ads() == 40_000
+
+
+def swaps_over_both_limits():
+    with new_studio(is_wordless=True, marketers=4) as studio:
+        mia, artist = studio.marketers[0], studio.artist
+        assert studio.order(mia, 80, 1, campaign="Spring") == receipt(1)
+        artist.call("assembly/mark", numbers=[1])
+        for n, marketer in enumerate(studio.marketers):
+            studio.fill(marketer, range(20 * n, 20 * n + 20))
+        artist.call("assembly/take_back", seen=artist.call("ads/sheet", number=1)["assembled"])
+        assert mia.swap("Spring", *studio.closings[:2]) == 1
+        assert (studio.open_ads(mia), studio.open_ads()) == (10_001, 40_001)
+
+
 def no_two_ads_share_a_video():
     """This gives the longest ranking that the limits allow, for the studio and for a campaign."""
     with new_studio(marketers=4) as studio:
@@ -236,4 +280,6 @@ an_ad_in_two_campaigns_counts_twice()
 several_order_the_last_ads_at_once()
 the_studio_is_full()
 the_studio_is_over_its_limit()
+swaps_in_a_full_studio()
+swaps_over_both_limits()
 no_two_ads_share_a_video()

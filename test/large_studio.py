@@ -1,9 +1,9 @@
 #!/usr/bin/env python3
 """Has three marketers fill the built server with 10,000 ads, in orders of the largest size. They
 and an artist then change things, all at once. The ads, the campaigns and the ranking are checked
-against a slow model before that and after it, then once a campaign is canceled, with one marketer's
-orders set aside across a restart, and with those brought back. It also starts the server with no
-settings."""
+against a slow model before that and after it, then once pieces are swapped, once a campaign is
+canceled, with one marketer's orders set aside across a restart, and with those brought back. It also
+starts the server with no settings."""
 import collections, itertools, random, time
 from concurrent.futures import ThreadPoolExecutor
 from support.model import NEVER, WORDLESS, Piece, Studio
@@ -125,6 +125,22 @@ def artists_day(artist, dice):
             ad.is_assembled = True
 
 
+def swap_pieces(marketer, name, dice):
+    """Makes three swaps of each kind. Returns what the model says that they found."""
+    key, title, found = (marketer.name, name), name or "No campaign", []
+    for kind in KINDS * 3:
+        in_use = {piece for ad in studio.shelf("open") if key in ad.orders for piece in ad.pieces}
+        offered = marketer.call("swaps/candidates", campaign_id=marketer.campaign(title)["edition"]["id"])
+        assert {it["name"] for it in offered if it["is_in_use"]} == in_use
+        old = dice.choice(sorted(it for it in in_use if it.startswith(kind)))
+        new = dice.choice([it["name"] for it in offered
+                           if it["kind"] == kind and it["name"] != old and not it["is_retired"]])
+        swapped = studio.swap(key, old, new)
+        assert marketer.swap(title, ids[old], ids[new]) == len(swapped)
+        found += swapped
+    return found
+
+
 def timed(person, export, **arguments):
     start = time.monotonic()
     result = person.call(export, **arguments)
@@ -231,6 +247,11 @@ with mail_relay() as mail, server({**ADMIN, **mail}):
     artist.call("pieces/set_retired", id=ids["opening 1"], is_retired=True)
     artist.call("languages/set_retired", id=ids["Language 1"], is_retired=True)
     check_variety()
+    check_answers(artist, marketers)
+
+    found = {it for marketer in marketers for name in ["Spring", "Autumn", ""]
+             for it in swap_pieces(marketer, name, dice)}
+    assert found >= set(itertools.product(["ready", "waiting", "assembled"], [False, True])), found
     check_answers(artist, marketers)
 
     were_open = len(studio.shelf("open"))

@@ -1,7 +1,7 @@
 #!/usr/bin/env python3
 """Ads are never removed, so those that are done with mustn't fill a request's memory. This gives the
 built server 400,000, first canceled and then assembled, and asks every query about one that waits.
-Last, it moves, renames and cancels a campaign that has 50,000 of them."""
+Last, it moves, renames, swaps a piece in and cancels a campaign that has 50,000 of them."""
 import itertools
 from support.server import ADMIN, Person, server
 
@@ -40,6 +40,8 @@ def check_every_query(choice, assembled):
     [campaign] = admin.call("campaigns/list", only_mine=False, with_finished=False)
     assert len(admin.call("campaigns/ads", owner_id=campaign["owner_id"], id=campaign["id"])) == 1
     assert admin.call("campaign_changes/leaving_ads", id=campaign["id"]) == 1
+    candidates = admin.call("swaps/candidates", campaign_id=campaign["id"])
+    assert [it["name"] for it in candidates if it["is_in_use"]] == ["scene 0", "closing 0", "Spoken"]
     lists = {"pieces": admin.call("pieces/list"), "languages": admin.call("languages/list")}
     assert admin.call("order_form/menu") == {**lists, "campaigns": []}
 
@@ -70,5 +72,9 @@ with server(ADMIN):
     done = admin.campaign("Done")["summary"]
     listed = admin.call("campaigns/ads", owner_id=done["owner_id"], id=done["id"])
     assert [ad["due"] for ad in listed] == ["2100-01-01"] * 50_000
+    order(spoken, scenes[0], closings[:1], languages[:1], campaign="Done")
+    assert admin.swap("Done", scenes[0], scenes[1]) == 1
+    admin.call("orders/cancel", seen=[admin.own_orders(WAITING + 1)])
+    assert admin.call("campaigns/ads", owner_id=done["owner_id"], id=done["id"]) == listed
     assert admin.cancel_campaign("Done") == 0
     check_every_query(choice, assembled=BATCH * BATCHES)

@@ -88,6 +88,19 @@ class Studio:
     def take_orders(self, campaign):
         return [(ad, ad.orders.pop(campaign)) for ad in self.ads.values() if campaign in ad.orders]
 
+    def swap(self, campaign, old, new):
+        """For each ad that's swapped, returns what the new one was: its stage, and whether the
+        campaign had it."""
+        found = []
+        for ad in self.shelf("open"):
+            if campaign in ad.orders and old in ad.pieces:
+                other = self.ad((*(new if it == old else it for it in ad.pieces), ad.language))
+                found.append((self.stage(other), campaign in other.orders))
+                due = ad.orders.pop(campaign)
+                if not (other.is_assembled and campaign in other.orders):
+                    other.order(campaign[0], {"campaign": campaign[1], "due": due})
+        return found
+
     def needs(self):
         """Gives each missing video the ads that wait for it."""
         needs = {}

@@ -87,6 +87,13 @@ class Person:
     def change_campaign(self, title, change, **arguments):
         self.call(f"campaign_changes/{change}", seen=self.campaign(title)["edition"], **arguments)
 
+    def swap(self, title, old, new):
+        """Returns how many ads they were told were swapped, or why it was refused."""
+        seen = self.campaign(title)["edition"]
+        status, body = self.send("swaps/swap", seen=seen, old_id=old, new_id=new)
+        assert status in (200, 400), (status, body)
+        return body if status == 200 else body["message"]
+
     def cancel_campaign(self, title):
         """Returns how many open ads they were told would leave."""
         leaving = self.call("campaign_changes/leaving_ads", id=self.campaign(title)["edition"]["id"])
