@@ -6,7 +6,9 @@ import ./orders { tick_all }
 import ./pieces { Details }
 import ./studio { open_tiny_studio }
 
-pub fn numbered(letter: Str, count: Size) -> List<Text> { List.filled_by(count, n => "{letter}{n}") }
+pub fn numbered(letter: Str, count: Size) -> List<Text> {
+  List.filled_by(count, n => "{letter}{n}")
+}
 
 test "an order that's over a limit says so, and its draft is kept" with scenarios, test_tabs {
   set_time_limit(2m)

@@ -39,7 +39,9 @@ pub view CampaignActions(sheet: Sheet, may_order: Bool) {
   <div class="row">
     <button on.click={@is_moving = true}>"Move"</button>
     <button on.click={@is_renaming = true}>"Rename"</button>
-    if may_order { <button on.click={@is_swapping = true}>"Swap a piece"</button> }
+    if may_order {
+      <button on.click={@is_swapping = true}>"Swap a piece"</button>
+    }
     <button on.click={await cancel()}>"Cancel campaign"</button>
   </div>
   if @is_moving {
@@ -108,6 +110,7 @@ view SwapDialog(campaign: Summary, on.swap: (Text, Text), on.close) {
   fn swap(old_id: Text, new_id: Text) { await on.swap((old_id, new_id)) }
 
   <dialog.Dialog aria-label="Swap a piece" on.close={on.close()}>
+    // allow(unchecked-edit): It's refused if the campaign has changed since it was shown.
     <form
       on.submit={
         await swap(form)
@@ -160,7 +163,9 @@ view SwapFields(pieces: [Candidate]) {
     </label>
   </div>
   if @old_kind is some(kind) and @others.is_empty() {
-    <p class="alert">"There's no other {kind.label.lower_ascii()} to use. An artist can add one."</p>
+    <p class="alert">
+      "There's no other {kind.label.lower_ascii()} to use. An artist can add one."
+    </p>
   }
 }
 

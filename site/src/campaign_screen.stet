@@ -32,7 +32,9 @@ view CampaignScreen(
       <h1>{@campaign.title}</h1>
       <p><Progress campaign={@campaign}/></p>
     </hgroup>
-    if @campaign.is_mine { <CampaignActions sheet={@sheet} may_order={@me.may_order}/> }
+    if @campaign.is_mine {
+      <CampaignActions sheet={@sheet} may_order={@me.may_order}/>
+    }
   </header>
   <tabs.Tabs
     id="listings"
