@@ -145,7 +145,7 @@ pub fn check_may_change(db: State, viewer: Viewer, seen: Seen<Edition>) -> Campa
 }
 
 // It's the caller's own, and is as their screen showed it.
-spec fn may_change(db: State, user: User, shown: Edition) -> Bool {
+pub spec fn may_change(db: State, user: User, shown: Edition) -> Bool {
   roles.with_rank(user.role) != :newcomer
     and shown.owner_id == user.id
     and not db.is_set_aside(user.id)

@@ -27,21 +27,6 @@ proof fn counts_the_open(db: State, numbers: [Int]) {
   pigeonhole(db.open_numbers(), it => it, numbers)
 }
 
-// If no ad has been closed and the count is no higher, then none has been opened.
-pub proof fn count_shows_openings(before: State, after: State) {
-  require every number: Int {
-    if before.is_open(number) { after.is_open(number) }
-  }
-
-  claim if after.open_count() <= before.open_count() {
-    every number: Int {
-      if after.is_open(number) { before.is_open(number) }
-    }
-  }
-
-  pigeonhole(before.open_numbers(), it => it, after.open_numbers())
-}
-
 // Each of that person's open orders for these ads, as its ad's number and its campaign's id.
 spec fn State.open_orders_among(self, ads: [(Int, Ad)], user_id: Str) -> [(Int, Text)] {
   claim result.size == ads.sum(((number, _)) => @open_orders_for(number, user_id))
@@ -66,25 +51,31 @@ proof fn counts_the_open_orders(db: State, user_id: Str, pairs: [(Int, Text)]) {
   pigeonhole(db.open_orders_among(db.saved_ads(), user_id), it => it, pairs)
 }
 
-// If none of their open orders has gone and the count is no higher, then none has been added.
-pub proof fn count_shows_new_orders(before: State, after: State, user_id: Str) {
-  require every pair: (Int, Text) {
-    if before.is_open_order(pair.0, user_id, pair.1) {
-      after.is_open_order(pair.0, user_id, pair.1)
-    }
-  }
-
-  claim if after.open_order_count(user_id) <= before.open_order_count(user_id) {
-    every pair: (Int, Text) {
-      if after.is_open_order(pair.0, user_id, pair.1) {
-        before.is_open_order(pair.0, user_id, pair.1)
+// Giving up one open order for at most one other doesn't raise its owner's count.
+pub proof fn count_after_carrying_over(
+  before: State,
+  after: State,
+  key: CampaignKey,
+  source: Int,
+  target: Int,
+) {
+  spec is_carried = before.is_open_order(source, key.owner, key.id)
+    and not after.is_open_order(source, key.owner, key.id)
+    and every pair: (Int, Text) {
+      if after.is_open_order(pair.0, key.owner, pair.1) {
+        before.is_open_order(pair.0, key.owner, pair.1) or pair == (target, key.id)
       }
     }
+
+  claim if is_carried {
+    after.open_order_count(key.owner) <= before.open_order_count(key.owner)
   }
 
-  pigeonhole(
-    before.open_orders_among(before.saved_ads(), user_id),
-    it => it,
-    after.open_orders_among(after.saved_ads(), user_id),
-  )
+  if is_carried {
+    pigeonhole(
+      after.open_orders_among(after.saved_ads(), key.owner),
+      pair => if pair == (target, key.id) { (source, key.id) } else { pair },
+      before.open_orders_among(before.saved_ads(), key.owner),
+    )
+  }
 }

@@ -10,8 +10,8 @@ import ./capacity { check_order_fits, order_fits }
 import ./recipe { Choice, Recipe }
 import ./roles
 import ./state {
-  as_marketer, as_viewer, CampaignKey, count_shows_new_orders, count_shows_openings, earliest,
-  keeps_own_limit, keeps_studio_limit, Order, State, Viewer,
+  as_marketer, as_viewer, CampaignKey, earliest, keeps_own_limit, keeps_studio_limit, Order, State,
+  Viewer,
 }
 
 pub type CampaignName = state.CampaignName
@@ -138,8 +138,6 @@ export mutation place(
   }
 
   check_order_fits(original, db, marketer)
-  proof count_shows_openings(original, db)
-  proof count_shows_new_orders(original, db, user.id)
   receipt
 }
 

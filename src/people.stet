@@ -14,7 +14,7 @@ import ./account_mail
 import ./capacity { check_studio_fits }
 import ./roles
 import ./roles { Role }
-import ./state { as_admin, count_shows_openings, database, keeps_studio_limit, State, Viewer }
+import ./state { as_admin, database, keeps_studio_limit, State, Viewer }
 
 // If the role went to whoever joined first, a stranger could take over a new server. If no admin
 // can sign in, a new ADMIN_EMAIL adds another, who can then disable the old ones.
@@ -157,5 +157,4 @@ export mutation bring_back(staff: Staff, edit db: State, id: Text) {
   original = copy db
   db.put_set_aside(id, false)
   check_studio_fits(original, db, admin, "Bringing their orders back")
-  proof count_shows_openings(original, db)
 }

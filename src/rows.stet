@@ -208,6 +208,25 @@ pub spec fn State.differs_only_in_orders(self, other: State) -> Bool {
     and @sets_same_aside(other)
 }
 
+// Every ad is as it was `before`, or is new, isn't assembled and has all its parts.
+pub spec fn State.only_adds_ads(self, before: State) -> Bool {
+  every number: Int {
+    identical(@saved_ad(number), before.saved_ad(number))
+      or before.saved_ad(number) is none
+        and @saved_ad(number) is some(ad)
+        and ad.assembly is none
+        and before.is_whole(ad.recipe)
+  }
+}
+
+// Every order is as it was `before`, or is that person's and is for an ad that exists.
+pub spec fn State.only_changes_orders_of(self, before: State, user_id: Str) -> Bool {
+  every key: (Int, Text) {
+    identical(@orders.row(key), before.orders.row(key))
+      or key.1 == user_id and @saved_ad(key.0) is not none
+  }
+}
+
 pub spec fn State.differs_only_in_campaign(self, other: State, key: CampaignKey) -> Bool {
   @has_same_lists(other)
     and @has_same_ads(other)

@@ -11,6 +11,7 @@ pub State is saved_state.Stored {
   fn add_to_change(before: State, edit after: State, edit _tx: saved_state.Tx) {
     // So what a mutation claims of the orders and their campaigns' names is what's saved.
     claim identical(after.orders, (old after).orders)
+    claim after.open_count() == (old after).open_count()
     claim every key: CampaignKey {
       if after.saved_campaign(key) is some(now) {
         (old after).saved_campaign(key)?.name == now.name
@@ -194,22 +195,24 @@ fn assembles_once(before: State, after: State) -> Bool {
   })
 }
 
-// A change that gives the studio another open ad leaves it within the limit, unless it's by
-// reopening one. So a studio that's over it can still do anything else.
+// A change that raises the studio's count of open ads leaves it within the limit, unless it's by
+// reopening one. So a studio that's over it can still do anything else, such as swap one for
+// another.
 pub spec fn keeps_studio_limit(before: State, after: State) -> Bool {
-  after.open_count() <= 40_000 or every number: Int {
+  after.open_count() <= max(40_000, before.open_count()) or every number: Int {
     if after.is_open(number) {
       before.is_open(number) or before.saved_ad(number)?.assembly is not none
     }
   }
 }
 
-// The same goes for a change that gives this person another order for an open ad.
+// The same goes for a change that raises this person's count of orders for open ads.
 pub spec fn keeps_own_limit(before: State, after: State, user_id: Str) -> Bool {
-  after.open_order_count(user_id) <= 10_000 or every number: Int {
-    after.open_orders_for(number, user_id) <= before.open_orders_for(number, user_id)
-      or before.saved_ad(number)?.assembly is not none
-  }
+  after.open_order_count(user_id) <= max(10_000, before.open_order_count(user_id))
+    or every number: Int {
+      after.open_orders_for(number, user_id) <= before.open_orders_for(number, user_id)
+        or before.saved_ad(number)?.assembly is not none
+    }
 }
 
 // These two only walk their table if a name has been given or changed. They ask less than
@@ -226,7 +229,7 @@ fn piece_names_differ(before: State, after: State) -> Bool {
   Set.of(name_keys).size == name_keys.size
 }
 
-fn State.has_parts_of(self, recipe: Recipe) -> Bool {
+pub fn State.has_parts_of(self, recipe: Recipe) -> Bool {
   @pieces.get(recipe.opening)?.kind == :opening
     and @pieces.get(recipe.scene)?.kind == :scene
     and @pieces.get(recipe.closing)?.kind == :closing

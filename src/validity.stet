@@ -52,13 +52,15 @@ spec fn names_differ(a: Str, b: Str) -> Bool {
 // Every ad has one piece of each kind and a language, all from the lists.
 pub spec fn State.has_whole_ads(self) -> Bool {
   every number: Int {
-    if @ads.row(number) is some(ad) {
-      @pieces.row(ad.recipe.opening)?.kind == :opening
-        and @pieces.row(ad.recipe.scene)?.kind == :scene
-        and @pieces.row(ad.recipe.closing)?.kind == :closing
-        and @languages.row(ad.recipe.language) is not none
-    }
+    if @ads.row(number) is some(ad) { @is_whole(ad.recipe) }
   }
+}
+
+spec fn State.is_whole(self, recipe: Recipe) -> Bool {
+  @pieces.row(recipe.opening)?.kind == :opening
+    and @pieces.row(recipe.scene)?.kind == :scene
+    and @pieces.row(recipe.closing)?.kind == :closing
+    and @languages.row(recipe.language) is not none
 }
 
 // This is the invariant "an order's ad exists", said of all the rows.
