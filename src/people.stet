@@ -74,6 +74,8 @@ Invitation is backend.Change {
 
 // Removes someone who hasn't accepted, which ends their link and frees their address.
 export mutation withdraw(staff: Staff, edit db: State, edit tx: Tx, id: Text) {
+  claim if succeeds { db.open_count() <= max(40_000, (old db).open_count()) }
+
   members.withdraw_invitation(edit tx, id, members.as_staff(staff), database)
   db.names.remove(id)
   bring_back(staff, edit db, id)  // They have no orders, so this only removes their row.
