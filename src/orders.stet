@@ -137,6 +137,11 @@ export mutation place(
     }
   }
 
+  prove db.is_found_or_added(old db, campaign, user.id, terms.campaign)
+  prove every recipe: Recipe {
+    if choice.includes(recipe) { has_ordered(old db, db, campaign, recipe, order) }
+  }
+
   check_order_fits(original, db, marketer)
   receipt
 }
