@@ -11,64 +11,87 @@ Renaming or redoing a piece leaves its ads assembled. So add a new version as a 
 [NOTES.md](NOTES.md) has the rules.
 
 ## What's proved, and what's only tested
-`stet prove --thorough` checks the proofs, and `stet test --thorough --scripts` runs the tests.
+`stet prove --thorough` checks the proofs, and `stet test --thorough --scripts` runs the tests. The proofs are all about the server. That the page shows its answers, and sends what was chosen, is only tested.
 
-**Proved for every mutation,** including any that's added later (src/rules.stet):
-- Nobody can place, change or cancel someone else's order, or rename their campaign. Only marketers and admins place orders, though anyone may put an order of theirs in another campaign.
-- Only an admin sets orders aside or brings them back, and no order changes as they do. An account has to be disabled at the time that its orders are set aside.
-- Only artists and admins change the lists, the ticks and what's assembled.
-- An ad has one piece of each kind and a language, and never loses or swaps one.
+A *video* is one piece in one language, or a wordless piece's only one. An ad is *open* if someone has an order for it and it isn't assembled. A screen is *out of date* if what it would change has changed since it was shown.
+
+**Proved of every change,** including any kind that's added later (src/rules.stet):
+- Nobody can place, change or cancel someone else's order, or rename their campaign.
+- Only marketers and admins place orders. Someone who has lost that role may still move an order between their own campaigns.
+- Only an admin sets orders aside or brings them back, and neither changes any order. Only a disabled account's can be set aside.
+- Only artists and admins change the pieces, the languages, the ticks and what's assembled.
+- An ad has one piece of each kind and a language, and those never change. A swap moves orders to other ads.
 - An ad is only marked as assembled while all three pieces are ready in its language, and can't be marked again unless it's reopened.
-- Nothing but reopening an ad takes a person above 10,000 orders for open ads, or the studio above 40,000 open ads, or adds to a count that's over already. Bringing orders back is only held to the studio's limit.
-- Identical ads are one ad. No two languages, and no two pieces of one kind, come to have the same name (src/validity.stet).
+- Nothing takes a person above 10,000 orders for open ads, or the studio above 40,000 open ads, or adds to a count that's over already. There are two exceptions: reopening an ad may pass either limit, and bringing orders back may pass the person's.
+- Identical ads are one ad.
+- No two languages, and no two pieces of one kind, get the same name (src/validity.stet). Which spellings count as the same is only tested, and it's sometimes wrong ([REVIEWS.md](REVIEWS.md)).
 
-**Proved of what the server answers,** from whatever rows are saved (src/rows.stet says what those mean):
+**Proved of what the server answers.** Orders that are set aside count for nothing in any of these.
 - An ad lacks exactly those of its pieces that aren't ready in its language. A wordless piece is ready in every language once its one video is ticked, and any other just in the languages ticked.
-- An order that's set aside counts for nothing in any of these.
-- An ad that anyone has an order for, and that isn't assembled, is ready if it lacks nothing, and is otherwise waiting. It's due on the earliest date of its orders.
-- Each tab of ads lists just its own, once each, with the right count, pieces and language. So does "Only mine" (src/ads_claims.stet).
-- An ad's own screen is told the same pieces as missing. The orders that it's given to cancel are just the caller's own for that ad, and what it's given to order is that ad and no other.
-- The queue lists each video that a waiting ad lacks, once, and no other. Its score is the number of waiting ads that lack only it. A shared ad counts once, and an assembled or canceled one counts for nothing (src/queue_claims.stet).
-- A higher score comes first. Ties go by how many ads need the video, then by the earliest due date, and then by the most urgent ad's number. The counts, dates and titles that are given are those.
-- The line above the ads names a missing video that no other would beat, and only sends anyone to a list that's empty.
-- Campaigns lists each campaign once, leaving out just those that are set aside, and those that "Only mine" or being finished hides. Each has the right numbers of assembled, ready and waiting ads, and the earliest date of its own orders for open ads (src/campaigns_claims.stet).
-- A campaign's screen is given just its ads, with its own dates and where their videos are. Its videos are those that the queue would list, in the same order, if only its ads and dates counted. So once they're all made none of its ads waits, and if any is left out one still does.
-- Each piece that the swap form is given is marked as in use just if one of the campaign's open ads has it.
-- Everyone with a role is given the ads, the campaigns and the queue. A newcomer gets one and the same refusal from each of the studio's queries and mutations, whatever is saved (src/secrecy.stet). That covers the 33 that are listed there, and not how long a reply takes.
+- An open ad is ready if it lacks nothing, and is otherwise waiting. It's due on the earliest date of its orders.
+- Each tab lists just the ads that belong on it, once each, with the right count, pieces and language. That's also so with "Only mine" (src/ads_claims.stet).
+- An ad's own screen is told of the same missing pieces, and which of your campaigns have the ad. What it's given to order is that ad and no other.
+- Make next lists each video that a waiting ad lacks, once, and no other. Its score is the number of waiting ads that lack only it. A shared ad counts once (src/queue_claims.stet).
+- A higher score comes first. Ties go by how many ads need the video, then by the earliest due date, and then by the most urgent ad's number. Each video's counts, date and title are right.
+- The line above the ads names a missing video with the highest score. It only asks for languages, or a kind of piece, if there are none.
+- Campaigns lists each campaign once, unless "Only mine" or being finished hides it. Each has the right numbers of assembled, ready and waiting ads, and the earliest date of its own orders for open ads (src/campaigns_claims.stet).
+- A campaign's screen has just its ads, with its own dates and where their videos are. It lists the videos that Make next would, in the same order, if only its ads and dates counted. Once they're all made none of its ads waits, and if any is left out one still does.
+- The swap form is told truly whether a piece is in one of the campaign's open ads. Which pieces it then offers is only tested.
+- Everyone with a role is given the ads, the campaigns and Make next. A newcomer gets the same refusal to each of today's 33 requests about the studio's work, whatever is saved (src/secrecy.stet). How long the refusal takes isn't covered.
 
-**Proved of each of today's mutations:**
-- Ordering gives the marketer's campaign of that name, or a new one if they have none, one order for each combination that they ticked, and for no other. One that it had already keeps the earlier date, so none of those ads is due later than they asked. Other orders, campaigns' names and assembled ads stay as they were, and nothing that's retired is ordered. An order for up to 500 ads is accepted if its parts are on offer, its day hasn't passed and it raises neither count above its limit.
-- Canceling removes just the caller's orders for the ads that they named, in one campaign or in all, and is accepted if their screen was up to date. Editing an order changes just that one, and never puts it in a campaign that has the ad already.
-- Moving a campaign gives all of its orders the new date, and canceling it removes them all. Renaming it changes only its name. None of these changes an ad, or any other campaign or its orders. Each is accepted just if the caller owns the campaign and was shown its latest revision, and the day hasn't passed, the name is free among their campaigns, or as many open ads leave the lists as they confirmed.
-- After a swap, none of the campaign's open ads has the old piece. For each that had it, the campaign has the ad with the new piece and the same other pieces and language, due no later unless it's assembled. Its other orders stay as they were, except that one for such an ad may be brought forward to the old ad's date if it isn't assembled. No saved ad and no other campaign's order changes, and the marketer is told how many open ads had the piece (src/swaps_claims.stet).
-- A swap is accepted just if the caller is a marketer or an admin, owns the campaign and was shown its latest revision, one of its open ads has the old piece, the new one is another of that kind and isn't retired, and it doesn't raise the studio's count above 40,000.
-- Setting orders aside takes just as many open ads off the lists as the admin confirmed. Disabling an account changes none of the studio's rows, and enabling it brings its orders back. Bringing them back by themselves is refused just if it would raise the studio's count above 40,000. None of these touches another account's orders.
-- An artist can mark any ads that lack nothing and aren't assembled, and just those are marked. Reopening an ad, or saying where its video is, changes no other, and is refused if the ad has been assembled again since their screen showed it.
-- An artist can tick or untick any video that a piece needs, and no other tick changes. A piece that's changed to wordless, or back, keeps its languages' ticks.
-- An artist can undo their own tick and nobody else's. A tick and its Undo leave every video with the artist who had started on it.
-- Nobody can start on a video that another artist has started, and starting on one or handing it back takes no other from its artist. Starting, handing back and retiring change nothing about which ads are wanted or what they lack, and nor does adding or renaming a language.
+**Proved of ordering and campaigns:**
+- Ordering puts each combination that was ticked, and no other, in the marketer's campaign of that name, which is started if need be. An ad that's there already keeps the earlier date, so none is due later than they asked. Other orders, campaigns' names and assembled ads stay as they were, and nothing that's retired is ordered.
+- An order for up to 500 ads is accepted if its pieces and languages are on offer, its day hasn't passed and it's within both limits.
+- Canceling selected ads removes just your orders for them, in one campaign or in all. It's accepted if your screen is up to date.
+- Editing an order changes just that one, and never puts it in a campaign that has the ad already.
+- Moving a campaign gives all of its orders the new date, canceling it removes them all, and renaming it changes only its name. None of these changes an ad or any other campaign.
+- Only a campaign's owner can move, rename or cancel it, and not from a screen that the server sees is out of date. Beyond that, a move is refused just if the day has passed, a renaming just if another of theirs has the name, and a canceling just if they confirmed the wrong number of open ads as leaving.
+- After a swap, none of the campaign's open ads has the old piece. In place of each, it has the ad with the new piece and the same other pieces and language. That's due no later, unless it's already assembled (src/swaps_claims.stet).
+- A swap changes nothing else, except that if the campaign already had the new ad open, it takes the earlier of the two dates. The marketer is told how many open ads had the old piece.
+- A swap is accepted just if all of these hold:
+  - It's by the campaign's owner, who is a marketer or an admin, and the server doesn't see that their screen is out of date.
+  - One of the campaign's open ads has the old piece.
+  - The new piece is another of that kind, and isn't retired.
+  - It doesn't raise the studio's open ads above 40,000.
+- Setting orders aside takes just as many open ads off the lists as the admin confirmed. Disabling an account changes no ad or order, and enabling it brings its orders back. "Bring their orders back" is refused just if it would raise the studio's open ads above 40,000. None of these touches another account's orders.
+
+**Proved of the artists' work:**
+- An artist can mark as assembled any ads that lack nothing and aren't marked yet, and just those are marked.
+- Reopening an ad, or saying where its video is, changes no other ad. It's refused if the ad has been assembled again since the screen showed it.
+- Any artist can tick or untick any video that a piece needs, and no other tick changes. A piece that's changed to wordless, or back, keeps its languages' ticks.
+- Undo only takes back an artist's own tick. After a tick and its Undo, whoever had started on the video still has it.
+- Nobody can start on a video while another artist has it. Starting on one, or handing it back, takes no other from its artist.
+- Starting, handing back and retiring change nothing about which ads are wanted or what they lack. Nor does adding or renaming a language.
 - Editing a piece or renaming a language saves what was typed, and doesn't bring back one that's retired. Ticking, undoing, starting and handing back leave a piece's details as they were.
 
-**Where the proofs stop.** They take Stet's word for the store and for who is signed in. They say nothing about a call that panics or runs out of memory. The rules for every mutation are about changes, so the rows that another release saved aren't proved to keep them, the one about names is only proved of a list that has no two alike already, and a person's limit of rows in which every order's ad exists. When two names are alike (src/naming.stet) and how a campaign's name is trimmed are only tested. Names go by their letters, so a Cyrillic "о" isn't a Latin "o".
+**Where the proofs stop:**
+- They take Stet's word for what's saved and for who is signed in, and say nothing about a request that panics or runs out of memory.
+- Noticing that a screen is out of date is only tested, and has a known gap. Canceling selected ads from a screen that hasn't heard of a swap is reported as done, and cancels none of the swapped orders ([REVIEWS.md](REVIEWS.md)).
+- They show that a change keeps the rules, and not that data from another release already does. The rule about names assumes that no two are alike to begin with, and a person's limit assumes that every order's ad exists.
+- Names go by their letters, so a Cyrillic "о" isn't a Latin "o". How a campaign's name is trimmed is only tested.
 
-**Checked at run time:**
-- The rules for every mutation are checked again before each change is saved, apart from the limits on open ads, which ordering, swapping and bringing orders back check for themselves. A swap only checks the studio's, since it can't raise its owner's count. The rules about an ad's parts, identical ads and names are also checked of all the rows, when a release first starts on what another saved. Of names, these checks only ignore case and the spaces at either end.
-- A campaign is saved just while it has an order, and nobody has two with one name. Those are checked at each change, and aren't proved.
-- Only an admin can set someone else's name. That's checked at each change, and isn't proved.
+**Checked as the server runs:**
+- The rules for every change are checked again before it's saved. The limits on open ads are instead checked by ordering, swapping and bringing orders back.
+- When a release first starts on another's data, it checks the whole of it against the rules about an ad's parts, identical ads and names. In these checks, two names are the same only if they differ in case or in the spaces at either end.
+- Three rules are checked at each change, and aren't proved. A campaign is kept just while it has an order, nobody has two with one name, and only an admin can set someone else's name.
 
 **Only tested:**
 - That a change, such as a swap, is saved whole and once, through lost replies, crashes and several people acting at once, and that a refused one saves nothing.
-- That no request panics, that the other valid requests are accepted, and that an order is refused if it's for over 500 ads, is due on a day that has passed or is edited or canceled from an old screen.
-- That every change to a campaign's orders gives it a new revision, which is how a move, a renaming, a swap or a canceling from an old screen is refused.
+- That no request panics, that the other valid requests are accepted, and that an order is refused if it's for over 500 ads or is due on a day that has passed.
 - The numbers that a marketer is told: how many more ads fit, how many they had already ordered, how many dates were brought forward and, at first, how many ads will leave with a campaign.
 - The order that campaigns are listed in, and each row's name, owner, number of videos and mark as finished.
 - That orders from before there were campaigns fall into them. test/old_data.py starts on data that such a release saved.
 - The number that an admin is first told will leave the lists, whose orders People shows as set aside, and that orders which are set aside leave an ad's list of marketers and campaigns.
-- The order form's preview and suggestions, which pieces the swap form offers, the orders listed on an ad's screen, the lists of pieces and languages, and the people, campaigns and places that are shown beside an ad or a video.
+- The order form's preview and suggestions, the orders listed on an ad's screen, the lists of pieces and languages, and the people, campaigns and places that are shown beside an ad or a video.
 - Accounts, roles and mail. That a visitor learns nothing, and that only admins see email addresses, is tested by comparing every reply in two studios that differ in a secret (src/access.tests). That also covers newcomers, for any export that's added later.
 - The built server as a whole. In test/large_studio.py, four people order 10,000 ads and then change things at once, campaigns are moved, renamed and canceled and have pieces swapped, one's orders are set aside and brought back, and its answers are compared with a slow model. In test/full_studio.py, people order up to each limit, alone and at once, pieces are swapped at the limits and over them, and the screens answer with 40,000 waiting ads and the longest names. In test/long_history.py, every query still answers beside 400,000 ads that are canceled or assembled, and a campaign of 50,000 is moved and renamed, has a piece swapped in its one open ad, and is canceled.
 
-Nothing about the page is proved. It fetches all the ads on a tab at once, which took under a second for 40,000. Far more than that on one tab is too much for a request. The limits on open ads don't cover the Assembled tab, a campaign's assembled ads or reopening. And a shared ad lists each marketer and campaign, so the first screen fails if about 35 people each have 10,000 open ads, with the longest names. Campaigns took 0.8 s for 40,000 campaigns. A campaign of 400,000 orders took about 2 s to move or cancel, and 4.5 s to list its ads. A swap of 10,000 ads in a full studio took 0.25 s. One change may write 64 MiB, so a campaign that's far larger would be refused. An order counts the open ads by reading every order that hasn't been canceled, which took 0.04 s for 40,000 and 0.24 s for 400,000, and other changes wait meanwhile. A request may use 512 MiB, and a full studio's ranking can need over half of that.
+**How large it can get:**
+- The page fetches all the ads on a tab at once, which took under a second for 40,000. The limits on open ads don't cover the Assembled tab, a campaign's assembled ads or reopening. With the longest names, a list of 140,000 is too much for a request.
+- A shared ad lists each marketer and campaign, so the first screen fails if about 35 people each have 10,000 open ads, with the longest names.
+- Campaigns took 0.8 s for 40,000 campaigns. A campaign of 400,000 orders took about 2 s to move or cancel, and 4.5 s to list its ads. A swap of 10,000 ads in a full studio took 0.25 s. One change may write 64 MiB, so a campaign that's far larger would be refused.
+- An order counts the open ads by reading every order that hasn't been canceled, which took 0.04 s for 40,000 and 0.24 s for 400,000. Other changes wait meanwhile.
+- A request may use 512 MiB, and a full studio's ranking can need over half of that.
 
 ## Finding your way
 - src/ is the server. Begin with state.stet for the data, rules.stet for how it may change, and access.stet for who may see it. A file whose name ends in _claims says what a module's claims mean. The tests are beside the code, and most start from the small studio in studio.tests.
