@@ -1,8 +1,5 @@
 # Notes
 
-## Open questions for the owner
-- Should an owner who has become an artist be able to swap a piece? They can still move, rename and cancel. For now they can't swap, since that orders other ads, and only marketers and admins place orders.
-
 ## Rules that must always hold
 
 ### Who may see and do what
