@@ -61,3 +61,90 @@ test "an invitation belongs to whoever sent its latest link" {
     expect accept(cy) and not accept(dee)
   })
 }
+
+// ## Against a plain list
+
+// Ann makes every change to the others, so she stays an admin.
+type Colleague = bea | cal
+type Guest = cy | dee | eve
+
+type Step =
+  | ann_invites(Guest, Role)
+  | invites(Colleague, Guest, Role)
+  | accepts(Guest)
+  | disable(Colleague)
+  | enable(Colleague)
+  | give(Colleague, Role)
+  | restart
+
+type Steps = List<Step> where it.size <= 12
+
+// `senders` has the invitations that should work, and `codes` has each guest's latest link.
+data Model {
+  senders: Map<Guest, Text> = Map(),
+  codes: Map<Guest, Text> = Map(),
+  joined: Set<Guest> = Set(),
+  disabled: Set<Colleague> = Set(),
+  demoted: Set<Colleague> = Set(),
+}
+
+fn Model.is_admin(self, who: Colleague) -> Bool { not @disabled.has(who) and not @demoted.has(who) }
+
+fn Model.invite(edit self, sender: Str, guest: Guest, role: Role) {
+  if @joined.has(guest) { return }
+  @codes[guest] = invite(signed_in(sender), guest.name, role)
+  @senders[guest] = sender
+}
+
+fn Model.accept(edit self, guest: Guest) {
+  code = @codes.swap_remove(guest) else return
+  should_work = @senders.swap_remove(guest) is not none
+  expect accept(code) == should_work
+  if should_work { @joined.add(guest) }
+}
+
+fn Model.take_step(edit self, ann: TestClient, step: Step) {
+  match step {
+    :ann_invites(guest, role) => @invite("admin", guest, role)
+    :invites(who, guest, role) => if @is_admin(who) { @invite(who.name, guest, role) }
+    :accepts(guest) => @accept(guest)
+    :disable(who) => {
+      ann.send(Server.people.set_disabled(id_of(ann, who.name), true))
+      @disabled.add(who)
+    }
+    :enable(who) => {
+      ann.send(Server.people.set_disabled(id_of(ann, who.name), false))
+      _ = @disabled.swap_remove(who)
+    }
+    :give(who, role) => {
+      ann.send(Server.people.set_role(id_of(ann, who.name), role))
+      if role is :admin { _ = @demoted.swap_remove(who) } else { @demoted.add(who) }
+    }
+    :restart => {
+      kill()
+      start([])
+    }
+  }
+
+  for who in Colleague.all {
+    if not @is_admin(who) { @senders.retain((_, sender) => sender != who.name) }
+  }
+}
+
+test "a link works just if its sender has been an admin ever since" (steps: Steps) {
+  set_time_limit(3m)
+  play(() => {
+    ann = signed_in("admin")
+    for who in Colleague.all { _ = invited(who.name, :admin) }
+    var model = Model {}
+    model.invite("bea", :cy, :admin)
+    model.invite("cal", :dee, :artist)
+    for step in steps {
+      model.take_step(ann, step)
+      expect still_invited(ann) == model.senders.keys().map(it => Text(it.name)).sorted()
+    }
+
+    for guest in Guest.all { model.accept(guest) }
+    for guest in model.joined { _ = signed_in(guest.name).send(Server.account.me()) }
+  })
+}
