@@ -17,6 +17,10 @@
 
 Anyone can create an account. They're a newcomer, and learn nothing about the studio's work, until an admin gives them a role.
 
+### Invitations
+- Once an admin is disabled or given another role, none of their invitations works. Each that hasn't been accepted is withdrawn, and enabling or promoting them brings none back. People who have accepted stay.
+- An invitation belongs to the admin who sent its latest link. One from before senders were saved counts as every admin's.
+
 ### Ads and orders
 - An ad is one opening, one gameplay scene, one closing card and one language, all from the studio's lists. What an ad is made of never changes.
 - Identical ads are one ad, however many people order it. It's listed once, counted once and assembled once.
@@ -86,6 +90,7 @@ Anyone can create an account. They're a newcomer, and learn nothing about the st
 - A due date is optional. A new one is refused once that day has passed in every time zone. An ad is due on the earliest date of its orders, and is late once that has passed where the reader is.
 - Videos with the same score are ranked by how many waiting ads need them, then by the earliest due date, and then by their most urgent ad's number.
 - An ad keeps its number for good. When its last order is canceled or set aside it leaves the lists, unless it's assembled, and a new order brings it back.
+- An admin who disables or demotes another is told the name and address of each person whose invitation that withdrew, until they dismiss it, and can invite them again. Someone who is invited as an admin has no invitations until they accept.
 - Before an admin sets orders aside, they're told how many open ads will leave the lists, and confirm it. If that number has changed by then, it's refused, and they can ask again.
 - Orders that are brought back are exactly as they were, even if their dates have passed, their pieces are retired or their owner is over 10,000.
 - An assembled ad stays assembled, even if a piece is later unticked, until an artist reopens it. Reopening forgets where its video was.

@@ -4,7 +4,7 @@ A web app for a game studio that cuts its ads from shared pieces. Marketers orde
 
     ADMIN_EMAIL=you@example.com ADMIN_PASSWORD=a-long-password stet run --watch
 
-Open http://127.0.0.1:8081 and sign in as that admin, who can do both jobs. Add some languages and pieces, and order an ad. Under People, invite marketers and artists, or give a role to those who have created an account. `stet run` prints the mail that it would send, and needs Node 22.15 or later. Admins can demote or disable each other. When someone leaves, an admin can disable them and then set their orders aside, so that those stop counting until they're brought back.
+Open http://127.0.0.1:8081 and sign in as that admin, who can do both jobs. Add some languages and pieces, and order an ad. Under People, invite marketers and artists, or give a role to those who have created an account. `stet run` prints the mail that it would send, and needs Node 22.15 or later. Admins can demote or disable each other, which withdraws the invitations that the other had sent. When someone leaves, an admin can disable them and then set their orders aside, so that those stop counting until they're brought back.
 
 Renaming or redoing a piece leaves its ads assembled. So add a new version as a new piece, and retire the old one. A marketer can then use "Swap a piece", on their campaign's screen, to give all of its open ads the new one.
 
@@ -73,7 +73,7 @@ A *video* is one piece in one language, or a wordless piece's only one. An ad is
 **Checked as the server runs:**
 - The rules for every change are checked again before it's saved. The limits on open ads are instead checked by ordering, swapping and bringing orders back.
 - When a release first starts on another's data, it checks the whole of it against the rules about an ad's parts, identical ads and names. In these checks, two names are the same only if they differ in case or in the spaces at either end.
-- Three rules are checked at each change, and aren't proved. A campaign is kept just while it has an order, nobody has two with one name, and only an admin can set someone else's name.
+- Four rules are checked at each change, and aren't proved. A campaign is kept just while it has an order, nobody has two with one name, only an admin can set someone else's name, and an invitation that has a sender lasts only while they're an admin.
 
 **Only tested:**
 - That a change, such as a swap, is saved whole and once, through lost replies, crashes and several people acting at once, and that a refused one saves nothing.
@@ -83,6 +83,7 @@ A *video* is one piece in one language, or a wordless piece's only one. An ad is
 - That orders from before there were campaigns fall into them. test/old_data.py starts on data that such a release saved.
 - The number that an admin is first told will leave the lists, whose orders People shows as set aside, and that orders which are set aside leave an ad's list of marketers and campaigns.
 - The order form's preview and suggestions, the orders listed on an ad's screen, the lists of pieces and languages, and the people, campaigns and places that are shown beside an ad or a video.
+- That a link works just if its sender has been an admin ever since, which src/invitations.tests tries on drawn histories, and what the admin is told was withdrawn. test/old_invitations.py starts on data from before senders were saved.
 - Accounts, roles and mail. That a visitor learns nothing, and that only admins see email addresses, is tested by comparing every reply in two studios that differ in a secret (src/access.tests). That also covers newcomers, for any export that's added later.
 - The built server as a whole. In test/large_studio.py, four people order 10,000 ads and then change things at once, campaigns are moved, renamed and canceled and have pieces swapped, one's orders are set aside and brought back, and its answers are compared with a slow model. In test/full_studio.py, people order up to each limit, alone and at once, pieces are swapped at the limits and over them, and the screens answer with 40,000 waiting ads and the longest names. In test/long_history.py, every query still answers beside 400,000 ads that are canceled or assembled, and a campaign of 50,000 is moved and renamed, has a piece swapped in its one open ad, and is canceled.
 
@@ -104,6 +105,8 @@ The page uses Stet's look, data table, tabs, dialogs, menus, combobox, toasts, t
 Stet's pages are experimental.
 
 Take a backup before you first deploy a release that has campaigns. It upgrades the saved orders as it starts, and an earlier release can then only start from that backup.
+
+Earlier releases didn't save who sent an invitation. If an admin was disabled or demoted in the week before you upgrade, look through those that People still lists.
 
 For a hosting service, run `stet release --verify --target x86_64-linux-gnu` and then `stet deploy docker`, which adds a Dockerfile and out/backup. Ship everything in out/, and give it these settings. `stet doc DEPLOY BACKUPS` has the rest.
 - HOST=0.0.0.0 serves other machines, and PORT is 8080 by default. HOSTS lists the names that people call it by, separated by commas, such as notes.example.com or a router's nas.lan or nas.fritz.box. The server refuses any other, apart from an address or a local name such as localhost.

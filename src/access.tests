@@ -86,7 +86,7 @@ fn set_up_users(name: Str) -> Customer {
   (artist, _) = invited("artist-{name}", :artist)
   (marketer, _) = invited("marketer-{name}", :marketer)
   (leaver, leaver_id) = invited("left-{name}", :admin)
-  admin.send(Server.people.set_disabled(leaver_id, true))
+  _ = admin.send(Server.people.set_disabled(leaver_id, true))
   admin.send(Server.people.set_aside(Seen.of(admin.send(Server.people.departure(leaver_id)))))
   admin.send(Server.people.bring_back(leaver_id))
   admin.send(Server.people.invite("Unwanted", "unwanted-{name}@example.com", :artist))

@@ -101,7 +101,7 @@ test "nobody but its owner can change a campaign, and she still can as an artist
     }
 
     expect all_orders(studio) == orders
-    admin.send(Server.people.set_role(id_of(admin, "mia"), :artist))
+    _ = admin.send(Server.people.set_role(id_of(admin, "mia"), :artist))
     studio.mia.send(change)
   })
 }
@@ -343,12 +343,12 @@ test "a finished campaign is hidden, and a leaver's come back as they were" with
 
     (title, max_id) = (each("spring", "No campaign"), id_of(admin, "max"))
     (sheet, tab) = (sheet_of(studio, title), studio.open_campaign(studio.ada, title))
-    admin.send(Server.people.set_disabled(max_id, true))
+    _ = admin.send(Server.people.set_disabled(max_id, true))
     admin.send(Server.people.set_aside(Seen.of(admin.send(Server.people.departure(max_id)))))
     tab.reload()
     expect tab.is_visible("There's no such campaign.") and campaign_rows(studio.ada).is_empty()
 
-    admin.send(Server.people.set_disabled(max_id, false))
+    _ = admin.send(Server.people.set_disabled(max_id, false))
     expect campaign_rows(studio.ada) == maxes and sheet_of(studio, title) == sheet
   })
 }

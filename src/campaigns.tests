@@ -87,7 +87,7 @@ test "the campaigns of someone whose orders are set aside can't be listed or ope
     (studio, admin) = (spring_and_launch(), signed_in("admin"))
     (rows, max_id) = (campaign_rows(studio.ada), id_of(admin, "max"))
     id = studio.campaign("spring").id
-    admin.send(Server.people.set_disabled(max_id, true))
+    _ = admin.send(Server.people.set_disabled(max_id, true))
     expect campaign_rows(studio.ada) == rows
     admin.send(Server.people.set_aside(Seen.of(admin.send(Server.people.departure(max_id)))))
     expect campaign_rows(admin, with_finished: each(true, false)) == rows[..2]

@@ -1,11 +1,17 @@
 // What becomes of an admin's invitations once they're disabled or given another role.
+import tasks
 import test_tabs { css }
-import server/scenarios { anonymous, checkpoint, kill, start, TestClient }
+import server/members
+import server/password_reset
+import server/rules
+import server/saved_state
+import server/scenarios { anonymous, checkpoint, kill, start, TestClient, wait }
 import ./account { mailed_code, signed_in }
-import ./main { play }
+import ./main { play, scene_settings }
 import ./people { id_of, invited }
 import ./reset
 import ./roles { Role }
+import ./state { database }
 
 with scenarios
 
@@ -19,7 +25,7 @@ fn invite(admin: TestClient, name: Str, role: Role = :artist) -> Text {
 // Returns whether the link set a password.
 fn accept(code: Str) -> Bool {
   reply = anonymous().post_call(Server.reset.set_password(code, "a-password"))
-  expect reply.status() == 200 or reply.contains("bad_code")
+  expect reply.status() == 200 or reply.contains("bad-link")
   reply.status() == 200
 }
 
@@ -57,8 +63,85 @@ test "an invitation belongs to whoever sent its latest link" {
     (ann, (bea, bea_id)) = (signed_in("admin"), invited("bea", :admin))
     (_, _) = (invite(bea, "cy"), invite(ann, "dee"))
     (cy, dee) = (invite(ann, "cy"), invite(bea, "dee"))
-    ann.send(Server.people.set_disabled(bea_id, true))
+    _ = ann.send(Server.people.set_disabled(bea_id, true))
     expect accept(cy) and not accept(dee)
+  })
+}
+
+test "the admin is told whose invitations were withdrawn, even if the reply is lost"
+    with test_tabs {
+  play(() => {
+    (ann, (bea, _)) = (signed_in("admin"), invited("bea", :admin))
+    _ = invite(bea, "cy")
+    _ = ann.send(Server.people.set_disabled(id_of(ann, "cy"), each(false, true)))
+    office = ann.open_tab("/people")
+    office.set_network(:lost_reply(1), only: "people/set_disabled")
+    office.click("Change bea@example.com")
+    office.click("Disable")
+    wait(1m)
+    expect office.is_visible(
+      "Withdrew 1 invitation of bea's: cy (cy@example.com). You can invite them again."
+    )
+  })
+}
+
+test "an admin who tries to disable or demote herself keeps her invitations" {
+  play(() => {
+    (bea, bea_id) = invited("bea", :admin)
+    cy = invite(bea, "cy")
+    expect bea.send(Server.people.set_disabled(bea_id, true)) fails e and e.kind is :forbidden
+    expect bea.send(Server.people.set_role(bea_id, :artist)) fails e and e.kind is :forbidden
+    expect accept(cy)
+  })
+}
+
+test "an invitation that's sent or accepted as its sender is disabled isn't left waiting" {
+  play(() => {
+    (ann, (bea, bea_id)) = (signed_in("admin"), invited("bea", :admin))
+    cy = invite(bea, "cy")
+    leaving =
+      each(Server.people.set_disabled(bea_id, true), Server.people.set_role(bea_id, :artist))
+    simulate(only: [], () => {
+      replies = tasks.map_index(3, i => match i {
+        0 => anonymous().post_call(Server.reset.set_password(cy, "a-password"))
+        1 => bea.post_call(Server.people.invite("bea2", "bea2@example.com", :admin))
+        else => ann.post_call(leaving)
+      })
+
+      (has_joined, was_sent) = (replies[0].status() == 200, replies[1].status() == 200)
+      expect replies.all(it => it.status() < 500) and still_invited(ann).is_empty()
+      expect replies[2].contains("cy@") != has_joined and replies[2].contains("bea2@") == was_sent
+      expect ann.send(Server.people.list()).any(it => it.name == "cy") == has_joined
+    })
+  })
+}
+
+// Earlier releases saved no sender.
+fn save_old_invitation() {
+  with saved_state.Store = database.open(state.store_options) {
+    database.change(rules.no_caller(), (_, tx) => {
+      _ = password_reset.invite(edit tx, "fay@example.com", members.allowed_by_app(), database)
+    })
+
+    database.close()
+  }
+}
+
+fn main_with_old_invitation() -> u8 {
+  save_old_invitation() catch e { panic("{e}") }
+  main.main()
+}
+
+test "an invitation from before senders were kept counts as every admin's, and nobody else's" {
+  scenarios.run(main_with_old_invitation, autostart: false, settings: scene_settings(), () => {
+    since = checkpoint()
+    start([])
+    (ann, fay) = (signed_in("admin"), mailed_code("fay", since))
+    (_, _, _) = (invited("bea", :admin), invited("mia", :marketer), invite(ann, "guy", :admin))
+    (name, is_hers) = each(("bea", true), ("mia", false), ("guy", false))
+    id = id_of(ann, name)
+    told = ann.send(each(Server.people.set_disabled(id, true), Server.people.set_role(id, :artist)))
+    expect told.any(it => it.email == "fay@example.com") == is_hers and accept(fay) != is_hers
   })
 }
 
@@ -109,15 +192,15 @@ fn Model.take_step(edit self, ann: TestClient, step: Step) {
     :invites(who, guest, role) => if @is_admin(who) { @invite(who.name, guest, role) }
     :accepts(guest) => @accept(guest)
     :disable(who) => {
-      ann.send(Server.people.set_disabled(id_of(ann, who.name), true))
+      _ = ann.send(Server.people.set_disabled(id_of(ann, who.name), true))
       @disabled.add(who)
     }
     :enable(who) => {
-      ann.send(Server.people.set_disabled(id_of(ann, who.name), false))
+      _ = ann.send(Server.people.set_disabled(id_of(ann, who.name), false))
       _ = @disabled.swap_remove(who)
     }
     :give(who, role) => {
-      ann.send(Server.people.set_role(id_of(ann, who.name), role))
+      _ = ann.send(Server.people.set_role(id_of(ann, who.name), role))
       if role is :admin { _ = @demoted.swap_remove(who) } else { @demoted.add(who) }
     }
     :restart => {

@@ -26,7 +26,7 @@ fn after_mia_left() -> (Studio, TestClient, Text) {
   studio.order(studio.max, hook, terms_of("Summer", "2030-06-01"))
   studio.order(studio.mia, chase)
   mia_id = id_of(admin, "mia")
-  admin.send(Server.people.set_disabled(mia_id, true))
+  _ = admin.send(Server.people.set_disabled(mia_id, true))
   (studio, admin, mia_id)
 }
 
@@ -81,13 +81,11 @@ test "orders stay set aside through a restart, and come back exactly as they wer
     expect listed(studio, :open) == without_mias and set_aside_names(admin) == ["mia"]
 
     is_enabled = each(true, false)
-    admin.send(
-      if is_enabled {
-        Server.people.set_disabled(mia_id, false)
-      } else {
-        Server.people.bring_back(mia_id)
-      }
-    )
+    if is_enabled {
+      _ = admin.send(Server.people.set_disabled(mia_id, false))
+    } else {
+      admin.send(Server.people.bring_back(mia_id))
+    }
 
     expect listed(studio, :waiting) == with_mias and set_aside_names(admin).is_empty()
     expect [1, 2].map(number => studio.ada.send(Server.ads.sheet(number))) == sheets
@@ -139,9 +137,13 @@ test "nothing is set aside if more or fewer ads would leave than the admin was t
 test "if one admin enables an account as another sets its orders aside, they end up counting" {
   play(() => {
     (studio, admin, mia_id) = after_mia_left()
-    changes = [setting_aside(mia_id, 1), Server.people.set_disabled(mia_id, false)]
     simulate(only: [], () => {
-      _ = tasks.map_index(2, i => admin.post_call(changes[i]))
+      _ = tasks.map_index(2, i => if i == 0 {
+        admin.post_call(setting_aside(mia_id, 1))
+      } else {
+        admin.post_call(Server.people.set_disabled(mia_id, false))
+      })
+
       expect listed(studio, :open) == with_mias
     })
   })

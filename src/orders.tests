@@ -208,7 +208,7 @@ test "someone who is no longer a marketer can cancel their orders, but not add t
   play(() => {
     (studio, (meg, meg_id)) = (open_studio(), invited("meg", :marketer))
     studio.order(meg, "Dragon Boss Install German")
-    signed_in("admin").send(Server.people.set_role(meg_id, :artist))
+    _ = signed_in("admin").send(Server.people.set_role(meg_id, :artist))
     expect meg.send(studio.ordering("Dragon Boss Install English")) fails e and e.kind is :forbidden
     meg.send(canceling(meg, 1))
     expect studio.marketers(1) == ""

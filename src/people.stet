@@ -69,20 +69,64 @@ Invitation is backend.Change {
     member = password_reset.invite(edit tx, @email, members.as_staff(staff), database)
     members.set_role(edit tx, member.id, @role.rank(), members.as_staff(staff), database)
     db.names.put(member.id, @name)
+    db.senders.put(member.id, staff.id)
   }
 }
 
-// Removes someone who hasn't accepted, which ends their link and frees their address.
 export mutation withdraw(staff: Staff, edit db: State, edit tx: Tx, id: Text) {
   claim if succeeds { db.open_count() <= max(40_000, (old db).open_count()) }
 
-  members.withdraw_invitation(edit tx, id, members.as_staff(staff), database)
-  db.names.remove(id)
+  remove_guest(staff, edit db, edit tx, id)
   bring_back(staff, edit db, id)  // They have no orders, so this only removes their row.
 }
 
-export mutation set_role(staff: Staff, edit _db: State, edit tx: Tx, id: Text, role: Role) {
+// Removes someone who hasn't accepted, which ends their link and frees their address.
+fn remove_guest(staff: Staff, edit db: State, edit tx: Tx, id: Str) {
+  claim db.differs_only_in_people(old db)
+
+  members.withdraw_invitation(edit tx, id, members.as_staff(staff), database)
+  db.names.remove(id)
+  db.senders.remove(id)
+}
+
+// Someone whose invitation has been withdrawn.
+pub data Guest { name: Text, email: Text }
+
+// Call this before an admin is disabled or given another role, or they could come back through an
+// address that they had invited. An invitation with no sender counts as every admin's.
+fn withdraw_invitations_of(staff: Staff, edit db: State, edit tx: Tx, id: Str) -> List<Guest> {
+  claim db.differs_only_in_people(old db)
+
+  sender = tx.members.get(id) else return []
+  if roles.with_rank(sender.role) is not :admin or sender.invited { return [] }
+  var guests = List<Guest>()
+  for member in tx.members.list().items {
+    if not member.invited or (db.senders.get(member.id) else id) != id { continue }
+    guests.push(Guest { name: account.name_of(db, member.id), email: member.name })
+    remove_guest(staff, edit db, edit tx, member.id)
+  }
+
+  guests
+}
+
+// Returns those whose invitations this has withdrawn, as `set_disabled` does.
+export mutation set_role(
+  staff: Staff,
+  edit db: State,
+  edit tx: Tx,
+  id: Text,
+  role: Role,
+) -> List<Guest> {
+  claim db.differs_only_in_people(old db)
+
+  guests: List<Guest> = if role is :admin {
+    []
+  } else {
+    withdraw_invitations_of(staff, edit db, edit tx, id)
+  }
+
   members.set_role(edit tx, id, role.rank(), members.as_staff(staff), database)
+  guests
 }
 
 // For someone who has left. They're signed out and can't sign in, and their orders go on
@@ -93,17 +137,20 @@ export mutation set_disabled(
   edit tx: Tx,
   id: Text,
   is_disabled: Bool,
-) {
-  claim if is_disabled { identical(db, old db) }
+) -> List<Guest> {
+  claim if is_disabled { db.differs_only_in_people(old db) }
   claim if succeeds and not is_disabled { not db.is_set_aside(id) }
   claim db.differs_only_in_setting_aside(old db, id)
   claim if succeeds { keeps_studio_limit(old db, db) }
 
   if is_disabled {
+    guests = withdraw_invitations_of(staff, edit db, edit tx, id)
     members.disable(edit tx, id, members.as_staff(staff), database)
+    guests
   } else {
     members.enable(edit tx, id, members.as_staff(staff), database)
     bring_back(staff, edit db, id)
+    []
   }
 }
 

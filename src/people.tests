@@ -62,7 +62,7 @@ test "a newcomer waits, and is let in as soon as they have a role" with scenario
     join_by_form(tab, "ann")
     expect tab.is_visible("You're almost in")
     admin = signed_in("admin")
-    admin.send(Server.people.set_role(id_of(admin, "ann"), :artist))
+    _ = admin.send(Server.people.set_role(id_of(admin, "ann"), :artist))
     expect becomes_true(30s, () => tab.is_visible("There are no open orders."))
   })
 }
@@ -70,7 +70,7 @@ test "a newcomer waits, and is let in as soon as they have a role" with scenario
 test "an admin can disable another, even the first, but not themselves" with scenarios {
   play(() => {
     ((ann, ann_id), first) = (invited("ann", :admin), signed_in("admin"))
-    ann.send(Server.people.set_disabled(id_of(ann, "admin"), true))
+    _ = ann.send(Server.people.set_disabled(id_of(ann, "admin"), true))
     expect first.send(Server.people.list()) fails e and e.kind is :signed_out
     expect ann.send(Server.people.set_disabled(ann_id, true)) fails e and e.kind is :forbidden
   })

@@ -192,6 +192,11 @@ pub spec fn State.sets_same_aside(self, other: State) -> Bool {
   identical(@set_aside, other.set_aside)
 }
 
+// Apart from people's names, and who invited them.
+pub spec fn State.differs_only_in_people(self, other: State) -> Bool {
+  @has_same_lists(other) and @has_same_ads(other) and @has_same_orders(other)
+}
+
 // Apart from whether that person's orders are set aside.
 pub spec fn State.differs_only_in_setting_aside(self, other: State, user_id: Str) -> Bool {
   @has_same_lists(other)

@@ -30,11 +30,20 @@ pub State is saved_state.Stored {
   // Each `proved require` has `stet prove` show that no mutation can break the rule above it.
   fn rules(before: State, after: State, edit tx: saved_state.Tx) {
     // A new table won't compile until it's listed here.
-    State { names, languages: _, pieces: _, ads: _, campaigns, orders, set_aside } = after
+    State { names, senders, languages: _, pieces: _, ads: _, campaigns, orders, set_aside } = after
     role = roles.with_rank(tx.role)
 
     only_own_name = names.all_changes(before.names, (member_id, _, _) => member_id == tx.user_id)
     tx.guard_rule("only an admin can set someone else's name", only_own_name or role is :admin)
+
+    // Only an admin's change can disable someone or give them a role.
+    senders_are_right = if role is :admin {
+      after.has_admins_as_senders(tx.members)
+    } else {
+      senders.all_changes(before.senders, (_, _, _) => false)
+    }
+
+    tx.guard_rule("an invitation lasts only while its sender is an admin", senders_are_right)
 
     only_own_orders = orders.all_changes(before.orders, (id, _, _) => id.1 == tx.user_id)
     kept_own_orders =
@@ -128,6 +137,13 @@ pub State is saved_state.Stored {
     checks.guard_rule("no two languages have one name", language_names_differ(before, after))
     checks.guard_rule("no two pieces of one kind have one name", piece_names_differ(before, after))
   }
+}
+
+fn State.has_admins_as_senders(self, accounts: members.Members) -> Bool {
+  @senders.all().to_list().all(((guest_id, sender_id)) => {
+    if accounts.get(guest_id)?.invited == false { return true }
+    accounts.get(sender_id) is some(it) and it.role == Role.admin.rank() and not it.disabled
+  })
 }
 
 fn campaigns_with_changed_orders(before: State, after: State) -> Set<CampaignKey> {

@@ -48,6 +48,16 @@ test "only an admin can set someone else's name" {
   expect is_allowed("bo", :admin, db => db.names.put("ann", "Ann"))
 }
 
+// The sample has no accounts at all, so invitations.tests has the change that's allowed.
+test "an invitation lasts only while its sender is an admin" {
+  expect not is_allowed("bea", each(Role.artist, Role.admin), db => db.senders.put("cy", "bea"))
+  var before = sample_state()
+  before.senders.put("cy", "bea")
+  expect not is_allowed_from(before, "ann", :admin, _ => {})
+  expect not is_allowed_from(before, "cy", :artist, db => db.senders.remove("cy"))
+  expect is_allowed_from(before, "ann", :admin, db => db.senders.remove("cy"))
+}
+
 test "only artists change a language, and nobody deletes one" {
   (id, dutch) = (each("en", "nl"), Language { name: "Dutch" })
   expect is_allowed("ada", :artist, db => db.languages.put(id, dutch))

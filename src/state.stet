@@ -113,6 +113,10 @@ pub OrderIndexes is store.Indexes<(Int, Text), Orders> {
 pub type State {
   // By user id. Show these to others, and not email addresses.
   pub names: store.Table<Text, UserName> = store.Table(),
+
+  // The id of the admin who sent each invitation's latest link, by its guest's id. An invitation
+  // from before these were kept has none.
+  pub senders: store.Table<Text, Text> = store.Table(),
   languages: store.Table<Text, Language> = store.Table(),                // by id
   pieces: store.Table<Text, Piece> = store.Table(),                      // by id
   ads: store.Table<Int, Ad, store.InMemory, AdIndexes> = store.Table(),  // by number, from 1

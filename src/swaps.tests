@@ -96,13 +96,13 @@ test "only a campaign's owner can swap a piece in it, and only while she may ord
   play(() => {
     (studio, admin) = (spring_with_badge(), signed_in("admin"))
     (swap, mia_id) = (swapping(studio, "Spring", "Chase", "Hook"), id_of(admin, "mia"))
-    admin.send(Server.people.set_role(mia_id, :artist))
+    _ = admin.send(Server.people.set_role(mia_id, :artist))
     for person in [copy studio.max, copy studio.ada, copy admin, joined("nia"), copy studio.mia] {
       expect person.send(swap) fails e and e.kind is :forbidden
     }
 
     expect ad_rows(studio, "Spring") == ads_with_badge
-    admin.send(Server.people.set_role(mia_id, each(:marketer, :admin)))
+    _ = admin.send(Server.people.set_role(mia_id, each(:marketer, :admin)))
     expect studio.mia.send(swap) == 1
   })
 }
@@ -290,7 +290,7 @@ test "the form offers only what can be swapped, and every screen follows a swap"
 test "the swap is only offered to a campaign's owner, while she may order ads" with test_tabs {
   play(() => {
     (studio, admin) = (spring_with_badge(), signed_in("admin"))
-    admin.send(Server.people.set_role(id_of(admin, "mia"), :artist))
+    _ = admin.send(Server.people.set_role(id_of(admin, "mia"), :artist))
     person = each(copy studio.max, copy studio.ada, copy admin, copy studio.mia)
     tab = studio.open_campaign(person, "Spring")
     expect tab.texts(css("h1")) == ["Spring"] and not tab.is_visible("Swap a piece")

@@ -5,7 +5,8 @@ import icons { Icon }
 import extra/data_table { DataTable }
 import widgets/dialog
 import widgets/menus
-import ../../src/people { Person }
+import widgets/toasts
+import ../../src/people { Guest, Person }
 import ../../src/roles { Role }
 import ./layout { Field, Shell }
 
@@ -70,11 +71,11 @@ view PersonMenu(person: Person) {
   <menus.Menu class="ghost icon" aria-label="Change {person.email}">
     view label() { <Icon name={icons.ellipsis}/> }
     for role in Role.all.filter(it => it != person.role) key role {
-      <menus.MenuItem on.click={await Server.people.set_role(person.id, role)}>
+      <menus.MenuItem on.click={tell_of_withdrawn(person, await Server.people.set_role(person.id, role))}>
         "Make {role.name}"
       </menus.MenuItem>
     }
-    <menus.MenuItem on.click={await Server.people.set_disabled(person.id, not person.is_disabled)}>
+    <menus.MenuItem on.click={tell_of_withdrawn(person, await Server.people.set_disabled(person.id, not person.is_disabled))}>
       if person.is_disabled { "Enable" } else { "Disable" }
     </menus.MenuItem>
     if person.has_orders_set_aside {
@@ -92,6 +93,18 @@ view PersonMenu(person: Person) {
       </menus.MenuItem>
     }
   </menus.Menu>
+}
+
+// This stays until it's dismissed, since People no longer has their addresses.
+fn tell_of_withdrawn(sender: Person, guests: [Guest]) {
+  if guests.is_empty() { return }
+  counted = guests.size.with_noun("invitation", "invitations")
+  listed = guests.map(it => "{it.name} ({it.email})").join(", ")
+  toasts.show(
+    "Withdrew {counted} of {sender.name}'s: {listed}. You can invite them again.",
+    kind: :warning,
+    duration: 0s,
+  )
 }
 
 fn set_orders_aside(person: Person) {
