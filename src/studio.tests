@@ -69,6 +69,20 @@ pub fn open_studio_with_spares() -> Studio {
   studio
 }
 
+// Its languages are English and German. The openings are Hook and Chase, the scenes Boss and Race,
+// and the closing cards Logo and Badge. All are wordless, and all but Race are made.
+pub fn open_wordless_studio() -> Studio {
+  var studio = hire()
+  for name in ["English", "German"] { studio.add_language(name) }
+  for kind in Kind.all {
+    for name in ["Hook Chase", "Boss Race", "Logo Badge"][Int(kind)].split(' ') {
+      studio.add_piece(kind, Details { name, is_wordless: true }, is_planned: name == "Race")
+    }
+  }
+
+  studio
+}
+
 fn hire() -> Studio {
   Studio {
     ada: invited("ada", :artist).0,

@@ -18,11 +18,11 @@ import ./studio { open_studio_with_spares, Studio }
 
 with scenarios
 
-fn swapping(studio: Studio, title: Str, old_name: Str, new_name: Str) -> ExportCall<Int> {
+pub fn swapping(studio: Studio, title: Str, old_name: Str, new_name: Str) -> ExportCall<Int> {
   Server.swaps.swap(seen_now(studio, title), studio.id(old_name), studio.id(new_name))
 }
 
-fn ad_rows(studio: Studio, title: Str) -> List<Text> {
+pub fn ad_rows(studio: Studio, title: Str) -> List<Text> {
   campaign = studio.campaign(title)
   studio.ada.send(Server.campaigns.ads(campaign.owner_id, campaign.id)).map(ad => {
     parts = "{ad.opening.name} {ad.scene.name} {ad.closing.name} {ad.language}"
