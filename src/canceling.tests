@@ -1,11 +1,13 @@
 // Canceling selected orders that have changed since they were chosen.
+import calls { Seen }
 import test_tabs { BrowserTab, css }
 import server/scenarios { becomes_true, wait }
 import ./campaigns { campaign_rows }
 import ./main { play }
-import ./orders { terms_of }
+import ./orders { listed_orders, OwnOrders, terms_of }
 import ./studio { canceling, open_wordless_studio, Studio }
 import ./swaps { ad_rows, swapping }
+import ./ads
 
 with scenarios
 
@@ -98,4 +100,96 @@ test "a cancel that's saved is reported as done, even if its reply is lost" with
     done = if screen is :ad { "Canceled 1 order." } else { "Canceled 4 orders." }
     expect becomes_true(1m, () => tab.is_visible(done)) and not tab.is_visible(refusal)
   })
+}
+
+// ## Against a plain list
+
+type Season = spring | summer
+
+// Each stands for the English ad that has this opening, with Boss and Logo.
+table Opening | piece: Str | number: Int | other: Str {
+  hook        | "Hook"     | 1           | "Chase"
+  chase       | "Chase"    | 2           | "Hook"
+}
+
+type Step = order(Season, Opening) | cancel(Season, Opening) | swap_out(Season, Opening)
+type Steps = List<Step> where it.size <= 6
+
+// Mia's orders. Each that's placed or swapped gets a serial that no other has had.
+data Model { serials: Map<(Season, Opening), Int> = Map(), count: Int = 0 }
+
+fn Model.add(edit self, season: Season, opening: Opening) {
+  @count += 1
+  _ = @serials.get_or_insert((season, opening), @count)
+}
+
+fn Model.take_step(edit self, studio: Studio, step: Step) {
+  match step {
+    :order(season, opening) => {
+      studio.order(studio.mia, "{opening.piece} Boss Logo English", terms_of(season.name, ""))
+      @add(season, opening)
+    }
+    :cancel(season, opening) => if @serials.swap_remove((season, opening)) is not none {
+      studio.mia.send(choosing(studio, [opening], season))
+    }
+    :swap_out(season, opening) => if @serials.swap_remove((season, opening)) is not none {
+      _ = studio.mia.send(swapping(studio, season.name, opening.piece, opening.other))
+      @add(season, if opening is :hook { :chase } else { :hook })
+    }
+  }
+}
+
+fn choosing(studio: Studio, openings: [Opening], only: Season?) -> calls.ExportCall<()> {
+  shown = openings.map(it => OwnOrders {
+    number: it.number,
+    orders: studio.mia.send(Server.ads.sheet(it.number)).ad.own_orders,
+  })
+
+  Server.orders.cancel(Seen.of(shown), only.map(season => studio.campaign(season.name).id))
+}
+
+fn check_cancel_after(steps: [Step], chosen: [Opening], only: Season?) {
+  studio = open_wordless_studio()
+  var model = Model {}
+  for season in Season.all {
+    for opening in Opening.all { model.take_step(studio, :order(season, opening)) }
+  }
+
+  (shown, cancel) = (copy model.serials, choosing(studio, chosen, only))
+  for step in steps { model.take_step(studio, step) }
+
+  var is_current = true
+  for (season, opening), serial in shown {
+    if not chosen.has(opening) { continue }
+    now = model.serials.get((season, opening))
+    if now != serial and (now is not none or (only else season) == season) { is_current = false }
+  }
+
+  expect studio.mia.post_call(cancel).status() == if is_current { 200 } else { 400 }
+  if is_current {
+    model.serials.retain((key, _) => not chosen.has(key.1) or (only else key.0) != key.0)
+  }
+
+  for opening in Opening.all {
+    expect listed_orders(studio, opening.number).map(it => Text(it.1.campaign)).sorted()
+      == Season.all.filter(it => model.serials.has((it, opening))).map(it => Text(it.name))
+  }
+}
+
+test "a cancel removes the very orders that were chosen, or nothing" (
+  steps: Steps,
+  is_both: Bool,
+  only: Season?,
+) {
+  set_time_limit(3m)
+  play(() => check_cancel_after(steps, Opening.all[..if is_both { 2 } else { 1 }], only))
+}
+
+test "a cancel is refused even if an order just like the chosen one has taken its place" {
+  steps = each<List<Step>>(
+    [:cancel(:spring, :hook), :order(:spring, :hook)],
+    [:swap_out(:spring, :hook), :swap_out(:spring, :chase)],
+    [:cancel(:spring, :hook), :swap_out(:spring, :chase)],
+  )
+  play(() => check_cancel_after(steps, [:hook], each(some(Season.spring), none)))
 }

@@ -217,11 +217,13 @@ export mutation cancel(
 
   claim db.differs_only_in_orders(old db)
 
-  // It isn't refused if their screen was up to date.
-  claim if roles.with_rank(user.role) != :newcomer
-      and every shown in seen.value { shows_all_orders(old db, user.id, shown) } {
-    succeeds
-  }
+  // It's accepted just if each order that they chose is still there for it to remove, and their
+  // screen knew of all their orders for these ads.
+  claim succeeds
+    == (roles.with_rank(user.role) != :newcomer and every shown in seen.value {
+      has_chosen_orders(old db, user.id, shown, campaign_id)
+        and shows_all_orders(old db, user.id, shown)
+    })
 
   viewer = as_viewer(user)
   seen.check_unchanged(seen.value.map(shown => {

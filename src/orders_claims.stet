@@ -77,6 +77,18 @@ spec fn shows_all_orders(db: State, user_id: Str, shown: OwnOrders) -> Bool {
   }
 }
 
+// They chose that campaign's order, or with none, every one that was shown.
+spec fn has_chosen_orders(db: State, user_id: Str, shown: OwnOrders, campaign_id: Text?) -> Bool {
+  if campaign_id is some(id) {
+    return db.saved_order(shown.number, CampaignKey { owner: user_id, id }) is not none
+  }
+
+  every own in shown.orders {
+    db.saved_order(shown.number, CampaignKey { owner: user_id, id: own.campaign_id }) is some(order)
+      and order.due == own.due
+  }
+}
+
 spec fn keeps_every_campaign(before: State, after: State) -> Bool {
   every key: CampaignKey {
     before.saved_campaign(key) is none or after.saved_campaign(key) == before.saved_campaign(key)
