@@ -25,6 +25,7 @@ Anyone can create an account. They're a newcomer, and learn nothing about the st
 - An ad is one opening, one gameplay scene, one closing card and one language, all from the studio's lists. What an ad is made of never changes.
 - Identical ads are one ad, however many people order it. It's listed once, counted once and assembled once.
 - Nobody can place, change or cancel someone else's order.
+- A cancel that's reported as done has removed every order that was chosen. It's refused, and changes nothing, if any of them has since been swapped or canceled, even if it was then swapped back or ordered again.
 - An ad stays wanted for as long as anyone has an order for it that isn't set aside.
 - Once an order is accepted, none of its ads is due later than the day that it asked for.
 

@@ -42,7 +42,7 @@ A *video* is one piece in one language, or a wordless piece's only one. An ad is
 **Proved of ordering and campaigns:**
 - Ordering puts each combination that was ticked, and no other, in the marketer's campaign of that name, which is started if need be. An ad that's there already keeps the earlier date, so none is due later than they asked. Other orders, campaigns' names and assembled ads stay as they were, and nothing that's retired is ordered.
 - An order for up to 500 ads is accepted if its pieces and languages are on offer, its day hasn't passed and it's within both limits.
-- Canceling selected ads removes just your orders for them, in one campaign or in all. It's accepted if your screen is up to date.
+- Canceling selected ads removes just your orders for them, in one campaign or in all. It's accepted just if each order that you chose is still saved as it was shown, and you have no other for those ads that your screen didn't know of. That an order which is swapped back, or placed again, is told apart from the one that you chose is only tested. A request can be too large, as with 500 ads that are each in about 50 of your campaigns ([REVIEWS.md](REVIEWS.md)).
 - Editing an order changes just that one, and never puts it in a campaign that has the ad already.
 - Moving a campaign gives all of its orders the new date, canceling it removes them all, and renaming it changes only its name. None of these changes an ad or any other campaign.
 - Only a campaign's owner can move, rename or cancel it, and not from a screen that the server sees is out of date. Beyond that, a move is refused just if the day has passed, a renaming just if another of theirs has the name, and a canceling just if they confirmed the wrong number of open ads as leaving.
@@ -66,7 +66,7 @@ A *video* is one piece in one language, or a wordless piece's only one. An ad is
 
 **Where the proofs stop:**
 - They take Stet's word for what's saved and for who is signed in, and say nothing about a request that panics or runs out of memory.
-- Noticing that a screen is out of date is only tested, and has a known gap. Canceling selected ads from a screen that hasn't heard of a swap is reported as done, and cancels none of the swapped orders ([REVIEWS.md](REVIEWS.md)).
+- Noticing that a screen is out of date is only tested.
 - They show that a change keeps the rules, and not that data from another release already does. The rule about names assumes that no two are alike to begin with, and a person's limit assumes that every order's ad exists.
 - Names go by their letters, so a Cyrillic "о" isn't a Latin "o". How a campaign's name is trimmed is only tested.
 

@@ -174,13 +174,15 @@ pub fn describe(db: State, viewer: Viewer, catalog: Catalog, standing: Standing)
     invariant every own: OwnOrder {
       key = CampaignKey { owner: viewer.id, id: own.campaign_id }
       own_orders.has(own)
-        == (not _rest.has(key) and standing.orders.get(key) is some(it) and it.due == own.due)
+        == (not _rest.has(key)
+          and standing.orders.get(key) is some(it)
+          and (it.due, it.since) == (own.due, own.since))
     }
 
     name = db.campaign_of(viewer, campaign).name
     if not name.is_empty() { campaigns.add(name) }
     if campaign.owner == viewer.id {
-      own_orders.push(OwnOrder { campaign_id: campaign.id, due: order.due })
+      own_orders.push(OwnOrder { campaign_id: campaign.id, due: order.due, since: order.since })
     }
   }
 

@@ -43,7 +43,7 @@ pub spec fn Ad.has_orders_of(self, db: State, user_id: Str) -> Bool {
     @own_orders.has(own)
       == (db.counted_order(@number, CampaignKey { owner: user_id, id: own.campaign_id })
           is some(order)
-        and order.due == own.due)
+        and (order.due, order.since) == (own.due, own.since))
   }
 }
 

@@ -155,5 +155,5 @@ pub spec fn may_change(db: State, user: User, shown: Edition) -> Bool {
 pub spec fn Edition.key(self) -> CampaignKey { CampaignKey { owner: @owner_id, id: @id } }
 
 spec fn moved(order: Order?, due: time.Date?) -> Order? {
-  if order is some(was) { Order { due, at: was.at } } else { none }
+  if order is some(was) { Order { ..was, due } } else { none }
 }

@@ -1,5 +1,6 @@
 // Canceling selected orders that have changed since they were chosen.
 import calls { Seen }
+import tasks
 import test_tabs { BrowserTab, css }
 import server/scenarios { becomes_true, wait }
 import ./campaigns { campaign_rows }
@@ -99,6 +100,24 @@ test "a cancel that's saved is reported as done, even if its reply is lost" with
     tab.set_network(:ok)
     done = if screen is :ad { "Canceled 1 order." } else { "Canceled 4 orders." }
     expect becomes_true(1m, () => tab.is_visible(done)) and not tab.is_visible(refusal)
+  })
+}
+
+test "of a cancel and a swap that are sent at once, just one is saved" {
+  play(() => {
+    studio = spring_with_four_ads()
+    (cancel, swap) = (canceling(studio.mia, 1), swapping(studio, "Spring", "Logo", "Badge"))
+    simulate(only: [], () => {
+      replies = tasks.map_index(2, i => if i == 0 {
+        studio.mia.post_call(cancel)
+      } else {
+        studio.mia.post_call(swap)
+      })
+
+      (is_canceled, is_swapped) = (replies[0].status() == 200, replies[1].status() == 200)
+      expect is_canceled != is_swapped
+      expect ad_rows(studio, "Spring").size == if is_canceled { 3 } else { 4 }
+    })
   })
 }
 

@@ -18,7 +18,7 @@ pub type CampaignName = state.CampaignName
 
 pub data Terms { campaign: CampaignName = "", due: time.Date? = none }
 
-pub data OwnOrder { campaign_id: Text, due: time.Date? }
+pub data OwnOrder { campaign_id: Text, due: time.Date?, since: Int }
 
 // All of the caller's orders for the ad that has this number.
 pub data OwnOrders { number: Int, orders: List<OwnOrder> }
@@ -35,8 +35,6 @@ export mutation place(
   choice: Choice,
   terms: Terms,
 ) -> Receipt {
-  spec order = Order { due: terms.due, at: now }
-
   spec is_sound = roles.with_rank(user.role).may(:order)
     and not (old db).is_set_aside(user.id)
     and 1 <= choice.size() <= 500
@@ -47,10 +45,11 @@ export mutation place(
   // campaign's name and no earlier ad is touched.
   claim if succeeds or is_sound {
     any campaign: CampaignKey {
+      asked = Order { due: terms.due, at: now, since: revision_of(db, campaign) }
       db.is_found_or_added(old db, campaign, user.id, terms.campaign)
-        and orders_only(old db, db, campaign, choice, order)
+        and orders_only(old db, db, campaign, choice, asked)
         and every recipe: Recipe {
-          if choice.includes(recipe) { has_ordered(old db, db, campaign, recipe, order) }
+          if choice.includes(recipe) { has_ordered(old db, db, campaign, recipe, asked) }
         }
     }
   }
@@ -104,6 +103,7 @@ export mutation place(
   check_not_past(terms.due, now)
   original = copy db
   campaign = db.find_or_add_campaign(marketer, terms.campaign, tx.new_id())
+  order = Order { due: terms.due, at: now, since: db.campaign_of(marketer, campaign).revision }
   var receipt = Receipt {}
   for done, recipe in recipes {
     invariant every i in 0..done {
@@ -132,7 +132,7 @@ export mutation place(
         receipt.brought_forward += 1
       }
     } else {
-      db.put_order(marketer, number, campaign.id, Order { due: terms.due, at: now })
+      db.put_order(marketer, number, campaign.id, order)
       receipt.placed += 1
     }
   }
@@ -168,7 +168,11 @@ export mutation change(
       and any target: CampaignKey {
         db.is_found_or_added(old db, target, user.id, typed.campaign)
           and db.saved_campaign(target)?.name == result.campaign
-          and moves_only(old db, db, number, source, target, Order { due: typed.due, at: was.at })
+          and moves_only(old db, db, number, source, target, Order {
+            due: typed.due,
+            at: was.at,
+            since: if target == source { was.since } else { revision_of(db, target) },
+          })
       }
   }
 
@@ -182,20 +186,21 @@ export mutation change(
   Terms { campaign, due } = terms.over(Terms { campaign: old_name, due: saved.due })
   if due != saved.due { check_not_past(due, now) }
   target = db.find_or_add_campaign(viewer, campaign, tx.new_id())
+  var order = Order { ..saved, due }
   if target.id != campaign_id {
     if mine.has(target.id) {
       fail calls.invalid("That campaign already has this ad.", field: "campaign")
     }
 
     db.remove_order(viewer, number, campaign_id)
+    order.since = db.campaign_of(viewer, target).revision
   }
 
-  db.put_order(viewer, number, target.id, Order { ..saved, due })
+  db.put_order(viewer, number, target.id, order)
   Terms { campaign: db.campaign_of(viewer, target).name, due }
 }
 
-// Cancels the caller's orders for these ads in one campaign, or with none, in all of them. An order
-// that's already gone is skipped.
+// Cancels the caller's orders for these ads in one campaign, or with none, in all of them.
 export mutation cancel(
   user: User,
   edit db: State,
@@ -226,20 +231,41 @@ export mutation cancel(
     })
 
   viewer = as_viewer(user)
-  seen.check_unchanged(seen.value.map(shown => {
-    saved = db.own_orders(viewer, shown.number)
-      .map((id, order) => OwnOrder { campaign_id: id, due: order.due })
-    if saved.all(order => shown.orders.has(order)) { return copy shown }
-    OwnOrders { number: shown.number, orders: saved }
-  }))
+  seen.check_unchanged(
+    seen.value.filter(shown => shown.is_current(db, viewer, campaign_id)),
+    message: "Your orders have changed since they were shown, so nothing was canceled. Try again.",
+  )
 
-  for shown in seen.value {
+  for done, shown in seen.value {
+    invariant every number: Int {
+      every campaign: CampaignKey {
+        is_canceled = campaign.owner == user.id
+          and (campaign_id is none or campaign_id == campaign.id)
+          and seen.value[..done].any(it => it.number == number)
+        db.saved_order(number, campaign)
+          == if is_canceled { none } else { (old db).saved_order(number, campaign) }
+      }
+    }
+
     if campaign_id is some(id) {
       db.remove_order(viewer, shown.number, id)
     } else {
       db.remove_orders(viewer, shown.number)
     }
   }
+}
+
+// An order in a campaign that wasn't chosen may have gone.
+fn OwnOrders.is_current(self, db: State, viewer: Viewer, campaign_id: Text?) -> Bool {
+  claim result
+    == (has_chosen_orders(db, viewer.id, self, campaign_id)
+      and shows_all_orders(db, viewer.id, self))
+
+  saved = db.own_orders(viewer, @number)
+    .map((id, order) => OwnOrder { campaign_id: id, due: order.due, since: order.since })
+  if not saved.all(order => @orders.has(order)) { return false }
+  id = campaign_id else return @orders.all(order => saved.has(order))
+  saved.any(order => order.campaign_id == id)
 }
 
 pub fn recipes_of(choice: Choice) -> List<Recipe> {

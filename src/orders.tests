@@ -159,7 +159,7 @@ test "nobody's cancellation removes another's order, and a restart loses none" {
 
     studio.max.send(canceling(studio.max, 1))
     for other in [copy studio.max, copy studio.ada, signed_in("admin")] {
-      other.send(canceling(studio.mia, 1))
+      expect other.send(canceling(studio.mia, 1)) fails e and e.code == "changed_elsewhere"
     }
 
     expect studio.max.send(changing(studio.mia, 1, Terms {}, due_on("2027-05-01"))) fails e

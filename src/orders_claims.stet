@@ -4,7 +4,11 @@ part of orders
 // What a campaign's order for an ad has to be, once it's asked for on top of any that it had.
 spec fn combined(had: Order?, asked: Order) -> Order {
   was = had else return asked
-  Order { due: earliest([was.due, asked.due]), at: was.at }
+  Order { due: earliest([was.due, asked.due]), at: was.at, since: was.since }
+}
+
+spec fn revision_of(db: State, campaign: CampaignKey) -> Int {
+  db.saved_campaign(campaign)?.revision else 0
 }
 
 spec fn has_ordered(
@@ -72,7 +76,7 @@ spec fn moves_only(
 spec fn shows_all_orders(db: State, user_id: Str, shown: OwnOrders) -> Bool {
   every id: Text {
     if db.saved_order(shown.number, CampaignKey { owner: user_id, id }) is some(order) {
-      shown.orders.has(OwnOrder { campaign_id: id, due: order.due })
+      shown.orders.has(OwnOrder { campaign_id: id, due: order.due, since: order.since })
     }
   }
 }
@@ -85,7 +89,7 @@ spec fn has_chosen_orders(db: State, user_id: Str, shown: OwnOrders, campaign_id
 
   every own in shown.orders {
     db.saved_order(shown.number, CampaignKey { owner: user_id, id: own.campaign_id }) is some(order)
-      and order.due == own.due
+      and (order.due, order.since) == (own.due, own.since)
   }
 }
 

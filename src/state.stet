@@ -90,7 +90,9 @@ pub CampaignIndexes is store.Indexes<CampaignKey, Campaign> {
   }
 }
 
-pub data Order { due: time.Date?, at: Moment }
+// `since` is the revision that its campaign had when the order came to this ad. So it differs from
+// any earlier order there, even one that was swapped away and back.
+pub data Order { due: time.Date?, at: Moment, since: Int = 0 }
 
 // One person's orders for one ad, by their campaigns' ids. Only old_orders.stet uses `old_label`.
 pub data Orders { by_campaign: Map<Text, Order>, old_label: CampaignName = "" }

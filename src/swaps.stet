@@ -243,6 +243,9 @@ fn carry_over(edit db: State, owner: Viewer, key: CampaignKey, source: Int, targ
       db.put_order(owner, target, key.id, Order { ..saved, due: min(saved.due else day, day) })
     }
   } else {
-    db.put_order(owner, target, key.id, order)
+    db.put_order(owner, target, key.id, Order {
+      ..order,
+      since: db.campaign_of(owner, key).revision,
+    })
   }
 }

@@ -23,3 +23,10 @@ with server(SETTINGS):
 
 with server(SETTINGS):
     assert still_invited() == []
+
+    # That release's orders are also told apart from those that take their place.
+    mia, ids = Person("Mia").sign_in(), {it["details"]["name"]: it["id"] for it in admin.call("pieces/list")}
+    first, second = mia.own_orders(1), mia.own_orders(2)
+    mia.call("orders/cancel", seen=[first])
+    assert mia.swap("Spring", ids["Logo"], ids["Badge"]) == mia.swap("Spring", ids["Badge"], ids["Logo"]) == 1
+    mia.call("orders/cancel", status=400, seen=[second])

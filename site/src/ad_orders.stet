@@ -4,6 +4,7 @@ import calls
 import editing { Draft }
 import widgets/dialog
 import widgets/relative_time { RelativeTime }
+import widgets/toasts
 import ../../src/ads { ListedOrder, Sheet }
 import ../../src/orders { OwnOrders, Terms }
 import ./due_date { DueDate }
@@ -16,6 +17,7 @@ pub view AdOrders(sheet: Sheet, may_order: Bool) {
   fn cancel(order: ListedOrder) {
     if await confirm_canceling("Cancel your order{for_campaign(order)}?", what_stays(sheet)) {
       await Server.orders.cancel(@decision.seen, order.campaign_id)
+      toasts.show("Canceled 1 order.")
     }
   }
 
