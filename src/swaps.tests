@@ -248,7 +248,7 @@ test "an ad that's assembled as its piece is swapped stays in the campaign just 
 
 // ## Through the page
 
-fn start_swap(tab: BrowserTab, old_name: Str, new_name: Str) {
+pub fn start_swap(tab: BrowserTab, old_name: Str, new_name: Str) {
   tab.click("Swap a piece")
   tab.type("Old piece", old_name)
   tab.type("New piece", new_name)
