@@ -40,6 +40,11 @@ pub spec fn State.saved_order(self, number: Int, campaign: CampaignKey) -> Order
   @orders.row((number, campaign.owner))?.by_campaign.get(campaign.id)
 }
 
+// How many ads the campaign has, open or assembled.
+pub spec fn State.ad_count(self, campaign: CampaignKey) -> Int {
+  @orders.entries().count(((id, row)) => id.1 == campaign.owner and row.by_campaign.has(campaign.id))
+}
+
 // How many of that person's campaigns have this ad.
 pub spec fn State.order_count_for(self, number: Int, user_id: Str) -> Int {
   @orders.row((number, user_id))?.by_campaign.size else 0

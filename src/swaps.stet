@@ -50,13 +50,15 @@ export query candidates(user: User, db: State, campaign_id: Text) -> List<Candid
   })
 }
 
-// Returns how many of the campaign's open ads had the old piece.
+// `merging` is how many ads they agreed would become one with another. Returns how many of the
+// campaign's open ads had the old piece.
 export mutation swap(
   user: User,
   edit db: State,
   seen: Seen<Edition>,
   old_id: Text,
   new_id: Text,
+  merging: Int = 0,
 ) -> Int {
   spec campaign = seen.value.key()
   spec is_sound = roles.with_rank(user.role).may(:order)
@@ -67,6 +69,11 @@ export mutation swap(
   // A sound swap is refused just if the rows that it would save raise the studio's count above its
   // limit. Any other is always refused.
   claim succeeds == (is_sound and db.open_count() <= max(40_000, (old db).open_count()))
+
+  // The campaign loses just as many ads as its owner agreed to.
+  claim if succeeds {
+    db.ad_count(campaign) == (old db).ad_count(campaign) - merging
+  }
 
   // None of the campaign's open ads has the old piece, and each that had it has been carried over.
   claim if succeeds {
