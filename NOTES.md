@@ -40,6 +40,7 @@ Anyone can create an account. They're a newcomer, and learn nothing about the st
 ### Swapping a piece
 - After a swap, none of the campaign's open ads has the old piece.
 - A swap happens whole or not at all. It's refused if the campaign's orders have changed since the owner's screen showed it.
+- It merges just as many ads as its owner confirmed. She's first told how many will become one with ads that the campaign already has, open or assembled, and that swapping back won't separate them. If that number has changed by then, even from none, it's refused, and she can ask again. A swap that merges none asks nothing.
 - It changes no ad. The campaign's order for each open ad that has the old piece becomes an order for the ad that has the new one, with the same other pieces and language. Other campaigns, the owner's too, keep the old ad.
 - The campaign's assembled ads stay in it as they are, dates included.
 - The new piece is another of the same kind, and isn't retired. It needn't be made.

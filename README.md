@@ -37,7 +37,7 @@ A *video* is one piece in one language, or a wordless piece's only one. An ad is
 - Campaigns lists each campaign once, unless "Only mine" or being finished hides it. Each has the right numbers of assembled, ready and waiting ads, and the earliest date of its own orders for open ads (src/campaigns_claims.stet).
 - A campaign's screen has just its ads, with its own dates and where their videos are. It lists the videos that Make next would, in the same order, if only its ads and dates counted. Once they're all made none of its ads waits, and if any is left out one still does.
 - The swap form is told truly whether a piece is in one of the campaign's open ads. Which pieces it then offers is only tested.
-- Everyone with a role is given the ads, the campaigns and Make next. A newcomer gets the same refusal to each of today's 33 requests about the studio's work, whatever is saved (src/secrecy.stet). How long the refusal takes isn't covered.
+- Everyone with a role is given the ads, the campaigns and Make next. A newcomer gets the same refusal to each of today's 34 requests about the studio's work, whatever is saved (src/secrecy.stet). How long the refusal takes isn't covered.
 
 **Proved of ordering and campaigns:**
 - Ordering puts each combination that was ticked, and no other, in the marketer's campaign of that name, which is started if need be. An ad that's there already keeps the earlier date, so none is due later than they asked. Other orders, campaigns' names and assembled ads stay as they were, and nothing that's retired is ordered.
@@ -52,6 +52,7 @@ A *video* is one piece in one language, or a wordless piece's only one. An ad is
   - It's by the campaign's owner, who is a marketer or an admin, and the server doesn't see that their screen is out of date.
   - One of the campaign's open ads has the old piece.
   - The new piece is another of that kind, and isn't retired.
+  - The campaign loses just as many ads, by their becoming one with others, as the owner confirmed. That's checked on every call.
   - It doesn't raise the studio's open ads above 40,000.
 - Setting orders aside takes just as many open ads off the lists as the admin confirmed. Disabling an account changes no ad or order, and enabling it brings its orders back. "Bring their orders back" is refused just if it would raise the studio's open ads above 40,000. None of these touches another account's orders.
 
@@ -78,7 +79,7 @@ A *video* is one piece in one language, or a wordless piece's only one. An ad is
 **Only tested:**
 - That a change, such as a swap, is saved whole and once, through lost replies, crashes and several people acting at once, and that a refused one saves nothing.
 - That no request panics, that the other valid requests are accepted, and that an order is refused if it's for over 500 ads or is due on a day that has passed.
-- The numbers that a marketer is told: how many more ads fit, how many they had already ordered, how many dates were brought forward and, at first, how many ads will leave with a campaign.
+- The numbers that a marketer is told: how many more ads fit, how many they had already ordered, how many dates were brought forward and, at first, how many ads will leave with a campaign or be merged by a swap.
 - The order that campaigns are listed in, and each row's name, owner, number of videos and mark as finished.
 - That orders from before there were campaigns fall into them. test/old_data.py starts on data that such a release saved.
 - The number that an admin is first told will leave the lists, whose orders People shows as set aside, and that orders which are set aside leave an ad's list of marketers and campaigns.

@@ -129,6 +129,15 @@ pub fn State.ads_in(self, _viewer: Viewer, key: CampaignKey) -> List<Int> {
   @orders.all_with_key(it => it.campaign, key).keys().map(it => it.0)
 }
 
+pub fn State.count_ads_in(self, viewer: Viewer, key: CampaignKey) -> Size {
+  proved require not @is_set_aside(key.owner)
+  claim result == @ad_count(key)
+
+  numbers = @ads_in(viewer, key)
+  proof counts_the_ads_in(self, key, numbers)
+  numbers.size
+}
+
 pub fn State.order_in(self, _viewer: Viewer, key: CampaignKey, number: Int) -> Order? {
   claim result == @counted_order(number, key)
 

@@ -131,6 +131,7 @@ fn change_a_campaign(marketer: TestClient, choice: Choice, other_opening: Text, 
     Server.campaign_changes.rename(Seen.of(marketer.send(sheet).edition), "Summer {name}")
   )
   _ = marketer.send(Server.swaps.candidates(spring.id))
+  _ = marketer.send(Server.swaps.merging_ads(spring.id, choice.openings[0], other_opening))
   seen = Seen.of(marketer.send(sheet).edition)
   _ = marketer.send(Server.swaps.swap(seen, choice.openings[0], other_opening))
   leaving = marketer.send(Server.campaign_changes.leaving_ads(spring.id))

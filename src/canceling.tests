@@ -126,9 +126,9 @@ test "of a cancel and a swap that are sent at once, just one is saved" {
 type Season = spring | summer
 
 // Each stands for the English ad that has this opening, with Boss and Logo.
-table Opening | piece: Str | number: Int | other: Str {
-  hook        | "Hook"     | 1           | "Chase"
-  chase       | "Chase"    | 2           | "Hook"
+table Opening | piece: Str | number: Int {
+  hook        | "Hook"     | 1
+  chase       | "Chase"    | 2
 }
 
 type Step = order(Season, Opening) | cancel(Season, Opening) | swap_out(Season, Opening)
@@ -152,8 +152,10 @@ fn Model.take_step(edit self, studio: Studio, step: Step) {
       studio.mia.send(choosing(studio, [opening], season))
     }
     :swap_out(season, opening) => if @serials.swap_remove((season, opening)) is not none {
-      _ = studio.mia.send(swapping(studio, season.name, opening.piece, opening.other))
-      @add(season, if opening is :hook { :chase } else { :hook })
+      other: Opening = if opening is :hook { :chase } else { :hook }
+      merging = if @serials.has((season, other)) { 1 } else { 0 }
+      _ = studio.mia.send(swapping(studio, season.name, opening.piece, other.piece, merging))
+      @add(season, other)
     }
   }
 }

@@ -27,6 +27,22 @@ proof fn counts_the_open(db: State, numbers: [Int]) {
   pigeonhole(db.open_numbers(), it => it, numbers)
 }
 
+proof fn counts_the_ads_in(db: State, key: CampaignKey, numbers: [Int]) {
+  require numbers.all_distinct(it => it)
+  require every number: Int {
+    numbers.has(number) == (db.saved_order(number, key) is not none)
+  }
+
+  claim numbers.size == db.ad_count(key)
+
+  spec saved = db.orders.entries()
+    .filter(((id, row)) => id.1 == key.owner and row.by_campaign.has(key.id))
+    .map(it => it.0)
+  prove every id: (Int, Text) { saved.has(id) == (id.1 == key.owner and numbers.has(id.0)) }
+  pigeonhole(numbers, number => (number, key.owner), saved)
+  pigeonhole(saved, id => id.0, numbers)
+}
+
 // Each of that person's open orders for these ads, as its ad's number and its campaign's id.
 spec fn State.open_orders_among(self, ads: [(Int, Ad)], user_id: Str) -> [(Int, Text)] {
   claim result.size == ads.sum(((number, _)) => @open_orders_for(number, user_id))

@@ -1,10 +1,13 @@
 // Swaps that make two of a campaign's ads one.
+import calls { Seen }
 import test_tabs { BrowserTab, css }
 import server/scenarios { wait }
 import ./main { play }
 import ./orders { terms_of }
 import ./studio { open_wordless_studio, Studio }
-import ./swaps { ad_rows, start_swap }
+import ./swaps { ad_rows, start_swap, swapping }
+import ./ads
+import ./assembly
 
 with scenarios
 
@@ -75,5 +78,46 @@ test "an ad that would become one with an assembled ad is counted" with test_tab
     expect tab.is_visible(warning)
     tab.click("Yes, swap")
     expect ad_rows(studio, "Spring").size == 2
+  })
+}
+
+test "a swap that would have merged none is refused if an ad is reopened on its way"
+    with test_tabs {
+  play(() => {
+    studio = spring_with_three_ads()
+    studio.assemble(1, "")
+    tab = studio.open_campaign(studio.mia, "Spring")
+    start_swap(tab, "Hook", "Chase")
+    tab.set_network(:late_request(1s), only: "swaps/swap")
+    tab.click("Save")
+    assembled = studio.ada.send(Server.ads.sheet(1)).assembled else panic("it was just marked")
+    studio.ada.send(Server.assembly.take_back(Seen.of(assembled)))
+    wait(5s)
+    expect tab.is_visible(refusal) and ad_rows(studio, "Spring").size == 3
+    tab.click("Save")
+    expect tab.is_visible(warning)
+  })
+}
+
+test "only the campaign's own ads are counted, and no other number is accepted" {
+  play(() => {
+    studio = spring_with_three_ads()
+    studio.order(studio.mia, "Hook,Chase Race Logo German", terms_of("Spring", ""))
+    for marketer in [copy studio.mia, copy studio.max] {
+      studio.order(marketer, "Chase Boss Logo German", terms_of("Launch", ""))
+    }
+
+    (id, before) = (studio.campaign("Spring").id, ad_rows(studio, "Spring"))
+    asking = Server.swaps.merging_ads(id, studio.id("Hook"), studio.id("Chase"))
+    expect studio.mia.send(asking) == 2
+    expect studio.max.send(asking) fails e and e.kind is :not_found
+    for wrong in [-2, 0, 1, 3, Int.max_value()] {
+      expect studio.mia.send(swapping(studio, "Spring", "Hook", "Chase", wrong)) fails e
+        and e.message == refusal
+    }
+
+    expect ad_rows(studio, "Spring") == before
+    expect studio.mia.send(swapping(studio, "Spring", "Hook", "Chase", 2)) == 3
+    expect ad_rows(studio, "Spring").size == before.size - 2
   })
 }

@@ -42,7 +42,8 @@ pub spec fn State.saved_order(self, number: Int, campaign: CampaignKey) -> Order
 
 // How many ads the campaign has, open or assembled.
 pub spec fn State.ad_count(self, campaign: CampaignKey) -> Int {
-  @orders.entries().count(((id, row)) => id.1 == campaign.owner and row.by_campaign.has(campaign.id))
+  @orders.entries()
+    .count(((id, row)) => id.1 == campaign.owner and row.by_campaign.has(campaign.id))
 }
 
 // How many of that person's campaigns have this ad.

@@ -28,6 +28,7 @@ pub type Call =
   | campaign_ads(Text, Text)
   | leaving_ads(Text)
   | swap_candidates(Text)
+  | merging_ads(Text, Text, Text)
   | list_languages
   | menu
   | preview(Choice)
@@ -40,7 +41,7 @@ pub type Call =
   | move_campaign(Seen<Edition>, time.Date?)
   | rename_campaign(Seen<Edition>, CampaignName)
   | cancel_campaign(Seen<Edition>, Int)
-  | swap(Seen<Edition>, Text, Text)
+  | swap(Seen<Edition>, Text, Text, Int)
   | add_language(Name)
   | rename_language(Text, Edit<Name>)
   | retire_language(Text, Bool)
@@ -70,6 +71,7 @@ pub fn send_as_newcomer(user: User, now: Now, edit db: State, edit tx: Tx, call:
     :campaign_ads(owner_id, id) => _ = campaigns.ads(user, db, owner_id, id)
     :leaving_ads(id) => _ = campaign_changes.leaving_ads(user, db, id)
     :swap_candidates(id) => _ = swaps.candidates(user, db, id)
+    :merging_ads(id, old_id, new_id) => _ = swaps.merging_ads(user, db, id, old_id, new_id)
     :list_languages => _ = languages.list(user, db)
     :menu => _ = order_form.menu(user, db)
     :preview(choice) => _ = order_form.preview(user, db, choice)
@@ -83,7 +85,8 @@ pub fn send_as_newcomer(user: User, now: Now, edit db: State, edit tx: Tx, call:
     :move_campaign(seen, due) => campaign_changes.move(user, now, edit db, seen, due)
     :rename_campaign(seen, name) => campaign_changes.rename(user, edit db, seen, name)
     :cancel_campaign(seen, leaving) => campaign_changes.cancel(user, edit db, seen, leaving)
-    :swap(seen, old_id, new_id) => _ = swaps.swap(user, edit db, seen, old_id, new_id)
+    :swap(seen, old_id, new_id, merging) =>
+      _ = swaps.swap(user, edit db, seen, old_id, new_id, merging)
     :add_language(name) => _ = languages.add(user, edit db, edit tx, name)
     :rename_language(id, name) => _ = languages.rename(user, edit db, id, name)
     :retire_language(id, is_retired) => languages.set_retired(user, edit db, id, is_retired)

@@ -50,6 +50,26 @@ export query candidates(user: User, db: State, campaign_id: Text) -> List<Candid
   })
 }
 
+// How many ads this swap would make one with an ad that the caller's campaign has, open or
+// assembled.
+export query merging_ads(
+  user: User,
+  db: State,
+  campaign_id: Text,
+  old_id: Text,
+  new_id: Text,
+) -> Int {
+  owner = as_marketer(user)
+  key = CampaignKey { owner: owner.id, id: campaign_id }
+  _ = db.campaign(owner, key)
+  check_can_replace(db, owner, old_id, new_id)
+  open_ads_with(db, owner, key, old_id).count(number => {
+    (target, _) =
+      db.find_ad(owner, recipe_of(db, owner, number).replacing(old_id, new_id)) else return false
+    db.order_in(owner, key, target) is not none
+  })
+}
+
 // `merging` is how many ads they agreed would become one with another. Returns how many of the
 // campaign's open ads had the old piece.
 export mutation swap(
@@ -66,9 +86,12 @@ export mutation swap(
     and can_replace(old db, old_id, new_id)
     and any number: Int { is_open_with(old db, campaign, number, old_id) }
 
-  // A sound swap is refused just if the rows that it would save raise the studio's count above its
-  // limit. Any other is always refused.
-  claim succeeds == (is_sound and db.open_count() <= max(40_000, (old db).open_count()))
+  // A sound swap is refused just if the rows that it would save merge another number of ads, or
+  // raise the studio's count above its limit. Any other is always refused.
+  claim succeeds
+    == (is_sound
+      and (old db).ad_count(campaign) - db.ad_count(campaign) == merging
+      and db.open_count() <= max(40_000, (old db).open_count()))
 
   // The campaign loses just as many ads as its owner agreed to.
   claim if succeeds {
@@ -116,6 +139,11 @@ export mutation swap(
   check_can_replace(db, owner, old_id, new_id)
   original = copy db
   swap_in_each(edit db, owner, key, numbers, old_id, new_id)
+  if original.count_ads_in(owner, key) - db.count_ads_in(owner, key) != merging {
+    fail calls.invalid(
+      "The number of ads that would merge has changed, so nothing was swapped. Try again."
+    )
+  }
 
   // Other campaigns may keep the old ads open.
   check_studio_fits(original, db, owner, "This swap")

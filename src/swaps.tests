@@ -18,8 +18,14 @@ import ./studio { open_studio_with_spares, Studio }
 
 with scenarios
 
-pub fn swapping(studio: Studio, title: Str, old_name: Str, new_name: Str) -> ExportCall<Int> {
-  Server.swaps.swap(seen_now(studio, title), studio.id(old_name), studio.id(new_name))
+pub fn swapping(
+  studio: Studio,
+  title: Str,
+  old_name: Str,
+  new_name: Str,
+  merging: Int = 0,
+) -> ExportCall<Int> {
+  Server.swaps.swap(seen_now(studio, title), studio.id(old_name), studio.id(new_name), merging)
 }
 
 pub fn ad_rows(studio: Studio, title: Str) -> List<Text> {
@@ -159,19 +165,19 @@ test "if the campaign has the new ad already, it's left with one order and the e
     studio = open_studio_with_spares()
     studio.order(studio.mia, "Hook Boss Logo German", terms_of("Spring", logo_day))
     studio.order(studio.mia, "Hook Boss Badge German", terms_of("Spring", badge_day))
-    expect studio.mia.send(swapping(studio, "Spring", "Logo", "Badge")) == 1
+    expect studio.mia.send(swapping(studio, "Spring", "Logo", "Badge", merging: 1)) == 1
     expect ad_rows(studio, "Spring") == ["#2 Hook Boss Badge German ready {kept}"]
   })
 }
 
 test "a new ad that's assembled stays so, and keeps any date that the campaign had for it" {
   play(() => {
-    (badge_campaign, kept) = each(("Spring", "2030-03-20"), ("Launch", "2030-03-10"))
+    (badge_campaign, kept, merging) = each(("Spring", "2030-03-20", 1), ("Launch", "2030-03-10", 0))
     studio = open_studio_with_spares()
     studio.order(studio.mia, "Hook Boss Logo German", terms_of("Spring", "2030-03-10"))
     studio.order(studio.mia, "Hook Boss Badge German", terms_of(badge_campaign, "2030-03-20"))
     studio.assemble(2, "")
-    expect studio.mia.send(swapping(studio, "Spring", "Logo", "Badge")) == 1
+    expect studio.mia.send(swapping(studio, "Spring", "Logo", "Badge", merging)) == 1
     expect ad_rows(studio, "Spring") == ["#2 Hook Boss Badge German assembled {kept}"]
   })
 }

@@ -136,7 +136,8 @@ def swap_pieces(marketer, name, dice):
         new = dice.choice([it["name"] for it in offered
                            if it["kind"] == kind and it["name"] != old and not it["is_retired"]])
         swapped = studio.swap(key, old, new)
-        assert marketer.swap(title, ids[old], ids[new]) == len(swapped)
+        merging = sum(had_it for _, had_it in swapped)
+        assert marketer.swap(title, ids[old], ids[new], merging) == len(swapped)
         found += swapped
     return found
 

@@ -19,8 +19,8 @@ pub view CampaignActions(sheet: Sheet, may_order: Bool) {
   var is_renaming = false
   var is_swapping = false
 
-  fn swap(old_id: Str, new_id: Str) {
-    swapped = await Server.swaps.swap(@decision.seen, old_id, new_id)
+  fn swap(old_id: Str, new_id: Str, merging: Int) {
+    swapped = await Server.swaps.swap(@decision.seen, old_id, new_id, merging)
     toasts.show("{swapped.with_noun("ad was", "ads were")} swapped.")
   }
 
@@ -61,7 +61,7 @@ pub view CampaignActions(sheet: Sheet, may_order: Bool) {
   if @is_swapping {
     <SwapDialog
       campaign={@campaign}
-      on.swap={await swap(value.0, value.1)}
+      on.swap={await swap(value.0, value.1, value.2)}
       on.close={@is_swapping = false}
     />
   }
@@ -104,19 +104,19 @@ view RenameDialog(campaign: Summary, on.rename: CampaignName, on.close) {
   </dialog.Dialog>
 }
 
-view SwapDialog(campaign: Summary, on.swap: (Text, Text), on.close) {
+view SwapDialog(campaign: Summary, on.swap: (Text, Text, Int), on.close) {
   live pieces = Server.swaps.candidates(campaign.id)
 
-  fn swap(old_id: Text, new_id: Text) { await on.swap((old_id, new_id)) }
+  fn swap(old_id: Text, new_id: Text) {
+    merging = await Server.swaps.merging_ads(campaign.id, old_id, new_id)
+    if merging > 0 and not await confirm_merging(merging, campaign.title) { return }
+    await on.swap((old_id, new_id, merging))
+    on.close()
+  }
 
   <dialog.Dialog aria-label="Swap a piece" on.close={on.close()}>
     // allow(unchecked-edit): It's refused if the campaign has changed since it was shown.
-    <form
-      on.submit={
-        await swap(form)
-        on.close()
-      }
-    >
+    <form on.submit={await swap(form)}>
       <h2>"Swap a piece in {campaign.title}"</h2>
       <p>
         "Every open ad that has the old piece gets the new one, and keeps its date. "
@@ -128,6 +128,17 @@ view SwapDialog(campaign: Summary, on.swap: (Text, Text), on.close) {
       <Buttons on.close={on.close()}/>
     </form>
   </dialog.Dialog>
+}
+
+fn confirm_merging(count: Int, title: Str) -> Bool {
+  merging = count.with_noun("ad will become one with an ad", "ads will become one with ads")
+  await dialog.confirm(
+    "Merge {count.with_noun("ad", "ads")} for good?",
+    "{merging} that {title} already has. Swapping back won't separate them.",
+    accept: "Yes, swap",
+    decline: "No, keep",
+    is_destructive: true,
+  )
 }
 
 // Each list begins with a blank, so that nothing is chosen for someone whose choice is withdrawn.

@@ -71,11 +71,18 @@ view PersonMenu(person: Person) {
   <menus.Menu class="ghost icon" aria-label="Change {person.email}">
     view label() { <Icon name={icons.ellipsis}/> }
     for role in Role.all.filter(it => it != person.role) key role {
-      <menus.MenuItem on.click={tell_of_withdrawn(person, await Server.people.set_role(person.id, role))}>
+      <menus.MenuItem
+        on.click={tell_of_withdrawn(person, await Server.people.set_role(person.id, role))}
+      >
         "Make {role.name}"
       </menus.MenuItem>
     }
-    <menus.MenuItem on.click={tell_of_withdrawn(person, await Server.people.set_disabled(person.id, not person.is_disabled))}>
+    <menus.MenuItem
+      on.click={tell_of_withdrawn(
+        person,
+        await Server.people.set_disabled(person.id, not person.is_disabled),
+      )}
+    >
       if person.is_disabled { "Enable" } else { "Disable" }
     </menus.MenuItem>
     if person.has_orders_set_aside {

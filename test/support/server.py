@@ -87,10 +87,11 @@ class Person:
     def change_campaign(self, title, change, **arguments):
         self.call(f"campaign_changes/{change}", seen=self.campaign(title)["edition"], **arguments)
 
-    def swap(self, title, old, new):
+    def swap(self, title, old, new, merging=0):
         """Returns how many ads they were told were swapped, or why it was refused."""
         seen = self.campaign(title)["edition"]
-        status, body = self.send("swaps/swap", seen=seen, old_id=old, new_id=new)
+        assert self.call("swaps/merging_ads", campaign_id=seen["id"], old_id=old, new_id=new) == merging
+        status, body = self.send("swaps/swap", seen=seen, old_id=old, new_id=new, merging=merging)
         assert status in (200, 400), (status, body)
         return body if status == 200 else body["message"]
 
