@@ -1,8 +1,10 @@
 // What has to hold on every screen, for every role.
 import test_tabs { css }
 import server/scenarios
+import ../share/kinds { Kind }
 import ./account { signed_in }
 import ./main { play }
+import ./orders { terms_of }
 import ./pieces { Details }
 import ./queue
 import ./studio { open_studio }
@@ -28,5 +30,32 @@ test "every tooltip can be reached with the keyboard" with scenarios, test_tabs 
     })
 
     expect found == []
+  })
+}
+
+// The browser goes over all that's drawn at each change, so a screen that draws a whole list gets
+// slow. The order form has to offer every piece, and draws just one box for each.
+test "no other screen draws more as the studio's lists grow" with scenarios, test_tabs {
+  set_time_limit(2m)
+  play(() => {
+    var studio = open_studio(), drawn = List<List<Text>>()
+    admin = signed_in("admin")
+    for round in 0..2 {
+      for n in 0..30 {
+        names = Kind.all.map(kind => "{kind.name}-{round}-{n}")
+        for kind in Kind.all { studio.add_piece(kind, Details { name: names[Int(kind)] }) }
+        studio.order(studio.mia, "{names.join(" ")} German", terms_of("Week {round}-{n}", ""))
+      }
+
+      tab = admin.open_tab("/")
+      drawn.push(addresses.filter(it => it != "/order").map(address => {
+        tab.visit(address)
+        "{address} has {tab.count(css("main tr, main input, main .list > li"))}"
+      }))
+
+      tab.close()
+    }
+
+    expect drawn[1] == drawn[0]
   })
 }
