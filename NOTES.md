@@ -100,6 +100,7 @@ Anyone can create an account. They're a newcomer, and learn nothing about the st
 - If several ads are marked as assembled at once and one is refused, none is marked.
 - A retired piece or language can't go in new orders, though a swap keeps an ad's other pieces and its language even if they're retired. Ads that already have it go on waiting for it, and it's still ranked.
 - No two languages, and no two pieces of one kind, can be given the same name, whatever its case, extra spaces or invisible characters. Retired ones count, and a name can't be wholly invisible. Any that an earlier release let in stay until an artist renames them.
+- Pieces shows each kind a page at a time, oldest first, with 5 to 25 on a page: the more languages, the fewer. "Find a piece" looks through every page. A piece that you add is brought into view, and a search that would hide it is cleared.
 - A piece that's changed to wordless keeps its languages' ticks, which count again if it's changed back.
 - Only one artist at a time can say that they're making a video. Any artist can hand it back or tick it off. Undo, in the ranking, gives it back to whoever was making it, and is refused if the tick is someone else's. A video that's unticked in the list of pieces is free for anyone to start on.
 - A place where videos are kept is a link if it starts with http:// or https://, and is otherwise shown as text.

@@ -93,6 +93,7 @@ A *video* is one piece in one language, or a wordless piece's only one. An ad is
 - A shared ad lists each marketer and campaign, so the first screen fails if about 35 people each have 10,000 open ads, with the longest names.
 - Campaigns took 0.8 s for 40,000 campaigns. A campaign of 400,000 orders took about 2 s to move or cancel, and 4.5 s to list its ads. A swap of 10,000 ads in a full studio took 0.25 s. One change may write 64 MiB, so a campaign that's far larger would be refused.
 - An order counts the open ads by reading every order that hasn't been canceled, which took 0.04 s for 40,000 and 0.24 s for 400,000. Other changes wait meanwhile.
+- Beside 1,000 pieces, ticking one in 30 languages took about 3.6 s in Chromium, and 2.7 s with the others hidden. slow/ticking_speed.py, which the gate doesn't run, fails if that's over twice as long.
 - A request may use 512 MiB, and a full studio's ranking can need over half of that.
 
 ## Finding your way
@@ -100,7 +101,7 @@ A *video* is one piece in one language, or a wordless piece's only one. An ad is
 - site/ is the page, which starts in site/src/app.stet. share/ has what both sides use.
 - After changing a saved type, run `stet accept`, and commit saved/.
 
-The page uses Stet's look, data table, tabs, dialogs, menus, combobox, toasts, tooltips and icons. Three of its parts might have fitted, and were left. The order form has columns of checkboxes and not a `MultiSelect`, so that a marketer sees how far along every piece is without opening a list. The pieces and the languages are lists and not data tables, since a piece's ticks have to wrap as languages are added, and a wordless piece has one tick across them all. The swap form has the browser's own selects and not a `SearchableSelect`, since each lists only one campaign's pieces or one kind's, and a phone then shows its own picker.
+The page uses Stet's look, data table, pagination, tabs, dialogs, menus, combobox, toasts, tooltips and icons. Three of its parts might have fitted, and were left. The order form has columns of checkboxes and not a `MultiSelect`, so that a marketer sees how far along every piece is without opening a list. The pieces and the languages are lists and not data tables, since a piece's ticks have to wrap as languages are added, and a wordless piece has one tick across them all. The pieces come in pages and not in one list that scrolls, so that the later kinds aren't below hundreds of openings. The swap form has the browser's own selects and not a `SearchableSelect`, since each lists only one campaign's pieces or one kind's, and a phone then shows its own picker.
 
 ## Putting it online
 Stet's pages are experimental.

@@ -1,6 +1,6 @@
 import tasks
 import test_tabs { BrowserTab, becomes_true, css, wait }
-import server/scenarios
+import server/scenarios { TestClient }
 import ./main { play }
 import ./people { invited }
 import ./studio { open_studio }
@@ -87,6 +87,101 @@ test "a marketer can read the list, and a script in a location is only text" wit
     expect tab.texts(css("li code")) == ["javascript:alert(1)"]
       and tab.count(css("a.location")) == 0
     expect not tab.is_visible("Add opening") and not tab.is_visible("More for Dragon")
+  })
+}
+
+// ## A long list
+
+// Each kind has 23 pieces, such as "opening 0". With 15 languages, a page has 10 of them.
+fn open_long_list() -> (TestClient, BrowserTab) {
+  (ada, _) = invited("ada", :artist)
+  for n in 0..15 { _ = ada.send(Server.languages.add("L{n}")) }
+  for kind in Kind.all {
+    for name in names_of(kind) { _ = ada.send(Server.pieces.add(kind, Details { name })) }
+  }
+
+  (copy ada, ada.open_tab("/pieces"))
+}
+
+fn names_of(kind: Kind) -> List<Text> { List.filled_by(23, n => "{kind.name} {n}") }
+
+fn next_page(kind: Kind) -> Text {
+  css("section[aria-label='{kind.plural}'] [aria-label='Next page']")
+}
+
+test "every piece can be reached without searching, and found from any page" with test_tabs {
+  play(() => {
+    (_, tab) = open_long_list()
+    for kind in Kind.all {
+      var reached = names_under(tab, kind.plural)
+      for _ in 0..2 {
+        tab.click(next_page(kind))
+        reached += names_under(tab, kind.plural)
+      }
+
+      expect reached == names_of(kind)
+    }
+
+    tab.type("Find a piece", "scene 3")
+    expect tab.texts(css("li strong")) == ["scene 3"]
+    tab.type("Find a piece", "scene")
+    expect tab.texts(css("li strong")) == names_of(:scene)[..10]
+  })
+}
+
+test "a page stays as it's ticked, and gives way once its pieces are retired" with test_tabs {
+  play(() => {
+    (ada, tab) = open_long_list()
+    for _ in 0..2 { tab.click(next_page(:opening)) }
+    tab.click("opening 22 in L14")
+    wait(15s)
+    expect tab.is_checked("opening 22 in L14")
+    for piece in ada.send(Server.pieces.list())[20..23] {
+      ada.send(Server.pieces.set_retired(piece.id, true))
+    }
+
+    wait(15s)
+    expect names_under(tab, "Openings") == names_of(:opening)[10..20]
+  })
+}
+
+test "a piece's form stays open if it's moved off the page, and closes if it's retired"
+    with test_tabs {
+  play(() => {
+    (ada, tab) = open_long_list()
+    tab.click(next_page(:opening))
+    tab.click("More for opening 10")
+    tab.click("Edit")
+    tab.type("Name", "Hook")
+    ada.send(Server.pieces.set_retired(ada.send(Server.pieces.list())[0].id, true))
+    wait(15s)
+    tab.click("Save")
+    expect ada.send(Server.pieces.list())[10].details.name == "Hook"
+
+    tab.click("More for opening 11")
+    tab.click("Edit")
+    ada.send(Server.pieces.set_retired(ada.send(Server.pieces.list())[11].id, true))
+    wait(15s)
+    tab.click("Show retired")
+    expect tab.is_visible("opening 11") and tab.count(css("dialog")) == 0
+  })
+}
+
+test "a piece that's just been added is in view, even if a search would hide it" with test_tabs {
+  set_time_limit(3m)
+  play(() => {
+    (_, tab) = open_long_list()
+    tab.resize(390, 700)
+    (kind, typed, left) =
+      each(("closing card", "", ""), ("opening", "scene", ""), ("opening", "e", "e"))
+    tab.type("Find a piece", typed)
+    add_by_form(tab, kind, "Seal")
+    wait(1s)
+    row = tab.bounding_box(css("li:has([aria-label='Videos of Seal'])"))
+    (top_bar, bottom_bar) =
+      (tab.bounding_box(css(".shell > header")), tab.bounding_box(css(".shell > header nav")))
+    expect row.y >= top_bar.y + top_bar.height and row.y + row.height <= bottom_bar.y + 1.0
+    expect tab.value("Find a piece") == left
   })
 }
 

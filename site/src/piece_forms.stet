@@ -5,7 +5,8 @@ import ../../share/kinds { Kind }
 import ../../src/pieces { Details, Piece }
 import ./layout { Field }
 
-pub view NewPieceDialog(kind: Kind, on.close) {
+// `on.add` gets the new piece's id and name.
+pub view NewPieceDialog(kind: Kind, on.add: (Text, Text), on.close) {
   live title = "New {kind.label.lower_ascii()}"
   var draft = Draft<Details>.blank()
 
@@ -14,7 +15,8 @@ pub view NewPieceDialog(kind: Kind, on.close) {
       edits={edit @draft}
       key={kind}
       on.submit={
-        _ = await Server.pieces.add(kind, form)
+        name = @draft.name.text()
+        on.add((await Server.pieces.add(kind, form), name))
         on.close()
       }
     >

@@ -1,6 +1,8 @@
 // The list of pieces, with a section for each kind.
 import icons { Icon }
 import text_search
+import extra/data_table/pagination { Pagination }
+import extra/data_table/showing { PageSize }
 import widgets/menus
 import ../../share/kinds { Kind }
 import ../../src/account
@@ -11,6 +13,9 @@ import ./layout { Shell }
 import ./parts { KindIcon, VideoLocation }
 import ./piece_forms { EditPieceDialog, NewPieceDialog }
 import ./tick_boxes { TickBoxes }
+
+// Every box that's drawn slows each tick, so a page of one kind's pieces has about 150.
+fn page_size_for(language_count: Size) -> PageSize { (150 / max(language_count, 1)).clamp(5, 25) }
 
 view PiecesScreen(edit search: Text = "", edit retired: Bool = false) at "/pieces" in Shell {
   live me = await Server.account.me()
@@ -43,7 +48,8 @@ view PiecesScreen(edit search: Text = "", edit retired: Bool = false) at "/piece
     <KindSection
       kind={kind}
       listed={@shown.filter(piece => piece.kind == kind)}
-      is_searching={not @search.is_blank()}
+      page_size={page_size_for(@shown_languages.size)}
+      search={edit @search}
       may_make={@me.may_make}
     >
       view ticks(piece) {
@@ -58,16 +64,48 @@ view PiecesScreen(edit search: Text = "", edit retired: Bool = false) at "/piece
   }
 }
 
+data Turn { search: Text, page: Int }
+
 view KindSection(
   kind: Kind,
   listed: List<Piece>,
-  is_searching: Bool,
+  page_size: PageSize,
+  edit search: Text,
   may_make: Bool,
   ticks: view(Piece),
 ) {
   var is_adding = false
+  var added_id: Text? = none
 
-  <section class="pieces" aria-label={kind.plural}>
+  // This isn't in the piece's row, which someone else's change may move to another page.
+  var edited_id: Text? = none
+  live edited = listed.first_where(piece => piece.id == @edited_id)
+
+  // Another search begins at its first page.
+  var turned = Turn { search: "", page: 1 }
+  live page_count = showing.count_pages(listed.size, page_size)
+  live page = if @turned.search == @search { min(@turned.page, @page_count) } else { 1 }
+  live added_at = listed.find_where(piece => piece.id == @added_id)
+
+  fn turn_to(number: Int) { @turned = Turn { search: @search, page: number } }
+
+  // Otherwise the form of a piece that has left the list would open again when it's back.
+  task forget_edited {
+    run while @edited_id is not none and @edited is none
+
+    @edited_id = none
+  }
+
+  task show_added {
+    run while @added_at is not none
+
+    at = @added_at else return
+    turn_to(at / page_size + 1)
+    Window.scroll_into_view("piece-{listed[at].id}")
+    @added_id = none
+  }
+
+  <section class="pieces" id="pieces-{kind.name}" aria-label={kind.plural}>
     <header>
       <h2><KindIcon kind={kind}/>{kind.plural}</h2>
       if may_make {
@@ -79,26 +117,48 @@ view KindSection(
     </header>
     if not listed.is_empty() {
       <ul class="list">
-        for piece in listed {
-          <PieceRow piece={piece} may_make={may_make}>ticks(piece)</PieceRow>
+        for piece in listed[(@page - 1) * page_size..min(@page * page_size, listed.size)] {
+          <PieceRow piece={piece} may_make={may_make} on.open_editor={@edited_id = piece.id}>
+            ticks(piece)
+          </PieceRow>
         }
       </ul>
-    } else if is_searching {
+      if @page_count > 1 {
+        <Pagination
+          page={@page}
+          page_count={@page_count}
+          label="Pages of {kind.plural.lower_ascii()}"
+          on.change={
+            turn_to(value)
+            Window.scroll_to("pieces-{kind.name}")
+          }
+        />
+      }
+    } else if not @search.is_blank() {
       <p class="muted">"None match."</p>
     } else {
       <p class="empty">"There are no {kind.plural.lower_ascii()} yet."</p>
     }
+    if @edited is some(piece) {
+      <EditPieceDialog piece={piece} on.close={@edited_id = none}/>
+    }
     if @is_adding {
-      <NewPieceDialog kind={kind} on.close={@is_adding = false}/>
+      <NewPieceDialog
+        kind={kind}
+        on.add={
+          @added_id = value.0
+          if not text_search.contains(value.1, @search) { @search = "" }
+        }
+        on.close={@is_adding = false}
+      />
     }
   </section>
 }
 
-view PieceRow(piece: Piece, may_make: Bool, children: view()) {
+view PieceRow(piece: Piece, may_make: Bool, on.open_editor, children: view()) {
   live details = piece.details
-  var is_editing = false
 
-  <li>
+  <li id="piece-{piece.id}">
     <div class="about">
       <strong>{@details.name}</strong>
       if piece.is_retired { <span class="badge">"Retired"</span> }
@@ -109,14 +169,11 @@ view PieceRow(piece: Piece, may_make: Bool, children: view()) {
     if may_make {
       <menus.Menu class="ghost icon" aria-label="More for {@details.name}">
         view label() { <Icon name={icons.ellipsis}/> }
-        <menus.MenuItem on.click={@is_editing = true}>"Edit"</menus.MenuItem>
+        <menus.MenuItem on.click={on.open_editor()}>"Edit"</menus.MenuItem>
         <menus.MenuItem on.click={await Server.pieces.set_retired(piece.id, not piece.is_retired)}>
           if piece.is_retired { "Bring back" } else { "Retire from new orders" }
         </menus.MenuItem>
       </menus.Menu>
-    }
-    if @is_editing {
-      <EditPieceDialog piece={piece} on.close={@is_editing = false}/>
     }
   </li>
 }
