@@ -1,10 +1,15 @@
 // Searching the tables.
+import calls { Seen }
 import test_tabs { BrowserTab, css }
 import server/scenarios { wait }
+import ./account { signed_in }
+import ./ads { table_rows }
 import ./main { play }
 import ./orders { terms_of }
+import ./people { id_of, invited }
 import ./studio { open_wordless_studio, Studio }
 import ./pieces
+import ./queue
 
 with scenarios, test_tabs
 
@@ -57,5 +62,71 @@ test "a wordless video is found by that word, and no other is" {
     if is_campaign { tab.click(css("[role=tab] .waiting")) }
     expect links_found(tab, "wordless") == ["Race"]
     expect links_found(tab, "German") == ["Speech"]
+  })
+}
+
+// ## Every table
+
+// Its rows are in every state that a table can show.
+fn open_varied_studio() -> Studio {
+  var studio = spring_with_race()
+  admin = signed_in("admin")
+  studio.add_piece(:closing, pieces.Details { name: "Speech" })
+  studio.order(studio.mia, "Hook Race Speech English,German", terms_of("Spring", "2027-02-28"))
+  studio.order(studio.max, "Hook Boss Logo English", terms_of("Launch", ""))
+  studio.assemble(1, "")
+  studio.ada.send(Server.queue.start(studio.video("Race")))
+  admin.send(Server.queue.start(studio.video("Speech German")))
+  admin.send(Server.people.invite("Fay", "fay@example.com", :artist))
+  (_, leaver_id) = invited("lee", :marketer)
+  _ = admin.send(Server.people.set_disabled(leaver_id, true))
+  admin.send(Server.people.set_aside(Seen.of(admin.send(Server.people.departure(leaver_id)))))
+  studio
+}
+
+// Each is a cell's text that doesn't find its row, among the cells that `columns` selects.
+fn misses(tab: BrowserTab, columns: Str = "*") -> List<Text> {
+  // This leaves out the buttons, and the word that only a screen reader is told.
+  buttons = tab.texts(css("tbody button"))
+  var cells = List<(Text, Text)>()
+  for i, row in table_rows(tab) {
+    for cell in tab.texts(css("tbody tr:nth-child({i + 1}) > {columns}")) {
+      if not buttons.has(cell) { cells.push((copy row, cell.replace("Missing: ", ""))) }
+    }
+  }
+
+  expect cells.size > 0
+  var missed = Set<Text>()
+  for (row, cell) in cells {
+    if cell.is_empty() { continue }
+    search(tab, cell)
+    if not table_rows(tab).has(row) { missed.add(cell) }
+  }
+
+  missed.into_list()
+}
+
+test "whatever a table's cell shows finds its row" {
+  set_time_limit(3m)
+  play(() => {
+    (studio, admin) = (open_varied_studio(), signed_in("admin"))
+    tab = studio.open_campaign(admin, "Spring")
+    var missed = List<Text>()
+    for address in [
+      "/",
+      "/?shelf=assembled",
+      tab.address(),
+      "{tab.address()}?show=videos",
+      "/next",
+      "/people",
+    ] {
+      tab.visit(address)
+      missed += misses(tab)
+    }
+
+    // Campaigns doesn't search its counts and dates, which would bury a name such as "Week 2".
+    tab.visit("/campaigns?finished=true")
+    missed += misses(tab, ":is(:nth-child(-n+2), :has(.badge))")
+    expect missed.join("; ") == ""
   })
 }
