@@ -103,4 +103,5 @@ Anyone can create an account. They're a newcomer, and learn nothing about the st
 - Pieces shows each kind a page at a time, oldest first, with 5 to 25 on a page: the more languages, the fewer. "Find a piece" looks through every page. A piece that you add is brought into view, and a search that would hide it is cleared.
 - A piece that's changed to wordless keeps its languages' ticks, which count again if it's changed back.
 - Only one artist at a time can say that they're making a video. Any artist can hand it back or tick it off. Undo, in the ranking, gives it back to whoever was making it, and is refused if the tick is someone else's. A video that's unticked in the list of pieces is free for anyone to start on.
+- A table's search finds the rows that show each word typed, or part of one, so "#3" also finds ad #30. It leaves out buttons, and the counts and dates in Campaigns.
 - A place where videos are kept is a link if it starts with http:// or https://, and is otherwise shown as text.

@@ -83,6 +83,7 @@ A *video* is one piece in one language, or a wordless piece's only one. An ad is
 - The order that campaigns are listed in, and each row's name, owner, number of videos and mark as finished.
 - That orders from before there were campaigns fall into them. test/old_data.py starts on data that such a release saved.
 - The number that an admin is first told will leave the lists, whose orders People shows as set aside, and that orders which are set aside leave an ad's list of marketers and campaigns.
+- That a table's search finds whatever its cells show, and that no screen but the order form draws more as the pieces, ads and campaigns grow.
 - The order form's preview and suggestions, the orders listed on an ad's screen, the lists of pieces and languages, and the people, campaigns and places that are shown beside an ad or a video.
 - That a link works just if its sender has been an admin ever since, which src/invitations.tests tries on drawn histories, and what the admin is told was withdrawn. test/old_invitations.py starts on data from before senders were saved.
 - Accounts, roles and mail. That a visitor learns nothing, and that only admins see email addresses, is tested by comparing every reply in two studios that differ in a secret (src/access.tests). That also covers newcomers, for any export that's added later.

@@ -6,8 +6,9 @@ import extra/data_table { DataTable, Query }
 import ../../src/ads { Ad, Shelf }
 import ../../src/campaigns { Summary }
 import ./ad_actions { SelectionBar, spreadsheet }
-import ./due_date { DueDate }
-import ./parts { PartChip, StageBadge }
+import ./due_date { DueDate, lateness }
+import ./parts { PartChip, stage_text, StageBadge }
+import ./worded { Worded }
 
 table when_empty(shelf: Shelf) -> Str {
   :open      => "There are no open orders."
@@ -27,8 +28,14 @@ pub view AdTable(
   children: view(),
 ) {
   live columns = [
-    data_table.column("number", "Ad"),
-    data_table.column("stage", "Status", filter: campaign is not none, cell_class: "card-top"),
+    data_table.column("number", "Ad", also_shows: ["words"]),
+    data_table.column(
+      "stage",
+      "Status",
+      filter: campaign is not none,
+      cell_class: "card-top",
+      also_shows: ["words"],
+    ),
     data_table.column("opening.name", "Opening", filter: true, cell_class: "wrap"),
     data_table.column("scene.name", "Scene", filter: true, cell_class: "wrap"),
     data_table.column("closing.name", "Closing card", filter: true, cell_class: "wrap"),
@@ -41,9 +48,10 @@ pub view AdTable(
     },
   ]
 
+  live worded = rows.map(ads => ads.map(ad => Worded(ad, words_of(ad))))
   live table = data_table.table(
-    rows,
-    ad => "{ad.number}",
+    @worded,
+    row => "{row.record.value.number}",
     @columns,
     query,
     default_sort: if shelf is :assembled { "-assembled_at" } else { "stage,due" },
@@ -52,7 +60,7 @@ pub view AdTable(
   )
 
   <DataTable table={@table} label="Ads" empty={when_empty(shelf)}>
-    view cell(ad, field) { <AdCell ad={ad} field={field}/> }
+    view cell(row, field) { <AdCell ad={row.record.value} field={field}/> }
     view filters() { children() }
     view buttons() {
       <button
@@ -60,7 +68,10 @@ pub view AdTable(
         aria-label="Download as a spreadsheet"
         data-tip="Download as a spreadsheet"
         on.click={Files.download(
-          spreadsheet(@table.matching_rows(), with_videos: campaign is not none)
+          spreadsheet(
+            @table.matching_rows().map(row => row.record.value),
+            with_videos: campaign is not none,
+          )
         )}
       >
         <Icon name={icons.download}/>
@@ -69,12 +80,17 @@ pub view AdTable(
   </DataTable>
   if @table.selected.size > 0 {
     <SelectionBar
-      selected={@table.selected_rows()}
+      selected={@table.selected_rows().map(row => row.record.value)}
       campaign={campaign}
       may_make={may_make}
       on.done={@table.clear_selection()}
     />
   }
+}
+
+fn words_of(ad: Ad) -> Text {
+  stage = stage_text(ad.stage, [ad.opening, ad.scene, ad.closing])
+  "#{ad.number} {stage} {lateness(ad.due, is_met: ad.stage is :assembled)}"
 }
 
 view AdCell(ad: Ad, field: Str) {

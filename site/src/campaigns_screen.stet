@@ -3,6 +3,9 @@ import extra/data_table { DataTable, Query }
 import ../../src/campaigns { Summary }
 import ./due_date { DueDate }
 import ./layout { Shell }
+import ./worded { Worded }
+
+const finished_text = "Finished"
 
 view CampaignsScreen(
   edit mine: Bool = false,
@@ -15,7 +18,7 @@ view CampaignsScreen(
 ) at "/campaigns" in Shell {
   live listed = await Server.campaigns.list(@mine, @finished)
   live columns = [
-    data_table.column("title", "Campaign", cell_class: "wrap"),
+    data_table.column("title", "Campaign", cell_class: "wrap", also_shows: ["words"]),
     data_table.column("owner", "Owner", cell_class: "wrap"),
     count_column("tally.assembled", "Assembled"),
     count_column("tally.ready", "Ready"),
@@ -24,9 +27,10 @@ view CampaignsScreen(
     data_table.column("tally.due", "Due", searchable: false),
   ]
 
+  live worded = @listed.map(it => Worded(it, if it.is_finished { finished_text } else { "" }))
   live table = data_table.table(
-    @listed,
-    it => "{it.owner_id}/{it.id}",
+    @worded,
+    row => "{row.record.value.owner_id}/{row.record.value.id}",
     @columns,
     Query { search: @search, filter: @filter, sort: @sort, page: @page, page_size: @page_size },
     on.query: (@search, @filter, @sort, @page, @page_size) = value.parts(),
@@ -44,7 +48,9 @@ view CampaignsScreen(
     label="Campaigns"
     empty={if @finished { "There are no campaigns." } else { "No campaign has an open ad." }}
   >
-    view cell(campaign, field) { <CampaignCell campaign={campaign} field={field}/> }
+    view cell(row, field) {
+      <CampaignCell campaign={row.record.value} field={field}/>
+    }
     view filters() {
       <label><input type="checkbox" role="switch" checked={edit @mine}/>"Only mine"</label>
       <label><input type="checkbox" role="switch" checked={edit @finished}/>"Show finished"</label>
@@ -72,7 +78,7 @@ view CampaignCell(campaign: Summary, field: Str) {
 
 pub view CampaignDue(campaign: Summary) {
   if campaign.is_finished {
-    <span class="badge primary">"Finished"</span>
+    <span class="badge primary">{finished_text}</span>
   } else {
     <DueDate due={campaign.tally.due}/>
   }

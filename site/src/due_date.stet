@@ -16,10 +16,16 @@ pub fn follow_the_calendar() {
 pub view DueDate(due: time.Date?, is_met: Bool = false) {
   day = due else return
   text = locale.date(day, if @today?.year == day.year { :month_and_day } else { :medium })
+  remark = lateness(due, is_met)
 
-  if not is_met and @today is some(today) and day < today {
-    <span class="danger">"{text}, late"</span>
+  <span class.danger={not remark.is_empty()}>"{text}{remark}"</span>
+}
+
+// What follows the day.
+pub fn lateness(due: time.Date?, is_met: Bool = false) -> Str {
+  if not is_met and due is some(day) and @today is some(today) and day < today {
+    ", late"
   } else {
-    <span>{text}</span>
+    ""
   }
 }

@@ -42,10 +42,21 @@ pub view PartChip(part: Part, kind: Kind) {
 }
 
 pub view StageBadge(stage: Stage, parts: List<Part>) {
+  <span
+    class="badge"
+    class.success={stage is :ready}
+    class.primary={stage is :assembled}
+    class.warning={stage is :waiting}
+  >
+    {stage_text(stage, parts)}
+  </span>
+}
+
+pub fn stage_text(stage: Stage, parts: [Part]) -> Text {
   match stage {
-    :ready => <span class="badge success">"Ready"</span>
-    :assembled => <span class="badge primary">"Assembled"</span>
-    :canceled => <span class="badge">"Canceled"</span>
-    :waiting => <span class="badge warning">"Lacks {parts.count(part => part.is_missing)}"</span>
+    :ready => "Ready"
+    :assembled => "Assembled"
+    :canceled => "Canceled"
+    :waiting => "Lacks {parts.count(part => part.is_missing)}"
   }
 }

@@ -9,6 +9,7 @@ import widgets/toasts
 import ../../src/people { Guest, Person }
 import ../../src/roles { Role }
 import ./layout { Field, Shell }
+import ./worded { Worded }
 
 table job_of(role: Role) -> Str {
   :newcomer => "Sees nothing until they have a role"
@@ -17,17 +18,33 @@ table job_of(role: Role) -> Str {
   :admin    => "Does both jobs, and can demote or disable anyone else"
 }
 
+table Mark  | label: Str {
+  invited   | "Invited"
+  disabled  | "Disabled"
+  set_aside | "Orders set aside"
+}
+
+fn marks_of(person: Person) -> List<Mark> {
+  Mark.all.filter(mark => match mark {
+    :invited => person.is_invited
+    :disabled => person.is_disabled
+    :set_aside => person.has_orders_set_aside
+  })
+}
+
 view PeopleScreen() at "/people" in Shell {
   live everyone = await Server.people.list()
   live columns = [
     data_table.column("name", "Name"),
     data_table.column("email", "Email"),
-    data_table.column("role", "Role", filter: true),
+    data_table.column("role", "Role", filter: true, also_shows: ["words"]),
     data_table.actions_column("Actions"),
   ]
 
+  live worded = @everyone.map(it => Worded(it, marks_of(it).map(mark => mark.label).join(" ")))
+
   // Newcomers come first, since they're waiting.
-  live table = data_table.table(@everyone, person => person.id, @columns, default_sort: "role")
+  live table = data_table.table(@worded, row => row.record.value.id, @columns, default_sort: "role")
   var is_inviting = false
 
   <title>"People"</title>
@@ -39,7 +56,8 @@ view PeopleScreen() at "/people" in Shell {
     <button class="primary" on.click={@is_inviting = true}>"Invite someone"</button>
   </header>
   <DataTable table={@table} label="People">
-    view cell(person, field) {
+    view cell(row, field) {
+      person = row.record.value
       match field {
         "name" => <div class="row"><Avatar name={person.name}/>{person.name}</div>
         "email" => "{person.email}"
@@ -61,9 +79,11 @@ view RoleCell(person: Person) {
     >
       {person.role.name}
     </span>
-    if person.is_invited { <span class="muted">"Invited"</span> }
-    if person.is_disabled { <span class="danger">"Disabled"</span> }
-    if person.has_orders_set_aside { <span class="muted">"Orders set aside"</span> }
+    for mark in marks_of(person) key mark {
+      <span class={if mark is :disabled { "danger" } else { "muted" }}>
+        {mark.label}
+      </span>
+    }
   </div>
 }
 

@@ -9,9 +9,10 @@ import ../../src/account
 import ../../src/campaigns { Summary }
 import ../../src/pieces
 import ../../src/queue { Job, Start }
-import ./due_date { DueDate }
+import ./due_date { DueDate, lateness }
 import ./layout { Shell }
 import ./parts { KindIcon }
+import ./worded { Worded }
 
 view QueueScreen() at "/next" in Shell {
   live me = await Server.account.me()
@@ -42,7 +43,7 @@ view QueueScreen() at "/next" in Shell {
 pub view JobTable(jobs: List<Job>, may_make: Bool, campaign: Summary? = none) {
   live kinds = Kind.all.map(kind => FilterOption { value: kind.name, label: kind.label })
   live columns = [
-    data_table.column("piece", "Piece", cell_class: "wrap"),
+    data_table.column("piece", "Piece", cell_class: "wrap", also_shows: ["place", "words"]),
     data_table.column("kind", "Kind", options: @kinds, hidden: true),
     data_table.column("language", "Language", filter: true),
     data_table.column("finishes", "Would finish"),
@@ -52,23 +53,42 @@ pub view JobTable(jobs: List<Job>, may_make: Bool, campaign: Summary? = none) {
     data_table.actions_column("Actions", 100),
   ]
 
-  live table = data_table.table(jobs, job => "{job.video}", @columns)
+  live worded = jobs.map(job => Worded(job, words_of(job)))
+  live table = data_table.table(@worded, row => "{row.record.value.video}", @columns)
   live best = jobs.first()?.finishes else 0
 
   <DataTable table={@table} label="Missing videos">
-    view cell(job, field) {
+    view cell(row, field) {
+      job = row.record.value
       match field {
         "piece" => <PieceCell job={job} campaign={campaign}/>
         "kind" => "{job.kind.label}"
-        "language" => "{job.language else "Wordless, for all"}"
-        "finishes" => <Score finishes={job.finishes} best={@best}/>
-        "helps" => if job.helps > 0 { <span class="muted">"{job.helps} more"</span> }
+        "language" => "{language_text(job)}"
+        "finishes" => <Score job={job} best={@best}/>
+        "helps" => <span class="muted">{helps_text(job)}</span>
         "due" => <DueDate due={job.due}/>
         "start.artist" => <StartCell job={job} may_make={may_make}/>
         else => if may_make { <MadeButton job={job}/> }
       }
     }
   </DataTable>
+}
+
+fn language_text(job: Job) -> Text { job.language else "Wordless, for all" }
+fn score_text(job: Job) -> Text { job.finishes.with_noun("ad", "ads") }
+
+fn helps_text(job: Job) -> Text {
+  if job.helps > 0 { "{job.helps} more" } else { "" }
+}
+
+fn maker_text(job: Job) -> Text {
+  start = job.start else return ""
+  if start.is_mine { "You" } else { start.artist }
+}
+
+fn words_of(job: Job) -> Text {
+  counts = "{score_text(job)} {helps_text(job)}"
+  "{job.kind.label} {language_text(job)} {counts} {lateness(job.due)} {maker_text(job)}"
 }
 
 view PieceCell(job: Job, campaign: Summary?) {
@@ -92,18 +112,16 @@ fn ads_waiting_for(job: Job, campaign: Summary?) -> Href {
   "/campaigns/{it.owner_id}/{it.id}?filter={query.with_filter("stage", "waiting", true).filter}"
 }
 
-view Score(finishes: Int, best: Int) {
+view Score(job: Job, best: Int) {
   <div class="score">
-    <progress value={finishes} max={max(best, 1)} aria-hidden="true"></progress>
-    <strong class.muted={finishes == 0}>{finishes.with_noun("ad", "ads")}</strong>
+    <progress value={job.finishes} max={max(best, 1)} aria-hidden="true"></progress>
+    <strong class.muted={job.finishes == 0}>{score_text(job)}</strong>
   </div>
 }
 
 view StartCell(job: Job, may_make: Bool) {
   if job.start is some(start) {
-    <span class="badge" class.primary={start.is_mine}>
-      if start.is_mine { "You" } else { {start.artist} }
-    </span>
+    <span class="badge" class.primary={start.is_mine}>{maker_text(job)}</span>
     if may_make { <HandBackButton start={start} title={job.title}/> }
   } else if may_make {
     <button
