@@ -78,6 +78,26 @@ test "a cancel is refused if one of its orders has been canceled already" with t
   })
 }
 
+test "a cancel is stopped if the screen hears of the change while it's asking" with test_tabs {
+  play(() => {
+    (studio, is_swap) = (spring_with_four_ads(), each(false, true))
+    tab = begin_canceling(studio, each(Screen.all))
+    if is_swap {
+      _ = studio.mia.send(swapping(studio, "Spring", "Logo", "Badge"))
+    } else {
+      studio.mia.send(canceling(studio.mia, 1))
+    }
+
+    before = ad_rows(studio, "Spring")
+    wait(15s)
+
+    // The question is taken away if its button has gone.
+    if tab.is_visible("Yes, cancel") { tab.click("Yes, cancel") }
+    expect tab.texts(css("[role=alert]")).any(it => it.contains("changed"))
+    expect tab.count(css(".toast")) == 0 and ad_rows(studio, "Spring") == before
+  })
+}
+
 test "a cancel goes ahead if someone else has ordered the same ads meanwhile" with test_tabs {
   play(() => {
     studio = spring_with_four_ads()
