@@ -42,7 +42,7 @@ A *video* is one piece in one language, or a wordless piece's only one. An ad is
 **Proved of ordering and campaigns:**
 - Ordering puts each combination that was ticked, and no other, in the marketer's campaign of that name, which is started if need be. An ad that's there already keeps the earlier date, so none is due later than they asked. Other orders, campaigns' names and assembled ads stay as they were, and nothing that's retired is ordered.
 - An order for up to 500 ads is accepted if its pieces and languages are on offer, its day hasn't passed and it's within both limits.
-- Canceling selected ads removes just your orders for them, in one campaign or in all. It's accepted just if each order that you chose is still saved as it was shown, and you have no other for those ads that your screen didn't know of. That an order which is swapped back, or placed again, is told apart from the one that you chose is only tested. A request can be too large, as with 500 ads that are each in about 50 of your campaigns ([REVIEWS.md](REVIEWS.md)).
+- Canceling selected ads removes just your orders for them, in one campaign or in all. It's accepted just if each order that you chose is still saved as it was shown, and you have no other for those ads that your screen didn't know of. That an order which is swapped back, or placed again, is told apart from the one that you chose is only tested.
 - Editing an order changes just that one, and never puts it in a campaign that has the ad already.
 - Moving a campaign gives all of its orders the new date, canceling it removes them all, and renaming it changes only its name. None of these changes an ad or any other campaign.
 - Only a campaign's owner can move, rename or cancel it, and not from a screen that the server sees is out of date. Beyond that, a move is refused just if the day has passed, a renaming just if another of theirs has the name, and a canceling just if they confirmed the wrong number of open ads as leaving.
@@ -93,6 +93,7 @@ A *video* is one piece in one language, or a wordless piece's only one. An ad is
 - The page fetches all the ads on a tab at once, which took under a second for 40,000. The limits on open ads don't cover the Assembled tab, a campaign's assembled ads or reopening. With the longest names, a list of 140,000 is too much for a request.
 - A shared ad lists each marketer and campaign, so the first screen fails if about 35 people each have 10,000 open ads, with the longest names.
 - Campaigns took 0.8 s for 40,000 campaigns. A campaign of 400,000 orders took about 2 s to move or cancel, and 4.5 s to list its ads. A swap of 10,000 ads in a full studio took 0.25 s. One change may write 64 MiB, so a campaign that's far larger would be refused.
+- Canceling selected ads sends all of your orders for them, in every campaign, and is too large for a request at about 35,000, or about 25,000 ads that have one each. "Cancel campaign" has no such limit.
 - An order counts the open ads by reading every order that hasn't been canceled, which took 0.04 s for 40,000 and 0.24 s for 400,000. Other changes wait meanwhile.
 - Beside 1,000 pieces, ticking one in 30 languages took about 3.6 s in Chromium, and 2.7 s with the others hidden. slow/ticking_speed.py, which the gate doesn't run, fails if that's over twice as long.
 - A request may use 512 MiB, and a full studio's ranking can need over half of that.

@@ -36,7 +36,9 @@ pub fn add(edit router: backend.Router) {
   campaigns.add_routes(edit router)
   languages.add_routes(edit router)
   order_form.add_routes(edit router)
-  orders.add_routes(edit router)
+
+  // A cancel lists all of the caller's orders for its ads, and this fits about 35,000.
+  router.with(http.Options { max_body: 3_000_000 }, group => orders.add_routes(edit group))
   people.add_routes(edit router)
   pieces.add_routes(edit router)
   queue.add_routes(edit router)

@@ -1,7 +1,8 @@
 #!/usr/bin/env python3
 """Ads are never removed, so those that are done with mustn't fill a request's memory. This gives the
 built server 400,000, first canceled and then assembled, and asks every query about one that waits.
-Last, it moves, renames, swaps a piece in and cancels a campaign that has 50,000 of them."""
+Last, it moves, renames, swaps a piece in and cancels a campaign that has 50,000 of them, and cancels
+500 that are in 60 campaigns."""
 import itertools
 from support.server import ADMIN, Person, server
 
@@ -78,3 +79,11 @@ with server(ADMIN):
     assert admin.call("campaigns/ads", owner_id=done["owner_id"], id=done["id"]) == listed
     assert admin.cancel_campaign("Done") == 0
     check_every_query(choice, assembled=BATCH * BATCHES)
+
+    for week in range(60):
+        order(openings[0], scenes[0], closings, languages, campaign=f"Week {week}", due="2100-01-01")
+    last = admin.campaign("Week 59")["summary"]
+    listed = admin.call("campaigns/ads", owner_id=last["owner_id"], id=last["id"])
+    seen = [{"number": ad["number"], "orders": ad["own_orders"]} for ad in listed]
+    admin.call("orders/cancel", seen=seen, campaign_id=last["id"])
+    assert len(admin.own_orders(1)["orders"]) == 59
