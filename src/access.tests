@@ -11,7 +11,7 @@ import ./recipe { Choice }
 import ./studio { canceling, changing, open_studio }
 import ./languages
 import ./pieces
-import ./orders { due_on, terms_of }
+import ./orders { due_on, OwnOrders, terms_of }
 import ./assembly
 import ./ads
 import ./campaign_changes
@@ -45,6 +45,7 @@ test "only an admin can tell what someone's email address is" with scenarios {
     studio.ada.send(Server.assembly.mark([1]))
     at = studio.ada.send(Server.ads.sheet(1)).ad.assembled_at else panic("it was just marked")
     _ = studio.ada.send(Server.assembly.set_location(1, at, Edit.of("", "S:/ads")))
+    studio.mia.send(canceling(studio.mia, 2))
   })
 }
 
@@ -62,6 +63,10 @@ test "a newcomer can't tell what the studio is working on" with scenarios {
       studio.ada.send(Server.assembly.mark([1]))
       studio.mia.post_call(studio.ordering("Dragon Boss Install German"))
     })
+
+    guess: List<OwnOrders> = [OwnOrders { number: 1, orders: [] }]
+    expect newcomer.send(Server.orders.cancel(Seen.of(guess), none)) fails e
+      and e.kind is :forbidden
   })
 }
 
