@@ -1,5 +1,8 @@
 # Notes
 
+## Open questions for the owner
+- Should upgrading withdraw the waiting invitations if an admin was disabled or demoted before it? For now it withdraws none, since nothing says who sent them and no admin would be told. Such a link works until its week is up, or until an admin withdraws it or disables or demotes another admin.
+
 ## Rules that must always hold
 
 ### Who may see and do what

@@ -83,7 +83,7 @@ A *video* is one piece in one language, or a wordless piece's only one. An ad is
 - The order that campaigns are listed in, and each row's name, owner, number of videos and mark as finished.
 - That orders from before there were campaigns fall into them. test/old_data.py starts on data that such a release saved.
 - The number that an admin is first told will leave the lists, whose orders People shows as set aside, and that orders which are set aside leave an ad's list of marketers and campaigns.
-- That a table's search finds whatever its cells show, and that no screen but the order form draws more as the pieces, ads and campaigns grow.
+- That a table's search finds whatever its cells show, apart from the counts and dates in Campaigns, and that no screen but the order form draws more as the pieces, ads and campaigns grow.
 - The order form's preview and suggestions, the orders listed on an ad's screen, the lists of pieces and languages, and the people, campaigns and places that are shown beside an ad or a video.
 - That a link works just if its sender has been an admin ever since, which src/invitations.tests tries on drawn histories, and what the admin is told was withdrawn. test/old_invitations.py starts on data from before senders were saved.
 - Accounts, roles and mail. That a visitor learns nothing, and that only admins see email addresses, is tested by comparing every reply in two studios that differ in a secret (src/access.tests). That also covers newcomers, for any export that's added later.
@@ -95,7 +95,7 @@ A *video* is one piece in one language, or a wordless piece's only one. An ad is
 - Campaigns took 0.8 s for 40,000 campaigns. A campaign of 400,000 orders took about 2 s to move or cancel, and 4.5 s to list its ads. A swap of 10,000 ads in a full studio took 0.25 s. One change may write 64 MiB, so a campaign that's far larger would be refused.
 - Canceling selected ads sends all of your orders for them, in every campaign, and is too large for a request at about 35,000, or about 25,000 ads that have one each. "Cancel campaign" has no such limit.
 - An order counts the open ads by reading every order that hasn't been canceled, which took 0.04 s for 40,000 and 0.24 s for 400,000. Other changes wait meanwhile.
-- Beside 1,000 pieces, ticking one in 30 languages took about 3.6 s in Chromium, and 2.7 s with the others hidden. slow/ticking_speed.py, which the gate doesn't run, fails if that's over twice as long.
+- Beside 1,000 pieces, ticking one in 30 languages took about 3.6 s in Chromium, and 2.9 s with the others hidden. slow/ticking_speed.py, which the gate doesn't run, fails if that's over twice as long.
 - A request may use 512 MiB, and a full studio's ranking can need over half of that.
 
 ## Finding your way
@@ -108,7 +108,7 @@ The page uses Stet's look, data table, pagination, tabs, dialogs, menus, combobo
 ## Putting it online
 Stet's pages are experimental.
 
-Take a backup before you first deploy a release that has campaigns. It upgrades the saved orders as it starts, and an earlier release can then only start from that backup.
+Take a backup before you first deploy a release that has campaigns. It upgrades the saved orders as it starts, and an earlier release can then only start from that backup. Take one too before you first deploy a release that saves who sent each invitation, since an earlier one refuses the data that it writes.
 
 Earlier releases didn't save who sent an invitation. If an admin was disabled or demoted in the week before you upgrade, look through those that People still lists.
 
