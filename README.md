@@ -95,7 +95,7 @@ A *video* is one piece in one language, or a wordless piece's only one. An ad is
 - Campaigns took 0.8 s for 40,000 campaigns. A campaign of 400,000 orders took about 2 s to move or cancel, and 4.5 s to list its ads. A swap of 10,000 ads in a full studio took 0.25 s. One change may write 64 MiB, so a campaign that's far larger would be refused.
 - Canceling selected ads sends all of your orders for them, in every campaign, and is too large for a request at about 35,000, or about 25,000 ads that have one each. "Cancel campaign" has no such limit.
 - An order counts the open ads by reading every order that hasn't been canceled, which took 0.04 s for 40,000 and 0.24 s for 400,000. Other changes wait meanwhile.
-- Beside 1,000 pieces, ticking one in 30 languages took about 3.6 s in Chromium, and 2.9 s with the others hidden. slow/ticking_speed.py, which the gate doesn't run, fails if that's over twice as long.
+- Beside 1,000 pieces, ticking one in 30 languages took about 4 s in Chromium, and 3 s with the others hidden. slow/ticking_speed.py, which the gate doesn't run, fails if that's over twice as long.
 - A request may use 512 MiB, and a full studio's ranking can need over half of that.
 
 ## Finding your way
