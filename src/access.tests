@@ -5,13 +5,12 @@ import server/scenarios { TestClient, anonymous }
 import server/two_worlds
 import ./account { joined, signed_in }
 import ./main { play }
-import ./people { id_of, invited }
+import ./people { disable_and_set_aside, id_of, invited }
 import ./readiness { Video }
 import ./recipe { Choice }
-import ./studio { canceling, changing, open_studio }
 import ./languages
 import ./pieces
-import ./orders { due_on, OwnOrders, terms_of }
+import ./orders { OwnOrders }
 import ./assembly
 import ./ads
 import ./campaign_changes
@@ -19,6 +18,8 @@ import ./campaigns
 import ./queue
 import ./order_form
 import ./swaps
+import ./support/requests { canceling_orders, changing, due_on, terms_of }
+import ./support/studio { open_studio }
 
 // This finds each export by itself, and fails if a role can use one that isn't listed for it below.
 // Everyone in the studio works on the same rows, so all the routes are shared.
@@ -45,7 +46,7 @@ test "only an admin can tell what someone's email address is" with scenarios {
     studio.ada.send(Server.assembly.mark([1]))
     at = studio.ada.send(Server.ads.sheet(1)).ad.assembled_at else panic("it was just marked")
     _ = studio.ada.send(Server.assembly.set_location(1, at, Edit.of("", "S:/ads")))
-    studio.mia.send(canceling(studio.mia, 2))
+    studio.mia.send(canceling_orders(studio.mia, [2]))
   })
 }
 
@@ -91,8 +92,7 @@ fn set_up_users(name: Str) -> Customer {
   (artist, _) = invited("artist-{name}", :artist)
   (marketer, _) = invited("marketer-{name}", :marketer)
   (leaver, leaver_id) = invited("left-{name}", :admin)
-  _ = admin.send(Server.people.set_disabled(leaver_id, true))
-  admin.send(Server.people.set_aside(Seen.of(admin.send(Server.people.departure(leaver_id)))))
+  disable_and_set_aside(admin, leaver_id)
   admin.send(Server.people.bring_back(leaver_id))
   admin.send(Server.people.invite("Unwanted", "unwanted-{name}@example.com", :artist))
   admin.send(Server.people.withdraw(id_of(admin, "unwanted-{name}")))
@@ -127,9 +127,8 @@ fn set_up_users(name: Str) -> Customer {
 fn change_a_campaign(marketer: TestClient, choice: Choice, other_opening: Text, name: Str) {
   _ = marketer.send(Server.orders.place(choice, terms_of("Spring {name}", "2027-04-01")))
   spring = marketer.send(Server.campaigns.list(true, false))[0]
-  marketer.send(
-    canceling(marketer, marketer.send(Server.campaigns.ads(spring.owner_id, spring.id))[3].number)
-  )
+  fourth = marketer.send(Server.campaigns.ads(spring.owner_id, spring.id))[3].number
+  marketer.send(canceling_orders(marketer, [fourth]))
   sheet = Server.campaigns.sheet(spring.owner_id, spring.id)
   marketer.send(Server.campaign_changes.move(Seen.of(marketer.send(sheet).edition), none))
   marketer.send(

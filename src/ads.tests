@@ -2,21 +2,12 @@ import test_tabs { BrowserTab, css, open_blank_tab, wait }
 import server/scenarios
 import ./account { sign_in_by_form }
 import ./main { play }
-import ./orders { due_on, Terms, terms_of }
-import ./studio { canceling, open_studio }
+import ./orders { Terms }
+import ./support/pages { shelf_counts, table_rows }
+import ./support/requests { canceling_orders, due_on, terms_of }
+import ./support/studio { open_studio }
 
 with scenarios
-
-// What each row of the table shows, with its cells joined.
-pub fn table_rows(tab: BrowserTab) -> List<Text> {
-  List.filled_by(tab.count(css("tbody tr")), i => {
-    tab.texts(css("tbody tr:nth-child({i + 1}) > *"))
-      .filter(cell => not cell.is_empty())
-      .join(" | ")
-  })
-}
-
-pub fn shelf_counts(tab: BrowserTab) -> List<Text> { tab.texts(css("[role=tab] .count")) }
 
 test "each ad is listed once with what it lacks, and ready ones come first" with test_tabs {
   play(() => {
@@ -179,7 +170,7 @@ test "an ad stays until its last order is canceled, and comes back with its numb
     tab.click("Yes, cancel")
     expect tab.texts(css("section li strong")) == ["mia"] and tab.is_visible("Lacks 1")
 
-    studio.mia.send(canceling(studio.mia, 1))
+    studio.mia.send(canceling_orders(studio.mia, [1]))
     tab.reload()
     expect tab.is_visible("Canceled")
     expect studio.ada.open_tab("/").is_visible("There are no open orders.")

@@ -1,12 +1,13 @@
 import tasks
 import test_tabs { css }
 import server/scenarios
-import ./ads { shelf_counts, table_rows }
+import ./ads
 import ./main { play }
-import ./orders { due_on }
 import ./people { invited }
-import ./studio { canceling, open_studio }
 import ./order_form
+import ./support/pages { shelf_counts, table_rows }
+import ./support/requests { canceling_orders, due_on }
+import ./support/studio { open_studio }
 
 with scenarios
 
@@ -42,7 +43,7 @@ test "an ad that's assembled isn't made again for whoever orders it later" with 
     studio = open_studio()
     studio.order(studio.mia, "Dragon Boss Install English")
     studio.ada.send(Server.assembly.mark([1]))
-    studio.mia.send(canceling(studio.mia, 1))
+    studio.mia.send(canceling_orders(studio.mia, [1]))
     studio.tick("Dragon English", is_made: false)
 
     choice = studio.choice("Dragon Boss Install English")

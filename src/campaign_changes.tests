@@ -4,36 +4,24 @@ import test_tabs { css }
 import server/scenarios { kill, start, wait }
 import ./account { signed_in }
 import ./ads
-import ./campaigns { campaign_rows, day_text, sheet_of, spreadsheet_ends, spring_and_launch }
 import ./main { play }
-import ./orders { listed_orders, Terms, terms_of }
-import ./people { id_of }
-import ./studio { canceling, changing, Studio }
+import ./orders { Terms }
+import ./people { disable_and_set_aside, id_of }
+import ./support/answers { campaign_rows, day_text, listed_orders, sheet_of }
+import ./support/pages { spreadsheet_ends }
+import ./support/requests {
+  canceling_campaign, canceling_orders, changing, moving, renaming, terms_of,
+}
+import ./support/studio { spring_and_launch, Studio }
 
 with scenarios
-
-pub fn seen_now(studio: Studio, title: Str) -> Seen<Edition> {
-  Seen.of(sheet_of(studio, title).edition)
-}
-
-pub fn moving(studio: Studio, title: Str, day: Str) -> ExportCall<()> {
-  Server.campaign_changes.move(seen_now(studio, title), time.Date.parse(day))
-}
-
-fn renaming(studio: Studio, title: Str, name: CampaignName) -> ExportCall<()> {
-  Server.campaign_changes.rename(seen_now(studio, title), name)
-}
-
-fn canceling_all(studio: Studio, title: Str, leaving: Int) -> ExportCall<()> {
-  Server.campaign_changes.cancel(seen_now(studio, title), leaving)
-}
 
 // Canceling Spring takes only #3 off the lists.
 fn each_change_to_spring(studio: Studio) -> List<ExportCall<()>> {
   [
     moving(studio, "Spring", "2030-05-01"),
     renaming(studio, "Spring", "Summer"),
-    canceling_all(studio, "Spring", 1),
+    canceling_campaign(studio, "Spring", 1),
   ]
 }
 
@@ -120,7 +108,7 @@ test "a campaign isn't changed if its orders have changed since it was shown" {
   play(() => {
     (studio, spring) = (spring_and_launch(), terms_of("Spring", "2030-03-20"))
     (mia, later) = (studio.mia, terms_of("Spring", "2030-03-21"))
-    mia.send(canceling(mia, 2))
+    mia.send(canceling_orders(mia, [2]))
     stale = each_change_to_spring(studio)
     match each(Meanwhile.all) {
       :order => studio.order(mia, "Hook Boss Logo German", spring)
@@ -132,7 +120,7 @@ test "a campaign isn't changed if its orders have changed since it was shown" {
         _ = mia.send(changing(mia, 3, later, spring))
       }
       :take_out => _ = mia.send(changing(mia, 4, spring, terms_of("Launch", "2030-03-20")))
-      :cancel => mia.send(canceling(mia, 4))
+      :cancel => mia.send(canceling_orders(mia, [4]))
       :move => mia.send(moving(studio, "Spring", ""))
       :rename => mia.send(renaming(studio, "Spring", "Easter"))
     }
@@ -165,16 +153,16 @@ test "canceling a campaign takes off the lists just as many open ads as its owne
     leaving = Server.campaign_changes.leaving_ads(studio.campaign("Spring").id)
     expect studio.mia.send(leaving) == 1
     expect studio.max.send(leaving) fails e and e.kind is :not_found
-    studio.max.send(canceling_all(studio, "spring", 0))
+    studio.max.send(canceling_campaign(studio, "spring", 0))
     orders = all_orders(studio)
-    expect studio.mia.send(canceling_all(studio, "Spring", 1)) fails e
+    expect studio.mia.send(canceling_campaign(studio, "Spring", 1)) fails e
       and e.message.starts_with("The number of ads that would leave has changed")
     expect all_orders(studio) == orders
 
-    studio.mia.send(canceling_all(studio, "Launch", 0))
+    studio.mia.send(canceling_campaign(studio, "Launch", 0))
     studio.assemble(1, "")
     expect studio.mia.send(leaving) == 3
-    studio.mia.send(canceling_all(studio, "Spring", 3))
+    studio.mia.send(canceling_campaign(studio, "Spring", 3))
     expect open_ads(studio).is_empty() and campaign_rows(studio.ada, with_finished: true).is_empty()
     expect studio.ada.send(Server.ads.sheet(1)).ad.stage is :assembled
   })
@@ -209,7 +197,7 @@ test "a campaign is changed whole or not at all, even if the server crashes or i
 test "an order that's placed as its campaign is canceled or moved is never lost or moved unseen" {
   play(() => {
     (studio, spring) = (spring_and_launch(), terms_of("Spring", "2030-03-20"))
-    studio.mia.send(canceling(studio.mia, 2))
+    studio.mia.send(canceling_orders(studio.mia, [2]))
     change = each_change_to_spring(studio)[each(0, 2)]
     ordering = studio.ordering("Hook Boss Logo German", spring)
     simulate(only: [], () => {
@@ -329,7 +317,7 @@ test "canceling is refused if another tab has changed the campaign, and can be t
 test "a finished campaign is hidden, and a leaver's come back as they were" with test_tabs {
   play(() => {
     (studio, admin) = (summer(), signed_in("admin"))
-    studio.mia.send(canceling_all(studio, "Summer", 1))
+    studio.mia.send(canceling_campaign(studio, "Summer", 1))
     studio.tick("Hook German")
     studio.assemble(2, "")
     studio.order(studio.max, "Chase Boss Logo English")
@@ -343,8 +331,7 @@ test "a finished campaign is hidden, and a leaver's come back as they were" with
 
     (title, max_id) = (each("spring", "No campaign"), id_of(admin, "max"))
     (sheet, tab) = (sheet_of(studio, title), studio.open_campaign(studio.ada, title))
-    _ = admin.send(Server.people.set_disabled(max_id, true))
-    admin.send(Server.people.set_aside(Seen.of(admin.send(Server.people.departure(max_id)))))
+    disable_and_set_aside(admin, max_id)
     tab.reload()
     expect tab.is_visible("There's no such campaign.") and campaign_rows(studio.ada).is_empty()
 

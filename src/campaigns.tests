@@ -2,48 +2,19 @@ import calls { Seen }
 import test_tabs { BrowserTab, css }
 import server/scenarios { TestClient, wait }
 import ./account { joined, signed_in }
-import ./ads { shelf_counts, table_rows }
+import ./ads
 import ./assembly
 import ./main { play }
-import ./orders { due_on, listed_orders, Receipt, terms_of, tick_all }
+import ./orders { Receipt }
 import ./pieces
-import ./people { id_of }
+import ./people { disable_and_set_aside, id_of }
 import ./queue
-import ./studio { open_bilingual_studio, Studio }
+import ./support/answers { campaign_rows, day_text, listed_orders, sheet_of, video_rows }
+import ./support/pages { shelf_counts, spreadsheet_ends, table_rows, tick_all }
+import ./support/requests { due_on, terms_of }
+import ./support/studio { open_bilingual_studio, spring_and_launch }
 
 with scenarios
-
-// Mia's Spring has #1 (Hook, English), #2 (Hook, German), #3 (Chase, English) and #4 (Chase,
-// German). Her Launch has #1 and #2, and Max's spring has #4.
-pub fn spring_and_launch() -> Studio {
-  studio = open_bilingual_studio()
-  studio.order(studio.mia, "Hook,Chase Boss Logo English,German", terms_of("Spring", "2030-03-20"))
-  wait(1s)
-  launch = studio.ordering("Hook Boss Logo English,German", terms_of("Launch", "2030-03-05"))
-  expect studio.mia.send(launch) == Receipt { placed: 2 }
-  studio.order(studio.max, "Chase Boss Logo German", terms_of("spring", "2030-04-01"))
-  studio
-}
-
-// Each has how many ads are assembled, ready and waiting, and then how many videos it lacks.
-pub fn campaign_rows(person: TestClient, with_finished: Bool = false) -> List<Text> {
-  person.send(Server.campaigns.list(false, with_finished)).map(it => {
-    Tally { assembled, ready, waiting, videos, due } = it.tally
-    "{it.owner}'s {it.title} {assembled}/{ready}/{waiting} lacks {videos} by {day_text(due)}"
-  })
-}
-
-// Each has how many of the campaign's ads it would finish.
-pub fn video_rows(studio: Studio, title: Str) -> List<Text> {
-  sheet_of(studio, title).queue.jobs.map(job => "{job.title} {job.finishes} by {day_text(job.due)}")
-}
-
-pub fn sheet_of(studio: Studio, title: Str) -> Sheet {
-  campaign = studio.campaign(title)
-  studio.ada.send(Server.campaigns.sheet(campaign.owner_id, campaign.id))
-}
-
-pub fn day_text(due: time.Date?) -> Text { due.map(day => "{day}") else "none" }
 
 test "each campaign counts its own ads and videos, though the ads are shared" {
   play(() => {
@@ -89,7 +60,7 @@ test "the campaigns of someone whose orders are set aside can't be listed or ope
     id = studio.campaign("spring").id
     _ = admin.send(Server.people.set_disabled(max_id, true))
     expect campaign_rows(studio.ada) == rows
-    admin.send(Server.people.set_aside(Seen.of(admin.send(Server.people.departure(max_id)))))
+    disable_and_set_aside(admin, max_id)
     expect campaign_rows(admin, with_finished: each(true, false)) == rows[..2]
     for asked in [id, "unknown"] {
       expect admin.send(Server.campaigns.sheet(max_id, asked)) fails e
@@ -201,15 +172,6 @@ test "a campaign's screen and spreadsheet have its own dates, and where its vide
       "4: 2030-03-20,",
       "1: 2030-03-20,https://example.com/1",
     ]
-  })
-}
-
-// Downloads it, and gives each line's first cell and its last two.
-pub fn spreadsheet_ends(tab: BrowserTab) -> List<Text> {
-  tab.click("Download as a spreadsheet")
-  tab.downloads()[0].text().replace("\"", "").replace("\u{feff}", "").lines().map(line => {
-    cells = line.split(',').list()
-    "{cells[0]}: {cells[cells.size - 2..].join(",")}"
   })
 }
 

@@ -1,14 +1,11 @@
 // Canceling selected orders that have changed since they were chosen.
-import calls { Seen }
 import tasks
 import test_tabs { BrowserTab, css }
 import server/scenarios { becomes_true, wait }
-import ./campaigns { campaign_rows }
 import ./main { play }
-import ./orders { listed_orders, OwnOrders, terms_of }
-import ./studio { canceling, open_wordless_studio, Studio }
-import ./swaps { ad_rows, swapping }
-import ./ads
+import ./support/answers { ad_rows, campaign_rows, listed_orders }
+import ./support/requests { canceling_orders, swapping, terms_of }
+import ./support/studio { open_wordless_studio, Studio }
 
 with scenarios
 
@@ -33,11 +30,16 @@ fn begin_canceling(studio: Studio, screen: Screen) -> BrowserTab {
     :ad => studio.mia.open_tab("/ads/1")
   }
 
-  if screen is :ad { tab.click("Cancel my order for Spring") } else { cancel_all(tab) }
+  if screen is :ad {
+    tab.click("Cancel my order for Spring")
+  } else {
+    select_four_and_press_cancel(tab)
+  }
+
   tab
 }
 
-fn cancel_all(tab: BrowserTab) {
+fn select_four_and_press_cancel(tab: BrowserTab) {
   tab.click(css("thead input"))
   tab.click("Cancel 4 of mine")
 }
@@ -62,7 +64,7 @@ test "a cancel from before a swap is refused, and the new ads can be canceled" w
     expect tab.count(css(".toast")) == 0 and tab.is_visible(refusal) and tab.address() == address
     expect ad_rows(studio, "Spring").count(it => it.contains("Badge")) == 4
     if screen is :ad { tab.click("Ads") }
-    cancel_all(tab)
+    select_four_and_press_cancel(tab)
     tab.click("Yes, cancel")
     expect tab.is_visible("Canceled 4 orders.") and campaign_rows(studio.ada).is_empty()
   })
@@ -72,7 +74,7 @@ test "a cancel is refused if one of its orders has been canceled already" with t
   play(() => {
     studio = spring_with_four_ads()
     tab = begin_canceling(studio, each(Screen.all))
-    confirm_without_hearing_of(tab, () => studio.mia.send(canceling(studio.mia, 1)))
+    confirm_without_hearing_of(tab, () => studio.mia.send(canceling_orders(studio.mia, [1])))
     expect tab.count(css(".toast")) == 0 and tab.is_visible(refusal)
     expect ad_rows(studio, "Spring").size == 3
   })
@@ -85,7 +87,7 @@ test "a cancel is stopped if the screen hears of the change while it's asking" w
     if is_swap {
       _ = studio.mia.send(swapping(studio, "Spring", "Logo", "Badge"))
     } else {
-      studio.mia.send(canceling(studio.mia, 1))
+      studio.mia.send(canceling_orders(studio.mia, [1]))
     }
 
     before = ad_rows(studio, "Spring")
@@ -126,7 +128,8 @@ test "a cancel that's saved is reported as done, even if its reply is lost" with
 test "of a cancel and a swap that are sent at once, just one is saved" {
   play(() => {
     studio = spring_with_four_ads()
-    (cancel, swap) = (canceling(studio.mia, 1), swapping(studio, "Spring", "Logo", "Badge"))
+    (cancel, swap) =
+      (canceling_orders(studio.mia, [1]), swapping(studio, "Spring", "Logo", "Badge"))
     simulate(only: [], () => {
       replies = tasks.map_index(2, i => if i == 0 {
         studio.mia.post_call(cancel)
@@ -169,7 +172,9 @@ fn Model.take_step(edit self, studio: Studio, step: Step) {
       @add(season, opening)
     }
     :cancel(season, opening) => if @serials.swap_remove((season, opening)) is not none {
-      studio.mia.send(choosing(studio, [opening], season))
+      studio.mia.send(
+        canceling_orders(studio.mia, [opening.number], studio.campaign(season.name).id)
+      )
     }
     :swap_out(season, opening) => if @serials.swap_remove((season, opening)) is not none {
       other: Opening = if opening is :hook { :chase } else { :hook }
@@ -180,15 +185,6 @@ fn Model.take_step(edit self, studio: Studio, step: Step) {
   }
 }
 
-fn choosing(studio: Studio, openings: [Opening], only: Season?) -> calls.ExportCall<()> {
-  shown = openings.map(it => OwnOrders {
-    number: it.number,
-    orders: studio.mia.send(Server.ads.sheet(it.number)).ad.own_orders,
-  })
-
-  Server.orders.cancel(Seen.of(shown), only.map(season => studio.campaign(season.name).id))
-}
-
 fn check_cancel_after(steps: [Step], chosen: [Opening], only: Season?) {
   studio = open_wordless_studio()
   var model = Model {}
@@ -196,7 +192,9 @@ fn check_cancel_after(steps: [Step], chosen: [Opening], only: Season?) {
     for opening in Opening.all { model.take_step(studio, :order(season, opening)) }
   }
 
-  (shown, cancel) = (copy model.serials, choosing(studio, chosen, only))
+  campaign_id = only.map(season => studio.campaign(season.name).id)
+  cancel = canceling_orders(studio.mia, chosen.map(it => it.number), campaign_id)
+  shown = copy model.serials
   for step in steps { model.take_step(studio, step) }
 
   var is_current = true

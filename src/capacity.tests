@@ -2,13 +2,9 @@
 import test_tabs
 import server/scenarios
 import ./main { play }
-import ./orders { tick_all }
 import ./pieces { Details }
-import ./studio { open_tiny_studio }
-
-pub fn numbered(letter: Str, count: Size) -> List<Text> {
-  List.filled_by(count, n => "{letter}{n}")
-}
+import ./support/pages { tick_all }
+import ./support/studio { numbered, open_tiny_studio }
 
 test "an order that's over a limit says so, and its draft is kept" with scenarios, test_tabs {
   set_time_limit(2m)

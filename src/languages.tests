@@ -4,7 +4,7 @@ import ./main { play }
 import ./people { invited }
 import ./pieces
 import ./queue
-import ./studio { open_studio }
+import ./support/studio { open_studio }
 
 test "an artist adds languages, but not the same one twice" with scenarios, test_tabs {
   play(() => {

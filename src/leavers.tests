@@ -4,14 +4,16 @@ import tasks
 import test_tabs { BrowserTab, css }
 import server/scenarios { kill, start, TestClient, wait }
 import ./account { signed_in }
-import ./ads { Shelf, shelf_counts, table_rows }
+import ./ads { Shelf }
 import ./assembly
 import ./main { play }
 import ./order_form
-import ./orders { listed_orders, Terms, terms_of }
 import ./people { Departure, id_of }
 import ./queue
-import ./studio { canceling, open_tiny_studio, Studio }
+import ./support/answers { listed_orders }
+import ./support/pages { shelf_counts, table_rows }
+import ./support/requests { canceling_orders, terms_of }
+import ./support/studio { open_tiny_studio, Studio }
 
 with scenarios
 
@@ -128,7 +130,7 @@ test "nothing is set aside if more or fewer ads would leave than the admin was t
     (studio, admin, mia_id) = after_mia_left()
     studio.order(studio.max, chase)
     expect admin.send(setting_aside(mia_id, 1)) fails e and e.code == "changed_elsewhere"
-    studio.max.send(canceling(studio.max, 2))
+    studio.max.send(canceling_orders(studio.max, [2]))
     expect admin.send(setting_aside(mia_id, 0)) fails e and e.code == "changed_elsewhere"
     expect listed(studio, :open) == with_mias
   })

@@ -3,11 +3,13 @@ import calls { Seen }
 import test_tabs { BrowserTab, css }
 import server/scenarios { wait }
 import ./main { play }
-import ./orders { terms_of }
-import ./studio { open_wordless_studio, Studio }
-import ./swaps { ad_rows, start_swap, swapping }
+import ./swaps
 import ./ads
 import ./assembly
+import ./support/answers { ad_rows }
+import ./support/pages { start_swap }
+import ./support/requests { swapping, terms_of }
+import ./support/studio { open_wordless_studio, Studio }
 
 with scenarios
 

@@ -2,23 +2,17 @@ import tasks
 import test_tabs { BrowserTab, css }
 import server/scenarios { becomes_true, kill, start, wait }
 import ./account { signed_in }
-import ./ads { shelf_counts, table_rows }
+import ./ads
 import ./main { play }
-import ./studio { canceling, changing, open_studio, open_tiny_studio, Studio }
 import ./people { invited }
 import ./pieces
 import ./queue
+import ./support/answers { listed_orders }
+import ./support/pages { shelf_counts, table_rows, tick_all }
+import ./support/requests { canceling_orders, changing, due_on, terms_of }
+import ./support/studio { open_studio, open_tiny_studio }
 
 with scenarios
-
-pub fn due_on(day: Str) -> Terms { Terms { due: time.Date.parse(day) } }
-
-pub fn terms_of(campaign: CampaignName, day: Str) -> Terms { Terms { ..due_on(day), campaign } }
-
-// Everyone's orders for this ad, oldest first.
-pub fn listed_orders(studio: Studio, number: Int) -> List<(Text, Terms)> {
-  studio.ada.send(Server.ads.sheet(number)).orders.map(order => (order.marketer, order.terms))
-}
 
 test "ordering an ad again adds nothing, but another marketer can order it too" {
   play(() => {
@@ -75,9 +69,9 @@ test "a campaign keeps its first spelling until its last order goes" {
     (studio, chase) = (open_tiny_studio(), "Chase Boss Logo English")
     studio.order(studio.mia, "Hook Boss Logo English", Terms { campaign: " Spring" })
     studio.order(studio.mia, chase, Terms { campaign: "SPRING" })
-    studio.mia.send(canceling(studio.mia, 1))
+    studio.mia.send(canceling_orders(studio.mia, [1]))
     expect listed_orders(studio, 2) == [("mia", Terms { campaign: "Spring" })]
-    studio.mia.send(canceling(studio.mia, 2))
+    studio.mia.send(canceling_orders(studio.mia, [2]))
     studio.order(studio.mia, chase, Terms { campaign: "SPRING" })
     expect listed_orders(studio, 2) == [("mia", Terms { campaign: "SPRING" })]
   })
@@ -104,7 +98,7 @@ test "orders aren't canceled from a screen that hasn't seen one of them" {
   play(() => {
     (studio, hook) = (open_tiny_studio(), "Hook Boss Logo English")
     studio.order(studio.mia, hook)
-    stale = canceling(studio.mia, 1)
+    stale = canceling_orders(studio.mia, [1])
     if each(true, false) {
       studio.order(studio.mia, hook, Terms { campaign: "Launch" })
     } else {
@@ -157,9 +151,9 @@ test "nobody's cancellation removes another's order, and a restart loses none" {
       studio.order(marketer, "Dragon Boss Install German")
     }
 
-    studio.max.send(canceling(studio.max, 1))
+    studio.max.send(canceling_orders(studio.max, [1]))
     for other in [copy studio.max, copy studio.ada, signed_in("admin")] {
-      expect other.send(canceling(studio.mia, 1)) fails e and e.code == "changed_elsewhere"
+      expect other.send(canceling_orders(studio.mia, [1])) fails e and e.code == "changed_elsewhere"
     }
 
     expect studio.max.send(changing(studio.mia, 1, Terms {}, due_on("2027-05-01"))) fails e
@@ -180,8 +174,8 @@ test "two marketers who order one ad at once share it, and one can cancel as the
       expect studio.ada.send(Server.ads.board(:open, false)).ads.map(ad => ad.marketers)
         == ["max, mia"]
 
-      studio.max.send(canceling(studio.max, 1))
-      hers = canceling(studio.mia, 1)
+      studio.max.send(canceling_orders(studio.max, [1]))
+      hers = canceling_orders(studio.mia, [1])
       _ = tasks.map_index(2, i => if i == 0 {
         studio.mia.post_call(hers)
       } else {
@@ -210,7 +204,7 @@ test "someone who is no longer a marketer can cancel their orders, but not add t
     studio.order(meg, "Dragon Boss Install German")
     _ = signed_in("admin").send(Server.people.set_role(meg_id, :artist))
     expect meg.send(studio.ordering("Dragon Boss Install English")) fails e and e.kind is :forbidden
-    meg.send(canceling(meg, 1))
+    meg.send(canceling_orders(meg, [1]))
     expect studio.marketers(1) == ""
   })
 }
@@ -219,7 +213,7 @@ test "an order isn't canceled from an old screen, and a late one can still be ed
   play(() => {
     studio = open_studio()
     studio.order(studio.mia, "Dragon Boss Install German")
-    stale = canceling(studio.mia, 1)
+    stale = canceling_orders(studio.mia, [1])
     soon = studio.mia.send(changing(studio.mia, 1, Terms {}, due_on("2027-03-02")))
     expect studio.mia.send(stale) fails e and e.code == "changed_elsewhere"
 
@@ -243,10 +237,6 @@ test "an edit of an order from an old screen doesn't undo a newer one" {
 }
 
 // ## Through the page
-
-pub fn tick_all(tab: BrowserTab, names: Str) {
-  for name in names.split(' ') { tab.click(name) }
-}
 
 test "a marketer sees what each combination lacks and who has it, and orders them" with test_tabs {
   play(() => {

@@ -19,6 +19,12 @@ pub fn id_of(staff: TestClient, name: Str) -> Text {
   copy (everyone.first_where(it => it.email == "{name}@example.com") else panic("not listed")).id
 }
 
+// Disables someone, and confirms however many ads will leave the lists with their orders.
+pub fn disable_and_set_aside(admin: TestClient, id: Text) {
+  _ = admin.send(Server.people.set_disabled(id, true))
+  admin.send(Server.people.set_aside(Seen.of(admin.send(Server.people.departure(id)))))
+}
+
 test "an admin invites an artist, makes them a marketer, and disables them"
     with scenarios, test_tabs {
   play(() => {

@@ -3,8 +3,8 @@ import test_tabs { BrowserTab, becomes_true, css, wait }
 import server/scenarios { TestClient }
 import ./main { play }
 import ./people { invited }
-import ./studio { open_studio }
 import ./languages
+import ./support/studio { open_studio }
 
 with scenarios
 

@@ -3,12 +3,13 @@ import test_tabs { css, wait }
 import server/scenarios
 import ./assembly
 import ./main { play }
-import ./orders { due_on }
-import ./studio { canceling, open_studio, Studio }
 import ./people { invited }
 import ./pieces
-import ./ads { table_rows }
+import ./ads
 import ./languages
+import ./support/pages { table_rows }
+import ./support/requests { canceling_orders, due_on }
+import ./support/studio { open_studio, Studio }
 
 with scenarios
 
@@ -38,9 +39,9 @@ test "an ad counts once while anyone wants it, and not once it's canceled or ass
     studio.order(studio.mia, "Dragon Boss Install German")
     studio.order(studio.max, "Dragon Boss Install German")
     expect scores(studio) == ["Dragon in German 1+0"]
-    studio.mia.send(canceling(studio.mia, 1))
+    studio.mia.send(canceling_orders(studio.mia, [1]))
     expect scores(studio) == ["Dragon in German 1+0"]
-    studio.max.send(canceling(studio.max, 1))
+    studio.max.send(canceling_orders(studio.max, [1]))
     expect scores(studio).is_empty()
 
     studio.order(studio.mia, "Dragon Boss Install English")

@@ -4,10 +4,10 @@ import server/scenarios
 import ../share/kinds { Kind }
 import ./account { signed_in }
 import ./main { play }
-import ./orders { terms_of }
 import ./pieces { Details }
 import ./queue
-import ./studio { open_studio }
+import ./support/requests { terms_of }
+import ./support/studio { open_studio }
 
 const addresses = [
   "/", "/ads/1", "/order", "/campaigns", "/next", "/pieces", "/languages", "/people",

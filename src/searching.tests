@@ -3,13 +3,13 @@ import calls { Seen }
 import test_tabs { BrowserTab, css }
 import server/scenarios { wait }
 import ./account { signed_in }
-import ./ads { table_rows }
 import ./main { play }
-import ./orders { terms_of }
-import ./people { id_of, invited }
-import ./studio { open_wordless_studio, Studio }
+import ./people { disable_and_set_aside, id_of, invited }
 import ./pieces
 import ./queue
+import ./support/pages { table_rows }
+import ./support/requests { terms_of }
+import ./support/studio { open_wordless_studio, Studio }
 
 with scenarios, test_tabs
 
@@ -79,8 +79,7 @@ fn open_varied_studio() -> Studio {
   admin.send(Server.queue.start(studio.video("Speech German")))
   admin.send(Server.people.invite("Fay", "fay@example.com", :artist))
   (_, leaver_id) = invited("lee", :marketer)
-  _ = admin.send(Server.people.set_disabled(leaver_id, true))
-  admin.send(Server.people.set_aside(Seen.of(admin.send(Server.people.departure(leaver_id)))))
+  disable_and_set_aside(admin, leaver_id)
   studio
 }
 

@@ -3,38 +3,19 @@ import tasks
 import test_tabs { BrowserTab, css }
 import server/scenarios { kill, start, wait }
 import ./account { joined, signed_in }
-import ./ads { shelf_counts }
+import ./ads
 import ./assembly
-import ./campaign_changes { moving, seen_now }
-import ./campaigns { campaign_rows, day_text, video_rows }
-import ./capacity { numbered }
 import ./languages
 import ./main { play }
-import ./orders { due_on, listed_orders, terms_of }
 import ./people { id_of }
 import ./pieces { Details }
 import ./queue
-import ./studio { open_studio_with_spares, Studio }
+import ./support/answers { ad_rows, campaign_rows, listed_orders, video_rows }
+import ./support/pages { shelf_counts, start_swap }
+import ./support/requests { due_on, moving, seen_now, swapping, terms_of }
+import ./support/studio { numbered, open_studio_with_spares, Studio }
 
 with scenarios
-
-pub fn swapping(
-  studio: Studio,
-  title: Str,
-  old_name: Str,
-  new_name: Str,
-  merging: Int = 0,
-) -> ExportCall<Int> {
-  Server.swaps.swap(seen_now(studio, title), studio.id(old_name), studio.id(new_name), merging)
-}
-
-pub fn ad_rows(studio: Studio, title: Str) -> List<Text> {
-  campaign = studio.campaign(title)
-  studio.ada.send(Server.campaigns.ads(campaign.owner_id, campaign.id)).map(ad => {
-    parts = "{ad.opening.name} {ad.scene.name} {ad.closing.name} {ad.language}"
-    "#{ad.number} {parts} {ad.stage.name} {day_text(ad.due)}"
-  })
-}
 
 // Each has how many ads it would finish.
 fn make_next(studio: Studio) -> List<Text> {
@@ -253,12 +234,6 @@ test "an ad that's assembled as its piece is swapped stays in the campaign just 
 }
 
 // ## Through the page
-
-pub fn start_swap(tab: BrowserTab, old_name: Str, new_name: Str) {
-  tab.click("Swap a piece")
-  tab.type("Old piece", old_name)
-  tab.type("New piece", new_name)
-}
 
 // The list's name is old_id or new_id.
 fn offered(tab: BrowserTab, list: Str) -> List<Text> {

@@ -1,17 +1,18 @@
 // A small studio for scenes to start from. Tests name its pieces and languages, and not their ids.
-import calls { Edit, ExportCall, Seen }
+import calls { Edit, ExportCall }
 import test_tabs { BrowserTab }
-import server/scenarios { TestClient }
-import ../share/kinds { Kind }
-import ./ads
-import ./assembly
-import ./campaigns { Summary }
-import ./languages
-import ./orders { OwnOrders, Receipt, Terms }
-import ./people { invited }
-import ./pieces { Details }
-import ./readiness { Video }
-import ./recipe { Choice }
+import server/scenarios { TestClient, wait }
+import ../../share/kinds { Kind }
+import ../ads
+import ../assembly
+import ../campaigns { Summary }
+import ../languages
+import ../orders { Receipt, Terms }
+import ../people { invited }
+import ../pieces { Details }
+import ../readiness { Video }
+import ../recipe { Choice }
+import ./requests { terms_of }
 
 // Ada is an artist, and Mia and Max are marketers.
 pub data Studio { ada: TestClient, mia: TestClient, max: TestClient, ids: Map<Text, Text> = Map() }
@@ -83,6 +84,18 @@ pub fn open_wordless_studio() -> Studio {
   studio
 }
 
+// Mia's Spring has #1 (Hook, English), #2 (Hook, German), #3 (Chase, English) and #4 (Chase,
+// German). Her Launch has #1 and #2, and Max's spring has #4.
+pub fn spring_and_launch() -> Studio {
+  studio = open_bilingual_studio()
+  studio.order(studio.mia, "Hook,Chase Boss Logo English,German", terms_of("Spring", "2030-03-20"))
+  wait(1s)
+  launch = studio.ordering("Hook Boss Logo English,German", terms_of("Launch", "2030-03-05"))
+  expect studio.mia.send(launch) == Receipt { placed: 2 }
+  studio.order(studio.max, "Chase Boss Logo German", terms_of("spring", "2030-04-01"))
+  studio
+}
+
 fn hire() -> Studio {
   Studio {
     ada: invited("ada", :artist).0,
@@ -97,6 +110,11 @@ pub fn Studio.add_language(edit self, name: Str) {
 
 pub fn Studio.add_piece(edit self, kind: Kind, details: Details, is_planned: Bool = false) {
   @ids[details.name] = @ada.send(Server.pieces.add(kind, details, is_planned))
+}
+
+// Names for many pieces or languages, such as L0, L1 and L2.
+pub fn numbered(letter: Str, count: Size) -> List<Text> {
+  List.filled_by(count, n => "{letter}{n}")
 }
 
 pub fn Studio.id(self, name: Str) -> Text { @ids.get(name) else panic("there's no {name}") }
@@ -126,24 +144,6 @@ pub fn Studio.ordering(self, names: Str, terms: Terms = Terms {}) -> ExportCall<
 
 pub fn Studio.order(self, marketer: TestClient, names: Str, terms: Terms = Terms {}) {
   _ = marketer.send(@ordering(names, terms))
-}
-
-// Cancels all the orders that this person is now shown as theirs for this ad.
-pub fn canceling(person: TestClient, number: Int) -> ExportCall<()> {
-  orders = person.send(Server.ads.sheet(number)).ad.own_orders
-  seen: List<OwnOrders> = [OwnOrders { number, orders }]
-  Server.orders.cancel(Seen.of(seen), none)
-}
-
-// Changes this person's order for this ad in the campaign that `was` names.
-pub fn changing(person: TestClient, number: Int, was: Terms, now: Terms) -> ExportCall<Terms> {
-  order = person.send(Server.ads.sheet(number)).orders
-    .first_where(it => it.is_mine and it.terms.campaign == was.campaign)
-  Server.orders.change(
-    number,
-    order?.campaign_id else panic("there's no such order"),
-    Edit.of(was, now),
-  )
 }
 
 // Who has an order for this ad.
