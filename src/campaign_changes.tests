@@ -36,7 +36,7 @@ fn all_orders(studio: Studio) -> List<List<(Text, Terms)>> {
 test "moving a campaign gives all its orders the date, and leaves every other campaign's alone" {
   play(() => {
     studio = spring_and_launch()
-    studio.order(studio.mia, "Chase Boss Logo English", terms_of(" SPRING ", "2030-03-10"))
+    studio.order(studio.mia, "Rescue Boss Install English", terms_of(" SPRING ", "2030-03-10"))
     expect studio.mia.send(moving(studio, "Spring", "2020-01-01")) fails e
       and e.message == "That day has already passed."
     studio.mia.send(moving(studio, "Spring", "2030-05-01"))
@@ -68,7 +68,7 @@ test "a campaign can be given any name that none of its owner's others has" {
 
     // The old name is free, and the new one is taken.
     for name in ["Spring", "summer"] {
-      studio.order(studio.mia, "Hook Boss Logo English", terms_of(name, ""))
+      studio.order(studio.mia, "Dragon Boss Install English", terms_of(name, ""))
     }
 
     expect campaign_rows(studio.ada) == [
@@ -111,9 +111,9 @@ test "a campaign isn't changed if its orders have changed since it was shown" {
     mia.send(canceling_orders(mia, [2]))
     stale = each_change_to_spring(studio)
     match each(Meanwhile.all) {
-      :order => studio.order(mia, "Hook Boss Logo German", spring)
+      :order => studio.order(mia, "Dragon Boss Install Japanese", spring)
       :bring_forward =>
-        studio.order(mia, "Hook Boss Logo English", terms_of("Spring", "2030-03-19"))
+        studio.order(mia, "Dragon Boss Install English", terms_of("Spring", "2030-03-19"))
       :change => _ = mia.send(changing(mia, 3, spring, later))
       :change_and_change_back => {
         _ = mia.send(changing(mia, 3, spring, later))
@@ -138,11 +138,11 @@ test "work on its ads, and changes to other campaigns, don't stop a campaign fro
   play(() => {
     studio = spring_and_launch()
     change = each_change_to_spring(studio)[each(0..3)]
-    studio.tick("Logo German")
+    studio.tick("Install Japanese")
     studio.assemble(1, "")
     studio.mia.send(moving(studio, "Launch", "2031-01-01"))
     studio.max.send(moving(studio, "spring", ""))
-    studio.order(studio.mia, "Hook Boss Logo German", terms_of("Spring", "2030-12-01"))
+    studio.order(studio.mia, "Dragon Boss Install Japanese", terms_of("Spring", "2030-12-01"))
     studio.mia.send(change)
   })
 }
@@ -199,7 +199,7 @@ test "an order that's placed as its campaign is canceled or moved is never lost 
     (studio, spring) = (spring_and_launch(), terms_of("Spring", "2030-03-20"))
     studio.mia.send(canceling_orders(studio.mia, [2]))
     change = each_change_to_spring(studio)[each(0, 2)]
-    ordering = studio.ordering("Hook Boss Logo German", spring)
+    ordering = studio.ordering("Dragon Boss Install Japanese", spring)
     simulate(only: [], () => {
       _ = tasks.map_index(2, i => if i == 0 {
         studio.mia.post_call(change)
@@ -256,7 +256,7 @@ test "a move is refused if the campaign changes while its date is being typed" w
     tab = studio.open_campaign(studio.mia, "Launch")
     tab.click("Move")
     tab.type("New date", "2030-05-01")
-    studio.order(studio.mia, "Chase Boss Logo English", terms_of("Launch", "2030-03-05"))
+    studio.order(studio.mia, "Rescue Boss Install English", terms_of("Launch", "2030-03-05"))
     wait(each(0s, 15s))
     tab.click("Save")
     expect campaign_rows(studio.ada)[0] == "mia's Launch 0/1/2 lacks 3 by 2030-03-05"
@@ -269,7 +269,7 @@ test "a move is refused if the campaign changes while its date is being typed" w
 // Spring has been moved to 2030-05-01 and renamed Summer, and #1 is assembled.
 fn summer() -> Studio {
   studio = spring_and_launch()
-  studio.tick("Logo German")
+  studio.tick("Install Japanese")
   studio.mia.send(moving(studio, "Spring", "2030-05-01"))
   studio.mia.send(renaming(studio, "Spring", "Summer"))
   studio.assemble(1, "https://example.com/1")
@@ -318,9 +318,9 @@ test "a finished campaign is hidden, and a leaver's come back as they were" with
   play(() => {
     (studio, admin) = (summer(), signed_in("admin"))
     studio.mia.send(canceling_campaign(studio, "Summer", 1))
-    studio.tick("Hook German")
+    studio.tick("Dragon Japanese")
     studio.assemble(2, "")
-    studio.order(studio.max, "Chase Boss Logo English")
+    studio.order(studio.max, "Rescue Boss Install English")
     maxes: List<Text> = [
       "max's spring 0/0/1 lacks 1 by 2030-04-01",
       "max's No campaign 0/0/1 lacks 1 by none",

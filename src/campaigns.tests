@@ -12,7 +12,7 @@ import ./queue
 import ./support/answers { campaign_rows, day_text, listed_orders, sheet_of, video_rows }
 import ./support/pages { shelf_counts, spreadsheet_ends, table_rows, tick_all }
 import ./support/requests { due_on, terms_of }
-import ./support/studio { open_bilingual_studio, spring_and_launch }
+import ./support/studio { open_studio, spring_and_launch }
 
 with scenarios
 
@@ -30,17 +30,17 @@ test "each campaign counts its own ads and videos, though the ads are shared" {
 
 test "an assembled ad's date doesn't count, those with no date go last, and ties go by name" {
   play(() => {
-    (studio, hook, chase) =
-      (open_bilingual_studio(), "Hook Boss Logo English", "Chase Boss Logo English")
-    studio.order(studio.mia, hook, terms_of("Autumn", "2028-01-01"))
-    studio.order(studio.mia, chase, terms_of("Autumn", ""))
+    (studio, dragon, rescue) =
+      (open_studio(), "Dragon Boss Install English", "Rescue Boss Install English")
+    studio.order(studio.mia, dragon, terms_of("Autumn", "2028-01-01"))
+    studio.order(studio.mia, rescue, terms_of("Autumn", ""))
     for (name, day) in [
       ("Zoo", "2030-01-02"), ("école", "2030-01-02"), ("Far", "9999-12-31"), ("", ""),
     ] {
-      studio.order(studio.max, chase, terms_of(name, day))
+      studio.order(studio.max, rescue, terms_of(name, day))
     }
 
-    studio.order(studio.mia, chase, terms_of("Yule", "2029-12-31"))
+    studio.order(studio.mia, rescue, terms_of("Yule", "2029-12-31"))
     studio.ada.send(Server.assembly.mark([1]))
     expect campaign_rows(studio.ada) == [
       "mia's Yule 0/0/1 lacks 1 by 2029-12-31",
@@ -75,29 +75,29 @@ test "a campaign's videos are ranked by its own ads and dates, and Make next by 
   play(() => {
     studio = spring_and_launch()
     expect video_rows(studio, "Spring") == [
-      "Chase in English 1 by 2030-03-20",
-      "Logo in German 0 by 2030-03-20",
-      "Hook in German 0 by 2030-03-20",
-      "Chase in German 0 by 2030-03-20",
+      "Rescue in English 1 by 2030-03-20",
+      "Install in Japanese 0 by 2030-03-20",
+      "Dragon in Japanese 0 by 2030-03-20",
+      "Rescue in Japanese 0 by 2030-03-20",
     ]
 
     expect studio.ada.send(Server.queue.list()).jobs.map(job => "{job.title} {day_text(job.due)}")
       == [
-        "Chase in English 2030-03-20",
-        "Logo in German 2030-03-05",
-        "Hook in German 2030-03-05",
-        "Chase in German 2030-03-20",
+        "Rescue in English 2030-03-20",
+        "Install in Japanese 2030-03-05",
+        "Dragon in Japanese 2030-03-05",
+        "Rescue in Japanese 2030-03-20",
       ]
 
     // Launch needs #2 sooner, but that settles no tie in Spring.
-    studio.tick("Logo German")
-    sooner = studio.ordering("Chase Boss Logo English", terms_of(" SPRING ", "2030-03-10"))
+    studio.tick("Install Japanese")
+    sooner = studio.ordering("Rescue Boss Install English", terms_of(" SPRING ", "2030-03-10"))
     expect studio.mia.send(sooner) == Receipt { repeated: 1, brought_forward: 1 }
     expect campaign_rows(studio.ada)[1] == "mia's Spring 0/1/3 lacks 3 by 2030-03-10"
     expect video_rows(studio, "Spring") == [
-      "Chase in English 1 by 2030-03-10",
-      "Hook in German 1 by 2030-03-20",
-      "Chase in German 1 by 2030-03-20",
+      "Rescue in English 1 by 2030-03-10",
+      "Dragon in Japanese 1 by 2030-03-20",
+      "Rescue in Japanese 1 by 2030-03-20",
     ]
   })
 }
@@ -123,8 +123,8 @@ test "campaigns can be searched and narrowed, and finished ones are hidden until
     with test_tabs {
   play(() => {
     studio = spring_and_launch()
-    studio.order(studio.max, "Hook Boss Logo English", due_on("2027-03-01"))
-    studio.order(studio.max, "Chase Boss Logo English", terms_of("Rush", "2027-02-28"))
+    studio.order(studio.max, "Dragon Boss Install English", due_on("2027-03-01"))
+    studio.order(studio.max, "Rescue Boss Install English", terms_of("Rush", "2027-02-28"))
     studio.ada.send(Server.assembly.mark([1]))
     tab = studio.max.open_tab("/")
     tab.click("Campaigns")
@@ -159,10 +159,10 @@ test "a campaign's screen and spreadsheet have its own dates, and where its vide
       "Ordered by mia · 1 assembled, 0 ready, 3 waiting · Due Mar 20, 2030",
     )
     expect table_rows(tab) == [
-      "#2 | Lacks 2 | Missing: Hook | Boss | Missing: Logo | German | mia Launch, Spring | Mar 20, 2030",
-      "#3 | Lacks 1 | Missing: Chase | Boss | Logo | English | mia Spring | Mar 20, 2030",
-      "#4 | Lacks 2 | Missing: Chase | Boss | Missing: Logo | German | max, mia Spring, spring | Mar 20, 2030",
-      "#1 | Assembled | Hook | Boss | Logo | English | mia Launch, Spring | Mar 20, 2030",
+      "#2 | Lacks 2 | Missing: Dragon | Boss | Missing: Install | Japanese | mia Launch, Spring | Mar 20, 2030",
+      "#3 | Lacks 1 | Missing: Rescue | Boss | Install | English | mia Spring | Mar 20, 2030",
+      "#4 | Lacks 2 | Missing: Rescue | Boss | Missing: Install | Japanese | max, mia Spring, spring | Mar 20, 2030",
+      "#1 | Assembled | Dragon | Boss | Install | English | mia Launch, Spring | Mar 20, 2030",
     ]
 
     expect spreadsheet_ends(tab) == [
@@ -205,21 +205,22 @@ test "an artist starts on a campaign's video and ticks it off there" with test_t
     tab = studio.open_campaign(studio.ada, "Launch")
     expect shelf_counts(tab) == ["2", "2"]
     tab.click(css("[role=tab] .waiting"))
-    tab.click("Start on Logo in German")
+    tab.click("Start on Install in Japanese")
     expect table_rows(tab) == [
-      "1 Hook Opening | German | 0 ads | 1 more | Mar 5, 2030 | I'll make it | Made",
-      "2 Logo Closing card | German | 0 ads | 1 more | Mar 5, 2030 | You | Made",
+      "1 Dragon Opening | Japanese | 0 ads | 1 more | Mar 5, 2030 | I'll make it | Made",
+      "2 Install Closing card | Japanese | 0 ads | 1 more | Mar 5, 2030 | You | Made",
     ]
 
-    tab.click("Tick off Logo in German")
-    expect table_rows(tab) == ["1 Hook Opening | German | 1 ad | Mar 5, 2030 | I'll make it | Made"]
+    tab.click("Tick off Install in Japanese")
+    expect table_rows(tab)
+      == ["1 Dragon Opening | Japanese | 1 ad | Mar 5, 2030 | I'll make it | Made"]
     expect video_rows(studio, "Spring") == [
-      "Hook in German 1 by 2030-03-20",
-      "Chase in English 1 by 2030-03-20",
-      "Chase in German 1 by 2030-03-20",
+      "Dragon in Japanese 1 by 2030-03-20",
+      "Rescue in English 1 by 2030-03-20",
+      "Rescue in Japanese 1 by 2030-03-20",
     ]
 
-    tab.click("Tick off Hook in German")
+    tab.click("Tick off Dragon in Japanese")
     expect tab.is_visible("None of its ads is waiting for a piece.")
   })
 }
@@ -229,8 +230,8 @@ test "a marketer follows a campaign's video to just that campaign's ads" with te
     studio = spring_and_launch()
     tab = studio.open_campaign(studio.mia, "spring")
     tab.click(css("[role=tab] .waiting"))
-    expect not tab.is_visible("Tick off Logo in German")
-    tab.click("Ads waiting for Logo in German")
+    expect not tab.is_visible("Tick off Install in Japanese")
+    tab.click("Ads waiting for Install in Japanese")
     expect tab.texts(css(".row-link")) == ["#4"]
   })
 }
@@ -238,11 +239,11 @@ test "a marketer follows a campaign's video to just that campaign's ads" with te
 test "the order form suggests the marketer's own unfinished campaigns" with test_tabs {
   play(() => {
     studio = spring_and_launch()
-    studio.order(studio.mia, "Hook Boss Logo English", terms_of("Done", ""))
-    studio.order(studio.mia, "Hook Boss Logo German")
+    studio.order(studio.mia, "Dragon Boss Install English", terms_of("Done", ""))
+    studio.order(studio.mia, "Dragon Boss Install Japanese")
     studio.assemble(1, "")
     tab = studio.mia.open_tab("/order")
-    tick_all(tab, "Chase Boss Logo English")
+    tick_all(tab, "Rescue Boss Install English")
     tab.press_in("Campaign (optional)", "down")
     expect tab.texts(css("[role=option]")) == ["Launch", "Spring"]
 

@@ -13,20 +13,21 @@ import ./queue
 import ./support/answers { listed_orders }
 import ./support/pages { shelf_counts, table_rows }
 import ./support/requests { canceling_orders, terms_of }
-import ./support/studio { open_tiny_studio, Studio }
+import ./support/studio { open_studio, Studio }
 
 with scenarios
 
-const hook = "Hook Boss Logo English"
-const chase = "Chase Boss Logo English"
+const dragon = "Dragon Boss Install German"
+const rescue = "Rescue Boss Install German"
 
-// Mia and Max share ad 1, which has the Hook. Ad 2 has the Chase and is hers alone. She's disabled.
+// Mia and Max share ad 1, which has the Dragon. Ad 2 has the Rescue and is hers alone. She's
+// disabled.
 fn after_mia_left() -> (Studio, TestClient, Text) {
-  (studio, admin) = (open_tiny_studio(), signed_in("admin"))
-  studio.order(studio.mia, hook, terms_of("Spring", "2030-03-05"))
+  (studio, admin) = (open_studio(), signed_in("admin"))
+  studio.order(studio.mia, dragon, terms_of("Spring", "2030-03-05"))
   wait(1s)
-  studio.order(studio.max, hook, terms_of("Summer", "2030-06-01"))
-  studio.order(studio.mia, chase)
+  studio.order(studio.max, dragon, terms_of("Summer", "2030-06-01"))
+  studio.order(studio.mia, rescue)
   mia_id = id_of(admin, "mia")
   _ = admin.send(Server.people.set_disabled(mia_id, true))
   (studio, admin, mia_id)
@@ -63,12 +64,12 @@ test "disabling changes no ad, but orders that are set aside count for nothing" 
     expect studio.ada.send(Server.ads.sheet(2)).ad.stage is :canceled
     jobs = studio.ada.send(Server.queue.list()).jobs
     expect jobs.map(job => (job.title, job.finishes, job.due.map(day => "{day}") else ""))
-      == [("Hook in English", 1, "2030-06-01")]
+      == [("Dragon in German", 1, "2030-06-01")]
 
-    both = studio.choice("Hook,Chase Boss Logo English")
+    both = studio.choice("Dragon,Rescue Boss Install German")
     expect studio.max.send(Server.order_form.preview(both)).map(it => it.marketers) == ["max", ""]
 
-    studio.order(studio.max, chase)
+    studio.order(studio.max, rescue)
     expect listed(studio, :open) == without_mias + ["#2 | max |  | "]
   })
 }
@@ -114,7 +115,7 @@ test "only an admin can set orders aside or bring them back, and only a disabled
 test "an assembled ad stays assembled, and leaves the lists if it's reopened" {
   play(() => {
     (studio, admin, mia_id) = after_mia_left()
-    studio.tick("Chase English")
+    studio.tick("Rescue German")
     studio.ada.send(Server.assembly.mark([2]))
     admin.send(setting_aside(mia_id, 0))
     expect listed(studio, :assembled) == ["#2 |  |  | "]
@@ -128,7 +129,7 @@ test "an assembled ad stays assembled, and leaves the lists if it's reopened" {
 test "nothing is set aside if more or fewer ads would leave than the admin was told" {
   play(() => {
     (studio, admin, mia_id) = after_mia_left()
-    studio.order(studio.max, chase)
+    studio.order(studio.max, rescue)
     expect admin.send(setting_aside(mia_id, 1)) fails e and e.code == "changed_elsewhere"
     studio.max.send(canceling_orders(studio.max, [2]))
     expect admin.send(setting_aside(mia_id, 0)) fails e and e.code == "changed_elsewhere"
@@ -179,7 +180,7 @@ test "an admin is told what will leave, sets the orders aside and brings them ba
     wait(15s)
     expect shelf_counts(ads) == ["1", "0", "1", "0"]
     expect table_rows(ads)
-      == ["#1 | Lacks 1 | Missing: Hook | Boss | Logo | English | max Summer | Jun 1, 2030"]
+      == ["#1 | Lacks 1 | Missing: Dragon | Boss | Install | German | max Summer | Jun 1, 2030"]
 
     pick(office, "Bring their orders back")
     expect mias_status(office) == ["marketer Disabled"]
@@ -193,7 +194,7 @@ test "an admin is asked again if the number changes while they decide" with test
     (studio, admin, _) = after_mia_left()
     office = admin.open_tab("/people")
     pick(office, "Set their orders aside")
-    studio.order(studio.max, chase)
+    studio.order(studio.max, rescue)
     office.click("Yes, set aside")
     expect office.screen().contains("The number of ads that would leave has changed")
     expect mias_status(office) == ["marketer Disabled"]

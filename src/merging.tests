@@ -6,6 +6,7 @@ import ./main { play }
 import ./swaps
 import ./ads
 import ./assembly
+import ./pieces { Details }
 import ./support/answers { ad_rows }
 import ./support/pages { start_swap }
 import ./support/requests { swapping, terms_of }
@@ -103,8 +104,9 @@ test "a swap that would have merged none is refused if an ad is reopened on its 
 
 test "only the campaign's own ads are counted, and no other number is accepted" {
   play(() => {
-    studio = spring_with_three_ads()
-    studio.order(studio.mia, "Hook,Chase Race Logo German", terms_of("Spring", ""))
+    var studio = spring_with_three_ads()
+    studio.add_piece(:scene, Details { name: "Puzzle", is_wordless: true }, is_planned: true)
+    studio.order(studio.mia, "Hook,Chase Puzzle Logo German", terms_of("Spring", ""))
     for marketer in [copy studio.mia, copy studio.max] {
       studio.order(marketer, "Chase Boss Logo German", terms_of("Launch", ""))
     }

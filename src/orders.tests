@@ -10,7 +10,7 @@ import ./queue
 import ./support/answers { listed_orders }
 import ./support/pages { shelf_counts, table_rows, tick_all }
 import ./support/requests { canceling_orders, changing, due_on, terms_of }
-import ./support/studio { open_studio, open_tiny_studio }
+import ./support/studio { open_studio }
 
 with scenarios
 
@@ -37,16 +37,16 @@ test "ordering an ad again for an earlier day brings its date forward in the ran
 
 test "a repeat for one campaign keeps the earlier date, and leaves other campaigns' alone" {
   play(() => {
-    (studio, hook) = (open_tiny_studio(), "Hook Boss Logo English")
+    (studio, dragon) = (open_studio(), "Dragon Boss Install German")
     (unchanged, sooner) = (Receipt { repeated: 1 }, Receipt { repeated: 1, brought_forward: 1 })
-    studio.order(studio.mia, hook, terms_of("Spring", "2030-03-20"))
+    studio.order(studio.mia, dragon, terms_of("Spring", "2030-03-20"))
     wait(1s)
-    expect studio.mia.send(studio.ordering(hook, terms_of("Launch", "2030-03-25")))
+    expect studio.mia.send(studio.ordering(dragon, terms_of("Launch", "2030-03-25")))
       == Receipt { placed: 1 }
-    expect studio.mia.send(studio.ordering(hook, terms_of(" SPR\u{ad}ING ", "2030-03-05")))
+    expect studio.mia.send(studio.ordering(dragon, terms_of(" SPR\u{ad}ING ", "2030-03-05")))
       == sooner
     for day in ["2030-04-01", "2030-03-05", ""] {
-      expect studio.mia.send(studio.ordering(hook, terms_of("Spring", day))) == unchanged
+      expect studio.mia.send(studio.ordering(dragon, terms_of("Spring", day))) == unchanged
     }
 
     mias: List<(Text, Terms)> = [
@@ -56,8 +56,8 @@ test "a repeat for one campaign keeps the earlier date, and leaves other campaig
     expect listed_orders(studio, 1) == mias
 
     wait(1s)
-    studio.order(studio.max, hook, Terms { campaign: each("", " ", "\u{200b}", "no  Campaign") })
-    expect studio.max.send(studio.ordering(hook, due_on("2030-06-01"))) == sooner
+    studio.order(studio.max, dragon, Terms { campaign: each("", " ", "\u{200b}", "no  Campaign") })
+    expect studio.max.send(studio.ordering(dragon, due_on("2030-06-01"))) == sooner
     expect listed_orders(studio, 1) == mias + [("max", due_on("2030-06-01"))]
     expect studio.ada.send(Server.queue.list()).jobs.map(job => (job.finishes, job.due))
       == [(1, time.Date.parse("2030-03-05"))]
@@ -66,24 +66,24 @@ test "a repeat for one campaign keeps the earlier date, and leaves other campaig
 
 test "a campaign keeps its first spelling until its last order goes" {
   play(() => {
-    (studio, chase) = (open_tiny_studio(), "Chase Boss Logo English")
-    studio.order(studio.mia, "Hook Boss Logo English", Terms { campaign: " Spring" })
-    studio.order(studio.mia, chase, Terms { campaign: "SPRING" })
+    (studio, rescue) = (open_studio(), "Rescue Boss Install German")
+    studio.order(studio.mia, "Dragon Boss Install German", Terms { campaign: " Spring" })
+    studio.order(studio.mia, rescue, Terms { campaign: "SPRING" })
     studio.mia.send(canceling_orders(studio.mia, [1]))
     expect listed_orders(studio, 2) == [("mia", Terms { campaign: "Spring" })]
     studio.mia.send(canceling_orders(studio.mia, [2]))
-    studio.order(studio.mia, chase, Terms { campaign: "SPRING" })
+    studio.order(studio.mia, rescue, Terms { campaign: "SPRING" })
     expect listed_orders(studio, 2) == [("mia", Terms { campaign: "SPRING" })]
   })
 }
 
 test "an order can be changed to another campaign, unless that has the ad already" {
   play(() => {
-    (studio, spring) = (open_tiny_studio(), terms_of("Spring", "2030-03-20"))
+    (studio, spring) = (open_studio(), terms_of("Spring", "2030-03-20"))
     (mia, launch) = (studio.mia, terms_of("Launch", "2030-03-05"))
-    studio.order(mia, "Hook,Chase Boss Logo English", spring)
+    studio.order(mia, "Dragon,Rescue Boss Install German", spring)
     wait(1s)
-    studio.order(mia, "Hook Boss Logo English", launch)
+    studio.order(mia, "Dragon Boss Install German", launch)
     expect mia.send(changing(mia, 1, spring, terms_of("launch", "2030-01-01"))) fails e
       and e.message == "That campaign already has this ad."
     expect listed_orders(studio, 1) == [("mia", spring), ("mia", launch)]
@@ -96,11 +96,11 @@ test "an order can be changed to another campaign, unless that has the ad alread
 
 test "orders aren't canceled from a screen that hasn't seen one of them" {
   play(() => {
-    (studio, hook) = (open_tiny_studio(), "Hook Boss Logo English")
-    studio.order(studio.mia, hook)
+    (studio, dragon) = (open_studio(), "Dragon Boss Install German")
+    studio.order(studio.mia, dragon)
     stale = canceling_orders(studio.mia, [1])
     if each(true, false) {
-      studio.order(studio.mia, hook, Terms { campaign: "Launch" })
+      studio.order(studio.mia, dragon, Terms { campaign: "Launch" })
     } else {
       _ = studio.mia.send(changing(studio.mia, 1, Terms {}, Terms { campaign: "Launch" }))
     }

@@ -20,7 +20,7 @@ const tip_for_mouse_only =
 test "every tooltip can be reached with the keyboard" with scenarios, test_tabs {
   play(() => {
     var studio = open_studio()
-    studio.add_piece(:opening, Details { name: "Chase", note: "A car chase" })
+    studio.add_piece(:opening, Details { name: "Escape", note: "A car chase" })
     studio.order(studio.mia, "Dragon Boss Install German")
     studio.ada.send(Server.queue.start(studio.video("Dragon German")))
     tab = each(copy studio.ada, copy studio.mia, signed_in("admin")).open_tab("/")

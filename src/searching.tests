@@ -13,10 +13,11 @@ import ./support/studio { open_wordless_studio, Studio }
 
 with scenarios, test_tabs
 
-// The ads with Race are #3 and #4, and those in German are #2 and #4.
-fn spring_with_race() -> Studio {
-  studio = open_wordless_studio()
-  studio.order(studio.mia, "Hook Boss,Race Logo English,German", terms_of("Spring", "2030-03-20"))
+// The ads with Puzzle are #3 and #4, and those in German are #2 and #4.
+fn spring_with_puzzle() -> Studio {
+  var studio = open_wordless_studio()
+  studio.add_piece(:scene, pieces.Details { name: "Puzzle", is_wordless: true }, is_planned: true)
+  studio.order(studio.mia, "Hook Boss,Puzzle Logo English,German", terms_of("Spring", "2030-03-20"))
   studio
 }
 
@@ -32,7 +33,7 @@ fn links_found(tab: BrowserTab, typed: Str) -> List<Text> {
 
 test "an ad is found by its number and by what it lacks, as they're shown" {
   play(() => {
-    studio = spring_with_race()
+    studio = spring_with_puzzle()
     tab = if each(true, false) {
       studio.mia.open_tab("/")
     } else {
@@ -49,7 +50,7 @@ test "an ad is found by its number and by what it lacks, as they're shown" {
 
 test "a wordless video is found by that word, and no other is" {
   play(() => {
-    var studio = spring_with_race()
+    var studio = spring_with_puzzle()
     studio.add_piece(:opening, pieces.Details { name: "Speech" })
     studio.order(studio.mia, "Speech Boss Logo German", terms_of("Spring", ""))
     is_campaign = each(false, true)
@@ -60,7 +61,7 @@ test "a wordless video is found by that word, and no other is" {
     }
 
     if is_campaign { tab.click(css("[role=tab] .waiting")) }
-    expect links_found(tab, "wordless") == ["Race"]
+    expect links_found(tab, "wordless") == ["Puzzle"]
     expect links_found(tab, "German") == ["Speech"]
   })
 }
@@ -69,13 +70,13 @@ test "a wordless video is found by that word, and no other is" {
 
 // Its rows are in every state that a table can show.
 fn open_varied_studio() -> Studio {
-  var studio = spring_with_race()
+  var studio = spring_with_puzzle()
   admin = signed_in("admin")
   studio.add_piece(:closing, pieces.Details { name: "Speech" })
-  studio.order(studio.mia, "Hook Race Speech English,German", terms_of("Spring", "2027-02-28"))
+  studio.order(studio.mia, "Hook Puzzle Speech English,German", terms_of("Spring", "2027-02-28"))
   studio.order(studio.max, "Hook Boss Logo English", terms_of("Launch", ""))
   studio.assemble(1, "")
-  studio.ada.send(Server.queue.start(studio.video("Race")))
+  studio.ada.send(Server.queue.start(studio.video("Puzzle")))
   admin.send(Server.queue.start(studio.video("Speech German")))
   admin.send(Server.people.invite("Fay", "fay@example.com", :artist))
   (_, leaver_id) = invited("lee", :marketer)

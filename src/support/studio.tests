@@ -1,4 +1,5 @@
-// A small studio for scenes to start from. Tests name its pieces and languages, and not their ids.
+// The two studios that scenes start from. Tests name their pieces and languages, and not their ids.
+// A piece's name always means the same piece, so a test that needs another adds or ticks it itself.
 import calls { Edit, ExportCall }
 import test_tabs { BrowserTab }
 import server/scenarios { TestClient, wait }
@@ -33,66 +34,36 @@ pub fn open_studio() -> Studio {
   studio
 }
 
-// Its one language is English. The openings Hook and Chase aren't made, and the scene Boss and the
-// closing card Logo are wordless and made.
-pub fn open_tiny_studio() -> Studio {
-  var studio = hire()
-  studio.add_language("English")
-  for name in ["Hook", "Chase"] { studio.add_piece(:opening, Details { name }) }
-  studio.add_piece(:scene, Details { name: "Boss", is_wordless: true })
-  studio.add_piece(:closing, Details { name: "Logo", is_wordless: true })
-  studio
-}
-
-// Hook and Chase are openings, Boss is a wordless scene that's made, and Logo is a closing card.
-// The languages are English and German, and only Hook and Logo in English are ticked.
-pub fn open_bilingual_studio() -> Studio {
-  var studio = hire()
-  for name in ["English", "German"] { studio.add_language(name) }
-  for name in ["Hook", "Chase"] { studio.add_piece(:opening, Details { name }) }
-  studio.add_piece(:scene, Details { name: "Boss", is_wordless: true })
-  studio.add_piece(:closing, Details { name: "Logo" })
-  for video in ["Hook English", "Logo English"] { studio.tick(video) }
-  studio
-}
-
-// Its languages are English and German.
-//
-//     Openings         Hook (made in both), Chase (not made)
-//     Gameplay scenes  Boss (wordless and made), Race (wordless, but only planned)
-//     Closing cards    Logo (made in English), Badge (made in German), Star (retired)
-pub fn open_studio_with_spares() -> Studio {
-  var studio = open_bilingual_studio()
-  studio.add_piece(:scene, Details { name: "Race", is_wordless: true }, is_planned: true)
-  for name in ["Badge", "Star"] { studio.add_piece(:closing, Details { name }) }
-  for video in ["Hook German", "Badge German"] { studio.tick(video) }
-  studio.retire("Star")
-  studio
-}
-
-// Its languages are English and German. The openings are Hook and Chase, the scenes Boss and Race,
-// and the closing cards Logo and Badge. All are wordless, and all but Race are made.
+// Every ad is ready here. The languages are English and German, and all the pieces are wordless and
+// made: the openings Hook and Chase, the scene Boss, and the closing cards Logo and Badge.
 pub fn open_wordless_studio() -> Studio {
   var studio = hire()
   for name in ["English", "German"] { studio.add_language(name) }
-  for kind in Kind.all {
-    for name in ["Hook Chase", "Boss Race", "Logo Badge"][Int(kind)].split(' ') {
-      studio.add_piece(kind, Details { name, is_wordless: true }, is_planned: name == "Race")
-    }
+  for name in ["Hook", "Chase"] {
+    studio.add_piece(:opening, Details { name, is_wordless: true })
+  }
+
+  studio.add_piece(:scene, Details { name: "Boss", is_wordless: true })
+  for name in ["Logo", "Badge"] {
+    studio.add_piece(:closing, Details { name, is_wordless: true })
   }
 
   studio
 }
 
-// Mia's Spring has #1 (Hook, English), #2 (Hook, German), #3 (Chase, English) and #4 (Chase,
-// German). Her Launch has #1 and #2, and Max's spring has #4.
+// Mia's Spring has #1 (Dragon, English), #2 (Dragon, Japanese), #3 (Rescue, English) and #4
+// (Rescue, Japanese). Her Launch has #1 and #2, and Max's spring has #4.
 pub fn spring_and_launch() -> Studio {
-  studio = open_bilingual_studio()
-  studio.order(studio.mia, "Hook,Chase Boss Logo English,German", terms_of("Spring", "2030-03-20"))
+  studio = open_studio()
+  studio.order(
+    studio.mia,
+    "Dragon,Rescue Boss Install English,Japanese",
+    terms_of("Spring", "2030-03-20"),
+  )
   wait(1s)
-  launch = studio.ordering("Hook Boss Logo English,German", terms_of("Launch", "2030-03-05"))
+  launch = studio.ordering("Dragon Boss Install English,Japanese", terms_of("Launch", "2030-03-05"))
   expect studio.mia.send(launch) == Receipt { placed: 2 }
-  studio.order(studio.max, "Chase Boss Logo German", terms_of("spring", "2030-04-01"))
+  studio.order(studio.max, "Rescue Boss Install Japanese", terms_of("spring", "2030-04-01"))
   studio
 }
 
