@@ -81,7 +81,7 @@ A *video* is one piece in one language, or a wordless piece's only one. An ad is
 - That no request panics, that the other valid requests are accepted, and that an order is refused if it's for over 500 ads or is due on a day that has passed.
 - The numbers that a marketer is told: how many more ads fit, how many they had already ordered, how many dates were brought forward and, at first, how many ads will leave with a campaign or be merged by a swap.
 - The order that campaigns are listed in, and each row's name, owner, number of videos and mark as finished.
-- That orders from before there were campaigns fall into them. test/old_data.py starts on data that such a release saved.
+- That orders from before there were campaigns fall into them. test/old_campaigns.py starts on data that such a release saved.
 - The number that an admin is first told will leave the lists, whose orders People shows as set aside, and that orders which are set aside leave an ad's list of marketers and campaigns.
 - That a table's search finds whatever its cells show, apart from the counts and dates in Campaigns, and that no screen but the order form draws more as the pieces, ads and campaigns grow.
 - The order form's preview and suggestions, the orders listed on an ad's screen, the lists of pieces and languages, and the people, campaigns and places that are shown beside an ad or a video.

@@ -3,8 +3,9 @@ import tasks
 import test_tabs { BrowserTab, css }
 import server/scenarios { becomes_true, wait }
 import ./main { play }
+import ./orders { Terms }
 import ./support/answers { ad_rows, campaign_rows, listed_orders }
-import ./support/requests { canceling_orders, swapping, terms_of }
+import ./support/requests { canceling_orders, changing, due_on, swapping, terms_of }
 import ./support/studio { open_wordless_studio, Studio }
 
 with scenarios
@@ -122,6 +123,26 @@ test "a cancel that's saved is reported as done, even if its reply is lost" with
     tab.set_network(:ok)
     done = if screen is :ad { "Canceled 1 order." } else { "Canceled 4 orders." }
     expect becomes_true(1m, () => tab.is_visible(done)) and not tab.is_visible(refusal)
+  })
+}
+
+type Meanwhile = order_for_launch | change_to_launch | change_date
+
+test "a cancel is refused if its screen didn't know of an order, or of a change to one" {
+  play(() => {
+    (studio, hook) = (open_wordless_studio(), "Hook Boss Logo English")
+    (mia, launch) = (studio.mia, Terms { campaign: "Launch" })
+    studio.order(mia, hook)
+    stale = canceling_orders(mia, [1])
+    match each(Meanwhile.all) {
+      :order_for_launch => studio.order(mia, hook, launch)
+      :change_to_launch => _ = mia.send(changing(mia, 1, Terms {}, launch))
+      :change_date => _ = mia.send(changing(mia, 1, Terms {}, due_on("2027-03-02")))
+    }
+
+    orders = listed_orders(studio, 1)
+    expect mia.send(stale) fails e and e.code == "changed_elsewhere"
+    expect listed_orders(studio, 1) == orders
   })
 }
 

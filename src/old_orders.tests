@@ -1,4 +1,4 @@
-// test/old_data.py starts the built server on data that the last release saved.
+// test/old_campaigns.py starts the built server on data from before there were campaigns.
 
 fn State.add_old_order(edit self, number: Int, owner: Str, label: CampaignName, at_ms: Int) {
   old_order = OrderV1 { campaign: label, due: none, at: Moment.epoch() + Duration.from_ms(at_ms) }

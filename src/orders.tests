@@ -94,23 +94,6 @@ test "an order can be changed to another campaign, unless that has the ad alread
   })
 }
 
-test "orders aren't canceled from a screen that hasn't seen one of them" {
-  play(() => {
-    (studio, dragon) = (open_studio(), "Dragon Boss Install German")
-    studio.order(studio.mia, dragon)
-    stale = canceling_orders(studio.mia, [1])
-    if each(true, false) {
-      studio.order(studio.mia, dragon, Terms { campaign: "Launch" })
-    } else {
-      _ = studio.mia.send(changing(studio.mia, 1, Terms {}, Terms { campaign: "Launch" }))
-    }
-
-    orders = listed_orders(studio, 1)
-    expect studio.mia.send(stale) fails e and e.code == "changed_elsewhere"
-    expect listed_orders(studio, 1) == orders
-  })
-}
-
 test "an order that's wrong is refused whole, with the reason" {
   play(() => {
     studio = open_studio()
@@ -209,14 +192,11 @@ test "someone who is no longer a marketer can cancel their orders, but not add t
   })
 }
 
-test "an order isn't canceled from an old screen, and a late one can still be edited" {
+test "a late order can still be edited, but not given another day that has passed" {
   play(() => {
     studio = open_studio()
     studio.order(studio.mia, "Dragon Boss Install German")
-    stale = canceling_orders(studio.mia, [1])
     soon = studio.mia.send(changing(studio.mia, 1, Terms {}, due_on("2027-03-02")))
-    expect studio.mia.send(stale) fails e and e.code == "changed_elsewhere"
-
     wait(96h)
     expect studio.mia.send(changing(studio.mia, 1, soon, due_on("2027-03-03"))) fails e
       and e.message == "That day has already passed."

@@ -1,5 +1,6 @@
 """Runs the built server, with a mail relay of its own, and calls it as different people."""
-import contextlib, email, http.client, json, os, queue, re, socketserver, subprocess, threading
+import contextlib, email, http.client, json, os, pathlib, queue, re, socketserver, subprocess
+import threading, zipfile
 
 PORT = int(os.environ["PORT"])
 PASSWORD = "a-long-password"
@@ -18,6 +19,14 @@ def server(settings):
     finally:
         program.terminate()
         program.wait()
+
+
+def old_data(name):
+    """Unpacks what an earlier release saved, and gives the settings that start the server on it."""
+    os.umask(0o077)
+    with zipfile.ZipFile(pathlib.Path(__file__).parent / f"{name}.zip") as saved:
+        saved.extractall(name)
+    return {**ADMIN, "DATA": name}
 
 
 class Relay(socketserver.StreamRequestHandler):

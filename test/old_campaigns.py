@@ -2,13 +2,9 @@
 """Starts the built server on data that was saved when a campaign was only a label. Max had ordered
 #1 with no label. Mia then ordered #2 for "Spring", due 2030-03-20, and later #1 for "spring ", due
 2030-03-10. Last, Max ordered #2 for "SPRING", due 2030-04-01. Both ads are waiting."""
-import os, pathlib, zipfile
-from support.server import ADMIN, Person, server
+from support.server import Person, old_data, server
 
-os.umask(0o077)
-with zipfile.ZipFile(pathlib.Path(__file__).parent / "support/before_campaigns.zip") as saved:
-    saved.extractall("old")
-SETTINGS, mia = {**ADMIN, "DATA": "old"}, Person("Mia")
+SETTINGS, mia = old_data("before_campaigns"), Person("Mia")
 
 
 def ads():
