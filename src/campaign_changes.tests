@@ -12,7 +12,7 @@ import ./support/pages { spreadsheet_ends }
 import ./support/requests {
   canceling_campaign, canceling_orders, changing, moving, renaming, terms_of,
 }
-import ./support/studio { spring_and_launch, Studio }
+import ./support/studio { spring_and_launch, spring_with_two_ads, Studio }
 
 with scenarios
 
@@ -247,6 +247,19 @@ test "an owner moves and renames a campaign, and nobody else is offered that" wi
     tab.type("New date", "")
     tab.click("Save")
     expect campaign_rows(studio.ada)[2] == "mia's Summer 0/1/3 lacks 4 by none"
+  })
+}
+
+test "a name that's typed isn't saved or kept if its form is closed" with test_tabs {
+  play(() => {
+    studio = spring_with_two_ads()
+    tab = studio.open_campaign(studio.mia, "Spring")
+    tab.click("Rename")
+    tab.type("New name", "Summer")
+    tab.click("Close")
+    expect campaign_rows(studio.ada) == ["mia's Spring 0/2/0 lacks 0 by 2030-03-20"]
+    tab.click("Rename")
+    expect tab.value("New name") == "Spring"
   })
 }
 

@@ -5,8 +5,8 @@ import server/scenarios { becomes_true, wait }
 import ./main { play }
 import ./orders { Terms }
 import ./support/answers { ad_rows, campaign_rows, listed_orders }
-import ./support/requests { canceling_orders, changing, due_on, swapping, terms_of }
-import ./support/studio { open_wordless_studio, Studio }
+import ./support/requests { canceling_orders, changing, due_on, renaming, swapping, terms_of }
+import ./support/studio { open_wordless_studio, spring_with_two_ads, Studio }
 
 with scenarios
 
@@ -34,15 +34,15 @@ fn begin_canceling(studio: Studio, screen: Screen) -> BrowserTab {
   if screen is :ad {
     tab.click("Cancel my order for Spring")
   } else {
-    select_four_and_press_cancel(tab)
+    select_all_and_press_cancel(tab, 4)
   }
 
   tab
 }
 
-fn select_four_and_press_cancel(tab: BrowserTab) {
+fn select_all_and_press_cancel(tab: BrowserTab, count: Int) {
   tab.click(css("thead input"))
-  tab.click("Cancel 4 of mine")
+  tab.click("Cancel {count} of mine")
 }
 
 fn confirm_without_hearing_of(tab: BrowserTab, change: fn()) {
@@ -65,7 +65,7 @@ test "a cancel from before a swap is refused, and the new ads can be canceled" w
     expect tab.count(css(".toast")) == 0 and tab.is_visible(refusal) and tab.address() == address
     expect ad_rows(studio, "Spring").count(it => it.contains("Badge")) == 4
     if screen is :ad { tab.click("Ads") }
-    select_four_and_press_cancel(tab)
+    select_all_and_press_cancel(tab, 4)
     tab.click("Yes, cancel")
     expect tab.is_visible("Canceled 4 orders.") and campaign_rows(studio.ada).is_empty()
   })
@@ -123,6 +123,51 @@ test "a cancel that's saved is reported as done, even if its reply is lost" with
     tab.set_network(:ok)
     done = if screen is :ad { "Canceled 1 order." } else { "Canceled 4 orders." }
     expect becomes_true(1m, () => tab.is_visible(done)) and not tab.is_visible(refusal)
+  })
+}
+
+test "a cancel is refused if an order has gone to another campaign and back" with test_tabs {
+  play(() => {
+    studio = spring_with_two_ads()
+    (spring, launch) = (terms_of("Spring", "2030-03-20"), terms_of("Launch", "2030-03-20"))
+    tab = studio.open_campaign(studio.mia, "Spring")
+    select_all_and_press_cancel(tab, 2)
+    confirm_without_hearing_of(tab, () => {
+      _ = studio.mia.send(changing(studio.mia, 1, spring, launch))
+      _ = studio.mia.send(changing(studio.mia, 1, launch, spring))
+    })
+
+    expect tab.is_visible(refusal) and ad_rows(studio, "Spring").size == 2
+  })
+}
+
+test "a cancel goes ahead after a renaming, and a repeat that changes no date" with test_tabs {
+  play(() => {
+    studio = spring_with_two_ads()
+    tab = studio.open_campaign(studio.mia, "Spring")
+    select_all_and_press_cancel(tab, 2)
+    confirm_without_hearing_of(tab, () => {
+      studio.mia.send(renaming(studio, "Spring", "Summer"))
+      studio.order(studio.mia, "Hook Boss Logo English,German", terms_of("Summer", "2030-04-01"))
+    })
+
+    expect tab.is_visible("Canceled 2 orders.")
+    expect campaign_rows(studio.mia, with_finished: true).is_empty()
+  })
+}
+
+test "a cancel is refused after a repeat that brings the dates forward" with test_tabs {
+  play(() => {
+    studio = spring_with_two_ads()
+    tab = studio.open_campaign(studio.mia, "Spring")
+    select_all_and_press_cancel(tab, 2)
+    confirm_without_hearing_of(tab, () => {
+      studio.order(studio.mia, "Hook Boss Logo English,German", terms_of("Spring", "2030-03-10"))
+    })
+
+    expect tab.is_visible(refusal)
+    expect ad_rows(studio, "Spring")
+      == ["#1 Hook Boss Logo English ready 2030-03-10", "#2 Hook Boss Logo German ready 2030-03-10"]
   })
 }
 

@@ -8,10 +8,11 @@ import server/saved_state
 import server/scenarios { anonymous, checkpoint, kill, start, TestClient, wait }
 import ./account { mailed_code, signed_in }
 import ./main { play, scene_settings }
-import ./people { id_of, invited }
+import ./people { disable_and_set_aside, id_of, invited }
 import ./reset
 import ./roles { Role }
 import ./state { database }
+import ./support/studio { open_wordless_studio }
 
 with scenarios
 
@@ -65,6 +66,42 @@ test "an invitation belongs to whoever sent its latest link" {
     (cy, dee) = (invite(ann, "cy"), invite(bea, "dee"))
     _ = ann.send(Server.people.set_disabled(bea_id, true))
     expect accept(cy) and not accept(dee)
+  })
+}
+
+test "an invitation that another admin has sent again outlasts its first sender, and a restart" {
+  play(() => {
+    (ann, (bea, bea_id)) = (signed_in("admin"), invited("bea", :admin))
+    (beas, anns) = (invite(bea, "cy", :admin), invite(ann, "cy", :artist))
+    expect ann.send(Server.people.set_disabled(bea_id, true)).is_empty()
+    kill()
+    start([])
+    expect not accept(beas) and accept(anns)
+    expect signed_in("cy").send(Server.account.me()).role is :artist
+  })
+}
+
+test "someone whose orders were set aside before they accepted starts afresh if invited again" {
+  play(() => {
+    (studio, ann) = (open_wordless_studio(), signed_in("admin"))
+    (bea, bea_id) = invited("bea", :admin)
+    (first_link, cy_id) = (invite(bea, "cy"), id_of(ann, "cy"))
+    expect ann.send(Server.people.departure(cy_id)).leaving_ads == 0
+    disable_and_set_aside(ann, cy_id)
+    if each(true, false) {
+      ann.send(Server.people.withdraw(cy_id))
+    } else {
+      _ = ann.send(Server.people.set_role(bea_id, :artist))
+    }
+
+    expect not ann.send(Server.people.list()).any(it => it.name == "cy") and not accept(first_link)
+
+    second_link = invite(ann, "cy", :marketer)
+    cy = ann.send(Server.people.list()).first_where(it => it.name == "cy") else panic("not listed")
+    expect cy.is_invited and not cy.is_disabled and not cy.has_orders_set_aside
+    expect accept(second_link)
+    studio.order(signed_in("cy"), "Hook Boss Logo English")
+    expect studio.marketers(1) == "cy"
   })
 }
 

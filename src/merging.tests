@@ -58,6 +58,31 @@ test "a swap that merges ads asks first, and one that merges none doesn't" with 
   })
 }
 
+test "ads that merge have the date that either of them had" with test_tabs {
+  play(() => {
+    studio = open_wordless_studio()
+    for (names, day) in [
+      ("Logo English", "2030-03-10"),
+      ("Logo German", ""),
+      ("Badge English", ""),
+      ("Badge German", "2030-05-01"),
+    ] {
+      studio.order(studio.mia, "Hook Boss {names}", terms_of("Spring", day))
+    }
+
+    tab = studio.open_campaign(studio.mia, "Spring")
+    start_swap(tab, "Logo", "Badge")
+    tab.click("Save")
+    expect tab.is_visible("Merge 2 ads for good?")
+    tab.click("Yes, swap")
+    expect tab.is_visible("2 ads were swapped.")
+    expect ad_rows(studio, "Spring") == [
+      "#3 Hook Boss Badge English ready 2030-03-10",
+      "#4 Hook Boss Badge German ready 2030-05-01",
+    ]
+  })
+}
+
 test "a swap is refused if fewer ads would merge than were confirmed" with test_tabs {
   play(() => {
     studio = spring_with_three_ads()

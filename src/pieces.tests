@@ -4,7 +4,7 @@ import server/scenarios { TestClient }
 import ./main { play }
 import ./people { invited }
 import ./languages
-import ./support/studio { open_studio }
+import ./support/studio { numbered, open_studio, open_wordless_studio }
 
 with scenarios
 
@@ -126,6 +126,21 @@ test "every piece can be reached without searching, and found from any page" wit
     expect tab.texts(css("li strong")) == ["scene 3"]
     tab.type("Find a piece", "scene")
     expect tab.texts(css("li strong")) == names_of(:scene)[..10]
+  })
+}
+
+test "a page has more pieces when fewer languages are shown" with test_tabs {
+  play(() => {
+    var studio = open_wordless_studio()
+    for name in numbered("L", 8) { studio.add_language(name) }
+    for name in numbered("O", 14) { studio.add_piece(:opening, Details { name }) }
+    tab = studio.ada.open_tab("/pieces")
+    expect names_under(tab, "Openings").size == 15
+    studio.ada.send(Server.languages.set_retired(studio.id("German"), true))
+    wait(15s)
+    expect names_under(tab, "Openings").size == 16
+    tab.click("Show retired")
+    expect names_under(tab, "Openings").size == 15
   })
 }
 

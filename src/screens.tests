@@ -1,5 +1,5 @@
 // What has to hold on every screen, for every role.
-import test_tabs { css }
+import test_tabs { BrowserTab, css }
 import server/scenarios
 import ../share/kinds { Kind }
 import ./account { signed_in }
@@ -7,7 +7,7 @@ import ./main { play }
 import ./pieces { Details }
 import ./queue
 import ./support/requests { terms_of }
-import ./support/studio { open_studio }
+import ./support/studio { open_studio, spring_with_two_ads }
 
 const addresses = [
   "/", "/ads/1", "/order", "/campaigns", "/next", "/pieces", "/languages", "/people",
@@ -30,6 +30,31 @@ test "every tooltip can be reached with the keyboard" with scenarios, test_tabs 
     })
 
     expect found == []
+  })
+}
+
+test "each form ends in a button that leaves it, and one that sends it" with scenarios, test_tabs {
+  play(() => {
+    (studio, admin) = (spring_with_two_ads(), signed_in("admin"))
+    studio.assemble(1, "")
+    spring = studio.open_campaign(studio.mia, "Spring")
+    forms: List<(BrowserTab, List<Text>, List<Text>)> = [
+      (copy spring, ["Move"], ["Close", "Save"]),
+      (copy spring, ["Rename"], ["Close", "Save"]),
+      (copy spring, ["Swap a piece"], ["Close", "Save"]),
+      (studio.mia.open_tab("/ads/2"), ["Change my order for Spring"], ["Close", "Save"]),
+      (admin.open_tab("/pieces"), ["Add opening"], ["Cancel", "Add"]),
+      (admin.open_tab("/pieces"), ["More for Hook", "Edit"], ["Cancel", "Save"]),
+      (admin.open_tab("/people"), ["Invite someone"], ["Cancel", "Invite"]),
+      (admin.open_tab("/ads/1"), ["Say where it is"], ["Cancel", "Save"]),
+    ]
+
+    for (tab, clicks, buttons) in forms {
+      for target in clicks { tab.click(target) }
+      expect tab.texts(css("dialog footer button")) == buttons
+      tab.click(buttons[0])
+      expect tab.count(css("dialog")) == 0
+    }
   })
 }
 

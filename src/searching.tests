@@ -9,7 +9,7 @@ import ./pieces
 import ./queue
 import ./support/pages { table_rows }
 import ./support/requests { terms_of }
-import ./support/studio { open_wordless_studio, Studio }
+import ./support/studio { numbered, open_wordless_studio, Studio }
 
 with scenarios, test_tabs
 
@@ -63,6 +63,36 @@ test "a wordless video is found by that word, and no other is" {
     if is_campaign { tab.click(css("[role=tab] .waiting")) }
     expect links_found(tab, "wordless") == ["Puzzle"]
     expect links_found(tab, "German") == ["Speech"]
+  })
+}
+
+test "the search, the order and the page are in the address" {
+  play(() => {
+    var studio = open_wordless_studio()
+    spoken = numbered("L", 30)
+    for name in spoken { studio.add_language(name) }
+    studio.order(studio.mia, "Hook Boss Logo {spoken.join(",")}", terms_of("Spring", ""))
+    tab = studio.open_campaign(studio.mia, "Spring")
+    for screen in ["/", tab.address()] {
+      tab.visit(screen)
+      expect links_found(tab, "#3") == ["#3", "#30"] and tab.address() == "{screen}?search=%233"
+      tab.visit("{screen}?search=%233&sort=-number")
+      expect tab.texts(css("tbody a")) == ["#30", "#3"]
+      tab.visit("{screen}?page=2")
+      expect tab.texts(css("tbody a")) == ["#26", "#27", "#28", "#29", "#30"]
+    }
+  })
+}
+
+test "a search for late ads finds those that become late while it's shown" {
+  play(() => {
+    studio = open_wordless_studio()
+    studio.order(studio.mia, "Hook Boss Logo English", terms_of("Spring", "2027-03-01"))
+    wait(14h)
+    tab = studio.mia.open_tab("/")
+    expect links_found(tab, "late").is_empty()
+    wait(70m)
+    expect tab.texts(css("tbody a")) == ["#1"]
   })
 }
 

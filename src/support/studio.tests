@@ -51,6 +51,13 @@ pub fn open_wordless_studio() -> Studio {
   studio
 }
 
+// Mia's Spring has #1 in English and #2 in German.
+pub fn spring_with_two_ads() -> Studio {
+  studio = open_wordless_studio()
+  studio.order(studio.mia, "Hook Boss Logo English,German", terms_of("Spring", "2030-03-20"))
+  studio
+}
+
 // Mia's Spring has #1 (Dragon, English), #2 (Dragon, Japanese), #3 (Rescue, English) and #4
 // (Rescue, Japanese). Her Launch has #1 and #2, and Max's spring has #4.
 pub fn spring_and_launch() -> Studio {
