@@ -1,5 +1,6 @@
 // Who may see and do what. Every way to read the studio's rows takes a Viewer, so a query can't
-// forget to check its caller.
+// forget to check its caller. If a row is missing, `_or_refuse` tells the caller so, which suits a
+// key that they sent. `_or_panic` is for a key that came from another row.
 part of state
 
 // Someone whom an admin has let in. Only this module can make one.
@@ -44,7 +45,7 @@ pub fn State.all_languages(self, _viewer: Viewer) -> Map<Text, Language> {
   @languages.all().to_map()
 }
 
-pub fn State.language(self, _viewer: Viewer, id: Str) -> Language {
+pub fn State.language_or_refuse(self, _viewer: Viewer, id: Str) -> Language {
   @languages.get(id) else fail calls.not_found("That language isn't on the list.")
 }
 
@@ -57,7 +58,7 @@ pub fn State.put_language(edit self, id: Str, take language: Language) {
 // By id, in the order that they were added.
 pub fn State.all_pieces(self, _viewer: Viewer) -> Map<Text, Piece> { @pieces.all().to_map() }
 
-pub fn State.piece(self, _viewer: Viewer, id: Str) -> Piece {
+pub fn State.piece_or_refuse(self, _viewer: Viewer, id: Str) -> Piece {
   @pieces.get(id) else fail calls.not_found("That piece isn't on the list.")
 }
 
@@ -73,8 +74,14 @@ pub fn State.ad_numbers(self, _viewer: Viewer) -> List<Int> {
   @ads.all().keys()
 }
 
-pub fn State.ad(self, _viewer: Viewer, number: Int) -> Ad {
+pub fn State.ad_or_refuse(self, _viewer: Viewer, number: Int) -> Ad {
   @ads.get(number) else fail calls.not_found("There's no ad with that number.")
+}
+
+pub fn State.ad_or_panic(self, _viewer: Viewer, number: Int) -> Ad {
+  claim result == @saved_ad(number)
+
+  @ads.get(number) else panic("an order's ad exists, and an ad is never removed")
 }
 
 pub fn State.is_unassembled(self, _viewer: Viewer, number: Int) -> Bool {
@@ -109,12 +116,21 @@ pub fn State.campaign_keys(self, _viewer: Viewer) -> List<CampaignKey> {
 }
 
 // One that's set aside gets the same answer as one that never was.
-pub fn State.campaign(self, _viewer: Viewer, key: CampaignKey) -> Campaign {
+pub fn State.campaign_or_refuse(self, _viewer: Viewer, key: CampaignKey) -> Campaign {
   claim succeeds == (@saved_campaign(key) is not none and not @is_set_aside(key.owner))
   claim if succeeds { result == @saved_campaign(key) }
 
   if @campaigns.get(key) is some(found) and not @set_aside.has(key.owner) { return found }
   fail calls.not_found("There's no such campaign.")
+}
+
+// Refuses a campaign that doesn't exist or is set aside, before its ads are read.
+pub fn State.check_campaign_is_shown(self, viewer: Viewer, key: CampaignKey) {
+  _ = @campaign_or_refuse(viewer, key)
+}
+
+pub fn State.campaign_or_panic(self, _viewer: Viewer, key: CampaignKey) -> Campaign {
+  @campaigns.get(key) else panic("a campaign is saved for as long as it has an order")
 }
 
 // The numbers of its ads, oldest first.
@@ -129,25 +145,11 @@ pub fn State.ads_in(self, _viewer: Viewer, key: CampaignKey) -> List<Int> {
   @orders.all_with_key(it => it.campaign, key).keys().map(it => it.0)
 }
 
-pub fn State.count_ads_in(self, viewer: Viewer, key: CampaignKey) -> Size {
-  proved require not @is_set_aside(key.owner)
-  claim result == @ad_count(key)
-
-  numbers = @ads_in(viewer, key)
-  proof counts_the_ads_in(self, key, numbers)
-  numbers.size
-}
-
 pub fn State.order_in(self, _viewer: Viewer, key: CampaignKey, number: Int) -> Order? {
   claim result == @counted_order(number, key)
 
   if @set_aside.has(key.owner) { return none }
   try @orders.read((number, key.owner), it => it.by_campaign.get(key.id).map(order => copy order))
-}
-
-// The campaign of an order.
-pub fn State.campaign_of(self, _viewer: Viewer, key: CampaignKey) -> Campaign {
-  @campaigns.get(key) else panic("a campaign is saved for as long as it has an order")
 }
 
 // The viewer's own campaign with that name, however it's spelled.
@@ -225,63 +227,6 @@ pub fn State.orders_within(
   var found = Map<CampaignKey, Order>()
   if @order_in(viewer, campaign, number) is some(order) { found[campaign] = order }
   found
-}
-
-// How many open ads the studio has. This goes by the orders, so canceled ads cost it nothing.
-pub fn State.count_open(self, viewer: Viewer) -> Size {
-  claim result == @open_count()
-
-  var open = Set<Int>()
-  for row in @orders.all() {
-    invariant every number in open { @is_open(number) }
-    invariant every number: Int {
-      every campaign: CampaignKey {
-        if @counted_order(number, campaign) is not none {
-          _rest.rows_left().has((number, campaign.owner)) or open.has(number) == @is_open(number)
-        }
-      }
-    }
-
-    (number, owner) = row.key()
-    if @set_aside.has(owner) or not @is_unassembled(viewer, number) { continue }
-    proof has_order_if_counted(self, number, owner)
-    if row.read(it => it.by_campaign.size) > 0 { open.add(number) }
-  }
-
-  proof counts_the_open(self, open.keys())
-  open.size
-}
-
-// How many orders the viewer has for open ads.
-pub fn State.count_open_orders(self, viewer: Viewer) -> Size {
-  claim result == @open_order_count(viewer.id)
-
-  var open = Set<(Int, Text)>()
-  for row in @orders.all() {
-    invariant every number: Int {
-      every id: Text {
-        open.has((number, id))
-          == (not _rest.rows_left().has((number, viewer.id))
-            and @is_open_order(number, viewer.id, id))
-      }
-    }
-
-    (number, owner) = row.key()
-    if owner != viewer.id or not @is_unassembled(viewer, number) { continue }
-    spec earlier = open
-    mine = row.value().by_campaign
-    for id, _ in mine {
-      invariant every pair: (Int, Text) {
-        open.has(pair)
-          == (earlier.has(pair) or pair.0 == number and mine.has(pair.1) and not _rest.has(pair.1))
-      }
-
-      open.add((number, id))
-    }
-  }
-
-  proof counts_the_open_orders(self, viewer.id, open.keys())
-  open.size
 }
 
 pub fn State.has_set_aside(self, _viewer: Viewer, user_id: Str) -> Bool { @set_aside.has(user_id) }

@@ -129,13 +129,13 @@ export query sheet(user: User, db: State, number: Int) -> Sheet {
 
   viewer = as_viewer(user)
   catalog = Catalog(db, viewer)
-  standing = Standing(db, viewer, catalog, number, db.ad(viewer, number))
+  standing = Standing(db, viewer, catalog, number, db.ad_or_refuse(viewer, number))
   recipe = standing.ad.recipe
   listed = standing.orders.map((campaign, order) => ListedOrder {
     user_id: campaign.owner,
     campaign_id: campaign.id,
     marketer: name_of(db, campaign.owner),
-    terms: Terms { campaign: db.campaign_of(viewer, campaign).name, due: order.due },
+    terms: Terms { campaign: db.campaign_or_panic(viewer, campaign).name, due: order.due },
     at: order.at,
     is_mine: campaign.owner == viewer.id,
   })
@@ -179,7 +179,7 @@ pub fn describe(db: State, viewer: Viewer, catalog: Catalog, standing: Standing)
           and (it.due, it.since) == (own.due, own.since))
     }
 
-    name = db.campaign_of(viewer, campaign).name
+    name = db.campaign_or_panic(viewer, campaign).name
     if not name.is_empty() { campaigns.add(name) }
     if campaign.owner == viewer.id {
       own_orders.push(OwnOrder { campaign_id: campaign.id, due: order.due, since: order.since })

@@ -60,7 +60,7 @@ fn ready_ad(db: State, artist: Viewer, catalog: Catalog, number: Int) -> Ad {
       and saved.assembly is none
       and db.misses_nothing(saved.recipe))
 
-  ad = db.ad(artist, number)
+  ad = db.ad_or_refuse(artist, number)
   if ad.assembly is some(earlier) {
     fail calls.invalid("{name_of(db, earlier.stamp.user_id)} has already assembled ad #{number}.")
   }
@@ -84,7 +84,7 @@ export mutation take_back(user: User, edit db: State, seen: Seen<Assembled>) {
   claim db.differs_only_in_ad(old db, seen.value.number)
 
   number = seen.value.number
-  ad = db.ad(as_artist(user), number)
+  ad = db.ad_or_refuse(as_artist(user), number)
   saved = ad.assembly else return
   seen.check_unchanged(Assembled(db, number, saved))
   db.put_ad(number, Ad { ..ad, assembly: none })
@@ -108,7 +108,7 @@ export mutation set_location(
 
   claim db.differs_only_in_ad(old db, number)
 
-  ad = db.ad(as_artist(user), number)
+  ad = db.ad_or_refuse(as_artist(user), number)
   saved = ad.assembly else fail calls.invalid("That ad is no longer marked as assembled.")
   if saved.stamp.at != assembled_at {
     fail calls.invalid("Ad #{number} has been assembled again, so this may not be the right video.")

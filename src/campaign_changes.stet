@@ -65,7 +65,7 @@ export mutation rename(user: User, edit db: State, seen: Seen<Edition>, name: Ca
   owner = as_viewer(user)
   key = check_may_change(db, owner, seen)
   if db.find_campaign(owner, name) is some(other) and other != key {
-    title = db.campaign_of(owner, other).title()
+    title = db.campaign_or_panic(owner, other).title()
     fail calls.invalid("You already have a campaign called {title}.", field: "name")
   }
 
@@ -79,7 +79,7 @@ export mutation rename(user: User, edit db: State, seen: Seen<Edition>, name: Ca
 export query leaving_ads(user: User, db: State, id: Text) -> Int {
   owner = as_viewer(user)
   key = CampaignKey { owner: owner.id, id }
-  _ = db.campaign(owner, key)
+  db.check_campaign_is_shown(owner, key)
   db.ads_in(owner, key)
     .count(number => db.is_unassembled(owner, number) and db.orders_for(owner, number).size == 1)
 }
@@ -138,7 +138,7 @@ pub fn check_may_change(db: State, viewer: Viewer, seen: Seen<Edition>) -> Campa
   }
 
   seen.check_unchanged(
-    Edition { ..seen.value, revision: db.campaign(viewer, key).revision },
+    Edition { ..seen.value, revision: db.campaign_or_refuse(viewer, key).revision },
     message: "This campaign has changed since it was shown, so nothing was saved. Try again.",
   )
   key

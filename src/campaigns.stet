@@ -96,7 +96,7 @@ export query sheet(user: User, db: State, owner_id: Text, id: Text) -> Sheet {
   }
 
   (viewer, key) = (as_viewer(user), CampaignKey { owner: owner_id, id })
-  revision = db.campaign(viewer, key).revision
+  revision = db.campaign_or_refuse(viewer, key).revision
   catalog = Catalog(db, viewer)
   Sheet {
     summary: summary_of(db, viewer, catalog, key),
@@ -120,7 +120,7 @@ export query ads(user: User, db: State, owner_id: Text, id: Text) -> List<Ad> {
   }
 
   (viewer, key) = (as_viewer(user), CampaignKey { owner: owner_id, id })
-  _ = db.campaign(viewer, key)
+  db.check_campaign_is_shown(viewer, key)
   catalog = Catalog(db, viewer)
   db.ads_in(viewer, key).map(number => ad_in(db, viewer, catalog, key, number))
 }
@@ -131,7 +131,7 @@ fn ad_in(db: State, viewer: Viewer, catalog: Catalog, key: CampaignKey, number: 
     and is_ad_of(db, key, result)
     and result.has_orders_of(db, viewer.id)
 
-  ad = db.ad(viewer, number) catch _ { panic("an order's ad exists") }
+  ad = db.ad_or_panic(viewer, number)
   Ad {
     ..describe(db, viewer, catalog, Standing(db, viewer, catalog, number, ad)),
     due: db.order_in(viewer, key, number)?.due,
@@ -143,7 +143,7 @@ fn ad_in(db: State, viewer: Viewer, catalog: Catalog, key: CampaignKey, number: 
 pub fn unfinished_names(db: State, viewer: Viewer) -> List<Text> {
   db.campaign_keys(viewer)
     .filter(key => key.owner == viewer.id and not is_finished(db, viewer, key))
-    .map(key => Text(db.campaign_of(viewer, key).name))
+    .map(key => Text(db.campaign_or_panic(viewer, key).name))
     .filter(name => not name.is_empty())
     .sorted_by(name => text_order.sort_key(name))
 }
@@ -163,7 +163,7 @@ fn summary_of(db: State, viewer: Viewer, catalog: Catalog, key: CampaignKey) -> 
   Summary {
     owner_id: key.owner,
     id: key.id,
-    title: db.campaign_of(viewer, key).title(),
+    title: db.campaign_or_panic(viewer, key).title(),
     owner: name_of(db, key.owner),
     is_mine: key.owner == viewer.id,
     tally,
@@ -184,7 +184,7 @@ fn tally_of(db: State, viewer: Viewer, catalog: Catalog, key: CampaignKey) -> Ta
     invariant tally.due is none or any i in 0..done { open_due(db, key, numbers[i]) == tally.due }
     invariant every i in 0..done { is_no_later(tally.due, open_due(db, key, numbers[i])) }
 
-    ad = db.ad(viewer, number) catch _ { panic("an order's ad exists") }
+    ad = db.ad_or_panic(viewer, number)
     if ad.assembly is not none {
       tally.assembled += 1
       continue

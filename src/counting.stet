@@ -1,97 +1,69 @@
-// Facts about the counts of open ads and of their orders, for proofs. None of this runs.
+// Counting ads and orders, for the limits and for the numbers that people confirm.
 part of state
 
-spec fn State.open_numbers(self) -> [Int] {
-  claim result.size == @open_count() and result.all_distinct(it => it)
-  claim every number: Int { result.has(number) == @is_open(number) }
+// How many open ads the studio has. This goes by the orders, so canceled ads cost it nothing.
+pub fn State.count_open(self, viewer: Viewer) -> Size {
+  claim result == @open_count()
 
-  @saved_ads().filter(((number, _)) => @is_open(number)).map(it => it.0)
-}
-
-proof fn has_order_if_counted(db: State, number: Int, owner: Str) {
-  claim if db.order_count_for(number, owner) > 0 and not db.is_set_aside(owner) {
-    db.is_wanted(number)
-  }
-
-  if db.orders.row((number, owner))?.by_campaign.keys().first() is some(id) {
-    prove db.saved_order(number, CampaignKey { owner, id }) is not none
-  }
-}
-
-proof fn counts_the_open(db: State, numbers: [Int]) {
-  require numbers.all_distinct(it => it)
-  require every number: Int { numbers.has(number) == db.is_open(number) }
-  claim numbers.size == db.open_count()
-
-  pigeonhole(numbers, it => it, db.open_numbers())
-  pigeonhole(db.open_numbers(), it => it, numbers)
-}
-
-proof fn counts_the_ads_in(db: State, key: CampaignKey, numbers: [Int]) {
-  require numbers.all_distinct(it => it)
-  require every number: Int {
-    numbers.has(number) == (db.saved_order(number, key) is not none)
-  }
-
-  claim numbers.size == db.ad_count(key)
-
-  spec saved = db.orders.entries()
-    .filter(((id, row)) => id.1 == key.owner and row.by_campaign.has(key.id))
-    .map(it => it.0)
-  prove every id: (Int, Text) { saved.has(id) == (id.1 == key.owner and numbers.has(id.0)) }
-  pigeonhole(numbers, number => (number, key.owner), saved)
-  pigeonhole(saved, id => id.0, numbers)
-}
-
-// Each of that person's open orders for these ads, as its ad's number and its campaign's id.
-spec fn State.open_orders_among(self, ads: [(Int, Ad)], user_id: Str) -> [(Int, Text)] {
-  claim result.size == ads.sum(((number, _)) => @open_orders_for(number, user_id))
-  claim if ads.all_distinct(it => it.0) { result.all_distinct(it => it) }
-  claim every pair: (Int, Text) {
-    result.has(pair) == (ads.any(it => it.0 == pair.0) and @is_open_order(pair.0, user_id, pair.1))
-  }
-
-  (number, _) = ads.last() else return []
-  earlier = @open_orders_among(ads[..ads.size - 1], user_id)
-  if @open_orders_for(number, user_id) == 0 { return earlier }
-  orders = @orders.row((number, user_id)) else return earlier
-  earlier + orders.by_campaign.keys().map(id => (number, id))
-}
-
-proof fn counts_the_open_orders(db: State, user_id: Str, pairs: [(Int, Text)]) {
-  require pairs.all_distinct(it => it)
-  require every pair: (Int, Text) { pairs.has(pair) == db.is_open_order(pair.0, user_id, pair.1) }
-  claim pairs.size == db.open_order_count(user_id)
-
-  pigeonhole(pairs, it => it, db.open_orders_among(db.saved_ads(), user_id))
-  pigeonhole(db.open_orders_among(db.saved_ads(), user_id), it => it, pairs)
-}
-
-// Giving up one open order for at most one other doesn't raise its owner's count.
-pub proof fn count_after_carrying_over(
-  before: State,
-  after: State,
-  key: CampaignKey,
-  source: Int,
-  target: Int,
-) {
-  spec is_carried = before.is_open_order(source, key.owner, key.id)
-    and not after.is_open_order(source, key.owner, key.id)
-    and every pair: (Int, Text) {
-      if after.is_open_order(pair.0, key.owner, pair.1) {
-        before.is_open_order(pair.0, key.owner, pair.1) or pair == (target, key.id)
+  var open = Set<Int>()
+  for row in @orders.all() {
+    invariant every number in open { @is_open(number) }
+    invariant every number: Int {
+      every campaign: CampaignKey {
+        if @counted_order(number, campaign) is not none {
+          _rest.rows_left().has((number, campaign.owner)) or open.has(number) == @is_open(number)
+        }
       }
     }
 
-  claim if is_carried {
-    after.open_order_count(key.owner) <= before.open_order_count(key.owner)
+    (number, owner) = row.key()
+    if @set_aside.has(owner) or not @is_unassembled(viewer, number) { continue }
+    proof has_order_if_counted(self, number, owner)
+    if row.read(it => it.by_campaign.size) > 0 { open.add(number) }
   }
 
-  if is_carried {
-    pigeonhole(
-      after.open_orders_among(after.saved_ads(), key.owner),
-      pair => if pair == (target, key.id) { (source, key.id) } else { pair },
-      before.open_orders_among(before.saved_ads(), key.owner),
-    )
+  proof counts_the_open(self, open.keys())
+  open.size
+}
+
+// How many orders the viewer has for open ads.
+pub fn State.count_open_orders(self, viewer: Viewer) -> Size {
+  claim result == @open_order_count(viewer.id)
+
+  var open = Set<(Int, Text)>()
+  for row in @orders.all() {
+    invariant every number: Int {
+      every id: Text {
+        open.has((number, id))
+          == (not _rest.rows_left().has((number, viewer.id))
+            and @is_open_order(number, viewer.id, id))
+      }
+    }
+
+    (number, owner) = row.key()
+    if owner != viewer.id or not @is_unassembled(viewer, number) { continue }
+    spec earlier = open
+    mine = row.value().by_campaign
+    for id, _ in mine {
+      invariant every pair: (Int, Text) {
+        open.has(pair)
+          == (earlier.has(pair) or pair.0 == number and mine.has(pair.1) and not _rest.has(pair.1))
+      }
+
+      open.add((number, id))
+    }
   }
+
+  proof counts_the_open_orders(self, viewer.id, open.keys())
+  open.size
+}
+
+// How many ads the campaign has, open or assembled.
+pub fn State.count_ads_in(self, viewer: Viewer, key: CampaignKey) -> Size {
+  proved require not @is_set_aside(key.owner)
+  claim result == @ad_count(key)
+
+  numbers = @ads_in(viewer, key)
+  proof counts_the_ads_in(self, key, numbers)
+  numbers.size
 }

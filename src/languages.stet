@@ -48,7 +48,7 @@ export mutation rename(user: User, edit db: State, id: Text, name: Edit<Name>) -
   claim if (old db).has_no_twin_languages() { db.has_no_twin_languages() }
 
   artist = as_artist(user)
-  saved = db.language(artist, id)
+  saved = db.language_or_refuse(artist, id)
   new_name = name.over(saved.name)
   check_name_is_free(db, artist, id, new_name)
   db.put_language(id, state.Language { ..saved, name: new_name })
@@ -60,7 +60,7 @@ export mutation set_retired(user: User, edit db: State, id: Text, is_retired: Bo
   claim if succeeds { db.saved_language(id)?.is_retired == is_retired }
   claim db.has_same_work(old db)
 
-  db.put_language(id, state.Language { ..db.language(as_artist(user), id), is_retired })
+  db.put_language(id, state.Language { ..db.language_or_refuse(as_artist(user), id), is_retired })
 }
 
 // Two rows for one language would let the same ad be ordered, and made, under each.

@@ -103,7 +103,12 @@ export mutation place(
   check_not_past(terms.due, now)
   original = copy db
   campaign = db.find_or_add_campaign(marketer, terms.campaign, tx.new_id())
-  order = Order { due: terms.due, at: now, since: db.campaign_of(marketer, campaign).revision }
+  order = Order {
+    due: terms.due,
+    at: now,
+    since: db.campaign_or_panic(marketer, campaign).revision,
+  }
+
   var receipt = Receipt {}
   for done, recipe in recipes {
     invariant every i in 0..done {
@@ -182,7 +187,7 @@ export mutation change(
   viewer = as_viewer(user)
   mine = db.own_orders(viewer, number)
   saved = mine.get(campaign_id) else fail calls.not_found("You have no order for that ad.")
-  old_name = db.campaign_of(viewer, CampaignKey { owner: viewer.id, id: campaign_id }).name
+  old_name = db.campaign_or_panic(viewer, CampaignKey { owner: viewer.id, id: campaign_id }).name
   Terms { campaign, due } = terms.over(Terms { campaign: old_name, due: saved.due })
   if due != saved.due { check_not_past(due, now) }
   target = db.find_or_add_campaign(viewer, campaign, tx.new_id())
@@ -193,11 +198,11 @@ export mutation change(
     }
 
     db.remove_order(viewer, number, campaign_id)
-    order.since = db.campaign_of(viewer, target).revision
+    order.since = db.campaign_or_panic(viewer, target).revision
   }
 
   db.put_order(viewer, number, target.id, order)
-  Terms { campaign: db.campaign_of(viewer, target).name, due }
+  Terms { campaign: db.campaign_or_panic(viewer, target).name, due }
 }
 
 // Cancels the caller's orders for these ads in one campaign, or with none, in all of them.
@@ -280,12 +285,12 @@ pub fn check_can_order(db: State, marketer: Viewer, recipe: Recipe) {
   check_piece(db, marketer, recipe.opening, :opening)
   check_piece(db, marketer, recipe.scene, :scene)
   check_piece(db, marketer, recipe.closing, :closing)
-  language = db.language(marketer, recipe.language)
+  language = db.language_or_refuse(marketer, recipe.language)
   if language.is_retired { fail has_been_retired(language.name) }
 }
 
 fn check_piece(db: State, marketer: Viewer, id: Str, kind: Kind) {
-  piece = db.piece(marketer, id)
+  piece = db.piece_or_refuse(marketer, id)
   if piece.kind != kind {
     fail calls.invalid("{piece.name} isn't one of the {kind.plural.lower_ascii()}.")
   }

@@ -115,7 +115,7 @@ export mutation update(
   }
 
   artist = as_artist(user)
-  saved = db.piece(artist, id)
+  saved = db.piece_or_refuse(artist, id)
   Details { name, note, location, is_wordless } = change.over(details_of(saved))
   if name != saved.name { check_name_is_free(db, artist, id, saved.kind, name) }
   var piece = state.Piece { ..saved, name, note, location }
@@ -190,13 +190,13 @@ spec fn can_be_made(db: State, video: Video) -> Bool {
 
 // Refuses a video that the piece doesn't need, as when a screen is out of date.
 pub fn piece_of(db: State, artist: Viewer, video: Video) -> state.Piece {
-  piece = db.piece(artist, video.piece_id)
+  piece = db.piece_or_refuse(artist, video.piece_id)
   match video.version {
     :wordless if not piece.progress.is_wordless =>
       fail calls.invalid("{piece.name} has words, so it's made one language at a time.")
     :in_language(_) if piece.progress.is_wordless =>
       fail calls.invalid("{piece.name} is wordless, so it's made once for all languages.")
-    :in_language(id) => _ = db.language(artist, id)
+    :in_language(id) => _ = db.language_or_refuse(artist, id)
     :wordless => {}
   }
 
@@ -213,7 +213,7 @@ export mutation set_retired(user: User, edit db: State, id: Text, is_retired: Bo
   claim db.differs_only_in_piece(old db, id)
   claim db.has_same_work(old db) and db.has_same_makers(old db, none)
 
-  db.put_piece(id, state.Piece { ..db.piece(as_artist(user), id), is_retired })
+  db.put_piece(id, state.Piece { ..db.piece_or_refuse(as_artist(user), id), is_retired })
 }
 
 // Two rows for one piece would let the same ad be ordered, and made, with each.

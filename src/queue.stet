@@ -253,7 +253,7 @@ export mutation hand_back(user: User, edit db: State, seen: Seen<Start>) {
   claim db.differs_only_in_videos(old db, seen.value.video.piece_id)
 
   (artist, video) = (as_artist(user), seen.value.video)
-  var piece = db.piece(artist, video.piece_id)
+  var piece = db.piece_or_refuse(artist, video.piece_id)
   stamp = piece.progress.started.swap_remove(video.version) else return
   seen.check_unchanged(Start(db, artist, video, stamp))
   db.put_piece(video.piece_id, piece)

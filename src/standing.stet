@@ -86,7 +86,7 @@ pub fn standing_of(
   proved require catalog.is_of(db) and db.saved_ad(number) is not none
   claim result.number == number and result.is_of(db, scope)
 
-  ad = db.ad(viewer, number) catch _ { panic("an ad is never removed") }
+  ad = db.ad_or_panic(viewer, number)
   Standing(db, viewer, catalog, number, ad, scope)
 }
 

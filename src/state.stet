@@ -2,6 +2,7 @@
 // the reply is sent. access.stet says who may see the rows, and rules.stet how they may change.
 part access
 part counting
+part counting_proof
 part old_orders
 part rows
 part rules

@@ -27,7 +27,7 @@ export query candidates(user: User, db: State, campaign_id: Text) -> List<Candid
 
   owner = as_marketer(user)
   key = CampaignKey { owner: owner.id, id: campaign_id }
-  _ = db.campaign(owner, key)
+  db.check_campaign_is_shown(owner, key)
   var in_use = Set<Text>()
   numbers = open_ads_in(db, owner, key)
   for done, number in numbers {
@@ -61,7 +61,7 @@ export query merging_ads(
 ) -> Int {
   owner = as_marketer(user)
   key = CampaignKey { owner: owner.id, id: campaign_id }
-  _ = db.campaign(owner, key)
+  db.check_campaign_is_shown(owner, key)
   check_can_replace(db, owner, old_id, new_id)
   open_ads_with(db, owner, key, old_id).count(number => {
     (target, _) =
@@ -130,7 +130,7 @@ export mutation swap(
 
   owner = as_marketer(user)
   key = check_may_change(db, owner, seen)
-  old_piece = db.piece(owner, old_id)
+  old_piece = db.piece_or_refuse(owner, old_id)
   numbers = open_ads_with(db, owner, key, old_id)
   if numbers.is_empty() {
     fail calls.invalid("None of this campaign's open ads has {old_piece.name}.")
@@ -178,14 +178,14 @@ fn open_ads_with(db: State, viewer: Viewer, key: CampaignKey, piece_id: Str) -> 
 fn recipe_of(db: State, viewer: Viewer, number: Int) -> Recipe {
   claim result == db.saved_ad(number)?.recipe
 
-  db.ad(viewer, number).recipe catch _ { panic("an order's ad exists") }
+  db.ad_or_panic(viewer, number).recipe
 }
 
 // These name no field, since a list drops its message when the option that was chosen leaves it.
 fn check_can_replace(db: State, viewer: Viewer, old_id: Str, new_id: Str) {
   claim succeeds == can_replace(db, old_id, new_id)
 
-  (kind, piece) = (db.piece(viewer, old_id).kind, db.piece(viewer, new_id))
+  (kind, piece) = (db.piece_or_refuse(viewer, old_id).kind, db.piece_or_refuse(viewer, new_id))
   if new_id == old_id {
     fail calls.invalid("{piece.name} can't be swapped for itself.")
   }
@@ -280,7 +280,7 @@ fn carry_over(edit db: State, owner: Viewer, key: CampaignKey, source: Int, targ
   } else {
     db.put_order(owner, target, key.id, Order {
       ..order,
-      since: db.campaign_of(owner, key).revision,
+      since: db.campaign_or_panic(owner, key).revision,
     })
   }
 }
