@@ -9,6 +9,7 @@ import ./account { name_of }
 import ./ads { Ad, describe }
 import ./campaign_changes { Edition }
 import ./catalog { Catalog }
+import ./due_dates
 import ./queue { Queue, queue_for, waiting_ads }
 import ./readiness { Video }
 import ./recipe { Recipe }
@@ -64,8 +65,9 @@ export query list(user: User, db: State, only_mine: Bool, with_finished: Bool) -
     }
 
     if only_mine and key.owner != viewer.id { continue }
-    if not with_finished and is_finished(db, viewer, key) { continue }
-    summaries.push(summary_of(db, viewer, catalog, key))
+    contents = Contents(db, viewer, key)
+    if not with_finished and contents.is_finished() { continue }
+    summaries.push(summary_of(db, viewer, catalog, key, contents))
   }
 
   earliest_first(summaries)
@@ -75,12 +77,12 @@ fn earliest_first(summaries: [Summary]) -> List<Summary> {
   claim is_permutation(result, summaries)
 
   summaries.sorted_by(
-    it => (day_key(it.tally.due), text_order.sort_key(it.title), text_order.sort_key(it.owner))
+    it => (
+      due_dates.sort_key(it.tally.due),
+      text_order.sort_key(it.title),
+      text_order.sort_key(it.owner),
+    )
   )
-}
-
-fn day_key(due: time.Date?) -> (Int, Int, Int, Int) {
-  if due is some(day) { (0, day.year, day.month, day.day) } else { (1, 0, 0, 0) }
 }
 
 // `queue` counts only this campaign's ads and dates. `edition` is what to send to change it.
@@ -99,7 +101,7 @@ export query sheet(user: User, db: State, owner_id: Text, id: Text) -> Sheet {
   revision = db.campaign_or_refuse(viewer, key).revision
   catalog = Catalog(db, viewer)
   Sheet {
-    summary: summary_of(db, viewer, catalog, key),
+    summary: summary_of(db, viewer, catalog, key, Contents(db, viewer, key)),
     queue: queue_for(db, viewer, catalog, key),
     edition: Edition { owner_id, id, revision },
   }
@@ -142,48 +144,69 @@ fn ad_in(db: State, viewer: Viewer, catalog: Catalog, key: CampaignKey, number: 
 // The names of the viewer's own campaigns that aren't finished.
 pub fn unfinished_names(db: State, viewer: Viewer) -> List<Text> {
   db.campaign_keys(viewer)
-    .filter(key => key.owner == viewer.id and not is_finished(db, viewer, key))
+    .filter(key => key.owner == viewer.id and not Contents(db, viewer, key).is_finished())
     .map(key => Text(db.campaign_or_panic(viewer, key).name))
     .filter(name => not name.is_empty())
     .sorted_by(name => text_order.sort_key(name))
 }
 
-fn is_finished(db: State, viewer: Viewer, key: CampaignKey) -> Bool {
-  proved require not db.is_set_aside(key.owner)
-  claim result == has_no_open_ad(db, key)
+// A campaign's ads, oldest first. Those before the position `first_open` are assembled, so a tally
+// needn't read them again.
+data Contents { numbers: List<Int>, first_open: Size }
 
-  not db.ads_in(viewer, key).any(number => db.is_unassembled(viewer, number))
+fn Contents.new(db: State, viewer: Viewer, key: CampaignKey) -> Contents {
+  proved require not db.is_set_aside(key.owner)
+  claim result.is_of(db, key) and result.is_finished() == has_no_open_ad(db, key)
+
+  numbers = db.ads_in(viewer, key)
+  first_open =
+    numbers.find_where(it => db.ad_or_panic(viewer, it).assembly is none) else numbers.size
+  Contents { numbers, first_open }
 }
 
-fn summary_of(db: State, viewer: Viewer, catalog: Catalog, key: CampaignKey) -> Summary {
-  proved require catalog.is_of(db) and not db.is_set_aside(key.owner)
+fn Contents.is_finished(self) -> Bool { @first_open == @numbers.size }
+
+fn summary_of(
+  db: State,
+  viewer: Viewer,
+  catalog: Catalog,
+  key: CampaignKey,
+  contents: Contents,
+) -> Summary {
+  proved require catalog.is_of(db) and not db.is_set_aside(key.owner) and contents.is_of(db, key)
   claim result.key() == key and result.is_of(db)
 
-  tally = tally_of(db, viewer, catalog, key)
   Summary {
     owner_id: key.owner,
     id: key.id,
     title: db.campaign_or_panic(viewer, key).title(),
     owner: name_of(db, key.owner),
     is_mine: key.owner == viewer.id,
-    tally,
-    is_finished: tally.ready + tally.waiting == 0,
+    tally: tally_of(db, viewer, catalog, key, contents),
+    is_finished: contents.is_finished(),
   }
 }
 
-fn tally_of(db: State, viewer: Viewer, catalog: Catalog, key: CampaignKey) -> Tally {
-  proved require catalog.is_of(db) and not db.is_set_aside(key.owner)
+fn tally_of(
+  db: State,
+  viewer: Viewer,
+  catalog: Catalog,
+  key: CampaignKey,
+  contents: Contents,
+) -> Tally {
+  proved require catalog.is_of(db) and not db.is_set_aside(key.owner) and contents.is_of(db, key)
   claim result.is_of(db, key)
 
-  var tally = Tally {}, videos = Set<Video>()
-  numbers = db.ads_in(viewer, key)
-  for done, number in numbers {
+  var tally = Tally { assembled: contents.first_open }, videos = Set<Video>()
+  numbers = contents.numbers
+  for done in contents.first_open..numbers.size {
     invariant tally.assembled == numbers[..done].count(it => is_at(db, it, :assembled))
     invariant tally.ready == numbers[..done].count(it => is_at(db, it, :ready))
     invariant tally.waiting == numbers[..done].count(it => is_at(db, it, :waiting))
     invariant tally.due is none or any i in 0..done { open_due(db, key, numbers[i]) == tally.due }
     invariant every i in 0..done { is_no_later(tally.due, open_due(db, key, numbers[i])) }
 
+    number = numbers[done]
     ad = db.ad_or_panic(viewer, number)
     if ad.assembly is not none {
       tally.assembled += 1

@@ -30,7 +30,18 @@ spec fn has_no_open_ad(db: State, key: CampaignKey) -> Bool {
   every number: Int { not db.is_open_order(number, key.owner, key.id) }
 }
 
-spec fn Summary.is_of(self, db: State) -> Bool { @tally.is_of(db, @key()) }
+spec fn Contents.is_of(self, db: State, key: CampaignKey) -> Bool {
+  @numbers.all_distinct(it => it)
+    and (every number: Int {
+      @numbers.has(number) == (db.saved_order(number, key) is not none)
+    })
+    and @first_open <= @numbers.size
+    and every i in 0..@first_open { is_at(db, @numbers[i], :assembled) }
+}
+
+spec fn Summary.is_of(self, db: State) -> Bool {
+  @tally.is_of(db, @key()) and @is_finished == has_no_open_ad(db, @key())
+}
 
 // This leaves out `videos`.
 spec fn Tally.is_of(self, db: State, key: CampaignKey) -> Bool {

@@ -9,6 +9,7 @@ import server/backend { Now, User }
 import ../share/kinds { Kind }
 import ./account { name_of }
 import ./catalog { Catalog }
+import ./due_dates
 import ./lemmas { filters_agree }
 import ./pieces { piece_of }
 import ./ranking { first_to_lack, is_only, Need, rank }
@@ -189,11 +190,7 @@ fn most_urgent_first(ads: [Standing]) -> List<Standing> {
   claim is_permutation(result, ads)
   claim are_by_urgency(result)
 
-  ads.sorted_by(ad => if ad.due() is some(day) {
-    (0, day.year, day.month, day.day, ad.number)
-  } else {
-    (1, 0, 1, 1, ad.number)
-  })
+  ads.sorted_by(ad => (due_dates.sort_key(ad.due()), ad.number))
 }
 
 fn first_due_days(ads: [Standing]) -> Map<Video, time.Date> {

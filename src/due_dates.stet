@@ -1,0 +1,6 @@
+// Comparing due dates, which are optional. Having none counts as later than any day.
+import time
+
+pub fn sort_key(due: time.Date?) -> (Int, Int, Int, Int) {
+  if due is some(day) { (0, day.year, day.month, day.day) } else { (1, 0, 0, 0) }
+}
