@@ -234,36 +234,3 @@ pub fn State.has_set_aside(self, _viewer: Viewer, user_id: Str) -> Bool { @set_a
 pub fn State.put_set_aside(edit self, user_id: Str, is_set_aside: Bool) {
   if is_set_aside { @set_aside.put(user_id, ()) } else { @set_aside.remove(user_id) }
 }
-
-// The rest take the orders' owner from the Viewer, so they can't reach anyone else's. This is by
-// their campaigns' ids.
-pub fn State.own_orders(self, viewer: Viewer, number: Int) -> Map<Text, Order> {
-  @orders.get((number, viewer.id))?.by_campaign else Map()
-}
-
-pub fn State.put_order(
-  edit self,
-  viewer: Viewer,
-  number: Int,
-  campaign_id: Str,
-  take order: Order,
-) {
-  var by_campaign = @own_orders(viewer, number)
-  by_campaign[campaign_id] = order
-  @orders.put((number, viewer.id), Orders { by_campaign })
-}
-
-pub fn State.remove_order(edit self, viewer: Viewer, number: Int, campaign_id: Str) {
-  var by_campaign = @own_orders(viewer, number)
-  if by_campaign.swap_remove(campaign_id) is none { return }
-  if by_campaign.size == 0 {
-    @remove_orders(viewer, number)
-  } else {
-    @orders.put((number, viewer.id), Orders { by_campaign })
-  }
-}
-
-// From all of their campaigns.
-pub fn State.remove_orders(edit self, viewer: Viewer, number: Int) {
-  @orders.remove((number, viewer.id))
-}

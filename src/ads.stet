@@ -181,9 +181,7 @@ pub fn describe(db: State, viewer: Viewer, catalog: Catalog, standing: Standing)
 
     name = db.campaign_or_panic(viewer, campaign).name
     if not name.is_empty() { campaigns.add(name) }
-    if campaign.owner == viewer.id {
-      own_orders.push(OwnOrder { campaign_id: campaign.id, due: order.due, since: order.since })
-    }
+    if campaign.owner == viewer.id { own_orders.push(OwnOrder(campaign.id, order)) }
   }
 
   Ad {

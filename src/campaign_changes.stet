@@ -42,8 +42,7 @@ export mutation move(user: User, now: Now, edit db: State, seen: Seen<Edition>, 
       }
     }
 
-    order = db.order_in(owner, key, number) else panic("the campaign has this ad")
-    if order.due != due { db.put_order(owner, number, key.id, Order { ..order, due }) }
+    db.set_due(owner, number, key.id, due)
   }
 }
 

@@ -216,9 +216,8 @@ fn tally_of(
     lacks = catalog.lacks(ad.recipe)
     if lacks.is_empty() { tally.ready += 1 } else { tally.waiting += 1 }
     for video in lacks { videos.add(video) }
-    if db.order_in(viewer, key, number)?.due is some(day) {
-      tally.due = min(tally.due else day, day)
-    }
+    due = db.order_in(viewer, key, number)?.due
+    if due_dates.is_earlier(due, tally.due) { tally.due = due }
   }
 
   prove every stage: Stage {

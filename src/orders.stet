@@ -10,8 +10,8 @@ import ./capacity { check_order_fits, order_fits }
 import ./recipe { Choice, Recipe }
 import ./roles
 import ./state {
-  as_marketer, as_viewer, CampaignKey, earliest, keeps_own_limit, keeps_studio_limit, Order, State,
-  Viewer,
+  as_marketer, as_viewer, CampaignKey, earliest, keeps_own_limit, keeps_studio_limit, Order,
+  Outcome, State, Viewer,
 }
 
 pub type CampaignName = state.CampaignName
@@ -20,12 +20,22 @@ pub data Terms { campaign: CampaignName = "", due: time.Date? = none }
 
 pub data OwnOrder { campaign_id: Text, due: time.Date?, since: Int }
 
+// A cancel sends back what was shown, and compares it with what's saved, so both are made here.
+pub fn OwnOrder.new(campaign_id: Str, saved: Order) -> OwnOrder {
+  OwnOrder { campaign_id, due: saved.due, since: saved.since }
+}
+
 // All of the caller's orders for the ad that has this number.
 pub data OwnOrders { number: Int, orders: List<OwnOrder> }
 
 // `repeated` counts the ads that this campaign had already. `brought_forward` counts those
 // of them whose order now has an earlier date, or its first.
 pub data Receipt { placed: Int = 0, repeated: Int = 0, brought_forward: Int = 0 }
+
+fn Receipt.count(edit self, outcome: Outcome) {
+  if outcome is :added { @placed += 1 } else { @repeated += 1 }
+  if outcome is :brought_forward { @brought_forward += 1 }
+}
 
 export mutation place(
   user: User,
@@ -47,7 +57,7 @@ export mutation place(
     any campaign: CampaignKey {
       asked = Order { due: terms.due, at: now, since: revision_of(db, campaign) }
       db.is_found_or_added(old db, campaign, user.id, terms.campaign)
-        and orders_only(old db, db, campaign, choice, asked)
+        and orders_only(old db, db, campaign, it => choice.includes(it), asked)
         and every recipe: Recipe {
           if choice.includes(recipe) { has_ordered(old db, db, campaign, recipe, asked) }
         }
@@ -80,10 +90,28 @@ export mutation place(
   }
 
   marketer = as_marketer(user)
+  check_orders_will_count(db, marketer)
+  recipes = at_least_one_recipe_of(choice)
+  check_not_past(terms.due, now)
+  original = copy db
+  campaign = db.find_or_add_campaign(marketer, terms.campaign, tx.new_id())
+  receipt = order_each(edit db, marketer, campaign, recipes, terms.due, now)
+  check_order_fits(original, db, marketer)
+  receipt
+}
 
-  // Disabling should have kept them out, but no order may be accepted and then count for nothing.
-  if db.has_set_aside(marketer, user.id) {
+// Disabling should have kept them out, but no order may be accepted and then count for nothing.
+fn check_orders_will_count(db: State, marketer: Viewer) {
+  if db.has_set_aside(marketer, marketer.id) {
     fail calls.forbidden("Your orders are set aside. An admin can bring them back.")
+  }
+}
+
+fn at_least_one_recipe_of(choice: Choice) -> List<Recipe> {
+  claim if 1 <= choice.size() <= 500 { succeeds }
+  claim if succeeds { result.all_distinct(it => it) }
+  claim if succeeds {
+    every recipe: Recipe { result.has(recipe) == choice.includes(recipe) }
   }
 
   recipes = recipes_of(choice)
@@ -100,54 +128,43 @@ export mutation place(
     fail calls.invalid("Choose an opening, a gameplay scene, a closing card and a language.")
   }
 
-  check_not_past(terms.due, now)
-  original = copy db
-  campaign = db.find_or_add_campaign(marketer, terms.campaign, tx.new_id())
-  order = Order {
-    due: terms.due,
-    at: now,
-    since: db.campaign_or_panic(marketer, campaign).revision,
+  recipes
+}
+
+fn order_each(
+  edit db: State,
+  marketer: Viewer,
+  campaign: CampaignKey,
+  recipes: [Recipe],
+  due: time.Date?,
+  now: Moment,
+) -> Receipt {
+  spec asked = Order { due, at: now, since: revision_of(old db, campaign) }
+  proved require campaign.owner == marketer.id
+  claim succeeds == every recipe in recipes { is_on_offer(old db, recipe) }
+  claim if succeeds {
+    every recipe in recipes { has_ordered(old db, db, campaign, recipe, asked) }
   }
+
+  claim if succeeds { db.order_count() == (old db).order_count() + result.placed }
+  claim orders_only(old db, db, campaign, it => recipes.has(it), asked)
+  claim only_adds_to(old db, db, campaign)
 
   var receipt = Receipt {}
   for done, recipe in recipes {
     invariant every i in 0..done {
-      has_ordered(old db, db, campaign, recipes[i], order) and is_on_offer(old db, recipes[i])
+      has_ordered(old db, db, campaign, recipes[i], asked) and is_on_offer(old db, recipes[i])
     }
 
-    invariant orders_only(old db, db, campaign, choice, order)
-    invariant every number: Int {
-      every user_id: Text {
-        db.order_count_for(number, user_id) <= (old db).order_count_for(number, user_id)
-          or user_id == user.id
-            and (old db).saved_order(number, campaign) is none
-            and db.saved_order(number, campaign) is not none
-      }
-    }
-
-    invariant if (old db).has_no_twin_ads() { db.has_no_twin_ads() }
     invariant db.order_count() == (old db).order_count() + receipt.placed
+    invariant orders_only(old db, db, campaign, it => recipes.has(it), asked)
+    invariant only_adds_to(old db, db, campaign)
 
     check_can_order(db, marketer, recipe)
     number = db.find_or_add_ad(marketer, recipe)
-    if db.own_orders(marketer, number).get(campaign.id) is some(saved) {
-      receipt.repeated += 1
-      if terms.due is some(day) and min(saved.due else day, day) != saved.due {
-        db.put_order(marketer, number, campaign.id, Order { ..saved, due: day })
-        receipt.brought_forward += 1
-      }
-    } else {
-      db.put_order(marketer, number, campaign.id, order)
-      receipt.placed += 1
-    }
+    receipt.count(db.add_order(marketer, number, campaign.id, due, now))
   }
 
-  prove db.is_found_or_added(old db, campaign, user.id, terms.campaign)
-  prove every recipe: Recipe {
-    if choice.includes(recipe) { has_ordered(old db, db, campaign, recipe, order) }
-  }
-
-  check_order_fits(original, db, marketer)
   receipt
 }
 
@@ -191,17 +208,15 @@ export mutation change(
   Terms { campaign, due } = terms.over(Terms { campaign: old_name, due: saved.due })
   if due != saved.due { check_not_past(due, now) }
   target = db.find_or_add_campaign(viewer, campaign, tx.new_id())
-  var order = Order { ..saved, due }
-  if target.id != campaign_id {
-    if mine.has(target.id) {
-      fail calls.invalid("That campaign already has this ad.", field: "campaign")
-    }
-
+  if target.id == campaign_id {
+    db.set_due(viewer, number, campaign_id, due)
+  } else if mine.has(target.id) {
+    fail calls.invalid("That campaign already has this ad.", field: "campaign")
+  } else {
     db.remove_order(viewer, number, campaign_id)
-    order.since = db.campaign_or_panic(viewer, target).revision
+    _ = db.add_order(viewer, number, target.id, due, saved.at)
   }
 
-  db.put_order(viewer, number, target.id, order)
   Terms { campaign: db.campaign_or_panic(viewer, target).name, due }
 }
 
@@ -266,8 +281,7 @@ fn OwnOrders.is_current(self, db: State, viewer: Viewer, campaign_id: Text?) -> 
     == (has_chosen_orders(db, viewer.id, self, campaign_id)
       and shows_all_orders(db, viewer.id, self))
 
-  saved = db.own_orders(viewer, @number)
-    .map((id, order) => OwnOrder { campaign_id: id, due: order.due, since: order.since })
+  saved = db.own_orders(viewer, @number).map((id, order) => OwnOrder(id, order))
   if not saved.all(order => @orders.has(order)) { return false }
   id = campaign_id else return @orders.all(order => saved.has(order))
   saved.any(order => order.campaign_id == id)

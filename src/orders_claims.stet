@@ -36,7 +36,7 @@ spec fn orders_only(
   before: State,
   after: State,
   campaign: CampaignKey,
-  choice: Choice,
+  is_chosen: fn(Recipe) -> Bool,
   asked: Order,
 ) -> Bool {
   every number: Int {
@@ -45,9 +45,28 @@ spec fn orders_only(
         or after.saved_order(number, other) == combined(before.saved_order(number, other), asked)
           and other == campaign
           and after.saved_ad(number) is some(ad)
-          and choice.includes(ad.recipe)
+          and is_chosen(ad.recipe)
     }
   }
+}
+
+// What the rules about every mutation need: any new ad is whole and has no twin, and only this
+// campaign's owner has gained orders, each for an ad that it didn't have.
+spec fn only_adds_to(before: State, after: State, campaign: CampaignKey) -> Bool {
+  after.has_same_lists(before)
+    and after.has_same_campaigns(before)
+    and after.sets_same_aside(before)
+    and after.only_adds_ads(before)
+    and after.only_changes_orders_of(before, campaign.owner)
+    and (if before.has_no_twin_ads() { after.has_no_twin_ads() })
+    and every number: Int {
+      every user_id: Text {
+        after.order_count_for(number, user_id) <= before.order_count_for(number, user_id)
+          or user_id == campaign.owner
+            and before.saved_order(number, campaign) is none
+            and after.saved_order(number, campaign) is not none
+      }
+    }
 }
 
 // This ad's order in `source` has become `order` in `target`, which had no other for it.

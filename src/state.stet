@@ -4,6 +4,7 @@ part access
 part counting
 part counting_proof
 part old_orders
+part own_orders
 part rows
 part rules
 part validity
@@ -19,6 +20,7 @@ import server/rules
 import server/saved_state
 import server/store
 import ../share/kinds { Kind }
+import ./due_dates
 import ./naming
 import ./readiness { Progress, Stamp, Video }
 import ./recipe { Recipe }

@@ -263,8 +263,8 @@ fn ad_for(edit db: State, viewer: Viewer, recipe: Recipe) -> Int {
   db.find_or_add_ad(viewer, recipe)
 }
 
-// Gives the campaign's order for one ad to another. If it has that ad already, the earlier date is
-// kept, as when an ad is ordered again. But one that's assembled is done, and keeps its own.
+// Gives the campaign's order for one ad to another. If it has that ad already and it's assembled,
+// that's done, and keeps its own date.
 fn carry_over(edit db: State, owner: Viewer, key: CampaignKey, source: Int, target: Int) {
   proved require key.owner == owner.id and source != target
   proved require db.saved_ad(source) is not none and db.saved_ad(target) is not none
@@ -273,14 +273,7 @@ fn carry_over(edit db: State, owner: Viewer, key: CampaignKey, source: Int, targ
 
   order = db.own_orders(owner, source).get(key.id) else panic("the campaign has this ad")
   db.remove_order(owner, source, key.id)
-  if db.own_orders(owner, target).get(key.id) is some(saved) {
-    if order.due is some(day) and db.is_unassembled(owner, target) {
-      db.put_order(owner, target, key.id, Order { ..saved, due: min(saved.due else day, day) })
-    }
-  } else {
-    db.put_order(owner, target, key.id, Order {
-      ..order,
-      since: db.campaign_or_panic(owner, key).revision,
-    })
-  }
+  has_it_assembled =
+    not db.is_unassembled(owner, target) and db.own_orders(owner, target).has(key.id)
+  if not has_it_assembled { _ = db.add_order(owner, target, key.id, order.due, order.at) }
 }
