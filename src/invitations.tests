@@ -8,7 +8,6 @@ import server/saved_state
 import server/scenarios { anonymous, checkpoint, kill, start, TestClient, wait }
 import ./account { mailed_code, signed_in }
 import ./main { play, scene_settings }
-import ./people { disable_and_set_aside, id_of, invited }
 import ./reset
 import ./roles { Role }
 import ./state { database }
@@ -17,7 +16,7 @@ import ./support/studio { open_wordless_studio }
 with scenarios
 
 // Returns the code in their link.
-fn invite(admin: TestClient, name: Str, role: Role = :artist) -> Text {
+fn send_invitation(admin: TestClient, name: Str, role: Role = :artist) -> Text {
   since = checkpoint()
   admin.send(Server.people.invite(name, "{name}@example.com", role))
   mailed_code(name, since)
@@ -37,9 +36,9 @@ fn still_invited(admin: TestClient) -> List<Text> {
 test "an admin who is disabled or demoted loses her invitations for good" with test_tabs {
   play(() => {
     (ann, (bea, _)) = (signed_in("admin"), invited("bea", :admin))
-    (second, cy) = (invite(bea, "bea2", :admin), invite(bea, "cy"))
-    expect accept(invite(bea, "dee"))
-    eve = invite(ann, "eve")
+    (second, cy) = (send_invitation(bea, "bea2", :admin), send_invitation(bea, "cy"))
+    expect accept(send_invitation(bea, "dee"))
+    eve = send_invitation(ann, "eve")
 
     (change, undoing) = each(("Disable", "Enable"), ("Make marketer", "Make admin"))
     office = ann.open_tab("/people")
@@ -55,15 +54,15 @@ test "an admin who is disabled or demoted loses her invitations for good" with t
     start([])
     expect not accept(second) and not accept(cy) and still_invited(ann) == ["eve"]
     expect signed_in("dee").send(Server.account.me()).role is :artist
-    expect accept(eve) and accept(invite(ann, "cy"))
+    expect accept(eve) and accept(send_invitation(ann, "cy"))
   })
 }
 
 test "an invitation belongs to whoever sent its latest link" {
   play(() => {
     (ann, (bea, bea_id)) = (signed_in("admin"), invited("bea", :admin))
-    (_, _) = (invite(bea, "cy"), invite(ann, "dee"))
-    (cy, dee) = (invite(ann, "cy"), invite(bea, "dee"))
+    (_, _) = (send_invitation(bea, "cy"), send_invitation(ann, "dee"))
+    (cy, dee) = (send_invitation(ann, "cy"), send_invitation(bea, "dee"))
     _ = ann.send(Server.people.set_disabled(bea_id, true))
     expect accept(cy) and not accept(dee)
   })
@@ -72,7 +71,7 @@ test "an invitation belongs to whoever sent its latest link" {
 test "an invitation that another admin has sent again outlasts its first sender, and a restart" {
   play(() => {
     (ann, (bea, bea_id)) = (signed_in("admin"), invited("bea", :admin))
-    (beas, anns) = (invite(bea, "cy", :admin), invite(ann, "cy", :artist))
+    (beas, anns) = (send_invitation(bea, "cy", :admin), send_invitation(ann, "cy", :artist))
     expect ann.send(Server.people.set_disabled(bea_id, true)).is_empty()
     kill()
     start([])
@@ -85,7 +84,7 @@ test "someone whose orders were set aside before they accepted starts afresh if 
   play(() => {
     (studio, ann) = (open_wordless_studio(), signed_in("admin"))
     (bea, bea_id) = invited("bea", :admin)
-    (first_link, cy_id) = (invite(bea, "cy"), id_of(ann, "cy"))
+    (first_link, cy_id) = (send_invitation(bea, "cy"), id_of(ann, "cy"))
     expect ann.send(Server.people.departure(cy_id)).leaving_ads == 0
     disable_and_set_aside(ann, cy_id)
     if each(true, false) {
@@ -96,7 +95,7 @@ test "someone whose orders were set aside before they accepted starts afresh if 
 
     expect not ann.send(Server.people.list()).any(it => it.name == "cy") and not accept(first_link)
 
-    second_link = invite(ann, "cy", :marketer)
+    second_link = send_invitation(ann, "cy", :marketer)
     cy = ann.send(Server.people.list()).first_where(it => it.name == "cy") else panic("not listed")
     expect cy.is_invited and not cy.is_disabled and not cy.has_orders_set_aside
     expect accept(second_link)
@@ -109,7 +108,7 @@ test "the admin is told whose invitations were withdrawn, even if the reply is l
     with test_tabs {
   play(() => {
     (ann, (bea, _)) = (signed_in("admin"), invited("bea", :admin))
-    _ = invite(bea, "cy")
+    _ = send_invitation(bea, "cy")
     _ = ann.send(Server.people.set_disabled(id_of(ann, "cy"), each(false, true)))
     office = ann.open_tab("/people")
     office.set_network(:lost_reply(1), only: "people/set_disabled")
@@ -125,7 +124,7 @@ test "the admin is told whose invitations were withdrawn, even if the reply is l
 test "an admin who tries to disable or demote herself keeps her invitations" {
   play(() => {
     (bea, bea_id) = invited("bea", :admin)
-    cy = invite(bea, "cy")
+    cy = send_invitation(bea, "cy")
     expect bea.send(Server.people.set_disabled(bea_id, true)) fails e and e.kind is :forbidden
     expect bea.send(Server.people.set_role(bea_id, :artist)) fails e and e.kind is :forbidden
     expect accept(cy)
@@ -135,7 +134,7 @@ test "an admin who tries to disable or demote herself keeps her invitations" {
 test "an invitation that's sent or accepted as its sender is disabled isn't left waiting" {
   play(() => {
     (ann, (bea, bea_id)) = (signed_in("admin"), invited("bea", :admin))
-    cy = invite(bea, "cy")
+    cy = send_invitation(bea, "cy")
     leaving =
       each(Server.people.set_disabled(bea_id, true), Server.people.set_role(bea_id, :artist))
     simulate(only: [], () => {
@@ -174,7 +173,8 @@ test "an invitation from before senders were kept counts as every admin's, and n
     since = checkpoint()
     start([])
     (ann, fay) = (signed_in("admin"), mailed_code("fay", since))
-    (_, _, _) = (invited("bea", :admin), invited("mia", :marketer), invite(ann, "guy", :admin))
+    (_, _, _) =
+      (invited("bea", :admin), invited("mia", :marketer), send_invitation(ann, "guy", :admin))
     (name, is_hers) = each(("bea", true), ("mia", false), ("guy", false))
     id = id_of(ann, name)
     told = ann.send(each(Server.people.set_disabled(id, true), Server.people.set_role(id, :artist)))
@@ -186,12 +186,12 @@ test "an invitation from before senders were kept counts as every admin's, and n
 
 // Ann makes every change to the others, so she stays an admin.
 type Colleague = bea | cal
-type Guest = cy | dee | eve
+type Invitee = cy | dee | eve
 
 type Step =
-  | ann_invites(Guest, Role)
-  | invites(Colleague, Guest, Role)
-  | accepts(Guest)
+  | ann_invites(Invitee, Role)
+  | invites(Colleague, Invitee, Role)
+  | accepts(Invitee)
   | disable(Colleague)
   | enable(Colleague)
   | give(Colleague, Role)
@@ -201,22 +201,22 @@ type Steps = List<Step> where it.size <= 12
 
 // `senders` has the invitations that should work, and `codes` has each guest's latest link.
 data Model {
-  senders: Map<Guest, Text> = Map(),
-  codes: Map<Guest, Text> = Map(),
-  joined: Set<Guest> = Set(),
+  senders: Map<Invitee, Text> = Map(),
+  codes: Map<Invitee, Text> = Map(),
+  joined: Set<Invitee> = Set(),
   disabled: Set<Colleague> = Set(),
   demoted: Set<Colleague> = Set(),
 }
 
 fn Model.is_admin(self, who: Colleague) -> Bool { not @disabled.has(who) and not @demoted.has(who) }
 
-fn Model.invite(edit self, sender: Str, guest: Guest, role: Role) {
+fn Model.invite(edit self, sender: Str, guest: Invitee, role: Role) {
   if @joined.has(guest) { return }
-  @codes[guest] = invite(signed_in(sender), guest.name, role)
+  @codes[guest] = send_invitation(signed_in(sender), guest.name, role)
   @senders[guest] = sender
 }
 
-fn Model.accept(edit self, guest: Guest) {
+fn Model.accept(edit self, guest: Invitee) {
   code = @codes.swap_remove(guest) else return
   should_work = @senders.swap_remove(guest) is not none
   expect accept(code) == should_work
@@ -264,7 +264,7 @@ test "a link works just if its sender has been an admin ever since" (steps: Step
       expect still_invited(ann) == model.senders.keys().map(it => Text(it.name)).sorted()
     }
 
-    for guest in Guest.all { model.accept(guest) }
+    for guest in Invitee.all { model.accept(guest) }
     for guest in model.joined { _ = signed_in(guest.name).send(Server.account.me()) }
   })
 }

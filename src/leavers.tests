@@ -1,4 +1,3 @@
-// Setting aside the orders of someone who has left, and bringing them back.
 import calls { ExportCall, Seen }
 import tasks
 import test_tabs { BrowserTab, css }
@@ -8,7 +7,6 @@ import ./ads { Shelf }
 import ./assembly
 import ./main { play }
 import ./order_form
-import ./people { Departure, id_of }
 import ./queue
 import ./support/answers { listed_orders }
 import ./support/pages { shelf_counts, table_rows }
