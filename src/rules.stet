@@ -27,74 +27,26 @@ pub State is saved_state.Stored {
     }
   }
 
-  // Each `proved require` has `stet prove` show that no mutation can break the rule above it.
+  // Each `proved require` in this file has `stet prove` show that no mutation can break the rule
+  // above it.
   fn rules(before: State, after: State, edit tx: saved_state.Tx) {
     // A new table won't compile until it's listed here.
-    State { names, senders, languages: _, pieces: _, ads: _, campaigns, orders, set_aside } = after
-    role = roles.with_rank(tx.role)
+    State {
+      names: _,
+      senders: _,
+      languages: _,
+      pieces: _,
+      ads: _,
+      campaigns: _,
+      orders: _,
+      set_aside: _,
+    } = after
 
-    only_own_name = names.all_changes(before.names, (member_id, _, _) => member_id == tx.user_id)
-    tx.guard_rule("only an admin can set someone else's name", only_own_name or role is :admin)
-
-    // Only an admin's change can disable someone or give them a role.
-    senders_are_right = if role is :admin {
-      after.has_admins_as_senders(tx.members)
-    } else {
-      senders.all_changes(before.senders, (_, _, _) => false)
-    }
-
-    tx.guard_rule("an invitation lasts only while its sender is an admin", senders_are_right)
-
-    only_own_orders = orders.all_changes(before.orders, (id, _, _) => id.1 == tx.user_id)
-    kept_own_orders =
-      tx.keeps_rule("nobody can place, change or cancel someone else's order", only_own_orders)
-    proved require kept_own_orders
-
-    only_own_names = campaigns.all_changes(
-      before.campaigns,
-      (key, was, now) => key.owner == tx.user_id
-        or was is none
-        or now is none
-        or was?.name == now?.name,
-    )
-    kept_own_names = tx.keeps_rule("nobody can rename someone else's campaign", only_own_names)
-    proved require kept_own_names
-
-    // This can't be an invariant, since old orders only get their campaigns once a release has
-    // started.
-    tx.guard_rule("a campaign is saved just while it has an order", keeps_campaigns(before, after))
-
-    kept_ordering =
-      tx.keeps_rule("only marketers place orders", role.may(:order) or adds_no_order(before, after))
-    proved require kept_ordering
-
-    kept_setting_aside = tx.keeps_rule(
-      "only an admin sets orders aside or brings them back, and that changes no order",
-      set_aside.all_changes(before.set_aside, (_, _, _) => false)
-        or tx.role >= Role.admin.rank() and orders.all_changes(before.orders, (_, _, _) => false),
-    )
-    proved require kept_setting_aside
-
-    only_disabled = set_aside.all_changes(
-      before.set_aside,
-      (id, _, row) => row is none or tx.members.get(id)?.disabled == true,
-    )
-    kept_leavers = tx.keeps_rule("only a disabled account's orders are set aside", only_disabled)
-    proved require kept_leavers
-
-    kept_making = tx.keeps_rule(
-      "only artists change the lists, the ticks and what's assembled",
-      role.may(:make) or leaves_artists_work(before, after),
-    )
-    proved require kept_making
-
-    kept_parts =
-      tx.keeps_rule("no ad loses a part, or gets another", keeps_ads_whole(before, after))
-    proved require kept_parts
-
-    kept_assembly =
-      tx.keeps_rule("an ad is assembled once, when it lacks nothing", assembles_once(before, after))
-    proved require kept_assembly
+    rules_for_people(before, after, edit tx)
+    rules_for_orders(before, after, edit tx)
+    rules_for_campaigns(before, after, edit tx)
+    rules_for_setting_aside(before, after, edit tx)
+    rules_for_artists_work(before, after, edit tx)
 
     // These are about all the rows (validity.stet). No mutation needs a guard to keep them.
     if not tx.skips_proof {
@@ -139,11 +91,66 @@ pub State is saved_state.Stored {
   }
 }
 
+// ## People
+
+fn rules_for_people(before: State, after: State, edit tx: saved_state.Tx) {
+  role = roles.with_rank(tx.role)
+  only_own_name =
+    after.names.all_changes(before.names, (member_id, _, _) => member_id == tx.user_id)
+  tx.guard_rule("only an admin can set someone else's name", only_own_name or role is :admin)
+
+  // Only an admin's change can disable someone or give them a role.
+  senders_are_right = if role is :admin {
+    after.has_admins_as_senders(tx.members)
+  } else {
+    after.senders.all_changes(before.senders, (_, _, _) => false)
+  }
+
+  tx.guard_rule("an invitation lasts only while its sender is an admin", senders_are_right)
+}
+
 fn State.has_admins_as_senders(self, accounts: members.Members) -> Bool {
   @senders.all().to_list().all(((guest_id, sender_id)) => {
     if accounts.get(guest_id)?.invited == false { return true }
     accounts.get(sender_id) is some(it) and it.role == Role.admin.rank() and not it.disabled
   })
+}
+
+// ## Orders and campaigns
+
+fn rules_for_orders(before: State, after: State, edit tx: saved_state.Tx) {
+  role = roles.with_rank(tx.role)
+  only_own_orders = after.orders.all_changes(before.orders, (id, _, _) => id.1 == tx.user_id)
+  kept_own_orders =
+    tx.keeps_rule("nobody can place, change or cancel someone else's order", only_own_orders)
+  proved require kept_own_orders
+
+  kept_ordering =
+    tx.keeps_rule("only marketers place orders", role.may(:order) or adds_no_order(before, after))
+  proved require kept_ordering
+}
+
+// An order may go from one of its owner's campaigns to another.
+fn adds_no_order(before: State, after: State) -> Bool {
+  after.orders.all_changes(before.orders, (_, was, now) => {
+    (now?.by_campaign.size else 0) <= (was?.by_campaign.size else 0)
+  })
+}
+
+fn rules_for_campaigns(before: State, after: State, edit tx: saved_state.Tx) {
+  only_own_names = after.campaigns.all_changes(
+    before.campaigns,
+    (key, was, now) => key.owner == tx.user_id
+      or was is none
+      or now is none
+      or was?.name == now?.name,
+  )
+  kept_own_names = tx.keeps_rule("nobody can rename someone else's campaign", only_own_names)
+  proved require kept_own_names
+
+  // This can't be an invariant, since old orders only get their campaigns once a release has
+  // started.
+  tx.guard_rule("a campaign is saved just while it has an order", keeps_campaigns(before, after))
 }
 
 fn campaigns_with_changed_orders(before: State, after: State) -> Set<CampaignKey> {
@@ -175,11 +182,39 @@ fn State.is_saved_if_used(self, key: CampaignKey) -> Bool {
   @campaigns.has(key) == (@orders.count_by(it => it.campaign, key) > 0)
 }
 
-// An order may go from one of its owner's campaigns to another.
-fn adds_no_order(before: State, after: State) -> Bool {
-  after.orders.all_changes(before.orders, (_, was, now) => {
-    (now?.by_campaign.size else 0) <= (was?.by_campaign.size else 0)
-  })
+fn rules_for_setting_aside(before: State, after: State, edit tx: saved_state.Tx) {
+  kept_setting_aside = tx.keeps_rule(
+    "only an admin sets orders aside or brings them back, and that changes no order",
+    after.set_aside.all_changes(before.set_aside, (_, _, _) => false)
+      or tx.role >= Role.admin.rank()
+        and after.orders.all_changes(before.orders, (_, _, _) => false),
+  )
+  proved require kept_setting_aside
+
+  only_disabled = after.set_aside.all_changes(
+    before.set_aside,
+    (id, _, row) => row is none or tx.members.get(id)?.disabled == true,
+  )
+  kept_leavers = tx.keeps_rule("only a disabled account's orders are set aside", only_disabled)
+  proved require kept_leavers
+}
+
+// ## The artists' work
+
+fn rules_for_artists_work(before: State, after: State, edit tx: saved_state.Tx) {
+  role = roles.with_rank(tx.role)
+  kept_making = tx.keeps_rule(
+    "only artists change the lists, the ticks and what's assembled",
+    role.may(:make) or leaves_artists_work(before, after),
+  )
+  proved require kept_making
+
+  kept_parts = tx.keeps_rule("no ad loses a part, or gets another", keeps_ads_whole(before, after))
+  proved require kept_parts
+
+  kept_assembly =
+    tx.keeps_rule("an ad is assembled once, when it lacks nothing", assembles_once(before, after))
+  proved require kept_assembly
 }
 
 fn leaves_artists_work(before: State, after: State) -> Bool {
@@ -210,6 +245,18 @@ fn assembles_once(before: State, after: State) -> Bool {
     earlier.stamp == assembly.stamp
   })
 }
+
+fn State.has_videos_for(self, recipe: Recipe) -> Bool {
+  @is_ready(recipe.opening, recipe.language)
+    and @is_ready(recipe.scene, recipe.language)
+    and @is_ready(recipe.closing, recipe.language)
+}
+
+fn State.is_ready(self, piece_id: Str, language_id: Str) -> Bool {
+  @pieces.get(piece_id) is some(piece) and piece.progress.is_ready_in(language_id)
+}
+
+// ## All the rows
 
 // A change that raises the studio's count of open ads leaves it within the limit, unless it's by
 // reopening one. So a studio that's over it can still do anything else, such as swap one for
@@ -250,14 +297,4 @@ pub fn State.has_parts_of(self, recipe: Recipe) -> Bool {
     and @pieces.get(recipe.scene)?.kind == :scene
     and @pieces.get(recipe.closing)?.kind == :closing
     and @languages.has(recipe.language)
-}
-
-fn State.has_videos_for(self, recipe: Recipe) -> Bool {
-  @is_ready(recipe.opening, recipe.language)
-    and @is_ready(recipe.scene, recipe.language)
-    and @is_ready(recipe.closing, recipe.language)
-}
-
-fn State.is_ready(self, piece_id: Str, language_id: Str) -> Bool {
-  @pieces.get(piece_id) is some(piece) and piece.progress.is_ready_in(language_id)
 }
