@@ -28,7 +28,7 @@ pub fn check_order_fits(before: State, after: State, marketer: Viewer) {
 
 // Refuses a change that has raised the studio's count above its limit. `change` begins the message.
 pub fn check_studio_fits(before: State, after: State, viewer: Viewer, change: Str) {
-  claim succeeds == (after.open_count() <= max(40_000, before.open_count()))
+  claim succeeds == after.fits_studio_limit(before)
 
   if room_if_over(before, after, max_open_in_studio, db => db.count_open(viewer)) is none { return }
   (count, limit) = (after.count_open(viewer).with_commas(), max_open_in_studio.with_commas())
@@ -40,7 +40,7 @@ pub fn check_studio_fits(before: State, after: State, viewer: Viewer, change: St
 // Neither count has been raised above its limit.
 pub spec fn order_fits(before: State, after: State, user_id: Str) -> Bool {
   after.open_order_count(user_id) <= max(10_000, before.open_order_count(user_id))
-    and after.open_count() <= max(40_000, before.open_count())
+    and after.fits_studio_limit(before)
 }
 
 fn fitting(room: Int) -> Text {

@@ -44,7 +44,7 @@ export mutation bring_back(staff: Staff, edit db: State, id: Text) {
   claim not db.is_set_aside(id) and db.differs_only_in_setting_aside(old db, id)
 
   // It's refused just if the rows that it would save raise the studio's count above its limit.
-  claim succeeds == (db.open_count() <= max(40_000, (old db).open_count()))
+  claim succeeds == db.fits_studio_limit(old db)
 
   admin = as_admin(staff)
   if not db.has_set_aside(admin, id) { return }

@@ -94,6 +94,12 @@ pub spec fn State.is_open(self, number: Int) -> Bool {
 
 pub spec fn State.open_count(self) -> Int { @saved_ads().count(((number, _)) => @is_open(number)) }
 
+// The studio's count hasn't been raised above its limit. The number is written out so that a slip
+// in capacity.stet's constant would show.
+pub spec fn State.fits_studio_limit(self, before: State) -> Bool {
+  @open_count() <= max(40_000, before.open_count())
+}
+
 // That person's campaign has an order that keeps this ad open, or would if it weren't set aside.
 pub spec fn State.is_open_order(self, number: Int, user_id: Str, campaign_id: Str) -> Bool {
   @saved_ad(number) is some(ad)

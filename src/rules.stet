@@ -262,7 +262,7 @@ fn State.is_ready(self, piece_id: Str, language_id: Str) -> Bool {
 // reopening one. So a studio that's over it can still do anything else, such as swap one for
 // another.
 pub spec fn keeps_studio_limit(before: State, after: State) -> Bool {
-  after.open_count() <= max(40_000, before.open_count()) or every number: Int {
+  after.fits_studio_limit(before) or every number: Int {
     if after.is_open(number) {
       before.is_open(number) or before.saved_ad(number)?.assembly is not none
     }

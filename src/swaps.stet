@@ -86,17 +86,12 @@ export mutation swap(
     and can_replace(old db, old_id, new_id)
     and any number: Int { is_open_with(old db, campaign, number, old_id) }
 
-  // A sound swap is refused just if the rows that it would save merge another number of ads, or
-  // raise the studio's count above its limit. Any other is always refused.
+  // A sound swap is refused just if the rows that it would save merge another number of ads than
+  // its owner agreed to, or raise the studio's count above its limit. Any other is always refused.
   claim succeeds
     == (is_sound
       and (old db).ad_count(campaign) - db.ad_count(campaign) == merging
-      and db.open_count() <= max(40_000, (old db).open_count()))
-
-  // The campaign loses just as many ads as its owner agreed to.
-  claim if succeeds {
-    db.ad_count(campaign) == (old db).ad_count(campaign) - merging
-  }
+      and db.fits_studio_limit(old db))
 
   // None of the campaign's open ads has the old piece, and each that had it has been carried over.
   claim if succeeds {
