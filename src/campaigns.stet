@@ -15,7 +15,7 @@ import ./readiness { Video }
 import ./recipe { Recipe }
 import ./roles
 import ./standing { saved_stage, Stage, Standing }
-import ./state { as_viewer, CampaignKey, State, Viewer }
+import ./state { as_viewer, CampaignKey, counts_ads, State, Viewer }
 
 // `videos` counts those that it lacks, and `due` is the earliest date of its orders for open ads.
 pub data Tally {
@@ -225,7 +225,11 @@ fn tally_of(
       numbers.count(it => is_at(db, it, stage)) == count_at(db, key, stage)
     }
   } by {
-    counts_its_ads(db, key, numbers, stage)
+    counts_ads(
+      db,
+      numbers.filter(it => is_at(db, it, stage)),
+      it => db.saved_order(it, key) is not none and is_at(db, it, stage),
+    )
   }
 
   Tally { ..tally, videos: videos.size }

@@ -70,23 +70,6 @@ spec fn is_no_later(first: time.Date?, due: time.Date?) -> Bool {
   if due is some(day) { first is some(earliest) and earliest <= day }
 }
 
-proof fn counts_its_ads(db: State, key: CampaignKey, numbers: [Int], stage: Stage) {
-  require numbers.all_distinct(it => it)
-  require every number: Int {
-    numbers.has(number) == (db.saved_order(number, key) is not none)
-  }
-
-  claim numbers.count(it => is_at(db, it, stage)) == count_at(db, key, stage)
-
-  spec found = numbers.filter(it => is_at(db, it, stage))
-  spec saved = db.saved_ads()
-    .filter(((number, _)) => db.saved_order(number, key) is not none and is_at(db, number, stage))
-    .map(it => it.0)
-  prove every number: Int { found.has(number) == saved.has(number) }
-  pigeonhole(found, it => it, saved)
-  pigeonhole(saved, it => it, found)
-}
-
 // Whichever videos are made next, none of a campaign's ads waits if they include all that it
 // listed, and one still does if they don't.
 pub proof fn lists_just_what_it_needs(

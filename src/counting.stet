@@ -22,7 +22,7 @@ pub fn State.count_open(self, viewer: Viewer) -> Size {
     if row.read(it => it.by_campaign.size) > 0 { open.add(number) }
   }
 
-  proof counts_the_open(self, open.keys())
+  proof counts_ads(self, open.keys(), number => @is_open(number))
   open.size
 }
 
@@ -54,7 +54,7 @@ pub fn State.count_open_orders(self, viewer: Viewer) -> Size {
     }
   }
 
-  proof counts_the_open_orders(self, viewer.id, open.keys())
+  proof same_size(open.keys(), @open_orders_among(@saved_ads(), viewer.id))
   open.size
 }
 
@@ -64,6 +64,6 @@ pub fn State.count_ads_in(self, viewer: Viewer, key: CampaignKey) -> Size {
   claim result == @ad_count(key)
 
   numbers = @ads_in(viewer, key)
-  proof counts_the_ads_in(self, key, numbers)
+  proof same_size(numbers.map(number => (number, key.owner)), @order_keys_in(key))
   numbers.size
 }

@@ -1,11 +1,30 @@
 // Why the counts in counting.stet are right, and how a swap changes them. None of this runs.
 part of state
 
-spec fn State.open_numbers(self) -> [Int] {
-  claim result.size == @open_count() and result.all_distinct(it => it)
-  claim every number: Int { result.has(number) == @is_open(number) }
+// A list that has each ad of some sort once is as long as the count of those among the saved ads.
+pub proof fn counts_ads(db: State, numbers: [Int], is_counted: fn(Int) -> Bool) {
+  require numbers.all_distinct(it => it)
+  require every number: Int {
+    numbers.has(number) == (db.saved_ad(number) is not none and is_counted(number))
+  }
 
-  @saved_ads().filter(((number, _)) => @is_open(number)).map(it => it.0)
+  claim numbers.size == db.saved_ads().count(((number, _)) => is_counted(number))
+
+  spec saved = db.saved_ads().filter(((number, _)) => is_counted(number)).map(it => it.0)
+  prove every number: Int { numbers.has(number) == saved.has(number) }
+  same_size(numbers, saved)
+}
+
+// The keys of the rows that have this campaign's orders.
+spec fn State.order_keys_in(self, key: CampaignKey) -> [(Int, Text)] {
+  claim result.size == @ad_count(key) and result.all_distinct(it => it)
+  claim every id: (Int, Text) {
+    result.has(id) == (id.1 == key.owner and @saved_order(id.0, key) is not none)
+  }
+
+  @orders.entries()
+    .filter(((id, row)) => id.1 == key.owner and row.by_campaign.has(key.id))
+    .map(it => it.0)
 }
 
 proof fn has_order_if_counted(db: State, number: Int, owner: Str) {
@@ -16,31 +35,6 @@ proof fn has_order_if_counted(db: State, number: Int, owner: Str) {
   if db.orders.row((number, owner))?.by_campaign.keys().first() is some(id) {
     prove db.saved_order(number, CampaignKey { owner, id }) is not none
   }
-}
-
-proof fn counts_the_open(db: State, numbers: [Int]) {
-  require numbers.all_distinct(it => it)
-  require every number: Int { numbers.has(number) == db.is_open(number) }
-  claim numbers.size == db.open_count()
-
-  pigeonhole(numbers, it => it, db.open_numbers())
-  pigeonhole(db.open_numbers(), it => it, numbers)
-}
-
-proof fn counts_the_ads_in(db: State, key: CampaignKey, numbers: [Int]) {
-  require numbers.all_distinct(it => it)
-  require every number: Int {
-    numbers.has(number) == (db.saved_order(number, key) is not none)
-  }
-
-  claim numbers.size == db.ad_count(key)
-
-  spec saved = db.orders.entries()
-    .filter(((id, row)) => id.1 == key.owner and row.by_campaign.has(key.id))
-    .map(it => it.0)
-  prove every id: (Int, Text) { saved.has(id) == (id.1 == key.owner and numbers.has(id.0)) }
-  pigeonhole(numbers, number => (number, key.owner), saved)
-  pigeonhole(saved, id => id.0, numbers)
 }
 
 // Each of that person's open orders for these ads, as its ad's number and its campaign's id.
@@ -56,15 +50,6 @@ spec fn State.open_orders_among(self, ads: [(Int, Ad)], user_id: Str) -> [(Int, 
   if @open_orders_for(number, user_id) == 0 { return earlier }
   orders = @orders.row((number, user_id)) else return earlier
   earlier + orders.by_campaign.keys().map(id => (number, id))
-}
-
-proof fn counts_the_open_orders(db: State, user_id: Str, pairs: [(Int, Text)]) {
-  require pairs.all_distinct(it => it)
-  require every pair: (Int, Text) { pairs.has(pair) == db.is_open_order(pair.0, user_id, pair.1) }
-  claim pairs.size == db.open_order_count(user_id)
-
-  pigeonhole(pairs, it => it, db.open_orders_among(db.saved_ads(), user_id))
-  pigeonhole(db.open_orders_among(db.saved_ads(), user_id), it => it, pairs)
 }
 
 // Giving up one open order for at most one other doesn't raise its owner's count.

@@ -12,3 +12,13 @@ pub proof fn filters_agree<T: Exact, U: Exact>(
 
   if xs.size > 0 { filters_agree(xs[..xs.size - 1], f, p, q) }
 }
+
+// Two lists that have the same items, once each, are as long as each other.
+pub proof fn same_size<T: Exact>(xs: [T], ys: [T]) {
+  require xs.all_distinct(it => it) and ys.all_distinct(it => it)
+  require (every x in xs { ys.has(x) }) and every y in ys { xs.has(y) }
+  claim xs.size == ys.size
+
+  pigeonhole(xs, it => it, ys)
+  pigeonhole(ys, it => it, xs)
+}

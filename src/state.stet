@@ -21,6 +21,7 @@ import server/saved_state
 import server/store
 import ../share/kinds { Kind }
 import ./due_dates
+import ./lemmas { same_size }
 import ./naming
 import ./readiness { Progress, Stamp, Video }
 import ./recipe { Recipe }

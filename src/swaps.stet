@@ -10,7 +10,8 @@ import ./capacity { check_studio_fits }
 import ./recipe { Recipe }
 import ./roles
 import ./state {
-  as_marketer, CampaignKey, count_after_carrying_over, keeps_own_limit, Order, State, Viewer,
+  as_marketer, CampaignKey, count_after_carrying_over, counts_ads, keeps_own_limit, Order, State,
+  Viewer,
 }
 
 // A piece, as the form needs it. `is_in_use` says that one of the campaign's open ads has it.
@@ -166,7 +167,7 @@ fn open_ads_with(db: State, viewer: Viewer, key: CampaignKey, piece_id: Str) -> 
   claim result.size == count_open_with(db, key, piece_id)
 
   numbers = open_ads_in(db, viewer, key).filter(it => recipe_of(db, viewer, it).has_piece(piece_id))
-  proof counts_the_open_with(db, key, piece_id, numbers)
+  proof counts_ads(db, numbers, it => is_open_with(db, key, it, piece_id))
   numbers
 }
 

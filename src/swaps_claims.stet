@@ -101,21 +101,6 @@ spec fn count_open_with(db: State, key: CampaignKey, piece_id: Str) -> Int {
 
 // ## For the proof
 
-proof fn counts_the_open_with(db: State, key: CampaignKey, piece_id: Str, numbers: [Int]) {
-  require numbers.all_distinct(it => it)
-  require every number: Int {
-    numbers.has(number) == is_open_with(db, key, number, piece_id)
-  }
-
-  claim numbers.size == count_open_with(db, key, piece_id)
-
-  spec saved =
-    db.saved_ads().filter(((number, _)) => is_open_with(db, key, number, piece_id)).map(it => it.0)
-  prove every number: Int { numbers.has(number) == saved.has(number) }
-  pigeonhole(numbers, it => it, saved)
-  pigeonhole(saved, it => it, numbers)
-}
-
 // What the rules about every mutation need.
 spec fn stays_valid(before: State, after: State, user_id: Str) -> Bool {
   (if before.has_no_twin_ads() { after.has_no_twin_ads() })
