@@ -8,7 +8,7 @@ import widgets/toasts
 import ../../src/ads { ListedOrder, Sheet }
 import ../../src/orders { OwnOrders, Terms }
 import ./due_date { DueDate }
-import ./layout { Field }
+import ./layout { Field, FormFooter }
 
 pub view AdOrders(sheet: Sheet, may_order: Bool) {
   live mine: List<OwnOrders> = [OwnOrders { number: sheet.ad.number, orders: sheet.ad.own_orders }]
@@ -117,10 +117,7 @@ view TermsDialog(number: Int, order: ListedOrder, on.close) {
       <h2>"Your order"</h2>
       <Field label="Campaign" value={edit @draft.campaign} autocomplete="off" autofocus/>
       <Field label="Due" type="date" value={edit @draft.due}/>
-      <footer>
-        <button type="button" on.click={on.close()}>"Close"</button>
-        <button class="primary">"Save"</button>
-      </footer>
+      <FormFooter dismiss="Close" submit="Save" on.close={on.close()}/>
     </form>
   </dialog.Dialog>
 }

@@ -5,7 +5,7 @@ import icons { Icon }
 import locale
 import widgets/dialog
 import ../../src/assembly { Assembled }
-import ./layout { Field }
+import ./layout { Field, FormFooter }
 import ./parts { VideoLocation }
 
 pub view AssemblyPanel(assembled: Assembled, may_make: Bool) {
@@ -53,10 +53,7 @@ view LocationDialog(assembled: Assembled, on.close) {
     >
       <h2>"Where is the finished video?"</h2>
       <Field label="Link or folder" value={edit @draft} autofocus/>
-      <footer>
-        <button type="button" on.click={on.close()}>"Cancel"</button>
-        <button class="primary">"Save"</button>
-      </footer>
+      <FormFooter dismiss="Cancel" submit="Save" on.close={on.close()}/>
     </form>
   </dialog.Dialog>
 }

@@ -10,7 +10,7 @@ import ../../src/campaigns { Sheet, Summary }
 import ../../src/orders { CampaignName }
 import ../../src/swaps { Candidate }
 import ./ad_orders { confirm_canceling }
-import ./layout { Field }
+import ./layout { Field, FormFooter }
 
 pub view CampaignActions(sheet: Sheet, may_order: Bool) {
   live campaign = sheet.summary
@@ -19,8 +19,8 @@ pub view CampaignActions(sheet: Sheet, may_order: Bool) {
   var is_renaming = false
   var is_swapping = false
 
-  fn swap(old_id: Str, new_id: Str, merging: Int) {
-    swapped = await Server.swaps.swap(@decision.seen, old_id, new_id, merging)
+  fn swap(asked: Swap) {
+    swapped = await Server.swaps.swap(@decision.seen, asked.old_id, asked.new_id, asked.merging)
     toasts.show("{swapped.with_noun("ad was", "ads were")} swapped.")
   }
 
@@ -59,11 +59,7 @@ pub view CampaignActions(sheet: Sheet, may_order: Bool) {
     />
   }
   if @is_swapping {
-    <SwapDialog
-      campaign={@campaign}
-      on.swap={await swap(value.0, value.1, value.2)}
-      on.close={@is_swapping = false}
-    />
+    <SwapDialog campaign={@campaign} on.swap={await swap(value)} on.close={@is_swapping = false}/>
   }
 }
 
@@ -81,7 +77,7 @@ view MoveDialog(campaign: Summary, on.move: time.Date?, on.close) {
       <h2>"Move {campaign.title}"</h2>
       <p>"Every order in it takes this date. Leave it blank for none."</p>
       <Field label="New date" name="due" type="date" value={campaign.tally.due} autofocus/>
-      <Buttons on.close={on.close()}/>
+      <FormFooter dismiss="Close" submit="Save" on.close={on.close()}/>
     </form>
   </dialog.Dialog>
 }
@@ -99,18 +95,21 @@ view RenameDialog(campaign: Summary, on.rename: CampaignName, on.close) {
     >
       <h2>"Rename {campaign.title}"</h2>
       <Field label="New name" name="name" value={campaign.title} autocomplete="off" autofocus/>
-      <Buttons on.close={on.close()}/>
+      <FormFooter dismiss="Close" submit="Save" on.close={on.close()}/>
     </form>
   </dialog.Dialog>
 }
 
-view SwapDialog(campaign: Summary, on.swap: (Text, Text, Int), on.close) {
+// `merging` is how many ads the owner has agreed will become one with another.
+data Swap { old_id: Text, new_id: Text, merging: Int }
+
+view SwapDialog(campaign: Summary, on.swap: Swap, on.close) {
   live pieces = Server.swaps.candidates(campaign.id)
 
   fn swap(old_id: Text, new_id: Text) {
     merging = await Server.swaps.merging_ads(campaign.id, old_id, new_id)
     if merging > 0 and not await confirm_merging(merging, campaign.title) { return }
-    await on.swap((old_id, new_id, merging))
+    await on.swap(Swap { old_id, new_id, merging })
     on.close()
   }
 
@@ -125,7 +124,7 @@ view SwapDialog(campaign: Summary, on.swap: (Text, Text, Int), on.close) {
       if @pieces.failure is some(error) { <p class="alert danger">{error.message}</p> }
       if campaign.is_finished { <p class="alert">"All of its ads are assembled."</p> }
       <SwapFields pieces={@pieces else []}/>
-      <Buttons on.close={on.close()}/>
+      <FormFooter dismiss="Close" submit="Save" on.close={on.close()}/>
     </form>
   </dialog.Dialog>
 }
@@ -178,11 +177,4 @@ view SwapFields(pieces: [Candidate]) {
       "There's no other {kind.label.lower_ascii()} to use. An artist can add one."
     </p>
   }
-}
-
-view Buttons(on.close) {
-  <footer>
-    <button type="button" on.click={on.close()}>"Close"</button>
-    <button class="primary">"Save"</button>
-  </footer>
 }

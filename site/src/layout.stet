@@ -89,3 +89,11 @@ pub view Welcome(children: view()) {
 // An input and its label. If what's typed is refused, Stet puts the reason after the label, inside
 // the div.
 pub view Field(label: Str, ...input) {<div><label>{label} <input .../></label></div>}
+
+// The end of a dialog's form. `dismiss` and `submit` are the buttons' labels.
+pub view FormFooter(dismiss: Str, submit: Str, on.close) {
+  <footer>
+    <button type="button" on.click={on.close()}>{dismiss}</button>
+    <button class="primary">{submit}</button>
+  </footer>
+}

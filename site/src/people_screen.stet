@@ -8,7 +8,7 @@ import widgets/menus
 import widgets/toasts
 import ../../src/people { Guest, Person }
 import ../../src/roles { Role }
-import ./layout { Field, Shell }
+import ./layout { Field, FormFooter, Shell }
 import ./worded { Worded }
 
 table job_of(role: Role) -> Str {
@@ -168,10 +168,7 @@ view InviteDialog(on.close) {
           </label>
         }
       </fieldset>
-      <footer>
-        <button type="button" on.click={on.close()}>"Cancel"</button>
-        <button class="primary">"Invite"</button>
-      </footer>
+      <FormFooter dismiss="Cancel" submit="Invite" on.close={on.close()}/>
     </form>
   </dialog.Dialog>
 }

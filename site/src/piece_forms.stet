@@ -3,10 +3,11 @@ import editing { Draft }
 import widgets/dialog
 import ../../share/kinds { Kind }
 import ../../src/pieces { Details, Piece }
-import ./layout { Field }
+import ./layout { Field, FormFooter }
 
-// `on.add` gets the new piece's id and name.
-pub view NewPieceDialog(kind: Kind, on.add: (Text, Text), on.close) {
+pub data AddedPiece { id: Text, name: Text }
+
+pub view NewPieceDialog(kind: Kind, on.add: AddedPiece, on.close) {
   live title = "New {kind.label.lower_ascii()}"
   var draft = Draft<Details>.blank()
 
@@ -16,16 +17,14 @@ pub view NewPieceDialog(kind: Kind, on.add: (Text, Text), on.close) {
       key={kind}
       on.submit={
         name = @draft.name.text()
-        on.add((await Server.pieces.add(kind, form), name))
+        id = await Server.pieces.add(kind, form)
+        on.add(AddedPiece { id, name })
         on.close()
       }
     >
       <h2>{@title}</h2>
       <PieceFields details={edit @draft} was_wordless={false}/>
-      <footer>
-        <button type="button" on.click={on.close()}>"Cancel"</button>
-        <button class="primary">"Add"</button>
-      </footer>
+      <FormFooter dismiss="Cancel" submit="Add" on.close={on.close()}/>
     </form>
   </dialog.Dialog>
 }
@@ -45,10 +44,7 @@ pub view EditPieceDialog(piece: Piece, on.close) {
     >
       <h2>{@title}</h2>
       <PieceFields details={edit @draft} was_wordless={piece.details.is_wordless}/>
-      <footer>
-        <button type="button" on.click={on.close()}>"Cancel"</button>
-        <button class="primary">"Save"</button>
-      </footer>
+      <FormFooter dismiss="Cancel" submit="Save" on.close={on.close()}/>
     </form>
   </dialog.Dialog>
 }

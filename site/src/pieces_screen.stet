@@ -146,8 +146,8 @@ view KindSection(
       <NewPieceDialog
         kind={kind}
         on.add={
-          @added_id = value.0
-          if not text_search.contains(value.1, @search) { @search = "" }
+          @added_id = value.id
+          if not text_search.contains(value.name, @search) { @search = "" }
         }
         on.close={@is_adding = false}
       />
