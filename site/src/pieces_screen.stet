@@ -1,7 +1,6 @@
 // The list of pieces, with a section for each kind.
 import icons { Icon }
 import text_search
-import extra/data_table/pagination { Pagination }
 import extra/data_table/showing { PageSize }
 import widgets/menus
 import ../../share/kinds { Kind }
@@ -11,11 +10,9 @@ import ../../src/pieces { Piece }
 import ../../src/queue
 import ./layout { Shell }
 import ./parts { KindIcon, VideoLocation }
-import ./piece_forms { EditPieceDialog, NewPieceDialog }
+import ./piece_forms { AddedPiece, EditPieceDialog, NewPieceDialog }
+import ./piece_pages { page_size_for, PageButtons, piece_pages }
 import ./tick_boxes { TickBoxes }
-
-// Every box that's drawn slows each tick, so a page of one kind's pieces has about 150.
-fn page_size_for(language_count: Size) -> PageSize { (150 / max(language_count, 1)).clamp(5, 25) }
 
 view PiecesScreen(edit search: Text = "", edit retired: Bool = false) at "/pieces" in Shell {
   live me = await Server.account.me()
@@ -49,8 +46,9 @@ view PiecesScreen(edit search: Text = "", edit retired: Bool = false) at "/piece
       kind={kind}
       listed={@shown.filter(piece => piece.kind == kind)}
       page_size={page_size_for(@shown_languages.size)}
-      search={edit @search}
+      search={@search}
       may_make={@me.may_make}
+      on.add={if not text_search.contains(value.name, @search) { @search = "" }}
     >
       view ticks(piece) {
         <TickBoxes
@@ -64,46 +62,19 @@ view PiecesScreen(edit search: Text = "", edit retired: Bool = false) at "/piece
   }
 }
 
-data Turn { search: Text, page: Int }
-
+// `listed` has only the pieces that `search` finds.
 view KindSection(
   kind: Kind,
   listed: List<Piece>,
   page_size: PageSize,
-  edit search: Text,
+  search: Text,
   may_make: Bool,
   ticks: view(Piece),
+  on.add: AddedPiece,
 ) {
+  live pages = piece_pages(listed, page_size, search)
   var is_adding = false
-  var added_id: Text? = none
-
-  // This isn't in the piece's row, which someone else's change may move to another page.
   var edited_id: Text? = none
-  live edited = listed.first_where(piece => piece.id == @edited_id)
-
-  // Another search begins at its first page.
-  var turned = Turn { search: "", page: 1 }
-  live page_count = showing.count_pages(listed.size, page_size)
-  live page = if @turned.search == @search { min(@turned.page, @page_count) } else { 1 }
-  live added_at = listed.find_where(piece => piece.id == @added_id)
-
-  fn turn_to(number: Int) { @turned = Turn { search: @search, page: number } }
-
-  // Otherwise the form of a piece that has left the list would open again when it's back.
-  task forget_edited {
-    run while @edited_id is not none and @edited is none
-
-    @edited_id = none
-  }
-
-  task show_added {
-    run while @added_at is not none
-
-    at = @added_at else return
-    turn_to(at / page_size + 1)
-    Window.scroll_into_view("piece-{listed[at].id}")
-    @added_id = none
-  }
 
   <section class="pieces" id="pieces-{kind.name}" aria-label={kind.plural}>
     <header>
@@ -117,42 +88,46 @@ view KindSection(
     </header>
     if not listed.is_empty() {
       <ul class="list">
-        for piece in listed[(@page - 1) * page_size..min(@page * page_size, listed.size)] {
+        for piece in @pages.shown {
           <PieceRow piece={piece} may_make={may_make} on.open_editor={@edited_id = piece.id}>
             ticks(piece)
           </PieceRow>
         }
       </ul>
-      if @page_count > 1 {
-        <Pagination
-          page={@page}
-          page_count={@page_count}
-          label="Pages of {kind.plural.lower_ascii()}"
-          on.change={
-            turn_to(value)
-            Window.scroll_to("pieces-{kind.name}")
-          }
-        />
-      }
-    } else if not @search.is_blank() {
+      <PageButtons pages={@pages} kind={kind}/>
+    } else if not search.is_blank() {
       <p class="muted">"None match."</p>
     } else {
       <p class="empty">"There are no {kind.plural.lower_ascii()} yet."</p>
     }
-    if @edited is some(piece) {
-      <EditPieceDialog piece={piece} on.close={@edited_id = none}/>
-    }
+    <PieceEditor listed={listed} edited_id={edit @edited_id}/>
     if @is_adding {
       <NewPieceDialog
         kind={kind}
         on.add={
-          @added_id = value.id
-          if not text_search.contains(value.name, @search) { @search = "" }
+          @pages.bring_into_view(value.id)
+          on.add(value)
         }
         on.close={@is_adding = false}
       />
     }
   </section>
+}
+
+// This isn't in the piece's row, which someone else's change may move to another page.
+view PieceEditor(listed: List<Piece>, edit edited_id: Text?) {
+  live edited = listed.first_where(piece => piece.id == @edited_id)
+
+  // Otherwise the form of a piece that has left the list would open again when it's back.
+  task forget_edited {
+    run while @edited_id is not none and @edited is none
+
+    @edited_id = none
+  }
+
+  if @edited is some(piece) {
+    <EditPieceDialog piece={piece} on.close={@edited_id = none}/>
+  }
 }
 
 view PieceRow(piece: Piece, may_make: Bool, on.open_editor, children: view()) {
