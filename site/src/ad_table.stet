@@ -2,13 +2,13 @@
 import browser
 import icons { Icon }
 import locale
-import extra/data_table { DataTable, Query }
+import extra/data_table { Query }
 import ../../src/ads { Ad, Shelf }
 import ../../src/campaigns { Summary }
 import ./ad_actions { SelectionBar, spreadsheet }
 import ./due_date { DueDate, lateness }
 import ./parts { PartChip, stage_text, StageBadge }
-import ./worded { Worded }
+import ./worded_table { worded_table, WordedTable }
 
 table when_empty(shelf: Shelf) -> Str {
   :open      => "There are no open orders."
@@ -48,10 +48,10 @@ pub view AdTable(
     },
   ]
 
-  live worded = rows.map(ads => ads.map(ad => Worded(ad, words_of(ad))))
-  live table = data_table.table(
-    @worded,
-    row => "{row.record.value.number}",
+  live table = worded_table(
+    rows,
+    ad => "{ad.number}",
+    words_of,
     @columns,
     query,
     default_sort: if shelf is :assembled { "-assembled_at" } else { "stage,due" },
@@ -59,28 +59,23 @@ pub view AdTable(
     on.query: on.query(value),
   )
 
-  <DataTable table={@table} label="Ads" empty={when_empty(shelf)}>
-    view cell(row, field) { <AdCell ad={row.record.value} field={field}/> }
+  <WordedTable table={@table} label="Ads" empty={when_empty(shelf)}>
+    view cell(ad, field) { <AdCell ad={ad} field={field}/> }
     view filters() { children() }
     view buttons() {
       <button
         class="icon"
         aria-label="Download as a spreadsheet"
         data-tip="Download as a spreadsheet"
-        on.click={Files.download(
-          spreadsheet(
-            @table.matching_rows().map(row => row.record.value),
-            with_videos: campaign is not none,
-          )
-        )}
+        on.click={Files.download(spreadsheet(@table.matching(), with_videos: campaign is not none))}
       >
         <Icon name={icons.download}/>
       </button>
     }
-  </DataTable>
-  if @table.selected.size > 0 {
+  </WordedTable>
+  if @table.has_selection {
     <SelectionBar
-      selected={@table.selected_rows().map(row => row.record.value)}
+      selected={@table.selected()}
       campaign={campaign}
       may_make={may_make}
       on.done={@table.clear_selection()}

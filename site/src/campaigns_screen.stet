@@ -1,9 +1,9 @@
 // Everyone's campaigns, with the one that's due first at the top.
-import extra/data_table { DataTable, Query }
+import extra/data_table { Query }
 import ../../src/campaigns { Summary }
 import ./due_date { DueDate }
 import ./layout { Shell }
-import ./worded { Worded }
+import ./worded_table { worded_table, WordedTable }
 
 const finished_text = "Finished"
 
@@ -27,10 +27,10 @@ view CampaignsScreen(
     data_table.column("tally.due", "Due", searchable: false),
   ]
 
-  live worded = @listed.map(it => Worded(it, if it.is_finished { finished_text } else { "" }))
-  live table = data_table.table(
-    @worded,
-    row => "{row.record.value.owner_id}/{row.record.value.id}",
+  live table = worded_table(
+    @listed,
+    campaign => "{campaign.owner_id}/{campaign.id}",
+    campaign => if campaign.is_finished { finished_text } else { "" },
     @columns,
     Query { search: @search, filter: @filter, sort: @sort, page: @page, page_size: @page_size },
     on.query: (@search, @filter, @sort, @page, @page_size) = value.parts(),
@@ -43,19 +43,17 @@ view CampaignsScreen(
       <p>"A campaign is all of one person's orders that have its name."</p>
     </hgroup>
   </header>
-  <DataTable
+  <WordedTable
     table={@table}
     label="Campaigns"
     empty={if @finished { "There are no campaigns." } else { "No campaign has an open ad." }}
   >
-    view cell(row, field) {
-      <CampaignCell campaign={row.record.value} field={field}/>
-    }
+    view cell(campaign, field) { <CampaignCell campaign={campaign} field={field}/> }
     view filters() {
       <label><input type="checkbox" role="switch" checked={edit @mine}/>"Only mine"</label>
       <label><input type="checkbox" role="switch" checked={edit @finished}/>"Show finished"</label>
     }
-  </DataTable>
+  </WordedTable>
 }
 
 fn count_column(field: Str, label: Str) -> data_table.Column {

@@ -2,14 +2,14 @@
 import avatar { Avatar }
 import calls { Seen }
 import icons { Icon }
-import extra/data_table { DataTable }
+import extra/data_table
 import widgets/dialog
 import widgets/menus
 import widgets/toasts
 import ../../src/people { Guest, Person }
 import ../../src/roles { Role }
 import ./layout { Field, FormFooter, Shell }
-import ./worded { Worded }
+import ./worded_table { worded_table, WordedTable }
 
 table job_of(role: Role) -> Str {
   :newcomer => "Sees nothing until they have a role"
@@ -32,6 +32,8 @@ fn marks_of(person: Person) -> List<Mark> {
   })
 }
 
+fn words_of(person: Person) -> Text { marks_of(person).map(mark => mark.label).join(" ") }
+
 view PeopleScreen() at "/people" in Shell {
   live everyone = await Server.people.list()
   live columns = [
@@ -41,10 +43,9 @@ view PeopleScreen() at "/people" in Shell {
     data_table.actions_column("Actions"),
   ]
 
-  live worded = @everyone.map(it => Worded(it, marks_of(it).map(mark => mark.label).join(" ")))
-
   // Newcomers come first, since they're waiting.
-  live table = data_table.table(@worded, row => row.record.value.id, @columns, default_sort: "role")
+  live table =
+    worded_table(@everyone, person => person.id, words_of, @columns, default_sort: "role")
   var is_inviting = false
 
   <title>"People"</title>
@@ -55,9 +56,8 @@ view PeopleScreen() at "/people" in Shell {
     </hgroup>
     <button class="primary" on.click={@is_inviting = true}>"Invite someone"</button>
   </header>
-  <DataTable table={@table} label="People">
-    view cell(row, field) {
-      person = row.record.value
+  <WordedTable table={@table} label="People">
+    view cell(person, field) {
       match field {
         "name" => <div class="row"><Avatar name={person.name}/>{person.name}</div>
         "email" => "{person.email}"
@@ -65,7 +65,7 @@ view PeopleScreen() at "/people" in Shell {
         else => if person.may_change { <PersonMenu person={person}/> }
       }
     }
-  </DataTable>
+  </WordedTable>
   if @is_inviting { <InviteDialog on.close={@is_inviting = false}/> }
 }
 

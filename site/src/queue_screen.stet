@@ -1,7 +1,7 @@
 // The missing videos, with the one that would finish the most ads first.
 import calls
 import icons { Icon }
-import extra/data_table { DataTable, FilterOption, Query }
+import extra/data_table { FilterOption, Query }
 import widgets/dialog
 import widgets/toasts
 import ../../share/kinds { Kind }
@@ -12,7 +12,7 @@ import ../../src/queue { Job, Start }
 import ./due_date { DueDate, lateness }
 import ./layout { Shell }
 import ./parts { KindIcon }
-import ./worded { Worded }
+import ./worded_table { worded_table, WordedTable }
 
 view QueueScreen() at "/next" in Shell {
   live me = await Server.account.me()
@@ -53,13 +53,11 @@ pub view JobTable(jobs: List<Job>, may_make: Bool, campaign: Summary? = none) {
     data_table.actions_column("Actions", 100),
   ]
 
-  live worded = jobs.map(job => Worded(job, words_of(job)))
-  live table = data_table.table(@worded, row => "{row.record.value.video}", @columns)
+  live table = worded_table(jobs, job => "{job.video}", words_of, @columns)
   live best = jobs.first()?.finishes else 0
 
-  <DataTable table={@table} label="Missing videos">
-    view cell(row, field) {
-      job = row.record.value
+  <WordedTable table={@table} label="Missing videos">
+    view cell(job, field) {
       match field {
         "piece" => <PieceCell job={job} campaign={campaign}/>
         "kind" => "{job.kind.label}"
@@ -71,7 +69,7 @@ pub view JobTable(jobs: List<Job>, may_make: Bool, campaign: Summary? = none) {
         else => if may_make { <MadeButton job={job}/> }
       }
     }
-  </DataTable>
+  </WordedTable>
 }
 
 fn language_text(job: Job) -> Text { job.language else "Wordless, for all" }
