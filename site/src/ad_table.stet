@@ -10,29 +10,35 @@ import ./due_date { DueDate, lateness }
 import ./parts { PartChip, stage_text, StageBadge }
 import ./worded_table { worded_table, WordedTable }
 
-table when_empty(shelf: Shelf) -> Str {
-  :open      => "There are no open orders."
-  :ready     => "No ad can be assembled right now."
-  :waiting   => "No ad is waiting for a piece."
-  :assembled => "No ad has been assembled yet."
+// A campaign's ads may be open or assembled.
+pub type Source = shelf(Shelf) | campaign(Summary)
+
+fn when_empty(source: Source) -> Str {
+  match source {
+    :shelf(:open) | :campaign(_) => "There are no open orders."
+    :shelf(:ready) => "No ad can be assembled right now."
+    :shelf(:waiting) => "No ad is waiting for a piece."
+    :shelf(:assembled) => "No ad has been assembled yet."
+  }
 }
 
 // `children` is drawn after the filters.
 pub view AdTable(
   rows: List<Ad>?,
-  shelf: Shelf,
-  campaign: Summary? = none,
+  source: Source,
   may_make: Bool,
   query: Query,
   on.query: Query,
   children: view(),
 ) {
+  live campaign: Summary? = if source is :campaign(it) { it } else { none }
+  live is_assembled_shelf = source is :shelf(:assembled)
   live columns = [
     data_table.column("number", "Ad", also_shows: ["words"]),
     data_table.column(
       "stage",
       "Status",
-      filter: campaign is not none,
+      filter: @campaign is not none,
       cell_class: "card-top",
       also_shows: ["words"],
     ),
@@ -41,7 +47,7 @@ pub view AdTable(
     data_table.column("closing.name", "Closing card", filter: true, cell_class: "wrap"),
     data_table.column("language", "Language", filter: true),
     data_table.column("marketers", "Ordered by", cell_class: "wrap", also_shows: ["campaigns"]),
-    if shelf is :assembled {
+    if @is_assembled_shelf {
       data_table.column("assembled_at", "Assembled")
     } else {
       data_table.column("due", "Due")
@@ -54,12 +60,12 @@ pub view AdTable(
     words_of,
     @columns,
     query,
-    default_sort: if shelf is :assembled { "-assembled_at" } else { "stage,due" },
+    default_sort: if @is_assembled_shelf { "-assembled_at" } else { "stage,due" },
     selectable: true,
     on.query: on.query(value),
   )
 
-  <WordedTable table={@table} label="Ads" empty={when_empty(shelf)}>
+  <WordedTable table={@table} label="Ads" empty={when_empty(source)}>
     view cell(ad, field) { <AdCell ad={ad} field={field}/> }
     view filters() { children() }
     view buttons() {
@@ -67,7 +73,9 @@ pub view AdTable(
         class="icon"
         aria-label="Download as a spreadsheet"
         data-tip="Download as a spreadsheet"
-        on.click={Files.download(spreadsheet(@table.matching(), with_videos: campaign is not none))}
+        on.click={Files.download(
+          spreadsheet(@table.matching(), with_videos: @campaign is not none)
+        )}
       >
         <Icon name={icons.download}/>
       </button>
@@ -76,7 +84,7 @@ pub view AdTable(
   if @table.has_selection {
     <SelectionBar
       selected={@table.selected()}
-      campaign={campaign}
+      campaign={@campaign}
       may_make={may_make}
       on.done={@table.clear_selection()}
     />

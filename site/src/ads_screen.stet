@@ -62,7 +62,7 @@ view AdsScreen(
   <tabs.Panel id="shelves">
     <AdTable
       rows={@board.ads}
-      shelf={@shelf}
+      source={:shelf(@shelf)}
       may_make={@me.may_make}
       query={@query}
       on.query={(@search, @filter, @sort, @page, @page_size) = value.parts()}

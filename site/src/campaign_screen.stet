@@ -99,8 +99,7 @@ view CampaignAds(campaign: Summary, may_make: Bool, query: Query, on.query: Quer
   } else {
     <AdTable
       rows={@listed}
-      shelf={:open}
-      campaign={campaign}
+      source={:campaign(campaign)}
       may_make={may_make}
       query={query}
       on.query={on.query(value)}
