@@ -156,7 +156,7 @@ data Contents { numbers: List<Int>, first_open: Size }
 
 fn Contents.new(db: State, viewer: Viewer, key: CampaignKey) -> Contents {
   proved require not db.is_set_aside(key.owner)
-  claim result.is_of(db, key) and result.is_finished() == has_no_open_ad(db, key)
+  claim result.is_of(db, key)
 
   numbers = db.ads_in(viewer, key)
   first_open =

@@ -35,6 +35,7 @@ spec fn Contents.is_of(self, db: State, key: CampaignKey) -> Bool {
     and (every number: Int {
       @numbers.has(number) == (db.saved_order(number, key) is not none)
     })
+    and @is_finished() == has_no_open_ad(db, key)
     and @first_open <= @numbers.size
     and every i in 0..@first_open { is_at(db, @numbers[i], :assembled) }
 }

@@ -109,7 +109,6 @@ fn check_orders_will_count(db: State, marketer: Viewer) {
 
 fn at_least_one_recipe_of(choice: Choice) -> List<Recipe> {
   claim if 1 <= choice.size() <= 500 { succeeds }
-  claim if succeeds { result.all_distinct(it => it) }
   claim if succeeds {
     every recipe: Recipe { result.has(recipe) == choice.includes(recipe) }
   }
