@@ -2,7 +2,6 @@
 import extra/data_table/pagination { Pagination }
 import extra/data_table/showing { PageSize }
 import ../../share/kinds { Kind }
-import ../../src/pieces { Piece }
 
 // Every box that's drawn slows each tick, so a page of one kind's pieces has about 150.
 pub fn page_size_for(language_count: Size) -> PageSize {
@@ -11,17 +10,18 @@ pub fn page_size_for(language_count: Size) -> PageSize {
 
 data Turn { search: Text, page: Int }
 
-// Another search begins at its first page.
-pub helper piece_pages(listed: List<Piece>, page_size: PageSize, search: Text) {
+// Another search begins at its first page. This takes only the pieces' ids, since the page compares
+// each argument again after every tick.
+pub helper piece_pages(ids: List<Text>, page_size: PageSize, search: Text) {
   var turned = Turn { search: "", page: 1 }
-  pub live count = showing.count_pages(listed.size, page_size)
+  pub live count = showing.count_pages(ids.size, page_size)
   pub live number = if @turned.search == search { min(@turned.page, @count) } else { 1 }
 
-  pub live shown: List<Piece> =
-    listed[(@number - 1) * page_size..min(@number * page_size, listed.size)]
+  pub live start = (@number - 1) * page_size
+  pub live end = min(@number * page_size, ids.size)
 
   var sought_id: Text? = none
-  live sought_at = listed.find_where(piece => piece.id == @sought_id)
+  live sought_at = ids.find_where(id => id == @sought_id)
 
   pub fn turn_to(page: Int) { @turned = Turn { search, page } }
 
@@ -33,7 +33,7 @@ pub helper piece_pages(listed: List<Piece>, page_size: PageSize, search: Text) {
 
     at = @sought_at else return
     turn_to(at / page_size + 1)
-    Window.scroll_into_view("piece-{listed[at].id}")
+    Window.scroll_into_view("piece-{ids[at]}")
     @sought_id = none
   }
 }

@@ -72,9 +72,10 @@ view KindSection(
   ticks: view(Piece),
   on.add: AddedPiece,
 ) {
-  live pages = piece_pages(listed, page_size, search)
+  live pages = piece_pages(listed.map(piece => piece.id), page_size, search)
   var is_adding = false
   var edited_id: Text? = none
+  live edited = listed.first_where(piece => piece.id == @edited_id)
 
   <section class="pieces" id="pieces-{kind.name}" aria-label={kind.plural}>
     <header>
@@ -88,7 +89,7 @@ view KindSection(
     </header>
     if not listed.is_empty() {
       <ul class="list">
-        for piece in @pages.shown {
+        for piece in listed[@pages.start..@pages.end] {
           <PieceRow piece={piece} may_make={may_make} on.open_editor={@edited_id = piece.id}>
             ticks(piece)
           </PieceRow>
@@ -100,7 +101,7 @@ view KindSection(
     } else {
       <p class="empty">"There are no {kind.plural.lower_ascii()} yet."</p>
     }
-    <PieceEditor listed={listed} edited_id={edit @edited_id}/>
+    <PieceEditor edited={@edited} edited_id={edit @edited_id}/>
     if @is_adding {
       <NewPieceDialog
         kind={kind}
@@ -115,17 +116,15 @@ view KindSection(
 }
 
 // This isn't in the piece's row, which someone else's change may move to another page.
-view PieceEditor(listed: List<Piece>, edit edited_id: Text?) {
-  live edited = listed.first_where(piece => piece.id == @edited_id)
-
+view PieceEditor(edited: Piece?, edit edited_id: Text?) {
   // Otherwise the form of a piece that has left the list would open again when it's back.
   task forget_edited {
-    run while @edited_id is not none and @edited is none
+    run while @edited_id is not none and edited is none
 
     @edited_id = none
   }
 
-  if @edited is some(piece) {
+  if edited is some(piece) {
     <EditPieceDialog piece={piece} on.close={@edited_id = none}/>
   }
 }
